@@ -3,7 +3,7 @@
 
 import json { Json }
 import keys
-import sql { Everyone, Row, Writable }
+import sql { Everyone, Row, Rows, Writable }
 import server/auth
 import server/http { SignedIn, Staff }
 import server/row_ids { Id }
@@ -17,15 +17,32 @@ pub type Role = shipper | courier | dispatcher | admin
 pub Role is Json
 pub Role is Row
 
+// A courier, or anyone who outranks one.
+pub check Courier { pub id: Int }
+
+pub Courier is verbs.Caller<Text> {
+  checks = ["courier"]
+  role = Int(Role.courier)
+  fn admit(take by: SignedIn<Text>, _given: (), edit _tx: NoDatabase) -> Courier {
+    Courier { id: account_id(by) }
+  }
+}
+
 // A dispatcher or an admin.
-pub check Dispatcher {}
+pub check Dispatcher { id: Int }
 
 pub Dispatcher is verbs.Caller<Text> {
   checks = ["dispatcher"]
   role = Int(Role.dispatcher)
   fn admit(take by: SignedIn<Text>, _given: (), edit _tx: NoDatabase) -> Dispatcher {
-    Dispatcher {}
+    Dispatcher { id: account_id(by) }
   }
+}
+
+pub fn Dispatcher.as_courier(self) -> Courier { Courier { id: @id } }
+
+fn account_id(caller: SignedIn<Text>) -> Int {
+  caller.id.to_int() else panic("sign_in gives each caller their account's number")
 }
 
 // The first migration adds this account.
@@ -70,4 +87,11 @@ pub Places is row_ids.Table {
   fn column() -> row_ids.Column { Places.whole().ids_in("id") }
 }
 
+pub fn places() -> Rows<Places> { Places.rows().read_only() }
 pub fn editable_places(_: Dispatcher) -> Writable<Places, Everyone> { Places.rows() }
+
+pub type Reports {}
+Reports is tables.Shared { name = "cooling_report" }
+
+pub fn reports() -> Rows<Reports> { Reports.rows().read_only() }
+pub fn editable_reports(_: Courier) -> Writable<Reports, Everyone> { Reports.rows() }

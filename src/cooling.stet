@@ -40,6 +40,23 @@ pub spec fn count_warm(log: [Report], from: Int, until: Int) -> Int {
 
 // ## Working it out, one report at a time
 
+pub fn condition(log: [Report], second: Instant) -> Condition {
+  claim result == condition_at(log, second)
+
+  for at, report in reverse log {
+    invariant condition_at(log[..at], second) == condition_at(log, second)
+
+    if second < report.since { continue }
+    return match report.event {
+      :cooler_running => :cold
+      :packs_loaded(worn_out_at) => if second < worn_out_at { :cold } else { :packs_worn_out }
+      :failure => :cooler_failed
+    }
+  }
+
+  :no_cooling
+}
+
 fn span(from: Instant, until: Instant) -> Int { max(until - from, 0) }
 
 // The part of a span that's in this condition, if the event is the latest word on all of it.

@@ -1,5 +1,6 @@
 // The tables. Every statement in the program is checked against them.
 import server/db
+import server/db_rules
 import server/idempotency_sql
 
 pub type Migrations {}
@@ -34,5 +35,24 @@ pub Migrations is db.Schema {
           constraint only_bags_have_packs check ((kind = 'bag') = (pack_minutes is not null)))
         """,
     ),
+    db.step(
+      "create_cooling_report",
+      """
+        create table cooling_report (
+          id bigserial primary key,
+          place_id bigint not null references place,
+          event text not null,
+          since timestamptz not null,
+          worn_out_at timestamptz,
+          filed_at timestamptz not null,
+          filed_by bigint not null references account,
+          constraint only_packs_wear_out check ((event = 'packs_loaded') = (worn_out_at is not null)),
+          constraint only_failures_are_backdated
+            check (since = filed_at or (event = 'failure' and since < filed_at)));
+        create index cooling_report_by_place on cooling_report (place_id, id)
+        """,
+    ),
+    db_rules.on_update("reports_are_final", "cooling_report", "false"),
+    db_rules.on_delete("reports_are_kept", "cooling_report", "false"),
   ]
 }

@@ -1,16 +1,34 @@
-// The depots, vans and bags that goods pass through.
+// The depots, vans and bags that goods pass through, and what couriers report about their cooling.
 import error
 import json { Json }
 import sql { Row }
-import server/db { Tx }
+import server/db { Page, Tx }
 import server/http { Created }
+import server/owned
 import server/row_ids { Id }
 import server/verbs { Verbs }
-import ./access { Dispatcher, Places }
+import ./access { Courier, Dispatcher, Places }
+import ./cooling { Condition, Instant, Report }
+import ./reports
+import ./times
 
-pub fn add_routes(edit router: http.Router<Text>) { router.change("POST /places", add_place) }
+pub fn add_routes(edit router: http.Router<Text>) {
+  router.change("POST /places", add_place)
+  router.query("GET /places", list_places)
+  router.query("GET /places/:id", show_place)
+  router.change("POST /places/:id/cold-packs", load_packs)
+  router.change("POST /places/:id/failure", report_failure)
+  router.change("POST /places/:id/repair", report_repair)
+}
 
-pub type Kind = cold_depot | warm_depot | refrigerated_van | plain_van | bag
+pub table Kind     | has_cooler: Bool {
+  cold_depot       | true
+  warm_depot       | false
+  refrigerated_van | true
+  plain_van        | false
+  bag              | false
+}
+
 pub Kind is Json
 pub Kind is Row
 
@@ -20,11 +38,40 @@ type Name = Text where 1 <= it.char_count() <= 100
 pub type Minutes = Int where 1 <= it <= 525_600
 
 // `pack_minutes` is how long fresh cold packs keep a bag cold.
-pub data Place is Json, Row { id: Id<Places>, name: Text, kind: Kind, pack_minutes: Minutes? }
+pub data Place is Row { id: Id<Places>, name: Text, kind: Kind, pack_minutes: Minutes? }
+
+pub fn find(edit tx: Tx, id: Int) -> Place {
+  tx.find<Place>(access.places(), id) else fail error.not_found("there's no place {id}")
+}
+
+data PlaceView is Json {
+  id: Id<Places>,
+  name: Text,
+  kind: Kind,
+  pack_minutes: Minutes?,
+  condition: Condition,
+  packs_wear_out_at: Moment?,
+}
+
+fn view(edit tx: Tx, place: Place, now: Instant) -> PlaceView {
+  outlook = reports.outlook(edit tx, place.id.value, now)
+  PlaceView {
+    id: place.id,
+    name: place.name,
+    kind: place.kind,
+    pack_minutes: place.pack_minutes,
+    condition: cooling.condition(outlook.log, outlook.now),
+    packs_wear_out_at: if outlook.log.last()?.event is some(:packs_loaded(worn_out_at)) {
+      times.moment(worn_out_at)
+    } else {
+      none
+    },
+  }
+}
 
 data NewPlace is Json { name: Name, kind: Kind, pack_minutes: Minutes? = none }
 
-fn add_place(dispatcher: Dispatcher, edit tx: Tx, new: NewPlace) -> Created<Place> {
+fn add_place(dispatcher: Dispatcher, edit tx: Tx, new: NewPlace) -> Created<PlaceView> {
   if (new.kind == :bag) != (new.pack_minutes is not none) {
     fail error.with_field(
       error.bad_request("is needed for a bag, and only for a bag"),
@@ -39,5 +86,61 @@ fn add_place(dispatcher: Dispatcher, edit tx: Tx, new: NewPlace) -> Created<Plac
     """)
     else fail error.conflict("another place has that name", code: "name_taken")
 
-  Created(place)
+  now = times.now(edit tx)
+  if place.kind.has_cooler {
+    running = Report { since: now, event: :cooler_running }
+    reports.file(edit tx, dispatcher.as_courier(), place.id.value, running, now)
+  }
+
+  Created(view(edit tx, place, now))
 }
+
+fn list_places(_: Courier, edit tx: Tx, paging: owned.Wanted<100>) -> Page<PlaceView> {
+  now = times.now(edit tx)
+  page = tx.page<Place>(access.places(), "id", paging.page())
+  Page { items: page.items.map(place => view(edit tx, place, now)), next: page.next }
+}
+
+fn show_place(_: Courier, edit tx: Tx, id: Int) -> PlaceView {
+  place = find(edit tx, id)
+  view(edit tx, place, times.now(edit tx))
+}
+
+// Files the report that `make` returns for this place at this time.
+fn file_report(
+  edit tx: Tx,
+  courier: Courier,
+  id: Int,
+  make: pure fn(Place, Instant) -> Report fails error.Error,
+) -> PlaceView {
+  place = find(edit tx, id)
+  now = reports.outlook(edit tx, id, times.now(edit tx)).now
+  reports.file(edit tx, courier, id, make(place, now), now)
+  view(edit tx, place, now)
+}
+
+fn load_packs(courier: Courier, edit tx: Tx, id: Int) -> PlaceView {
+  file_report(edit tx, courier, id, (place, now) => {
+    minutes = place.pack_minutes else fail error.conflict("it isn't a bag", code: "not_a_bag")
+    Report { since: now, event: :packs_loaded(now + minutes * 60) }
+  })
+}
+
+data Failure is Json { since: Moment? = none }
+
+// A bag can fail too, as when it's torn. It's then warm until it has fresh packs.
+fn report_failure(courier: Courier, edit tx: Tx, id: Int, failure: Failure) -> PlaceView {
+  file_report(edit tx, courier, id, (place, now) => {
+    if not place.kind.has_cooler and place.kind != :bag { fail no_cooler() }
+    Report { since: times.past_or_now("since", failure.since, now), event: :failure }
+  })
+}
+
+fn report_repair(courier: Courier, edit tx: Tx, id: Int) -> PlaceView {
+  file_report(edit tx, courier, id, (place, now) => {
+    if not place.kind.has_cooler { fail no_cooler() }
+    Report { since: now, event: :cooler_running }
+  })
+}
+
+fn no_cooler() -> error.Error { error.conflict("it has no cooler", code: "no_cooler") }

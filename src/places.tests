@@ -1,14 +1,18 @@
 import server/scenarios
-import ./scenes { add_account, admin, is_refused, with_server }
+import ./scenes {
+  fail_cooler, new_account, new_bag, admin, at_minute, is_refused, new_place, set_clock, time_at,
+  with_server,
+}
 
 with scenarios
 
 test "a dispatcher adds places, each with its own name" {
   with_server(() => {
-    (dee, cal) = (add_account("dee", "dispatcher"), add_account("cal", "courier"))
+    (dee, cal) = (new_account("dee", "dispatcher"), new_account("cal", "courier"))
     van = `{"name":"Van 1","kind":"plain_van"}`
     expect cal.post("/places", van).status() == 403
-    expect dee.post("/places", van).body == `{"id":1,"name":"Van 1","kind":"plain_van"}`
+    expect dee.post("/places", van).body
+      == `{"id":1,"name":"Van 1","kind":"plain_van","condition":"no_cooling"}`
     expect is_refused(dee.post("/places", van), "name_taken")
   })
 }
@@ -20,5 +24,56 @@ test "a bag says how long its packs last, and nothing else does" {
     expect admin().post("/places", `{"name":"a","kind":"plain_van","pack_minutes":9}`).status()
       == 400
     expect admin().post("/places", `{"name":"a","kind":"bag","pack_minutes":9}`).status() == 201
+  })
+}
+
+test "couriers see the places, and shippers don't" {
+  with_server(() => {
+    (cal, sam) = (new_account("cal", "courier"), new_account("sam", "shipper"))
+    depot = new_place("Depot", "cold_depot")
+    expect cal.get("/places").text_at("items.0.condition") == "cold"
+    expect cal.get("/places/{depot + 1}").status() == 404
+    expect sam.get("/places").status() == 403
+    expect sam.post("/places/{depot}/failure", `{}`).status() == 403
+  })
+}
+
+test "a bag is cold from when its packs go in until they wear out" {
+  with_server(() => {
+    (cal, bag) = (new_account("cal", "courier"), new_bag("Bag", 30))
+    expect cal.get("/places/{bag}").text_at("condition") == "no_cooling"
+
+    at_minute(0)
+    loaded = cal.post("/places/{bag}/cold-packs", "")
+    expect loaded.text_at("packs_wear_out_at") == "2027-03-01T10:30:00.000Z"
+    set_clock(time_at(30) - 1s)
+    expect cal.get("/places/{bag}").text_at("condition") == "cold"
+    at_minute(30)
+    expect cal.get("/places/{bag}").text_at("condition") == "packs_worn_out"
+  })
+}
+
+test "a cooler is out from its failure to its repair" {
+  with_server(() => {
+    (cal, van) = (new_account("cal", "courier"), new_place("Van", "refrigerated_van"))
+    at_minute(20)
+    expect fail_cooler(cal, van, time_at(21)).status() == 400
+    expect fail_cooler(cal, van, time_at(5)).text_at("condition") == "cooler_failed"
+
+    at_minute(0)  // Setting the clock back doesn't mend it.
+    expect cal.get("/places/{van}").text_at("condition") == "cooler_failed"
+    expect cal.post("/places/{van}/repair", "").text_at("condition") == "cold"
+  })
+}
+
+test "no report gives a place cooling that it doesn't have" {
+  with_server(() => {
+    (cal, van, bag) =
+      (new_account("cal", "courier"), new_place("Van", "plain_van"), new_bag("Bag", 30))
+    expect is_refused(cal.post("/places/{van}/cold-packs", ""), "not_a_bag")
+    expect is_refused(cal.post("/places/{van}/repair", ""), "no_cooler")
+    expect is_refused(cal.post("/places/{van}/failure", `{}`), "no_cooler")
+    expect is_refused(cal.post("/places/{bag}/repair", ""), "no_cooler")
+    expect cal.post("/places/{bag}/failure", `{}`).text_at("condition") == "cooler_failed"
   })
 }

@@ -2,7 +2,7 @@
 // and clock.
 import json
 import server/db { Schema }
-import server/scenarios { Reply, TestClient, as_user }
+import server/scenarios { Reply, TestClient, as_user, checkpoint, move_clock }
 import server/test_db
 import ./database
 import ./main
@@ -19,10 +19,29 @@ fn with_token(name: Str, token: Str) -> TestClient {
 
 pub fn admin() -> TestClient { with_token("admin", admin_token) }
 
-pub fn add_account(name: Str, role: Str) -> TestClient {
+pub fn new_account(name: Str, role: Str) -> TestClient {
   body = json.object().put("name", name).put("role", role).finish()
   id = admin().post("/accounts", body).int_at("id")
   with_token(name, admin().post("/accounts/{id}/token", "").text_at("token"))
+}
+
+// The time that's this many minutes after 10:00 on the day when a scene begins.
+pub fn time_at(minutes: Int) -> Moment { Moment.from_seconds(1_803_895_200) + 1m * minutes }
+
+pub fn set_clock(to: Moment) { move_clock(to - Moment.from_ms(checkpoint().at)) }
+pub fn at_minute(minutes: Int) { set_clock(time_at(minutes)) }
+
+pub fn new_place(name: Str, kind: Str) -> Int {
+  admin().post("/places", json.object().put("name", name).put("kind", kind).finish()).int_at("id")
+}
+
+pub fn new_bag(name: Str, pack_minutes: Int) -> Int {
+  body = json.object().put("name", name).put("kind", "bag").put("pack_minutes", pack_minutes)
+  admin().post("/places", body.finish()).int_at("id")
+}
+
+pub fn fail_cooler(courier: TestClient, place: Int, since: Moment) -> Reply {
+  courier.post("/places/{place}/failure", json.object().put("since", since).finish())
 }
 
 pub fn is_refused(reply: Reply, code: Str) -> Bool {

@@ -1,0 +1,55 @@
+// Saves and loads the reports about each place's cooling. cooling.stet says what they mean.
+import sql { Row }
+import server/db { Tx }
+import ./access { Courier }
+import ./cooling { Event, Instant, Report }
+import ./times
+
+type EventName = cooler_running | packs_loaded | failure
+EventName is Row
+
+data ReportRow is Row {
+  place_id: Int,
+  event: EventName,
+  since: Moment,
+  worn_out_at: Moment?,
+  filed_at: Moment,
+}
+
+fn ReportRow.report(self) -> Report {
+  event: Event = match @event {
+    :cooler_running => :cooler_running
+    :packs_loaded => :packs_loaded((@worn_out_at else panic("a constraint requires it")).seconds())
+    :failure => :failure
+  }
+
+  Report { since: @since.seconds(), event }
+}
+
+pub fn file(edit tx: Tx, courier: Courier, place_id: Int, report: Report, now: Instant) {
+  (name, worn_out_at): (EventName, Moment?) = match report.event {
+    :cooler_running => (:cooler_running, none)
+    :packs_loaded(worn_out_at) => (:packs_loaded, times.moment(worn_out_at))
+    :failure => (:failure, none)
+  }
+
+  tx.execute("""
+    insert into {access.editable_reports(courier)}
+      (place_id, event, since, worn_out_at, filed_at, filed_by)
+    values
+      ({place_id}, {name}, {times.moment(report.since)}, {worn_out_at}, {times.moment(now)},
+       {courier.id})
+    """)
+}
+
+// As much of a place's log as it takes to say how it stands from `now` on.
+pub data Outlook { log: List<Report>, now: Instant }
+
+// If the clock has been set back, the outlook's `now` waits at the time of the latest report.
+pub fn outlook(edit tx: Tx, place_id: Int, now: Instant) -> Outlook {
+  latest = tx.one<ReportRow>(
+    "select * from {access.reports()} where place_id = {place_id} order by id desc limit 1"
+  ) else return Outlook { log: [], now }
+
+  Outlook { log: [latest.report()], now: max(now, latest.filed_at.seconds()) }
+}

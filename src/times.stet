@@ -1,0 +1,20 @@
+// Exposure is counted in whole seconds, by the database's clock, which every copy of the server
+// shares.
+import error
+import server/db { Tx }
+import server/row
+import ./cooling { Instant }
+
+pub fn now(edit tx: Tx) -> Instant { row.required(tx.one<Moment>("select now()")).seconds() }
+
+pub fn moment(instant: Instant) -> Moment { Moment.from_seconds(instant) }
+
+// The time that a request gives for something that has already happened, which is now by default.
+pub fn past_or_now(field: Str, given: Moment?, now: Instant) -> Instant {
+  instant = given?.seconds() else now
+  if instant > now {
+    fail error.with_field(error.bad_request("can't be in the future"), field)
+  }
+
+  instant
+}
