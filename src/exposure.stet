@@ -1,0 +1,154 @@
+// How much warm time each portion of a consignment has used. It's never stored. It's derived from
+// where the goods have been and from those places' logs, so a failure that's reported late reaches
+// every portion that it touched, through any splits and mixes since.
+import ./cooling { Instant, Report, condition_at, count_warm }
+
+// From `since` until its next stay, a portion is in this place, or in no recorded place.
+pub data Stay { place: Int?, since: Instant }
+
+// Some units that travel together. A portion ends when it's split, mixed, delivered or discarded.
+// `sources` has the positions of those that it was made from: one for a split, several for a mix,
+// and none for the consignment as it was shipped.
+pub data Portion { sources: List<Size>, starts: Instant, ends: Instant?, stays: List<Stay> }
+
+// Each place's log, by the place's id.
+pub type Logs = Map<Int, List<Report>>
+
+pub data History { portions: List<Portion>, logs: Logs, now: Instant }
+  where every at, portion in portions {
+    every source in portion.sources { source < at }
+  }
+
+// ## What a history means, one second at a time
+
+pub spec fn place_at(stays: [Stay], second: Int) -> Int? {
+  latest = stays.last() else return none
+  if second < latest.since { place_at(stays[..stays.size - 1], second) } else { latest.place }
+}
+
+pub spec fn log_at(logs: Logs, place: Int?) -> [Report] {
+  if place is some(id) and logs.get(id) is some(log) { log } else { [] }
+}
+
+// Goods are warm unless the record puts them in a place, and says that the place was cold.
+pub spec fn is_warm_at(logs: Logs, stays: [Stay], second: Int) -> Bool {
+  place = place_at(stays, second)
+  place is none or condition_at(log_at(logs, place), second) != :cold
+}
+
+pub spec fn count_exposed(logs: Logs, stays: [Stay], from: Int, until: Int) -> Int {
+  decreases until - from
+  claim 0 <= result <= max(until - from, 0)
+
+  if until <= from { return 0 }
+  count_exposed(logs, stays, from, until - 1) + Int(is_warm_at(logs, stays, until - 1))
+}
+
+// The warm seconds of a portion's own life, without those that it inherited.
+pub spec fn own_exposure(history: History, portion: Portion) -> Int {
+  count_exposed(history.logs, portion.stays, portion.starts, portion.ends else history.now)
+}
+
+pub spec fn is_worst_of(worst: Int, sources: [Size], used: [Int]) -> Bool {
+  (every source in sources { source < used.size and used[source] <= worst })
+    and if sources.size == 0 {
+      worst == 0
+    } else {
+      any source in sources { source < used.size and used[source] == worst }
+    }
+}
+
+// Each portion has used the worst of what its sources had, and its own warm seconds on top.
+pub spec fn are_exposures(used: [Int], history: History) -> Bool {
+  used.size == history.portions.size and every at, portion in history.portions {
+    is_worst_of(used[at] - own_exposure(history, portion), portion.sources, used)
+  }
+}
+
+// ## Working it out, one leg at a time
+
+pub data Leg { place: Int?, from: Instant, until: Instant, warm_seconds: Int }
+
+pub fn History.log_of(self, place: Int?) -> [Report] {
+  claim result == log_at(@logs, place)
+
+  if place is some(id) and @logs.get(id) is some(log) { log } else { [] }
+}
+
+fn History.leg(self, place: Int?, from: Instant, until: Instant) -> Leg {
+  Leg { place, from, until, warm_seconds: cooling.warm_seconds(@log_of(place), from, until) }
+}
+
+// A portion's own life in order, leaving out any stay that took no time.
+pub fn History.legs(self, portion: Portion) -> List<Leg> {
+  claim result.sum(leg => leg.warm_seconds) == own_exposure(self, portion)
+
+  var legs = List<Leg>(), end = portion.ends else @now
+  for at, stay in reverse portion.stays {
+    invariant legs.sum(leg => leg.warm_seconds)
+        + count_exposed(@logs, portion.stays[..at], portion.starts, end)
+      == own_exposure(self, portion)
+
+    proof latest_stay_decides(@logs, portion.stays[..at + 1], portion.starts, end)
+    from = max(portion.starts, stay.since)
+    if from < end { legs.push(@leg(stay.place, from, end)) }
+    end = min(end, stay.since)
+  }
+
+  proof unrecorded_time_is_warm(@logs, portion.stays[..0], portion.starts, end)
+  if portion.starts < end { legs.push(@leg(none, portion.starts, end)) }
+  legs.reverse()
+  legs
+}
+
+fn worst_source(sources: [Size], used: [Int]) -> Size? { sources.max_by(source => used[source]) }
+
+// The warm seconds that each portion has used.
+pub fn History.exposures(self) -> List<Int> {
+  claim are_exposures(result, self)
+
+  var used = List<Int>()
+  for at, portion in @portions {
+    invariant used.size == at
+    invariant every done in 0..at {
+      is_worst_of(used[done] - own_exposure(self, @portions[done]), @portions[done].sources, used)
+    }
+
+    inherited = if worst_source(portion.sources, used) is some(source) { used[source] } else { 0 }
+    used.push(inherited + @legs(portion).sum(leg => leg.warm_seconds))
+  }
+
+  used
+}
+
+// ## Proofs
+
+proof fn latest_stay_decides(logs: Logs, stays: [Stay], from: Int, until: Int) {
+  require stays.size > 0
+  decreases until - from
+
+  spec latest = stays[stays.size - 1]
+  claim count_exposed(logs, stays, from, until)
+    == count_exposed(logs, stays[..stays.size - 1], from, min(until, latest.since))
+      + count_warm(log_at(logs, latest.place), max(from, latest.since), until)
+
+  if from < until { latest_stay_decides(logs, stays, from, until - 1) }
+}
+
+// A span in which the goods have no recorded place is warm from end to end.
+pub proof fn unrecorded_time_is_warm(logs: Logs, stays: [Stay], from: Int, until: Int) {
+  require every second in from..until { place_at(stays, second) is none }
+  decreases until - from
+  claim count_exposed(logs, stays, from, until) == max(until - from, 0)
+  claim count_warm([], from, until) == max(until - from, 0)
+
+  if from < until { unrecorded_time_is_warm(logs, stays, from, until - 1) }
+}
+
+// Repacking never makes goods look fresher than any that went into them.
+pub proof fn repacking_hides_nothing(history: History, used: [Int]) {
+  require are_exposures(used, history)
+  claim every at, portion in history.portions {
+    every source in portion.sources { used[at] >= used[source] }
+  }
+}
