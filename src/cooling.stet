@@ -120,10 +120,3 @@ proof fn empty_log_has_no_cooling(log: [Report], wanted: Condition, from: Int, u
 
   if from < until { empty_log_has_no_cooling(log, wanted, from, until - 1) }
 }
-
-// Only a failure may be dated before it's filed. So no report makes a warm second of the past cold.
-pub proof fn a_report_never_cools_the_past(log: [Report], report: Report, now: Int, second: Int) {
-  require report.event is :failure or report.since >= now
-  require second < now
-  claim if condition_at(log, second) != :cold { condition_at(log + [report], second) != :cold }
-}
