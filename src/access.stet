@@ -1,6 +1,7 @@
 // Who is calling, and which rows they may reach. A statement takes each table from one of these
 // functions, so a handler can't forget whose rows it's reading.
 
+import error
 import json { Json }
 import keys
 import sql { Everyone, Row, Rows, Writable }
@@ -16,6 +17,28 @@ import server/verbs { NoDatabase }
 pub type Role = shipper | courier | dispatcher | admin
 pub Role is Json
 pub Role is Row
+
+// Anyone who's signed in. A shipper sees only their own consignments, and the others see them all.
+pub check Viewer { shipper_id: Int? }
+
+pub Viewer is verbs.Caller<Text> {
+  checks = ["viewer"]
+  fn admit(take by: SignedIn<Text>, _given: (), edit _tx: NoDatabase) -> Viewer {
+    Viewer { shipper_id: if by.role == Int(Role.shipper) { account_id(by) } else { none } }
+  }
+}
+
+pub check Shipper { pub id: Int }
+
+pub Shipper is verbs.Caller<Text> {
+  checks = ["shipper"]
+  fn admit(take by: SignedIn<Text>, _given: (), edit _tx: NoDatabase) -> Shipper {
+    if by.role != Int(Role.shipper) { fail error.forbidden("only a shipper may do that") }
+    Shipper { id: account_id(by) }
+  }
+}
+
+pub fn Shipper.as_viewer(self) -> Viewer { Viewer { shipper_id: @id } }
 
 // A courier, or anyone who outranks one.
 pub check Courier { pub id: Int }
@@ -95,3 +118,31 @@ Reports is tables.Shared { name = "cooling_report" }
 
 pub fn reports() -> Rows<Reports> { Reports.rows().read_only() }
 pub fn editable_reports(_: Courier) -> Writable<Reports, Everyone> { Reports.rows() }
+
+pub type Consignments {}
+Consignments is tables.Shared { name = "consignment" }
+
+pub Consignments is row_ids.Table {
+  Key = Int
+  fn column() -> row_ids.Column { Consignments.whole().ids_in("id") }
+}
+
+pub fn consignments(viewer: Viewer) -> Rows<Consignments> {
+  rows = Consignments.rows().read_only()
+  if viewer.shipper_id is some(id) { rows.where("shipper_id = {id}") } else { rows }
+}
+
+pub fn own_consignments(shipper: Shipper) -> Writable<Consignments, Everyone> {
+  Consignments.rows().restrict_to("shipper_id = {shipper.id}")
+}
+
+pub type Portions {}
+Portions is tables.Shared { name = "portion" }
+
+pub fn portions(viewer: Viewer) -> Rows<Portions> {
+  Portions.rows().read_only().where("consignment_id in (select id from {consignments(viewer)})")
+}
+
+pub fn own_portions(shipper: Shipper) -> Writable<Portions, Everyone> {
+  Portions.rows().restrict_to("consignment_id in (select id from {own_consignments(shipper)})")
+}

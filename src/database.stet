@@ -54,5 +54,27 @@ pub Migrations is db.Schema {
     ),
     db_rules.on_update("reports_are_final", "cooling_report", "false"),
     db_rules.on_delete("reports_are_kept", "cooling_report", "false"),
+    db.step(
+      "create_consignment",
+      """
+        create table consignment (
+          id bigserial primary key,
+          shipper_id bigint not null references account,
+          description text not null,
+          units bigint not null check (units > 0),
+          allowance_minutes bigint not null check (allowance_minutes >= 0));
+        create index consignment_by_shipper on consignment (shipper_id, id);
+        create table portion (
+          id bigserial primary key,
+          consignment_id bigint not null references consignment,
+          units bigint not null check (units > 0),
+          state text not null default 'open',
+          starts_at timestamptz not null,
+          ends_at timestamptz check (ends_at >= starts_at),
+          constraint open_until_it_ends check ((state = 'open') = (ends_at is null)));
+        create index portion_by_consignment on portion (consignment_id, id)
+        """,
+    ),
+    db_rules.on_update("consignments_are_final", "consignment", "false"),
   ]
 }

@@ -44,6 +44,15 @@ pub fn fail_cooler(courier: TestClient, place: Int, since: Moment) -> Reply {
   courier.post("/places/{place}/failure", json.object().put("since", since).finish())
 }
 
+// Returns the id of the consignment's one portion.
+pub fn ship(shipper: TestClient, units: Int, allowance: Int) -> Int {
+  body = json.object()
+    .put("description", "yogurt")
+    .put("units", units)
+    .put("allowance_minutes", allowance)
+  shipper.post("/consignments", body.finish()).int_at("portions.0.id")
+}
+
 pub fn is_refused(reply: Reply, code: Str) -> Bool {
   reply.status() == 409 and reply.text_at("code") == code
 }

@@ -1,0 +1,57 @@
+import json
+import server/scenarios
+import ./scenes { admin, at_minute, new_account, ship, time_at, with_server }
+
+with scenarios
+
+test "a consignment is warm until someone records where it is" {
+  with_server(() => {
+    sam = new_account("sam", "shipper")
+    at_minute(0)
+    _ = ship(sam, units: 12, allowance: 30)
+    at_minute(10)
+    expect sam.get("/consignments/1").json_at("portions")
+      == `[{"id":1,"consignment_id":1,"units":12,"state":"open","warm_minutes":10,"remaining_minutes":20,"is_over_allowance":false}]`
+
+    at_minute(31)
+    expect sam.get("/consignments/1").int_at("portions.0.remaining_minutes") == 0
+    expect sam.get("/consignments/1").json_at("portions.0.is_over_allowance") == "true"
+  })
+}
+
+fn leaving_the_cold(at: Str) -> Text {
+  json.object()
+    .put("description", "milk")
+    .put("units", 1)
+    .put("allowance_minutes", 30)
+    .put("left_cold_at", at)
+    .finish()
+}
+
+test "goods may have left the cold before they're handed in, but not after" {
+  with_server(() => {
+    sam = new_account("sam", "shipper")
+    at_minute(0)
+    early = sam.post("/consignments", leaving_the_cold("{time_at(-7)}"))
+    expect early.int_at("portions.0.warm_minutes") == 7
+    expect sam.post("/consignments", leaving_the_cold("{time_at(1)}")).text_at("field")
+      == "left_cold_at"
+
+    ancient = sam.post("/consignments", leaving_the_cold("0001-01-01T00:00:00Z"))
+    expect ancient.json_at("portions.0.is_over_allowance") == "true"
+    expect sam.post("/consignments", leaving_the_cold("0000-01-01T00:00:00Z")).status() == 201
+  })
+}
+
+test "only a shipper ships, and no other shipper sees it" {
+  with_server(() => {
+    (sam, sue) = (new_account("sam", "shipper"), new_account("sue", "shipper"))
+    cal = new_account("cal", "courier")
+    _ = ship(sam, units: 12, allowance: 30)
+    expect admin().post("/consignments", leaving_the_cold("{time_at(-90)}")).status() == 403
+    expect sue.get("/consignments/1").status() == 404
+    expect sue.get("/consignments").int_at("items.size") == 0
+    expect sam.get("/consignments").int_at("items.size") == 1
+    expect cal.get("/consignments/1").text_at("description") == "yogurt"
+  })
+}
