@@ -51,6 +51,8 @@ pub Courier is verbs.Caller<Text> {
   }
 }
 
+pub fn Courier.as_viewer(self) -> Viewer { Viewer { shipper_id: none } }
+
 // A dispatcher or an admin.
 pub check Dispatcher { id: Int }
 
@@ -146,3 +148,14 @@ pub fn portions(viewer: Viewer) -> Rows<Portions> {
 pub fn own_portions(shipper: Shipper) -> Writable<Portions, Everyone> {
   Portions.rows().restrict_to("consignment_id in (select id from {own_consignments(shipper)})")
 }
+
+pub fn editable_portions(_: Courier) -> Writable<Portions, Everyone> { Portions.rows() }
+
+pub type Stays {}
+Stays is tables.Shared { name = "stay" }
+
+pub fn stays(viewer: Viewer) -> Rows<Stays> {
+  Stays.rows().read_only().where("consignment_id in (select id from {consignments(viewer)})")
+}
+
+pub fn editable_stays(_: Courier) -> Writable<Stays, Everyone> { Stays.rows() }

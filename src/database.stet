@@ -76,5 +76,38 @@ pub Migrations is db.Schema {
         """,
     ),
     db_rules.on_update("consignments_are_final", "consignment", "false"),
+    db.step(
+      "create_stay",
+      """
+        alter table portion add ended_by bigint references account;
+        create table stay (
+          id bigserial primary key,
+          consignment_id bigint not null references consignment,
+          portion_id bigint not null references portion,
+          place_id bigint references place,
+          since timestamptz not null,
+          filed_at timestamptz not null,
+          filed_by bigint not null references account,
+          constraint arrivals_are_never_backdated
+            check (since = filed_at or (place_id is null and since < filed_at)));
+        create index stay_by_consignment on stay (consignment_id, id)
+        """,
+    ),
+    db_rules.on_update("stays_are_final", "stay", "false"),
+    db_rules.on_delete("stays_are_kept", "stay", "false"),
+    db_rules.on_update(
+      "portions_only_end",
+      "portion",
+      """
+        old.state = 'open' and new.units = old.units and new.starts_at = old.starts_at
+          and new.consignment_id = old.consignment_id
+        """,
+    ),
+    db_rules.always(
+      "stay_quota",
+      "consignment",
+      "(select count(*) from stay where consignment_id = consignment.id) <= 10000",
+      message: "A consignment can have at most 10,000 records of where it was.",
+    ),
   ]
 }

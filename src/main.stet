@@ -13,12 +13,14 @@ import ./access { Role }
 import ./accounts
 import ./consignments
 import ./database
+import ./handoffs
 import ./places
 
 fn add_routes(edit router: http.Router<Text>) {
   accounts.add_routes(edit router)
   places.add_routes(edit router)
   consignments.add_routes(edit router)
+  handoffs.add_routes(edit router)
   router.health("/healthz", () => true)
 }
 

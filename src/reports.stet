@@ -3,6 +3,7 @@ import sql { Row }
 import server/db { Tx }
 import ./access { Courier }
 import ./cooling { Event, Instant, Report }
+import ./exposure { Logs }
 import ./times
 
 type EventName = cooler_running | packs_loaded | failure
@@ -40,6 +41,26 @@ pub fn file(edit tx: Tx, courier: Courier, place_id: Int, report: Report, now: I
       ({place_id}, {name}, {times.moment(report.since)}, {worn_out_at}, {times.moment(now)},
        {courier.id})
     """)
+}
+
+// The reports that bear on these places between two times, including both. A report that dates
+// from `from` or earlier overrules all those before it, so each log begins with the last such one.
+pub fn logs(edit tx: Tx, place_ids: [Int], from: Instant, until: Instant) -> Logs {
+  rows = tx.all<ReportRow>("""
+    select report.*
+    from unnest({place_ids}::bigint[]) as wanted (place_id),
+      lateral (
+        select coalesce(max(id), 0) as id from {access.reports()}
+        where place_id = wanted.place_id and since <= {times.moment(from)}) as first,
+      lateral (
+        select * from {access.reports()}
+        where place_id = wanted.place_id and id >= first.id and since <= {times.moment(until)}) as report
+    order by report.id
+    """)
+
+  var found = Logs()
+  for row in rows { found.get_or_insert(row.place_id, []).push(row.report()) }
+  found
 }
 
 // As much of a place's log as it takes to say how it stands from `now` on.

@@ -53,6 +53,13 @@ pub fn ship(shipper: TestClient, units: Int, allowance: Int) -> Int {
   shipper.post("/consignments", body.finish()).int_at("portions.0.id")
 }
 
+// The start of a body that names these portions.
+pub fn naming(portions: List<Int>) -> json.Writer { json.object().put("portions", portions) }
+
+pub fn move(courier: TestClient, portions: List<Int>, place: Int?) -> Reply {
+  courier.post("/handoffs", naming(portions).put("place_id", place).finish())
+}
+
 pub fn is_refused(reply: Reply, code: Str) -> Bool {
   reply.status() == 409 and reply.text_at("code") == code
 }

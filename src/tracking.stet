@@ -4,10 +4,11 @@ import json { Json }
 import sql { Row }
 import server/db { Tx }
 import server/row_ids { Id }
-import ./access { Consignments, Viewer }
+import ./access { Consignments, Courier, Viewer }
 import ./allowance { Allowance }
 import ./cooling { Instant }
-import ./exposure { History, Portion }
+import ./exposure { History, Portion, Stay }
+import ./reports
 
 pub data Consignment is Json, Row {
   id: Id<Consignments>,
@@ -23,13 +24,15 @@ pub State is Json
 pub State is Row
 
 data PortionRow is Row { id: Int, units: Int, state: State, starts_at: Moment, ends_at: Moment? }
+data StayRow is Row { portion_id: Int, place_id: Int?, since: Moment, filed_at: Moment }
 
-// How a portion stands at the time `now`.
+// How a portion stands at the time `now`. `stay` is its latest.
 pub data Standing {
   id: Int,
   consignment_id: Int,
   units: Int,
   state: State,
+  stay: Stay,
   allowance: Allowance,
   now: Instant,
 }
@@ -37,30 +40,36 @@ pub data Standing {
 // The standings are in the same order as the history's portions.
 pub data Tracked { consignment: Consignment, history: History, standings: List<Standing> }
 
-// If the clock has been set back, `now` waits at the time of the consignment's latest record.
 pub fn load(edit tx: Tx, viewer: Viewer, id: Int, clock: Instant) -> Tracked {
   consignment = error.found(tx.find<Consignment>(access.consignments(viewer), id))
   rows = tx.all<PortionRow>(
     "select * from {access.portions(viewer)} where consignment_id = {id} order by id"
   )
+  stays =
+    tx.all<StayRow>("select * from {access.stays(viewer)} where consignment_id = {id} order by id")
 
+  // If the clock has been set back, `now` waits at the time of the consignment's latest record.
   var now = clock
   for row in rows { now = max(now, (row.ends_at else row.starts_at).seconds()) }
+  for stay in stays { now = max(now, stay.filed_at.seconds()) }
 
-  portions = rows.map(row => Portion {
-    sources: [],
-    starts: row.starts_at.seconds(),
-    ends: row.ends_at?.seconds(),
-    stays: [],
-  })
+  portions = portions_of(rows, stays)
+  logs = reports.logs(
+    edit tx,
+    Set.of(stays.filter_map(stay => stay.place_id)).keys(),
+    from: portions[0].starts,
+    until: portions.map(portion => portion.ends else now).max() else now,
+  )
 
-  history = History { portions, logs: Map(), now }
+  history = History { portions, logs, now }
   used = history.exposures()
   standings = List.filled_by(rows.size, at => Standing {
     id: rows[at].id,
     consignment_id: id,
     units: rows[at].units,
     state: rows[at].state,
+    stay: history.portions[at].stays.last()
+      else Stay { place: none, since: history.portions[at].starts },
     allowance: Allowance { minutes: consignment.allowance_minutes, used_seconds: used[at] },
     now,
   })
@@ -68,11 +77,65 @@ pub fn load(edit tx: Tx, viewer: Viewer, id: Int, clock: Instant) -> Tracked {
   Tracked { consignment, history, standings }
 }
 
+fn portions_of(rows: [PortionRow], stays: [StayRow]) -> List<Portion> {
+  var positions = Map<Int, Size>()
+  for at, row in rows { positions[row.id] = at }
+
+  var portions = rows.map(row => Portion {
+    sources: [],
+    starts: row.starts_at.seconds(),
+    ends: row.ends_at?.seconds(),
+    stays: [],
+  })
+
+  for row in stays {
+    at = positions.get(row.portion_id) else panic("a stay is in its portion's consignment")
+    portions[at].stays.push(Stay { place: row.place_id, since: row.since.seconds() })
+  }
+
+  portions
+}
+
+// ## Portions that a request names
+
+pub type PortionIds = List<Int>
+  where 1 <= it.size <= 500 and Set.of(it).size == it.size, "must have 1 to 500 different ids"
+
+// The standings of these portions, in the same order. They may be from several consignments.
+fn standings(edit tx: Tx, viewer: Viewer, ids: [Int], clock: Instant) -> List<Standing> {
+  consignment_ids = tx.all<Int>(
+    "select distinct consignment_id from {access.portions(viewer)} where id = any({ids}) order by 1"
+  )
+
+  wanted = Set.of(ids)
+  var found = Map<Int, Standing>()
+  for consignment_id in consignment_ids {
+    for standing in load(edit tx, viewer, consignment_id, clock).standings {
+      if wanted.has(standing.id) { found[standing.id] = standing }
+    }
+  }
+
+  ids.map(id => found.get(id) else fail error.not_found("there's no portion {id}"))
+}
+
+// Fails unless every one of them is open.
+pub fn open_portions(edit tx: Tx, courier: Courier, ids: [Int], clock: Instant) -> List<Standing> {
+  found = standings(edit tx, courier.as_viewer(), ids, clock)
+  if found.first_where(portion => portion.state != :open) is some(ended) {
+    fail error.conflict("portion {ended.id} has been {ended.state}", code: "not_open")
+  }
+
+  found
+}
+
+// ## Replies
+
 pub data PortionView is Json {
   id: Int,
   consignment_id: Int,
   units: Int,
   state: State,
+  place_id: Int?,
   warm_minutes: Int,
   remaining_minutes: Int,
   is_over_allowance: Bool,
@@ -84,8 +147,16 @@ pub fn Standing.view(self) -> PortionView {
     consignment_id: @consignment_id,
     units: @units,
     state: @state,
+    place_id: if @state == :open { @stay.place } else { none },
     warm_minutes: @allowance.used_minutes(),
     remaining_minutes: @allowance.remaining_minutes(),
     is_over_allowance: @allowance.is_exceeded(),
   }
+}
+
+pub data PortionViews is Json { portions: List<PortionView> }
+
+pub fn views(edit tx: Tx, courier: Courier, ids: [Int], clock: Instant) -> PortionViews {
+  found = standings(edit tx, courier.as_viewer(), ids, clock)
+  PortionViews { portions: found.map(portion => portion.view()) }
 }
