@@ -11,7 +11,7 @@ test "a consignment is warm until someone records where it is" {
     _ = ship(sam, units: 12, allowance: 30)
     at_minute(10)
     expect sam.get("/consignments/1").json_at("portions")
-      == `[{"id":1,"consignment_id":1,"units":12,"state":"open","warm_minutes":10,"remaining_minutes":20,"is_over_allowance":false}]`
+      == `[{"id":1,"consignment_id":1,"units":12,"state":"open","made_from":[],"warm_minutes":10,"remaining_minutes":20,"is_over_allowance":false}]`
 
     at_minute(31)
     expect sam.get("/consignments/1").int_at("portions.0.remaining_minutes") == 0

@@ -1,6 +1,7 @@
 // Every write to a portion's history. Each is dated by the portion's own `now`, apart from losing
 // track of it, which can only add warm time. no_refunds.stet relies on that.
 import server/db { Tx }
+import server/row
 import ./access { Courier }
 import ./cooling { Instant }
 import ./exposure { Stay }
@@ -8,11 +9,13 @@ import ./times
 import ./tracking { Standing, State }
 
 pub fn arrive(edit tx: Tx, courier: Courier, portion: Standing, place: Int?) {
-  add_stay(edit tx, courier, portion, Stay { place, since: portion.now })
+  stay = Stay { place, since: portion.now }
+  add_stay(edit tx, courier, portion.consignment_id, portion.id, stay, portion.now)
 }
 
 pub fn lose_track(edit tx: Tx, courier: Courier, portion: Standing, since: Instant) {
-  add_stay(edit tx, courier, portion, Stay { place: none, since })
+  stay = Stay { place: none, since }
+  add_stay(edit tx, courier, portion.consignment_id, portion.id, stay, portion.now)
 }
 
 pub fn end(edit tx: Tx, courier: Courier, portion: Standing, state: State) {
@@ -23,12 +26,46 @@ pub fn end(edit tx: Tx, courier: Courier, portion: Standing, state: State) {
     """)
 }
 
-fn add_stay(edit tx: Tx, courier: Courier, portion: Standing, stay: Stay) {
+// Ends the sources, which are in one place, and begins a portion there for each count of `units`.
+// Returns the ids of the new ones.
+pub fn repack(
+  edit tx: Tx,
+  courier: Courier,
+  sources: [Standing],
+  units: [Int],
+  how: State,
+) -> List<Int> {
+  proved require units.sum() == sources.sum(source => source.units)
+
+  for source in sources { end(edit tx, courier, source, how) }
+
+  (first, made_from) = (sources[0], sources.map(source => source.id))
+  stay = Stay { place: first.stay.place, since: first.now }
+  units.map(count => {
+    id = row.required(tx.execute_one<Int>("""
+      insert into {access.editable_portions(courier)} (consignment_id, units, made_from, starts_at)
+      values ({first.consignment_id}, {count}, {made_from}::bigint[], {times.moment(first.now)})
+      returning id
+      """))
+
+    add_stay(edit tx, courier, first.consignment_id, id, stay, first.now)
+    id
+  })
+}
+
+fn add_stay(
+  edit tx: Tx,
+  courier: Courier,
+  consignment_id: Int,
+  portion_id: Int,
+  stay: Stay,
+  now: Instant,
+) {
   tx.execute("""
     insert into {access.editable_stays(courier)}
       (consignment_id, portion_id, place_id, since, filed_at, filed_by)
     values
-      ({portion.consignment_id}, {portion.id}, {stay.place}, {times.moment(stay.since)},
-       {times.moment(portion.now)}, {courier.id})
+      ({consignment_id}, {portion_id}, {stay.place}, {times.moment(stay.since)},
+       {times.moment(now)}, {courier.id})
     """)
 }

@@ -109,5 +109,23 @@ pub Migrations is db.Schema {
       "(select count(*) from stay where consignment_id = consignment.id) <= 10000",
       message: "A consignment can have at most 10,000 records of where it was.",
     ),
+    // A source is an earlier portion of the same consignment.
+    db.step("add_made_from", "alter table portion add made_from bigint[] not null default '\{}'"),
+    db_rules.always(
+      "units_add_up",
+      "consignment",
+      """
+        units = (
+          select coalesce(sum(units), 0) from portion
+          where consignment_id = consignment.id and state not in ('split', 'mixed'))
+        """,
+    ),
+    db_rules.on_update("sources_are_final", "portion", "new.made_from = old.made_from"),
+    db_rules.always(
+      "portion_quota",
+      "consignment",
+      "(select count(*) from portion where consignment_id = consignment.id) <= 1000",
+      message: "A consignment can have at most 1,000 portions, counting those that were repacked.",
+    ),
   ]
 }

@@ -15,12 +15,14 @@ import ./consignments
 import ./database
 import ./handoffs
 import ./places
+import ./repacking
 
 fn add_routes(edit router: http.Router<Text>) {
   accounts.add_routes(edit router)
   places.add_routes(edit router)
   consignments.add_routes(edit router)
   handoffs.add_routes(edit router)
+  repacking.add_routes(edit router)
   router.health("/healthz", () => true)
 }
 

@@ -60,6 +60,14 @@ pub fn move(courier: TestClient, portions: List<Int>, place: Int?) -> Reply {
   courier.post("/handoffs", naming(portions).put("place_id", place).finish())
 }
 
+pub fn split_up(courier: TestClient, portion: Int, units: List<Int>) -> Reply {
+  courier.post("/splits", json.object().put("portion", portion).put("units", units).finish())
+}
+
+pub fn mix_up(courier: TestClient, portions: List<Int>) -> Reply {
+  courier.post("/mixes", naming(portions).finish())
+}
+
 pub fn is_refused(reply: Reply, code: Str) -> Bool {
   reply.status() == 409 and reply.text_at("code") == code
 }

@@ -23,7 +23,15 @@ pub type State = open | split | mixed | delivered | discarded
 pub State is Json
 pub State is Row
 
-data PortionRow is Row { id: Int, units: Int, state: State, starts_at: Moment, ends_at: Moment? }
+data PortionRow is Row {
+  id: Int,
+  units: Int,
+  state: State,
+  made_from: List<Int>,
+  starts_at: Moment,
+  ends_at: Moment?,
+}
+
 data StayRow is Row { portion_id: Int, place_id: Int?, since: Moment, filed_at: Moment }
 
 // How a portion stands at the time `now`. `stay` is its latest.
@@ -32,6 +40,7 @@ pub data Standing {
   consignment_id: Int,
   units: Int,
   state: State,
+  made_from: List<Int>,
   stay: Stay,
   allowance: Allowance,
   now: Instant,
@@ -68,6 +77,7 @@ pub fn load(edit tx: Tx, viewer: Viewer, id: Int, clock: Instant) -> Tracked {
     consignment_id: id,
     units: rows[at].units,
     state: rows[at].state,
+    made_from: rows[at].made_from,
     stay: history.portions[at].stays.last()
       else Stay { place: none, since: history.portions[at].starts },
     allowance: Allowance { minutes: consignment.allowance_minutes, used_seconds: used[at] },
@@ -82,7 +92,9 @@ fn portions_of(rows: [PortionRow], stays: [StayRow]) -> List<Portion> {
   for at, row in rows { positions[row.id] = at }
 
   var portions = rows.map(row => Portion {
-    sources: [],
+    sources: row.made_from.map(
+      id => positions.get(id) else panic("a source is in the same consignment")
+    ),
     starts: row.starts_at.seconds(),
     ends: row.ends_at?.seconds(),
     stays: [],
@@ -135,6 +147,7 @@ pub data PortionView is Json {
   consignment_id: Int,
   units: Int,
   state: State,
+  made_from: List<Int>,
   place_id: Int?,
   warm_minutes: Int,
   remaining_minutes: Int,
@@ -147,6 +160,7 @@ pub fn Standing.view(self) -> PortionView {
     consignment_id: @consignment_id,
     units: @units,
     state: @state,
+    made_from: @made_from,
     place_id: if @state == :open { @stay.place } else { none },
     warm_minutes: @allowance.used_minutes(),
     remaining_minutes: @allowance.remaining_minutes(),
