@@ -67,7 +67,8 @@ pub spec fn are_exposures(used: [Int], history: History) -> Bool {
 
 // ## Working it out, one leg at a time
 
-pub data Leg { place: Int?, from: Instant, until: Instant, warm_seconds: Int }
+// `portion` is a position in the history.
+pub data Leg { portion: Size, place: Int?, from: Instant, until: Instant, warm_seconds: Int }
 
 pub fn History.log_of(self, place: Int?) -> [Report] {
   claim result == log_at(@logs, place)
@@ -75,14 +76,22 @@ pub fn History.log_of(self, place: Int?) -> [Report] {
   if place is some(id) and @logs.get(id) is some(log) { log } else { [] }
 }
 
-fn History.leg(self, place: Int?, from: Instant, until: Instant) -> Leg {
-  Leg { place, from, until, warm_seconds: cooling.warm_seconds(@log_of(place), from, until) }
+fn History.leg(self, portion: Size, place: Int?, from: Instant, until: Instant) -> Leg {
+  Leg {
+    portion,
+    place,
+    from,
+    until,
+    warm_seconds: cooling.warm_seconds(@log_of(place), from, until),
+  }
 }
 
 // A portion's own life in order, leaving out any stay that took no time.
-pub fn History.legs(self, portion: Portion) -> List<Leg> {
-  claim result.sum(leg => leg.warm_seconds) == own_exposure(self, portion)
+fn History.legs(self, position: Size) -> List<Leg> {
+  require position < @portions.size
+  claim result.sum(leg => leg.warm_seconds) == own_exposure(self, @portions[position])
 
+  portion = @portions[position]
   var legs = List<Leg>(), end = portion.ends else @now
   for at, stay in reverse portion.stays {
     invariant legs.sum(leg => leg.warm_seconds)
@@ -91,12 +100,12 @@ pub fn History.legs(self, portion: Portion) -> List<Leg> {
 
     proof latest_stay_decides(@logs, portion.stays[..at + 1], portion.starts, end)
     from = max(portion.starts, stay.since)
-    if from < end { legs.push(@leg(stay.place, from, end)) }
+    if from < end { legs.push(@leg(position, stay.place, from, end)) }
     end = min(end, stay.since)
   }
 
   proof unrecorded_time_is_warm(@logs, portion.stays[..0], portion.starts, end)
-  if portion.starts < end { legs.push(@leg(none, portion.starts, end)) }
+  if portion.starts < end { legs.push(@leg(position, none, portion.starts, end)) }
   legs.reverse()
   legs
 }
@@ -115,10 +124,33 @@ pub fn History.exposures(self) -> List<Int> {
     }
 
     inherited = if worst_source(portion.sources, used) is some(source) { used[source] } else { 0 }
-    used.push(inherited + @legs(portion).sum(leg => leg.warm_seconds))
+    used.push(inherited + @legs(at).sum(leg => leg.warm_seconds))
   }
 
   used
+}
+
+// The legs that led to a portion's exposure, from when the goods were shipped. Before a mix,
+// they're those of the source that was worst off.
+pub fn History.trail(self, position: Size) -> List<Leg> {
+  require position < @portions.size
+  claim result.sum(leg => leg.warm_seconds) == @exposures()[position]
+
+  used = @exposures()
+  var trail = List<Leg>(), next: Size? = position
+  while next is some(at) {
+    invariant if next is some(earlier) {
+      earlier < used.size and trail.sum(leg => leg.warm_seconds) + used[earlier] == used[position]
+    } else {
+      trail.sum(leg => leg.warm_seconds) == used[position]
+    }
+
+    trail.append(@legs(at).reversed())
+    next = worst_source(@portions[at].sources, used)
+  }
+
+  trail.reverse()
+  trail
 }
 
 // ## Proofs

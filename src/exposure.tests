@@ -32,11 +32,11 @@ test "the cold stops the count, and gives nothing back" {
 test "legs cover the gaps in the record, and the time after the packs wear out" {
   goods = portion([], 0, 60, [(fridge, 5), (none, 10), (plain_van, 14), (bag, 14)])
   history = history_at(99, [goods])
-  expect history.legs(goods) == [
-    Leg { place: none, from: 0, until: 5, warm_seconds: 5 },
-    Leg { place: fridge, from: 5, until: 10, warm_seconds: 0 },
-    Leg { place: none, from: 10, until: 14, warm_seconds: 4 },
-    Leg { place: bag, from: 14, until: 60, warm_seconds: 30 },
+  expect history.legs(0) == [
+    Leg { portion: 0, place: none, from: 0, until: 5, warm_seconds: 5 },
+    Leg { portion: 0, place: fridge, from: 5, until: 10, warm_seconds: 0 },
+    Leg { portion: 0, place: none, from: 10, until: 14, warm_seconds: 4 },
+    Leg { portion: 0, place: bag, from: 14, until: 60, warm_seconds: 30 },
   ]
   expect history.exposures() == [39]
 }
@@ -50,4 +50,6 @@ test "a part starts with the exposure of the whole, and a mix with the worst of 
   ])
 
   expect history.exposures() == [10, 10, 17, 19]
+  expect history.trail(3).map(leg => (leg.portion, leg.warm_seconds))
+    == [(0, 10), (2, 7), (2, 0), (3, 0), (3, 2)]
 }

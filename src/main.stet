@@ -14,6 +14,7 @@ import ./accounts
 import ./consignments
 import ./database
 import ./handoffs
+import ./legs
 import ./places
 import ./repacking
 
@@ -23,6 +24,7 @@ fn add_routes(edit router: http.Router<Text>) {
   consignments.add_routes(edit router)
   handoffs.add_routes(edit router)
   repacking.add_routes(edit router)
+  legs.add_routes(edit router)
   router.health("/healthz", () => true)
 }
 

@@ -1,0 +1,85 @@
+// Shows a shipper which legs used up a portion's allowance.
+import error
+import format { Flat }
+import json { Json }
+import server/db { Tx }
+import server/http
+import server/verbs { Verbs }
+import ./access { Viewer }
+import ./allowance { Allowance }
+import ./cooling
+import ./exposure { History, Leg }
+import ./places { Place }
+import ./times
+import ./tracking { PortionView }
+
+pub fn add_routes(edit router: http.Router<Text>) {
+  router.query("GET /portions/:id", show_portion)
+}
+
+type Cause = no_location | no_cooling | cooler_failed | packs_worn_out
+Cause is Json
+
+// `remaining_minutes` and `is_over_allowance` are as they stood at the end of the leg.
+data LegView is Json {
+  portion_id: Int,
+  place_id: Int?,
+  place_name: Text?,
+  from: Moment,
+  until: Moment,
+  warm_seconds: Int,
+  causes: List<Cause>,
+  remaining_minutes: Int,
+  is_over_allowance: Bool,
+}
+
+data PortionWithLegs is Json { portion: Flat<PortionView>, legs: List<LegView> }
+
+fn show_portion(viewer: Viewer, edit tx: Tx, id: Int) -> PortionWithLegs {
+  consignment_id =
+    error.found(tx.one<Int>("select consignment_id from {access.portions(viewer)} where id = {id}"))
+
+  now = times.now(edit tx)
+  tracked = tracking.load(edit tx, viewer, consignment_id, now)
+  at = tracked.standings.find_where(portion => portion.id == id) else panic("it was just found")
+  trail = tracked.history.trail(at)
+
+  place_ids = Set.of(trail.filter_map(leg => leg.place)).keys()
+  visited = tx.all<Place>("select * from {access.places()} where id = any({place_ids})")
+  names = Map.of(visited, place => (place.id.value, copy place.name))
+
+  var allowance = Allowance { minutes: tracked.consignment.allowance_minutes, used_seconds: 0 }
+  var legs = List<LegView>()
+  for leg in trail {
+    allowance.used_seconds += leg.warm_seconds
+    legs.push(LegView {
+      portion_id: tracked.standings[leg.portion].id,
+      place_id: leg.place,
+      place_name: if leg.place is some(place) { names.get(place) } else { none },
+      from: times.moment(leg.from),
+      until: times.moment(leg.until),
+      warm_seconds: leg.warm_seconds,
+      causes: causes(tracked.history, leg),
+      remaining_minutes: allowance.remaining_minutes(),
+      is_over_allowance: allowance.is_exceeded(),
+    })
+  }
+
+  PortionWithLegs { portion: Flat(tracked.standings[at].view()), legs }
+}
+
+fn causes(history: History, leg: Leg) -> List<Cause> {
+  if leg.place is none { return [:no_location] }
+  cooling.Condition.all
+    .filter(
+      condition => cooling.seconds_in(history.log_of(leg.place), condition, leg.from, leg.until) > 0
+    )
+    .filter_map(cause_of)
+}
+
+table cause_of(condition: cooling.Condition) -> Cause? {
+  :cold           => none
+  :no_cooling     => :no_cooling
+  :cooler_failed  => :cooler_failed
+  :packs_worn_out => :packs_worn_out
+}
