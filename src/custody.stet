@@ -3,13 +3,22 @@
 import server/db { Tx }
 import server/row
 import ./access { Courier }
-import ./cooling { Instant }
+import ./cooling { Instant, count_warm }
 import ./exposure { Stay }
+import ./reports { Outlook }
 import ./times
 import ./tracking { Standing, State }
 
 pub fn arrive(edit tx: Tx, courier: Courier, portion: Standing, place: Int?) {
   stay = Stay { place, since: portion.now }
+  add_stay(edit tx, courier, portion.consignment_id, portion.id, stay, portion.now)
+}
+
+pub fn depart(edit tx: Tx, courier: Courier, portion: Standing, carrier: Outlook, due: Instant) {
+  proved require portion.allowance.used_seconds + count_warm(carrier.log, portion.now, due)
+    <= portion.allowance.minutes * 60
+
+  stay = Stay { place: carrier.place_id, since: portion.now, due }
   add_stay(edit tx, courier, portion.consignment_id, portion.id, stay, portion.now)
 }
 
@@ -40,7 +49,8 @@ pub fn repack(
   for source in sources { end(edit tx, courier, source, how) }
 
   (first, made_from) = (sources[0], sources.map(source => source.id))
-  stay = Stay { place: first.stay.place, since: first.now }
+  due = sources.filter_map(source => source.stay.due).max()
+  stay = Stay { place: first.stay.place, since: first.now, due }
   units.map(count => {
     id = row.required(tx.execute_one<Int>("""
       insert into {access.editable_portions(courier)} (consignment_id, units, made_from, starts_at)
@@ -63,9 +73,9 @@ fn add_stay(
 ) {
   tx.execute("""
     insert into {access.editable_stays(courier)}
-      (consignment_id, portion_id, place_id, since, filed_at, filed_by)
+      (consignment_id, portion_id, place_id, since, due_at, filed_at, filed_by)
     values
       ({consignment_id}, {portion_id}, {stay.place}, {times.moment(stay.since)},
-       {times.moment(now)}, {courier.id})
+       {stay.due.map(times.moment)}, {times.moment(now)}, {courier.id})
     """)
 }

@@ -127,5 +127,7 @@ pub Migrations is db.Schema {
       "(select count(*) from portion where consignment_id = consignment.id) <= 1000",
       message: "A consignment can have at most 1,000 portions, counting those that were repacked.",
     ),
+    // A stay that's part of a trip has the time when that's due to end.
+    db.step("add_due_at", "alter table stay add due_at timestamptz"),
   ]
 }

@@ -1,10 +1,12 @@
 // How much warm time each portion of a consignment has used. It's never stored. It's derived from
 // where the goods have been and from those places' logs, so a failure that's reported late reaches
 // every portion that it touched, through any splits and mixes since.
+import ./allowance { Allowance }
 import ./cooling { Instant, Report, condition_at, count_warm }
 
-// From `since` until its next stay, a portion is in this place, or in no recorded place.
-pub data Stay { place: Int?, since: Instant }
+// From `since` until its next stay, a portion is in this place, or in no recorded place. If that's
+// for a trip, `due` is when the trip should end.
+pub data Stay { place: Int?, since: Instant, due: Instant? = none }
 
 // Some units that travel together. A portion ends when it's split, mixed, delivered or discarded.
 // `sources` has the positions of those that it was made from: one for a split, several for a mix,
@@ -182,5 +184,28 @@ pub proof fn repacking_hides_nothing(history: History, used: [Int]) {
   require are_exposures(used, history)
   claim every at, portion in history.portions {
     every source in portion.sources { used[at] >= used[source] }
+  }
+}
+
+// Goods that are let onto a trip don't spoil at any second of it, as their exposure will later be
+// counted, unless something new is reported. `trip` is the stay that the trip adds.
+pub proof fn no_trip_spoils_its_goods(
+  logs: Logs,
+  stays: [Stay],
+  trip: Stay,
+  allowance: Allowance,
+  due: Instant,
+  second: Int,
+) {
+  require allowance.used_seconds + count_warm(log_at(logs, trip.place), trip.since, due)
+    <= allowance.minutes * 60
+  require trip.since <= second <= due
+  decreases due - second
+  claim allowance.used_seconds + count_exposed(logs, stays + [trip], trip.since, second)
+    <= allowance.minutes * 60
+
+  latest_stay_decides(logs, stays + [trip], trip.since, second)
+  if second < due {
+    no_trip_spoils_its_goods(logs, stays, trip, allowance, due, second + 1)
   }
 }

@@ -17,6 +17,7 @@ import ./handoffs
 import ./legs
 import ./places
 import ./repacking
+import ./trips
 
 fn add_routes(edit router: http.Router<Text>) {
   accounts.add_routes(edit router)
@@ -25,6 +26,7 @@ fn add_routes(edit router: http.Router<Text>) {
   handoffs.add_routes(edit router)
   repacking.add_routes(edit router)
   legs.add_routes(edit router)
+  trips.add_routes(edit router)
   router.health("/healthz", () => true)
 }
 

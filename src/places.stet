@@ -9,7 +9,7 @@ import server/row_ids { Id }
 import server/verbs { Verbs }
 import ./access { Courier, Dispatcher, Places }
 import ./cooling { Condition, Instant, Report }
-import ./reports
+import ./reports { Outlook }
 import ./times
 
 pub fn add_routes(edit router: http.Router<Text>) {
@@ -21,12 +21,12 @@ pub fn add_routes(edit router: http.Router<Text>) {
   router.change("POST /places/:id/repair", report_repair)
 }
 
-pub table Kind     | has_cooler: Bool {
-  cold_depot       | true
-  warm_depot       | false
-  refrigerated_van | true
-  plain_van        | false
-  bag              | false
+pub table Kind     | has_cooler: Bool | travels: Bool {
+  cold_depot       | true             | false
+  warm_depot       | false            | false
+  refrigerated_van | true             | true
+  plain_van        | false            | true
+  bag              | false            | true
 }
 
 pub Kind is Json
@@ -42,6 +42,15 @@ pub data Place is Row { id: Id<Places>, name: Text, kind: Kind, pack_minutes: Mi
 
 pub fn find(edit tx: Tx, id: Int) -> Place {
   tx.find<Place>(access.places(), id) else fail error.not_found("there's no place {id}")
+}
+
+// The outlook of a van or a bag.
+pub fn carrier_outlook(edit tx: Tx, id: Int, now: Instant) -> Outlook {
+  if not find(edit tx, id).kind.travels {
+    fail error.conflict("place {id} isn't a van or a bag", code: "not_a_carrier")
+  }
+
+  reports.outlook(edit tx, id, now)
 }
 
 data PlaceView is Json {

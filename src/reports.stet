@@ -64,13 +64,13 @@ pub fn logs(edit tx: Tx, place_ids: [Int], from: Instant, until: Instant) -> Log
 }
 
 // As much of a place's log as it takes to say how it stands from `now` on.
-pub data Outlook { log: List<Report>, now: Instant }
+pub data Outlook { place_id: Int, log: List<Report>, now: Instant }
 
 // If the clock has been set back, the outlook's `now` waits at the time of the latest report.
 pub fn outlook(edit tx: Tx, place_id: Int, now: Instant) -> Outlook {
   latest = tx.one<ReportRow>(
     "select * from {access.reports()} where place_id = {place_id} order by id desc limit 1"
-  ) else return Outlook { log: [], now }
+  ) else return Outlook { place_id, log: [], now }
 
-  Outlook { log: [latest.report()], now: max(now, latest.filed_at.seconds()) }
+  Outlook { place_id, log: [latest.report()], now: max(now, latest.filed_at.seconds()) }
 }

@@ -68,6 +68,13 @@ pub fn mix_up(courier: TestClient, portions: List<Int>) -> Reply {
   courier.post("/mixes", naming(portions).finish())
 }
 
+pub fn set_off(courier: TestClient, portions: List<Int>, carrier: Int, minutes: Int) -> Reply {
+  courier.post(
+    "/trips",
+    naming(portions).put("carrier_id", carrier).put("minutes", minutes).finish(),
+  )
+}
+
 pub fn is_refused(reply: Reply, code: Str) -> Bool {
   reply.status() == 409 and reply.text_at("code") == code
 }

@@ -9,6 +9,7 @@ import ./allowance { Allowance }
 import ./cooling { Instant }
 import ./exposure { History, Portion, Stay }
 import ./reports
+import ./times
 
 pub data Consignment is Json, Row {
   id: Id<Consignments>,
@@ -32,7 +33,13 @@ data PortionRow is Row {
   ends_at: Moment?,
 }
 
-data StayRow is Row { portion_id: Int, place_id: Int?, since: Moment, filed_at: Moment }
+data StayRow is Row {
+  portion_id: Int,
+  place_id: Int?,
+  since: Moment,
+  filed_at: Moment,
+  due_at: Moment?,
+}
 
 // How a portion stands at the time `now`. `stay` is its latest.
 pub data Standing {
@@ -102,7 +109,11 @@ fn portions_of(rows: [PortionRow], stays: [StayRow]) -> List<Portion> {
 
   for row in stays {
     at = positions.get(row.portion_id) else panic("a stay is in its portion's consignment")
-    portions[at].stays.push(Stay { place: row.place_id, since: row.since.seconds() })
+    portions[at].stays.push(Stay {
+      place: row.place_id,
+      since: row.since.seconds(),
+      due: row.due_at?.seconds(),
+    })
   }
 
   portions
@@ -149,6 +160,7 @@ pub data PortionView is Json {
   state: State,
   made_from: List<Int>,
   place_id: Int?,
+  due_at: Moment?,
   warm_minutes: Int,
   remaining_minutes: Int,
   is_over_allowance: Bool,
@@ -162,6 +174,7 @@ pub fn Standing.view(self) -> PortionView {
     state: @state,
     made_from: @made_from,
     place_id: if @state == :open { @stay.place } else { none },
+    due_at: if @state == :open { @stay.due.map(times.moment) } else { none },
     warm_minutes: @allowance.used_minutes(),
     remaining_minutes: @allowance.remaining_minutes(),
     is_over_allowance: @allowance.is_exceeded(),
