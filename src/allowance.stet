@@ -1,4 +1,5 @@
 // What's left of a shipper's allowance. Time is counted in seconds, and only rounded to be shown.
+import json { Json }
 import ./cooling { Instant, Report, count_warm }
 
 pub data Allowance { minutes: Int, used_seconds: Int }
@@ -11,6 +12,21 @@ pub fn Allowance.tolerates(self, carrier: [Report], from: Instant, until: Instan
   claim result == (@used_seconds + count_warm(carrier, from, until) <= @minutes * 60)
 
   @used_seconds + cooling.warm_seconds(carrier, from, until) <= @minutes * 60
+}
+
+// A trip that's overdue can't be judged, since nobody knows how much of it is left.
+pub type Verdict = fits | needs_refrigerated_van | over_allowance | overdue
+pub Verdict is Json
+
+pub fn Allowance.verdict(self, carrier: [Report], now: Instant, due: Instant) -> Verdict {
+  spec is_too_warm = @used_seconds + count_warm(carrier, now, due) > @minutes * 60
+  claim (result == :over_allowance) == (@used_seconds > @minutes * 60)
+  claim if now <= due { (result == :fits) == not is_too_warm }
+  claim (result == :needs_refrigerated_van) == (is_too_warm and @used_seconds <= @minutes * 60)
+
+  if @is_exceeded() { return :over_allowance }
+  if now > due { return :overdue }
+  if @tolerates(carrier, now, due) { :fits } else { :needs_refrigerated_van }
 }
 
 pub fn Allowance.used_minutes(self) -> Int {

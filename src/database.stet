@@ -129,5 +129,12 @@ pub Migrations is db.Schema {
     ),
     // A stay that's part of a trip has the time when that's due to end.
     db.step("add_due_at", "alter table stay add due_at timestamptz"),
+    db.step(
+      "index_whereabouts",
+      """
+        create index open_portion on portion (id) where state = 'open';
+        create index stay_by_portion on stay (portion_id, id)
+        """,
+    ),
   ]
 }

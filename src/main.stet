@@ -13,6 +13,7 @@ import ./access { Role }
 import ./accounts
 import ./consignments
 import ./database
+import ./dispatch
 import ./handoffs
 import ./legs
 import ./places
@@ -27,6 +28,7 @@ fn add_routes(edit router: http.Router<Text>) {
   repacking.add_routes(edit router)
   legs.add_routes(edit router)
   trips.add_routes(edit router)
+  dispatch.add_routes(edit router)
   router.health("/healthz", () => true)
 }
 

@@ -1,0 +1,98 @@
+// Tells dispatchers which goods need a refrigerated van.
+import format { Flat }
+import json { Json }
+import sql { Row, Rows }
+import server/db { Page, Tx }
+import server/http
+import server/owned
+import server/verbs { Verbs }
+import ./access { Dispatcher, Portions }
+import ./allowance { Verdict }
+import ./cooling { Instant, Report }
+import ./places { Minutes }
+import ./reports
+import ./times
+import ./tracking { PortionView, Standing }
+
+pub fn add_routes(edit router: http.Router<Text>) {
+  router.query("GET /dispatch/next-trip", judge_next_trip)
+  router.query("GET /dispatch/under-way", judge_trips_under_way)
+}
+
+type Paging = owned.Wanted<100>
+data Advice is Json { portion: Flat<PortionView>, verdict: Verdict }
+
+// With no `carrier_id`, the trip has no cooling. `place_id` picks the portions that are there now.
+data NextTrip is http.Query { minutes: Minutes, carrier_id: Int? = none, place_id: Int? = none }
+
+// Judges each open portion on a trip that would set off now.
+fn judge_next_trip(
+  dispatcher: Dispatcher,
+  edit tx: Tx,
+  trip: NextTrip,
+  paging: Paging,
+) -> Page<Advice> {
+  var now = times.now(edit tx), log = List<Report>()
+  if trip.carrier_id is some(id) {
+    carrier = places.carrier_outlook(edit tx, id, now)
+    now = carrier.now
+    log = carrier.log
+  }
+
+  var rows = whereabouts(dispatcher)
+  if trip.place_id is some(id) { rows = rows.where("place_id = {id}") }
+
+  page = page_of_standings(edit tx, dispatcher, rows, paging, now)
+  items = page.items.map(portion => Advice {
+    portion: Flat(portion.view()),
+    verdict: portion.allowance.verdict(log, portion.now, portion.now + trip.minutes * 60),
+  })
+
+  Page { items, next: page.next }
+}
+
+// Judges each portion that's on a trip on the rest of that trip, as its carrier now stands.
+fn judge_trips_under_way(dispatcher: Dispatcher, edit tx: Tx, paging: Paging) -> Page<Advice> {
+  now = times.now(edit tx)
+  rows = whereabouts(dispatcher).where("due_at is not null")
+  page = page_of_standings(edit tx, dispatcher, rows, paging, now)
+  items = page.items.map(portion => {
+    (some(place), some(due)) = (portion.stay.place, portion.stay.due) else panic("it's on a trip")
+    carrier = reports.outlook(edit tx, place, now)
+    Advice {
+      portion: Flat(portion.view()),
+      verdict: portion.allowance.verdict(carrier.log, portion.now, due),
+    }
+  })
+
+  Page { items, next: page.next }
+}
+
+data Whereabouts is Row { id: Int, place_id: Int?, due_at: Moment? }
+
+// Each open portion, with its latest stay if it has one.
+fn whereabouts(dispatcher: Dispatcher) -> Rows<Whereabouts> {
+  viewer = dispatcher.as_courier().as_viewer()
+  """
+    select portion.id, latest.place_id, latest.due_at
+    from {access.portions(viewer)} left join lateral (
+      select place_id, due_at from {access.stays(viewer)}
+      where portion_id = portion.id order by id desc limit 1) as latest on true
+    where portion.state = 'open'
+    """
+}
+
+fn page_of_standings(
+  edit tx: Tx,
+  dispatcher: Dispatcher,
+  rows: Rows<Whereabouts>,
+  paging: Paging,
+  now: Instant,
+) -> Page<Standing> {
+  page = tx.page<Whereabouts>(rows, "id", paging.page())
+  ids = page.items.map(row => row.id)
+  Page {
+    items: tracking.open_portions(edit tx, dispatcher.as_courier(), ids, now),
+    next: page.next,
+  }
+}
