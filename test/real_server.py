@@ -1,0 +1,143 @@
+#!/usr/bin/env python3
+"""Runs two copies of the built server on one database, with the largest requests and with races."""
+import json
+import os
+import subprocess
+import time
+import urllib.error
+import urllib.request
+from concurrent.futures import ThreadPoolExecutor
+
+ADMIN = "the admin's token for this script"
+PORTS = [int(os.environ["PORT"]), int(os.environ["PORT"]) + 1]
+
+
+def call(token, path, body=None, copy=0):
+    request = urllib.request.Request(
+        f"http://127.0.0.1:{PORTS[copy]}{path}",
+        data=None if body is None else json.dumps(body).encode(),
+        headers={"authorization": f"Bearer {token}", "content-type": "application/json"},
+    )
+    try:
+        with urllib.request.urlopen(request, timeout=60) as reply:
+            return reply.status, json.load(reply)
+    except urllib.error.HTTPError as refusal:
+        return refusal.code, json.load(refusal)
+
+
+def ok(token, path, body=None, copy=0):
+    status, reply = call(token, path, body, copy)
+    assert status in (200, 201), (path, status, reply)
+    return reply
+
+
+def wait_until_up(port):
+    for _ in range(600):
+        try:
+            return urllib.request.urlopen(f"http://127.0.0.1:{port}/healthz", timeout=5).close()
+        except OSError:
+            time.sleep(0.1)
+    raise TimeoutError("the server didn't start")
+
+
+def account(role):
+    added = ok(ADMIN, "/accounts", {"name": role, "role": role})
+    return ok(ADMIN, f"/accounts/{added['id']}/token", {})["token"]
+
+
+def ids(reply):
+    return [portion["id"] for portion in reply["portions"]]
+
+
+def ship(shipper, units):
+    return ok(shipper, "/consignments", {"description": "é" * 200, "units": units, "allowance_minutes": 60})
+
+
+def one_consignment_at_its_limits(shipper, dispatcher, van):
+    consignment = ship(shipper, 1_000_000_000)
+    parts = ids(ok(dispatcher, "/splits", {"portion": ids(consignment)[0], "units": [2_000_000] * 500}))
+    [mixed] = ids(ok(dispatcher, "/mixes", {"portions": parts}))
+    too_many = call(dispatcher, "/splits", {"portion": mixed, "units": [2_000_000] * 500})
+    assert too_many[0] == 409 and "1,000 portions" in too_many[1]["error"], too_many
+
+    # That makes 1,000 portions and 999 records of where they were, so there's room for 18 trips.
+    units = [2_000_000] * 497 + [6_000_000]
+    parts = ids(ok(dispatcher, "/splits", {"portion": mixed, "units": units}))
+    for _ in range(18):
+        ok(dispatcher, "/trips", {"portions": parts, "carrier_id": van, "minutes": 30})
+    too_many = call(dispatcher, "/handoffs", {"portions": parts, "place_id": van})
+    assert too_many[0] == 409 and "10,000 records" in too_many[1]["error"], too_many
+
+    assert len(ok(dispatcher, "/dispatch/under-way")["items"]) == 100
+    assert ok(shipper, f"/portions/{parts[-1]}")["units"] == 6_000_000
+    ok(dispatcher, "/deliveries", {"portions": parts})
+    portions = ok(shipper, f"/consignments/{consignment['id']}")["portions"]
+    assert len(portions) == 1000
+    assert sum(portion["units"] for portion in portions if portion["state"] == "delivered") == 10**9
+
+
+def a_full_van(shipper, dispatcher, van):
+    with ThreadPoolExecutor(8) as pool:
+        load = list(pool.map(lambda _: ids(ship(shipper, 1))[0], range(500)))
+    assert ids(ok(dispatcher, "/trips", {"portions": load, "carrier_id": van, "minutes": 90})) == load
+    ok(dispatcher, f"/places/{van}/failure", {})
+    for path in ["/dispatch/under-way", "/dispatch/next-trip?minutes=90"]:
+        assert [item["verdict"] for item in ok(dispatcher, path)["items"]] == ["needs_refrigerated_van"] * 100
+    assert call(dispatcher, "/trips", {"portions": load, "carrier_id": van, "minutes": 90})[0] == 409
+    ok(dispatcher, "/discards", {"portions": load})
+
+
+def both_copies_split_one_portion(shipper, dispatcher):
+    for _ in range(10):
+        consignment = ship(shipper, 9)
+
+        def split(n):
+            return call(dispatcher, "/splits", {"portion": ids(consignment)[0], "units": [n, 9 - n]}, n % 2)[0]
+
+        with ThreadPoolExecutor(8) as pool:
+            statuses = sorted(pool.map(split, range(1, 9)))
+        assert statuses == [201] + [409] * 7, statuses
+        portions = ok(shipper, f"/consignments/{consignment['id']}")["portions"]
+        assert sum(portion["units"] for portion in portions if portion["state"] == "open") == 9
+
+
+def couriers_move_parts_of_one_consignment(shipper, dispatcher, van):
+    parts = ids(ok(dispatcher, "/splits", {"portion": ids(ship(shipper, 16))[0], "units": [1] * 16}))
+
+    def work(part):
+        for _ in range(5):
+            ok(dispatcher, "/handoffs", {"portions": [part], "place_id": van}, part % 2)
+        ok(dispatcher, "/deliveries", {"portions": [part]}, part % 2)
+
+    with ThreadPoolExecutor(16) as pool:
+        list(pool.map(work, parts))
+
+
+def timed(check, *arguments):
+    began = time.monotonic()
+    check(*arguments)
+    print(f"{check.__name__}: {time.monotonic() - began:.1f} s", flush=True)
+
+
+def main():
+    servers = [
+        subprocess.Popen([os.environ["PROGRAM"]], env={**os.environ, "PORT": str(port), "ADMIN_TOKEN": ADMIN})
+        for port in PORTS
+    ]
+    try:
+        for port in PORTS:
+            wait_until_up(port)
+        shipper, dispatcher = account("shipper"), account("dispatcher")
+        van = ok(dispatcher, "/places", {"name": "Van", "kind": "refrigerated_van"})["id"]
+        timed(one_consignment_at_its_limits, shipper, dispatcher, van)
+        timed(a_full_van, shipper, dispatcher, van)
+        timed(both_copies_split_one_portion, shipper, dispatcher)
+        timed(couriers_move_parts_of_one_consignment, shipper, dispatcher, van)
+    finally:
+        for server in servers:
+            server.terminate()
+        for server in servers:
+            server.wait()
+
+
+main()
