@@ -1,10 +1,14 @@
 stet 55 sha384:26ddffcae810c9e652173bd82c143449b901fbec22662ef3d37be99e9c436ea6b13803723d2f2c6d0cbd96cded67af8a
 
-// All that this program may access. If its code needs more, stet check says what to add.
+// All that this program may access.
 limits src/main.stet
   may listen on ($HOST or 127.0.0.1):($PORT or 8080)
   may connect to $DATABASE_URL
 
-  // One file says which rows a statement can reach. Plain SQL can reach any (stet doc POSTGRES).
+  // One file says which rows a statement can reach.
   only src/access may use server/tables
   nobody may use db.unchecked
+
+  // Each kind of record is written in one place, beside the rules for it.
+  only src/custody may use src/access.editable_portions, src/access.editable_stays
+  only src/reports may use src/access.editable_reports
