@@ -14,3 +14,18 @@
 5. Repacking never hides exposure. A part keeps that of the whole, and a mix takes the worst of what went into it.
 6. A trip that would exceed the remaining allowance is refused, and any other may go.
 7. No other shipper sees my consignments.
+
+## Other rules
+- Time is counted in whole seconds. Used minutes are shown rounded up, and remaining minutes rounded down, never below 0.
+- Goods that have used exactly their allowance are still good. One second more, and every trip is refused, even in a refrigerated van.
+- An arrival, a delivery, a repair and fresh cold packs count from when they're recorded. Only bad news can be backdated, and no time can be in the future.
+- A handoff's `left_at` can't be earlier than the portion's latest handoff, trip or repacking.
+- A new refrigerated place starts out cold. A new bag is warm until it has packs.
+- A failure lasts from its `since` until the next repair or fresh packs to be recorded, so it overrules any that were recorded before it. A bag can fail too.
+- A trip is judged on its carrier as that stands: a running cooler is expected to keep running, a failed one to stay failed, and packs not to be replaced.
+- A trip lasts until the portion's next handoff, trip, delivery or discard. The parts of a split stay on it, and a mix takes the latest due time of what went into it.
+- Portions have to be in the same place to be mixed. New portions start where their sources were.
+- A request that names several portions is done for all of them or for none.
+- A consignment's units and allowance can't be changed, and nothing is ever deleted.
+- If the database's clock is set back, a consignment's time waits at its latest record until the clock catches up.
+- A consignment that has reached a quota can't be moved or repacked past it, but can still be delivered or discarded.
