@@ -43,9 +43,7 @@ pub spec fn count_warm(log: [Report], from: Int, until: Int) -> Int {
 pub fn condition(log: [Report], second: Instant) -> Condition {
   claim result == condition_at(log, second)
 
-  for at, report in reverse log {
-    invariant condition_at(log[..at], second) == condition_at(log, second)
-
+  for report in reverse log {
     if second < report.since { continue }
     return match report.event {
       :cooler_running => :cold

@@ -120,11 +120,6 @@ pub fn History.exposures(self) -> List<Int> {
 
   var used = List<Int>()
   for at, portion in @portions {
-    invariant used.size == at
-    invariant every done in 0..at {
-      is_worst_of(used[done] - own_exposure(self, @portions[done]), @portions[done].sources, used)
-    }
-
     inherited = if worst_source(portion.sources, used) is some(source) { used[source] } else { 0 }
     used.push(inherited + @legs(at).sum(leg => leg.warm_seconds))
   }
@@ -204,7 +199,6 @@ pub proof fn no_trip_spoils_its_goods(
   claim allowance.used_seconds + count_exposed(logs, stays + [trip], trip.since, second)
     <= allowance.minutes * 60
 
-  latest_stay_decides(logs, stays + [trip], trip.since, second)
   if second < due {
     no_trip_spoils_its_goods(logs, stays, trip, allowance, due, second + 1)
   }

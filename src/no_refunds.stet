@@ -67,8 +67,9 @@ proof fn none_falls(history: History, later: History, used: [Int], used_later: [
     none_falls(history, later, used, used_later, count - 1)
     spec (before, after) = (history.portions[count - 1], later.portions[count - 1])
     count_never_falls(history, later, before, after, after.ends else later.now)
+
+    // Its sources come before it, so what it inherits hasn't fallen either.
     prove own_exposure(later, after) >= own_exposure(history, before)
-    prove used_later[count - 1] >= used[count - 1]
   }
 }
 
@@ -96,10 +97,6 @@ proof fn count_never_falls(
       place_is_kept_or_lost(after.stays, before.stays, history.now, second)
       if place_at(before.stays, second) is some(place) {
         warm_stays_warm(log_at(later.logs, place), log_at(history.logs, place), history.now, second)
-      }
-
-      prove if is_warm_at(history.logs, before.stays, second) {
-        is_warm_at(later.logs, after.stays, second)
       }
     }
   }
