@@ -1,6 +1,5 @@
 // Compares the server with a plain model, which is written from the spec and shares no code with
 // it. The model notes where everything is, and what's cold, for each minute that passes.
-import arrays
 import json
 import server/scenarios { TestClient }
 import ./scenes {
@@ -30,12 +29,12 @@ data Goods {
 data Model {
   now: Int = 0,
   goods: List<Goods>,
-  cold_minutes_left: [Int; 4] = [1_000, 1_000, 0, 0],
-  was_cold: List<[Bool; 4]> = [],
+  cold_minutes_left: List<Int> = [1_000, 1_000, 0, 0],
+  was_cold: List<List<Bool>> = [],
 }
 
 fn Model.pass_minute(edit self) {
-  @was_cold.push(arrays.map(@cold_minutes_left, left => left > 0))
+  @was_cold.push(@cold_minutes_left.map(left => left > 0))
   for edit left in @cold_minutes_left { left = max(left - 1, 0) }
   for edit goods in @goods {
     if goods.is_open {
