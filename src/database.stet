@@ -136,5 +136,33 @@ pub Migrations is db.Schema {
         create index stay_by_portion on stay (portion_id, id)
         """,
     ),
+    // What a portion inherits is read from its `made_from` and `starts_at`, so the next three rules
+    // leave no way to drop a source, or the time between a source's end and its own start.
+    db_rules.on_insert("portions_begin_open", "portion", "new.state = 'open'"),
+    db_rules.on_insert(
+      "sources_end_as_it_starts",
+      "portion",
+      """
+        (select count(*) = cardinality(new.made_from) and (count(*) < 2 or sum(units) = new.units)
+         from portion
+         where id = any(new.made_from) and id < new.id and consignment_id = new.consignment_id
+           and ends_at = new.starts_at
+           and state = case cardinality(new.made_from) when 1 then 'split' else 'mixed' end)
+        """,
+    ),
+    db_rules.on_update(
+      "no_source_is_left_out",
+      "portion",
+      """
+        new.state not in ('split', 'mixed') or (
+          select case new.state when 'split' then sum(units) = new.units else count(*) = 1 end
+          from portion where consignment_id = new.consignment_id and new.id = any(made_from))
+        """,
+    ),
+    db_rules.on_insert(
+      "stay_is_in_its_consignment",
+      "stay",
+      "new.consignment_id = (select consignment_id from portion where id = new.portion_id)",
+    ),
   ]
 }

@@ -2,7 +2,7 @@
 import sql
 import server/scenarios
 import server/test_db
-import ./scenes { move, new_account, new_place, ship, split_up, with_server }
+import ./scenes { at_minute, move, new_account, new_place, ship, split_up, time_at, with_server }
 
 with scenarios
 
@@ -22,13 +22,15 @@ fn outcome(statements: [sql.Statement]) -> Text {
 fn broke(rule: Str) -> Text { "it broke the rule {rule}" }
 fn violated(constraint: Str) -> Text { "a value is invalid (violates {constraint})" }
 
-// Portion 1 has been split into 2 and 3, in place 1.
+// Portion 1 has been split into 2, 3 and 4, in place 1. Portion 5 is all of consignment 2.
 fn with_a_split(scene: fn()) {
   with_server(() => {
-    cal = new_account("cal", "courier")
-    goods = ship(new_account("sam", "shipper"), units: 10, allowance: 30)
+    (sam, cal) = (new_account("sam", "shipper"), new_account("cal", "courier"))
+    goods = ship(sam, units: 10, allowance: 30)
     _ = move(cal, [goods], new_place("Fridge", "cold_depot"))
-    _ = split_up(cal, goods, [4, 6])
+    _ = split_up(cal, goods, [4, 3, 3])
+    _ = ship(sam, units: 4, allowance: 30)
+    at_minute(0)
     scene()
   })
 }
@@ -82,5 +84,77 @@ test "the database only lets bad news be backdated" {
           """,
       ]) == if event == "failure" { "accepted" } else { violated("only_failures_are_backdated") }
     }
+  })
+}
+
+fn end(portions: List<Int>, how: Text) -> sql.Statement {
+  "update portion set state = {how}, ends_at = {time_at(0)} where id = any({portions})"
+}
+
+fn begin(
+  units: Int,
+  from: List<Int>,
+  late_by: Duration = 0s,
+  consignment: Int = 1,
+) -> sql.Statement {
+  """
+    insert into portion (consignment_id, units, made_from, starts_at)
+    values ({consignment}, {units}, {from}::bigint[], {time_at(0) + late_by})
+    """
+}
+
+test "the database accepts a split or a mix that's recorded as it happened" {
+  with_a_split(() => {
+    expect outcome([end([2], "split"), begin(1, [2]), begin(3, [2])]) == "accepted"
+    expect outcome([end([3, 4], "mixed"), begin(6, [4, 3])]) == "accepted"
+  })
+}
+
+// Each of these keeps every consignment's total of units.
+test "the database refuses a portion that would inherit the wrong exposure" {
+  with_a_split(() => {
+    (bad_source, left_out) = (broke("sources_end_as_it_starts"), broke("no_source_is_left_out"))
+
+    // It starts before or after its sources end.
+    for gap in [-1s, 1s] {
+      expect outcome([end([3, 4], "mixed"), begin(6, [3, 4], late_by: gap)]) == bad_source
+    }
+
+    // It also names a source twice, or one that's open, ended long ago, missing or someone else's.
+    for extra in [3, 2, 1, 99, 5] {
+      expect outcome([end([3, 4], "mixed"), begin(6, [3, 4, extra])]) == bad_source
+    }
+
+    // Two consignments trade their goods.
+    expect outcome([begin(4, [5]), begin(4, [2], consignment: 2), end([2, 5], "split")])
+      == bad_source
+
+    // Some of the goods come out with no past, or with that of another portion.
+    expect outcome([end([2], "split"), begin(4, [])]) == left_out
+    expect outcome([end([2], "split"), begin(1, [2]), begin(3, [])]) == left_out
+    expect outcome([end([3, 4], "split"), begin(5, [3]), begin(1, [4])]) == left_out
+    expect outcome([end([2, 3, 4], "mixed"), begin(7, [2, 3]), begin(3, [])]) == left_out
+    expect outcome([end([2, 3, 4], "mixed"), begin(10, [2, 3])]) == bad_source
+    expect outcome([end([3, 4], "mixed"), begin(5, [3, 4]), begin(1, [])]) == bad_source
+    expect outcome([end([3], "mixed"), begin(3, [3])]) == bad_source
+
+    // A portion that's added as already split would have no parts to answer for.
+    expect outcome([
+      """
+        insert into portion (consignment_id, units, state, starts_at, ends_at)
+        values (1, 1, 'split', now(), now())
+        """,
+    ]) == broke("portions_begin_open")
+  })
+}
+
+test "the database refuses a stay that its portion's consignment wouldn't load" {
+  with_a_split(() => {
+    expect outcome([
+      """
+        insert into stay (consignment_id, portion_id, since, filed_at, filed_by)
+        values (2, 2, now(), now(), 1)
+        """,
+    ]) == broke("stay_is_in_its_consignment")
   })
 }
