@@ -164,5 +164,23 @@ pub Migrations is db.Schema {
       "stay",
       "new.consignment_id = (select consignment_id from portion where id = new.portion_id)",
     ),
+    // The constraints on backdating go by `filed_at`, so that can't be in the past either. Nor can
+    // a portion's end, which stops its count. `now()` is when the transaction began.
+    db_rules.on_insert(
+      "stays_are_filed_now",
+      "stay",
+      "new.filed_at >= date_trunc('second', now())",
+    ),
+    db_rules.on_insert(
+      "reports_are_filed_now",
+      "cooling_report",
+      "new.filed_at >= date_trunc('second', now())",
+    ),
+    db_rules.on_update(
+      "portions_end_now",
+      "portion",
+      "new.id = old.id and new.ends_at >= date_trunc('second', now())",
+    ),
+    db_rules.on_delete("portions_are_kept", "portion", "false"),
   ]
 }

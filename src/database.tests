@@ -158,3 +158,35 @@ test "the database refuses a stay that its portion's consignment wouldn't load" 
     ]) == broke("stay_is_in_its_consignment")
   })
 }
+
+test "the database refuses a record that says it was filed earlier than it was" {
+  with_a_split(() => {
+    for when in [time_at(0) - 1s, time_at(0)] {
+      is_now = when == time_at(0)
+      expect outcome([
+        """
+          insert into stay (consignment_id, portion_id, place_id, since, filed_at, filed_by)
+          values (1, 2, 1, {when}, {when}, 1)
+          """,
+      ]) == if is_now { "accepted" } else { broke("stays_are_filed_now") }
+      expect outcome([
+        """
+          insert into cooling_report (place_id, event, since, filed_at, filed_by)
+          values (1, 'cooler_running', {when}, {when}, 1)
+          """,
+      ]) == if is_now { "accepted" } else { broke("reports_are_filed_now") }
+      expect outcome(["update portion set state = 'delivered', ends_at = {when} where id = 2"])
+        == if is_now { "accepted" } else { broke("portions_end_now") }
+    }
+  })
+}
+
+test "the database keeps a portion that was never anywhere, and its id" {
+  with_a_split(() => {
+    expect outcome(["delete from portion where id = 5", "delete from consignment where id = 2"])
+      == broke("portions_are_kept")
+    expect outcome([
+      "update portion set id = 99, state = 'delivered', ends_at = now() where id = 5",
+    ]) == broke("portions_end_now")
+  })
+}
