@@ -15,7 +15,9 @@ pub fn arrive(edit tx: Tx, courier: Courier, portion: Standing, place: Int?) {
 }
 
 pub fn depart(edit tx: Tx, courier: Courier, portion: Standing, carrier: Outlook, due: Instant) {
-  proved require portion.allowance.used_seconds + count_warm(carrier.log, portion.now, due)
+  proved require portion.now >= carrier.now
+  proved require portion.allowance.used_seconds
+      + count_warm(carrier.log_from(portion.now), portion.now, due)
     <= portion.allowance.minutes * 60
 
   stay = Stay { place: carrier.place_id, since: portion.now, due }

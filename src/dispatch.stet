@@ -8,7 +8,7 @@ import server/owned
 import server/verbs { Verbs }
 import ./access { Dispatcher, Portions }
 import ./allowance { Verdict }
-import ./cooling { Instant, Report }
+import ./cooling { Instant }
 import ./places { Minutes }
 import ./reports
 import ./times
@@ -32,20 +32,19 @@ fn judge_next_trip(
   trip: NextTrip,
   paging: Paging,
 ) -> Page<Advice> {
-  var now = times.now(edit tx), log = List<Report>()
-  if trip.carrier_id is some(id) {
-    carrier = places.carrier_outlook(edit tx, id, now)
-    now = carrier.now
-    log = carrier.log
-  }
+  clock = times.now(edit tx)
+  carrier = trip.carrier_id.map(id => places.carrier_outlook(edit tx, id, clock))
 
   var rows = whereabouts(dispatcher)
   if trip.place_id is some(id) { rows = rows.where("place_id = {id}") }
 
-  page = page_of_standings(edit tx, dispatcher, rows, paging, now)
-  items = page.items.map(portion => Advice {
-    portion: Flat(portion.view()),
-    verdict: portion.allowance.verdict(log, portion.now, portion.now + trip.minutes * 60),
+  page = page_of_standings(edit tx, dispatcher, rows, paging, carrier?.now else clock)
+  items = page.items.map(portion => {
+    log = if carrier is some(outlook) { outlook.log_from(portion.now) } else { [] }
+    Advice {
+      portion: Flat(portion.view()),
+      verdict: portion.allowance.verdict(log, portion.now, portion.now + trip.minutes * 60),
+    }
   })
 
   Page { items, next: page.next }
@@ -58,10 +57,10 @@ fn judge_trips_under_way(dispatcher: Dispatcher, edit tx: Tx, paging: Paging) ->
   page = page_of_standings(edit tx, dispatcher, rows, paging, now)
   items = page.items.map(portion => {
     (some(place), some(due)) = (portion.stay.place, portion.stay.due) else panic("it's on a trip")
-    carrier = reports.outlook(edit tx, place, now)
+    logs = reports.logs(edit tx, [place], from: portion.now, until: due)
     Advice {
       portion: Flat(portion.view()),
-      verdict: portion.allowance.verdict(carrier.log, portion.now, due),
+      verdict: portion.allowance.verdict(logs.get(place) else [], portion.now, due),
     }
   })
 

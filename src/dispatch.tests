@@ -56,3 +56,19 @@ test "when a cooler fails on the road, a dispatcher learns which goods won't mak
     expect verdicts(dee.get("/dispatch/under-way")) == ["1 fits", "2 overdue"]
   })
 }
+
+test "a trip is judged on its carrier's whole log, even if the clock has been set back" {
+  with_server(() => {
+    (sam, dee) = (new_account("sam", "shipper"), new_account("dee", "dispatcher"))
+    van = new_place("Van", "refrigerated_van")
+    at_minute(0)
+    _ = set_off(dee, [ship(sam, units: 1, allowance: 10)], van, minutes: 60)
+    at_minute(30)
+    _ = dee.post("/places/{van}/repair", "")
+
+    at_minute(5)  // The van was cold before that report, too.
+    expect verdicts(dee.get("/dispatch/under-way")) == ["1 fits"]
+    expect verdicts(dee.get("/dispatch/next-trip?minutes=60&carrier_id={van}")) == ["1 fits"]
+    expect set_off(dee, [1], van, minutes: 60).status() == 201
+  })
+}

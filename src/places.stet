@@ -64,13 +64,14 @@ data PlaceView is Json {
 
 fn view(edit tx: Tx, place: Place, now: Instant) -> PlaceView {
   outlook = reports.outlook(edit tx, place.id.value, now)
+  log = outlook.log_from(outlook.now)
   PlaceView {
     id: place.id,
     name: place.name,
     kind: place.kind,
     pack_minutes: place.pack_minutes,
-    condition: cooling.condition(outlook.log, outlook.now),
-    packs_wear_out_at: if outlook.log.last()?.event is some(:packs_loaded(worn_out_at)) {
+    condition: cooling.condition(log, outlook.now),
+    packs_wear_out_at: if log.last()?.event is some(:packs_loaded(worn_out_at)) {
       times.moment(worn_out_at)
     } else {
       none

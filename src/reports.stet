@@ -2,7 +2,7 @@
 import sql { Row }
 import server/db { Tx }
 import ./access { Courier }
-import ./cooling { Event, Instant, Report }
+import ./cooling { Event, Instant, Report, condition_at, count_warm }
 import ./exposure { Logs }
 import ./times
 
@@ -15,7 +15,7 @@ data ReportRow is Row {
   since: Moment,
   worn_out_at: Moment?,
   filed_at: Moment,
-}
+} where since <= filed_at
 
 fn ReportRow.report(self) -> Report {
   event: Event = match @event {
@@ -64,13 +64,33 @@ pub fn logs(edit tx: Tx, place_ids: [Int], from: Instant, until: Instant) -> Log
 }
 
 // As much of a place's log as it takes to say how it stands from `now` on.
-pub data Outlook { place_id: Int, log: List<Report>, now: Instant }
+pub type Outlook { pub readonly place_id: Int, log: List<Report>, pub readonly now: Instant }
+  claim every report in @log { report.since <= @now }
+
+// The log says nothing of any time before `now`, so a caller has to show that it won't look there.
+pub fn Outlook.log_from(self, second: Instant) -> [Report] {
+  proved require second >= @now
+
+  @log
+}
 
 // If the clock has been set back, the outlook's `now` waits at the time of the latest report.
 pub fn outlook(edit tx: Tx, place_id: Int, now: Instant) -> Outlook {
+  claim if succeeds { result.place_id == place_id and result.now >= now }
+
   latest = tx.one<ReportRow>(
     "select * from {access.reports()} where place_id = {place_id} order by id desc limit 1"
   ) else return Outlook { place_id, log: [], now }
 
   Outlook { place_id, log: [latest.report()], now: max(now, latest.filed_at.seconds()) }
+}
+
+// An outlook has only the last report, and gives the same answers as the whole log.
+pub proof fn last_report_is_enough(outlook: Outlook, whole: [Report], from: Int, until: Int) {
+  require outlook.log == whole.last_items(1), from >= outlook.now
+  decreases until - from
+  claim condition_at(outlook.log, from) == condition_at(whole, from)
+  claim count_warm(outlook.log, from, until) == count_warm(whole, from, until)
+
+  if from < until { last_report_is_enough(outlook, whole, from, until - 1) }
 }

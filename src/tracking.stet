@@ -57,6 +57,10 @@ pub data Standing {
 pub data Tracked { consignment: Consignment, history: History, standings: List<Standing> }
 
 pub fn load(edit tx: Tx, viewer: Viewer, id: Int, clock: Instant) -> Tracked {
+  claim if succeeds {
+    every standing in result.standings { standing.now >= clock }
+  }
+
   consignment = error.found(tx.find<Consignment>(access.consignments(viewer), id))
   rows = tx.all<PortionRow>(
     "select * from {access.portions(viewer)} where consignment_id = {id} order by id"
@@ -126,6 +130,11 @@ pub type PortionIds = List<Int>
 
 // The standings of these portions, in the same order. They may be from several consignments.
 fn standings(edit tx: Tx, viewer: Viewer, ids: [Int], clock: Instant) -> List<Standing> {
+  claim if succeeds {
+    result.size == ids.size
+      and every at, standing in result { standing.id == ids[at] and standing.now >= clock }
+  }
+
   consignment_ids = tx.all<Int>(
     "select distinct consignment_id from {access.portions(viewer)} where id = any({ids}) order by 1"
   )
@@ -133,7 +142,11 @@ fn standings(edit tx: Tx, viewer: Viewer, ids: [Int], clock: Instant) -> List<St
   wanted = Set.of(ids)
   var found = Map<Int, Standing>()
   for consignment_id in consignment_ids {
+    invariant every id, kept in found { kept.id == id and kept.now >= clock }
+
     for standing in load(edit tx, viewer, consignment_id, clock).standings {
+      invariant every id, kept in found { kept.id == id and kept.now >= clock }
+
       if wanted.has(standing.id) { found[standing.id] = standing }
     }
   }

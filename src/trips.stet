@@ -20,11 +20,11 @@ fn start_trip(courier: Courier, edit tx: Tx, trip: NewTrip) -> Created<PortionVi
   clock = times.now(edit tx)
   carrier = places.carrier_outlook(edit tx, trip.carrier_id, clock)
   for portion in tracking.open_portions(edit tx, courier, trip.portions, carrier.now) {
-    due = portion.now + trip.minutes * 60
+    (log, due) = (carrier.log_from(portion.now), portion.now + trip.minutes * 60)
 
     // Failing rolls back the portions that were already loaded.
-    if not portion.allowance.tolerates(carrier.log, portion.now, due) {
-      fail refusal(portion, cooling.warm_seconds(carrier.log, portion.now, due))
+    if not portion.allowance.tolerates(log, portion.now, due) {
+      fail refusal(portion, cooling.warm_seconds(log, portion.now, due))
     }
 
     custody.depart(edit tx, courier, portion, carrier, due)
