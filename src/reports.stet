@@ -45,6 +45,7 @@ pub fn file(edit tx: Tx, courier: Courier, place_id: Int, report: Report, now: I
 
 // The reports that bear on these places between two times, including both. A report that dates
 // from `from` or earlier overrules all those before it, so each log begins with the last such one.
+// trimming.stet proves that this changes no answer.
 pub fn logs(edit tx: Tx, place_ids: [Int], from: Instant, until: Instant) -> Logs {
   rows = tx.all<ReportRow>("""
     select report.*

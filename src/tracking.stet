@@ -10,6 +10,7 @@ import ./cooling { Instant }
 import ./exposure { History, Portion, Stay }
 import ./reports
 import ./times
+import ./trimming { is_within }
 
 pub data Consignment is Json, Row {
   id: Id<Consignments>,
@@ -61,6 +62,13 @@ pub fn load(edit tx: Tx, viewer: Viewer, id: Int, clock: Instant) -> Tracked {
     every standing in result.standings { standing.now >= clock }
   }
 
+  // The logs were asked for wherever and whenever the goods have been.
+  claim if succeeds {
+    any reports.logs(_, places, from, until) returned logs {
+      identical(logs, result.history.logs) and is_within(result.history, places, from, until)
+    }
+  }
+
   consignment = error.found(tx.find<Consignment>(access.consignments(viewer), id))
   rows = tx.all<PortionRow>(
     "select * from {access.portions(viewer)} where consignment_id = {id} order by id"
@@ -76,8 +84,8 @@ pub fn load(edit tx: Tx, viewer: Viewer, id: Int, clock: Instant) -> Tracked {
   portions = portions_of(rows, stays)
   logs = reports.logs(
     edit tx,
-    Set.of(stays.filter_map(stay => stay.place_id)).keys(),
-    from: portions[0].starts,
+    places_visited(portions),
+    from: portions.map(portion => portion.starts).min() else now,
     until: portions.map(portion => portion.ends else now).max() else now,
   )
 
@@ -96,6 +104,16 @@ pub fn load(edit tx: Tx, viewer: Viewer, id: Int, clock: Instant) -> Tracked {
   })
 
   Tracked { consignment, history, standings }
+}
+
+fn places_visited(portions: [Portion]) -> List<Int> {
+  claim every portion in portions {
+    every stay in portion.stays {
+      if stay.place is some(place) { result.has(place) }
+    }
+  }
+
+  Set.of(portions.flat_map(portion => portion.stays.filter_map(stay => stay.place))).keys()
 }
 
 fn portions_of(rows: [PortionRow], stays: [StayRow]) -> List<Portion> {
