@@ -7,7 +7,8 @@ import ./cooling { Instant, count_warm }
 import ./exposure { Stay }
 import ./reports { Outlook }
 import ./times
-import ./tracking { Standing, State }
+import ./tracking { Standing }
+import ./records
 
 pub fn arrive(edit tx: Tx, courier: Courier, portion: Standing, place: Int?) {
   stay = Stay { place, since: portion.now }
@@ -29,7 +30,7 @@ pub fn lose_track(edit tx: Tx, courier: Courier, portion: Standing, since: Insta
   add_stay(edit tx, courier, portion.consignment_id, portion.id, stay, portion.now)
 }
 
-pub fn end(edit tx: Tx, courier: Courier, portion: Standing, state: State) {
+pub fn end(edit tx: Tx, courier: Courier, portion: Standing, state: records.State) {
   tx.must_change("""
     update {access.editable_portions(courier)}
     set state = {state}, ends_at = {times.moment(portion.now)}, ended_by = {courier.id}
@@ -44,7 +45,7 @@ pub fn repack(
   courier: Courier,
   sources: [Standing],
   units: [Int],
-  how: State,
+  how: records.State,
 ) -> List<Int> {
   proved require units.sum() == sources.sum(source => source.units)
 

@@ -9,7 +9,8 @@ import ./access { Courier }
 import ./custody
 import ./places
 import ./times
-import ./tracking { PortionIds, PortionViews, State }
+import ./tracking { PortionIds, PortionViews }
+import ./records
 
 pub fn add_routes(edit router: http.Router<Text>) {
   router.change("POST /handoffs", hand_off)
@@ -51,7 +52,7 @@ fn discard(courier: Courier, edit tx: Tx, ending: Ending) -> Created<PortionView
   Created(end_all(edit tx, courier, ending.portions, :discarded))
 }
 
-fn end_all(edit tx: Tx, courier: Courier, ids: [Int], state: State) -> PortionViews {
+fn end_all(edit tx: Tx, courier: Courier, ids: [Int], state: records.State) -> PortionViews {
   now = times.now(edit tx)
   for portion in tracking.open_portions(edit tx, courier, ids, now) {
     custody.end(edit tx, courier, portion, state)

@@ -11,6 +11,7 @@ import ./exposure { History, Portion, Stay }
 import ./reports
 import ./times
 import ./trimming { is_within }
+import ./records { PortionRow, Records, State, StayRow, are_read_from }
 
 pub data Consignment is Json, Row {
   id: Id<Consignments>,
@@ -20,46 +21,33 @@ pub data Consignment is Json, Row {
   allowance_minutes: Int,
 }
 
-// Only an open portion can be moved or repacked. The others have stopped counting.
-pub type State = open | split | mixed | delivered | discarded
-pub State is Json
-pub State is Row
-
-data PortionRow is Row {
-  id: Int,
-  units: Int,
-  state: State,
-  made_from: List<Int>,
-  starts_at: Moment,
-  ends_at: Moment?,
-}
-
-data StayRow is Row {
-  portion_id: Int,
-  place_id: Int?,
-  since: Moment,
-  filed_at: Moment,
-  due_at: Moment?,
-}
-
-// How a portion stands at the time `now`. `stay` is its latest.
-pub data Standing {
-  id: Int,
-  consignment_id: Int,
-  units: Int,
-  state: State,
-  made_from: List<Int>,
-  stay: Stay,
-  allowance: Allowance,
-  now: Instant,
+// How a portion stands at the time `now`. `stay` is its latest. Only `load` makes one.
+pub type Standing {
+  pub readonly id: Int,
+  pub readonly consignment_id: Int,
+  pub readonly units: Int,
+  pub readonly state: State,
+  pub readonly made_from: List<Int>,
+  pub readonly stay: Stay,
+  pub readonly allowance: Allowance,
+  pub readonly now: Instant,
 }
 
 // The standings are in the same order as the history's portions.
 pub data Tracked { consignment: Consignment, history: History, standings: List<Standing> }
 
 pub fn load(edit tx: Tx, viewer: Viewer, id: Int, clock: Instant) -> Tracked {
+  // The history is the one that the rows tell, and each standing is that of its own row.
   claim if succeeds {
-    every standing in result.standings { standing.now >= clock }
+    any read_records(_, _, asked) returned records {
+      asked == id
+        and are_read_from(result.history.portions, records)
+        and result.history.now == records.now(clock)
+        and result.standings.size == records.rows.size
+        and every at, row in records.rows {
+          result.standings[at].id == row.id and result.standings[at].units == row.units
+        }
+    }
   }
 
   // The logs were asked for wherever and whenever the goods have been.
@@ -69,19 +57,19 @@ pub fn load(edit tx: Tx, viewer: Viewer, id: Int, clock: Instant) -> Tracked {
     }
   }
 
+  // Each portion has used its own exposure, out of the allowance that the shipper stated.
+  claim if succeeds {
+    every at, standing in result.standings {
+      standing.allowance.used_seconds == result.history.exposures()[at]
+        and standing.allowance.minutes == result.consignment.allowance_minutes
+        and standing.now == result.history.now
+        and standing.now >= clock
+    }
+  }
+
   consignment = error.found(tx.find<Consignment>(access.consignments(viewer), id))
-  rows = tx.all<PortionRow>(
-    "select * from {access.portions(viewer)} where consignment_id = {id} order by id"
-  )
-  stays =
-    tx.all<StayRow>("select * from {access.stays(viewer)} where consignment_id = {id} order by id")
-
-  // If the clock has been set back, `now` waits at the time of the consignment's latest record.
-  var now = clock
-  for row in rows { now = max(now, (row.ends_at else row.starts_at).seconds()) }
-  for stay in stays { now = max(now, stay.filed_at.seconds()) }
-
-  portions = portions_of(rows, stays)
+  records = read_records(edit tx, viewer, id)
+  (portions, now) = (records.portions(), records.now(clock))
   logs = reports.logs(
     edit tx,
     places_visited(portions),
@@ -90,7 +78,7 @@ pub fn load(edit tx: Tx, viewer: Viewer, id: Int, clock: Instant) -> Tracked {
   )
 
   history = History { portions, logs, now }
-  used = history.exposures()
+  (rows, used) = (records.rows[..], history.exposures())
   standings = List.filled_by(rows.size, at => Standing {
     id: rows[at].id,
     consignment_id: id,
@@ -106,6 +94,17 @@ pub fn load(edit tx: Tx, viewer: Viewer, id: Int, clock: Instant) -> Tracked {
   Tracked { consignment, history, standings }
 }
 
+fn read_records(edit tx: Tx, viewer: Viewer, id: Int) -> Records {
+  Records {
+    rows: tx.all<PortionRow>(
+      "select * from {access.portions(viewer)} where consignment_id = {id} order by id"
+    ),
+    stays: tx.all<StayRow>(
+      "select * from {access.stays(viewer)} where consignment_id = {id} order by id"
+    ),
+  }
+}
+
 fn places_visited(portions: [Portion]) -> List<Int> {
   claim every portion in portions {
     every stay in portion.stays {
@@ -114,31 +113,6 @@ fn places_visited(portions: [Portion]) -> List<Int> {
   }
 
   Set.of(portions.flat_map(portion => portion.stays.filter_map(stay => stay.place))).keys()
-}
-
-fn portions_of(rows: [PortionRow], stays: [StayRow]) -> List<Portion> {
-  var positions = Map<Int, Size>()
-  for at, row in rows { positions[row.id] = at }
-
-  var portions = rows.map(row => Portion {
-    sources: row.made_from.map(
-      id => positions.get(id) else panic("a source is in the same consignment")
-    ),
-    starts: row.starts_at.seconds(),
-    ends: row.ends_at?.seconds(),
-    stays: [],
-  })
-
-  for row in stays {
-    at = positions.get(row.portion_id) else panic("a stay is in its portion's consignment")
-    portions[at].stays.push(Stay {
-      place: row.place_id,
-      since: row.since.seconds(),
-      due: row.due_at?.seconds(),
-    })
-  }
-
-  portions
 }
 
 // ## Portions that a request names
@@ -188,7 +162,7 @@ pub data PortionView is Json {
   id: Int,
   consignment_id: Int,
   units: Int,
-  state: State,
+  state: records.State,
   made_from: List<Int>,
   place_id: Int?,
   due_at: Moment?,
