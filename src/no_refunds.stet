@@ -1,14 +1,116 @@
 // The proof that used minutes never come back, however the record grows.
 //
-// It rests on one rule about what may be added, which the routes have to keep: only bad news may
-// be dated before it's filed. That's a cooler's failure, or goods having left their recorded place.
+// It rests on one rule about what may be added, which the database checks at each commit: only bad
+// news may be dated before it's filed. That's a cooler's failure, or goods having left their
+// recorded place.
 import ./cooling { Report, condition_at }
 import ./exposure {
   History, Logs, Portion, Stay, are_exposures, count_exposed, is_warm_at, log_at, own_exposure,
   place_at,
 }
+import ./records { PortionRow, Records, StayRow, are_read_from, is_past, stays_of }
+import ./trimming { are_trimmed, is_within }
+
+// ## From one read of the database to the next
+
+// What one call of `tracking.load` had: the rows, what it asked of the logs, and its answers.
+// `whole_logs` has every report in the database.
+pub spec data Reading {
+  records: Records,
+  whole_logs: Logs,
+  places: List<Int>,
+  from: Int,
+  until: Int,
+  history: History,
+  used: List<Int>,
+}
+
+// `load` claims each of these but the last, which is what the statement in `reports.logs` does.
+pub spec fn is_loaded(it: Reading) -> Bool {
+  are_read_from(it.history.portions, it.records)
+    and is_past(it.records, it.history.now)
+    and are_exposures(it.used, it.history)
+    and is_within(it.history, it.places, it.from, it.until)
+    and are_trimmed(it.history.logs, it.whole_logs, it.places, it.from, it.until)
+}
+
+// All that database.stet lets happen to a consignment's rows, in transactions that begin at `now`
+// or later. The comments name the rules that check each part.
+pub spec fn has_only_grown(later: Records, records: Records, now: Int) -> Bool {
+  // portions_are_kept
+  later.rows.size >= records.rows.size
+    and (every at, row in records.rows { has_at_most_ended(later.rows[at], row, now) })
+    and has_only_more_stays(later.stays, records.stays, now)
+}
+
+spec fn has_at_most_ended(later: PortionRow, row: PortionRow, now: Int) -> Bool {
+  // portions_only_end, sources_are_final and portions_end_now
+  later.id == row.id
+    and later.made_from == row.made_from
+    and later.starts_at == row.starts_at
+    and (later.ends_at == row.ends_at
+      or (row.ends_at is none and later.ends_at is some(ended) and ended.seconds() >= now))
+}
+
+spec fn has_only_more_stays(later: [StayRow], stays: [StayRow], now: Int) -> Bool {
+  // stays_are_kept, stays_are_final, stays_are_filed_now and arrivals_are_never_backdated
+  stays.size <= later.size and later[..stays.size] == stays and every at in stays.size..later.size {
+    later[at].filed_at.seconds() >= now
+      and (later[at].since == later[at].filed_at or later[at].place_id is none)
+  }
+}
+
+// No portion has used less at a later read, whatever the database has accepted in between.
+pub proof fn no_later_read_shows_less(first: Reading, second: Reading) {
+  require is_loaded(first), is_loaded(second), second.history.now >= first.history.now
+  require has_only_grown(second.records, first.records, first.history.now)
+  require are_later_logs(second.whole_logs, first.whole_logs, first.history.now)
+  claim first.used.size <= second.used.size
+  claim every at in 0..first.used.size { second.used[at] >= first.used[at] }
+
+  spec before = History { ..first.history, logs: first.whole_logs }
+  spec after = History { ..second.history, logs: second.whole_logs }
+  trimming.trimming_keeps_exposures(
+    first.history, before, first.places, first.from, first.until, first.used,
+  )
+  trimming.trimming_keeps_exposures(
+    second.history, after, second.places, second.from, second.until, second.used,
+  )
+  grown_records_are_later(after, before, second.records, first.records)
+  used_time_never_falls(before, after, first.used, second.used)
+}
+
+proof fn grown_records_are_later(
+  later: History,
+  history: History,
+  grown: Records,
+  records: Records,
+) {
+  require are_read_from(history.portions, records), are_read_from(later.portions, grown)
+  require is_past(records, history.now), has_only_grown(grown, records, history.now)
+  claim every at, portion in history.portions {
+    is_later_portion(later.portions[at], portion, history.now)
+  } by {
+    more_stays_are_later(grown.stays, records.stays, records.rows[at].id, history.now)
+    prove every k in 0..portion.sources.size { later.portions[at].sources[k] == portion.sources[k] }
+    prove later.portions[at].sources == portion.sources
+  }
+}
+
+proof fn more_stays_are_later(later: [StayRow], stays: [StayRow], portion_id: Int, now: Int) {
+  require has_only_more_stays(later, stays, now)
+  decreases later.size
+  claim are_later_stays(stays_of(later, portion_id), stays_of(stays, portion_id), now)
+
+  if later.size > stays.size {
+    more_stays_are_later(later[..later.size - 1], stays, portion_id, now)
+  }
+}
+
+// ## From one history to a later one
 
 spec fn is_later_log(later: [Report], log: [Report], now: Int) -> Bool {
+  // reports_are_kept, reports_are_final, reports_are_filed_now and only_failures_are_backdated
   log.size <= later.size
     and later[..log.size] == log
     and every at in log.size..later.size { later[at].event is :failure or later[at].since >= now }

@@ -59,7 +59,7 @@ pub spec fn is_within(history: History, places: [Int], from: Int, until: Int) ->
   }
 }
 
-spec fn are_trimmed(logs: Logs, whole: Logs, places: [Int], from: Int, until: Int) -> Bool {
+pub spec fn are_trimmed(logs: Logs, whole: Logs, places: [Int], from: Int, until: Int) -> Bool {
   every place in places {
     log_at(logs, place) == trimmed(log_at(whole, place), from, until)
   }
