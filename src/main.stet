@@ -12,13 +12,32 @@ import server/http
 import ./access { Role }
 import ./accounts
 import ./consignments
+import ./custody
 import ./database
 import ./dispatch
 import ./handoffs
 import ./legs
 import ./places
 import ./repacking
+import ./reports
+import ./times
 import ./trips
+
+// Whatever a route saves is dated no earlier than the clock that its transaction read, unless it's
+// bad news. So no route can give used minutes back (no_refunds.stet).
+claim before custody.add_stay(_, _, _, _, stay, filed) inside db.change {
+  (any times.now(_) returned clock { clock <= filed })
+    and (stay.since == filed or (stay.since < filed and stay.place is none))
+}
+
+claim before custody.end(_, _, portion, _) inside db.change {
+  any times.now(_) returned clock { clock <= portion.now }
+}
+
+claim before reports.file(_, _, _, report, filed) inside db.change {
+  (any times.now(_) returned clock { clock <= filed })
+    and (report.since == filed or (report.since < filed and report.event is :failure))
+}
 
 fn add_routes(edit router: http.Router<Text>) {
   accounts.add_routes(edit router)
