@@ -21,6 +21,7 @@ pub Verdict is Json
 pub fn Allowance.verdict(self, carrier: [Report], now: Instant, due: Instant) -> Verdict {
   spec is_too_warm = @used_seconds + count_warm(carrier, now, due) > @minutes * 60
   claim (result == :over_allowance) == (@used_seconds > @minutes * 60)
+  claim (result == :overdue) == (now > due and @used_seconds <= @minutes * 60)
   claim if now <= due { (result == :fits) == not is_too_warm }
   claim (result == :needs_refrigerated_van) == (is_too_warm and @used_seconds <= @minutes * 60)
 

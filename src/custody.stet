@@ -20,6 +20,9 @@ pub fn depart(edit tx: Tx, courier: Courier, portion: Standing, carrier: Outlook
   proved require portion.allowance.used_seconds
       + count_warm(carrier.log_from(portion.now), portion.now, due)
     <= portion.allowance.minutes * 60
+  claim any add_stay(_, _, _, id, stay, _) returned _ {
+    id == portion.id and stay == Stay { place: carrier.place_id, since: portion.now, due }
+  }
 
   stay = Stay { place: carrier.place_id, since: portion.now, due }
   add_stay(edit tx, courier, portion.consignment_id, portion.id, stay, portion.now)

@@ -46,6 +46,12 @@ pub fn find(edit tx: Tx, id: Int) -> Place {
 
 // The outlook of a van or a bag.
 pub fn carrier_outlook(edit tx: Tx, id: Int, now: Instant) -> Outlook {
+  claim if fails {
+    find failed _
+      or reports.outlook failed _
+      or any find(_, _) returned place { place.kind is :cold_depot | :warm_depot }
+  }
+
   if not find(edit tx, id).kind.travels {
     fail error.conflict("place {id} isn't a van or a bag", code: "not_a_carrier")
   }

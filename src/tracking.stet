@@ -148,6 +148,15 @@ fn standings(edit tx: Tx, viewer: Viewer, ids: [Int], clock: Instant) -> List<St
 
 // Fails unless every one of them is open.
 pub fn open_portions(edit tx: Tx, courier: Courier, ids: [Int], clock: Instant) -> List<Standing> {
+  claim if succeeds {
+    every portion in result { portion.state == :open }
+  }
+
+  claim if fails {
+    standings failed _
+      or any standings(_, _, _, _) returned found { found.any(portion => portion.state != :open) }
+  }
+
   found = standings(edit tx, courier.as_viewer(), ids, clock)
   if found.first_where(portion => portion.state != :open) is some(ended) {
     fail error.conflict("portion {ended.id} has been {ended.state}", code: "not_open")
