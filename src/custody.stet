@@ -1,5 +1,5 @@
 // Every write to a portion's history. Each is dated by the portion's own `now`, apart from losing
-// track of it, which can only add warm time. no_refunds.stet relies on that.
+// track of it, which can only add warm time. The claims in main.stet hold every route to that.
 import server/db { Tx }
 import server/row
 import ./access { Courier }
@@ -51,6 +51,17 @@ pub fn repack(
   how: records.State,
 ) -> List<Int> {
   proved require units.sum() == sources.sum(source => source.units)
+  proved require sources.size > 0 and every source in sources {
+    source.state == :open
+      and source.consignment_id == sources[0].consignment_id
+      and source.stay.place == sources[0].stay.place
+  }
+
+  // Repacking moves nothing into the cold, and starts no trip.
+  claim before add_stay(_, _, _, _, stay, _) {
+    (every source in sources { stay.place == source.stay.place })
+      and (stay.due is none or any source in sources { source.stay.due == stay.due })
+  }
 
   for source in sources { end(edit tx, courier, source, how) }
 

@@ -181,6 +181,13 @@ pub data PortionView is Json {
 }
 
 pub fn Standing.view(self) -> PortionView {
+  spec used = @allowance.used_seconds
+  spec allowed = @allowance.minutes * 60
+  claim result.id == @id and result.units == @units
+  claim (result.warm_minutes - 1) * 60 < used <= result.warm_minutes * 60
+  claim result.remaining_minutes == max(allowed - used, 0) / 60
+  claim result.is_over_allowance == (used > allowed)
+
   PortionView {
     id: @id,
     consignment_id: @consignment_id,
