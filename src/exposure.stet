@@ -72,6 +72,17 @@ pub spec fn are_exposures(used: [Int], history: History) -> Bool {
 // `portion` is a position in the history.
 pub data Leg { portion: Size, place: Int?, from: Instant, until: Instant, warm_seconds: Int }
 
+// The portion was in the leg's place for all of it, and it has that place's warm seconds.
+pub spec fn is_true_leg(history: History, leg: Leg) -> Bool {
+  leg.portion < history.portions.size
+    and history.portions[leg.portion].starts <= leg.from < leg.until
+    and leg.until <= (history.portions[leg.portion].ends else history.now)
+    and (every second in leg.from..leg.until {
+      place_at(history.portions[leg.portion].stays, second) == leg.place
+    })
+    and leg.warm_seconds == count_warm(log_at(history.logs, leg.place), leg.from, leg.until)
+}
+
 pub fn History.log_of(self, place: Int?) -> [Report] {
   claim result == log_at(@logs, place)
 
@@ -92,6 +103,7 @@ fn History.leg(self, portion: Size, place: Int?, from: Instant, until: Instant) 
 fn History.legs(self, position: Size) -> List<Leg> {
   require position < @portions.size
   claim result.sum(leg => leg.warm_seconds) == own_exposure(self, @portions[position])
+  claim every leg in result { leg.portion == position and is_true_leg(self, leg) }
 
   portion = @portions[position]
   var legs = List<Leg>(), end = portion.ends else @now
@@ -99,6 +111,11 @@ fn History.legs(self, position: Size) -> List<Leg> {
     invariant legs.sum(leg => leg.warm_seconds)
         + count_exposed(@logs, portion.stays[..at], portion.starts, end)
       == own_exposure(self, portion)
+    invariant every leg in legs { leg.portion == position and is_true_leg(self, leg) }
+    invariant end <= (portion.ends else @now)
+    invariant every second in portion.starts..end {
+      place_at(portion.stays, second) == place_at(portion.stays[..at], second)
+    }
 
     proof latest_stay_decides(@logs, portion.stays[..at + 1], portion.starts, end)
     from = max(portion.starts, stay.since)
@@ -132,6 +149,7 @@ pub fn History.exposures(self) -> List<Int> {
 pub fn History.trail(self, position: Size) -> List<Leg> {
   require position < @portions.size
   claim result.sum(leg => leg.warm_seconds) == @exposures()[position]
+  claim every leg in result { is_true_leg(self, leg) }
 
   used = @exposures()
   var trail = List<Leg>(), next: Size? = position
@@ -141,6 +159,8 @@ pub fn History.trail(self, position: Size) -> List<Leg> {
     } else {
       trail.sum(leg => leg.warm_seconds) == used[position]
     }
+
+    invariant every leg in trail { is_true_leg(self, leg) }
 
     trail.append(@legs(at).reversed())
     next = worst_source(@portions[at].sources, used)

@@ -7,8 +7,8 @@ import server/http
 import server/verbs { Verbs }
 import ./access { Viewer }
 import ./allowance { Allowance }
-import ./cooling
-import ./exposure { History, Leg }
+import ./cooling { count_in }
+import ./exposure { History, Leg, log_at }
 import ./places { Place }
 import ./times
 import ./tracking { PortionView }
@@ -69,6 +69,17 @@ fn show_portion(viewer: Viewer, edit tx: Tx, id: Int) -> PortionWithLegs {
 }
 
 fn causes(history: History, leg: Leg) -> List<Cause> {
+  // A cause is listed exactly if it held for some of the leg.
+  spec log = log_at(history.logs, leg.place)
+  claim if leg.place is none {
+    result == [:no_location]
+  } else {
+    not result.has(:no_location)
+      and result.has(:no_cooling) == (count_in(log, :no_cooling, leg.from, leg.until) > 0)
+      and result.has(:cooler_failed) == (count_in(log, :cooler_failed, leg.from, leg.until) > 0)
+      and result.has(:packs_worn_out) == (count_in(log, :packs_worn_out, leg.from, leg.until) > 0)
+  }
+
   if leg.place is none { return [:no_location] }
   cooling.Condition.all
     .filter(
