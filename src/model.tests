@@ -1,54 +1,75 @@
 // Compares the server with a plain model, which is written from the spec and shares no code with
-// it. The model notes where everything is, and what's cold, for each minute that passes.
-import json
-import server/scenarios { TestClient }
+// it. The model notes where everything is, and what's cold, for each second that passes.
+import json { Json }
+import server/scenarios { Reply, TestClient }
 import ./scenes {
-  at_minute, fail_cooler, mix_up, move, naming, new_account, new_bag, new_place, set_off, ship,
-  split_up, time_at, with_server,
+  fail_cooler, mix_up, naming, new_account, new_bag, new_place, set_clock, set_off, ship, split_up,
+  time_at, with_server,
 }
 
 with scenarios
 
-const allowance = 12
-const pack_minutes = 4
+// ## The model
+
+// Each consignment's, in minutes.
+const allowances = [9, 3]
+const pack_minutes = 2
 
 // In the order that the scene adds them.
 type Spot = fridge | cold_van | bag | plain_van
 fn Spot.id(self) -> Int { Int(self) + 1 }
 
-// A route has one place for each minute. Goods that were mixed have come by several routes.
+type Cooling = running | packs(seconds_left: Int) | failed | absent
+
+// `life` has a place for each second of this portion's own. A route lists the portions that some
+// of its goods have been in, ending with this one. Goods that were mixed have come by several.
 data Goods {
   id: Int,
+  consignment: Int,
   units: Int,
-  routes: List<List<Spot?>>,
-  spot: Spot?,
+  routes: List<List<Int>>,
+  born: Int,
   arrived: Int,
-  is_open: Bool,
+  spot: Spot? = none,
+  due: Int? = none,
+  life: List<Spot?> = [],
+  state: Text = "open",
 }
 
+fn Goods.is_open(self) -> Bool { @state == "open" }
+fn Goods.allowed_seconds(self) -> Int { allowances[@consignment - 1] * 60 }
+
+// `now` counts seconds from the start. `past` has each spot's cooling for each of them.
 data Model {
   now: Int = 0,
-  goods: List<Goods>,
-  cold_minutes_left: List<Int> = [1_000, 1_000, 0, 0],
-  was_cold: List<List<Bool>> = [],
+  goods: List<Goods> = [],
+  cooling: List<Cooling> = [:running, :running, :absent, :absent],
+  past: List<List<Cooling>> = [],
 }
 
-fn Model.pass_minute(edit self) {
-  @was_cold.push(@cold_minutes_left.map(left => left > 0))
-  for edit left in @cold_minutes_left { left = max(left - 1, 0) }
+fn Cooling.is_cold(self) -> Bool { self is :running or (self is :packs(left) and left > 0) }
+
+fn Cooling.a_second_later(self) -> Cooling {
+  if self is :packs(left) { :packs(left - 1) } else { self }
+}
+
+fn Model.pass_second(edit self) {
+  @past.push(@cooling)
+  for edit cooling in @cooling { cooling = cooling.a_second_later() }
   for edit goods in @goods {
-    if goods.is_open {
-      for edit route in goods.routes { route.push(goods.spot) }
-    }
+    if goods.is_open() { goods.life.push(goods.spot) }
   }
 
   @now += 1
 }
 
-fn Model.warm_on(self, route: [Spot?]) -> Int {
+fn Model.warm_on(self, route: [Int]) -> Int {
   var warm = 0
-  for minute, spot in route {
-    if not (spot is some(known) and @was_cold[minute][Int(known)]) { warm += 1 }
+  for id in route {
+    goods = @goods[id - 1]
+    for age, spot in goods.life {
+      if not (spot is some(known) and @past[goods.born + age][Int(known)].is_cold()) { warm += 1 }
+    }
   }
 
   warm
@@ -56,124 +77,294 @@ fn Model.warm_on(self, route: [Spot?]) -> Int {
 
 fn Model.warm(self, goods: Goods) -> Int { goods.routes.map(route => @warm_on(route)).max() else 0 }
 
-// The position of an open portion, or of an ended one if there are no others.
-fn Model.pick(self, choice: Int) -> Int {
-  open = @goods.filter(goods => goods.is_open)
-  if open.is_empty() { 0 } else { open[choice % open.size].id - 1 }
+// The warm seconds that the goods would have after this long in the carrier, or with no cooling.
+fn Model.warm_after(self, goods: Goods, carrier: Spot?, seconds: Int) -> Int {
+  var warm = @warm(goods), cooling = carrier.map(spot => @cooling[Int(spot)]) else Cooling.absent
+  for _ in 0..seconds {
+    if not cooling.is_cold() { warm += 1 }
+    cooling = cooling.a_second_later()
+  }
+
+  warm
 }
 
-fn Model.add(edit self, units: Int, take routes: List<List<Spot?>>, spot: Spot?) {
-  @goods.push(Goods { id: @goods.size + 1, units, routes, spot, arrived: @now, is_open: true })
+// Ends the sources, and returns the ids of the new portions.
+fn Model.repack(edit self, ids: [Int], counts: [Int], how: Str) -> List<Int> {
+  sources = ids.map(id => copy @goods[id - 1])
+  for id in ids { @goods[id - 1].state = how }
+  counts.map(units => {
+    id = @goods.size + 1
+    @goods.push(Goods {
+      id,
+      consignment: sources[0].consignment,
+      units,
+      routes: sources.flat_map(source => source.routes.map(route => route + [id])),
+      born: @now,
+      arrived: @now,
+      spot: sources[0].spot,
+      due: sources.filter_map(source => source.due).max(),
+    })
+
+    id
+  })
 }
 
-type Few = Int where 0 <= it <= 5
+// ## What the server should show
+
+fn moment(second: Int) -> Moment { time_at(0) + 1s * second }
+
+data Seen is Json {
+  id: Int,
+  consignment_id: Int,
+  units: Int,
+  state: Text,
+  place_id: Int?,
+  due_at: Moment?,
+  warm_minutes: Int,
+  remaining_minutes: Int,
+  is_over_allowance: Bool,
+}
+
+fn Model.seen(self, goods: Goods) -> Seen {
+  warm = @warm(goods)
+  Seen {
+    id: goods.id,
+    consignment_id: goods.consignment,
+    units: goods.units,
+    state: goods.state,
+    place_id: if goods.is_open() { goods.spot.map(spot => spot.id()) } else { none },
+    due_at: if goods.is_open() { goods.due.map(moment) } else { none },
+    warm_minutes: (warm + 59) / 60,
+    remaining_minutes: max(goods.allowed_seconds() - warm, 0) / 60,
+    is_over_allowance: warm > goods.allowed_seconds(),
+  }
+}
+
+fn portions_in(reply: Reply) -> List<Seen> { json.decode<List<Seen>>(reply.json_at("portions")) }
+
+// ## Actions
+
+type Few = Int where 0 <= it <= 7
+type Picks = List<Few> where 1 <= it.size <= 3
+
+// Many of these add up to whole minutes, or miss them by a second.
+fn seconds(choice: Few) -> Int { [0, 1, 60, 59, 0, 61, 120, 17][choice] }
+
+// The ids of some open portions. A 7 picks the first portion, which has been split.
+fn Model.pick(self, picks: [Few]) -> List<Int> {
+  open = @goods.filter(goods => goods.is_open())
+  var ids = List<Int>()
+  for pick in picks {
+    ids.push_unique(if pick == 7 or open.is_empty() { 1 } else { open[pick % open.size].id })
+  }
+
+  ids
+}
 
 type Action =
-  | hand_off(goods: Few, to: Spot?, left_minutes_ago: Few)
-  | trip(goods: Few, carrier: Spot, half_its_minutes: Few)
-  | split(goods: Few)
-  | mix(goods: Few)
-  | deliver(goods: Few)
-  | failure(Spot, minutes_ago: Few)
+  | hand_off(Picks, to: Spot?, left_ago: Few)
+  | trip(Picks, carrier: Spot, length: Few)
+  | split(Few, in_three: Bool)
+  | mix(Picks)
+  | gather_and_mix(Few, three: Bool)
+  | end(Picks, is_delivered: Bool)
+  | failure(Spot, ago: Few)
   | chill(Spot)
 
-// Takes the action in the model and on the server, and expects both to accept it or both to refuse.
+// Expects the server to have refused for the model's reason, or to have accepted if it has none.
+fn is_accepted(reply: Reply, refusal: Str?) -> Bool {
+  expect (if reply.status() == 409 { some(reply.text_at("code")) } else { none }) == refusal
+  refusal is none
+}
+
+fn Model.expect_shown(self, reply: Reply, ids: [Int]) {
+  expect reply.status() == 201
+  expect portions_in(reply) == ids.map(id => @seen(@goods[id - 1]))
+}
+
+fn Model.are_open(self, ids: [Int]) -> Bool { ids.all(id => @goods[id - 1].is_open()) }
+
+fn Model.hand_off(edit self, cal: TestClient, ids: List<Int>, to: Spot?, ago: Int) {
+  refusal: Str? = if not @are_open(ids) {
+    "not_open"
+  } else if ids.any(id => @now - ago < @goods[id - 1].arrived) {
+    "out_of_order"
+  } else {
+    none
+  }
+
+  body = naming(ids).put("place_id", to.map(spot => spot.id())).put("left_at", moment(@now - ago))
+  reply = cal.post("/handoffs", body.finish())
+  if not is_accepted(reply, refusal) { return }
+  for id in ids {
+    edit goods = @goods[id - 1]
+    for age in goods.life.size - ago..goods.life.size { goods.life[age] = none }
+    @move(id, to, due: none)
+  }
+
+  @expect_shown(reply, ids)
+}
+
+fn Model.move(edit self, id: Int, to: Spot?, due: Int?) {
+  edit goods = @goods[id - 1]
+  goods.spot = to
+  goods.due = due
+  goods.arrived = @now
+}
+
+fn Model.trip_refusal(self, ids: [Int], carrier: Spot, minutes: Int) -> Str? {
+  if carrier == :fridge { return "not_a_carrier" }
+  if not @are_open(ids) { return "not_open" }
+  for id in ids {
+    goods = @goods[id - 1]
+    if @warm(goods) > goods.allowed_seconds() { return "over_allowance" }
+    if @warm_after(goods, carrier, minutes * 60) > goods.allowed_seconds() {
+      return "trip_too_warm"
+    }
+  }
+
+  none
+}
+
+fn Model.mix(edit self, cal: TestClient, ids: List<Int>) {
+  reply = mix_up(cal, ids)
+  if ids.size == 1 {
+    expect reply.status() == 400
+    return
+  }
+
+  parts = ids.map(id => copy @goods[id - 1])
+  refusal: Str? = if not @are_open(ids) {
+    "not_open"
+  } else if parts.any(part => part.consignment != parts[0].consignment) {
+    "different_consignments"
+  } else if parts.any(part => part.spot != parts[0].spot) {
+    "different_places"
+  } else {
+    none
+  }
+
+  if not is_accepted(reply, refusal) { return }
+  mixed = @repack(ids, [parts.sum(part => part.units)], "mixed")
+  @expect_shown(reply, mixed)
+}
+
+// Takes the action in the model and on the server.
 fn Model.act(edit self, cal: TestClient, action: Action) {
   match action {
-    :hand_off(choice, to, ago) => {
-      edit goods = @goods[@pick(choice)]
-      body = naming([goods.id])
-        .put("place_id", to.map(spot => spot.id()))
-        .put("left_at", time_at(@now - ago))
-      is_allowed = goods.is_open and @now - ago >= goods.arrived
-      expect cal.post("/handoffs", body.finish()).status() == if is_allowed { 201 } else { 409 }
-      if not is_allowed { return }
-      for edit route in goods.routes {
-        for minute in @now - ago..@now { route[minute] = none }
+    :hand_off(picks, to, ago) => @hand_off(cal, @pick(picks), to, seconds(ago))
+    :trip(picks, carrier, length) => {
+      (ids, minutes) = (@pick(picks), length + 1)
+      reply = set_off(cal, ids, carrier.id(), minutes)
+      if not is_accepted(reply, @trip_refusal(ids, carrier, minutes)) { return }
+      for id in ids { @move(id, carrier, due: @now + minutes * 60) }
+      @expect_shown(reply, ids)
+    }
+    :split(pick, in_three) => {
+      ids = @pick([pick])
+      units = @goods[ids[0] - 1].units
+      if units < 3 { return }
+      counts: List<Int> = if in_three {
+        [units / 3, units / 3, units - units / 3 * 2]
+      } else {
+        [units / 2, units - units / 2]
       }
 
-      goods.spot = to
-      goods.arrived = @now
+      reply = split_up(cal, ids[0], counts)
+      if not is_accepted(reply, if @are_open(ids) { none } else { "not_open" }) { return }
+      parts = @repack(ids, counts, "split")
+      @expect_shown(reply, parts)
     }
-    :trip(choice, carrier, half) => {
-      (at, minutes) = (@pick(choice), 2 * half + 1)
-      warm = @warm(@goods[at]) + max(minutes - @cold_minutes_left[Int(carrier)], 0)
-      is_allowed = @goods[at].is_open and carrier != :fridge and warm <= allowance
-      expect set_off(cal, [at + 1], carrier.id(), minutes).status()
-        == if is_allowed { 201 } else { 409 }
-      if not is_allowed { return }
-      @goods[at].spot = carrier
-      @goods[at].arrived = @now
+    :mix(picks) => @mix(cal, @pick(picks))
+    :gather_and_mix(pick, three) => {
+      first = copy @goods[@pick([pick])[0] - 1]
+      others = @goods.filter(
+        goods => goods.is_open() and goods.consignment == first.consignment and goods.id != first.id
+      )
+      var ids: List<Int> = [first.id]
+      for other in others.last_items(if three { 2 } else { 1 }) {
+        if other.spot != first.spot { @hand_off(cal, [other.id], first.spot, ago: 0) }
+        ids.push(other.id)
+      }
+
+      @mix(cal, ids)
     }
-    :split(choice) => {
-      whole = copy @goods[@pick(choice)]
-      if not whole.is_open or whole.units < 2 { return }
-      parts: List<Int> = [whole.units / 2, whole.units - whole.units / 2]
-      expect split_up(cal, whole.id, parts).status() == 201
-      @goods[whole.id - 1].is_open = false
-      for units in parts { @add(units, whole.routes, whole.spot) }
-    }
-    :mix(choice) => {
-      (first, second) = (copy @goods[@pick(choice)], copy @goods[@pick(choice + 1)])
-      if first.id == second.id { return }
-      expect move(cal, [second.id], first.spot.map(spot => spot.id())).status() == 201
-      expect mix_up(cal, [first.id, second.id]).status() == 201
-      for id in [first.id, second.id] { @goods[id - 1].is_open = false }
-      @add(first.units + second.units, first.routes + second.routes, first.spot)
-    }
-    :deliver(choice) => {
-      edit goods = @goods[@pick(choice)]
-      status = cal.post("/deliveries", naming([goods.id]).finish()).status()
-      expect status == if goods.is_open { 201 } else { 409 }
-      goods.is_open = false
+    :end(picks, is_delivered) => {
+      ids = @pick(picks)
+      reply = cal.post(if is_delivered { "/deliveries" } else { "/discards" }, naming(ids).finish())
+      if not is_accepted(reply, if @are_open(ids) { none } else { "not_open" }) { return }
+      for id in ids {
+        @goods[id - 1].state = if is_delivered { "delivered" } else { "discarded" }
+      }
+
+      @expect_shown(reply, ids)
     }
     :failure(spot, ago) => {
-      status = fail_cooler(cal, spot.id(), time_at(@now - ago)).status()
-      expect status == if spot == :plain_van { 409 } else { 200 }
-      @cold_minutes_left[Int(spot)] = 0
-      for minute in max(@now - ago, 0)..@now { @was_cold[minute][Int(spot)] = false }
+      since = @now - seconds(ago) * 2
+      reply = fail_cooler(cal, spot.id(), moment(since))
+      if not is_accepted(reply, if spot == :plain_van { "no_cooler" } else { none }) { return }
+      expect reply.status() == 200
+      @cooling[Int(spot)] = :failed
+      for second in max(since, 0)..@now { @past[second][Int(spot)] = :failed }
     }
     :chill(spot) => {
-      status = cal.post(
-        "/places/{spot.id()}/{if spot == :bag { "cold-packs" } else { "repair" }}",
-        "",
-      ).status()
-      expect status == if spot == :plain_van { 409 } else { 200 }
-      if status == 200 {
-        @cold_minutes_left[Int(spot)] = if spot == :bag { pack_minutes } else { 1_000 }
-      }
+      reply =
+        cal.post("/places/{spot.id()}/{if spot == :bag { "cold-packs" } else { "repair" }}", "")
+      if not is_accepted(reply, if spot == :plain_van { "no_cooler" } else { none }) { return }
+      expect reply.status() == 200
+      @cooling[Int(spot)] = if spot == :bag { :packs(pack_minutes * 60) } else { :running }
     }
   }
 }
 
-// Each step is an action, and the minutes that pass after it.
+// Each step is an action, and the time that passes after it.
 type Steps = List<(Action, Few)> where it.size <= 24
 
-test "the server agrees with a minute-by-minute model" (first: Spot, steps: Steps) {
+test "the server agrees with a second-by-second model" (first: Spot, steps: Steps) {
   set_time_limit(5m)
   with_server(() => {
-    (sam, cal) = (new_account("sam", "shipper"), new_account("cal", "courier"))
+    shippers = [new_account("sam", "shipper"), new_account("sue", "shipper")]
+    cal = new_account("cal", "courier")
     _ = (new_place("Fridge", "cold_depot"), new_place("Cold van", "refrigerated_van"))
     _ = (new_bag("Bag", pack_minutes), new_place("Plain van", "plain_van"))
-    at_minute(0)
-    _ = ship(sam, units: 9, allowance)
+    set_clock(moment(0))
 
-    var model = Model { goods: [] }, used_before = List<Int>()
-    model.add(9, [[]], none)
-    for action in [Action.chill(:bag), :hand_off(0, first, 0), :split(0)] { model.act(cal, action) }
+    var model = Model {}, used_before = List<Int>()
+    for at, shipper in shippers {
+      id = ship(shipper, units: 27, allowances[at])
+      model.goods.push(Goods {
+        id,
+        consignment: at + 1,
+        units: 27,
+        routes: [[id]],
+        born: 0,
+        arrived: 0,
+      })
+    }
 
-    for (action, minutes) in steps {
+    for action in [
+      Action.chill(:bag),
+      :hand_off([0, 1], first, 0),
+      :split(0, true),
+      :split(0, false),
+    ] {
       model.act(cal, action)
-      for _ in 0..minutes { model.pass_minute() }
-      at_minute(model.now)
+    }
 
-      portions = json.parse(sam.get("/consignments/1").body).at("portions").decode<List<Seen>>()
-      expect portions
-        == model.goods.map(goods => Seen { units: goods.units, warm_minutes: model.warm(goods) })
+    for (action, pause) in steps {
+      model.act(cal, action)
+      for _ in 0..seconds(pause) { model.pass_second() }
+      set_clock(moment(model.now))
+
+      var portions = List<Seen>()
+      for at, shipper in shippers {
+        portions.append(portions_in(shipper.get("/consignments/{at + 1}")))
+      }
+
+      portions.sort_by(portion => portion.id)
+      expect portions == model.goods.map(goods => model.seen(goods))
       for at, used in used_before { expect portions[at].warm_minutes >= used }
       used_before = portions.map(portion => portion.warm_minutes)
     }
   })
 }
-
-data Seen is json.Json { units: Int, warm_minutes: Int }
