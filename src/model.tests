@@ -17,11 +17,18 @@ const pack_minutes = 2
 
 // In the order that the scene adds them.
 type Spot = fridge | cold_van | bag | plain_van
+const spot_names: List<Text> = ["Fridge", "Cold van", "Bag", "Plain van"]
 fn Spot.id(self) -> Int { Int(self) + 1 }
 
 type Cooling = running | packs(seconds_left: Int) | failed | absent
 
-// `life` has a place for each second of this portion's own. A route lists the portions that some
+type Cause = no_location | no_cooling | cooler_failed | packs_worn_out
+Cause is Json
+
+// Where a portion was for one second. `leg` changes whenever something new is recorded about that.
+data Second { spot: Spot?, leg: Int }
+
+// `life` has each second of this portion's own. A route lists the portions that some
 // of its goods have been in, ending with this one. Goods that were mixed have come by several.
 data Goods {
   id: Int,
@@ -32,7 +39,8 @@ data Goods {
   arrived: Int,
   spot: Spot? = none,
   due: Int? = none,
-  life: List<Spot?> = [],
+  leg: Int = 0,
+  life: List<Second> = [],
   state: Text = "open",
 }
 
@@ -57,18 +65,29 @@ fn Model.pass_second(edit self) {
   @past.push(@cooling)
   for edit cooling in @cooling { cooling = cooling.a_second_later() }
   for edit goods in @goods {
-    if goods.is_open() { goods.life.push(goods.spot) }
+    if goods.is_open() { goods.life.push(Second { spot: goods.spot, leg: goods.leg }) }
   }
 
   @now += 1
+}
+
+// Why the goods were warm at this age, or none if they weren't.
+fn Model.cause(self, goods: Goods, age: Int) -> Cause? {
+  spot = goods.life[age].spot else return :no_location
+  match @past[goods.born + age][Int(spot)] {
+    :running => none
+    :packs(left) => if left > 0 { none } else { :packs_worn_out }
+    :failed => :cooler_failed
+    :absent => :no_cooling
+  }
 }
 
 fn Model.warm_on(self, route: [Int]) -> Int {
   var warm = 0
   for id in route {
     goods = @goods[id - 1]
-    for age, spot in goods.life {
-      if not (spot is some(known) and @past[goods.born + age][Int(known)].is_cold()) { warm += 1 }
+    for age in 0..goods.life.size {
+      if @cause(goods, age) is not none { warm += 1 }
     }
   }
 
@@ -142,6 +161,56 @@ fn Model.seen(self, goods: Goods) -> Seen {
 
 fn portions_in(reply: Reply) -> List<Seen> { json.decode<List<Seen>>(reply.json_at("portions")) }
 
+data SeenLeg is Json {
+  portion_id: Int,
+  place_id: Int?,
+  place_name: Text?,
+  from: Moment,
+  until: Moment,
+  warm_seconds: Int,
+  causes: List<Cause>,
+  remaining_minutes: Int,
+  is_over_allowance: Bool,
+}
+
+fn Model.legs(self, route: [Int]) -> List<SeenLeg> {
+  var legs = List<SeenLeg>(), warm = 0
+  for id in route {
+    goods = @goods[id - 1]
+    var from = 0, causes = List<Cause>()
+    for age, second in goods.life {
+      if @cause(goods, age) is some(cause) { causes.push(cause) }
+      if goods.life.get(age + 1) == second { continue }
+      warm += causes.size
+      legs.push(SeenLeg {
+        portion_id: id,
+        place_id: second.spot.map(spot => spot.id()),
+        place_name: second.spot.map(spot => copy spot_names[Int(spot)]),
+        from: moment(goods.born + from),
+        until: moment(goods.born + age + 1),
+        warm_seconds: causes.size,
+        causes: Cause.all.filter(cause => causes.has(cause)),
+        remaining_minutes: max(goods.allowed_seconds() - warm, 0) / 60,
+        is_over_allowance: warm > goods.allowed_seconds(),
+      })
+
+      from = age + 1
+      causes.clear()
+    }
+  }
+
+  legs
+}
+
+// If several routes were equally bad, the legs may follow any of them.
+fn Model.expect_legs(self, shipper: TestClient, goods: Goods) {
+  reply = shipper.get("/portions/{goods.id}")
+  expect json.decode<Seen>(reply.body) == @seen(goods)
+  warm = @warm(goods)
+  worst = goods.routes.filter(route => @warm_on(route) == warm).map(route => @legs(route))
+  expect worst.has(json.decode<List<SeenLeg>>(reply.json_at("legs")))
+}
+
 // ## Actions
 
 type Few = Int where 0 <= it <= 7
@@ -198,7 +267,11 @@ fn Model.hand_off(edit self, cal: TestClient, ids: List<Int>, to: Spot?, ago: In
   if not is_accepted(reply, refusal) { return }
   for id in ids {
     edit goods = @goods[id - 1]
-    for age in goods.life.size - ago..goods.life.size { goods.life[age] = none }
+    goods.leg += 1
+    for age in goods.life.size - ago..goods.life.size {
+      goods.life[age] = Second { spot: none, leg: goods.leg }
+    }
+
     @move(id, to, due: none)
   }
 
@@ -210,6 +283,7 @@ fn Model.move(edit self, id: Int, to: Spot?, due: Int?) {
   goods.spot = to
   goods.due = due
   goods.arrived = @now
+  goods.leg += 1
 }
 
 fn Model.trip_refusal(self, ids: [Int], carrier: Spot, minutes: Int) -> Str? {
@@ -365,6 +439,11 @@ test "the server agrees with a second-by-second model" (first: Spot, steps: Step
       expect portions == model.goods.map(goods => model.seen(goods))
       for at, used in used_before { expect portions[at].warm_minutes >= used }
       used_before = portions.map(portion => portion.warm_minutes)
+    }
+
+    for goods in model.goods {
+      set_clock(moment(model.now))
+      model.expect_legs(shippers[goods.consignment - 1], goods)
     }
   })
 }
