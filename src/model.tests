@@ -3,8 +3,8 @@
 import json { Json }
 import server/scenarios { Reply, TestClient }
 import ./scenes {
-  fail_cooler, mix_up, naming, new_account, new_bag, new_place, set_clock, set_off, ship, split_up,
-  time_at, with_server,
+  fail_cooler, is_refused, mix_up, naming, new_account, new_bag, new_place, set_clock, set_off,
+  ship, split_up, time_at, with_server,
 }
 
 with scenarios
@@ -211,9 +211,58 @@ fn Model.expect_legs(self, shipper: TestClient, goods: Goods) {
   expect worst.has(json.decode<List<SeenLeg>>(reply.json_at("legs")))
 }
 
-// ## Actions
+// The verdict on spending the time until `due` in the carrier.
+fn Model.verdict(self, goods: Goods, carrier: Spot?, due: Int) -> Text {
+  if @warm(goods) > goods.allowed_seconds() { return "over_allowance" }
+  if due < @now { return "overdue" }
+  if @warm_after(goods, carrier, due - @now) > goods.allowed_seconds() {
+    "needs_refrigerated_van"
+  } else {
+    "fits"
+  }
+}
+
+// All of a dispatcher's list, read in small pages. The path ends where a parameter can follow.
+fn advice(dee: TestClient, path: Str) -> List<(Seen, Text)> {
+  var found = List<(Seen, Text)>(), after = ""
+  loop {
+    page = json.parse(dee.get("{path}limit=4&after={after}").body)
+    for item in page.at("items").items() {
+      found.push((item.decode<Seen>(), item.at("verdict").text()))
+    }
+
+    after = page.at("next").opt_text() else return found
+  }
+}
 
 type Few = Int where 0 <= it <= 7
+
+// What a dispatcher asks about the next trip.
+data Question { length: Few, carrier: Spot?, place: Spot? }
+
+fn Model.expect_lists(self, dee: TestClient, asked: Question) {
+  open = @goods.filter(goods => goods.is_open())
+  expect advice(dee, "/dispatch/under-way?") == open.filter_map(
+    goods => goods.due.map(due => (@seen(goods), @verdict(goods, goods.spot, due)))
+  )
+
+  minutes = asked.length + 1
+  var path = "/dispatch/next-trip?minutes={minutes}&"
+  if asked.carrier is some(spot) { path.add("carrier_id={spot.id()}&") }
+  if asked.place is some(spot) { path.add("place_id={spot.id()}&") }
+  if asked.carrier == :fridge {
+    expect is_refused(dee.get(path), "not_a_carrier")
+    return
+  }
+
+  expect advice(dee, path)
+    == open
+      .filter(goods => asked.place is none or goods.spot == asked.place)
+      .map(goods => (@seen(goods), @verdict(goods, asked.carrier, @now + minutes * 60)))
+}
+
+// ## Actions
+
 type Picks = List<Few> where 1 <= it.size <= 3
 
 // Many of these add up to whole minutes, or miss them by a second.
@@ -391,14 +440,14 @@ fn Model.act(edit self, cal: TestClient, action: Action) {
   }
 }
 
-// Each step is an action, and the time that passes after it.
-type Steps = List<(Action, Few)> where it.size <= 24
+// Each step is an action, the time that passes after it, and what a dispatcher then asks.
+type Steps = List<(Action, Few, Question)> where it.size <= 24
 
 test "the server agrees with a second-by-second model" (first: Spot, steps: Steps) {
   set_time_limit(5m)
   with_server(() => {
     shippers = [new_account("sam", "shipper"), new_account("sue", "shipper")]
-    cal = new_account("cal", "courier")
+    (cal, dee) = (new_account("cal", "courier"), new_account("dee", "dispatcher"))
     _ = (new_place("Fridge", "cold_depot"), new_place("Cold van", "refrigerated_van"))
     _ = (new_bag("Bag", pack_minutes), new_place("Plain van", "plain_van"))
     set_clock(moment(0))
@@ -425,7 +474,7 @@ test "the server agrees with a second-by-second model" (first: Spot, steps: Step
       model.act(cal, action)
     }
 
-    for (action, pause) in steps {
+    for (action, pause, question) in steps {
       model.act(cal, action)
       for _ in 0..seconds(pause) { model.pass_second() }
       set_clock(moment(model.now))
@@ -439,6 +488,7 @@ test "the server agrees with a second-by-second model" (first: Spot, steps: Step
       expect portions == model.goods.map(goods => model.seen(goods))
       for at, used in used_before { expect portions[at].warm_minutes >= used }
       used_before = portions.map(portion => portion.warm_minutes)
+      model.expect_lists(dee, question)
     }
 
     for goods in model.goods {
