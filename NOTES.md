@@ -5,6 +5,7 @@
 - **May portions of different consignments be mixed?** We assume not, since they have different owners and allowances. They can share a van or a bag, and each keeps its own exposure.
 - **Can a mistaken report be withdrawn?** We assume not, since that would restore used minutes. A cooler failure with too early a time counts against everything that was in that place since then, even goods that have been delivered.
 - **Does a bag stay cold for longer inside a refrigerated van?** We assume not. Goods are in one place at a time, so record whichever of the two keeps them cold.
+- **May a shipper learn how busy the service is?** We assume so. Consignments and portions are numbered in order across all shippers, so the gaps in a shipper's own ids show how many others were made, though not whose or what they are. Hiding that would take random ids, which changes the API.
 
 ## Rules that must always hold
 1. Every second that my goods spend warm is counted: in a place with no cooling, after a cooler has failed, and after a bag's cold packs have worn out.
