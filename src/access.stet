@@ -19,13 +19,24 @@ pub Role is Json
 pub Role is Row
 
 // Anyone who's signed in. A shipper sees only their own consignments, and the others see them all.
-pub check Viewer { shipper_id: Int? }
+pub check Viewer { pub readonly shipper_id: Int? }
 
 pub Viewer is verbs.Caller<Text> {
   checks = ["viewer"]
   fn admit(take by: SignedIn<Text>, _given: (), edit _tx: NoDatabase) -> Viewer {
+    claim if succeeds and by.role == Int(Role.shipper) {
+      result.shipper_id is some(id) and by.id.to_int() == id
+    }
+
     Viewer { shipper_id: if by.role == Int(Role.shipper) { account_id(by) } else { none } }
   }
+}
+
+// No proof can see which rows a statement returns, so this checks each consignment that comes back.
+pub fn Viewer.check_owner(self, owner_id: Int) {
+  claim if @shipper_id is some(id) { id == owner_id }
+
+  if @shipper_id is some(id) and id != owner_id { panic("a shipper's rows are only their own") }
 }
 
 pub check Shipper { pub id: Int }
@@ -33,12 +44,18 @@ pub check Shipper { pub id: Int }
 pub Shipper is verbs.Caller<Text> {
   checks = ["shipper"]
   fn admit(take by: SignedIn<Text>, _given: (), edit _tx: NoDatabase) -> Shipper {
+    claim if succeeds { by.id.to_int() == result.id }
+
     if by.role != Int(Role.shipper) { fail error.forbidden("only a shipper may do that") }
     Shipper { id: account_id(by) }
   }
 }
 
-pub fn Shipper.as_viewer(self) -> Viewer { Viewer { shipper_id: @id } }
+pub fn Shipper.as_viewer(self) -> Viewer {
+  claim result.shipper_id == @id
+
+  Viewer { shipper_id: @id }
+}
 
 // A courier, or anyone who outranks one.
 pub check Courier { pub id: Int }

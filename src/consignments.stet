@@ -63,7 +63,13 @@ fn add_consignment(shipper: Shipper, edit tx: Tx, new: NewConsignment) -> Create
 }
 
 fn list_consignments(viewer: Viewer, paging: owned.Wanted<100>) -> Page<Consignment> {
-  db.page<Consignment>(access.consignments(viewer), "id desc", paging.page())
+  claim if succeeds and viewer.shipper_id is some(own) {
+    every consignment in result.items { consignment.shipper_id == own }
+  }
+
+  page = db.page<Consignment>(access.consignments(viewer), "id desc", paging.page())
+  for consignment in page.items { viewer.check_owner(consignment.shipper_id) }
+  page
 }
 
 fn show_consignment(viewer: Viewer, edit tx: Tx, id: Int) -> ConsignmentView {

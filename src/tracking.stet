@@ -37,6 +37,8 @@ pub type Standing {
 pub data Tracked { consignment: Consignment, history: History, standings: List<Standing> }
 
 pub fn load(edit tx: Tx, viewer: Viewer, id: Int, clock: Instant) -> Tracked {
+  claim if succeeds and viewer.shipper_id is some(own) { result.consignment.shipper_id == own }
+
   // The history is the one that the rows tell, and each standing is that of its own row.
   claim if succeeds {
     any read_records(_, _, asked) returned records {
@@ -68,6 +70,7 @@ pub fn load(edit tx: Tx, viewer: Viewer, id: Int, clock: Instant) -> Tracked {
   }
 
   consignment = error.found(tx.find<Consignment>(access.consignments(viewer), id))
+  viewer.check_owner(consignment.shipper_id)
   records = read_records(edit tx, viewer, id)
   (portions, now) = (records.portions(), records.now(clock))
   logs = reports.logs(
