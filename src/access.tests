@@ -4,7 +4,8 @@ import server/access_test { Customer }
 import server/request_search
 import server/scenarios
 import ./scenes {
-  admin, mix_up, move, naming, new_account, new_bag, new_place, set_off, split_up, with_server,
+  admin, mix_up, move, naming, new_account, new_bag, new_place, set_off, split_up, with_long_ids,
+  with_server,
 }
 
 with scenarios
@@ -55,5 +56,5 @@ test "each route keeps shippers apart" {
 
 test "no request makes the server panic, or break one of the database's rules" (seed: sim.Seed) {
   set_time_limit(5m)
-  request_search.run(with_server, seed, set_up_shipper, requests: 150)
+  request_search.run(with_long_ids, seed, set_up_shipper, requests: 150)
 }

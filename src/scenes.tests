@@ -13,6 +13,18 @@ pub fn with_server(scene: fn()) {
   test_db.run(main.main, database.Migrations.steps, settings: ["ADMIN_TOKEN={admin_token}"], scene)
 }
 
+// Like `with_server`, but no portion's id could be taken for any other number. A generated request
+// can then tell where in the replies its ids came from.
+pub fn with_long_ids(scene: fn()) {
+  test_db.run(
+    main.main,
+    database.Migrations.steps,
+    settings: ["ADMIN_TOKEN={admin_token}"],
+    inserts: ["alter sequence portion_id_seq restart 7300000001"],
+    scene,
+  )
+}
+
 fn with_token(name: Str, token: Str) -> TestClient {
   as_user(name).with_header("authorization", "Bearer {token}")
 }
