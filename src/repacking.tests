@@ -2,8 +2,8 @@ import tasks
 import server/scenarios
 import server/test_db
 import ./scenes {
-  at_minute, fail_cooler, is_refused, mix_up, move, new_account, new_place, ship, split_up, time_at,
-  with_server,
+  at_minute, fail_cooler, is_refused, mix_up, move, naming, new_account, new_place, ship, split_up,
+  time_at, with_server,
 }
 
 with scenarios
@@ -80,5 +80,29 @@ test "a retry doesn't split twice, even if a reply is lost" {
     _ = simulate(only: [:lost_reply], () => split_up(cal, goods, [3, 7]))
     expect split_up(cal, goods, [3, 7]).status() == 201
     expect cal.get("/consignments/1").int_at("portions.size") == 3
+  })
+}
+
+test "a mix never takes in a portion that's being handed over somewhere else" {
+  with_server(() => {
+    (sam, cal) = (new_account("sam", "shipper"), new_account("cal", "courier"))
+    fridge = new_place("Fridge", "cold_depot")
+    at_minute(0)
+    _ = move(cal, [ship(sam, units: 2, allowance: 30)], fridge)
+    _ = split_up(cal, 1, [1, 1])
+    at_minute(10)
+    late = naming([3]).put("left_at", time_at(4)).finish()
+    (mix, handoff) = simulate(
+      only: [],
+      () => tasks.all(() => mix_up(cal, [2, 3]), () => cal.post("/handoffs", late)),
+    )
+
+    if mix.status() == 201 {
+      expect is_refused(handoff, "not_open")
+    } else {
+      expect is_refused(mix, "different_places") and handoff.status() == 201
+    }
+
+    expect sam.get("/portions/3").int_at("warm_minutes") == if mix.status() == 201 { 0 } else { 6 }
   })
 }
