@@ -263,16 +263,18 @@ fn Model.expect_lists(self, dee: TestClient, asked: Question) {
 
 // ## Actions
 
-type Picks = List<Few> where 1 <= it.size <= 3
+// Up to three portions.
+type Picks = (Few, Few?, Few?)
 
 // Many of these add up to whole minutes, or miss them by a second.
 fn seconds(choice: Few) -> Int { [0, 1, 60, 59, 0, 61, 120, 17][choice] }
 
 // The ids of some open portions. A 7 picks the first portion, which has been split.
-fn Model.pick(self, picks: [Few]) -> List<Int> {
+fn Model.pick(self, picks: Picks) -> List<Int> {
   open = @goods.filter(goods => goods.is_open())
   var ids = List<Int>()
-  for pick in picks {
+  for choice in [some(picks.0), picks.1, picks.2] {
+    pick = choice else continue
     ids.push_unique(if pick == 7 or open.is_empty() { 1 } else { open[pick % open.size].id })
   }
 
@@ -384,7 +386,7 @@ fn Model.act(edit self, cal: TestClient, action: Action) {
       @expect_shown(reply, ids)
     }
     :split(pick, in_three) => {
-      ids = @pick([pick])
+      ids = @pick((pick, none, none))
       units = @goods[ids[0] - 1].units
       if units < 3 { return }
       counts: List<Int> = if in_three {
@@ -400,7 +402,7 @@ fn Model.act(edit self, cal: TestClient, action: Action) {
     }
     :mix(picks) => @mix(cal, @pick(picks))
     :gather_and_mix(pick, three) => {
-      first = copy @goods[@pick([pick])[0] - 1]
+      first = copy @goods[@pick((pick, none, none))[0] - 1]
       others = @goods.filter(
         goods => goods.is_open() and goods.consignment == first.consignment and goods.id != first.id
       )
@@ -467,7 +469,7 @@ test "the server agrees with a second-by-second model" (first: Spot, steps: Step
 
     for action in [
       Action.chill(:bag),
-      :hand_off([0, 1], first, 0),
+      :hand_off((0, 1, none), first, 0),
       :split(0, true),
       :split(0, false),
     ] {
