@@ -25,12 +25,24 @@ pub spec data Reading {
   used: List<Int>,
 }
 
-// `load` claims each of these but the last, which is what the statement in `reports.logs` does.
+// `load` claims this of its answers.
+pub spec fn are_worked_out(
+  used: [Int],
+  history: History,
+  records: Records,
+  places: [Int],
+  from: Int,
+  until: Int,
+) -> Bool {
+  are_read_from(history.portions, records)
+    and is_past(records, history.now)
+    and are_exposures(used, history)
+    and is_within(history, places, from, until)
+}
+
+// The second part is what the statement in `reports.logs` does.
 pub spec fn is_loaded(it: Reading) -> Bool {
-  are_read_from(it.history.portions, it.records)
-    and is_past(it.records, it.history.now)
-    and are_exposures(it.used, it.history)
-    and is_within(it.history, it.places, it.from, it.until)
+  are_worked_out(it.used, it.history, it.records, it.places, it.from, it.until)
     and are_trimmed(it.history.logs, it.whole_logs, it.places, it.from, it.until)
 }
 

@@ -10,8 +10,8 @@ import ./cooling { Instant }
 import ./exposure { History, Portion, Stay }
 import ./reports
 import ./times
-import ./trimming { is_within }
-import ./records { PortionRow, Records, State, StayRow, are_read_from }
+import ./no_refunds { are_worked_out }
+import ./records { PortionRow, Records, State, StayRow }
 
 pub data Consignment is Json, Row {
   id: Id<Consignments>,
@@ -39,23 +39,27 @@ pub data Tracked { consignment: Consignment, history: History, standings: List<S
 pub fn load(edit tx: Tx, viewer: Viewer, id: Int, clock: Instant) -> Tracked {
   claim if succeeds and viewer.shipper_id is some(own) { result.consignment.shipper_id == own }
 
-  // The history is the one that the rows tell, and each standing is that of its own row.
+  // The history is the one that the rows tell, and each standing is that of its own row. The logs
+  // were asked for wherever and whenever the goods have been.
   claim if succeeds {
     any read_records(_, _, asked) returned records {
       asked == id
-        and are_read_from(result.history.portions, records)
         and result.history.now == records.now(clock)
         and result.standings.size == records.rows.size
-        and every at, row in records.rows {
+        and (every at, row in records.rows {
           result.standings[at].id == row.id and result.standings[at].units == row.units
+        })
+        and any reports.logs(_, places, from, until) returned logs {
+          identical(logs, result.history.logs)
+            and are_worked_out(
+              result.history.exposures(),
+              result.history,
+              records,
+              places,
+              from,
+              until,
+            )
         }
-    }
-  }
-
-  // The logs were asked for wherever and whenever the goods have been.
-  claim if succeeds {
-    any reports.logs(_, places, from, until) returned logs {
-      identical(logs, result.history.logs) and is_within(result.history, places, from, until)
     }
   }
 
