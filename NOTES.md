@@ -5,6 +5,7 @@
 - **May portions of different consignments be mixed?** We assume not, since they have different owners and allowances. They can share a van or a bag, and each keeps its own exposure.
 - **Can a mistaken report be withdrawn?** We assume not, since that would restore used minutes. A cooler failure with too early a time counts against everything that was in that place since then, even goods that have been delivered.
 - **Does a bag stay cold for longer inside a refrigerated van?** We assume not. Goods are in one place at a time, so record whichever of the two keeps them cold.
+- **Is the database's clock good enough for rule 3?** We assume so, though a figure can fall in two ways. A write is dated when it begins, so a read that's answered while goods are being put in the cold can show more than the next one, by up to the time that the write takes. And if the clock is set back, so are open portions' counts, and a repair or an arrival that's recorded before it catches up is dated too early for good.
 - **May a shipper learn how busy the service is?** We assume so. Consignments and portions are numbered in order across all shippers, so the gaps in a shipper's own ids show how many others were made, though not whose or what they are. Hiding that would take random ids, which changes the API.
 
 ## Rules that must always hold

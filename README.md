@@ -64,21 +64,35 @@ A request can name up to 500 portions or parts. A consignment can have up to a b
 
 ## What's proved, and what isn't
 
-The proofs are about the calculations, given the records. Saving and loading the records, and turning answers into replies, are only tested.
+A proof can see what the code asks of the database, but not what a statement returns or changes. So the proofs stop at the SQL, the database checks each write, and tests cover the rest. The numbers are those of the rules in NOTES.md.
 
 **Proved:**
-- A portion's exposure is exactly the number of its seconds with no recorded place, or in a place that wasn't cold, on top of the worst exposure among the portions it was made from. That covers failed coolers and worn-out packs.
-- A portion's legs add up to its exposure.
-- Exposure never falls as time passes and records are added, as long as only bad news is backdated and the database's clock doesn't go back.
-- A split or a mix asks for new portions with exactly the units of the old ones.
-- A trip only sets off if the warm time that's expected in its carrier fits the remaining allowance. If nothing new is reported, the goods are then within it at every second until the trip is due.
-- The test for a trip passes exactly those that fit, and a dispatcher's verdict says `needs_refrigerated_van` exactly for goods that are still good and don't fit.
-- Rounding to minutes never shows less used, or more left, than there is.
+- **Exposure (1, 2, 5).** A portion's exposure is exactly the number of its seconds with no recorded place, or in a place that wasn't cold, on top of the worst exposure among the portions it was made from. That covers failed coolers and worn-out packs.
+- **Loading.** Each row that's read becomes a portion with its own times, sources and stays, and is given its own exposure and its consignment's allowance. Only part of each cooling log is loaded, and that part gives the same exposures as the whole log. A carrier's last report says the same about a new trip as its whole log does. That the statements return those rows, parts and reports is only tested.
+- **No refunds (3).** No route dates an arrival, a repair, fresh packs or a portion's end before the clock that it read. And if rows only change as the database's rules allow, a later read never finds that a portion has used less. That holds for writes that begin after the earlier read, on a clock that doesn't go back (see NOTES.md). The proof has its own copy of those rules, in no_refunds.stet, and takes new rows to come after the old ones.
+- **Repacking (4, 5).** A split or a mix asks for new portions with exactly the units of the old ones. Those are open, of one consignment and in one place, and the new ones are put there too.
+- **Trips (6).** A trip only sets off if the warm time that's expected in its carrier fits the remaining allowance of every portion in it. If nothing new is reported, the goods are then within it at every second until the trip is due. A trip that fits is accepted for all of its portions, unless its carrier is a depot, a portion has ended, or a lookup or a write fails, as for an unknown id or a quota.
+- **Verdicts.** Given a portion and a carrier's log, each of the four verdicts is given exactly when it applies. Which portions a list has, and which carrier and time they're judged on, is only tested.
+- **Legs.** The goods were in each leg's place for all of it, it has that place's warm seconds, and it lists exactly the causes that held. A portion's legs add up to its exposure. Their order, that no cold leg is missing, and how they're put in the reply are only tested.
+- **Rounding.** A portion's view rounds its used minutes up and its remaining ones down, and says that it's over its allowance exactly when it is.
 
-**Checked by the database on every write:** a consignment's units add up, handoffs and cooling reports are never changed or deleted, and only bad news is dated before it's filed.
+**Checked by the database on every write:**
+- A consignment's units add up, and its units and allowance never change.
+- Handoffs and cooling reports are never changed or deleted, and a portion is never deleted and can only end.
+- Nothing is filed or ended earlier than its transaction began, and only bad news is dated before it's filed.
+- A new portion's sources are split or mixed portions of the same consignment, which ended as it started. All of a portion that's repacked goes into portions that name it.
+- A handoff is filed under its portion's consignment.
 
-**Only tested:** that the whole server agrees with a separate minute-by-minute model, including which trips it lets go; each leg's causes; which portions a dispatcher's lists have; who may see and do what; races and retries; and the largest requests, on two real servers.
+The checks of sources, of a handoff's consignment and of the transaction's time don't look at rows that were saved before they were added.
+
+**Checked on every call (7):** a consignment that's loaded or listed for a shipper is their own. The statements only ask for those, and the request fails if another comes back.
+
+**Only tested:**
+- The whole server agrees with a separate second-by-second model, with two consignments and up to three portions in a request. That compares every portion's view and legs, which requests are refused and why, and both of the dispatcher's lists.
+- No reply to a shipper depends on another's consignments, apart from the ids of new ones (see NOTES.md). That's rule 7, and it isn't proved. Nor is who may use each route.
+- Generated requests never make the server panic or break one of the database's rules.
+- Races and retries, and the largest requests, on two real servers.
 
 ## The code
 
-cooling.stet, exposure.stet and allowance.stet in src/ have the calculations, and no_refunds.stet has the proof that minutes never come back. tracking.stet loads a consignment, custody.stet writes its history, and reports.stet does both for cooling. access.stet says who may reach what, and database.stet has the tables. The other modules are mostly routes.
+cooling.stet, exposure.stet and allowance.stet in src/ have the calculations. no_refunds.stet has the proof that minutes never come back, and trimming.stet the proof that part of a log is enough. tracking.stet loads a consignment, records.stet reads its rows into a history, custody.stet writes that history, and reports.stet saves and loads cooling. access.stet says who may reach what, and database.stet has the tables and their rules. The other modules are mostly routes.
