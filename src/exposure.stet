@@ -112,7 +112,6 @@ fn History.legs(self, position: Size) -> List<Leg> {
         + count_exposed(@logs, portion.stays[..at], portion.starts, end)
       == own_exposure(self, portion)
     invariant every leg in legs { leg.portion == position and is_true_leg(self, leg) }
-    invariant end <= (portion.ends else @now)
     invariant every second in portion.starts..end {
       place_at(portion.stays, second) == place_at(portion.stays[..at], second)
     }
@@ -159,8 +158,6 @@ pub fn History.trail(self, position: Size) -> List<Leg> {
     } else {
       trail.sum(leg => leg.warm_seconds) == used[position]
     }
-
-    invariant every leg in trail { is_true_leg(self, leg) }
 
     trail.append(@legs(at).reversed())
     next = worst_source(@portions[at].sources, used)

@@ -104,8 +104,6 @@ proof fn grown_records_are_later(
     is_later_portion(later.portions[at], portion, history.now)
   } by {
     more_stays_are_later(grown.stays, records.stays, records.rows[at].id, history.now)
-    prove every k in 0..portion.sources.size { later.portions[at].sources[k] == portion.sources[k] }
-    prove later.portions[at].sources == portion.sources
   }
 }
 

@@ -80,7 +80,6 @@ pub fn Records.portions(self) -> List<Portion> {
   })
 
   for done, stay in @stays {
-    invariant portions.size == @rows.size
     invariant every at, row in @rows { has_its_life(portions[at], row, @rows) }
     invariant every at, row in @rows { portions[at].stays == stays_of(@stays[..done], row.id) }
 
@@ -97,9 +96,6 @@ fn positions_by_id(rows: [PortionRow]) -> Map<Int, Size> {
 
   var positions = Map<Int, Size>()
   for done, row in rows {
-    invariant every at in 0..done { positions.get(rows[at].id) == some(at) }
-    invariant every id, at in positions { at < done and rows[at].id == id }
-
     if positions.has(row.id) { panic("an id is a primary key") }
     positions[row.id] = done
   }

@@ -144,8 +144,6 @@ fn standings(edit tx: Tx, viewer: Viewer, ids: [Int], clock: Instant) -> List<St
     invariant every id, kept in found { kept.id == id and kept.now >= clock }
 
     for standing in load(edit tx, viewer, consignment_id, clock).standings {
-      invariant every id, kept in found { kept.id == id and kept.now >= clock }
-
       if wanted.has(standing.id) { found[standing.id] = standing }
     }
   }

@@ -16,9 +16,7 @@ pub fn trim(log: [Report], from: Int, until: Int) -> List<Report> {
   claim result == trimmed(log, from, until)
 
   var kept = List<Report>()
-  for at, report in log {
-    invariant kept == trimmed(log[..at], from, until)
-
+  for report in log {
     if report.since <= from { kept.clear() }
     if report.since <= until { kept.push(report) }
   }
@@ -115,15 +113,6 @@ proof fn trimming_keeps_count(
 
   if start < end {
     trimming_keeps_count(logs, whole, places, from, until, stays, start, end - 1)
-    place_is_from_a_stay(stays, end - 1)
     trimming_keeps_conditions(log_at(whole, place_at(stays, end - 1)), from, until, end - 1)
   }
-}
-
-proof fn place_is_from_a_stay(stays: [Stay], second: Int) {
-  decreases stays.size
-  claim place_at(stays, second) is none
-    or any stay in stays { stay.place == place_at(stays, second) }
-
-  if stays.size > 0 { place_is_from_a_stay(stays[..stays.size - 1], second) }
 }
