@@ -40,6 +40,10 @@ def wait_until_up(port):
     raise TimeoutError("the server didn't start")
 
 
+def run_sql(statements):
+    subprocess.run(["psql", "-qX", "-c", statements, os.environ["DATABASE_URL"]], check=True)
+
+
 def account(role):
     added = ok(ADMIN, "/accounts", {"name": role, "role": role})
     return ok(ADMIN, f"/accounts/{added['id']}/token", {})["token"]
@@ -87,6 +91,24 @@ def a_full_van(shipper, dispatcher, van):
     ok(dispatcher, "/discards", {"portions": load})
 
 
+def a_van_that_keeps_reporting(shipper, dispatcher):
+    van = ok(dispatcher, "/places", {"name": "Chatty van", "kind": "refrigerated_van"})["id"]
+    consignment = ship(shipper, 500)
+    parts = ids(ok(dispatcher, "/splits", {"portion": ids(consignment)[0], "units": [1] * 500}))
+    for _ in range(3):
+        ok(dispatcher, "/handoffs", {"portions": parts, "place_id": van})
+        time.sleep(1)
+
+    # This saves what a loop of POST /places/:id/repair would, in less time.
+    run_sql(f"""
+        insert into cooling_report (place_id, event, since, filed_at, filed_by)
+        select {van}, 'cooler_running', now(), now(), 1 from generate_series(1, 200000)""")
+
+    assert len(ok(dispatcher, f"/dispatch/next-trip?minutes=5&place_id={van}")["items"]) == 100
+    assert ok(shipper, f"/portions/{parts[0]}")["place_id"] == van
+    ok(dispatcher, "/deliveries", {"portions": parts})
+
+
 def both_copies_split_one_portion(shipper, dispatcher):
     for _ in range(10):
         consignment = ship(shipper, 9)
@@ -131,6 +153,7 @@ def main():
         van = ok(dispatcher, "/places", {"name": "Van", "kind": "refrigerated_van"})["id"]
         timed(one_consignment_at_its_limits, shipper, dispatcher, van)
         timed(a_full_van, shipper, dispatcher, van)
+        timed(a_van_that_keeps_reporting, shipper, dispatcher)
         timed(both_copies_split_one_portion, shipper, dispatcher)
         timed(couriers_move_parts_of_one_consignment, shipper, dispatcher, van)
     finally:
