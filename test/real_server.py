@@ -1,56 +1,9 @@
 #!/usr/bin/env python3
 """Runs two copies of the built server on one database, with the largest requests and with races."""
-import json
-import os
-import subprocess
 import time
-import urllib.error
-import urllib.request
 from concurrent.futures import ThreadPoolExecutor
 
-ADMIN = "the admin's token for this script"
-PORTS = [int(os.environ["PORT"]), int(os.environ["PORT"]) + 1]
-
-
-def call(token, path, body=None, copy=0):
-    request = urllib.request.Request(
-        f"http://127.0.0.1:{PORTS[copy]}{path}",
-        data=None if body is None else json.dumps(body).encode(),
-        headers={"authorization": f"Bearer {token}", "content-type": "application/json"},
-    )
-    try:
-        with urllib.request.urlopen(request, timeout=60) as reply:
-            return reply.status, json.load(reply)
-    except urllib.error.HTTPError as refusal:
-        return refusal.code, json.load(refusal)
-
-
-def ok(token, path, body=None, copy=0):
-    status, reply = call(token, path, body, copy)
-    assert status in (200, 201), (path, status, reply)
-    return reply
-
-
-def wait_until_up(port):
-    for _ in range(600):
-        try:
-            return urllib.request.urlopen(f"http://127.0.0.1:{port}/healthz", timeout=5).close()
-        except OSError:
-            time.sleep(0.1)
-    raise TimeoutError("the server didn't start")
-
-
-def run_sql(statements):
-    subprocess.run(["psql", "-qX", "-c", statements, os.environ["DATABASE_URL"]], check=True)
-
-
-def account(role):
-    added = ok(ADMIN, "/accounts", {"name": role, "role": role})
-    return ok(ADMIN, f"/accounts/{added['id']}/token", {})["token"]
-
-
-def ids(reply):
-    return [portion["id"] for portion in reply["portions"]]
+from support import account, call, ids, ok, run_sql, running_servers, timed
 
 
 def ship(shipper, units):
@@ -135,32 +88,11 @@ def couriers_move_parts_of_one_consignment(shipper, dispatcher, van):
         list(pool.map(work, parts))
 
 
-def timed(check, *arguments):
-    began = time.monotonic()
-    check(*arguments)
-    print(f"{check.__name__}: {time.monotonic() - began:.1f} s", flush=True)
-
-
-def main():
-    servers = [
-        subprocess.Popen([os.environ["PROGRAM"]], env={**os.environ, "PORT": str(port), "ADMIN_TOKEN": ADMIN})
-        for port in PORTS
-    ]
-    try:
-        for port in PORTS:
-            wait_until_up(port)
-        shipper, dispatcher = account("shipper"), account("dispatcher")
-        van = ok(dispatcher, "/places", {"name": "Van", "kind": "refrigerated_van"})["id"]
-        timed(one_consignment_at_its_limits, shipper, dispatcher, van)
-        timed(a_full_van, shipper, dispatcher, van)
-        timed(a_van_that_keeps_reporting, shipper, dispatcher)
-        timed(both_copies_split_one_portion, shipper, dispatcher)
-        timed(couriers_move_parts_of_one_consignment, shipper, dispatcher, van)
-    finally:
-        for server in servers:
-            server.terminate()
-        for server in servers:
-            server.wait()
-
-
-main()
+with running_servers(2):
+    shipper, dispatcher = account("shipper"), account("dispatcher")
+    van = ok(dispatcher, "/places", {"name": "Van", "kind": "refrigerated_van"})["id"]
+    timed(one_consignment_at_its_limits, shipper, dispatcher, van)
+    timed(a_full_van, shipper, dispatcher, van)
+    timed(a_van_that_keeps_reporting, shipper, dispatcher)
+    timed(both_copies_split_one_portion, shipper, dispatcher)
+    timed(couriers_move_parts_of_one_consignment, shipper, dispatcher, van)

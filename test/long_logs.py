@@ -1,0 +1,82 @@
+#!/usr/bin/env python3
+"""However the records are shaped, a request costs their sum and not their product.
+
+This tries each kind of long cooling log with each shape of large load, on every route that works
+out exposure. A day's history can't be sent through the API, so it's put straight in the database.
+"""
+from support import account, ids, ok, run_sql, running_servers, timed
+
+DAY = 86_400
+
+# The event, its `since` and its `worn_out_at` for the report that's filed at second n of the day,
+# and the warm minutes that they come to.
+LOGS = {
+    "the same repair": ("'cooler_running'", "n", "null", 0),
+    "a cooler that comes and goes": ("(array['failure', 'cooler_running'])[n % 2 + 1]", "n", "null", 720),
+    "packs that keep wearing out": ("'packs_loaded'", "n", "n + n % 2", 720),
+    "ever earlier failures": ("'failure'", f"least(n, {DAY - 1} - n)", "null", 1440),
+}
+
+# Consignments, the portions of each, and the stays of each portion.
+LOADS = [(1, 500, 17), (1, 1, 9_990), (500, 1, 2)]
+
+
+def at(second):
+    return f"date_trunc('second', now()) + ({second} - {DAY})::bigint * interval '1 second'"
+
+
+def add_a_day(shipper_id, van, log):
+    """Returns the portions of each load. They've been in the van all day, and it's now cold."""
+    event, since, worn_out_at, _ = log
+    statements = [
+        f"""insert into cooling_report (place_id, event, since, worn_out_at, filed_at, filed_by)
+            select {van}, {event}, {at(since)}, {at(f"{worn_out_at}::bigint")}, {at("n")}, 1
+            from generate_series(0, {DAY - 1}) as n order by n""",
+        f"""insert into cooling_report (place_id, event, since, filed_at, filed_by)
+            values ({van}, 'cooler_running', {at(DAY)}, {at(DAY)}, 1)""",
+    ]
+    for consignments, portions, stays in LOADS:
+        since = at(f"n * {DAY // stays}")
+        statements.append(f"""
+            with shipped as (
+              insert into consignment (shipper_id, description, units, allowance_minutes)
+              select {shipper_id}, 'ice', {portions}, 2000 from generate_series(1, {consignments})
+              returning id),
+            packed as (
+              insert into portion (consignment_id, units, starts_at)
+              select id, 1, {at(0)} from shipped, generate_series(1, {portions}) returning *),
+            moved as (
+              insert into stay (consignment_id, portion_id, place_id, since, filed_at, filed_by)
+              select consignment_id, id, {van}, {since}, {since}, 1
+              from packed, generate_series(0, {stays - 1}) as n order by n)
+            select string_agg(id::text, ' ') from packed""")
+
+    def switch_rules(how):
+        return [f"alter table {table} {how} trigger user" for table in ["cooling_report", "consignment", "portion", "stay"]]
+
+    lines = run_sql("; ".join(switch_rules("disable") + statements + switch_rules("enable"))).splitlines()
+    return [[int(id) for id in line.split()] for line in lines]
+
+
+def every_route_answers(shipper, dispatcher, name):
+    van = ok(dispatcher, "/places", {"name": name, "kind": "refrigerated_van"})["id"]
+    warm_minutes = LOGS[name][3]
+
+    def expect_exposure(portions):
+        assert {portion["warm_minutes"] for portion in portions} == {warm_minutes}, name
+
+    for load in add_a_day(2, van, LOGS[name]):
+        portion = ok(shipper, f"/portions/{load[0]}")
+        assert sum(leg["warm_seconds"] for leg in portion["legs"]) == warm_minutes * 60, name
+        expect_exposure(ok(shipper, f"/consignments/{portion['consignment_id']}")["portions"])
+        expect_exposure(ok(dispatcher, "/dispatch/next-trip?minutes=5")["items"])
+        expect_exposure(ok(dispatcher, "/trips", {"portions": load, "carrier_id": van, "minutes": 5})["portions"])
+        expect_exposure(ok(dispatcher, "/dispatch/under-way")["items"])
+        expect_exposure(ok(dispatcher, "/handoffs", {"portions": load, "place_id": van})["portions"])
+        assert ids(ok(dispatcher, "/deliveries", {"portions": load})) == load
+
+
+with running_servers(1):
+    shipper, dispatcher = account("shipper"), account("dispatcher")
+    for name in LOGS:
+        timed(every_route_answers, shipper, dispatcher, name)
