@@ -58,7 +58,7 @@ pub fn condition(log: [Report], second: Instant) -> Condition {
 fn span(from: Instant, until: Instant) -> Int { max(until - from, 0) }
 
 // The part of a span that's in this condition, if the event is the latest word on all of it.
-fn Event.seconds_in(self, wanted: Condition, from: Instant, until: Instant) -> Int {
+pub fn Event.seconds_in(self, wanted: Condition, from: Instant, until: Instant) -> Int {
   match (self, wanted) {
     (:cooler_running, :cold) | (:failure, :cooler_failed) => span(from, until)
     (:packs_loaded(worn_out_at), :cold) => span(from, min(until, worn_out_at))
@@ -92,25 +92,29 @@ pub fn warm_seconds(log: [Report], from: Instant, until: Instant) -> Int {
 
 // ## Proofs
 
-proof fn latest_report_decides(log: [Report], wanted: Condition, from: Int, until: Int) {
+// `Event.seconds_in`, for times of any size.
+pub spec fn count_under(event: Event, wanted: Condition, from: Int, until: Int) -> Int {
+  match (event, wanted) {
+    (:cooler_running, :cold) | (:failure, :cooler_failed) => max(until - from, 0)
+    (:packs_loaded(worn_out_at), :cold) => max(min(until, worn_out_at) - from, 0)
+    (:packs_loaded(worn_out_at), :packs_worn_out) => max(until - max(from, worn_out_at), 0)
+    else => 0
+  }
+}
+
+pub proof fn latest_report_decides(log: [Report], wanted: Condition, from: Int, until: Int) {
   require log.size > 0
   decreases until - from
 
   spec latest = log[log.size - 1]
-  spec start = max(from, latest.since)
   claim count_in(log, wanted, from, until)
     == count_in(log[..log.size - 1], wanted, from, min(until, latest.since))
-      + match (latest.event, wanted) {
-        (:cooler_running, :cold) | (:failure, :cooler_failed) => max(until - start, 0)
-        (:packs_loaded(worn_out_at), :cold) => max(min(until, worn_out_at) - start, 0)
-        (:packs_loaded(worn_out_at), :packs_worn_out) => max(until - max(start, worn_out_at), 0)
-        else => 0
-      }
+      + count_under(latest.event, wanted, max(from, latest.since), until)
 
   if from < until { latest_report_decides(log, wanted, from, until - 1) }
 }
 
-proof fn empty_log_has_no_cooling(log: [Report], wanted: Condition, from: Int, until: Int) {
+pub proof fn empty_log_has_no_cooling(log: [Report], wanted: Condition, from: Int, until: Int) {
   require log.size == 0
   decreases until - from
   claim count_in(log, wanted, from, until)

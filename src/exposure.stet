@@ -2,7 +2,8 @@
 // where the goods have been and from those places' logs, so a failure that's reported late reaches
 // every portion that it touched, through any splits and mixes since.
 import ./allowance { Allowance }
-import ./cooling { Instant, Report, condition_at, count_warm }
+import ./cooling { Condition, Instant, Report, condition_at, count_in, count_warm }
+import ./timeline { Timeline }
 
 // From `since` until its next stay, a portion is in this place, or in no recorded place. If that's
 // for a trip, `due` is when the trip should end.
@@ -14,7 +15,7 @@ pub data Stay { place: Int?, since: Instant, due: Instant? = none }
 pub data Portion { sources: List<Size>, starts: Instant, ends: Instant?, stays: List<Stay> }
 
 // Each place's log, by the place's id.
-pub type Logs = Map<Int, List<Report>>
+pub type Logs = Map<Int, Timeline>
 
 pub data History { portions: List<Portion>, logs: Logs, now: Instant }
   where every at, portion in portions {
@@ -29,7 +30,7 @@ pub spec fn place_at(stays: [Stay], second: Int) -> Int? {
 }
 
 pub spec fn log_at(logs: Logs, place: Int?) -> [Report] {
-  if place is some(id) and logs.get(id) is some(log) { log } else { [] }
+  if place is some(id) and logs.get(id) is some(timeline) { timeline.log } else { [] }
 }
 
 // Goods are warm unless the record puts them in a place, and says that the place was cold.
@@ -83,10 +84,28 @@ pub spec fn is_true_leg(history: History, leg: Leg) -> Bool {
     and leg.warm_seconds == count_warm(log_at(history.logs, leg.place), leg.from, leg.until)
 }
 
-pub fn History.log_of(self, place: Int?) -> [Report] {
-  claim result == log_at(@logs, place)
+pub fn index(reports: Map<Int, List<Report>>) -> Logs {
+  claim every place: Int { log_at(result, place) == (reports.get(place) else []) }
 
-  if place is some(id) and @logs.get(id) is some(log) { log } else { [] }
+  var logs = Logs()
+  for place, log in reports { logs[place] = Timeline.of(log) }
+  logs
+}
+
+pub fn History.seconds_in(
+  self,
+  place: Int?,
+  wanted: Condition,
+  from: Instant,
+  until: Instant,
+) -> Int {
+  claim result == count_in(log_at(@logs, place), wanted, from, until)
+
+  if place is some(id) and @logs.get(id) is some(timeline) {
+    timeline.seconds_in(wanted, from, until)
+  } else {
+    cooling.seconds_in([], wanted, from, until)
+  }
 }
 
 fn History.leg(self, portion: Size, place: Int?, from: Instant, until: Instant) -> Leg {
@@ -95,7 +114,7 @@ fn History.leg(self, portion: Size, place: Int?, from: Instant, until: Instant) 
     place,
     from,
     until,
-    warm_seconds: cooling.warm_seconds(@log_of(place), from, until),
+    warm_seconds: until - from - @seconds_in(place, :cold, from, until),
   }
 }
 

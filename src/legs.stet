@@ -82,9 +82,7 @@ fn causes(history: History, leg: Leg) -> List<Cause> {
 
   if leg.place is none { return [:no_location] }
   cooling.Condition.all
-    .filter(
-      condition => cooling.seconds_in(history.log_of(leg.place), condition, leg.from, leg.until) > 0
-    )
+    .filter(condition => history.seconds_in(leg.place, condition, leg.from, leg.until) > 0)
     .filter_map(cause_of)
 }
 

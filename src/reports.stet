@@ -3,7 +3,6 @@ import sql { Row }
 import server/db { Tx }
 import ./access { Courier }
 import ./cooling { Event, Instant, Report, condition_at, count_warm }
-import ./exposure { Logs }
 import ./times
 
 type EventName = cooler_running | packs_loaded | failure
@@ -46,7 +45,12 @@ pub fn file(edit tx: Tx, courier: Courier, place_id: Int, report: Report, now: I
 // The reports that bear on these places between two times, including both. A report that dates
 // from `from` or earlier overrules all those before it, so each log begins with the last such one.
 // trimming.stet proves that this changes no answer.
-pub fn logs(edit tx: Tx, place_ids: [Int], from: Instant, until: Instant) -> Logs {
+pub fn logs(
+  edit tx: Tx,
+  place_ids: [Int],
+  from: Instant,
+  until: Instant,
+) -> Map<Int, List<Report>> {
   rows = tx.all<ReportRow>("""
     select report.*
     from unnest({place_ids}::bigint[]) as wanted (place_id),
@@ -59,7 +63,7 @@ pub fn logs(edit tx: Tx, place_ids: [Int], from: Instant, until: Instant) -> Log
     order by report.id
     """)
 
-  var found = Logs()
+  var found = Map<Int, List<Report>>()
   for row in rows { found.get_or_insert(row.place_id, []).push(row.report()) }
   found
 }

@@ -21,7 +21,7 @@ test "what's loaded of a log is its trimmed part, or its last report" (filings: 
     (van, bag) = (new_place("Van", "refrigerated_van"), new_bag("Bag", 1))
 
     start = time_at(0).seconds()
-    var now = start, whole = Logs()
+    var now = start, whole = Map<Int, List<Report>>()
     whole[van] = [Report { since: now, event: :cooler_running }]
     whole[bag] = []
     for filing in filings {

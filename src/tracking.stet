@@ -7,7 +7,7 @@ import server/row_ids { Id }
 import ./access { Consignments, Courier, Viewer }
 import ./allowance { Allowance }
 import ./cooling { Instant }
-import ./exposure { History, Portion, Stay }
+import ./exposure { History, Portion, Stay, log_at }
 import ./reports
 import ./times
 import ./no_refunds { are_worked_out }
@@ -50,7 +50,9 @@ pub fn load(edit tx: Tx, viewer: Viewer, id: Int, clock: Instant) -> Tracked {
           result.standings[at].id == row.id and result.standings[at].units == row.units
         })
         and any reports.logs(_, places, from, until) returned logs {
-          identical(logs, result.history.logs)
+          (every place: Int {
+            log_at(result.history.logs, place) == (logs.get(place) else [])
+          })
             and are_worked_out(
               result.history.exposures(),
               result.history,
@@ -84,7 +86,7 @@ pub fn load(edit tx: Tx, viewer: Viewer, id: Int, clock: Instant) -> Tracked {
     until: portions.map(portion => portion.ends else now).max() else now,
   )
 
-  history = History { portions, logs, now }
+  history = History { portions, logs: exposure.index(logs), now }
   (rows, used) = (records.rows[..], history.exposures())
   standings = List.filled_by(rows.size, at => Standing {
     id: rows[at].id,
