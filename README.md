@@ -4,7 +4,7 @@ An HTTP service on Postgres that adds up the time chilled goods spend warm acros
 
 ## Running it
 
-It needs Postgres 14 or later to be installed.
+It needs Postgres 14 or later to be installed. The scripts in test/ also need Python and `psql`.
 
     export ADMIN_TOKEN=$(openssl rand -hex 16)
     stet run        # serves http://127.0.0.1:8080, on a development database
@@ -85,14 +85,17 @@ A proof can see what the code asks of the database, but not what a statement ret
 
 The checks of sources, of a handoff's consignment and of the transaction's time don't look at rows that were saved before they were added.
 
-**Checked on every call (7):** a consignment that's loaded or listed for a shipper is their own. The statements only ask for those, and the request fails if another comes back.
+**Checked on every call:**
+- A consignment that's loaded or listed for a shipper is their own (7). The statements only ask for those, and the request fails if another comes back.
+- The part of each cooling log that was asked for covers all the time that the goods were in that place.
 
 **Only tested:**
 - The whole server agrees with a separate second-by-second model, with two consignments and up to three portions in a request. That compares every portion's view and legs, which requests are refused and why, and both of the dispatcher's lists.
 - No reply to a shipper depends on another's consignments, apart from the ids of new ones (see NOTES.md). That's rule 7, and it isn't proved. Nor is who may use each route.
 - Generated requests never make the server panic or break one of the database's rules.
 - Races and retries, and the largest requests, on two real servers.
+- The largest loads can still be shown, moved and delivered from a van that has had a report every second for a day.
 
 ## The code
 
-cooling.stet, exposure.stet and allowance.stet in src/ have the calculations. no_refunds.stet has the proof that minutes never come back, and trimming.stet the proof that part of a log is enough. tracking.stet loads a consignment, records.stet reads its rows into a history, custody.stet writes that history, and reports.stet saves and loads cooling. access.stet says who may reach what, and database.stet has the tables and their rules. The other modules are mostly routes.
+cooling.stet, timeline.stet, exposure.stet and allowance.stet in src/ have the calculations. no_refunds.stet has the proof that minutes never come back, and trimming.stet the proof that part of a log is enough. tracking.stet loads a consignment, records.stet reads its rows into a history, custody.stet writes that history, and reports.stet saves and loads cooling. access.stet says who may reach what, and database.stet has the tables and their rules. The other modules are mostly routes.

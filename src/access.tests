@@ -58,3 +58,6 @@ test "no request makes the server panic, or break one of the database's rules" (
   set_time_limit(5m)
   request_search.run(with_long_ids, seed, set_up_shipper, requests: 150)
 }
+
+// For tests that call a module's own queries.
+pub fn viewer_of_all() -> Viewer { Viewer { shipper_id: none } }

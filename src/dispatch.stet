@@ -13,6 +13,7 @@ import ./places { Minutes }
 import ./reports
 import ./times
 import ./tracking { PortionView, Standing }
+import ./trimming { Span }
 
 pub fn add_routes(edit router: http.Router<Text>) {
   router.query("GET /dispatch/next-trip", judge_next_trip)
@@ -57,7 +58,7 @@ fn judge_trips_under_way(dispatcher: Dispatcher, edit tx: Tx, paging: Paging) ->
   page = page_of_standings(edit tx, dispatcher, rows, paging, now)
   items = page.items.map(portion => {
     (some(place), some(due)) = (portion.stay.place, portion.stay.due) else panic("it's on a trip")
-    logs = reports.logs(edit tx, [place], from: portion.now, until: due)
+    logs = reports.logs(edit tx, Map.of_pairs([(place, Span { from: portion.now, until: due })]))
     Advice {
       portion: Flat(portion.view()),
       verdict: portion.allowance.verdict(logs.get(place) else [], portion.now, due),

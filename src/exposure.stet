@@ -17,7 +17,7 @@ pub data Portion { sources: List<Size>, starts: Instant, ends: Instant?, stays: 
 // Each place's log, by the place's id.
 pub type Logs = Map<Int, Timeline>
 
-pub data History { portions: List<Portion>, logs: Logs, now: Instant }
+pub data History { portions: List<Portion>, logs: Frozen<Logs>, now: Instant }
   where every at, portion in portions {
     every source in portion.sources { source < at }
   }

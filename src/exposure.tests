@@ -8,7 +8,7 @@ fn history_at(now: Instant, portions: List<Portion>) -> History {
     (bag, [Report { since: 0, event: :packs_loaded(30) }].map(report => report)),
   ])
 
-  History { portions, logs: index(logs), now }
+  History { portions, logs: Frozen.of(index(logs)), now }
 }
 
 fn portion(

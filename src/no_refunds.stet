@@ -9,41 +9,32 @@ import ./exposure {
   place_at,
 }
 import ./records { PortionRow, Records, StayRow, are_read_from, is_past, stays_of }
-import ./trimming { are_trimmed, is_within }
+import ./trimming { Spans, are_trimmed, is_within }
 
 // ## From one read of the database to the next
 
-// What one call of `tracking.load` had: the rows, what it asked of the logs, and its answers.
+// What one call of `tracking.track` had: the rows, what it asked of the logs, and its answers.
 // `whole_logs` has every report in the database.
 pub spec data Reading {
   records: Records,
-  whole_logs: Logs,
-  places: List<Int>,
-  from: Int,
-  until: Int,
+  whole_logs: Frozen<Logs>,
+  spans: Spans,
   history: History,
   used: List<Int>,
 }
 
-// `load` claims this of its answers.
-pub spec fn are_worked_out(
-  used: [Int],
-  history: History,
-  records: Records,
-  places: [Int],
-  from: Int,
-  until: Int,
-) -> Bool {
+// `track` claims this of its answers.
+pub spec fn are_worked_out(used: [Int], history: History, records: Records, spans: Spans) -> Bool {
   are_read_from(history.portions, records)
     and is_past(records, history.now)
     and are_exposures(used, history)
-    and is_within(history, places, from, until)
+    and is_within(history, spans)
 }
 
 // The second part is what the statement in `reports.logs` does.
 pub spec fn is_loaded(it: Reading) -> Bool {
-  are_worked_out(it.used, it.history, it.records, it.places, it.from, it.until)
-    and are_trimmed(it.history.logs, it.whole_logs, it.places, it.from, it.until)
+  are_worked_out(it.used, it.history, it.records, it.spans)
+    and are_trimmed(it.history.logs, it.whole_logs, it.spans)
 }
 
 // All that database.stet lets happen to a consignment's rows, in transactions that begin at `now`
@@ -82,12 +73,8 @@ pub proof fn no_later_read_shows_less(first: Reading, second: Reading) {
 
   spec before = History { ..first.history, logs: first.whole_logs }
   spec after = History { ..second.history, logs: second.whole_logs }
-  trimming.trimming_keeps_exposures(
-    first.history, before, first.places, first.from, first.until, first.used,
-  )
-  trimming.trimming_keeps_exposures(
-    second.history, after, second.places, second.from, second.until, second.used,
-  )
+  trimming.trimming_keeps_exposures(first.history, before, first.spans, first.used)
+  trimming.trimming_keeps_exposures(second.history, after, second.spans, second.used)
   grown_records_are_later(after, before, second.records, first.records)
   used_time_never_falls(before, after, first.used, second.used)
 }

@@ -3,7 +3,9 @@ import sql { Row }
 import server/db { Tx }
 import ./access { Courier }
 import ./cooling { Event, Instant, Report, condition_at, count_warm }
+import ./exposure { Logs, log_at }
 import ./times
+import ./trimming { Spans }
 
 type EventName = cooler_running | packs_loaded | failure
 EventName is Row
@@ -42,30 +44,43 @@ pub fn file(edit tx: Tx, courier: Courier, place_id: Int, report: Report, now: I
     """)
 }
 
-// The reports that bear on these places between two times, including both. A report that dates
-// from `from` or earlier overrules all those before it, so each log begins with the last such one.
-// trimming.stet proves that this changes no answer.
-pub fn logs(
-  edit tx: Tx,
-  place_ids: [Int],
-  from: Instant,
-  until: Instant,
-) -> Map<Int, List<Report>> {
+// The reports that bear on each place during its span. A report that dates from the span's start or
+// earlier overrules all those before it, so each log begins with the last such one. trimming.stet
+// proves that this changes no answer.
+pub fn logs(edit tx: Tx, spans: Spans) -> Map<Int, List<Report>> {
+  starts = spans.map((_, span) => times.moment(span.from))
+  ends = spans.map((_, span) => times.moment(span.until))
   rows = tx.all<ReportRow>("""
     select report.*
-    from unnest({place_ids}::bigint[]) as wanted (place_id),
+    from unnest({spans.keys()}::bigint[], {starts}::timestamptz[], {ends}::timestamptz[])
+        as wanted (place_id, starts, ends),
       lateral (
         select coalesce(max(id), 0) as id from {access.reports()}
-        where place_id = wanted.place_id and since <= {times.moment(from)}) as first,
+        where place_id = wanted.place_id and since <= wanted.starts) as first,
       lateral (
         select * from {access.reports()}
-        where place_id = wanted.place_id and id >= first.id and since <= {times.moment(until)}) as report
+        where place_id = wanted.place_id and id >= first.id and since <= wanted.ends) as report
     order by report.id
     """)
 
   var found = Map<Int, List<Report>>()
   for row in rows { found.get_or_insert(row.place_id, []).push(row.report()) }
   found
+}
+
+// Some places' logs, and the spans that they were loaded for.
+pub type Excerpt { pub readonly spans: Spans, pub readonly logs: Frozen<Logs> }
+
+pub fn excerpt(edit tx: Tx, take spans: Spans) -> Excerpt {
+  claim if succeeds {
+    any logs(_, asked) returned found {
+      identical(asked, result.spans)
+        and every place: Int { log_at(result.logs, place) == (found.get(place) else []) }
+    }
+  }
+
+  found = logs(edit tx, spans)
+  Excerpt { spans, logs: Frozen.of(exposure.index(found)) }
 }
 
 // As much of a place's log as it takes to say how it stands from `now` on.

@@ -3,7 +3,7 @@ import server/db
 import server/scenarios
 import server/test_db
 import ./scenes { fail_cooler, new_account, new_bag, new_place, set_clock, time_at, with_server }
-import ./trimming { trim }
+import ./trimming { Span, trim }
 
 with scenarios
 
@@ -44,8 +44,15 @@ test "what's loaded of a log is its trimmed part, or its last report" (filings: 
       db.snapshot(tx => {
         for from in start - 1..=now {
           for until in [from, from + 2, now + 1] {
-            loaded = logs(edit tx, [bag, van], from, until)
-            for place, log in whole { expect (loaded.get(place) else []) == trim(log, from, until) }
+            spans = Map.of_pairs([
+              (bag, Span { from, until }),
+              (van, Span { from: from - 1, until: until - 1 }),
+            ])
+
+            loaded = logs(edit tx, spans)
+            for place, span in spans {
+              expect (loaded.get(place) else []) == trim(whole[place], span.from, span.until)
+            }
           }
         }
 

@@ -7,10 +7,11 @@ import server/row_ids { Id }
 import ./access { Consignments, Courier, Viewer }
 import ./allowance { Allowance }
 import ./cooling { Instant }
-import ./exposure { History, Portion, Stay, log_at }
-import ./reports
+import ./exposure { History, Stay }
+import ./reports { Excerpt }
 import ./times
 import ./no_refunds { are_worked_out }
+import ./trimming { Span }
 import ./records { PortionRow, Records, State, StayRow }
 
 pub data Consignment is Json, Row {
@@ -21,7 +22,7 @@ pub data Consignment is Json, Row {
   allowance_minutes: Int,
 }
 
-// How a portion stands at the time `now`. `stay` is its latest. Only `load` makes one.
+// How a portion stands at the time `now`. `stay` is its latest. Only `track` makes one.
 pub type Standing {
   pub readonly id: Int,
   pub readonly consignment_id: Int,
@@ -39,6 +40,14 @@ pub data Tracked { consignment: Consignment, history: History, standings: List<S
 pub fn load(edit tx: Tx, viewer: Viewer, id: Int, clock: Instant) -> Tracked {
   claim if succeeds and viewer.shipper_id is some(own) { result.consignment.shipper_id == own }
 
+  excerpt = read_logs(edit tx, viewer, [id])
+  track(edit tx, viewer, id, clock, excerpt)
+}
+
+// `excerpt` is from `read_logs`, for this consignment and perhaps others.
+fn track(edit tx: Tx, viewer: Viewer, id: Int, clock: Instant, excerpt: Excerpt) -> Tracked {
+  claim if succeeds and viewer.shipper_id is some(own) { result.consignment.shipper_id == own }
+
   // The history is the one that the rows tell, and each standing is that of its own row. The logs
   // were asked for wherever and whenever the goods have been.
   claim if succeeds {
@@ -49,19 +58,8 @@ pub fn load(edit tx: Tx, viewer: Viewer, id: Int, clock: Instant) -> Tracked {
         and (every at, row in records.rows {
           result.standings[at].id == row.id and result.standings[at].units == row.units
         })
-        and any reports.logs(_, places, from, until) returned logs {
-          (every place: Int {
-            log_at(result.history.logs, place) == (logs.get(place) else [])
-          })
-            and are_worked_out(
-              result.history.exposures(),
-              result.history,
-              records,
-              places,
-              from,
-              until,
-            )
-        }
+        and identical(result.history.logs, excerpt.logs)
+        and are_worked_out(result.history.exposures(), result.history, records, excerpt.spans)
     }
   }
 
@@ -78,15 +76,10 @@ pub fn load(edit tx: Tx, viewer: Viewer, id: Int, clock: Instant) -> Tracked {
   consignment = error.found(tx.find<Consignment>(access.consignments(viewer), id))
   viewer.check_owner(consignment.shipper_id)
   records = read_records(edit tx, viewer, id)
-  (portions, now) = (records.portions(), records.now(clock))
-  logs = reports.logs(
-    edit tx,
-    places_visited(portions),
-    from: portions.map(portion => portion.starts).min() else now,
-    until: portions.map(portion => portion.ends else now).max() else now,
-  )
+  now = records.now(clock)
+  history = History { portions: records.portions(), logs: excerpt.logs, now }
+  if not trimming.is_within(history, excerpt.spans) { panic("the logs were read for these stays") }
 
-  history = History { portions, logs: exposure.index(logs), now }
   (rows, used) = (records.rows[..], history.exposures())
   standings = List.filled_by(rows.size, at => Standing {
     id: rows[at].id,
@@ -114,14 +107,36 @@ fn read_records(edit tx: Tx, viewer: Viewer, id: Int) -> Records {
   }
 }
 
-fn places_visited(portions: [Portion]) -> List<Int> {
-  claim every portion in portions {
-    every stay in portion.stays {
-      if stay.place is some(place) { result.has(place) }
-    }
-  }
+// `last_end` is none while any portion is open.
+data Visit is Row { place_id: Int, first_arrival: Moment, last_end: Moment? }
 
-  Set.of(portions.flat_map(portion => portion.stays.filter_map(stay => stay.place))).keys()
+// The last second of the year 9999.
+const end_of_time: Instant = 253_402_300_799
+
+// The log of each place that these consignments have been in, from when any of their goods first
+// got there. Many may share a van, and its log is only read once.
+fn read_logs(edit tx: Tx, viewer: Viewer, ids: [Int]) -> Excerpt {
+  visits = tx.all<Visit>("""
+    select place_id, min(since) as first_arrival,
+      (select ends_at from {access.portions(viewer)} where consignment_id = any({ids})
+       order by ends_at desc nulls first limit 1) as last_end
+    from {access.stays(viewer)}
+    where consignment_id = any({ids}) and place_id is not null
+    group by place_id
+    """)
+
+  spans = Map.of(
+    visits,
+    visit => (
+      visit.place_id,
+      Span {
+        from: visit.first_arrival.seconds(),
+        until: visit.last_end?.seconds() else end_of_time,
+      },
+    ),
+  )
+
+  reports.excerpt(edit tx, spans)
 }
 
 // ## Portions that a request names
@@ -140,12 +155,13 @@ fn standings(edit tx: Tx, viewer: Viewer, ids: [Int], clock: Instant) -> List<St
     "select distinct consignment_id from {access.portions(viewer)} where id = any({ids}) order by 1"
   )
 
+  excerpt = read_logs(edit tx, viewer, consignment_ids)
   wanted = Set.of(ids)
   var found = Map<Int, Standing>()
   for consignment_id in consignment_ids {
     invariant every id, kept in found { kept.id == id and kept.now >= clock }
 
-    for standing in load(edit tx, viewer, consignment_id, clock).standings {
+    for standing in track(edit tx, viewer, consignment_id, clock, excerpt).standings {
       if wanted.has(standing.id) { found[standing.id] = standing }
     }
   }

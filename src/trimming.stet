@@ -1,8 +1,14 @@
 // The proof that nothing is lost by loading only part of each place's log.
-import ./cooling { Report, condition_at, count_warm }
+import ./cooling { Instant, Report, condition_at, count_warm }
 import ./exposure {
   History, Logs, Stay, are_exposures, count_exposed, log_at, own_exposure, place_at,
 }
+
+// The time that a place's log is wanted for, including both ends.
+pub data Span { from: Instant, until: Instant }
+
+// Each place's span, by the place's id.
+pub type Spans = Map<Int, Span>
 
 // What the statement in `reports.logs` keeps of a log.
 pub spec fn trimmed(log: [Report], from: Int, until: Int) -> [Report] {
@@ -46,35 +52,28 @@ pub proof fn trimming_keeps_warm_time(log: [Report], from: Int, until: Int, end:
   }
 }
 
-// The goods were never in another place, or anywhere at another time.
-pub spec fn is_within(history: History, places: [Int], from: Int, until: Int) -> Bool {
-  every portion in history.portions {
-    from <= portion.starts
-      and (portion.ends else history.now) <= until
-      and every stay in portion.stays {
-        if stay.place is some(place) { places.has(place) }
-      }
-  }
+// Whether the goods were never in another place, or in one of these outside its span.
+pub fn is_within(history: History, spans: Spans) -> Bool {
+  history.portions.all(portion => are_within(portion.stays, portion.ends else history.now, spans))
 }
 
-pub spec fn are_trimmed(logs: Logs, whole: Logs, places: [Int], from: Int, until: Int) -> Bool {
-  every place in places {
-    log_at(logs, place) == trimmed(log_at(whole, place), from, until)
+fn are_within(stays: [Stay], end: Instant, spans: Spans) -> Bool {
+  stays.all(stay => match stay.place {
+    some(place) => spans.get(place) is some(span) and span.from <= stay.since and end <= span.until
+    none => true
+  })
+}
+
+pub spec fn are_trimmed(logs: Logs, whole: Logs, spans: Spans) -> Bool {
+  every place, span in spans {
+    log_at(logs, place) == trimmed(log_at(whole, place), span.from, span.until)
   }
 }
 
 // Exposures that are worked out from the trimmed logs are those of the whole logs.
-pub proof fn trimming_keeps_exposures(
-  loaded: History,
-  whole: History,
-  places: [Int],
-  from: Int,
-  until: Int,
-  used: [Int],
-) {
+pub proof fn trimming_keeps_exposures(loaded: History, whole: History, spans: Spans, used: [Int]) {
   require loaded.portions == whole.portions, loaded.now == whole.now
-  require is_within(loaded, places, from, until)
-  require are_trimmed(loaded.logs, whole.logs, places, from, until)
+  require is_within(loaded, spans), are_trimmed(loaded.logs, whole.logs, spans)
   claim are_exposures(used, loaded) == are_exposures(used, whole)
 
   prove every portion in loaded.portions {
@@ -83,9 +82,7 @@ pub proof fn trimming_keeps_exposures(
     trimming_keeps_count(
       loaded.logs,
       whole.logs,
-      places,
-      from,
-      until,
+      spans,
       portion.stays,
       portion.starts,
       portion.ends else loaded.now,
@@ -96,23 +93,19 @@ pub proof fn trimming_keeps_exposures(
 proof fn trimming_keeps_count(
   logs: Logs,
   whole: Logs,
-  places: [Int],
-  from: Int,
-  until: Int,
+  spans: Spans,
   stays: [Stay],
-  start: Int,
-  end: Int,
+  start: Instant,
+  end: Instant,
 ) {
-  require are_trimmed(logs, whole, places, from, until), from <= start, end <= until
-  require every stay in stays {
-    if stay.place is some(place) { places.has(place) }
-  }
-
+  require are_trimmed(logs, whole, spans), are_within(stays, end, spans)
   decreases end - start
   claim count_exposed(logs, stays, start, end) == count_exposed(whole, stays, start, end)
 
   if start < end {
-    trimming_keeps_count(logs, whole, places, from, until, stays, start, end - 1)
-    trimming_keeps_conditions(log_at(whole, place_at(stays, end - 1)), from, until, end - 1)
+    trimming_keeps_count(logs, whole, spans, stays, start, end - 1)
+    if place_at(stays, end - 1) is some(place) and spans.get(place) is some(span) {
+      trimming_keeps_conditions(log_at(whole, place), span.from, span.until, end - 1)
+    }
   }
 }
