@@ -58,7 +58,7 @@ A dispatcher may do all that a courier may, and an admin all that a dispatcher m
 
 A `verdict` is `fits`, `needs_refrigerated_van`, `over_allowance`, or `overdue` for a trip that's past its `due_at`.
 
-A list has up to 100 `items`, and a `next` to pass as `after` for more. A refusal has an `error`, and often a `code` or a `field`. A write that's sent again with the same `Idempotency-Key` header isn't done twice, apart from issuing a token.
+A list has up to 100 `items`, and a `next` to pass as `after` for more. A refusal has an `error`, and often a `code` or a `field`. A body with a field that its route doesn't take is refused. A write that's sent again with the same `Idempotency-Key` header isn't done twice, apart from issuing a token.
 
 A request can name up to 500 portions or parts. A consignment can have up to a billion units, 1,000 portions and 10,000 records of where they were. Minutes go up to a year's.
 

@@ -8,6 +8,7 @@ import server/owned
 import server/row_ids { Id }
 import server/verbs { Verbs }
 import ./access { Courier, Dispatcher, Places }
+import ./bodies
 import ./cooling { Condition, Instant, Report }
 import ./reports { Outlook }
 import ./times
@@ -135,7 +136,8 @@ fn file_report(
   view(edit tx, place, now)
 }
 
-fn load_packs(courier: Courier, edit tx: Tx, id: Int) -> PlaceView {
+fn load_packs(courier: Courier, edit tx: Tx, id: Int, body: http.Body) -> PlaceView {
+  bodies.refuse_fields(body)
   file_report(edit tx, courier, id, (place, now) => {
     minutes = place.pack_minutes else fail error.conflict("it isn't a bag", code: "not_a_bag")
     Report { since: now, event: :packs_loaded(now + minutes * 60) }
@@ -152,7 +154,8 @@ fn report_failure(courier: Courier, edit tx: Tx, id: Int, failure: Failure) -> P
   })
 }
 
-fn report_repair(courier: Courier, edit tx: Tx, id: Int) -> PlaceView {
+fn report_repair(courier: Courier, edit tx: Tx, id: Int, body: http.Body) -> PlaceView {
+  bodies.refuse_fields(body)
   file_report(edit tx, courier, id, (place, now) => {
     if not place.kind.has_cooler { fail no_cooler() }
     Report { since: now, event: :cooler_running }

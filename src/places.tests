@@ -62,7 +62,7 @@ test "a cooler is out from its failure to its repair" {
 
     at_minute(0)  // Setting the clock back doesn't mend it.
     expect cal.get("/places/{van}").text_at("condition") == "cooler_failed"
-    expect cal.post("/places/{van}/repair", "").text_at("condition") == "cold"
+    expect cal.post("/places/{van}/repair", each("", `{}`)).text_at("condition") == "cold"
   })
 }
 
