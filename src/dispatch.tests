@@ -72,3 +72,13 @@ test "a trip is judged on its carrier's whole log, even if the clock has been se
     expect set_off(dee, [1], van, minutes: 60).status() == 201
   })
 }
+
+test "a place that doesn't exist isn't shown as one where nothing needs a van" {
+  with_server(() => {
+    (sam, dee) = (new_account("sam", "shipper"), new_account("dee", "dispatcher"))
+    (dock, empty) = (new_place("Dock", "warm_depot"), new_place("Yard", "warm_depot"))
+    _ = move(dee, [ship(sam, units: 1, allowance: 5)], dock)
+    expect verdicts(dee.get("/dispatch/next-trip?minutes=40&place_id={empty}")) == []
+    expect dee.get("/dispatch/next-trip?minutes=40&place_id=11").status() == 404
+  })
+}
