@@ -1,5 +1,5 @@
 import server/scenarios { anonymous, served_routes }
-import ./scenes { new_account, admin, new_bag, new_place, with_server }
+import ./scenes { new_account, admin, new_bag, new_place, ship, with_server }
 
 with scenarios
 
@@ -28,5 +28,36 @@ test "no write ignores a field that it's sent" {
     }
 
     expect ignoring == []
+  })
+}
+
+test "every id that names nothing is a 404" {
+  with_server(() => {
+    _ = new_place("Van", "refrigerated_van")
+    _ = ship(new_account("sam", "shipper"), units: 2, allowance: 30)
+
+    // Ids in paths are found by themselves, and the others are listed. 1 exists, and 9 doesn't.
+    var requests: List<(Text, Text?)> = [
+      ("/dispatch/next-trip?minutes=5&carrier_id=9&place_id=1", none),
+      ("/dispatch/next-trip?minutes=5&carrier_id=1&place_id=9", none),
+      ("/handoffs", `{"portions":[1],"place_id":9}`),
+      ("/handoffs", `{"portions":[1,9],"place_id":1}`),
+      ("/trips", `{"portions":[1],"carrier_id":9,"minutes":5}`),
+      ("/trips", `{"portions":[1,9],"carrier_id":1,"minutes":5}`),
+      ("/splits", `{"portion":9,"units":[1,1]}`),
+      ("/mixes", `{"portions":[1,9]}`),
+      ("/deliveries", `{"portions":[1,9]}`),
+      ("/discards", `{"portions":[1,9]}`),
+    ]
+
+    for (method, route) in served_routes() {
+      if not route.contains(":id") { continue }
+      requests.push((route.replace(":id", "9"), if method == "POST" { `{}` } else { none }))
+    }
+
+    expect requests.filter(((path, body)) => {
+      reply = if body is some(text) { admin().post(path, text) } else { admin().get(path) }
+      reply.status() != 404
+    }) == []
   })
 }
