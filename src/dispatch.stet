@@ -37,7 +37,10 @@ fn judge_next_trip(
   carrier = trip.carrier_id.map(id => places.carrier_outlook(edit tx, id, clock))
 
   var rows = whereabouts(dispatcher)
-  if trip.place_id is some(id) { rows = rows.where("place_id = {id}") }
+  if trip.place_id is some(id) {
+    _ = places.find(edit tx, id)
+    rows = rows.where("place_id = {id}")
+  }
 
   page = page_of_standings(edit tx, dispatcher, rows, paging, carrier?.now else clock)
   items = page.items.map(portion => {
