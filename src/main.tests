@@ -1,5 +1,5 @@
 import server/scenarios { anonymous, served_routes }
-import ./scenes { new_account, admin, new_bag, new_place, ship, with_server }
+import ./scenes { new_account, admin, new_bag, new_place, is_refused, ship, with_server }
 
 with scenarios
 
@@ -59,5 +59,11 @@ test "every id that names nothing is a 404" {
       reply = if body is some(text) { admin().post(path, text) } else { admin().get(path) }
       reply.status() != 404
     }) == []
+  })
+}
+
+test "the first admin isn't told that ADMIN_TOKEN has been replaced, since it can't be" {
+  with_server(() => {
+    expect is_refused(admin().post("/accounts/1/token", ""), "token_is_a_setting")
   })
 }
