@@ -1,5 +1,7 @@
-import server/scenarios { anonymous, served_routes }
-import ./scenes { new_account, admin, new_bag, new_place, is_refused, ship, with_server }
+import server/scenarios { TestClient, anonymous, served_routes }
+import ./scenes {
+  new_account, admin, new_bag, new_place, is_refused, ship, with_server, with_token,
+}
 
 with scenarios
 
@@ -65,5 +67,20 @@ test "every id that names nothing is a 404" {
 test "the first admin isn't told that ADMIN_TOKEN has been replaced, since it can't be" {
   with_server(() => {
     expect is_refused(admin().post("/accounts/1/token", ""), "token_is_a_setting")
+  })
+}
+
+test "whichever account is given a new token, only one of its tokens works" {
+  with_server(() => {
+    var holders: List<TestClient> = [admin()]
+    for role in access.Role.all { holders.push(new_account(role.name, role.name)) }
+    for at, holder in holders {
+      var tokens: List<TestClient> = [holder]
+      issued = admin().post("/accounts/{at + 1}/token", "")
+      if issued.status() == 201 { tokens.push(with_token("new", issued.text_at("token"))) }
+
+      statuses = tokens.map(client => client.get("/consignments").status())
+      expect statuses.last() == 200 and statuses.count(status => status == 401) == tokens.size - 1
+    }
   })
 }

@@ -25,7 +25,7 @@ pub fn with_long_ids(scene: fn()) {
   )
 }
 
-fn with_token(name: Str, token: Str) -> TestClient {
+pub fn with_token(name: Str, token: Str) -> TestClient {
   as_user(name).with_header("authorization", "Bearer {token}")
 }
 
