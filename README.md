@@ -38,7 +38,7 @@ A dispatcher may do all that a courier may, and an admin all that a dispatcher m
 | Route | Who | Takes | Does |
 |-|-|-|-|
 | `POST /accounts` | admin | `name`, `role` | Adds a `shipper`, `courier`, `dispatcher` or `admin` |
-| `POST /accounts/:id/token` | admin | | Issues a bearer token, and ends the last one |
+| `POST /accounts/:id/token` | admin | | Issues a bearer token, and ends the last one. It's refused for account 1, whose only token is `ADMIN_TOKEN` |
 | `POST /places` | dispatcher | `name`, `kind`, `pack_minutes?` | Adds a `cold_depot`, `warm_depot`, `refrigerated_van`, `plain_van` or `bag`. A bag says how long its cold packs last |
 | `GET /places`, `GET /places/:id` | courier | | Shows each place's `condition` now |
 | `POST /places/:id/cold-packs` | courier | | Records fresh packs in a bag |

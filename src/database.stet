@@ -182,5 +182,14 @@ pub Migrations is db.Schema {
       "new.id = old.id and new.ends_at >= date_trunc('second', now())",
     ),
     db_rules.on_delete("portions_are_kept", "portion", "false"),
+    // The first admin's only token is ADMIN_TOKEN, so changing that setting shuts out the last one.
+    db.step(
+      "first_admin_has_no_stored_token",
+      """
+        update account set token_hash = null where id = 1;
+        alter table account add constraint first_admin_has_no_stored_token
+          check (id <> 1 or token_hash is null)
+        """,
+    ),
   ]
 }

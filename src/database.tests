@@ -2,6 +2,7 @@
 import sql
 import server/scenarios
 import server/test_db
+import ./main
 import ./scenes { at_minute, move, new_account, new_place, ship, split_up, time_at, with_server }
 
 with scenarios
@@ -189,4 +190,21 @@ test "the database keeps a portion that was never anywhere, and its id" {
       "update portion set id = 99, state = 'delivered', ends_at = now() where id = 5",
     ]) == broke("portions_end_now")
   })
+}
+
+test "a token that was once stored for the first admin is ended, and no other" {
+  test_db.run(
+    main.main,
+    Migrations.steps[..28],  // those before first_admin_has_no_stored_token
+    settings: ["ADMIN_TOKEN=the admin's token for tests"],
+    inserts: [
+      "insert into account (name, role) values ('ada', 'admin')",
+      "update account set token_hash = int8send(id)",
+    ],
+    () => {
+      expect test_db.rows("select id from account where token_hash is not null") == [[some("2")]]
+      expect outcome(["update account set token_hash = 'x' where id = 1"])
+        == violated("first_admin_has_no_stored_token")
+    },
+  )
 }
