@@ -11,6 +11,10 @@ import ./tracking { Standing }
 import ./records
 
 pub fn arrive(edit tx: Tx, courier: Courier, portion: Standing, place: Int?) {
+  claim any add_stay(_, _, _, id, stay, _) returned _ {
+    id == portion.id and stay == Stay { place, since: portion.now }
+  }
+
   stay = Stay { place, since: portion.now }
   add_stay(edit tx, courier, portion.consignment_id, portion.id, stay, portion.now)
 }
@@ -29,6 +33,10 @@ pub fn depart(edit tx: Tx, courier: Courier, portion: Standing, carrier: Outlook
 }
 
 pub fn lose_track(edit tx: Tx, courier: Courier, portion: Standing, since: Instant) {
+  claim any add_stay(_, _, _, id, stay, _) returned _ {
+    id == portion.id and stay == Stay { place: none, since }
+  }
+
   stay = Stay { place: none, since }
   add_stay(edit tx, courier, portion.consignment_id, portion.id, stay, portion.now)
 }
@@ -57,7 +65,7 @@ pub fn repack(
       and source.stay.place == sources[0].stay.place
   }
 
-  // Repacking moves nothing into the cold, and starts no trip.
+  // Repacking moves nothing into the cold, and any trip is one that a source was already on.
   claim before add_stay(_, _, _, _, stay, _) {
     (every source in sources { stay.place == source.stay.place })
       and (stay.due is none or any source in sources { source.stay.due == stay.due })

@@ -24,6 +24,24 @@ data Handoff is Json { portions: PortionIds, place_id: Int? = none, left_at: Mom
 
 // An arrival counts from when it's recorded. One that was backdated could give used minutes back.
 fn hand_off(courier: Courier, edit tx: Tx, handoff: Handoff) -> Created<PortionViews> {
+  // The goods are put in that place and no other, and all the time since they left is unaccounted
+  // for.
+  claim before custody.arrive(_, _, portion, place) {
+    place == handoff.place_id
+      and if handoff.left_at is some(left) and left.seconds() < portion.now {
+        any custody.lose_track(_, _, lost, since) returned _ {
+          lost.id == portion.id and since == left.seconds()
+        }
+      }
+  }
+
+  // A handoff that's accepted leaves nothing behind.
+  claim if succeeds {
+    every id in handoff.portions {
+      any custody.arrive(_, _, portion, _) returned _ { portion.id == id }
+    }
+  }
+
   if handoff.place_id is some(id) { _ = places.find(edit tx, id) }
   now = times.now(edit tx)
   for portion in tracking.open_portions(edit tx, courier, handoff.portions, now) {

@@ -137,6 +137,16 @@ fn file_report(
 }
 
 fn load_packs(courier: Courier, edit tx: Tx, id: Int, body: http.Body) -> PlaceView {
+  // Packs are credited with just as long as this bag's last.
+  claim before reports.file(_, _, place_id, report, _) {
+    place_id == id and any find(_, found_id) returned place {
+      found_id == id
+        and place.pack_minutes is some(minutes)
+        and report.event is :packs_loaded(worn_out_at)
+        and worn_out_at == report.since + minutes * 60
+    }
+  }
+
   bodies.refuse_fields(body)
   file_report(edit tx, courier, id, (place, now) => {
     minutes = place.pack_minutes else fail error.conflict("it isn't a bag", code: "not_a_bag")
@@ -155,6 +165,13 @@ fn report_failure(courier: Courier, edit tx: Tx, id: Int, failure: Failure) -> P
 }
 
 fn report_repair(courier: Courier, edit tx: Tx, id: Int, body: http.Body) -> PlaceView {
+  // A bag or a plain van is never given a cooler that runs for good.
+  claim before reports.file(_, _, place_id, _, _) {
+    place_id == id and any find(_, found_id) returned place {
+      found_id == id and place.kind is :cold_depot | :refrigerated_van
+    }
+  }
+
   bodies.refuse_fields(body)
   file_report(edit tx, courier, id, (place, now) => {
     if not place.kind.has_cooler { fail no_cooler() }

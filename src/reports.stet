@@ -90,6 +90,7 @@ pub type Outlook { pub readonly place_id: Int, log: List<Report>, pub readonly n
 // The log says nothing of any time before `now`, so a caller has to show that it won't look there.
 pub fn Outlook.log_from(self, second: Instant) -> [Report] {
   proved require second >= @now
+  claim result == @log
 
   @log
 }

@@ -12,7 +12,7 @@ import ./reports { Excerpt }
 import ./times
 import ./no_refunds { are_worked_out }
 import ./trimming { Span }
-import ./records { PortionRow, Records, State, StayRow }
+import ./records { PortionRow, Records, State, StayRow, stays_of }
 
 pub data Consignment is Json, Row {
   id: Id<Consignments>,
@@ -32,6 +32,17 @@ pub type Standing {
   pub readonly stay: Stay,
   pub readonly allowance: Allowance,
   pub readonly now: Instant,
+}
+
+spec fn is_standing_of(standing: Standing, row: PortionRow, stays: [StayRow]) -> Bool {
+  standing.id == row.id
+    and standing.units == row.units
+    and standing.state == row.state
+    and standing.made_from == row.made_from
+    and match stays_of(stays, row.id).last() {
+      some(latest) => standing.stay == latest
+      none => standing.stay.place is none and standing.stay.due is none
+    }
 }
 
 // The standings are in the same order as the history's portions.
@@ -56,7 +67,8 @@ fn track(edit tx: Tx, viewer: Viewer, id: Int, clock: Instant, excerpt: Excerpt)
         and result.history.now == records.now(clock)
         and result.standings.size == records.rows.size
         and (every at, row in records.rows {
-          result.standings[at].id == row.id and result.standings[at].units == row.units
+          result.standings[at].consignment_id == id
+            and is_standing_of(result.standings[at], row, records.stays)
         })
         and identical(result.history.logs, excerpt.logs)
         and are_worked_out(result.history.exposures(), result.history, records, excerpt.spans)
