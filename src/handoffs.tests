@@ -120,3 +120,17 @@ test "setting the clock back doesn't undo warm time that's on record" {
     expect warm_minutes(sam) == 20
   })
 }
+
+test "a failure counts from when it's reported, even if the clock has been set back" {
+  with_server(() => {
+    (sam, cal) = (new_account("sam", "shipper"), new_account("cal", "courier"))
+    van = new_place("Van", "refrigerated_van")
+    at_minute(30)
+    _ = cal.post("/places/{van}/repair", "")
+    at_minute(5)
+    _ = move(cal, [ship(sam, units: 1, allowance: 10)], van)
+    expect cal.post("/places/{van}/failure", `{}`).text_at("condition") == "cooler_failed"
+    at_minute(29)
+    expect warm_minutes(sam) == 24
+  })
+}
