@@ -137,13 +137,13 @@ fn file_report(
 }
 
 fn load_packs(courier: Courier, edit tx: Tx, id: Int, body: http.Body) -> PlaceView {
-  // Packs are credited with just as long as this bag's last.
+  // Packs are credited with just as long as this bag's last, from now.
   claim before reports.file(_, _, place_id, report, _) {
     place_id == id and any find(_, found_id) returned place {
       found_id == id
         and place.pack_minutes is some(minutes)
         and report.event is :packs_loaded(worn_out_at)
-        and worn_out_at == report.since + minutes * 60
+        and any times.now(_) returned clock { worn_out_at == clock + minutes * 60 }
     }
   }
 
@@ -158,6 +158,13 @@ data Failure is Json { since: Moment? = none }
 
 // A bag can fail too, as when it's torn. It's then warm until it has fresh packs.
 fn report_failure(courier: Courier, edit tx: Tx, id: Int, failure: Failure) -> PlaceView {
+  // No second is taken for cold once the courier says that it wasn't. With no `since`, that's now.
+  claim before reports.file(_, _, place_id, report, _) {
+    place_id == id
+      and report.event is :failure
+      and any times.now(_) returned clock { report.since == (failure.since?.seconds() else clock) }
+  }
+
   file_report(edit tx, courier, id, (place, now) => {
     if not place.kind.has_cooler and place.kind != :bag { fail no_cooler() }
     Report { since: times.past_or_now("since", failure.since, now), event: :failure }

@@ -77,3 +77,15 @@ test "no report gives a place cooling that it doesn't have" {
     expect cal.post("/places/{bag}/failure", `{}`).text_at("condition") == "cooler_failed"
   })
 }
+
+test "packs last no longer because the clock has been set back" {
+  with_server(() => {
+    (cal, bag) = (new_account("cal", "courier"), new_bag("Bag", 30))
+    at_minute(40)
+    _ = cal.post("/places/{bag}/cold-packs", "")
+    minute = each(5, 20)
+    at_minute(minute)
+    expect cal.post("/places/{bag}/cold-packs", "").text_at("packs_wear_out_at")
+      == "{time_at(minute + 30)}"
+  })
+}
