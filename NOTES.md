@@ -29,5 +29,5 @@
 - Portions have to be in the same place to be mixed. New portions start where their sources were.
 - A request that names several portions is done for all of them or for none.
 - A consignment's units and allowance can't be changed, and nothing is ever deleted.
-- If the database's clock is set back, a consignment's time waits at its latest record until the clock catches up.
+- If the database's clock is set back, a consignment's time waits at its latest record until the clock catches up. A failure and the wearing out of packs still go by the clock.
 - A consignment that has reached a quota can't be moved or repacked past it, but can still be delivered or discarded.

@@ -68,7 +68,7 @@ A proof can see what the code asks of the database, but not what a statement ret
 
 **Proved:**
 - **Exposure (1, 2, 5).** A portion's exposure is exactly the number of its seconds with no recorded place, or in a place that wasn't cold, on top of the worst exposure among the portions it was made from. That covers failed coolers and worn-out packs.
-- **Recording (1, 2).** An accepted handoff records each of its portions in the place that it names, and in no place since any `left_at`. Fresh packs are credited with exactly the bag's `pack_minutes`, and only a place with a cooler can be repaired. How a report becomes a row, and is read back, is only tested.
+- **Recording (1, 2).** An accepted handoff records each of its portions in the place that it names, and in no place since any `left_at`. Fresh packs are credited with exactly the bag's `pack_minutes`, a failure is dated at its `since` or else by the clock, and only a place with a cooler can be repaired. How a report becomes a row, and is read back, is only tested.
 - **Loading.** Each row that's read becomes a portion with its own state, times, sources and stays, is taken to be where its latest stay puts it, and is given its own exposure and its consignment's allowance. Only part of each cooling log is loaded, and that part gives the same exposures as the whole log. A carrier's last report says the same about a new trip as its whole log does. That the statements return those rows, parts and reports is only tested.
 - **No refunds (3).** No route dates an arrival, a repair, fresh packs or a portion's end before the clock that it read. And if rows only change as the database's rules allow, a later read never finds that a portion has used less. That holds for writes that begin after the earlier read, on a clock that doesn't go back (see NOTES.md). The proof has its own copy of those rules, in no_refunds.stet, and takes new rows to come after the old ones.
 - **Repacking (4, 5).** A split or a mix asks for new portions with exactly the units of the old ones. Those are open, of one consignment and in one place, and the new ones aren't put anywhere else. That they're the portions and sizes in the request is only tested.

@@ -123,16 +123,18 @@ fn show_place(_: Courier, edit tx: Tx, id: Int) -> PlaceView {
   view(edit tx, place, times.now(edit tx))
 }
 
-// Files the report that `make` returns for this place at this time.
+// Files the report that `make` returns for this place, its time and the clock's. The place's time
+// is later if the clock has been set back, so anything that makes the goods warm goes by the clock.
 fn file_report(
   edit tx: Tx,
   courier: Courier,
   id: Int,
-  make: pure fn(Place, Instant) -> Report fails error.Error,
+  make: pure fn(Place, Instant, Instant) -> Report fails error.Error,
 ) -> PlaceView {
   place = find(edit tx, id)
-  now = reports.outlook(edit tx, id, times.now(edit tx)).now
-  reports.file(edit tx, courier, id, make(place, now), now)
+  clock = times.now(edit tx)
+  now = reports.outlook(edit tx, id, clock).now
+  reports.file(edit tx, courier, id, make(place, now, clock), now)
   view(edit tx, place, now)
 }
 
@@ -148,9 +150,9 @@ fn load_packs(courier: Courier, edit tx: Tx, id: Int, body: http.Body) -> PlaceV
   }
 
   bodies.refuse_fields(body)
-  file_report(edit tx, courier, id, (place, now) => {
+  file_report(edit tx, courier, id, (place, now, clock) => {
     minutes = place.pack_minutes else fail error.conflict("it isn't a bag", code: "not_a_bag")
-    Report { since: now, event: :packs_loaded(now + minutes * 60) }
+    Report { since: now, event: :packs_loaded(clock + minutes * 60) }
   })
 }
 
@@ -165,9 +167,10 @@ fn report_failure(courier: Courier, edit tx: Tx, id: Int, failure: Failure) -> P
       and any times.now(_) returned clock { report.since == (failure.since?.seconds() else clock) }
   }
 
-  file_report(edit tx, courier, id, (place, now) => {
+  file_report(edit tx, courier, id, (place, now, clock) => {
     if not place.kind.has_cooler and place.kind != :bag { fail no_cooler() }
-    Report { since: times.past_or_now("since", failure.since, now), event: :failure }
+    since = times.past_or_now("since", failure.since else times.moment(clock), now)
+    Report { since, event: :failure }
   })
 }
 
@@ -180,7 +183,7 @@ fn report_repair(courier: Courier, edit tx: Tx, id: Int, body: http.Body) -> Pla
   }
 
   bodies.refuse_fields(body)
-  file_report(edit tx, courier, id, (place, now) => {
+  file_report(edit tx, courier, id, (place, now, _) => {
     if not place.kind.has_cooler { fail no_cooler() }
     Report { since: now, event: :cooler_running }
   })
