@@ -1,12 +1,16 @@
 # Notes
 
 ## Open questions about the spec
-- **Can a handoff be refused?** We assume not. A trip asks whether goods may set off, and can be refused. A handoff or a delivery reports what has happened, and refusing it would leave warm goods on record in a cold room. So a courier who drives off without asking for a trip isn't stopped, though every minute is counted.
+- **May a courier say that goods left the cold before they were repacked?** We assume not, and that can hide warm time. If goods leave a fridge at 10:00, are split on the dock at 10:20 and reach a van at 10:25, a `left_at` of 10:00 is refused, so only 5 of the 25 minutes can be recorded. Couriers have to record the handoff first, and likewise before a trip or a delivery, which take no `left_at`. The alternative is to let `left_at` reach back through a repacking, which would also charge the other parts.
+- **May a courier say when cold packs went in?** We assume not. Packs count from when they're recorded, so any that are recorded late are taken to last that much longer. The alternative is a time that only brings their wearing out forward.
+- **Can a handoff be refused?** We assume not. A trip asks whether goods may set off, and can be refused. A handoff or a delivery reports what has happened, and refusing it would leave warm goods on record in a cold room. So a courier who drives off without asking for a trip isn't stopped. Every minute is counted, but the goods aren't in the list of trips under way.
+- **Can a mix be refused for its trip?** We assume not, since it has happened too. So goods with 5 minutes left that are mixed with goods on a 30-minute trip in a plain van end up on that trip, and the dispatcher is told that they need a refrigerated van. The alternative is to refuse the mix, or to give it the earliest due time.
 - **May portions of different consignments be mixed?** We assume not, since they have different owners and allowances. They can share a van or a bag, and each keeps its own exposure.
-- **Can a mistaken report be withdrawn?** We assume not, since that would restore used minutes. A cooler failure with too early a time counts against everything that was in that place since then, even goods that have been delivered.
+- **Can a mistaken report be withdrawn?** We assume not, since that would restore used minutes. A cooler failure with too early a time counts against everything that was in that place since then, even goods that have been delivered. So does a second report of a failure that has since been repaired: the cooler is taken to have been out all along. The alternative is to let a failure have an end, or a dispatcher withdraw one.
 - **Does a bag stay cold for longer inside a refrigerated van?** We assume not. Goods are in one place at a time, so record whichever of the two keeps them cold.
-- **Is the database's clock good enough for rule 3?** We assume so, though a figure can fall in two ways. A write is dated when it begins, so a read that's answered while goods are being put in the cold can show more than the next one, by up to the time that the write takes. And if the clock is set back, so are open portions' counts, and a repair or an arrival that's recorded before it catches up is dated too early for good.
+- **Is the database's clock good enough for rule 3?** We assume so, though a figure can fall in two ways. A write is dated when it begins, so a read that's answered while goods are being put in the cold can show more than the next one, by up to the time that the write takes. And if the clock is set back, so are open portions' counts, and a repair or an arrival that's recorded before it catches up is dated too early for good. Nothing is counted for a consignment while it waits for the clock. So let the database's clock be slewed, and never stepped.
 - **May a shipper learn how busy the service is?** We assume so. Consignments and portions are numbered in order across all shippers, so the gaps in a shipper's own ids show how many others were made, though not whose or what they are. Hiding that would take random ids, which changes the API.
+- **Should there be more quotas, or fewer?** We assume that accounts are trusted. Cooling reports have none, since refusing a failure would hide warm time. But somewhere between 500,000 and a million in one place, goods that were there before them can no longer be shown or moved, and nor can a page of the dispatcher's that has them. A shipper can also add any number of consignments, which stay in the dispatcher's list until a courier ends them. A rate limit for each account would slow both. In the other direction, a handoff past a consignment's 10,000 records is refused, which leaves its goods on record in their last place. In 500 parts, that's the 20th move.
 
 ## Rules that must always hold
 1. Every second that my goods spend warm is counted: in a place with no cooling, after a cooler has failed, and after a bag's cold packs have worn out.

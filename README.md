@@ -83,6 +83,7 @@ A proof can see what the code asks of the database, but not what a statement ret
 - Nothing is filed or ended earlier than its transaction began, and only bad news is dated before it's filed.
 - A new portion's sources are split or mixed portions of the same consignment, which ended as it started. All of a portion that's repacked goes into portions that name it.
 - A handoff is filed under its portion's consignment.
+- No token is stored for account 1.
 
 The checks of sources, of a handoff's consignment and of the transaction's time don't look at rows that were saved before they were added.
 
@@ -93,6 +94,7 @@ The checks of sources, of a handoff's consignment and of the transaction's time 
 **Only tested:**
 - The whole server agrees with a separate second-by-second model, with two consignments and up to three portions in a request. That compares every portion's view and legs, which requests are refused and why, and both of the dispatcher's lists.
 - No reply to a shipper depends on another's consignments, apart from the ids of new ones (see NOTES.md). That's rule 7, and it isn't proved. Nor is who may use each route.
+- Every write refuses a field that it doesn't take, and an id that names nothing is a 404.
 - Generated requests never make the server panic or break one of the database's rules.
 - Races and retries, and the largest requests, on two real servers.
 - The largest loads can still be shown, moved and delivered from a van that has had a report every second for a day.
