@@ -73,6 +73,8 @@ pub proof fn no_later_read_shows_less(first: Reading, second: Reading) {
 
   spec before = History { ..first.history, logs: first.whole_logs }
   spec after = History { ..second.history, logs: second.whole_logs }
+
+  // Each read's answers are those of the whole logs.
   trimming.trimming_keeps_exposures(first.history, before, first.spans, first.used)
   trimming.trimming_keeps_exposures(second.history, after, second.spans, second.used)
   grown_records_are_later(after, before, second.records, first.records)

@@ -20,11 +20,7 @@ pub fn Timeline.of(log: [Report]) -> Timeline {
   claim result.log == log
 
   var timeline = Timeline {}
-  for done, report in log {
-    invariant timeline.log == log[..done]
-
-    timeline.add(report)
-  }
+  for report in log { timeline.add(report) }
 
   timeline
 }
