@@ -1,6 +1,6 @@
-import server/scenarios { Reply, TestClient }
+import server/scenarios { TestClient }
 import ./scenes {
-  at_minute, fail_cooler, is_refused, move, naming, new_account, new_bag, new_place, ship, time_at,
+  at_minute, fail_cooler, is_refused, move, move_late, naming, new_account, new_bag, new_place, ship, time_at,
   with_server,
 }
 
@@ -42,13 +42,6 @@ test "a bag counts from when its packs wear out, with nobody reporting anything"
     at_minute(75)
     expect warm_minutes(sam) == 15
   })
-}
-
-fn move_late(courier: TestClient, portion: Int, place: Int, left_at: Moment) -> Reply {
-  courier.post(
-    "/handoffs",
-    naming([portion]).put("place_id", place).put("left_at", left_at).finish(),
-  )
 }
 
 test "the time between leaving one fridge and reaching the next is warm" {

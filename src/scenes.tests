@@ -72,6 +72,13 @@ pub fn move(courier: TestClient, portions: List<Int>, place: Int?) -> Reply {
   courier.post("/handoffs", naming(portions).put("place_id", place).finish())
 }
 
+pub fn move_late(courier: TestClient, portion: Int, place: Int, left_at: Moment) -> Reply {
+  courier.post(
+    "/handoffs",
+    naming([portion]).put("place_id", place).put("left_at", left_at).finish(),
+  )
+}
+
 pub fn split_up(courier: TestClient, portion: Int, units: List<Int>) -> Reply {
   courier.post("/splits", json.object().put("portion", portion).put("units", units).finish())
 }

@@ -1,0 +1,122 @@
+// What couriers learn late is recorded as it happened.
+import server/scenarios { Reply }
+import ./scenes {
+  is_refused, mix_up, move, move_late, naming, new_account, new_place, set_clock, set_off, ship,
+  split_up, time_at, with_server,
+}
+
+with scenarios
+
+// A time on the day after the scene begins.
+fn at(hour: Int, minute: Int) -> Moment { time_at((hour + 14) * 60 + minute) }
+
+// Each leg's place, start, warm seconds and causes.
+fn legs(reply: Reply) -> List<Text> {
+  List.filled_by(reply.int_at("legs.size"), leg => {
+    place = if reply.json_at("legs.{leg}").contains("place_name") {
+      reply.text_at("legs.{leg}.place_name")
+    } else {
+      "nowhere"
+    }
+
+    (from, warm) = (reply.text_at("legs.{leg}.from"), reply.int_at("legs.{leg}.warm_seconds"))
+    "{place} {from[11..16]} {warm} {reply.json_at("legs.{leg}.causes")}"
+  })
+}
+
+// ## Goods that left the cold before they were repacked
+
+test "the time on the dock before a split is counted, for both parts and only once" {
+  with_server(() => {
+    (sam, cal) = (new_account("sam", "shipper"), new_account("cal", "courier"))
+    (depot, van) = (new_place("Depot", "cold_depot"), new_place("Van", "refrigerated_van"))
+    set_clock(at(9, 0))
+    _ = move(cal, [ship(sam, units: 10, allowance: 30)], depot)
+    set_clock(at(10, 20))
+    _ = split_up(cal, 1, [4, 6])
+
+    set_clock(at(10, 25))
+    expect move_late(cal, 2, van, at(10, 0)).status() == 201
+    (four, six) = (sam.get("/portions/2"), sam.get("/portions/3"))
+    expect four.int_at("warm_minutes") == 25 and four.int_at("remaining_minutes") == 5
+    expect legs(four) == [
+      `Depot 09:00 0 []`,
+      `nowhere 10:00 1200 ["no_location"]`,
+      `nowhere 10:20 300 ["no_location"]`,
+    ]
+    expect is_refused(set_off(cal, [2], new_place("Plain", "plain_van"), 20), "trip_too_warm")
+    expect six.int_at("warm_minutes") == 20 and six.int_at("place_id") == depot
+
+    set_clock(at(10, 30))
+    expect is_refused(move_late(cal, 3, van, at(8, 59)), "out_of_order")
+    expect move_late(cal, 3, van, at(9, 50)).status() == 201
+    for (id, minutes) in [(3, 40), (2, 35)] {
+      part = sam.get("/portions/{id}")
+      expect part.int_at("warm_minutes") == minutes and part.json_at("is_over_allowance") == "true"
+    }
+  })
+}
+
+test "left_at reaches back through a mix, as far as the last handoff of any of its parts" {
+  with_server(() => {
+    (sam, cal) = (new_account("sam", "shipper"), new_account("cal", "courier"))
+    (depot, van) = (new_place("Depot", "cold_depot"), new_place("Van", "refrigerated_van"))
+    set_clock(at(9, 0))
+    _ = split_up(cal, ship(sam, units: 2, allowance: 30), [1, 1])
+    _ = move(cal, [2], depot)
+    set_clock(at(9, 10))
+    _ = move(cal, [3], depot)
+    set_clock(at(9, 30))
+    _ = mix_up(cal, each([2, 3], [3, 2]))
+
+    set_clock(at(9, 35))
+    expect is_refused(move_late(cal, 4, van, at(9, 5)), "out_of_order")
+    mixed = move_late(cal, 4, van, at(9, 15))
+    expect mixed.int_at("portions.0.warm_minutes") == 30
+    expect mixed.int_at("portions.0.remaining_minutes") == 0
+    expect mixed.json_at("portions.0.is_over_allowance") == "false"
+  })
+}
+
+test "left_at reaches through many repackings, and a part that's been delivered inherits it" {
+  with_server(() => {
+    (sam, cal) = (new_account("sam", "shipper"), new_account("cal", "courier"))
+    van = new_place("Van", "refrigerated_van")
+    set_clock(at(9, 0))
+    _ = set_off(cal, [ship(sam, units: 4, allowance: 30)], van, minutes: 60)
+    set_clock(at(9, 10))
+    _ = split_up(cal, 1, [1, 3])
+    set_clock(at(9, 15))
+    _ = (cal.post("/deliveries", naming([2]).finish()), split_up(cal, 3, [1, 1, 1]))
+    set_clock(at(9, 20))
+    _ = mix_up(cal, [4, 5])
+
+    set_clock(at(9, 25))
+    expect is_refused(move_late(cal, 7, van, at(9, 0) - 1s), "out_of_order")
+    expect move_late(cal, 7, van, at(9, 0)).status() == 201
+
+    // A later time from another part takes nothing back.
+    expect move_late(cal, 6, van, at(9, 12)).status() == 201
+    shown = sam.get("/consignments/1")
+    expect List.filled_by(7, row => shown.int_at("portions.{row}.warm_minutes"))
+      == [10, 10, 15, 20, 20, 25, 25]
+    expect legs(sam.get("/portions/2")) == [`nowhere 09:00 600 ["no_location"]`, `Van 09:10 0 []`]
+  })
+}
+
+test "left_at stops at the consignment's start, and at a handoff in the second of a split" {
+  with_server(() => {
+    (sam, cal) = (new_account("sam", "shipper"), new_account("cal", "courier"))
+    van = new_place("Van", "refrigerated_van")
+    set_clock(at(9, 0))
+    _ = ship(sam, units: 2, allowance: 30)
+    set_clock(at(9, 10))
+    _ = split_up(cal, 1, [1, 1])
+    _ = move(cal, [3], none)
+
+    set_clock(at(9, 15))
+    expect is_refused(move_late(cal, 3, van, at(9, 10) - 1s), "out_of_order")
+    expect is_refused(move_late(cal, 2, van, at(9, 0) - 1s), "out_of_order")
+    expect move_late(cal, 2, van, at(9, 0)).int_at("portions.0.warm_minutes") == 15
+  })
+}
