@@ -30,6 +30,7 @@ data Second { spot: Spot?, leg: Int }
 
 // `life` has each second of this portion's own. A route lists the portions that some
 // of its goods have been in, ending with this one. Goods that were mixed have come by several.
+// `arrived` is when any of them were last shipped, handed off or sent on a trip.
 data Goods {
   id: Int,
   consignment: Int,
@@ -119,7 +120,7 @@ fn Model.repack(edit self, ids: [Int], counts: [Int], how: Str) -> List<Int> {
       units,
       routes: sources.flat_map(source => source.routes.map(route => route + [id])),
       born: @now,
-      arrived: @now,
+      arrived: sources.map(source => source.arrived).max() else panic("it has a source"),
       spot: sources[0].spot,
       due: sources.filter_map(source => source.due).max(),
     })
@@ -283,6 +284,7 @@ fn Model.pick(self, picks: Picks) -> List<Int> {
 
 type Action =
   | hand_off(Picks, to: Spot?, left_ago: Few)
+  | hand_off_newest(Few, left_ago: Few)
   | trip(Picks, carrier: Spot, length: Few)
   | split(Few, in_three: Bool)
   | mix(Picks)
@@ -317,12 +319,15 @@ fn Model.hand_off(edit self, cal: TestClient, ids: List<Int>, to: Spot?, ago: In
   reply = cal.post("/handoffs", body.finish())
   if not is_accepted(reply, refusal) { return }
   for id in ids {
-    edit goods = @goods[id - 1]
-    goods.leg += 1
-    for age in goods.life.size - ago..goods.life.size {
-      goods.life[age] = Second { spot: none, leg: goods.leg }
+    // The goods were nowhere for each of those seconds, whichever portions they were in.
+    for holder in @goods[id - 1].routes.flat_map(route => copy route) {
+      edit goods = @goods[holder - 1]
+      for age, edit second in goods.life {
+        if goods.born + age >= @now - ago { second = Second { spot: none, leg: goods.leg + 1 } }
+      }
     }
 
+    @goods[id - 1].leg += 1
     @move(id, to, due: none)
   }
 
@@ -378,6 +383,7 @@ fn Model.mix(edit self, cal: TestClient, ids: List<Int>) {
 fn Model.act(edit self, cal: TestClient, action: Action) {
   match action {
     :hand_off(picks, to, ago) => @hand_off(cal, @pick(picks), to, seconds(ago))
+    :hand_off_newest(pick, ago) => @hand_off(cal, [@goods.size - pick % 3], :fridge, ago * 17 + 1)
     :trip(picks, carrier, length) => {
       (ids, minutes) = (@pick(picks), length + 1)
       reply = set_off(cal, ids, carrier.id(), minutes)
@@ -442,11 +448,37 @@ fn Model.act(edit self, cal: TestClient, action: Action) {
   }
 }
 
-// Each step is an action, the time that passes after it, and what a dispatcher then asks.
-type Steps = List<(Action, Few, Question)> where it.size <= 24
+// An action, the time that passes after it, and what a dispatcher then asks.
+type Step = (Action, Few, Question)
+type Steps = List<Step> where it.size <= 24
 
 test "the server agrees with a second-by-second model" (first: Spot, steps: Steps) {
   set_time_limit(5m)
+  expect_agreement(first, steps)
+}
+
+// A split and perhaps a mix, and then a handoff of one of the newest portions.
+data Repacking { pick: Few, mixes: Bool, newest: Few, left_ago: Few }
+type Repackings = List<Repacking> where 3 <= it.size <= 8
+
+// The pauses are short, so that a `left_at` often reaches back through several splits and mixes.
+test "it agrees on goods that left the cold before they were repacked" (repackings: Repackings) {
+  set_time_limit(5m)
+  question = Question { length: 0, carrier: none, place: none }
+  var steps: List<Step> = [(:chill(:bag), 6, question)]
+  for repacking in repackings {
+    steps.push((:split(repacking.pick, true), 7, question))
+    if repacking.mixes {
+      steps.push((:gather_and_mix(repacking.pick, false), 7, question))
+    }
+
+    steps.push((:hand_off_newest(repacking.newest, repacking.left_ago), 1, question))
+  }
+
+  expect_agreement(:fridge, steps)
+}
+
+fn expect_agreement(first: Spot, steps: [Step]) {
   with_server(() => {
     shippers = [new_account("sam", "shipper"), new_account("sue", "shipper")]
     (cal, dee) = (new_account("cal", "courier"), new_account("dee", "dispatcher"))
