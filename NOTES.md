@@ -1,7 +1,6 @@
 # Notes
 
 ## Open questions about the spec
-- **May a courier say that goods left the cold before they were repacked?** We assume not, and that can hide warm time. If goods leave a fridge at 10:00, are split on the dock at 10:20 and reach a van at 10:25, a `left_at` of 10:00 is refused, so only 5 of the 25 minutes can be recorded. Couriers have to record the handoff first, and likewise before a trip or a delivery, which take no `left_at`. The alternative is to let `left_at` reach back through a repacking, which would also charge the other parts.
 - **May a courier say when cold packs went in?** We assume not. Packs count from when they're recorded, so any that are recorded late are taken to last that much longer. The alternative is a time that only brings their wearing out forward.
 - **Can a handoff be refused?** We assume not. A trip asks whether goods may set off, and can be refused. A handoff or a delivery reports what has happened, and refusing it would leave warm goods on record in a cold room. So a courier who drives off without asking for a trip isn't stopped. Every minute is counted, but the goods aren't in the list of trips under way.
 - **Can a mix be refused for its trip?** We assume not, since it has happened too. So goods with 5 minutes left that are mixed with goods on a 30-minute trip in a plain van end up on that trip, and the dispatcher is told that they need a refrigerated van. The alternative is to refuse the mix, or to give it the earliest due time.
@@ -20,12 +19,14 @@
 5. Repacking never hides exposure. A part keeps that of the whole, and a mix takes the worst of what went into it.
 6. A trip that would exceed the remaining allowance is refused, and any other may go.
 7. No other shipper sees my consignments.
+8. When I say that goods left the cold, every second from then until their handoff is counted, however they were repacked.
 
 ## Other rules
 - Time is counted in whole seconds. Used minutes are shown rounded up, and remaining minutes rounded down, never below 0.
 - Goods that have used exactly their allowance are still good. One second more, and every trip is refused, even in a refrigerated van.
 - An arrival, a delivery, a repair and fresh cold packs count from when they're recorded. Only bad news can be backdated, and no time can be in the future.
-- A handoff's `left_at` can't be earlier than the portion's latest handoff, trip or repacking.
+- A handoff's `left_at` can't be earlier than the consignment's start, or than the latest handoff or trip of the portion or of any that it came from. That's 409 `out_of_order`.
+- From `left_at` on, the portion and those that it came from were in no recorded place. Any other part that was made from those inherits their warm seconds, even if it has been delivered, and keeps its own recorded places. No second is charged twice, and reaching back takes no more of the quota.
 - A new refrigerated place starts out cold. A new bag is warm until it has packs.
 - A failure lasts from its `since` until the next repair or fresh packs to be recorded, so it overrules any that were recorded before it. A bag can fail too.
 - A trip is judged on its carrier as that stands: a running cooler is expected to keep running, a failed one to stay failed, and packs not to be replaced.

@@ -47,7 +47,7 @@ A dispatcher may do all that a courier may, and an admin all that a dispatcher m
 | `POST /consignments` | shipper | `description`, `units`, `allowance_minutes`, `left_cold_at?` | Hands in goods. They're warm until their first handoff |
 | `GET /consignments`, `GET /consignments/:id` | any | | Lists them, newest first, or shows one with its portions |
 | `GET /portions/:id` | any | | Shows its `legs`, each with its `warm_seconds` and their `causes`. Before a mix, they follow the part that was worst off |
-| `POST /handoffs` | courier | `portions`, `place_id?`, `left_at?` | Records where goods are now, or that nobody knows. The time since `left_at` is warm |
+| `POST /handoffs` | courier | `portions`, `place_id?`, `left_at?` | Records where goods are now, or that nobody knows. The time since `left_at` is warm, even if they were split or mixed in it |
 | `POST /splits` | courier | `portion`, `units` | Splits a portion into parts of those sizes |
 | `POST /mixes` | courier | `portions` | Mixes portions of one consignment |
 | `POST /trips` | courier | `portions`, `carrier_id`, `minutes` | Sets off in a van or a bag, or is refused with 409 and the code `trip_too_warm` or `over_allowance` |
@@ -72,6 +72,7 @@ A proof can see what the code asks of the database, but not what a statement ret
 - **Loading.** Each row that's read becomes a portion with its own state, times, sources and stays, is taken to be where its latest stay puts it, and is given its own exposure and its consignment's allowance. Only part of each cooling log is loaded, and that part gives the same exposures as the whole log. A carrier's last report says the same about a new trip as its whole log does. That the statements return those rows, parts and reports is only tested.
 - **No refunds (3).** No route dates an arrival, a repair, fresh packs or a portion's end before the clock that it read. And if rows only change as the database's rules allow, a later read never finds that a portion has used less. That holds for writes that begin after the earlier read, on a clock that doesn't go back (see NOTES.md). The proof has its own copy of those rules, in no_refunds.stet, and takes new rows to come after the old ones.
 - **Repacking (4, 5).** A split or a mix asks for new portions with exactly the units of the old ones. Those are open, of one consignment and in one place, and the new ones aren't put anywhere else. That they're the portions and sizes in the request is only tested.
+- **Goods that left before a repacking (8).** Once a portion is on record as having left its place, all that it was made from is in no recorded place from then on, through any splits and mixes, and it inherits at least those seconds. No portion is charged in that way unless something made from it had left. Which `left_at` is too early is only tested.
 - **Trips (6).** A trip only sets off if the warm time that's expected in its carrier fits the remaining allowance of every portion in it. If nothing new is reported, the goods are then within it at every second until the trip is due. A handoff or a mix isn't held to that (see NOTES.md). A trip that fits is accepted for all of its portions, unless its carrier is a depot, a portion has ended, or a lookup or a write fails, as for an unknown id or a quota.
 - **Verdicts.** Given a portion and a carrier's log, each of the four verdicts is given exactly when it applies. Which portions a list has, and which carrier and time they're judged on, is only tested.
 - **Legs.** The goods were in each leg's place for all of it, it has that place's warm seconds, and it lists exactly the causes that held. A portion's legs add up to its exposure. Their order, that no cold leg is missing, and how they're put in the reply are only tested.
@@ -101,4 +102,4 @@ The checks of sources, of a handoff's consignment and of the transaction's time 
 
 ## The code
 
-cooling.stet, timeline.stet, exposure.stet and allowance.stet in src/ have the calculations. no_refunds.stet has the proof that minutes never come back, and trimming.stet the proof that part of a log is enough. tracking.stet loads a consignment, records.stet reads its rows into a history, custody.stet writes that history, and reports.stet saves and loads cooling. access.stet says who may reach what, and database.stet has the tables and their rules. The other modules are mostly routes.
+cooling.stet, timeline.stet, exposure.stet, lineage.stet and allowance.stet in src/ have the calculations. no_refunds.stet has the proof that minutes never come back, and trimming.stet the proof that part of a log is enough. tracking.stet loads a consignment, records.stet reads its rows into a history, custody.stet writes that history, and reports.stet saves and loads cooling. access.stet says who may reach what, and database.stet has the tables and their rules. The other modules are mostly routes.

@@ -11,8 +11,15 @@ pub data Stay { place: Int?, since: Instant, due: Instant? = none }
 
 // Some units that travel together. A portion ends when it's split, mixed, delivered or discarded.
 // `sources` has the positions of those that it was made from: one for a split, several for a mix,
-// and none for the consignment as it was shipped.
-pub data Portion { sources: List<Size>, starts: Instant, ends: Instant?, stays: List<Stay> }
+// and none for the consignment as it was shipped. From `lost_at` on it was in no recorded place,
+// whatever its stays say, since goods that were made from it had left by then (lineage.stet).
+pub data Portion {
+  sources: List<Size>,
+  starts: Instant,
+  ends: Instant?,
+  stays: List<Stay>,
+  lost_at: Instant? = none,
+}
 
 // Each place's log, by the place's id.
 pub type Logs = Map<Int, Timeline>
@@ -27,6 +34,11 @@ pub data History { portions: List<Portion>, logs: Frozen<Logs>, now: Instant }
 pub spec fn place_at(stays: [Stay], second: Int) -> Int? {
   latest = stays.last() else return none
   if second < latest.since { place_at(stays[..stays.size - 1], second) } else { latest.place }
+}
+
+pub spec fn whereabouts(portion: Portion) -> [Stay] {
+  since = portion.lost_at else return portion.stays
+  portion.stays + [Stay { place: none, since }]
 }
 
 pub spec fn log_at(logs: Logs, place: Int?) -> [Report] {
@@ -49,7 +61,7 @@ pub spec fn count_exposed(logs: Logs, stays: [Stay], from: Int, until: Int) -> I
 
 // The warm seconds of a portion's own life, without those that it inherited.
 pub spec fn own_exposure(history: History, portion: Portion) -> Int {
-  count_exposed(history.logs, portion.stays, portion.starts, portion.ends else history.now)
+  count_exposed(history.logs, whereabouts(portion), portion.starts, portion.ends else history.now)
 }
 
 pub spec fn is_worst_of(worst: Int, sources: [Size], used: [Int]) -> Bool {
@@ -79,7 +91,7 @@ pub spec fn is_true_leg(history: History, leg: Leg) -> Bool {
     and history.portions[leg.portion].starts <= leg.from < leg.until
     and leg.until <= (history.portions[leg.portion].ends else history.now)
     and (every second in leg.from..leg.until {
-      place_at(history.portions[leg.portion].stays, second) == leg.place
+      place_at(whereabouts(history.portions[leg.portion]), second) == leg.place
     })
     and leg.warm_seconds == count_warm(log_at(history.logs, leg.place), leg.from, leg.until)
 }
@@ -125,23 +137,26 @@ fn History.legs(self, position: Size) -> List<Leg> {
   claim every leg in result { leg.portion == position and is_true_leg(self, leg) }
 
   portion = @portions[position]
+  var stays = copy portion.stays
+  if portion.lost_at is some(since) { stays.push(Stay { place: none, since }) }
+
   var legs = List<Leg>(), end = portion.ends else @now
-  for at, stay in reverse portion.stays {
+  for at, stay in reverse stays {
     invariant legs.sum(leg => leg.warm_seconds)
-        + count_exposed(@logs, portion.stays[..at], portion.starts, end)
+        + count_exposed(@logs, stays[..at], portion.starts, end)
       == own_exposure(self, portion)
     invariant every leg in legs { leg.portion == position and is_true_leg(self, leg) }
     invariant every second in portion.starts..end {
-      place_at(portion.stays, second) == place_at(portion.stays[..at], second)
+      place_at(stays, second) == place_at(stays[..at], second)
     }
 
-    proof latest_stay_decides(@logs, portion.stays[..at + 1], portion.starts, end)
+    proof latest_stay_decides(@logs, stays[..at + 1], portion.starts, end)
     from = max(portion.starts, stay.since)
     if from < end { legs.push(@leg(position, stay.place, from, end)) }
     end = min(end, stay.since)
   }
 
-  proof unrecorded_time_is_warm(@logs, portion.stays[..0], portion.starts, end)
+  proof unrecorded_time_is_warm(@logs, stays[..0], portion.starts, end)
   if portion.starts < end { legs.push(@leg(position, none, portion.starts, end)) }
   legs.reverse()
   legs

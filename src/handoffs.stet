@@ -19,7 +19,7 @@ pub fn add_routes(edit router: http.Router<Text>) {
 }
 
 // With no `place_id`, the goods are in no recorded place. `left_at` is when they left their last
-// place, if that was a while ago.
+// place, if that was a while ago. It may be before they were split or mixed.
 data Handoff is Json { portions: PortionIds, place_id: Int? = none, left_at: Moment? = none }
 
 // An arrival counts from when it's recorded. One that was backdated could give used minutes back.
@@ -46,9 +46,9 @@ fn hand_off(courier: Courier, edit tx: Tx, handoff: Handoff) -> Created<PortionV
   now = times.now(edit tx)
   for portion in tracking.open_portions(edit tx, courier, handoff.portions, now) {
     left = times.past_or_now("left_at", handoff.left_at, portion.now)
-    if left < portion.stay.since {
+    if left < portion.last_handoff {
       fail error.conflict(
-        "portion {portion.id} has a later record, at {times.moment(portion.stay.since)}",
+        "portion {portion.id} has a later record, at {times.moment(portion.last_handoff)}",
         code: "out_of_order",
       )
     }

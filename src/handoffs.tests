@@ -1,7 +1,7 @@
 import server/scenarios { TestClient }
 import ./scenes {
-  at_minute, fail_cooler, is_refused, move, move_late, naming, new_account, new_bag, new_place, ship, time_at,
-  with_server,
+  at_minute, fail_cooler, is_refused, move, move_late, naming, new_account, new_bag, new_place,
+  ship, time_at, with_server,
 }
 
 with scenarios

@@ -6,8 +6,9 @@
 import ./cooling { Report, condition_at }
 import ./exposure {
   History, Logs, Portion, Stay, are_exposures, count_exposed, is_warm_at, log_at, own_exposure,
-  place_at,
+  place_at, whereabouts,
 }
+import ./lineage { are_traced_back, is_lost }
 import ./records { PortionRow, Records, StayRow, are_read_from, is_past, stays_of }
 import ./trimming { Spans, are_trimmed, is_within }
 
@@ -91,9 +92,31 @@ proof fn grown_records_are_later(
   require is_past(records, history.now), has_only_grown(grown, records, history.now)
   claim every at, portion in history.portions {
     is_later_portion(later.portions[at], portion, history.now)
+  }
+
+  prove every at, portion in history.portions {
+    later.portions[at].sources == portion.sources
+      and are_later_stays(later.portions[at].stays, portion.stays, history.now)
   } by {
     more_stays_are_later(grown.stays, records.stays, records.rows[at].id, history.now)
   }
+
+  lost_goods_stay_lost(later.portions, history.portions, history.now, 0)
+}
+
+// This is about the portions from `first` on. Each is lost because of one that comes after it.
+proof fn lost_goods_stay_lost(later: [Portion], portions: [Portion], now: Int, first: Int) {
+  require are_traced_back(portions),
+    are_traced_back(later),
+    0 <= first <= portions.size <= later.size
+  require every at, portion in portions {
+    later[at].sources == portion.sources and are_later_stays(later[at].stays, portion.stays, now)
+  }
+
+  decreases portions.size - first
+  claim every at in first..portions.size { is_still_lost(later[at], portions[at]) }
+
+  if first < portions.size { lost_goods_stay_lost(later, portions, now, first + 1) }
 }
 
 proof fn more_stays_are_later(later: [StayRow], stays: [StayRow], portion_id: Int, now: Int) {
@@ -125,10 +148,15 @@ spec fn are_later_logs(later: Logs, logs: Logs, now: Int) -> Bool {
   every place: Int { is_later_log(log_at(later, place), log_at(logs, place), now) }
 }
 
+spec fn is_still_lost(later: Portion, portion: Portion) -> Bool {
+  if portion.lost_at is some(second) { is_lost(later, second) } else { true }
+}
+
 spec fn is_later_portion(later: Portion, portion: Portion, now: Int) -> Bool {
   later.sources == portion.sources
     and later.starts == portion.starts
     and are_later_stays(later.stays, portion.stays, now)
+    and is_still_lost(later, portion)
     and match portion.ends {
       some(ended) => ended <= now and later.ends == some(ended)
       none => (later.ends else now) >= now
@@ -184,9 +212,9 @@ proof fn count_never_falls(
   require are_later_logs(later.logs, history.logs, history.now)
   require is_later_portion(after, before, history.now)
   decreases until - before.starts
-  claim count_exposed(later.logs, after.stays, before.starts, until) >= count_exposed(
+  claim count_exposed(later.logs, whereabouts(after), before.starts, until) >= count_exposed(
     history.logs,
-    before.stays,
+    whereabouts(before),
     before.starts,
     min(until, before.ends else history.now),
   )

@@ -3,6 +3,7 @@ import json { Json }
 import sql { Row }
 import ./cooling { Instant }
 import ./exposure { Portion, Stay }
+import ./lineage { are_traced_back }
 
 // Only an open portion can be moved or repacked. The others have stopped counting.
 pub type State = open | split | mixed | delivered | discarded
@@ -60,6 +61,7 @@ pub spec fn have_own_ids(rows: [PortionRow]) -> Bool {
 pub spec fn are_read_from(portions: [Portion], records: Records) -> Bool {
   portions.size == records.rows.size
     and have_own_ids(records.rows)
+    and are_traced_back(portions)
     and every at, row in records.rows {
       has_its_life(portions[at], row, records.rows)
         and portions[at].stays == stays_of(records.stays, row.id)
@@ -87,6 +89,7 @@ pub fn Records.portions(self) -> List<Portion> {
     portions[at].stays.push(stay.stay())
   }
 
+  lineage.trace_back(edit portions)
   portions
 }
 

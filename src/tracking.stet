@@ -8,6 +8,7 @@ import ./access { Consignments, Courier, Viewer }
 import ./allowance { Allowance }
 import ./cooling { Instant }
 import ./exposure { History, Stay }
+import ./lineage
 import ./reports { Excerpt }
 import ./times
 import ./no_refunds { are_worked_out }
@@ -22,7 +23,8 @@ pub data Consignment is Json, Row {
   allowance_minutes: Int,
 }
 
-// How a portion stands at the time `now`. `stay` is its latest. Only `track` makes one.
+// How a portion stands at the time `now`. `stay` is its latest, and `last_handoff` is the earliest
+// that its goods can be said to have left. Only `track` makes one.
 pub type Standing {
   pub readonly id: Int,
   pub readonly consignment_id: Int,
@@ -30,6 +32,7 @@ pub type Standing {
   pub readonly state: State,
   pub readonly made_from: List<Int>,
   pub readonly stay: Stay,
+  pub readonly last_handoff: Instant,
   pub readonly allowance: Allowance,
   pub readonly now: Instant,
 }
@@ -93,6 +96,7 @@ fn track(edit tx: Tx, viewer: Viewer, id: Int, clock: Instant, excerpt: Excerpt)
   if not trimming.is_within(history, excerpt.spans) { panic("the logs were read for these stays") }
 
   (rows, used) = (records.rows[..], history.exposures())
+  last_handoffs = lineage.last_handoffs(history)
   standings = List.filled_by(rows.size, at => Standing {
     id: rows[at].id,
     consignment_id: id,
@@ -101,6 +105,7 @@ fn track(edit tx: Tx, viewer: Viewer, id: Int, clock: Instant, excerpt: Excerpt)
     made_from: rows[at].made_from,
     stay: history.portions[at].stays.last()
       else Stay { place: none, since: history.portions[at].starts },
+    last_handoff: last_handoffs[at],
     allowance: Allowance { minutes: consignment.allowance_minutes, used_seconds: used[at] },
     now,
   })

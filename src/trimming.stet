@@ -1,7 +1,8 @@
 // The proof that nothing is lost by loading only part of each place's log.
 import ./cooling { Instant, Report, condition_at, count_warm }
 import ./exposure {
-  History, Logs, Stay, are_exposures, count_exposed, log_at, own_exposure, place_at,
+  History, Logs, Portion, Stay, are_exposures, count_exposed, log_at, own_exposure, place_at,
+  whereabouts,
 }
 
 // The time that a place's log is wanted for, including both ends.
@@ -79,14 +80,7 @@ pub proof fn trimming_keeps_exposures(loaded: History, whole: History, spans: Sp
   prove every portion in loaded.portions {
     own_exposure(loaded, portion) == own_exposure(whole, portion)
   } by {
-    trimming_keeps_count(
-      loaded.logs,
-      whole.logs,
-      spans,
-      portion.stays,
-      portion.starts,
-      portion.ends else loaded.now,
-    )
+    trimming_keeps_count(loaded.logs, whole.logs, spans, portion, portion.ends else loaded.now)
   }
 }
 
@@ -94,17 +88,18 @@ proof fn trimming_keeps_count(
   logs: Logs,
   whole: Logs,
   spans: Spans,
-  stays: [Stay],
-  start: Instant,
+  portion: Portion,
   end: Instant,
 ) {
-  require are_trimmed(logs, whole, spans), are_within(stays, end, spans)
-  decreases end - start
+  require are_trimmed(logs, whole, spans), are_within(portion.stays, end, spans)
+  decreases end - portion.starts
+
+  spec (stays, start) = (whereabouts(portion), portion.starts)
   claim count_exposed(logs, stays, start, end) == count_exposed(whole, stays, start, end)
 
   if start < end {
-    trimming_keeps_count(logs, whole, spans, stays, start, end - 1)
-    if place_at(stays, end - 1) is some(place) and spans.get(place) is some(span) {
+    trimming_keeps_count(logs, whole, spans, portion, end - 1)
+    if place_at(portion.stays, end - 1) is some(place) and spans.get(place) is some(span) {
       trimming_keeps_conditions(log_at(whole, place), span.from, span.until, end - 1)
     }
   }
