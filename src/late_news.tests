@@ -1,8 +1,8 @@
 // What couriers learn late is recorded as it happened.
 import server/scenarios { Reply }
 import ./scenes {
-  is_refused, mix_up, move, move_late, naming, new_account, new_place, set_clock, set_off, ship,
-  split_up, time_at, with_server,
+  is_refused, mix_up, move, move_late, naming, new_account, new_bag, new_place, report_outage,
+  set_clock, set_off, ship, split_up, time_at, with_server,
 }
 
 with scenarios
@@ -118,5 +118,99 @@ test "left_at stops at the consignment's start, and at a handoff in the second o
     expect is_refused(move_late(cal, 3, van, at(9, 10) - 1s), "out_of_order")
     expect is_refused(move_late(cal, 2, van, at(9, 0) - 1s), "out_of_order")
     expect move_late(cal, 2, van, at(9, 0)).int_at("portions.0.warm_minutes") == 15
+  })
+}
+
+// ## Failures that have ended
+
+test "an outage that's read from a logger hours later only costs its own minutes" {
+  with_server(() => {
+    (sam, cal) = (new_account("sam", "shipper"), new_account("cal", "courier"))
+    depot = new_place("Depot", "cold_depot")
+    set_clock(at(8, 0))
+    _ = move(cal, [ship(sam, units: 1, allowance: 30)], depot)
+
+    set_clock(at(12, 0))
+    for _ in 0..2 {
+      expect report_outage(cal, depot, at(8, 30), at(8, 40)).text_at("condition") == "cold"
+      expect sam.get("/portions/1").int_at("warm_minutes") == 10
+      expect legs(sam.get("/portions/1")) == [`Depot 08:00 600 ["cooler_failed"]`]
+    }
+
+    _ = report_outage(cal, depot, at(8, 35), at(8, 50))
+    expect sam.get("/portions/1").int_at("warm_minutes") == 20
+  })
+}
+
+test "the end of one failure doesn't end another" {
+  with_server(() => {
+    (sam, cal) = (new_account("sam", "shipper"), new_account("cal", "courier"))
+    van = new_place("Van", "refrigerated_van")
+    set_clock(at(9, 0))
+    _ = move(cal, [ship(sam, units: 1, allowance: 30)], van)
+    set_clock(at(10, 0))
+    _ = cal.post("/places/{van}/failure", `{}`)
+
+    set_clock(at(10, 20))
+    expect report_outage(cal, van, at(10, 0), at(10, 10)).text_at("condition") == "cooler_failed"
+    expect sam.get("/portions/1").int_at("warm_minutes") == 20
+    expect is_refused(set_off(cal, [1], van, minutes: 11), "trip_too_warm")
+  })
+}
+
+test "a failure's end needs a start, comes after it, and isn't in the future" {
+  with_server(() => {
+    (cal, van) = (new_account("cal", "courier"), new_place("Van", "refrigerated_van"))
+    set_clock(at(10, 20))
+    spans: List<(Moment?, Moment)> = [
+      (none, at(10, 10)),
+      (at(10, 0), at(10, 0)),
+      (at(10, 0), at(10, 0) + 999ms),
+      (at(10, 0), at(9, 0)),
+      (at(10, 0), at(10, 21)),
+    ]
+
+    for (since, until) in spans {
+      refused = report_outage(cal, van, since, until)
+      expect refused.status() == 400 and refused.text_at("field") == "until"
+    }
+
+    expect report_outage(cal, van, at(10, 0), at(10, 20)).text_at("condition") == "cold"
+    plain = new_place("Plain", "plain_van")
+    expect is_refused(report_outage(cal, plain, at(10, 0), at(10, 20)), "no_cooler")
+  })
+}
+
+test "a bag's packs wear out when they would have, after a failure that has ended" {
+  with_server(() => {
+    (sam, cal, bag) =
+      (new_account("sam", "shipper"), new_account("cal", "courier"), new_bag("Bag", 60))
+    set_clock(at(10, 0))
+    _ = cal.post("/places/{bag}/cold-packs", "")
+    _ = move(cal, [ship(sam, units: 1, allowance: 30)], bag)
+
+    set_clock(at(10, 30))
+    shown = report_outage(cal, bag, at(10, 10), at(10, 20))
+    expect shown.text_at("condition") == "cold"
+    expect shown.text_at("packs_wear_out_at") == "{at(11, 0)}"
+    expect is_refused(set_off(cal, [1], bag, minutes: 51), "trip_too_warm")
+    expect set_off(cal, [1], bag, minutes: 50).status() == 201
+  })
+}
+
+test "setting the clock back into an outage doesn't get it wrong" {
+  with_server(() => {
+    (sam, dee) = (new_account("sam", "shipper"), new_account("dee", "dispatcher"))
+    van = new_place("Van", "refrigerated_van")
+    set_clock(at(10, 0))
+    _ = set_off(dee, [ship(sam, units: 1, allowance: 10)], van, minutes: 60)
+    set_clock(at(10, 30))
+    _ = report_outage(dee, van, at(10, 10), at(10, 25))
+
+    set_clock(at(10, 15))
+    expect dee.get("/dispatch/under-way").text_at("items.0.verdict") == "needs_refrigerated_van"
+    expect dee.post("/places/{van}/repair", "").text_at("condition") == "cold"
+    set_clock(at(10, 40))
+    expect sam.get("/portions/1").int_at("warm_minutes") == 15
   })
 }

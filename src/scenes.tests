@@ -56,6 +56,10 @@ pub fn fail_cooler(courier: TestClient, place: Int, since: Moment) -> Reply {
   courier.post("/places/{place}/failure", json.object().put("since", since).finish())
 }
 
+pub fn report_outage(courier: TestClient, place: Int, since: Moment?, until: Moment) -> Reply {
+  courier.post("/places/{place}/failure", json.object().put("since", since).put("until", until).finish())
+}
+
 // Returns the id of the consignment's one portion.
 pub fn ship(shipper: TestClient, units: Int, allowance: Int) -> Int {
   body = json.object()
