@@ -3,8 +3,8 @@
 import json { Json }
 import server/scenarios { Reply, TestClient }
 import ./scenes {
-  fail_cooler, is_refused, mix_up, naming, new_account, new_bag, new_place, set_clock, set_off,
-  ship, split_up, time_at, with_server,
+  fail_cooler, is_refused, mix_up, naming, new_account, new_bag, new_place, report_outage,
+  set_clock, set_off, ship, split_up, time_at, with_server,
 }
 
 with scenarios
@@ -212,6 +212,21 @@ fn Model.expect_legs(self, shipper: TestClient, goods: Goods) {
   expect worst.has(json.decode<List<SeenLeg>>(reply.json_at("legs")))
 }
 
+data SeenPlace is Json { condition: Text, packs_wear_out_at: Moment? }
+
+fn Model.expect_places(self, cal: TestClient) {
+  expect json.decode<List<SeenPlace>>(cal.get("/places").json_at("items"))
+    == @cooling.map(cooling => SeenPlace {
+      condition: match cooling {
+        :running => "cold"
+        :packs(left) => if left > 0 { "cold" } else { "packs_worn_out" }
+        :failed => "cooler_failed"
+        :absent => "no_cooling"
+      },
+      packs_wear_out_at: if cooling is :packs(left) { moment(@now + left) } else { none },
+    })
+}
+
 // The verdict on spending the time until `due` in the carrier.
 fn Model.verdict(self, goods: Goods, carrier: Spot?, due: Int) -> Text {
   if @warm(goods) > goods.allowed_seconds() { return "over_allowance" }
@@ -291,6 +306,7 @@ type Action =
   | gather_and_mix(Few, three: Bool)
   | end(Picks, is_delivered: Bool)
   | failure(Spot, ago: Few)
+  | outage(Spot, began_ago: Few, ended_ago: Few)
   | chill(Spot)
 
 // Expects the server to have refused for the model's reason, or to have accepted if it has none.
@@ -438,6 +454,13 @@ fn Model.act(edit self, cal: TestClient, action: Action) {
       @cooling[Int(spot)] = :failed
       for second in max(since, 0)..@now { @past[second][Int(spot)] = :failed }
     }
+    :outage(spot, began_ago, ended_ago) => {
+      (since, until) = (@now - seconds(began_ago) * 2, @now - seconds(ended_ago))
+      reply = report_outage(cal, spot.id(), moment(since), moment(until))
+      if not is_accepted(reply, if spot == :plain_van { "no_cooler" } else { none }) { return }
+      expect reply.status() == if since < until { 200 } else { 400 }
+      for second in max(since, 0)..until { @past[second][Int(spot)] = :failed }
+    }
     :chill(spot) => {
       reply =
         cal.post("/places/{spot.id()}/{if spot == :bag { "cold-packs" } else { "repair" }}", "")
@@ -476,6 +499,26 @@ test "it agrees on goods that left the cold before they were repacked" (repackin
   }
 
   expect_agreement(:fridge, steps)
+}
+
+type News = failure(ago: Few) | outage(began_ago: Few, ended_ago: Few) | chill
+type Bulletins = List<(News, Few)> where 6 <= it.size <= 16
+
+// Every report is about the one place that has all the goods, so they overlap in many ways.
+test "it agrees on a place whose news comes late" (is_bag: Bool, bulletins: Bulletins) {
+  set_time_limit(5m)
+  spot: Spot = if is_bag { :bag } else { :cold_van }
+  steps: List<Step> = bulletins.map(((news, pause)) => {
+    action: Action = match news {
+      :failure(ago) => :failure(spot, ago)
+      :outage(began_ago, ended_ago) => :outage(spot, began_ago, ended_ago)
+      :chill => :chill(spot)
+    }
+
+    (action, pause, Question { length: pause, carrier: spot, place: none })
+  })
+
+  expect_agreement(spot, steps)
 }
 
 fn expect_agreement(first: Spot, steps: [Step]) {
@@ -523,6 +566,7 @@ fn expect_agreement(first: Spot, steps: [Step]) {
       for at, used in used_before { expect portions[at].warm_minutes >= used }
       used_before = portions.map(portion => portion.warm_minutes)
       model.expect_lists(dee, question)
+      model.expect_places(cal)
     }
 
     for goods in model.goods {
