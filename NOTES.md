@@ -5,7 +5,7 @@
 - **Can a handoff be refused?** We assume not. A trip asks whether goods may set off, and can be refused. A handoff or a delivery reports what has happened, and refusing it would leave warm goods on record in a cold room. So a courier who drives off without asking for a trip isn't stopped. Every minute is counted, but the goods aren't in the list of trips under way.
 - **Can a mix be refused for its trip?** We assume not, since it has happened too. So goods with 5 minutes left that are mixed with goods on a 30-minute trip in a plain van end up on that trip, and the dispatcher is told that they need a refrigerated van. The alternative is to refuse the mix, or to give it the earliest due time.
 - **May portions of different consignments be mixed?** We assume not, since they have different owners and allowances. They can share a van or a bag, and each keeps its own exposure.
-- **Can a mistaken report be withdrawn?** We assume not, since that would restore used minutes. A cooler failure with too early a time counts against everything that was in that place since then, even goods that have been delivered. So does a second report of a failure that has since been repaired: the cooler is taken to have been out all along. The alternative is to let a failure have an end, or a dispatcher withdraw one.
+- **Can a mistaken report be withdrawn?** We assume not, since that would restore used minutes. A cooler failure with too early a time counts against everything that was in that place since then, even goods that have been delivered.
 - **Does a bag stay cold for longer inside a refrigerated van?** We assume not. Goods are in one place at a time, so record whichever of the two keeps them cold.
 - **Is the database's clock good enough for rule 3?** We assume so, though a figure can fall in two ways. A write is dated when it begins, so a read that's answered while goods are being put in the cold can show more than the next one, by up to the time that the write takes. And if the clock is set back, so are open portions' counts, and a repair or an arrival that's recorded before it catches up is dated too early for good. Nothing is counted for a consignment while it waits for the clock. So let the database's clock be slewed, and never stepped.
 - **May a shipper learn how busy the service is?** We assume so. Consignments and portions are numbered in order across all shippers, so the gaps in a shipper's own ids show how many others were made, though not whose or what they are. Hiding that would take random ids, which changes the API.
@@ -20,6 +20,7 @@
 6. A trip that would exceed the remaining allowance is refused, and any other may go.
 7. No other shipper sees my consignments.
 8. When I say that goods left the cold, every second from then until their handoff is counted, however they were repacked.
+9. A failure with an end charges no second outside it.
 
 ## Other rules
 - Time is counted in whole seconds. Used minutes are shown rounded up, and remaining minutes rounded down, never below 0.
@@ -28,7 +29,8 @@
 - A handoff's `left_at` can't be earlier than the consignment's start, or than the latest handoff or trip of the portion or of any that it came from. That's 409 `out_of_order`.
 - From `left_at` on, the portion and those that it came from were in no recorded place. Any other part that was made from those inherits their warm seconds, even if it has been delivered, and keeps its own recorded places. No second is charged twice, and reaching back takes no more of the quota.
 - A new refrigerated place starts out cold. A new bag is warm until it has packs.
-- A failure lasts from its `since` until the next repair or fresh packs to be recorded, so it overrules any that were recorded before it. A bag can fail too.
+- A failure with no `until` lasts from its `since` until the next repair or fresh packs to be recorded, so it overrules any that were recorded before it. A bag can fail too.
+- A failure's `until` needs a `since`, has to be in a later second, and can't be in the future, or the reply is 400. The place was `cooler_failed` from `since` up to `until`. All other time, its condition now and when its packs wear out stay as they were, so `until` never ends another failure.
 - A trip is judged on its carrier as that stands: a running cooler is expected to keep running, a failed one to stay failed, and packs not to be replaced.
 - A trip lasts until the portion's next handoff, trip, delivery or discard. The parts of a split stay on it, and a mix takes the latest due time of what went into it.
 - Portions have to be in the same place to be mixed. New portions start where their sources were.

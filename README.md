@@ -42,7 +42,7 @@ A dispatcher may do all that a courier may, and an admin all that a dispatcher m
 | `POST /places` | dispatcher | `name`, `kind`, `pack_minutes?` | Adds a `cold_depot`, `warm_depot`, `refrigerated_van`, `plain_van` or `bag`. A bag says how long its cold packs last |
 | `GET /places`, `GET /places/:id` | courier | | Shows each place's `condition` now |
 | `POST /places/:id/cold-packs` | courier | | Records fresh packs in a bag |
-| `POST /places/:id/failure` | courier | `since?` | Records that cooling has failed, now or earlier |
+| `POST /places/:id/failure` | courier | `since?`, `until?` | Records that cooling has failed, now or earlier. With `until`, it was only out from `since` up to then |
 | `POST /places/:id/repair` | courier | | Records that a cooler works again |
 | `POST /consignments` | shipper | `description`, `units`, `allowance_minutes`, `left_cold_at?` | Hands in goods. They're warm until their first handoff |
 | `GET /consignments`, `GET /consignments/:id` | any | | Lists them, newest first, or shows one with its portions |
@@ -68,11 +68,12 @@ A proof can see what the code asks of the database, but not what a statement ret
 
 **Proved:**
 - **Exposure (1, 2, 5).** A portion's exposure is exactly the number of its seconds with no recorded place, or in a place that wasn't cold, on top of the worst exposure among the portions it was made from. That covers failed coolers and worn-out packs.
-- **Recording (1, 2).** An accepted handoff records each of its portions in the place that it names, and in no place since any `left_at`. Fresh packs are credited with exactly the bag's `pack_minutes`, a failure is dated at its `since` or else by the clock, and only a place with a cooler can be repaired. How a report becomes a row, and is read back, is only tested.
-- **Loading.** Each row that's read becomes a portion with its own state, times, sources and stays, is taken to be where its latest stay puts it, and is given its own exposure and its consignment's allowance. Only part of each cooling log is loaded, and that part gives the same exposures as the whole log. A carrier's last report says the same about a new trip as its whole log does. That the statements return those rows, parts and reports is only tested.
+- **Recording (1, 2).** An accepted handoff records each of its portions in the place that it names, and in no place since any `left_at`. Fresh packs are credited with exactly the bag's `pack_minutes`, a failure is dated at its `since` or else by the clock, it has an end exactly if it gives `until`, and only a place with a cooler can be repaired. How a report becomes a row, and is read back, is only tested.
+- **Loading.** Each row that's read becomes a portion with its own state, times, sources and stays, is taken to be where its latest stay puts it, and is given its own exposure and its consignment's allowance. Only part of each cooling log is loaded, and that part gives the same exposures as the whole log. A carrier's last report, leaving out failures that have ended, says the same about a new trip as its whole log does. That the statements return those rows, parts and reports is only tested.
 - **No refunds (3).** No route dates an arrival, a repair, fresh packs or a portion's end before the clock that it read. And if rows only change as the database's rules allow, a later read never finds that a portion has used less. That holds for writes that begin after the earlier read, on a clock that doesn't go back (see NOTES.md). The proof has its own copy of those rules, in no_refunds.stet, and takes new rows to come after the old ones.
 - **Repacking (4, 5).** A split or a mix asks for new portions with exactly the units of the old ones. Those are open, of one consignment and in one place, and the new ones aren't put anywhere else. That they're the portions and sizes in the request is only tested.
 - **Goods that left before a repacking (8).** Once a portion is on record as having left its place, all that it was made from is in no recorded place from then on, through any splits and mixes, and it inherits at least those seconds. No portion is charged in that way unless something made from it had left. Which `left_at` is too early is only tested.
+- **Failures with an end (9).** One makes its own seconds `cooler_failed` and changes no other second, whatever is reported before or after it.
 - **Trips (6).** A trip only sets off if the warm time that's expected in its carrier fits the remaining allowance of every portion in it. If nothing new is reported, the goods are then within it at every second until the trip is due. A handoff or a mix isn't held to that (see NOTES.md). A trip that fits is accepted for all of its portions, unless its carrier is a depot, a portion has ended, or a lookup or a write fails, as for an unknown id or a quota.
 - **Verdicts.** Given a portion and a carrier's log, each of the four verdicts is given exactly when it applies. Which portions a list has, and which carrier and time they're judged on, is only tested.
 - **Legs.** The goods were in each leg's place for all of it, it has that place's warm seconds, and it lists exactly the causes that held. A portion's legs add up to its exposure. Their order, that no cold leg is missing, and how they're put in the reply are only tested.
@@ -81,6 +82,7 @@ A proof can see what the code asks of the database, but not what a statement ret
 **Checked by the database on every write:**
 - A consignment's units add up, and its units and allowance never change.
 - Handoffs and cooling reports are never changed or deleted, and a portion is never deleted and can only end.
+- Only a failure has an `until`, which is after its `since` and no later than it's filed.
 - Nothing is filed or ended earlier than its transaction began, and only bad news is dated before it's filed.
 - A new portion's sources are split or mixed portions of the same consignment, which ended as it started. All of a portion that's repacked goes into portions that name it.
 - A handoff is filed under its portion's consignment.
@@ -102,4 +104,4 @@ The checks of sources, of a handoff's consignment and of the transaction's time 
 
 ## The code
 
-cooling.stet, timeline.stet, exposure.stet, lineage.stet and allowance.stet in src/ have the calculations. no_refunds.stet has the proof that minutes never come back, and trimming.stet the proof that part of a log is enough. tracking.stet loads a consignment, records.stet reads its rows into a history, custody.stet writes that history, and reports.stet saves and loads cooling. access.stet says who may reach what, and database.stet has the tables and their rules. The other modules are mostly routes.
+cooling.stet, lasting.stet, timeline.stet, exposure.stet, lineage.stet and allowance.stet in src/ have the calculations. no_refunds.stet has the proof that minutes never come back, and trimming.stet the proof that part of a log is enough. tracking.stet loads a consignment, records.stet reads its rows into a history, custody.stet writes that history, and reports.stet saves and loads cooling. access.stet says who may reach what, and database.stet has the tables and their rules. The other modules are mostly routes.

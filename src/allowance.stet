@@ -1,6 +1,7 @@
 // What's left of a shipper's allowance. Time is counted in seconds, and only rounded to be shown.
 import json { Json }
 import ./cooling { Instant, Report, count_warm }
+import ./timeline
 
 pub data Allowance { minutes: Int, used_seconds: Int }
 
@@ -11,7 +12,7 @@ pub fn Allowance.is_exceeded(self) -> Bool { @used_seconds > @minutes * 60 }
 pub fn Allowance.tolerates(self, carrier: [Report], from: Instant, until: Instant) -> Bool {
   claim result == (@used_seconds + count_warm(carrier, from, until) <= @minutes * 60)
 
-  @used_seconds + cooling.warm_seconds(carrier, from, until) <= @minutes * 60
+  @used_seconds + timeline.warm_seconds(carrier, from, until) <= @minutes * 60
 }
 
 // A trip that's overdue can't be judged, since nobody knows how much of it is left.

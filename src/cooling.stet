@@ -3,12 +3,19 @@
 // A place's log is its reports in the order that they were filed. Each says how things stand from
 // its `since` onward, and overrules all that earlier reports said about that time. So a failure
 // that's noticed late reaches back to when it began. A place with no reports has no cooling.
+//
+// An outage is the exception. It's a failure that has ended, and only speaks of its own seconds.
 import json { Json }
 
 // Whole seconds since 1970. A span of time includes its `from`, and leaves out its `until`.
 pub type Instant = Int
 
-pub type Event = cooler_running | packs_loaded(worn_out_at: Instant) | failure
+pub type Event =
+  | cooler_running
+  | packs_loaded(worn_out_at: Instant)
+  | failure
+  | outage(until: Instant)
+
 pub data Report { since: Instant, event: Event }
 
 pub type Condition = cold | no_cooling | cooler_failed | packs_worn_out
@@ -17,12 +24,25 @@ pub Condition is Json
 // ## What a log means, one second at a time
 
 pub spec fn condition_at(log: [Report], second: Int) -> Condition {
+  if is_out_at(log, second) { :cooler_failed } else { lasting_at(log, second) }
+}
+
+pub spec fn is_out_at(log: [Report], second: Int) -> Bool {
+  any report in log {
+    report.event is :outage(until) and report.since <= second < until
+  }
+}
+
+// The condition if there had been no outages.
+pub spec fn lasting_at(log: [Report], second: Int) -> Condition {
   latest = log.last() else return :no_cooling
-  if second < latest.since { return condition_at(log[..log.size - 1], second) }
+  earlier = lasting_at(log[..log.size - 1], second)
+  if second < latest.since { return earlier }
   match latest.event {
     :cooler_running => :cold
     :packs_loaded(worn_out_at) => if second < worn_out_at { :cold } else { :packs_worn_out }
     :failure => :cooler_failed
+    :outage(_) => earlier
   }
 }
 
@@ -43,12 +63,17 @@ pub spec fn count_warm(log: [Report], from: Int, until: Int) -> Int {
 pub fn condition(log: [Report], second: Instant) -> Condition {
   claim result == condition_at(log, second)
 
+  if log.any(report => report.event is :outage(until) and report.since <= second < until) {
+    return :cooler_failed
+  }
+
   for report in reverse log {
     if second < report.since { continue }
     return match report.event {
       :cooler_running => :cold
       :packs_loaded(worn_out_at) => if second < worn_out_at { :cold } else { :packs_worn_out }
       :failure => :cooler_failed
+      :outage(_) => continue
     }
   }
 
@@ -57,7 +82,8 @@ pub fn condition(log: [Report], second: Instant) -> Condition {
 
 fn span(from: Instant, until: Instant) -> Int { max(until - from, 0) }
 
-// The part of a span that's in this condition, if the event is the latest word on all of it.
+// The part of a span that's in this condition, if this lasting event is the latest word on all of
+// it.
 pub fn Event.seconds_in(self, wanted: Condition, from: Instant, until: Instant) -> Int {
   match (self, wanted) {
     (:cooler_running, :cold) | (:failure, :cooler_failed) => span(from, until)
@@ -65,29 +91,6 @@ pub fn Event.seconds_in(self, wanted: Condition, from: Instant, until: Instant) 
     (:packs_loaded(worn_out_at), :packs_worn_out) => span(max(from, worn_out_at), until)
     else => 0
   }
-}
-
-pub fn seconds_in(log: [Report], wanted: Condition, from: Instant, until: Instant) -> Int {
-  claim result == count_in(log, wanted, from, until)
-
-  var total = 0, end = until
-  for at, report in reverse log {
-    invariant total + count_in(log[..at], wanted, from, end) == count_in(log, wanted, from, until)
-
-    proof latest_report_decides(log[..at + 1], wanted, from, end)
-    total += report.event.seconds_in(wanted, max(from, report.since), end)
-    end = min(end, report.since)
-  }
-
-  proof empty_log_has_no_cooling(log[..0], wanted, from, end)
-  if wanted == :no_cooling { total + span(from, end) } else { total }
-}
-
-// This looks ahead as well as back. A running cooler is expected to go on running.
-pub fn warm_seconds(log: [Report], from: Instant, until: Instant) -> Int {
-  claim result == count_warm(log, from, until)
-
-  span(from, until) - seconds_in(log, :cold, from, until)
 }
 
 // ## Proofs
@@ -102,23 +105,26 @@ pub spec fn count_under(event: Event, wanted: Condition, from: Int, until: Int) 
   }
 }
 
-pub proof fn latest_report_decides(log: [Report], wanted: Condition, from: Int, until: Int) {
-  require log.size > 0
-  decreases until - from
+// Whatever is reported before or after it, an outage changes its own seconds and no others.
+pub proof fn outage_keeps_to_its_span(
+  before: [Report],
+  outage: Report,
+  after: [Report],
+  second: Int,
+) {
+  require outage.event is :outage(_)
+  decreases after.size
 
-  spec latest = log[log.size - 1]
-  claim count_in(log, wanted, from, until)
-    == count_in(log[..log.size - 1], wanted, from, min(until, latest.since))
-      + count_under(latest.event, wanted, max(from, latest.since), until)
+  spec (log, without) = (before + [outage] + after, before + after)
+  claim lasting_at(log, second) == lasting_at(without, second)
+  claim condition_at(log, second)
+    == if outage.event is :outage(until) and outage.since <= second < until {
+      :cooler_failed
+    } else {
+      condition_at(without, second)
+    }
 
-  if from < until { latest_report_decides(log, wanted, from, until - 1) }
-}
-
-pub proof fn empty_log_has_no_cooling(log: [Report], wanted: Condition, from: Int, until: Int) {
-  require log.size == 0
-  decreases until - from
-  claim count_in(log, wanted, from, until)
-    == if wanted == :no_cooling { max(until - from, 0) } else { 0 }
-
-  if from < until { empty_log_has_no_cooling(log, wanted, from, until - 1) }
+  if after.size > 0 {
+    outage_keeps_to_its_span(before, outage, after[..after.size - 1], second)
+  }
 }

@@ -191,5 +191,18 @@ pub Migrations is db.Schema {
           check (id <> 1 or token_hash is null)
         """,
     ),
+    // A failure with an `until` is an outage. The indexes keep either kind of report from being
+    // read in a search for the other.
+    db.step(
+      "add_until",
+      """
+        alter table cooling_report
+          add until timestamptz,
+          add constraint only_past_failures_have_an_end
+            check (until is null or (event = 'failure' and since < until and until <= filed_at));
+        create index lasting_report on cooling_report (place_id, id) where until is null;
+        create index outage_by_end on cooling_report (place_id, until) where until is not null
+        """,
+    ),
   ]
 }

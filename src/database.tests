@@ -88,6 +88,19 @@ test "the database only lets bad news be backdated" {
   })
 }
 
+test "the database only lets a failure have an end, after its start and by when it's filed" {
+  with_a_split(() => {
+    (event, since, until) = (each("cooler_running", "failure"), each(-1s, 0s), each(-1s, 0s, 1s))
+    if event != "failure" and since < 0s { return }  // The last test covers that.
+    expect outcome([
+      """
+        insert into cooling_report (place_id, event, since, until, filed_at, filed_by)
+        values (1, {event}, {time_at(0) + since}, {time_at(0) + until}, {time_at(0)}, 1)
+        """,
+    ]) == if since < until <= 0s { "accepted" } else { violated("only_past_failures_have_an_end") }
+  })
+}
+
 fn end(portions: List<Int>, how: Text) -> sql.Statement {
   "update portion set state = {how}, ends_at = {time_at(0)} where id = any({portions})"
 }

@@ -116,7 +116,7 @@ pub fn History.seconds_in(
   if place is some(id) and @logs.get(id) is some(timeline) {
     timeline.seconds_in(wanted, from, until)
   } else {
-    cooling.seconds_in([], wanted, from, until)
+    Timeline.of([]).seconds_in(wanted, from, until)
   }
 }
 

@@ -35,8 +35,11 @@ claim before custody.end(_, _, portion, _) inside db.change {
 }
 
 claim before reports.file(_, _, _, report, filed) inside db.change {
-  (any times.now(_) returned clock { clock <= filed })
-    and (report.since == filed or (report.since < filed and report.event is :failure))
+  (any times.now(_) returned clock { clock <= filed }) and match report.event {
+    :cooler_running | :packs_loaded(_) => report.since == filed
+    :failure => report.since <= filed
+    :outage(until) => report.since < until <= filed
+  }
 }
 
 fn add_routes(edit router: http.Router<Text>) {

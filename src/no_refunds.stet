@@ -133,9 +133,9 @@ proof fn more_stays_are_later(later: [StayRow], stays: [StayRow], portion_id: In
 
 spec fn is_later_log(later: [Report], log: [Report], now: Int) -> Bool {
   // reports_are_kept, reports_are_final, reports_are_filed_now and only_failures_are_backdated
-  log.size <= later.size
-    and later[..log.size] == log
-    and every at in log.size..later.size { later[at].event is :failure or later[at].since >= now }
+  log.size <= later.size and later[..log.size] == log and every at in log.size..later.size {
+    later[at].event is :failure | :outage(_) or later[at].since >= now
+  }
 }
 
 spec fn are_later_stays(later: [Stay], stays: [Stay], now: Int) -> Bool {

@@ -156,21 +156,33 @@ fn load_packs(courier: Courier, edit tx: Tx, id: Int, body: http.Body) -> PlaceV
   })
 }
 
-data Failure is Json { since: Moment? = none }
+// With no `until`, the cooling is still out.
+data Failure is Json { since: Moment? = none, until: Moment? = none }
 
 // A bag can fail too, as when it's torn. It's then warm until it has fresh packs.
 fn report_failure(courier: Courier, edit tx: Tx, id: Int, failure: Failure) -> PlaceView {
   // No second is taken for cold once the courier says that it wasn't. With no `since`, that's now.
+  // The failure only has an end if the courier gives one.
   claim before reports.file(_, _, place_id, report, _) {
     place_id == id
-      and report.event is :failure
+      and match failure.until {
+        none => report.event is :failure
+        some(until) => report.event == :outage(until.seconds()) and failure.since is not none
+      }
       and any times.now(_) returned clock { report.since == (failure.since?.seconds() else clock) }
   }
 
   file_report(edit tx, courier, id, (place, now, clock) => {
     if not place.kind.has_cooler and place.kind != :bag { fail no_cooler() }
     since = times.past_or_now("since", failure.since else times.moment(clock), now)
-    Report { since, event: :failure }
+    if failure.until is none { return Report { since, event: :failure } }
+
+    until = times.past_or_now("until", failure.until, now)
+    if failure.since is none or until <= since {
+      fail error.with_field(error.bad_request("needs a `since` that's before it"), "until")
+    }
+
+    Report { since, event: :outage(until) }
   })
 }
 

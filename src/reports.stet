@@ -1,12 +1,13 @@
 // Saves and loads the reports about each place's cooling. cooling.stet says what they mean.
-import sql { Row }
+import sql { Row, Rows }
 import server/db { Tx }
-import ./access { Courier }
-import ./cooling { Event, Instant, Report, condition_at, count_warm }
+import ./access { Courier, Reports }
+import ./cooling { Event, Instant, Report, condition_at, count_warm, lasting_at }
 import ./exposure { Logs, log_at }
 import ./times
 import ./trimming { Spans }
 
+// An outage is saved as a failure with an `until`.
 type EventName = cooler_running | packs_loaded | failure
 EventName is Row
 
@@ -15,6 +16,7 @@ data ReportRow is Row {
   event: EventName,
   since: Moment,
   worn_out_at: Moment?,
+  until: Moment?,
   filed_at: Moment,
 } where since <= filed_at
 
@@ -22,31 +24,32 @@ fn ReportRow.report(self) -> Report {
   event: Event = match @event {
     :cooler_running => :cooler_running
     :packs_loaded => :packs_loaded((@worn_out_at else panic("a constraint requires it")).seconds())
-    :failure => :failure
+    :failure => if @until is some(until) { :outage(until.seconds()) } else { :failure }
   }
 
   Report { since: @since.seconds(), event }
 }
 
 pub fn file(edit tx: Tx, courier: Courier, place_id: Int, report: Report, now: Instant) {
-  (name, worn_out_at): (EventName, Moment?) = match report.event {
-    :cooler_running => (:cooler_running, none)
-    :packs_loaded(worn_out_at) => (:packs_loaded, times.moment(worn_out_at))
-    :failure => (:failure, none)
+  (name, worn_out_at, until): (EventName, Moment?, Moment?) = match report.event {
+    :cooler_running => (:cooler_running, none, none)
+    :packs_loaded(worn_out_at) => (:packs_loaded, times.moment(worn_out_at), none)
+    :failure => (:failure, none, none)
+    :outage(until) => (:failure, none, times.moment(until))
   }
 
   tx.execute("""
     insert into {access.editable_reports(courier)}
-      (place_id, event, since, worn_out_at, filed_at, filed_by)
+      (place_id, event, since, worn_out_at, until, filed_at, filed_by)
     values
-      ({place_id}, {name}, {times.moment(report.since)}, {worn_out_at}, {times.moment(now)},
-       {courier.id})
+      ({place_id}, {name}, {times.moment(report.since)}, {worn_out_at}, {until},
+       {times.moment(now)}, {courier.id})
     """)
 }
 
-// The reports that bear on each place during its span. A report that dates from the span's start or
-// earlier overrules all those before it, so each log begins with the last such one. trimming.stet
-// proves that this changes no answer.
+// The reports that bear on each place during its span. A lasting report that dates from the span's
+// start or earlier overrules all those before it, so each log has the last such one, those after it
+// and the outages that overlap the span. trimming.stet proves that this changes no answer.
 pub fn logs(edit tx: Tx, spans: Spans) -> Map<Int, List<Report>> {
   starts = spans.map((_, span) => times.moment(span.from))
   ends = spans.map((_, span) => times.moment(span.until))
@@ -56,10 +59,15 @@ pub fn logs(edit tx: Tx, spans: Spans) -> Map<Int, List<Report>> {
         as wanted (place_id, starts, ends),
       lateral (
         select coalesce(max(id), 0) as id from {access.reports()}
-        where place_id = wanted.place_id and since <= wanted.starts) as first,
+        where place_id = wanted.place_id and until is null and since <= wanted.starts) as first,
       lateral (
         select * from {access.reports()}
-        where place_id = wanted.place_id and id >= first.id and since <= wanted.ends) as report
+        where place_id = wanted.place_id and until is null and id >= first.id
+          and since <= wanted.ends
+        union all
+        select * from {access.reports()}
+        where place_id = wanted.place_id and until > wanted.starts
+          and since <= wanted.ends) as report
     order by report.id
     """)
 
@@ -99,19 +107,48 @@ pub fn Outlook.log_from(self, second: Instant) -> [Report] {
 pub fn outlook(edit tx: Tx, place_id: Int, now: Instant) -> Outlook {
   claim if succeeds { result.place_id == place_id and result.now >= now }
 
-  latest = tx.one<ReportRow>(
-    "select * from {access.reports()} where place_id = {place_id} order by id desc limit 1"
-  ) else return Outlook { place_id, log: [], now }
+  rows = access.reports().where("place_id = {place_id}")
+  latest = last_of(edit tx, rows) else return Outlook { place_id, log: [], now }
+  filed = max(now, latest.filed_at.seconds())
 
-  Outlook { place_id, log: [latest.report()], now: max(now, latest.filed_at.seconds()) }
+  // Every outage was over when it was filed, so it says nothing of the time to come.
+  lasting = if latest.until is none {
+    some(latest)
+  } else {
+    last_of(edit tx, rows.where("until is null"))
+  }
+
+  row = lasting else return Outlook { place_id, log: [], now: filed }
+  Outlook { place_id, log: [row.report()], now: max(filed, row.filed_at.seconds()) }
 }
 
-// An outlook has only the last report, and gives the same answers as the whole log.
+fn last_of(edit tx: Tx, rows: Rows<Reports>) -> ReportRow? {
+  tx.one<ReportRow>("select * from {rows} order by id desc limit 1")
+}
+
+// An outlook has only the last lasting report, and gives the same answers as the whole log.
 pub proof fn last_report_is_enough(outlook: Outlook, whole: [Report], from: Int, until: Int) {
-  require outlook.log == whole.last_items(1), from >= outlook.now
+  require outlook.log == whole.filter(report => report.event is not :outage(_)).last_items(1)
+  require every report in whole {
+    if report.event is :outage(ended) { ended <= outlook.now }
+  }
+
+  require from >= outlook.now
   decreases until - from
   claim condition_at(outlook.log, from) == condition_at(whole, from)
   claim count_warm(outlook.log, from, until) == count_warm(whole, from, until)
 
-  if from < until { last_report_is_enough(outlook, whole, from, until - 1) }
+  outages_dont_last(whole, from)
+  if from < until {
+    last_report_is_enough(outlook, whole, from, until - 1)
+    outages_dont_last(whole, until - 1)
+  }
+}
+
+proof fn outages_dont_last(log: [Report], second: Int) {
+  decreases log.size
+  claim lasting_at(log.filter(report => report.event is not :outage(_)), second)
+    == lasting_at(log, second)
+
+  if log.size > 0 { outages_dont_last(log[..log.size - 1], second) }
 }

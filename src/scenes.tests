@@ -57,7 +57,10 @@ pub fn fail_cooler(courier: TestClient, place: Int, since: Moment) -> Reply {
 }
 
 pub fn report_outage(courier: TestClient, place: Int, since: Moment?, until: Moment) -> Reply {
-  courier.post("/places/{place}/failure", json.object().put("since", since).put("until", until).finish())
+  courier.post(
+    "/places/{place}/failure",
+    json.object().put("since", since).put("until", until).finish(),
+  )
 }
 
 // Returns the id of the consignment's one portion.

@@ -1,123 +1,188 @@
 // A place's log with running totals, so that any span can be counted without reading through it.
 // Every leg of every portion asks about a span, and a log can be any length.
-import ./cooling { Condition, Instant, Report, count_in, count_under }
+//
+// Outages are reported in any order, so they're sorted and laid over the other reports' totals.
+import ./cooling { Condition, Instant, Report, count_in, count_warm, is_out_at, lasting_at }
+import ./lasting { Lasting, total_of_log }
 
-// A report that no later one has wholly overruled. `before` has each condition's total at the time
-// when it takes effect.
-data Entry { report: Report, before: [Int; 4] }
+// Some time that's in an outage. `shift` has what it and those before it add to each condition's
+// total, which is less than nothing for those that they replace.
+data Stretch { since: Instant, until: Instant, shift: [Int; 4] = [0; 4] }
 
-// `log` has every report that was added. Only claims can read it.
+// Only claims can read `log`.
 pub type Timeline {
-  pub readonly log: ProofOnly<List<Report>> = proof_only([]),
-  entries: List<Entry> = [],
+  pub readonly log: ProofOnly<List<Report>>,
+  lasting: Lasting,
+  out: List<Stretch>,
 }
-  claim are_in_order(@entries)
-  claim every wanted: Condition, second: Int {
-    total_of_entries(@entries, wanted, second) == total_of_log(@log, wanted, second)
-  }
+  claim @lasting.log == @log and are_apart(@out) and are_summed(@out, @log)
+  claim every second: Int { covers(@out, second) == is_out_at(@log, second) }
 
 pub fn Timeline.of(log: [Report]) -> Timeline {
   claim result.log == log
 
-  var timeline = Timeline {}
-  for report in log { timeline.add(report) }
-
-  timeline
-}
-
-fn Timeline.add(edit self, report: Report) {
-  claim @log == old @log + [report]
-
-  before = [
-    @total(:cold, report.since),
-    @total(:no_cooling, report.since),
-    @total(:cooler_failed, report.since),
-    @total(:packs_worn_out, report.since),
-  ]
-
-  spec earlier = @entries
-  kept = @entries.partition_point(entry => entry.report.since < report.since)
-  prove every wanted: Condition, second: Int {
-    if second < report.since {
-      total_of_entries(earlier[..kept], wanted, second) == total_of_entries(earlier, wanted, second)
+  lasting = Lasting.of(log)
+  stretches = stretches_of(log)
+  var out = List<Stretch>()
+  for done, stretch in stretches {
+    invariant out.size == done and are_summed(out, log)
+    invariant every at, kept in out {
+      kept.since == stretches[at].since and kept.until == stretches[at].until
     }
-  } by {
-    later_entries_dont_count(earlier, kept, wanted, second)
+
+    before = out.last()?.shift else [0; 4]
+    shift = [
+      before[0] + stretch.gain(lasting, :cold),
+      before[1] + stretch.gain(lasting, :no_cooling),
+      before[2] + stretch.gain(lasting, :cooler_failed),
+      before[3] + stretch.gain(lasting, :packs_worn_out),
+    ]
+
+    out.push(Stretch { ..stretch, shift })
   }
 
-  @entries.truncate(kept)
-  @entries.push(Entry { report, before })
-  @log = proof_only(@log + [report])
+  Timeline { log: proof_only(copy log), lasting, out }
+}
+
+// All the time that's in an outage, in order and only once.
+fn stretches_of(log: [Report]) -> List<Stretch> {
+  claim are_apart(result)
+  claim every second: Int { covers(result, second) == is_out_at(log, second) }
+
+  var outages = log.filter_map(report => if report.event is :outage(until) {
+    Stretch { since: report.since, until }
+  } else {
+    none
+  })
+
+  outages.sort_by_int(outage => outage.since)
+  prove every second: Int { covers(outages, second) == is_out_at(log, second) }
+
+  var stretches = List<Stretch>()
+  for done, outage in outages {
+    invariant are_apart(stretches)
+    invariant every second: Int { covers(stretches, second) == covers(outages[..done], second) }
+    invariant stretches.last() is none
+      or any earlier in outages[..done] { earlier.until == stretches[stretches.size - 1].until }
+
+    since = max(outage.since, stretches.last()?.until else outage.since)
+    if since < outage.until { stretches.push(Stretch { since, until: outage.until }) }
+  }
+
+  stretches
+}
+
+fn Stretch.gain(self, lasting: Lasting, wanted: Condition) -> Int {
+  claim result == gain_of(self, lasting.log, wanted)
+
+  replaced = lasting.total(wanted, @until) - lasting.total(wanted, @since)
+  if wanted == :cooler_failed { @until - @since - replaced } else { -replaced }
 }
 
 fn Timeline.total(self, wanted: Condition, second: Instant) -> Int {
-  claim result == total_of_log(@log, wanted, second)
+  claim result == total_with(@out, @log, wanted, second)
 
-  begun = @entries.partition_point(entry => entry.report.since <= second)
-  proof later_entries_dont_count(@entries, begun, wanted, second)
-  latest = @entries[..begun].last() else return if wanted == :no_cooling { second } else { 0 }
-  latest.before[Int(wanted)] + latest.report.event.seconds_in(wanted, latest.report.since, second)
+  begun = @out.partition_point(stretch => stretch.since <= second)
+  proof later_stretches_dont_count(@out, begun, @log, wanted, second)
+  latest = @out[..begun].last() else return @lasting.total(wanted, second)
+  to_come = if wanted == :cooler_failed { max(latest.until - second, 0) } else { 0 }
+  @lasting.total(wanted, max(second, latest.until)) + latest.shift[Int(wanted)] - to_come
 }
 
 pub fn Timeline.seconds_in(self, wanted: Condition, from: Instant, until: Instant) -> Int {
   claim result == count_in(@log, wanted, from, until)
 
   if until <= from { return 0 }
-  proof count_is_a_difference(@log, wanted, from, until)
+  proof count_is_a_difference(@out, @log, wanted, from, until)
   @total(wanted, until) - @total(wanted, from)
+}
+
+// For a log that's only asked about once. This looks ahead as well as back, and a running cooler is
+// expected to go on running.
+pub fn warm_seconds(log: [Report], from: Instant, until: Instant) -> Int {
+  claim result == count_warm(log, from, until)
+
+  max(until - from, 0) - Timeline.of(log).seconds_in(:cold, from, until)
 }
 
 // ## Proofs
 
-// A total goes up by one for each second in that condition. Only its differences mean anything.
-spec fn total_of_log(log: [Report], wanted: Condition, second: Int) -> Int {
-  latest = log.last() else return if wanted == :no_cooling { second } else { 0 }
-  total_of_log(log[..log.size - 1], wanted, min(second, latest.since))
-    + count_under(latest.event, wanted, latest.since, second)
+spec fn covers(stretches: [Stretch], second: Int) -> Bool {
+  any stretch in stretches { stretch.since <= second < stretch.until }
 }
 
-spec fn total_of_entries(entries: [Entry], wanted: Condition, second: Int) -> Int {
-  latest = entries.last() else return if wanted == :no_cooling { second } else { 0 }
-  if second < latest.report.since {
-    return total_of_entries(entries[..entries.size - 1], wanted, second)
-  }
-
-  latest.before[Int(wanted)] + count_under(latest.report.event, wanted, latest.report.since, second)
-}
-
-spec fn are_in_order(entries: [Entry]) -> Bool {
-  every at in 0..entries.size {
-    every other in 0..at { entries[other].report.since < entries[at].report.since }
+spec fn are_apart(out: [Stretch]) -> Bool {
+  every at, stretch in out {
+    stretch.since < stretch.until and every other in 0..at { out[other].until <= stretch.since }
   }
 }
 
-proof fn later_entries_dont_count(entries: [Entry], count: Int, wanted: Condition, second: Int) {
-  require 0 <= count <= entries.size
-  require every at in count..entries.size { second < entries[at].report.since }
-  decreases entries.size
-  claim total_of_entries(entries[..count], wanted, second)
-    == total_of_entries(entries, wanted, second)
+spec fn gain_of(stretch: Stretch, log: [Report], wanted: Condition) -> Int {
+  (if wanted == :cooler_failed { stretch.until - stretch.since } else { 0 })
+    - (total_of_log(log, wanted, stretch.until) - total_of_log(log, wanted, stretch.since))
+}
 
-  if count < entries.size {
-    later_entries_dont_count(entries[..entries.size - 1], count, wanted, second)
+spec fn are_summed(out: [Stretch], log: [Report]) -> Bool {
+  every at, stretch in out {
+    every wanted: Condition {
+      stretch.shift[Int(wanted)]
+        == (if at == 0 { 0 } else { out[at - 1].shift[Int(wanted)] })
+          + gain_of(stretch, log, wanted)
+    }
   }
 }
 
-proof fn count_is_a_difference(log: [Report], wanted: Condition, from: Int, until: Int) {
-  require from <= until
-  decreases log.size
+spec fn total_with(out: [Stretch], log: [Report], wanted: Condition, second: Int) -> Int {
+  latest = out.last() else return total_of_log(log, wanted, second)
+  if second < latest.since { return total_with(out[..out.size - 1], log, wanted, second) }
+  to_come = if wanted == :cooler_failed { max(latest.until - second, 0) } else { 0 }
+  total_of_log(log, wanted, max(second, latest.until)) + latest.shift[Int(wanted)] - to_come
+}
+
+proof fn later_stretches_dont_count(
+  out: [Stretch],
+  count: Int,
+  log: [Report],
+  wanted: Condition,
+  second: Int,
+) {
+  require 0 <= count <= out.size
+  require every at in count..out.size { second < out[at].since }
+  decreases out.size
+  claim total_with(out[..count], log, wanted, second) == total_with(out, log, wanted, second)
+
+  if count < out.size {
+    later_stretches_dont_count(out[..out.size - 1], count, log, wanted, second)
+  }
+}
+
+proof fn total_counts_each_second(out: [Stretch], log: [Report], wanted: Condition, second: Int) {
+  require are_apart(out), are_summed(out, log)
+  decreases out.size
+  claim total_with(out, log, wanted, second + 1) - total_with(out, log, wanted, second)
+    == Int(wanted == if covers(out, second) { :cooler_failed } else { lasting_at(log, second) })
+
+  lasting.total_counts_each_second(log, wanted, second)
+  if out.size > 0 {
+    total_counts_each_second(out[..out.size - 1], log, wanted, second)
+  }
+}
+
+proof fn count_is_a_difference(
+  out: [Stretch],
+  log: [Report],
+  wanted: Condition,
+  from: Int,
+  until: Int,
+) {
+  require from <= until, are_apart(out), are_summed(out, log)
+  require every second in from..until { covers(out, second) == is_out_at(log, second) }
+  decreases until - from
   claim count_in(log, wanted, from, until)
-    == total_of_log(log, wanted, until) - total_of_log(log, wanted, from)
+    == total_with(out, log, wanted, until) - total_with(out, log, wanted, from)
 
-  if log.last() is some(latest) {
-    cooling.latest_report_decides(log, wanted, from, until)
-    count_is_a_difference(
-      log[..log.size - 1],
-      wanted,
-      min(from, latest.since),
-      min(until, latest.since),
-    )
-  } else {
-    cooling.empty_log_has_no_cooling(log, wanted, from, until)
+  if from < until {
+    count_is_a_difference(out, log, wanted, from, until - 1)
+    total_counts_each_second(out, log, wanted, until - 1)
   }
 }

@@ -1,5 +1,5 @@
 // The proof that nothing is lost by loading only part of each place's log.
-import ./cooling { Instant, Report, condition_at, count_warm }
+import ./cooling { Instant, Report, count_warm, is_out_at, lasting_at }
 import ./exposure {
   History, Logs, Portion, Stay, are_exposures, count_exposed, log_at, own_exposure, place_at,
   whereabouts,
@@ -14,8 +14,18 @@ pub type Spans = Map<Int, Span>
 // What the statement in `reports.logs` keeps of a log.
 pub spec fn trimmed(log: [Report], from: Int, until: Int) -> [Report] {
   latest = log.last() else return []
-  earlier = if latest.since <= from { [] } else { trimmed(log[..log.size - 1], from, until) }
-  if latest.since <= until { earlier + [latest] } else { earlier }
+  earlier = trimmed(log[..log.size - 1], from, until)
+  if latest.event is :outage(ended) {
+    return if latest.since <= until and from < ended { earlier + [latest] } else { earlier }
+  }
+
+  kept = if latest.since <= from {
+    earlier.filter(report => report.event is :outage(_))
+  } else {
+    earlier
+  }
+
+  if latest.since <= until { kept + [latest] } else { kept }
 }
 
 // The same as code, so that reports.tests can compare it with that statement.
@@ -24,7 +34,12 @@ pub fn trim(log: [Report], from: Int, until: Int) -> List<Report> {
 
   var kept = List<Report>()
   for report in log {
-    if report.since <= from { kept.clear() }
+    if report.event is :outage(ended) {
+      if ended <= from { continue }
+    } else if report.since <= from {
+      kept.retain(earlier => earlier.event is :outage(_))
+    }
+
     if report.since <= until { kept.push(report) }
   }
 
@@ -34,7 +49,8 @@ pub fn trim(log: [Report], from: Int, until: Int) -> List<Report> {
 proof fn trimming_keeps_conditions(log: [Report], from: Int, until: Int, second: Int) {
   require from <= second <= until
   decreases log.size
-  claim condition_at(trimmed(log, from, until), second) == condition_at(log, second)
+  claim lasting_at(trimmed(log, from, until), second) == lasting_at(log, second)
+  claim is_out_at(trimmed(log, from, until), second) == is_out_at(log, second)
 
   if log.size > 0 {
     trimming_keeps_conditions(log[..log.size - 1], from, until, second)

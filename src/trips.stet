@@ -10,6 +10,7 @@ import ./cooling { count_warm }
 import ./custody
 import ./places { Minutes }
 import ./reports { Outlook }
+import ./timeline
 import ./times
 import ./tracking { PortionIds, PortionViews, Standing }
 
@@ -65,7 +66,7 @@ fn start_trip(courier: Courier, edit tx: Tx, trip: NewTrip) -> Created<PortionVi
 
     // Failing rolls back the portions that were already loaded.
     if not portion.allowance.tolerates(log, portion.now, due) {
-      fail refusal(portion, cooling.warm_seconds(log, portion.now, due))
+      fail refusal(portion, timeline.warm_seconds(log, portion.now, due))
     }
 
     custody.depart(edit tx, courier, portion, carrier, due)

@@ -8,13 +8,23 @@ from support import account, ids, ok, run_sql, running_servers, timed
 
 DAY = 86_400
 
-# The event, its `since` and its `worn_out_at` for the report that's filed at second n of the day,
-# and the warm minutes that they come to.
+# An even second before n. Each is reported at once, and many are reported again in no order.
+OUTAGE = "case when n < 2 then 0 when n % 2 = 1 then n - 1 else 2 * (62710561 % (n / 2)) end"
+
+# The event, its `since`, its `worn_out_at` and its `until` for the report that's filed at second n
+# of the day, and the warm minutes that they come to.
 LOGS = {
-    "the same repair": ("'cooler_running'", "n", "null", 0),
-    "a cooler that comes and goes": ("(array['failure', 'cooler_running'])[n % 2 + 1]", "n", "null", 720),
-    "packs that keep wearing out": ("'packs_loaded'", "n", "n + n % 2", 720),
-    "ever earlier failures": ("'failure'", f"least(n, {DAY - 1} - n)", "null", 1440),
+    "the same repair": ("'cooler_running'", "n", "null", "null", 0),
+    "a cooler that comes and goes": ("(array['failure', 'cooler_running'])[n % 2 + 1]", "n", "null", "null", 720),
+    "packs that keep wearing out": ("'packs_loaded'", "n", "n + n % 2", "null", 720),
+    "ever earlier failures": ("'failure'", f"least(n, {DAY - 1} - n)", "null", "null", 1440),
+    "a logger full of outages": (
+        "case n when 0 then 'cooler_running' else 'failure' end",
+        OUTAGE,
+        "null",
+        f"case when n > 0 then {OUTAGE} + 1 end",
+        720,
+    ),
 }
 
 # Consignments, the portions of each, and the stays of each portion.
@@ -27,10 +37,10 @@ def at(second):
 
 def add_a_day(shipper_id, van, log):
     """Returns the portions of each load. They've been in the van all day, and it's now cold."""
-    event, since, worn_out_at, _ = log
+    event, since, worn_out_at, until, _ = log
     statements = [
-        f"""insert into cooling_report (place_id, event, since, worn_out_at, filed_at, filed_by)
-            select {van}, {event}, {at(since)}, {at(f"{worn_out_at}::bigint")}, {at("n")}, 1
+        f"""insert into cooling_report (place_id, event, since, worn_out_at, until, filed_at, filed_by)
+            select {van}, {event}, {at(since)}, {at(f"{worn_out_at}::bigint")}, {at(f"{until}::bigint")}, {at("n")}, 1
             from generate_series(0, {DAY - 1}) as n order by n""",
         f"""insert into cooling_report (place_id, event, since, filed_at, filed_by)
             values ({van}, 'cooler_running', {at(DAY)}, {at(DAY)}, 1)""",
@@ -60,7 +70,7 @@ def add_a_day(shipper_id, van, log):
 
 def every_route_answers(shipper, dispatcher, name):
     van = ok(dispatcher, "/places", {"name": name, "kind": "refrigerated_van"})["id"]
-    warm_minutes = LOGS[name][3]
+    warm_minutes = LOGS[name][-1]
 
     def expect_exposure(portions):
         assert {portion["warm_minutes"] for portion in portions} == {warm_minutes}, name
