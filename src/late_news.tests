@@ -1,8 +1,9 @@
 // What couriers learn late is recorded as it happened.
+import tasks
 import server/scenarios { Reply }
 import ./scenes {
-  is_refused, mix_up, move, move_late, naming, new_account, new_bag, new_place, report_outage,
-  set_clock, set_off, ship, split_up, time_at, with_server,
+  fail_cooler, is_refused, load_packs, mix_up, move, move_late, naming, new_account, new_bag,
+  new_place, report_outage, set_clock, set_off, ship, split_up, time_at, with_server,
 }
 
 with scenarios
@@ -212,5 +213,90 @@ test "setting the clock back into an outage doesn't get it wrong" {
     expect dee.post("/places/{van}/repair", "").text_at("condition") == "cold"
     set_clock(at(10, 40))
     expect sam.get("/portions/1").int_at("warm_minutes") == 15
+  })
+}
+
+// ## Packs that went in a while ago
+
+test "packs that are recorded late wear out on time, and give no minute back" {
+  with_server(() => {
+    (sam, cal, bag) =
+      (new_account("sam", "shipper"), new_account("cal", "courier"), new_bag("Bag", 60))
+    set_clock(at(10, 0))
+    _ = move(cal, [ship(sam, units: 1, allowance: 60)], bag)
+
+    set_clock(at(10, 40))
+    expect load_packs(cal, bag, at(10, 0)).text_at("packs_wear_out_at") == "{at(11, 0)}"
+    expect sam.get("/portions/1").int_at("warm_minutes") == 40
+    expect is_refused(set_off(cal, [1], bag, minutes: 41), "trip_too_warm")
+    expect set_off(cal, [1], bag, minutes: 40).status() == 201
+  })
+}
+
+test "late packs are refused if they've worn out, or if the bag has failed since they went in" {
+  with_server(() => {
+    (cal, bag) = (new_account("cal", "courier"), new_bag("Bag", 60))
+    set_clock(at(10, 10))
+    _ = cal.post("/places/{bag}/failure", `{}`)
+
+    set_clock(at(10, 20))
+    expect is_refused(load_packs(cal, bag, at(9, 20)), "packs_worn_out")
+    expect is_refused(load_packs(cal, bag, at(9, 20) + 1s), "out_of_order")
+    expect is_refused(load_packs(cal, bag, at(10, 0)), "out_of_order")
+    expect load_packs(cal, bag, at(10, 21)).status() == 400
+    loaded = load_packs(cal, bag, at(10, 15))
+    expect loaded.text_at("condition") == "cold"
+    expect loaded.text_at("packs_wear_out_at") == "{at(11, 15)}"
+
+    // That failure is still in the way after fresh packs, but one that has ended isn't.
+    expect is_refused(load_packs(cal, bag, at(10, 10) - 1s), "out_of_order")
+    _ = report_outage(cal, bag, at(10, 16), at(10, 18))
+    expect load_packs(cal, bag, at(10, 10)).text_at("packs_wear_out_at") == "{at(11, 10)}"
+  })
+}
+
+test "late packs go by the clock, even if it has been set back" {
+  with_server(() => {
+    (cal, bag) = (new_account("cal", "courier"), new_bag("Bag", 30))
+    set_clock(at(10, 40))
+    _ = cal.post("/places/{bag}/cold-packs", "")
+
+    set_clock(at(10, 20))
+    expect load_packs(cal, bag, at(10, 21)).status() == 400
+    expect is_refused(load_packs(cal, bag, at(10, 10)), "packs_worn_out")
+    expect load_packs(cal, bag, at(10, 15)).text_at("packs_wear_out_at") == "{at(10, 45)}"
+  })
+}
+
+test "only packs take a time, and only a real one" {
+  with_server(() => {
+    (cal, van, bag) =
+      (new_account("cal", "courier"), new_place("Van", "refrigerated_van"), new_bag("Bag", 60))
+    set_clock(at(10, 0))
+    expect is_refused(load_packs(cal, van, at(9, 50)), "not_a_bag")
+    expect cal.post("/places/{van}/repair", `{"since":"2027-03-02T09:50:00Z"}`).status() == 400
+    expect cal.post("/places/{bag}/cold-packs", `{"since":"noon"}`).text_at("field") == "since"
+    expect is_refused(
+      cal.post("/places/{bag}/cold-packs", `{"since":"0000-01-01T00:00:00Z"}`),
+      "packs_worn_out",
+    )
+  })
+}
+
+test "late packs never hide a failure that's reported at the same time" {
+  with_server(() => {
+    (cal, bag) = (new_account("cal", "courier"), new_bag("Bag", 60))
+    set_clock(at(10, 20))
+    (packs, failure) = simulate(
+      only: [],
+      () => tasks.all(
+        () => load_packs(cal, bag, at(10, 0)),
+        () => fail_cooler(cal, bag, at(10, 10)),
+      ),
+    )
+
+    expect failure.status() == 200
+    expect packs.status() == 200 or is_refused(packs, "out_of_order")
+    expect cal.get("/places/{bag}").text_at("condition") == "cooler_failed"
   })
 }

@@ -63,6 +63,10 @@ pub fn report_outage(courier: TestClient, place: Int, since: Moment?, until: Mom
   )
 }
 
+pub fn load_packs(courier: TestClient, bag: Int, since: Moment) -> Reply {
+  courier.post("/places/{bag}/cold-packs", json.object().put("since", since).finish())
+}
+
 // Returns the id of the consignment's one portion.
 pub fn ship(shipper: TestClient, units: Int, allowance: Int) -> Int {
   body = json.object()
