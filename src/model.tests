@@ -3,8 +3,8 @@
 import json { Json }
 import server/scenarios { Reply, TestClient }
 import ./scenes {
-  fail_cooler, is_refused, mix_up, naming, new_account, new_bag, new_place, report_outage,
-  set_clock, set_off, ship, split_up, time_at, with_server,
+  fail_cooler, is_refused, load_packs, mix_up, naming, new_account, new_bag, new_place,
+  report_outage, set_clock, set_off, ship, split_up, time_at, with_server,
 }
 
 with scenarios
@@ -49,11 +49,13 @@ fn Goods.is_open(self) -> Bool { @state == "open" }
 fn Goods.allowed_seconds(self) -> Int { allowances[@consignment - 1] * 60 }
 
 // `now` counts seconds from the start. `past` has each spot's cooling for each of them.
+// `bag_failures` has when each of the bag's failures with no end began.
 data Model {
   now: Int = 0,
   goods: List<Goods> = [],
   cooling: List<Cooling> = [:running, :running, :absent, :absent],
   past: List<List<Cooling>> = [],
+  bag_failures: List<Int> = [],
 }
 
 fn Cooling.is_cold(self) -> Bool { self is :running or (self is :packs(left) and left > 0) }
@@ -308,6 +310,7 @@ type Action =
   | failure(Spot, ago: Few)
   | outage(Spot, began_ago: Few, ended_ago: Few)
   | chill(Spot)
+  | late_packs(ago: Few)
 
 // Expects the server to have refused for the model's reason, or to have accepted if it has none.
 fn is_accepted(reply: Reply, refusal: Str?) -> Bool {
@@ -452,6 +455,7 @@ fn Model.act(edit self, cal: TestClient, action: Action) {
       if not is_accepted(reply, if spot == :plain_van { "no_cooler" } else { none }) { return }
       expect reply.status() == 200
       @cooling[Int(spot)] = :failed
+      if spot == :bag { @bag_failures.push(since) }
       for second in max(since, 0)..@now { @past[second][Int(spot)] = :failed }
     }
     :outage(spot, began_ago, ended_ago) => {
@@ -467,6 +471,21 @@ fn Model.act(edit self, cal: TestClient, action: Action) {
       if not is_accepted(reply, if spot == :plain_van { "no_cooler" } else { none }) { return }
       expect reply.status() == 200
       @cooling[Int(spot)] = if spot == :bag { :packs(pack_minutes * 60) } else { :running }
+    }
+    :late_packs(ago) => {
+      (since, left) = (@now - seconds(ago), pack_minutes * 60 - seconds(ago))
+      refusal: Str? = if left <= 0 {
+        "packs_worn_out"
+      } else if @bag_failures.any(began => began > since) {
+        "out_of_order"
+      } else {
+        none
+      }
+
+      reply = load_packs(cal, Spot.bag.id(), moment(since))
+      if not is_accepted(reply, refusal) { return }
+      expect reply.status() == 200
+      @cooling[Int(Spot.bag)] = :packs(left)
     }
   }
 }
@@ -501,18 +520,20 @@ test "it agrees on goods that left the cold before they were repacked" (repackin
   expect_agreement(:fridge, steps)
 }
 
-type News = failure(ago: Few) | outage(began_ago: Few, ended_ago: Few) | chill
+type News = failure(ago: Few) | outage(began_ago: Few, ended_ago: Few) | chill(ago: Few?)
 type Bulletins = List<(News, Few)> where 6 <= it.size <= 16
 
 // Every report is about the one place that has all the goods, so they overlap in many ways.
-test "it agrees on a place whose news comes late" (is_bag: Bool, bulletins: Bulletins) {
+test "it agrees on a place whose news comes late" (bulletins: Bulletins) {
   set_time_limit(5m)
+  is_bag = each(false, true)
   spot: Spot = if is_bag { :bag } else { :cold_van }
   steps: List<Step> = bulletins.map(((news, pause)) => {
     action: Action = match news {
       :failure(ago) => :failure(spot, ago)
       :outage(began_ago, ended_ago) => :outage(spot, began_ago, ended_ago)
-      :chill => :chill(spot)
+      :chill(some(ago)) if is_bag => :late_packs(ago)
+      :chill(_) => :chill(spot)
     }
 
     (action, pause, Question { length: pause, carrier: spot, place: none })
