@@ -1,7 +1,6 @@
 # Notes
 
 ## Open questions about the spec
-- **May a courier say when cold packs went in?** We assume not. Packs count from when they're recorded, so any that are recorded late are taken to last that much longer. The alternative is a time that only brings their wearing out forward.
 - **Can a handoff be refused?** We assume not. A trip asks whether goods may set off, and can be refused. A handoff or a delivery reports what has happened, and refusing it would leave warm goods on record in a cold room. So a courier who drives off without asking for a trip isn't stopped. Every minute is counted, but the goods aren't in the list of trips under way.
 - **Can a mix be refused for its trip?** We assume not, since it has happened too. So goods with 5 minutes left that are mixed with goods on a 30-minute trip in a plain van end up on that trip, and the dispatcher is told that they need a refrigerated van. The alternative is to refuse the mix, or to give it the earliest due time.
 - **May portions of different consignments be mixed?** We assume not, since they have different owners and allowances. They can share a van or a bag, and each keeps its own exposure.
@@ -25,12 +24,13 @@
 ## Other rules
 - Time is counted in whole seconds. Used minutes are shown rounded up, and remaining minutes rounded down, never below 0.
 - Goods that have used exactly their allowance are still good. One second more, and every trip is refused, even in a refrigerated van.
-- An arrival, a delivery, a repair and fresh cold packs count from when they're recorded. Only bad news can be backdated, and no time can be in the future.
+- An arrival, a delivery, a repair and the cold from packs count from when they're recorded. Only bad news can be backdated, and no time can be in the future.
 - A handoff's `left_at` can't be earlier than the consignment's start, or than the latest handoff or trip of the portion or of any that it came from. That's 409 `out_of_order`.
 - From `left_at` on, the portion and those that it came from were in no recorded place. Any other part that was made from those inherits their warm seconds, even if it has been delivered, and keeps its own recorded places. No second is charged twice, and reaching back takes no more of the quota.
 - A new refrigerated place starts out cold. A new bag is warm until it has packs.
 - A failure with no `until` lasts from its `since` until the next repair or fresh packs to be recorded, so it overrules any that were recorded before it. A bag can fail too.
 - A failure's `until` needs a `since`, has to be in a later second, and can't be in the future, or the reply is 400. The place was `cooler_failed` from `since` up to `until`. All other time, its condition now and when its packs wear out stay as they were, so `until` never ends another failure.
+- Packs replace the bag's last ones, and wear out `pack_minutes` after their `since`, which is 400 if it's in the future. If they'd have no cold second left, that's 409 `packs_worn_out`. Otherwise it's 409 `out_of_order` if the bag has a failure with no `until` that began after `since`, even one that other packs have ended. A repair takes no fields.
 - A trip is judged on its carrier as that stands: a running cooler is expected to keep running, a failed one to stay failed, and packs not to be replaced.
 - A trip lasts until the portion's next handoff, trip, delivery or discard. The parts of a split stay on it, and a mix takes the latest due time of what went into it.
 - Portions have to be in the same place to be mixed. New portions start where their sources were.

@@ -41,7 +41,7 @@ A dispatcher may do all that a courier may, and an admin all that a dispatcher m
 | `POST /accounts/:id/token` | admin | | Issues a bearer token, and ends the last one. It's refused for account 1, whose only token is `ADMIN_TOKEN` |
 | `POST /places` | dispatcher | `name`, `kind`, `pack_minutes?` | Adds a `cold_depot`, `warm_depot`, `refrigerated_van`, `plain_van` or `bag`. A bag says how long its cold packs last |
 | `GET /places`, `GET /places/:id` | courier | | Shows each place's `condition` now |
-| `POST /places/:id/cold-packs` | courier | | Records fresh packs in a bag |
+| `POST /places/:id/cold-packs` | courier | `since?` | Records packs in a bag, which went in now or earlier. Late ones can be refused with 409 and the code `packs_worn_out` or `out_of_order` |
 | `POST /places/:id/failure` | courier | `since?`, `until?` | Records that cooling has failed, now or earlier. With `until`, it was only out from `since` up to then |
 | `POST /places/:id/repair` | courier | | Records that a cooler works again |
 | `POST /consignments` | shipper | `description`, `units`, `allowance_minutes`, `left_cold_at?` | Hands in goods. They're warm until their first handoff |
@@ -68,9 +68,9 @@ A proof can see what the code asks of the database, but not what a statement ret
 
 **Proved:**
 - **Exposure (1, 2, 5).** A portion's exposure is exactly the number of its seconds with no recorded place, or in a place that wasn't cold, on top of the worst exposure among the portions it was made from. That covers failed coolers and worn-out packs.
-- **Recording (1, 2).** An accepted handoff records each of its portions in the place that it names, and in no place since any `left_at`. Fresh packs are credited with exactly the bag's `pack_minutes`, a failure is dated at its `since` or else by the clock, it has an end exactly if it gives `until`, and only a place with a cooler can be repaired. How a report becomes a row, and is read back, is only tested.
+- **Recording (1, 2).** An accepted handoff records each of its portions in the place that it names, and in no place since any `left_at`. Packs wear out exactly the bag's `pack_minutes` after their `since`, or else after the clock. Late ones are only accepted with some cold left, and after a search for a later failure has found none. That search is only tested. A failure is dated at its `since` or else by the clock, and has an end exactly if it gives `until`. Only a place with a cooler can be repaired. How a report becomes a row, and is read back, is only tested.
 - **Loading.** Each row that's read becomes a portion with its own state, times, sources and stays, is taken to be where its latest stay puts it, and is given its own exposure and its consignment's allowance. Only part of each cooling log is loaded, and that part gives the same exposures as the whole log. A carrier's last report, leaving out failures that have ended, says the same about a new trip as its whole log does. That the statements return those rows, parts and reports is only tested.
-- **No refunds (3).** No route dates an arrival, a repair, fresh packs or a portion's end before the clock that it read. And if rows only change as the database's rules allow, a later read never finds that a portion has used less. That holds for writes that begin after the earlier read, on a clock that doesn't go back (see NOTES.md). The proof has its own copy of those rules, in no_refunds.stet, and takes new rows to come after the old ones.
+- **No refunds (3).** No route dates an arrival, a repair, the cold from packs or a portion's end before the clock that it read. And if rows only change as the database's rules allow, a later read never finds that a portion has used less. That holds for writes that begin after the earlier read, on a clock that doesn't go back (see NOTES.md). The proof has its own copy of those rules, in no_refunds.stet, and takes new rows to come after the old ones.
 - **Repacking (4, 5).** A split or a mix asks for new portions with exactly the units of the old ones. Those are open, of one consignment and in one place, and the new ones aren't put anywhere else. That they're the portions and sizes in the request is only tested.
 - **Goods that left before a repacking (8).** Once a portion is on record as having left its place, all that it was made from is in no recorded place from then on, through any splits and mixes, and it inherits at least those seconds. No portion is charged in that way unless something made from it had left. Which `left_at` is too early is only tested.
 - **Failures with an end (9).** One makes its own seconds `cooler_failed` and changes no other second, whatever is reported before or after it.

@@ -138,22 +138,62 @@ fn file_report(
   view(edit tx, place, now)
 }
 
+// `since` is when they went in, if that was a while ago.
+data Packs is Json { since: Moment? = none }
+
+// Packs are only cold from when they're recorded. Any earlier could give used minutes back.
 fn load_packs(courier: Courier, edit tx: Tx, id: Int, body: http.Body) -> PlaceView {
-  // Packs are credited with just as long as this bag's last, from now.
+  // Packs are credited with just as long as this bag's last, from when they went in. That's never
+  // later than the clock.
   claim before reports.file(_, _, place_id, report, _) {
     place_id == id and any find(_, found_id) returned place {
       found_id == id
         and place.pack_minutes is some(minutes)
         and report.event is :packs_loaded(worn_out_at)
-        and any times.now(_) returned clock { worn_out_at == clock + minutes * 60 }
+        and any read_packs(_) returned packs {
+          any times.now(_) returned clock {
+            worn_out_at == (packs.since?.seconds() else clock) + minutes * 60
+              and worn_out_at <= clock + minutes * 60
+          }
+        }
     }
   }
 
-  bodies.refuse_fields(body)
+  // Late packs have some cold left, and never end a failure that came after them.
+  claim before reports.file(_, _, _, report, _) {
+    any read_packs(_) returned packs {
+      packs.since is none
+        or (report.event is :packs_loaded(worn_out_at)
+          and report.since < worn_out_at
+          and any reports.has_failed_after(_, place_id, since) returned has_failed {
+            place_id == id and packs.since?.seconds() == since and not has_failed
+          })
+    }
+  }
+
+  packs = read_packs(body)
+  has_failed = packs.since is some(since) and reports.has_failed_after(edit tx, id, since.seconds())
   file_report(edit tx, courier, id, (place, now, clock) => {
     minutes = place.pack_minutes else fail error.conflict("it isn't a bag", code: "not_a_bag")
-    Report { since: now, event: :packs_loaded(clock + minutes * 60) }
+    worn_out_at = times.past_or_now("since", packs.since, clock) + minutes * 60
+    if packs.since is not none and worn_out_at <= now {
+      fail error.conflict("they wore out at {times.moment(worn_out_at)}", code: "packs_worn_out")
+    }
+
+    if has_failed {
+      fail error.conflict("the bag has failed since they went in", code: "out_of_order")
+    }
+
+    Report { since: now, event: :packs_loaded(worn_out_at) }
   })
+}
+
+// The body may be empty.
+fn read_packs(body: http.Body) -> Packs {
+  if body.bytes.is_empty() { return Packs {} }
+  json.decode_strict<Packs>(body.bytes) catch e {
+    fail e.copy_path_to(error.bad_request("this route only takes `since`, which is a time"))
+  }
 }
 
 // With no `until`, the cooling is still out.

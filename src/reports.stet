@@ -76,6 +76,17 @@ pub fn logs(edit tx: Tx, spans: Spans) -> Map<Int, List<Report>> {
   found
 }
 
+// Whether the place has a failure with no end that began after this second.
+pub fn has_failed_after(edit tx: Tx, place_id: Int, second: Instant) -> Bool {
+  tx.one<Int>("""
+    select id from {access.reports()}
+    where place_id = {place_id} and event = {EventName.failure} and until is null
+      and since > {times.moment(second)}
+    limit 1
+    """)
+    is not none
+}
+
 // Some places' logs, and the spans that they were loaded for.
 pub type Excerpt { pub readonly spans: Spans, pub readonly logs: Frozen<Logs> }
 

@@ -112,7 +112,7 @@ test "packs that went in a while ago aren't taken for fresh ones" {
     (sam, cal, bag) =
       (new_account("sam", "shipper"), new_account("cal", "courier"), new_bag("Bag", 60))
     at_minute(50)
-    expect cal.post("/places/{bag}/cold-packs", `{"since":"2027-03-01T10:00:00Z"}`).status() == 400
+    expect cal.post("/places/{bag}/cold-packs", `{"since":"2027-03-01T10:00:00Z"}`).status() == 200
     goods = ship(sam, units: 1, allowance: 10)
     expect is_refused(set_off(cal, [goods], bag, minutes: 60), "trip_too_warm")
   })
