@@ -300,3 +300,20 @@ test "late packs never hide a failure that's reported at the same time" {
     expect cal.get("/places/{bag}").text_at("condition") == "cooler_failed"
   })
 }
+
+// ## Logs
+
+test "a depot's log is loaded from the second that the goods arrive" {
+  with_server(() => {
+    (sam, cal) = (new_account("sam", "shipper"), new_account("cal", "courier"))
+    depot = new_place("Depot", "cold_depot")
+    set_clock(at(9, 0))
+    _ = move(cal, [ship(sam, units: 1, allowance: 30)], depot)
+
+    // A log that began a second late would begin with this report.
+    set_clock(at(9, 0) + 1s)
+    if each(false, true) { _ = cal.post("/places/{depot}/repair", "") }
+    set_clock(at(9, 30))
+    expect sam.get("/portions/1").int_at("warm_minutes") == 0
+  })
+}
