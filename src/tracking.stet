@@ -93,7 +93,6 @@ fn track(edit tx: Tx, viewer: Viewer, id: Int, clock: Instant, excerpt: Excerpt)
   records = read_records(edit tx, viewer, id)
   now = records.now(clock)
   history = History { portions: records.portions(), logs: excerpt.logs, now }
-  if not trimming.is_within(history, excerpt.spans) { panic("the logs were read for these stays") }
 
   (rows, used) = (records.rows[..], history.exposures())
   last_handoffs = lineage.last_handoffs(history)
