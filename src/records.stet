@@ -27,8 +27,8 @@ pub data StayRow is Row {
   due_at: Moment?,
 }
 
-// Both are in the order that they were saved.
-pub data Records { rows: List<PortionRow>, stays: List<StayRow> }
+// The lists are in the order that they were saved.
+pub data Records { consignment_id: Int, rows: List<PortionRow>, stays: List<StayRow> }
 
 fn StayRow.stay(self) -> Stay {
   claim result.place == @place_id and result.since == @since.seconds()
@@ -120,4 +120,11 @@ pub fn Records.now(self, clock: Instant) -> Instant {
   for row in @rows { now = max(now, (row.ends_at else row.starts_at).seconds()) }
   for stay in @stays { now = max(now, stay.filed_at.seconds()) }
   now
+}
+
+// When the last of its portions ended, which is `now` while any is open.
+pub fn Records.last_end(self, now: Instant) -> Instant {
+  claim every row in @rows { (row.ends_at?.seconds() else now) <= result }
+
+  @rows.map(row => row.ends_at?.seconds() else now).max() else now
 }

@@ -12,7 +12,7 @@ import ./lineage
 import ./reports { Excerpt }
 import ./times
 import ./no_refunds { are_worked_out }
-import ./trimming { Span }
+import ./trimming { Span, Spans, are_covered, is_wider, takes_in }
 import ./records { PortionRow, Records, State, StayRow, stays_of }
 
 pub data Consignment is Json, Row {
@@ -54,28 +54,38 @@ pub data Tracked { consignment: Consignment, history: History, standings: List<S
 pub fn load(edit tx: Tx, viewer: Viewer, id: Int, clock: Instant) -> Tracked {
   claim if succeeds and viewer.shipper_id is some(own) { result.consignment.shipper_id == own }
 
-  excerpt = read_logs(edit tx, viewer, [id])
-  track(edit tx, viewer, id, clock, excerpt)
+  claim before track(_, _, records, _, _) {
+    records.consignment_id == id
+      and any read_records(_, _, _) returned read { identical(read, records) }
+  }
+
+  batch = [read_records(edit tx, viewer, id)]
+  excerpt = read_logs(edit tx, batch, clock)
+  track(edit tx, viewer, batch[0], clock, excerpt)
 }
 
 // `excerpt` is from `read_logs`, for this consignment and perhaps others.
-fn track(edit tx: Tx, viewer: Viewer, id: Int, clock: Instant, excerpt: Excerpt) -> Tracked {
+fn track(
+  edit tx: Tx,
+  viewer: Viewer,
+  records: Records,
+  clock: Instant,
+  excerpt: Excerpt,
+) -> Tracked {
+  proved require are_covered(records, records.now(clock), excerpt.spans)
   claim if succeeds and viewer.shipper_id is some(own) { result.consignment.shipper_id == own }
 
   // The history is the one that the rows tell, and each standing is that of its own row. The logs
   // were asked for wherever and whenever the goods have been.
   claim if succeeds {
-    any read_records(_, _, asked) returned records {
-      asked == id
-        and result.history.now == records.now(clock)
-        and result.standings.size == records.rows.size
-        and (every at, row in records.rows {
-          result.standings[at].consignment_id == id
-            and is_standing_of(result.standings[at], row, records.stays)
-        })
-        and identical(result.history.logs, excerpt.logs)
-        and are_worked_out(result.history.exposures(), result.history, records, excerpt.spans)
-    }
+    result.history.now == records.now(clock)
+      and result.standings.size == records.rows.size
+      and (every at, row in records.rows {
+        result.standings[at].consignment_id == records.consignment_id
+          and is_standing_of(result.standings[at], row, records.stays)
+      })
+      and identical(result.history.logs, excerpt.logs)
+      and are_worked_out(result.history.exposures(), result.history, records, excerpt.spans)
   }
 
   // Each portion has used its own exposure, out of the allowance that the shipper stated.
@@ -88,11 +98,12 @@ fn track(edit tx: Tx, viewer: Viewer, id: Int, clock: Instant, excerpt: Excerpt)
     }
   }
 
+  id = records.consignment_id
   consignment = error.found(tx.find<Consignment>(access.consignments(viewer), id))
   viewer.check_owner(consignment.shipper_id)
-  records = read_records(edit tx, viewer, id)
   now = records.now(clock)
   history = History { portions: records.portions(), logs: excerpt.logs, now }
+  proof trimming.covered_records_are_within(records, history, excerpt.spans)
 
   (rows, used) = (records.rows[..], history.exposures())
   last_handoffs = lineage.last_handoffs(history)
@@ -113,7 +124,10 @@ fn track(edit tx: Tx, viewer: Viewer, id: Int, clock: Instant, excerpt: Excerpt)
 }
 
 fn read_records(edit tx: Tx, viewer: Viewer, id: Int) -> Records {
+  claim if succeeds { result.consignment_id == id }
+
   Records {
+    consignment_id: id,
     rows: tx.all<PortionRow>(
       "select * from {access.portions(viewer)} where consignment_id = {id} order by id"
     ),
@@ -123,34 +137,48 @@ fn read_records(edit tx: Tx, viewer: Viewer, id: Int) -> Records {
   }
 }
 
-// `last_end` is none while any portion is open.
-data Visit is Row { place_id: Int, first_arrival: Moment, last_end: Moment? }
+// The records of the first of these consignments, up to the one that brings them to `max_stays`.
+fn read_batch(edit tx: Tx, viewer: Viewer, ids: [Int], max_stays: Int) -> List<Records> {
+  claim if succeeds {
+    every records in result {
+      any read_records(_, _, _) returned read { identical(read, records) }
+    }
+  }
 
-// The last second of the year 9999.
-const end_of_time: Instant = 253_402_300_799
+  var batch = List<Records>(), stays = 0
+  for id in ids {
+    records = read_records(edit tx, viewer, id)
+    stays += records.stays.size
+    batch.push(records)
+    if stays >= max_stays { break }
+  }
+
+  batch
+}
 
 // The log of each place that these consignments have been in, from when any of their goods first
 // got there. Many may share a van, and its log is only read once.
-fn read_logs(edit tx: Tx, viewer: Viewer, ids: [Int]) -> Excerpt {
-  visits = tx.all<Visit>("""
-    select place_id, min(since) as first_arrival,
-      (select ends_at from {access.portions(viewer)} where consignment_id = any({ids})
-       order by ends_at desc nulls first limit 1) as last_end
-    from {access.stays(viewer)}
-    where consignment_id = any({ids}) and place_id is not null
-    group by place_id
-    """)
+fn read_logs(edit tx: Tx, batch: [Records], clock: Instant) -> Excerpt {
+  claim if succeeds {
+    every records in batch { are_covered(records, records.now(clock), result.spans) }
+  }
 
-  spans = Map.of(
-    visits,
-    visit => (
-      visit.place_id,
-      Span {
-        from: visit.first_arrival.seconds(),
-        until: visit.last_end?.seconds() else end_of_time,
-      },
-    ),
-  )
+  var spans = Spans()
+  for done, records in batch {
+    invariant every earlier in batch[..done] { are_covered(earlier, earlier.now(clock), spans) }
+
+    until = records.last_end(records.now(clock))
+    spec before = spans
+    for at, stay in records.stays {
+      invariant is_wider(spans, before)
+      invariant every earlier in records.stays[..at] {
+        takes_in(spans, earlier.place_id, earlier.since.seconds(), until)
+      }
+
+      place = stay.place_id else continue
+      trimming.widen(edit spans, place, Span { from: stay.since.seconds(), until })
+    }
+  }
 
   reports.excerpt(edit tx, spans)
 }
@@ -160,26 +188,46 @@ fn read_logs(edit tx: Tx, viewer: Viewer, ids: [Int]) -> Excerpt {
 pub type PortionIds = List<Int>
   where 1 <= it.size <= 500 and Set.of(it).size == it.size, "must have 1 to 500 different ids"
 
+// A request's consignments can have 5 million stays, which wouldn't fit in its memory at once.
+const stays_in_a_batch = 500_000
+
 // The standings of these portions, in the same order. They may be from several consignments.
-fn standings(edit tx: Tx, viewer: Viewer, ids: [Int], clock: Instant) -> List<Standing> {
+fn standings(
+  edit tx: Tx,
+  viewer: Viewer,
+  ids: [Int],
+  clock: Instant,
+  max_stays: Int = stays_in_a_batch,
+) -> List<Standing> {
   claim if succeeds {
     result.size == ids.size
       and every at, standing in result { standing.id == ids[at] and standing.now >= clock }
+  }
+
+  claim before track(_, _, records, _, _) {
+    any read_records(_, _, _) returned read { identical(read, records) }
   }
 
   consignment_ids = tx.all<Int>(
     "select distinct consignment_id from {access.portions(viewer)} where id = any({ids}) order by 1"
   )
 
-  excerpt = read_logs(edit tx, viewer, consignment_ids)
   wanted = Set.of(ids)
-  var found = Map<Int, Standing>()
-  for consignment_id in consignment_ids {
+  var found = Map<Int, Standing>(), done = 0
+  while done < consignment_ids.size {
     invariant every id, kept in found { kept.id == id and kept.now >= clock }
 
-    for standing in track(edit tx, viewer, consignment_id, clock, excerpt).standings {
-      if wanted.has(standing.id) { found[standing.id] = standing }
+    batch = read_batch(edit tx, viewer, consignment_ids[done..], max_stays)
+    excerpt = read_logs(edit tx, batch, clock)
+    for records in batch {
+      invariant every id, kept in found { kept.id == id and kept.now >= clock }
+
+      for standing in track(edit tx, viewer, records, clock, excerpt).standings {
+        if wanted.has(standing.id) { found[standing.id] = standing }
+      }
     }
+
+    done += batch.size
   }
 
   ids.map(id => found.get(id) else fail error.not_found("there's no portion {id}"))
@@ -192,8 +240,9 @@ pub fn open_portions(edit tx: Tx, courier: Courier, ids: [Int], clock: Instant) 
   }
 
   claim if fails {
-    standings failed _
-      or any standings(_, _, _, _) returned found { found.any(portion => portion.state != :open) }
+    standings failed _ or any standings(_, _, _, _, _) returned found {
+      found.any(portion => portion.state != :open)
+    }
   }
 
   found = standings(edit tx, courier.as_viewer(), ids, clock)

@@ -1,13 +1,18 @@
 import server/db
 import server/scenarios
 import server/test_db
-import ./scenes { at_minute, move, naming, new_account, new_place, ship, time_at, with_server }
+import ./scenes {
+  at_minute, move, naming, new_account, new_place, report_outage, ship, time_at, with_server,
+}
 
 with scenarios
 
 fn spans_of(ids: [Int]) -> trimming.Spans {
   with db.Pool = db.new_pool(), db.Db = test_db.of_scene() {
-    db.snapshot(tx => copy read_logs(edit tx, access.viewer_of_all(), ids).spans)
+    db.snapshot(tx => {
+      batch = read_batch(edit tx, access.viewer_of_all(), ids, stays_in_a_batch)
+      copy read_logs(edit tx, batch, time_at(15).seconds()).spans
+    })
   }
 }
 
@@ -29,8 +34,30 @@ test "a log is only read from when the goods first got there, until the last of 
     expect spans_of([1])
       == Map.of_pairs([(fridge, Span { from, until }), (van, Span { from: from + 60, until })])
     expect spans_of([1, 2]) == Map.of_pairs([
-      (fridge, Span { from, until: end_of_time }),
-      (van, Span { from: from - 60, until: end_of_time }),
+      (fridge, Span { from, until }),
+      (van, Span { from: from - 60, until: time_at(15).seconds() }),
     ])
+  })
+}
+
+test "portions stand the same, however many consignments are read at a time" {
+  with_server(() => {
+    (sam, cal) = (new_account("sam", "shipper"), new_account("cal", "courier"))
+    van = new_place("Van", "refrigerated_van")
+    for minute in [1, 2, 3, 4, 5] {
+      at_minute(minute)
+      _ = move(cal, [ship(sam, units: 1, allowance: 30)], van)
+    }
+
+    _ = report_outage(cal, van, time_at(0), time_at(5))
+    max_stays = each(1, 2, 5, 6)
+    with db.Pool = db.new_pool(), db.Db = test_db.of_scene() {
+      db.snapshot(tx => {
+        (viewer, clock) = (access.viewer_of_all(), time_at(9).seconds())
+        expect read_batch(edit tx, viewer, [1, 2, 3, 4, 5], max_stays).size == min(max_stays, 5)
+        found = standings(edit tx, viewer, [4, 1, 5, 2, 3], clock, max_stays)
+        expect found.map(portion => portion.allowance.used_seconds) == [60, 240, 0, 180, 120]
+      })
+    }
   })
 }

@@ -4,12 +4,21 @@ import ./exposure {
   History, Logs, Portion, Stay, are_exposures, count_exposed, log_at, own_exposure, place_at,
   whereabouts,
 }
+import ./records { Records, StayRow, are_read_from, stays_of }
 
 // The time that a place's log is wanted for, including both ends.
 pub data Span { from: Instant, until: Instant }
 
 // Each place's span, by the place's id.
 pub type Spans = Map<Int, Span>
+
+// Makes the place's span long enough to take in this one too.
+pub fn widen(edit spans: Spans, place: Int, span: Span) {
+  claim is_wider(spans, old spans) and takes_in(spans, place, span.from, span.until)
+
+  before = spans.get(place) else span
+  spans[place] = Span { from: min(before.from, span.from), until: max(before.until, span.until) }
+}
 
 // What the statement in `reports.logs` keeps of a log.
 pub spec fn trimmed(log: [Report], from: Int, until: Int) -> [Report] {
@@ -69,16 +78,52 @@ pub proof fn trimming_keeps_warm_time(log: [Report], from: Int, until: Int, end:
   }
 }
 
-// Whether the goods were never in another place, or in one of these outside its span.
-pub fn is_within(history: History, spans: Spans) -> Bool {
-  history.portions.all(portion => are_within(portion.stays, portion.ends else history.now, spans))
+// Each stay's place has a span that begins by then, and lasts as long as any of the portions.
+pub spec fn are_covered(records: Records, now: Int, spans: Spans) -> Bool {
+  every stay in records.stays {
+    every row in records.rows {
+      takes_in(spans, stay.place_id, stay.since.seconds(), row.ends_at?.seconds() else now)
+    }
+  }
 }
 
-fn are_within(stays: [Stay], end: Instant, spans: Spans) -> Bool {
-  stays.all(stay => match stay.place {
-    some(place) => spans.get(place) is some(span) and span.from <= stay.since and end <= span.until
-    none => true
-  })
+pub spec fn takes_in(spans: Spans, place: Int?, from: Int, until: Int) -> Bool {
+  id = place else return true
+  spans.get(id) is some(span) and span.from <= from and until <= span.until
+}
+
+pub spec fn is_wider(spans: Spans, than: Spans) -> Bool {
+  every place, span in than { takes_in(spans, place, span.from, span.until) }
+}
+
+// Whether the goods were never in another place, or in one of these outside its span.
+pub spec fn is_within(history: History, spans: Spans) -> Bool {
+  every portion in history.portions {
+    are_within(portion.stays, portion.ends else history.now, spans)
+  }
+}
+
+spec fn are_within(stays: [Stay], end: Int, spans: Spans) -> Bool {
+  every stay in stays { takes_in(spans, stay.place, stay.since, end) }
+}
+
+pub proof fn covered_records_are_within(records: Records, history: History, spans: Spans) {
+  require are_read_from(history.portions, records), are_covered(records, history.now, spans)
+  claim every at, portion in history.portions {
+    are_within(portion.stays, portion.ends else history.now, spans)
+  } by {
+    stays_are_within(records.stays, records.rows[at].id, portion.ends else history.now, spans)
+  }
+}
+
+proof fn stays_are_within(stays: [StayRow], portion_id: Int, end: Int, spans: Spans) {
+  require every stay in stays { takes_in(spans, stay.place_id, stay.since.seconds(), end) }
+  decreases stays.size
+  claim are_within(stays_of(stays, portion_id), end, spans)
+
+  if stays.size > 0 {
+    stays_are_within(stays[..stays.size - 1], portion_id, end, spans)
+  }
 }
 
 pub spec fn are_trimmed(logs: Logs, whole: Logs, spans: Spans) -> Bool {
