@@ -33,6 +33,23 @@ def one_consignment_at_its_limits(shipper, dispatcher, van):
     assert sum(portion["units"] for portion in portions if portion["state"] == "delivered") == 10**9
 
 
+def late_news_of_a_thousand_portions(shipper, dispatcher, van):
+    [whole] = ids(ship(shipper, 499))
+    ok(dispatcher, "/handoffs", {"portions": [whole], "place_id": van})
+    time.sleep(1)
+    left_at = ok(shipper, f"/portions/{whole}")["legs"][-1]["from"]
+    parts = ids(ok(dispatcher, "/splits", {"portion": whole, "units": [1] * 499}))
+    time.sleep(1)
+    [mixed] = ids(ok(dispatcher, "/mixes", {"portions": parts}))
+    parts = ids(ok(dispatcher, "/splits", {"portion": mixed, "units": [1] * 499}))
+    ok(dispatcher, "/handoffs", {"portions": parts, "left_at": left_at})
+
+    for part in [parts[0], parts[-1]]:
+        legs = ok(shipper, f"/portions/{part}")["legs"]
+        assert len(legs) >= 2 and all(leg["causes"] == ["no_location"] for leg in legs), legs
+    ok(dispatcher, "/deliveries", {"portions": parts})
+
+
 def a_full_van(shipper, dispatcher, van):
     with ThreadPoolExecutor(8) as pool:
         load = list(pool.map(lambda _: ids(ship(shipper, 1))[0], range(500)))
@@ -60,6 +77,17 @@ def a_van_that_keeps_reporting(shipper, dispatcher):
     assert len(ok(dispatcher, f"/dispatch/next-trip?minutes=5&place_id={van}")["items"]) == 100
     assert ok(shipper, f"/portions/{parts[0]}")["place_id"] == van
     ok(dispatcher, "/deliveries", {"portions": parts})
+
+
+def a_bag_that_keeps_reporting(dispatcher):
+    bag = ok(dispatcher, "/places", {"name": "Chatty bag", "kind": "bag", "pack_minutes": 525_600})["id"]
+    run_sql(f"""
+        insert into cooling_report (place_id, event, since, until, filed_at, filed_by)
+        select {bag}, 'failure', now() - interval '1 hour', now() - interval '1 minute', now(), 1
+        from generate_series(1, 50000)""")
+
+    since = time.strftime("%Y-%m-%dT%H:%M:%SZ", time.gmtime(time.time() - 7200))
+    assert ok(dispatcher, f"/places/{bag}/cold-packs", {"since": since})["condition"] == "cold"
 
 
 def both_copies_split_one_portion(shipper, dispatcher):
@@ -92,7 +120,9 @@ with running_servers(2):
     shipper, dispatcher = account("shipper"), account("dispatcher")
     van = ok(dispatcher, "/places", {"name": "Van", "kind": "refrigerated_van"})["id"]
     timed(one_consignment_at_its_limits, shipper, dispatcher, van)
+    timed(late_news_of_a_thousand_portions, shipper, dispatcher, van)
     timed(a_full_van, shipper, dispatcher, van)
     timed(a_van_that_keeps_reporting, shipper, dispatcher)
+    timed(a_bag_that_keeps_reporting, dispatcher)
     timed(both_copies_split_one_portion, shipper, dispatcher)
     timed(couriers_move_parts_of_one_consignment, shipper, dispatcher, van)
