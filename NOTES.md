@@ -1,14 +1,7 @@
 # Notes
 
 ## Open questions about the spec
-- **Can a handoff be refused?** We assume not. A trip asks whether goods may set off, and can be refused. A handoff or a delivery reports what has happened, and refusing it would leave warm goods on record in a cold room. So a courier who drives off without asking for a trip isn't stopped. Every minute is counted, but the goods aren't in the list of trips under way.
-- **Can a mix be refused for its trip?** We assume not, since it has happened too. So goods with 5 minutes left that are mixed with goods on a 30-minute trip in a plain van end up on that trip, and the dispatcher is told that they need a refrigerated van. The alternative is to refuse the mix, or to give it the earliest due time.
-- **May portions of different consignments be mixed?** We assume not, since they have different owners and allowances. They can share a van or a bag, and each keeps its own exposure.
-- **Can a mistaken report be withdrawn?** We assume not, since that would restore used minutes. A cooler failure with too early a time counts against everything that was in that place since then, even goods that have been delivered.
-- **Does a bag stay cold for longer inside a refrigerated van?** We assume not. Goods are in one place at a time, so record whichever of the two keeps them cold.
-- **Is the database's clock good enough for rule 3?** We assume so, though a figure can fall in two ways. A write is dated when it begins, so a read that's answered while goods are being put in the cold can show more than the next one, by up to the time that the write takes. And if the clock is set back, so are open portions' counts, and a repair or an arrival that's recorded before it catches up is dated too early for good. Nothing is counted for a consignment while it waits for the clock. So let the database's clock be slewed, and never stepped.
-- **May a shipper learn how busy the service is?** We assume so. Consignments and portions are numbered in order across all shippers, so the gaps in a shipper's own ids show how many others were made, though not whose or what they are. Hiding that would take random ids, which changes the API.
-- **Should there be more quotas, or fewer?** We assume that accounts are trusted. Cooling reports have none, since refusing a failure would hide warm time. But somewhere between 500,000 and a million in one place, goods that were there before them can no longer be shown or moved, and nor can a page of the dispatcher's that has them. A shipper can also add any number of consignments, which stay in the dispatcher's list until a courier ends them. A rate limit for each account would slow both. In the other direction, a handoff past a consignment's 10,000 records is refused, which leaves its goods on record in their last place. In 500 parts, that's the 20th move.
+None.
 
 ## Rules that must always hold
 1. Every second that my goods spend warm is counted: in a place with no cooling, after a cooler has failed, and after a bag's cold packs have worn out.
@@ -32,9 +25,17 @@
 - A failure's `until` needs a `since`, has to be in a later second, and can't be in the future, or the reply is 400. The place was `cooler_failed` from `since` up to `until`. All other time, its condition now and when its packs wear out stay as they were, so `until` never ends another failure.
 - Packs replace the bag's last ones, and wear out `pack_minutes` after their `since`, which is 400 if it's in the future. If they'd have no cold second left, that's 409 `packs_worn_out`. Otherwise it's 409 `out_of_order` if the bag has a failure with no `until` that began after `since`, even one that other packs have ended. A repair takes no fields.
 - A trip is judged on its carrier as that stands: a running cooler is expected to keep running, a failed one to stay failed, and packs not to be replaced.
+- A handoff or a mix is never refused for exposure, since it has already happened. Goods that are handed into a van with no trip aren't in the list of trips under way.
+- Trips and deliveries take no `left_at`, so record the handoff first.
 - A trip lasts until the portion's next handoff, trip, delivery or discard. The parts of a split stay on it, and a mix takes the latest due time of what went into it.
-- Portions have to be in the same place to be mixed. New portions start where their sources were.
+- Goods are in one place at a time. For a bag in a van, record whichever keeps them cold.
+- Different consignments aren't mixed, though they can share a van or a bag. Portions have to be in the same place to be mixed. New portions start where their sources were.
 - A request that names several portions is done for all of them or for none.
+- No report is withdrawn. A mistaken failure counts against everything that was in that place, even goods that have been delivered.
 - A consignment's units and allowance can't be changed, and nothing is ever deleted.
-- If the database's clock is set back, a consignment's time waits at its latest record until the clock catches up. A failure and the wearing out of packs still go by the clock.
-- A consignment that has reached a quota can't be moved or repacked past it, but can still be delivered or discarded.
+- If the database's clock is set back, a consignment's time waits at its latest record until the clock catches up. A failure and the wearing out of packs still go by the clock. So packs' `since` can't be later than the clock, though a failure's times can be as late as the place's latest report was filed.
+- A write is dated when it begins, so a read that's answered while goods are being put in the cold can show more than the next one, by up to the time that the write takes.
+- Rule 3 relies on the database's clock, so let that be slewed, and never stepped. If it's set back, so are open portions' counts, and a repair or an arrival that's recorded before it catches up is dated too early for good.
+- Consignments and portions are numbered in order across all shippers, so the gaps in a shipper's own ids show how many others were made, though not whose or what they are.
+- A consignment that has reached a quota can't be moved or repacked past it, which leaves its goods on record in their last place. It can still be delivered or discarded.
+- Accounts are trusted, so there's no quota on a shipper's consignments. Nor is there on cooling reports, since refusing a failure would hide warm time. Somewhere between 500,000 and a million in one place, goods that were there before them can no longer be shown or moved, and nor can a page of the dispatcher's that has them.

@@ -1,6 +1,6 @@
 # Minutes Out of the Cold
 
-An HTTP service on Postgres that adds up the time chilled goods spend warm across couriers' handoffs, and refuses trips they can no longer tolerate. [SPEC.md](SPEC.md) is the brief, and [NOTES.md](NOTES.md) has the open questions and the finer rules.
+An HTTP service on Postgres that adds up the time chilled goods spend warm across couriers' handoffs, and refuses trips they can no longer tolerate. [SPEC.md](SPEC.md) is the brief, and [NOTES.md](NOTES.md) has the finer rules.
 
 ## Running it
 
@@ -69,10 +69,10 @@ A proof can see what the code asks of the database, but not what a statement ret
 **Proved:**
 - **Exposure (1, 2, 5).** A portion's exposure is exactly the number of its seconds with no recorded place, or in a place that wasn't cold, on top of the worst exposure among the portions it was made from. That covers failed coolers and worn-out packs.
 - **Recording (1, 2).** An accepted handoff records each of its portions in the place that it names, and in no place since any `left_at`. Packs wear out exactly the bag's `pack_minutes` after their `since`, or else after the clock. Late ones are only accepted with some cold left, and after a search for a later failure has found none. That search is only tested. A failure is dated at its `since` or else by the clock, and has an end exactly if it gives `until`. Only a place with a cooler can be repaired. How a report becomes a row, and is read back, is only tested.
-- **Loading.** Each row that's read becomes a portion with its own state, times, sources and stays, is taken to be where its latest stay puts it, and is given its own exposure and its consignment's allowance. Only part of each cooling log is asked for. That part covers all the time that the goods were in the place, and gives the same exposures as the whole log. A carrier's last report, leaving out failures that have ended, says the same about a new trip as its whole log does. That the statements return those rows, parts and reports is only tested.
+- **Loading.** Each row that's read becomes a portion with its own state, times, sources and stays, is taken to be where its latest stay puts it, and is given its own exposure and its consignment's allowance. Only part of each cooling log is asked for. That part covers all the time that the goods were in the place, and gives the same exposures as the whole log. A carrier's last report, leaving out failures that have ended, says the same about a new trip as its whole log does. That the statements return those rows, parts and reports, and that such failures are over before the trip, is only tested.
 - **No refunds (3).** No route dates an arrival, a repair, the cold from packs or a portion's end before the clock that it read. And if rows only change as the database's rules allow, a later read never finds that a portion has used less. That holds for writes that begin after the earlier read, on a clock that doesn't go back (see NOTES.md). The proof has its own copy of those rules, in no_refunds.stet, and takes new rows to come after the old ones.
 - **Repacking (4, 5).** A split or a mix asks for new portions with exactly the units of the old ones. Those are open, of one consignment and in one place, and the new ones aren't put anywhere else. That they're the portions and sizes in the request is only tested.
-- **Goods that left before a repacking (8).** Once a portion is on record as having left its place, all that it was made from is in no recorded place from then on, through any splits and mixes, and it inherits at least those seconds. No portion is charged in that way unless something made from it had left. Which `left_at` is too early is only tested.
+- **Goods that left before a repacking (8).** Once a portion is on record as having left its place, all that it was made from is in no recorded place from then on, through any splits and mixes, and it inherits at least those seconds. No portion is charged in that way unless something made from it had left. That relies on the database's check that a portion starts as its sources end, and on a `left_at` being refused if it's too early, which is only tested.
 - **Failures with an end (9).** One makes its own seconds `cooler_failed` and changes no other second, whatever is reported before or after it.
 - **Trips (6).** A trip only sets off if the warm time that's expected in its carrier fits the remaining allowance of every portion in it. If nothing new is reported, the goods are then within it at every second until the trip is due. A handoff or a mix isn't held to that (see NOTES.md). A trip that fits is accepted for all of its portions, unless its carrier is a depot, a portion has ended, or a lookup or a write fails, as for an unknown id or a quota.
 - **Verdicts.** Given a portion and a carrier's log, each of the four verdicts is given exactly when it applies. Which portions a list has, and which carrier and time they're judged on, is only tested.
@@ -94,7 +94,7 @@ The checks of sources, of a handoff's consignment and of the transaction's time 
 - A consignment that's loaded or listed for a shipper is their own (7). The statements only ask for those, and the request fails if another comes back.
 
 **Only tested:**
-- The whole server agrees with a separate second-by-second model, with two consignments and up to three portions in a request. That compares every portion's view and legs, which requests are refused and why, and both of the dispatcher's lists.
+- The whole server agrees with a separate second-by-second model, with two consignments and up to three portions in a request. That compares every portion's view and legs, every place's condition, which requests are refused and why, and both of the dispatcher's lists.
 - No reply to a shipper depends on another's consignments, apart from the ids of new ones (see NOTES.md). That's rule 7, and it isn't proved. Nor is who may use each route.
 - Every write refuses a field that it doesn't take, and an id that names nothing is a 404.
 - Generated requests never make the server panic or break one of the database's rules.
@@ -103,4 +103,4 @@ The checks of sources, of a handoff's consignment and of the transaction's time 
 
 ## The code
 
-cooling.stet, lasting.stet, timeline.stet, exposure.stet, lineage.stet and allowance.stet in src/ have the calculations. no_refunds.stet has the proof that minutes never come back, and trimming.stet the proof that part of a log is enough. tracking.stet loads a consignment, records.stet reads its rows into a history, custody.stet writes that history, and reports.stet saves and loads cooling. access.stet says who may reach what, and database.stet has the tables and their rules. The other modules are mostly routes.
+cooling.stet, lasting.stet, timeline.stet, exposure.stet, lineage.stet and allowance.stet in src/ have the calculations. no_refunds.stet has the proof that minutes never come back, and trimming.stet the proof that part of a log is enough. slow/ has a check, to be run by hand, that this proof notices a log that begins too late. tracking.stet loads a consignment, records.stet reads its rows into a history, custody.stet writes that history, and reports.stet saves and loads cooling. access.stet says who may reach what, and database.stet has the tables and their rules. The other modules are mostly routes.
