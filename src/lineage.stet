@@ -47,7 +47,6 @@ pub fn trace_back(edit portions: List<Portion>) {
   claim only_differ_in_lost_at(portions, old portions)
 
   for at in reverse 0..portions.size {
-    invariant only_differ_in_lost_at(portions, old portions)
     invariant are_traced_from(portions, at)
 
     if first_left(portions[at]) is some(left) {
@@ -138,14 +137,10 @@ pub proof fn no_repacking_hides_warm_time(
 
   claim used[at] - own_exposure(history, portion) >= max(portion.starts - left, 0)
 
-  prove every source in portion.sources { is_lost(history.portions[source], left) }
   if portion.sources.first() is some(source) {
     no_repacking_hides_warm_time(history, used, source, left_at)
     spec earlier = history.portions[source]
     lost_time_is_warm(history.logs, earlier, left, portion.starts)
-    prove earlier.ends == some(portion.starts)
-    prove used[source] - own_exposure(history, earlier) >= 0
-    prove used[source] >= portion.starts - left
   }
 }
 

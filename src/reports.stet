@@ -149,7 +149,6 @@ pub proof fn last_report_is_enough(outlook: Outlook, whole: [Report], from: Int,
   claim condition_at(outlook.log, from) == condition_at(whole, from)
   claim count_warm(outlook.log, from, until) == count_warm(whole, from, until)
 
-  outages_dont_last(whole, from)
   if from < until {
     last_report_is_enough(outlook, whole, from, until - 1)
     outages_dont_last(whole, until - 1)

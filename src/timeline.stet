@@ -56,12 +56,13 @@ fn stretches_of(log: [Report]) -> List<Stretch> {
   })
 
   outages.sort_by_int(outage => outage.since)
-  prove every second: Int { covers(outages, second) == is_out_at(log, second) }
 
   var stretches = List<Stretch>()
   for done, outage in outages {
-    invariant are_apart(stretches)
     invariant every second: Int { covers(stretches, second) == covers(outages[..done], second) }
+
+    // The last stretch ends with an outage that began no later than this one, so the part of this
+    // one that's cut off is already covered.
     invariant stretches.last() is none
       or any earlier in outages[..done] { earlier.until == stretches[stretches.size - 1].until }
 

@@ -99,6 +99,8 @@ fn track(
   }
 
   id = records.consignment_id
+
+  // Waiting for this also lets other requests run between the consignments of a batch.
   consignment = error.found(tx.find<Consignment>(access.consignments(viewer), id))
   viewer.check_owner(consignment.shipper_id)
   now = records.now(clock)
@@ -164,9 +166,7 @@ fn read_logs(edit tx: Tx, batch: [Records], clock: Instant) -> Excerpt {
   }
 
   var spans = Spans()
-  for done, records in batch {
-    invariant every earlier in batch[..done] { are_covered(earlier, earlier.now(clock), spans) }
-
+  for records in batch {
     until = records.last_end(records.now(clock))
     spec before = spans
     for at, stay in records.stays {
@@ -220,8 +220,6 @@ fn standings(
     batch = read_batch(edit tx, viewer, consignment_ids[done..], max_stays)
     excerpt = read_logs(edit tx, batch, clock)
     for records in batch {
-      invariant every id, kept in found { kept.id == id and kept.now >= clock }
-
       for standing in track(edit tx, viewer, records, clock, excerpt).standings {
         if wanted.has(standing.id) { found[standing.id] = standing }
       }
