@@ -4,7 +4,7 @@
 None.
 
 ## Rules that must always hold
-1. Every second that my goods spend warm is counted: in a place with no cooling, after a cooler has failed, and after a bag's cold packs have worn out.
+1. Every second that my goods spend warm is counted: in a place with no cooling, after a cooler has failed, and after a bag's cold packs have worn out, unless the bag is inside a place that's cold.
 2. Time when nobody recorded where my goods were counts as warm.
 3. Used minutes never come back, whether the goods return to the cold or someone files a report later.
 4. Splitting and mixing never lose or invent a unit.
@@ -13,29 +13,36 @@ None.
 7. No other shipper sees my consignments.
 8. When I say that goods left the cold, every second from then until their handoff is counted, however they were repacked.
 9. A failure with an end charges no second outside it.
+10. My goods in a bag are charged a second exactly when neither the bag nor the place that it's inside is cold.
+11. No stow gives back a used minute.
+12. Bags set off only if everything in them can tolerate the trip, with no credit for the cold of the place that they leave.
 
 ## Other rules
 - Time is counted in whole seconds. Used minutes are shown rounded up, and remaining minutes rounded down, never below 0.
 - Goods that have used exactly their allowance are still good. One second more, and every trip is refused, even in a refrigerated van.
-- An arrival, a delivery, a repair and the cold from packs count from when they're recorded. Only bad news can be backdated, and no time can be in the future.
+- An arrival, a stow, a delivery, a repair and the cold from packs count from when they're recorded. Only bad news can be backdated, and no time can be in the future.
 - A handoff's `left_at` can't be earlier than the consignment's start, or than the latest handoff or trip of the portion or of any that it came from. That's 409 `out_of_order`.
 - From `left_at` on, the portion and those that it came from were in no recorded place. Any other part that was made from those inherits their warm seconds, even if it has been delivered, and keeps its own recorded places. No second is charged twice, and reaching back takes no more of the quota.
 - A new refrigerated place starts out cold. A new bag is warm until it has packs.
 - A failure with no `until` lasts from its `since` until the next repair or fresh packs to be recorded, so it overrules any that were recorded before it. A bag can fail too.
 - A failure's `until` needs a `since`, has to be in a later second, and can't be in the future, or the reply is 400. The place was `cooler_failed` from `since` up to `until`. All other time, its condition now and when its packs wear out stay as they were, so `until` never ends another failure.
 - Packs replace the bag's last ones, and wear out `pack_minutes` after their `since`, which is 400 if it's in the future. If they'd have no cold second left, that's 409 `packs_worn_out`. Otherwise it's 409 `out_of_order` if the bag has a failure with no `until` that began after `since`, even one that other packs have ended. A repair takes no fields.
-- A trip is judged on its carrier as that stands: a running cooler is expected to keep running, a failed one to stay failed, and packs not to be replaced.
+- A trip is judged on its carrier, and on any bag that the goods stay in, as they stand: a running cooler is expected to keep running, a failed one to stay failed, and packs not to be replaced.
 - A handoff or a mix is never refused for exposure, since it has already happened. Goods that are handed into a van with no trip aren't in the list of trips under way.
 - Trips and deliveries take no `left_at`, so record the handoff first.
-- A trip lasts until the portion's next handoff, trip, delivery or discard. The parts of a split stay on it, and a mix takes the latest due time of what went into it.
-- Goods are in one place at a time. For a bag in a van, record whichever keeps them cold.
+- A trip lasts until the portion's next handoff, trip, delivery or discard, or its bag's next stow, even one that leaves the bag where it was. The parts of a split stay on it, and a mix takes the latest due time of what went into it.
+- A bag is inside one depot or van, or inside nothing, as a new one is. Its `condition` and when its packs wear out are its own, wherever it is. The place of the goods in it is still the bag, for a mix too.
+- From a stow's `left_at` until it's recorded, the bag was inside nothing. A `left_at` before the bag's last stow was recorded, by itself or by a trip, is 409 `out_of_order`.
+- A stow is never refused on account of the goods in the bag, takes none of their quota, and doesn't limit their own `left_at`. A trip for the bag does all three, as if it had named them.
+- A leg ends when its bag is moved, so not at a stow that leaves the bag where it was. Its causes are those of both the bag and what that was inside, in its warm seconds only.
+- A trip with `bags` whose carrier is a bag is 409 `bag_in_bag`, even if that one is stowed.
 - Different consignments aren't mixed, though they can share a van or a bag. Portions have to be in the same place to be mixed. New portions start where their sources were.
 - A request that names several portions is done for all of them or for none.
 - No report is withdrawn. A mistaken failure counts against everything that was in that place, even goods that have been delivered.
 - A consignment's units and allowance can't be changed, and nothing is ever deleted.
-- If the database's clock is set back, a consignment's time waits at its latest record until the clock catches up. A failure and the wearing out of packs still go by the clock. So packs' `since` can't be later than the clock, though a failure's times can be as late as the place's latest report was filed.
+- If the database's clock is set back, a consignment's time waits at its latest record until the clock catches up, and a bag's next stow waits at its last. A trip with `bags` sets off at the latest of its bags' and its goods' times. A failure and the wearing out of packs still go by the clock. So packs' `since` can't be later than the clock, though a failure's times can be as late as the place's latest report was filed.
 - A write is dated when it begins, so a read that's answered while goods are being put in the cold can show more than the next one, by up to the time that the write takes.
-- Rule 3 relies on the database's clock, so let that be slewed, and never stepped. If it's set back, so are open portions' counts, and a repair or an arrival that's recorded before it catches up is dated too early for good.
+- Rule 3 relies on the database's clock, so let that be slewed, and never stepped. If it's set back, so are open portions' counts, and a repair, a stow or an arrival that's recorded before it catches up is dated too early for good.
 - Consignments and portions are numbered in order across all shippers, so the gaps in a shipper's own ids show how many others were made, though not whose or what they are.
 - A consignment that has reached a quota can't be moved or repacked past it, which leaves its goods on record in their last place. It can still be delivered or discarded.
 - Accounts are trusted, so there's no quota on a shipper's consignments. Nor is there on cooling reports, since refusing a failure would hide warm time. Somewhere between 500,000 and a million in one place, goods that were there before them can no longer be shown or moved, and nor can a page of the dispatcher's that has them.
