@@ -138,6 +138,12 @@ Reports is tables.Shared { name = "cooling_report" }
 pub fn reports() -> Rows<Reports> { Reports.rows().read_only() }
 pub fn editable_reports(_: Courier) -> Writable<Reports, Everyone> { Reports.rows() }
 
+pub type Stows {}
+Stows is tables.Shared { name = "stow" }
+
+pub fn stows() -> Rows<Stows> { Stows.rows().read_only() }
+pub fn editable_stows(_: Courier) -> Writable<Stows, Everyone> { Stows.rows() }
+
 pub type Consignments {}
 Consignments is tables.Shared { name = "consignment" }
 

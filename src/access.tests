@@ -5,7 +5,7 @@ import server/request_search
 import server/scenarios
 import ./scenes {
   admin, mix_up, move, naming, new_account, new_bag, new_place, report_outage, set_off, split_up,
-  time_at, with_long_ids, with_server,
+  stow, time_at, with_long_ids, with_server,
 }
 
 with scenarios
@@ -20,6 +20,7 @@ fn set_up_shipper(name: Str) -> Customer {
   _ = courier.post("/places/{van}/failure", `{}`)
   _ = courier.post("/places/{van}/repair", "")
   _ = report_outage(courier, van, time_at(-90), time_at(-80))
+  _ = stow(courier, bag, van)
 
   body = json.object()
     .put("description", "cheese of {name}")

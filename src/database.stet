@@ -204,5 +204,36 @@ pub Migrations is db.Schema {
         create index outage_by_end on cooling_report (place_id, until) where until is not null
         """,
     ),
+    // A bag's stows follow the same rules as a portion's stays.
+    db.step(
+      "create_stow",
+      """
+        create table stow (
+          id bigserial primary key,
+          bag_id bigint not null references place,
+          inside_id bigint references place,
+          since timestamptz not null,
+          filed_at timestamptz not null,
+          filed_by bigint not null references account,
+          constraint only_leaving_is_backdated
+            check (since = filed_at or (inside_id is null and since < filed_at)));
+        create index stow_by_bag on stow (bag_id, id)
+        """,
+    ),
+    db_rules.on_update("stows_are_final", "stow", "false"),
+    db_rules.on_delete("stows_are_kept", "stow", "false"),
+    db_rules.on_insert(
+      "stows_are_filed_now",
+      "stow",
+      "new.filed_at >= date_trunc('second', now())",
+    ),
+    db_rules.on_insert(
+      "bags_go_in_depots_and_vans",
+      "stow",
+      """
+        exists (select 1 from place where id = new.bag_id and kind = 'bag')
+          and not exists (select 1 from place where id = new.inside_id and kind = 'bag')
+        """,
+    ),
   ]
 }

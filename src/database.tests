@@ -3,7 +3,9 @@ import sql
 import server/scenarios
 import server/test_db
 import ./main
-import ./scenes { at_minute, move, new_account, new_place, ship, split_up, time_at, with_server }
+import ./scenes {
+  at_minute, move, new_account, new_place, ship, split_up, time_at, with_a_packed_bag, with_server,
+}
 
 with scenarios
 
@@ -202,6 +204,26 @@ test "the database keeps a portion that was never anywhere, and its id" {
     expect outcome([
       "update portion set id = 99, state = 'delivered', ends_at = now() where id = 5",
     ]) == broke("portions_end_now")
+  })
+}
+
+fn stow(bag: Int, inside: Int?, since: Moment, filed_at: Moment = time_at(0)) -> sql.Statement {
+  """
+    insert into stow (bag_id, inside_id, since, filed_at, filed_by)
+    values ({bag}, {inside}, {since}, {filed_at}, 1)
+    """
+}
+
+test "the database only takes a bag's stow in a depot or a van, and never rewrites its past" {
+  with_a_packed_bag(it => {
+    (now, earlier) = (time_at(0), time_at(0) - 1s)
+    expect outcome([stow(it.bag, none, earlier), stow(it.bag, it.depot, now)]) == "accepted"
+    expect outcome([stow(it.bag, it.depot, earlier)]) == violated("only_leaving_is_backdated")
+    expect outcome([stow(it.bag, it.depot, earlier, earlier)]) == broke("stows_are_filed_now")
+    expect outcome([stow(it.cold_van, it.depot, now)]) == broke("bags_go_in_depots_and_vans")
+    expect outcome([stow(it.bag, it.bag, now)]) == broke("bags_go_in_depots_and_vans")
+    expect outcome(["update stow set inside_id = null"]) == broke("stows_are_final")
+    expect outcome(["delete from stow"]) == broke("stows_are_kept")
   })
 }
 

@@ -20,6 +20,7 @@ import ./legs
 import ./places
 import ./repacking
 import ./reports
+import ./stows
 import ./times
 import ./trips
 
@@ -28,6 +29,11 @@ import ./trips
 claim before custody.add_stay(_, _, _, _, stay, filed) inside db.change {
   (any times.now(_) returned clock { clock <= filed })
     and (stay.since == filed or (stay.since < filed and stay.place is none))
+}
+
+claim before stows.file(_, _, _, stow, filed) inside db.change {
+  (any times.now(_) returned clock { clock <= filed })
+    and (stow.since == filed or (stow.since < filed and stow.inside is none))
 }
 
 claim before custody.end(_, _, portion, _) inside db.change {

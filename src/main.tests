@@ -35,13 +35,14 @@ test "no write ignores a field that it's sent" {
 
 test "every id that names nothing is a 404" {
   with_server(() => {
-    _ = new_place("Van", "refrigerated_van")
+    _ = (new_place("Van", "refrigerated_van"), new_bag("Bag", 30))
     _ = ship(new_account("sam", "shipper"), units: 2, allowance: 30)
 
     // Ids in paths are found by themselves, and the others are listed. 1 exists, and 9 doesn't.
     var requests: List<(Text, Text?)> = [
       ("/dispatch/next-trip?minutes=5&carrier_id=9&place_id=1", none),
       ("/dispatch/next-trip?minutes=5&carrier_id=1&place_id=9", none),
+      ("/places/2/stow", `{"place_id":9}`),
       ("/handoffs", `{"portions":[1],"place_id":9}`),
       ("/handoffs", `{"portions":[1,9],"place_id":1}`),
       ("/trips", `{"portions":[1],"carrier_id":9,"minutes":5}`),

@@ -1,4 +1,5 @@
-// The depots, vans and bags that goods pass through, and what couriers report about their cooling.
+// The depots, vans and bags that goods pass through, what couriers report about their cooling, and
+// where they stow bags.
 import error
 import json { Json }
 import sql { Row }
@@ -11,6 +12,8 @@ import ./access { Courier, Dispatcher, Places }
 import ./bodies
 import ./cooling { Condition, Instant, Report }
 import ./reports { Outlook }
+import ./stowage { Stow }
+import ./stows
 import ./times
 
 pub fn add_routes(edit router: http.Router<Text>) {
@@ -20,6 +23,7 @@ pub fn add_routes(edit router: http.Router<Text>) {
   router.change("POST /places/:id/cold-packs", load_packs)
   router.change("POST /places/:id/failure", report_failure)
   router.change("POST /places/:id/repair", report_repair)
+  router.change("POST /places/:id/stow", stow_bag)
 }
 
 pub table Kind     | has_cooler: Bool | travels: Bool {
@@ -60,6 +64,22 @@ pub fn carrier_outlook(edit tx: Tx, id: Int, now: Instant) -> Outlook {
   reports.outlook(edit tx, id, now)
 }
 
+pub fn find_bag(edit tx: Tx, id: Int) -> Place {
+  place = find(edit tx, id)
+  if place.kind != :bag {
+    fail error.conflict("place {id} isn't a bag", code: "not_a_bag")
+  }
+
+  place
+}
+
+// Fails unless a bag can be stowed in this place.
+pub fn check_holds_bags(edit tx: Tx, id: Int) {
+  if find(edit tx, id).kind == :bag {
+    fail error.conflict("place {id} is a bag, so it can't hold one", code: "bag_in_bag")
+  }
+}
+
 data PlaceView is Json {
   id: Id<Places>,
   name: Text,
@@ -67,6 +87,7 @@ data PlaceView is Json {
   pack_minutes: Minutes?,
   condition: Condition,
   packs_wear_out_at: Moment?,
+  inside_id: Int?,
 }
 
 fn view(edit tx: Tx, place: Place, now: Instant) -> PlaceView {
@@ -83,6 +104,7 @@ fn view(edit tx: Tx, place: Place, now: Instant) -> PlaceView {
     } else {
       none
     },
+    inside_id: if place.kind == :bag { stows.inside(edit tx, place.id.value) } else { none },
   }
 }
 
@@ -242,3 +264,34 @@ fn report_repair(courier: Courier, edit tx: Tx, id: Int, body: http.Body) -> Pla
 }
 
 fn no_cooler() -> error.Error { error.conflict("it has no cooler", code: "no_cooler") }
+
+// With no `place_id`, the bag is inside nothing. `left_at` is when it left its last place, if that
+// was a while ago.
+data NewStow is Json { place_id: Int? = none, left_at: Moment? = none }
+
+// A stow counts from when it's recorded. It never looks at the goods, so they can't get it refused.
+fn stow_bag(
+  courier: Courier,
+  edit tx: Tx,
+  id: Int,
+  body: http.Body,
+  fields: http.Later<NewStow>,
+) -> PlaceView {
+  new = if body.bytes.is_empty() { NewStow {} } else { fields.read() }
+  bag = find_bag(edit tx, id)
+  if new.place_id is some(place) { check_holds_bags(edit tx, place) }
+
+  (clock, last) = (times.now(edit tx), stows.last_time(edit tx, id))
+  now = max(clock, last else clock)
+  left = times.past_or_now("left_at", new.left_at, now)
+  if last is some(stowed) and left < stowed {
+    fail error.conflict("it was stowed later, at {times.moment(stowed)}", code: "out_of_order")
+  }
+
+  if left < now {
+    stows.file(edit tx, courier, id, Stow { inside: none, since: left }, now)
+  }
+
+  stows.file(edit tx, courier, id, Stow { inside: new.place_id, since: now }, now)
+  view(edit tx, bag, clock)
+}

@@ -67,6 +67,13 @@ pub fn load_packs(courier: TestClient, bag: Int, since: Moment) -> Reply {
   courier.post("/places/{bag}/cold-packs", json.object().put("since", since).finish())
 }
 
+pub fn stow(courier: TestClient, bag: Int, place: Int?, left_at: Moment? = none) -> Reply {
+  courier.post(
+    "/places/{bag}/stow",
+    json.object().put("place_id", place).put("left_at", left_at).finish(),
+  )
+}
+
 // Returns the id of the consignment's one portion.
 pub fn ship(shipper: TestClient, units: Int, allowance: Int) -> Int {
   body = json.object()
@@ -107,4 +114,30 @@ pub fn set_off(courier: TestClient, portions: List<Int>, carrier: Int, minutes: 
 
 pub fn is_refused(reply: Reply, code: Str) -> Bool {
   reply.status() == 409 and reply.text_at("code") == code
+}
+
+// A shipper, a courier, and the ids of four places and a portion.
+pub data PackedBag {
+  sam: TestClient,
+  cal: TestClient,
+  depot: Int,
+  cold_van: Int,
+  plain_van: Int,
+  bag: Int,
+  goods: Int,
+}
+
+// At minute 0 a bag gets its 60-minute packs, and goods with an allowance of 30 are handed into it.
+pub fn with_a_packed_bag(scene: fn(PackedBag)) {
+  with_server(() => {
+    (sam, cal) = (new_account("sam", "shipper"), new_account("cal", "courier"))
+    (depot, cold_van) =
+      (new_place("Depot", "cold_depot"), new_place("Cold van", "refrigerated_van"))
+    (plain_van, bag) = (new_place("Plain van", "plain_van"), new_bag("Bag", 60))
+    at_minute(0)
+    _ = cal.post("/places/{bag}/cold-packs", "")
+    goods = ship(sam, units: 10, allowance: 30)
+    _ = move(cal, [goods], bag)
+    scene(PackedBag { sam, cal, depot, cold_van, plain_van, bag, goods })
+  })
 }

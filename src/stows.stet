@@ -1,0 +1,37 @@
+// Saves and loads where each bag has been stowed. stowage.stet says what that means for its goods.
+import sql { Row }
+import server/db { Tx }
+import ./access { Courier }
+import ./cooling { Instant }
+import ./stowage { Stow }
+import ./times
+
+pub data StowRow is Row { id: Int, bag_id: Int, inside_id: Int?, since: Moment, filed_at: Moment }
+
+pub fn file(edit tx: Tx, courier: Courier, bag_id: Int, stow: Stow, now: Instant) {
+  tx.execute("""
+    insert into {access.editable_stows(courier)} (bag_id, inside_id, since, filed_at, filed_by)
+    values ({bag_id}, {stow.inside}, {times.moment(stow.since)}, {times.moment(now)}, {courier.id})
+    """)
+}
+
+// The last stow of each of these places that has one, by the place's id.
+pub fn latest(edit tx: Tx, place_ids: [Int]) -> Map<Int, StowRow> {
+  rows = tx.all<StowRow>("""
+    select latest.*
+    from unnest({place_ids}::bigint[]) as wanted (bag_id), lateral (
+      select * from {access.stows()} where bag_id = wanted.bag_id order by id desc limit 1) as latest
+    """)
+
+  Map.of(rows, row => (row.bag_id, row))
+}
+
+// What the place is inside now, if it's a stowed bag.
+pub fn inside(edit tx: Tx, place_id: Int) -> Int? {
+  latest(edit tx, [place_id]).get(place_id)?.inside_id
+}
+
+// When the bag was last stowed, even if that was inside nothing.
+pub fn last_time(edit tx: Tx, bag_id: Int) -> Instant? {
+  latest(edit tx, [bag_id]).get(bag_id)?.filed_at.seconds()
+}
