@@ -58,6 +58,31 @@ pub spec fn count_warm(log: [Report], from: Int, until: Int) -> Int {
   max(until - from, 0) - count_in(log, :cold, from, until)
 }
 
+// The seconds in which one place is in this condition, and the other isn't cold.
+pub spec fn count_while_warm(
+  log: [Report],
+  wanted: Condition,
+  other: [Report],
+  from: Int,
+  until: Int,
+) -> Int {
+  decreases until - from
+
+  if until <= from { return 0 }
+  count_while_warm(log, wanted, other, from, until - 1)
+    + Int(condition_at(log, until - 1) == wanted and condition_at(other, until - 1) != :cold)
+}
+
+// The seconds in which neither place is cold.
+pub spec fn count_both_warm(log: [Report], other: [Report], from: Int, until: Int) -> Int {
+  decreases until - from
+  claim 0 <= result <= max(until - from, 0)
+
+  if until <= from { return 0 }
+  count_both_warm(log, other, from, until - 1)
+    + Int(condition_at(log, until - 1) != :cold and condition_at(other, until - 1) != :cold)
+}
+
 // ## Working it out, one report at a time
 
 pub fn condition(log: [Report], second: Instant) -> Condition {

@@ -2,7 +2,10 @@
 // Every leg of every portion asks about a span, and a log can be any length.
 //
 // Outages are reported in any order, so they're sorted and laid over the other reports' totals.
-import ./cooling { Condition, Instant, Report, count_in, count_warm, is_out_at, lasting_at }
+import ./cooling {
+  Condition, Instant, Report, count_both_warm, count_in, count_warm, count_while_warm, is_out_at,
+  lasting_at,
+}
 import ./lasting { Lasting, total_of_log }
 
 // Some time that's in an outage. `shift` has what it and those before it add to each condition's
@@ -96,6 +99,35 @@ pub fn Timeline.seconds_in(self, wanted: Condition, from: Instant, until: Instan
   if until <= from { return 0 }
   proof count_is_a_difference(@out, @log, wanted, from, until)
   @total(wanted, until) - @total(wanted, from)
+}
+
+// The two totals settle this if either place is the same all through the span. Otherwise it's
+// halved, so the work goes by whichever of them changes less often.
+pub fn Timeline.seconds_while_warm(
+  self,
+  wanted: Condition,
+  other: Timeline,
+  from: Instant,
+  until: Instant,
+) -> Int {
+  claim result == count_while_warm(@log, wanted, other.log, from, until)
+
+  if until <= from { return 0 }
+  (own, cold) = (@seconds_in(wanted, from, until), other.seconds_in(:cold, from, until))
+  (least, most) = (max(own - cold, 0), min(own, until - from - cold))
+  if least == most { return least }
+
+  middle = from + (until - from) / 2
+  @seconds_while_warm(wanted, other, from, middle)
+    + @seconds_while_warm(wanted, other, middle, until)
+}
+
+// The seconds in which neither place is cold.
+pub fn Timeline.warm_with(self, other: Timeline, from: Instant, until: Instant) -> Int {
+  claim result == count_both_warm(@log, other.log, from, until)
+
+  other_warm = max(until - from, 0) - other.seconds_in(:cold, from, until)
+  other_warm - @seconds_while_warm(:cold, other, from, until)
 }
 
 // For a log that's only asked about once. This looks ahead as well as back, and a running cooler is

@@ -1,0 +1,154 @@
+// When goods were warm in each place. In a bag that takes two logs: its own, and that of whichever
+// place it was inside.
+import ./cooling { Condition, Instant, Report, condition_at, count_both_warm, count_while_warm }
+import ./stowage { Spell, Stow, Stowage, inside_at }
+import ./timeline { Timeline }
+
+// Each place's reports and each bag's stows, by the place's id.
+data Places { timelines: Map<Int, Timeline>, stowages: Map<Int, Stowage> }
+
+// A bag's warm seconds from its first mark up to this one.
+data Mark { second: Instant, total: Int }
+
+// Every stay of every portion asks about a span, and a bag can be stowed any number of times. So
+// one that has been stowed has a mark at each of its stows and reports, and a count only has to go
+// through the time before the span's first mark and after its last.
+pub type Logs { places: Places, marks: Map<Int, List<Mark>> }
+  claim every bag, marks in @marks { are_totals(marks, @places, bag) }
+
+// ## What the logs mean, one second at a time
+
+pub spec fn log_at(logs: Logs, place: Int?) -> [Report] { log_of(logs.places, place) }
+pub spec fn stows_at(logs: Logs, place: Int?) -> [Stow] { stows_of(logs.places, place) }
+
+// Goods are warm unless their place is cold, or is inside one that is.
+pub spec fn is_warm_in(logs: Logs, place: Int?, second: Int) -> Bool {
+  is_warm(logs.places, place, second)
+}
+
+pub spec fn count_warm_in(logs: Logs, place: Int?, from: Int, until: Int) -> Int {
+  count(logs.places, place, from, until)
+}
+
+spec fn log_of(places: Places, place: Int?) -> [Report] {
+  if place is some(id) and places.timelines.get(id) is some(timeline) { timeline.log } else { [] }
+}
+
+spec fn stows_of(places: Places, place: Int?) -> [Stow] {
+  if place is some(id) and places.stowages.get(id) is some(stowage) { stowage.stows } else { [] }
+}
+
+spec fn is_warm(places: Places, place: Int?, second: Int) -> Bool {
+  condition_at(log_of(places, place), second) != :cold
+    and condition_at(log_of(places, inside_at(stows_of(places, place), second)), second) != :cold
+}
+
+spec fn count(places: Places, place: Int?, from: Int, until: Int) -> Int {
+  decreases until - from
+  claim 0 <= result <= max(until - from, 0)
+
+  if until <= from { return 0 }
+  count(places, place, from, until - 1) + Int(is_warm(places, place, until - 1))
+}
+
+// ## Working it out, one spell at a time
+
+const no_reports = Timeline.of([])
+
+fn Places.timeline(self, place: Int?) -> read Timeline {
+  claim result.log == log_of(self, place)
+
+  if place is some(id) and @timelines.get(id) is some(timeline) { timeline } else { no_reports }
+}
+
+fn Places.last_spell(self, place: Int?, from: Instant, until: Instant) -> Spell {
+  require from < until
+  claim from <= result.from < until and result.until == until
+  claim every second in result.from..until {
+    inside_at(stows_of(self, place), second) == result.inside
+  }
+
+  if place is some(id) and @stowages.get(id) is some(stowage) {
+    stowage.last_spell(from, until)
+  } else {
+    Spell { inside: none, from, until }
+  }
+}
+
+fn Places.warm_seconds(self, place: Int?, from: Instant, until: Instant) -> Int {
+  claim result == count(self, place, from, until)
+
+  var warm = 0, end = until
+  while from < end {
+    spell = @last_spell(place, from, end)
+    warm += @timeline(place).warm_with(@timeline(spell.inside), spell.from, end)
+    end = spell.from
+  }
+
+  warm
+}
+
+fn Places.marks(self, bag: Int, take seconds: List<Instant>) -> List<Mark> {
+  claim are_totals(result, self, bag)
+
+  seconds.sort()
+  seconds.dedup()
+
+  var marks = List<Mark>()
+  for second in seconds {
+    last = marks.last() else Mark { second, total: 0 }
+    marks.push(Mark { second, total: last.total + @warm_seconds(bag, last.second, second) })
+  }
+
+  marks
+}
+
+pub fn Logs.of(reports: Map<Int, List<Report>>, stows: Map<Int, List<Stow>>) -> Logs {
+  claim every place: Int { log_at(result, place) == (reports.get(place) else []) }
+  claim every place: Int { stows_at(result, place) == (stows.get(place) else []) }
+
+  var timelines = Map<Int, Timeline>(), stowages = Map<Int, Stowage>()
+  for place, log in reports { timelines[place] = Timeline.of(log) }
+  for bag, own in stows { stowages[bag] = Stowage.of(own) }
+
+  places = Places { timelines, stowages }
+  var marks = Map<Int, List<Mark>>()
+  for bag, own in stows {
+    reported = reports.get(bag).map(log => log.map(report => report.since)) else []
+    marks[bag] = places.marks(bag, own.map(stow => stow.since) + reported)
+  }
+
+  Logs { places, marks }
+}
+
+pub fn Logs.timeline(self, place: Int?) -> read Timeline {
+  claim result.log == log_at(self, place)
+
+  @places.timeline(place)
+}
+
+pub fn Logs.warm_seconds(self, place: Int?, from: Instant, until: Instant) -> Int {
+  claim result == count_warm_in(self, place, from, until)
+
+  if place is some(bag) and @marks.get(bag) is some(marks) {
+    start = marks.partition_point(mark => mark.second < from)
+    end = marks.partition_point(mark => mark.second <= until)
+    if start < end {
+      (first, last) = (marks[start], marks[end - 1])
+      return @places.warm_seconds(bag, from, first.second)
+        + (last.total - first.total)
+        + @places.warm_seconds(bag, last.second, until)
+    }
+  }
+
+  @places.warm_seconds(place, from, until)
+}
+
+// ## Proofs
+
+spec fn are_totals(marks: [Mark], places: Places, bag: Int) -> Bool {
+  every at, mark in marks {
+    mark.total == count(places, bag, marks[0].second, mark.second)
+      and every other in 0..at { marks[other].second <= mark.second }
+  }
+}
