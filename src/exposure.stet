@@ -2,8 +2,9 @@
 // where the goods have been and from those places' logs, so a failure that's reported late reaches
 // every portion that it touched, through any splits and mixes since.
 import ./allowance { Allowance }
-import ./cooling { Condition, Instant, Report, condition_at, count_in, count_warm }
-import ./timeline { Timeline }
+import ./cooling { Instant, count_both_warm }
+import ./stowage { inside_at }
+import ./warmth { Logs, count_warm_in, is_warm_in, log_at, stows_at }
 
 // From `since` until its next stay, a portion is in this place, or in no recorded place. If that's
 // for a trip, `due` is when the trip should end.
@@ -20,9 +21,6 @@ pub data Portion {
   stays: List<Stay>,
   lost_at: Instant? = none,
 }
-
-// Each place's log, by the place's id.
-pub type Logs = Map<Int, Timeline>
 
 pub data History { portions: List<Portion>, logs: Frozen<Logs>, now: Instant }
   where every at, portion in portions {
@@ -41,14 +39,11 @@ pub spec fn whereabouts(portion: Portion) -> [Stay] {
   portion.stays + [Stay { place: none, since }]
 }
 
-pub spec fn log_at(logs: Logs, place: Int?) -> [Report] {
-  if place is some(id) and logs.get(id) is some(timeline) { timeline.log } else { [] }
-}
-
-// Goods are warm unless the record puts them in a place, and says that the place was cold.
+// Goods are warm unless the record puts them in a place, and says that the place was cold, or was
+// inside one that was.
 pub spec fn is_warm_at(logs: Logs, stays: [Stay], second: Int) -> Bool {
   place = place_at(stays, second)
-  place is none or condition_at(log_at(logs, place), second) != :cold
+  place is none or is_warm_in(logs, place, second)
 }
 
 pub spec fn count_exposed(logs: Logs, stays: [Stay], from: Int, until: Int) -> Int {
@@ -93,41 +88,11 @@ pub spec fn is_true_leg(history: History, leg: Leg) -> Bool {
     and (every second in leg.from..leg.until {
       place_at(whereabouts(history.portions[leg.portion]), second) == leg.place
     })
-    and leg.warm_seconds == count_warm(log_at(history.logs, leg.place), leg.from, leg.until)
-}
-
-pub fn index(reports: Map<Int, List<Report>>) -> Logs {
-  claim every place: Int { log_at(result, place) == (reports.get(place) else []) }
-
-  var logs = Logs()
-  for place, log in reports { logs[place] = Timeline.of(log) }
-  logs
-}
-
-pub fn History.seconds_in(
-  self,
-  place: Int?,
-  wanted: Condition,
-  from: Instant,
-  until: Instant,
-) -> Int {
-  claim result == count_in(log_at(@logs, place), wanted, from, until)
-
-  if place is some(id) and @logs.get(id) is some(timeline) {
-    timeline.seconds_in(wanted, from, until)
-  } else {
-    Timeline.of([]).seconds_in(wanted, from, until)
-  }
+    and leg.warm_seconds == count_warm_in(history.logs, leg.place, leg.from, leg.until)
 }
 
 fn History.leg(self, portion: Size, place: Int?, from: Instant, until: Instant) -> Leg {
-  Leg {
-    portion,
-    place,
-    from,
-    until,
-    warm_seconds: until - from - @seconds_in(place, :cold, from, until),
-  }
+  Leg { portion, place, from, until, warm_seconds: @logs.warm_seconds(place, from, until) }
 }
 
 // A portion's own life in order, leaving out any stay that took no time.
@@ -210,7 +175,7 @@ proof fn latest_stay_decides(logs: Logs, stays: [Stay], from: Int, until: Int) {
   spec latest = stays[stays.size - 1]
   claim count_exposed(logs, stays, from, until)
     == count_exposed(logs, stays[..stays.size - 1], from, min(until, latest.since))
-      + count_warm(log_at(logs, latest.place), max(from, latest.since), until)
+      + count_warm_in(logs, latest.place, max(from, latest.since), until)
 
   if from < until { latest_stay_decides(logs, stays, from, until - 1) }
 }
@@ -220,7 +185,7 @@ pub proof fn unrecorded_time_is_warm(logs: Logs, stays: [Stay], from: Int, until
   require every second in from..until { place_at(stays, second) is none }
   decreases until - from
   claim count_exposed(logs, stays, from, until) == max(until - from, 0)
-  claim count_warm([], from, until) == max(until - from, 0)
+  claim count_warm_in(logs, none, from, until) == max(until - from, 0)
 
   if from < until { unrecorded_time_is_warm(logs, stays, from, until - 1) }
 }
@@ -234,23 +199,28 @@ pub proof fn repacking_hides_nothing(history: History, used: [Int]) {
 }
 
 // Goods that are let onto a trip don't spoil at any second of it, as their exposure will later be
-// counted, unless something new is reported. `trip` is the stay that the trip adds.
+// counted, unless something new is reported. `trip` is the stay that the trip adds, and `van` is
+// what their bag is inside, if they're judged on that too.
 pub proof fn no_trip_spoils_its_goods(
   logs: Logs,
   stays: [Stay],
   trip: Stay,
+  van: Int?,
   allowance: Allowance,
   due: Instant,
   second: Int,
 ) {
-  require allowance.used_seconds + count_warm(log_at(logs, trip.place), trip.since, due)
+  require allowance.used_seconds
+      + count_both_warm(log_at(logs, trip.place), log_at(logs, van), trip.since, due)
     <= allowance.minutes * 60
+  require van is none
+    or every later in trip.since..due { inside_at(stows_at(logs, trip.place), later) == van }
   require trip.since <= second <= due
   decreases due - second
   claim allowance.used_seconds + count_exposed(logs, stays + [trip], trip.since, second)
     <= allowance.minutes * 60
 
   if second < due {
-    no_trip_spoils_its_goods(logs, stays, trip, allowance, due, second + 1)
+    no_trip_spoils_its_goods(logs, stays, trip, van, allowance, due, second + 1)
   }
 }

@@ -1,3 +1,5 @@
+import ./cooling { Report }
+
 const fridge = 1
 const bag = 2
 const plain_van = 3
@@ -8,7 +10,7 @@ fn history_at(now: Instant, portions: List<Portion>) -> History {
     (bag, [Report { since: 0, event: :packs_loaded(30) }].map(report => report)),
   ])
 
-  History { portions, logs: Frozen.of(index(logs)), now }
+  History { portions, logs: Frozen.of(Logs.of(logs, Map())), now }
 }
 
 fn portion(

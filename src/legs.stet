@@ -8,10 +8,11 @@ import server/verbs { Verbs }
 import ./access { Viewer }
 import ./allowance { Allowance }
 import ./cooling { count_in }
-import ./exposure { History, Leg, log_at }
+import ./exposure { History, Leg }
 import ./places { Place }
 import ./times
 import ./tracking { PortionView }
+import ./warmth { log_at }
 
 pub fn add_routes(edit router: http.Router<Text>) {
   router.query("GET /portions/:id", show_portion)
@@ -82,7 +83,9 @@ fn causes(history: History, leg: Leg) -> List<Cause> {
 
   if leg.place is none { return [:no_location] }
   cooling.Condition.all
-    .filter(condition => history.seconds_in(leg.place, condition, leg.from, leg.until) > 0)
+    .filter(
+      condition => history.logs.timeline(leg.place).seconds_in(condition, leg.from, leg.until) > 0
+    )
     .filter_map(cause_of)
 }
 

@@ -2,8 +2,9 @@
 // saved once, with the portion that was handed off, and also holds for all that it was made from.
 import ./cooling { Instant }
 import ./exposure {
-  History, Logs, Portion, are_exposures, count_exposed, own_exposure, place_at, whereabouts,
+  History, Portion, are_exposures, count_exposed, own_exposure, place_at, whereabouts,
 }
+import ./warmth { Logs }
 
 // Whether some of this portion's goods are known to have left their recorded place by this second.
 pub spec fn has_left(portion: Portion, second: Int) -> Bool {

@@ -1,25 +1,28 @@
 // The proof that used minutes never come back, however the record grows.
 //
 // It rests on one rule about what may be added, which the database checks at each commit: only bad
-// news may be dated before it's filed. That's a cooler's failure, or goods having left their
-// recorded place.
+// news may be dated before it's filed. That's a cooler's failure, or goods or a bag having left
+// their recorded place.
 import ./cooling { Report, condition_at }
 import ./exposure {
-  History, Logs, Portion, Stay, are_exposures, count_exposed, is_warm_at, log_at, own_exposure,
-  place_at, whereabouts,
+  History, Portion, Stay, are_exposures, count_exposed, is_warm_at, own_exposure, place_at,
+  whereabouts,
 }
 import ./lineage { are_traced_back, is_lost }
 import ./records { PortionRow, Records, StayRow, are_read_from, is_past, stays_of }
-import ./trimming { Spans, are_trimmed, is_within }
+import ./stowage { Stow, inside_at }
+import ./trimming { Spans, are_trimmed, is_within, reach_outside }
+import ./warmth { Logs, log_at, stows_at }
 
 // ## From one read of the database to the next
 
 // What one call of `tracking.track` had: the rows, what it asked of the logs, and its answers.
-// `whole_logs` has every report in the database.
+// `whole_logs` has every report and stow in the database.
 pub spec data Reading {
   records: Records,
   whole_logs: Frozen<Logs>,
   spans: Spans,
+  log_spans: Spans,
   history: History,
   used: List<Int>,
 }
@@ -32,10 +35,12 @@ pub spec fn are_worked_out(used: [Int], history: History, records: Records, span
     and is_within(history, spans)
 }
 
-// The second part is what the statement in `reports.logs` does.
+// The second part is claimed of every `reports.Excerpt`, and the third is what the statements in
+// `reports.logs` and `stows.during` do.
 pub spec fn is_loaded(it: Reading) -> Bool {
   are_worked_out(it.used, it.history, it.records, it.spans)
-    and are_trimmed(it.history.logs, it.whole_logs, it.spans)
+    and reach_outside(it.log_spans, it.spans, it.history.logs)
+    and are_trimmed(it.history.logs, it.whole_logs, it.spans, it.log_spans)
 }
 
 // All that database.stet lets happen to a consignment's rows, in transactions that begin at `now`
@@ -76,8 +81,10 @@ pub proof fn no_later_read_shows_less(first: Reading, second: Reading) {
   spec after = History { ..second.history, logs: second.whole_logs }
 
   // Each read's answers are those of the whole logs.
-  trimming.trimming_keeps_exposures(first.history, before, first.spans, first.used)
-  trimming.trimming_keeps_exposures(second.history, after, second.spans, second.used)
+  trimming.trimming_keeps_exposures(first.history, before, first.spans, first.log_spans, first.used)
+  trimming.trimming_keeps_exposures(
+    second.history, after, second.spans, second.log_spans, second.used,
+  )
   grown_records_are_later(after, before, second.records, first.records)
   used_time_never_falls(before, after, first.used, second.used)
 }
@@ -144,8 +151,18 @@ spec fn are_later_stays(later: [Stay], stays: [Stay], now: Int) -> Bool {
     and every at in stays.size..later.size { later[at].place is none or later[at].since >= now }
 }
 
+spec fn are_later_stows(later: [Stow], stows: [Stow], now: Int) -> Bool {
+  // stows_are_kept, stows_are_final, stows_are_filed_now and only_leaving_is_backdated
+  stows.size <= later.size
+    and later[..stows.size] == stows
+    and every at in stows.size..later.size { later[at].inside is none or later[at].since >= now }
+}
+
 spec fn are_later_logs(later: Logs, logs: Logs, now: Int) -> Bool {
-  every place: Int { is_later_log(log_at(later, place), log_at(logs, place), now) }
+  every place: Int {
+    is_later_log(log_at(later, place), log_at(logs, place), now)
+      and are_later_stows(stows_at(later, place), stows_at(logs, place), now)
+  }
 }
 
 spec fn is_still_lost(later: Portion, portion: Portion) -> Bool {
@@ -163,7 +180,7 @@ spec fn is_later_portion(later: Portion, portion: Portion, now: Int) -> Bool {
     }
 }
 
-// Time has passed, and any number of reports, stays and portions have been added.
+// Time has passed, and any number of reports, stows, stays and portions have been added.
 pub spec fn is_later(later: History, history: History) -> Bool {
   later.now >= history.now
     and are_later_logs(later.logs, history.logs, history.now)

@@ -3,9 +3,10 @@ import sql { Row, Rows }
 import server/db { Tx }
 import ./access { Courier, Reports }
 import ./cooling { Event, Instant, Report, condition_at, count_warm, lasting_at }
-import ./exposure { Logs, log_at }
+import ./stows
 import ./times
-import ./trimming { Spans }
+import ./trimming { Spans, reach_outside }
+import ./warmth { Logs, log_at, stows_at }
 
 // An outage is saved as a failure with an `until`.
 type EventName = cooler_running | packs_loaded | failure
@@ -87,19 +88,34 @@ pub fn has_failed_after(edit tx: Tx, place_id: Int, second: Instant) -> Bool {
     is not none
 }
 
-// Some places' logs, and the spans that they were loaded for.
-pub type Excerpt { pub readonly spans: Spans, pub readonly logs: Frozen<Logs> }
+// All that bears on goods in some places during their `spans`. The reports were loaded for
+// `log_spans`, which also take in the places that any of those were inside.
+pub type Excerpt {
+  pub readonly spans: Spans,
+  pub readonly log_spans: Spans,
+  pub readonly logs: Frozen<Logs>,
+}
+  claim reach_outside(@log_spans, @spans, @logs)
 
 pub fn excerpt(edit tx: Tx, take spans: Spans) -> Excerpt {
   claim if succeeds {
     any logs(_, asked) returned found {
-      identical(asked, result.spans)
+      identical(asked, result.log_spans)
         and every place: Int { log_at(result.logs, place) == (found.get(place) else []) }
     }
   }
 
-  found = logs(edit tx, spans)
-  Excerpt { spans, logs: Frozen.of(exposure.index(found)) }
+  claim if succeeds {
+    any stows.during(_, asked) returned found {
+      identical(asked, result.spans)
+        and every place: Int { stows_at(result.logs, place) == (found.get(place) else []) }
+    }
+  }
+
+  stowed = stows.during(edit tx, spans)
+  log_spans = trimming.with_outsides(spans, stowed)
+  found = logs(edit tx, log_spans)
+  Excerpt { spans, log_spans, logs: Frozen.of(Logs.of(found, stowed)) }
 }
 
 // As much of a place's log as it takes to say how it stands from `now` on.

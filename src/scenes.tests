@@ -127,6 +127,8 @@ pub data PackedBag {
   goods: Int,
 }
 
+pub fn PackedBag.shown(self) -> Reply { @sam.get("/portions/{@goods}") }
+
 // At minute 0 a bag gets its 60-minute packs, and goods with an allowance of 30 are handed into it.
 pub fn with_a_packed_bag(scene: fn(PackedBag)) {
   with_server(() => {

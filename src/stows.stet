@@ -5,6 +5,7 @@ import ./access { Courier }
 import ./cooling { Instant }
 import ./stowage { Stow }
 import ./times
+import ./trimming { Spans }
 
 pub data StowRow is Row { id: Int, bag_id: Int, inside_id: Int?, since: Moment, filed_at: Moment }
 
@@ -13,6 +14,33 @@ pub fn file(edit tx: Tx, courier: Courier, bag_id: Int, stow: Stow, now: Instant
     insert into {access.editable_stows(courier)} (bag_id, inside_id, since, filed_at, filed_by)
     values ({bag_id}, {stow.inside}, {times.moment(stow.since)}, {times.moment(now)}, {courier.id})
     """)
+}
+
+// The stows that bear on each place during its span, which are the last that dates from the span's
+// start or earlier, and those after it. trimming.stet proves that this changes no answer.
+pub fn during(edit tx: Tx, spans: Spans) -> Map<Int, List<Stow>> {
+  starts = spans.map((_, span) => times.moment(span.from))
+  ends = spans.map((_, span) => times.moment(span.until))
+  rows = tx.all<StowRow>("""
+    select stow.*
+    from unnest({spans.keys()}::bigint[], {starts}::timestamptz[], {ends}::timestamptz[])
+        as wanted (bag_id, starts, ends),
+      lateral (
+        select coalesce(max(id), 0) as id from {access.stows()}
+        where bag_id = wanted.bag_id and since <= wanted.starts) as first,
+      lateral (
+        select * from {access.stows()}
+        where bag_id = wanted.bag_id and id >= first.id and since <= wanted.ends) as stow
+    order by stow.id
+    """)
+
+  var found = Map<Int, List<Stow>>()
+  for row in rows {
+    stow = Stow { inside: row.inside_id, since: row.since.seconds() }
+    found.get_or_insert(row.bag_id, []).push(stow)
+  }
+
+  found
 }
 
 // The last stow of each of these places that has one, by the place's id.

@@ -1,8 +1,13 @@
 // Bags are stowed in depots and vans.
 import tasks
+import server/db
 import server/scenarios { Reply, TestClient }
 import server/test_db
-import ./scenes { at_minute, is_refused, new_account, stow, time_at, with_a_packed_bag }
+import ./scenes {
+  PackedBag, at_minute, is_refused, mix_up, move, move_late, naming, report_outage, set_clock,
+  split_up, stow, time_at, with_a_packed_bag,
+}
+import ./trimming { Span, trim_stows }
 
 with scenarios
 
@@ -73,5 +78,102 @@ test "of two couriers who say that a bag left at the same time, one is out of or
     (first, second) = if cold.status() == 200 { (cold, plain) } else { (plain, cold) }
     expect is_refused(second, "out_of_order")
     expect it.cal.get("/places/{it.bag}").body == first.body
+  })
+}
+
+// ## The goods in a stowed bag
+
+test "goods stay cold in a cold depot after their bag's packs wear out" {
+  with_a_packed_bag(it => {
+    _ = stow(it.cal, it.bag, it.depot)
+    at_minute(180)
+    expect it.shown().int_at("warm_minutes") == 0
+    expect it.shown().int_at("place_id") == it.bag and it.shown().int_at("inside_id") == it.depot
+
+    _ = stow(it.cal, it.bag, none)
+    at_minute(190)
+    expect it.shown().int_at("warm_minutes") == 10 and not it.shown().contains("inside_id")
+  })
+}
+
+test "a stow gives nothing back, and the time since the bag left is charged" {
+  with_a_packed_bag(it => {
+    at_minute(80)
+    _ = stow(it.cal, it.bag, it.depot)
+    at_minute(120)
+    expect it.shown().int_at("warm_minutes") == 20
+    expect is_refused(stow(it.cal, it.bag, it.cold_van, time_at(79)), "out_of_order")
+    expect stow(it.cal, it.bag, it.cold_van, time_at(121)).status() == 400
+    expect stow(it.cal, it.bag, it.cold_van, time_at(115)).status() == 200
+    expect it.shown().int_at("warm_minutes") == 25
+  })
+}
+
+test "a van's late failure reaches goods that were delivered from a bag in it" {
+  with_a_packed_bag(it => {
+    _ = stow(it.cal, it.bag, it.cold_van)
+    at_minute(90)
+    delivered = it.cal.post("/deliveries", naming([it.goods]).finish())
+    expect delivered.int_at("portions.0.warm_minutes") == 0 and not delivered.contains("inside_id")
+
+    at_minute(120)
+    _ = report_outage(it.cal, it.cold_van, time_at(45), time_at(75))
+    expect it.shown().int_at("warm_minutes") == 15
+  })
+}
+
+test "a stow doesn't limit when the goods can be said to have left" {
+  with_a_packed_bag(it => {
+    _ = stow(it.cal, it.bag, it.depot)
+    at_minute(60)
+    _ = stow(it.cal, it.bag, it.cold_van)
+    at_minute(70)
+    expect move_late(it.cal, it.goods, it.depot, time_at(50)).status() == 201
+    expect it.shown().int_at("warm_minutes") == 20
+  })
+}
+
+test "goods in a bag aren't in the same place as loose ones beside it" {
+  with_a_packed_bag(it => {
+    _ = stow(it.cal, it.bag, it.depot)
+    expect split_up(it.cal, it.goods, [4, 6]).int_at("portions.1.inside_id") == it.depot
+    expect not move(it.cal, [3], it.depot).contains("inside_id")
+    expect is_refused(mix_up(it.cal, [2, 3]), "different_places")
+  })
+}
+
+// ## Ties the statement that loads stows to what the proofs take it to return
+
+type Few = Int where 0 <= it <= 3
+data Filing { seconds_later: Few, is_in_depot: Bool, left_ago: Few }
+type Filings = List<Filing> where it.size <= 8
+
+test "what's loaded of a bag's stows is their trimmed part" (filings: Filings) {
+  set_time_limit(5m)
+  with_a_packed_bag(it => {
+    start = time_at(0).seconds()
+    var now = start, whole = List<Stow>()
+    for filing in filings {
+      left = now + filing.seconds_later
+      now = left + filing.left_ago
+      set_clock(times.moment(now))
+      place = if filing.is_in_depot { it.depot } else { it.cold_van }
+      expect stow(it.cal, it.bag, place, times.moment(left)).status() == 200
+      if left < now { whole.push(Stow { inside: none, since: left }) }
+      whole.push(Stow { inside: place, since: now })
+    }
+
+    with db.Pool = db.new_pool(), db.Db = test_db.of_scene() {
+      db.snapshot(tx => {
+        for from in start - 1..=now {
+          for until in [from, from + 2, now + 1] {
+            span = Span { from, until }
+            loaded = during(edit tx, Map.of_pairs([(it.bag, span), (it.depot, span)]))
+            expect (loaded.get(it.bag) else []) == trim_stows(whole, from, until)
+            expect not loaded.has(it.depot)
+          }
+        }
+      })
+    }
   })
 }

@@ -10,6 +10,7 @@ import ./cooling { Instant }
 import ./exposure { History, Stay }
 import ./lineage
 import ./reports { Excerpt }
+import ./stows { StowRow }
 import ./times
 import ./no_refunds { are_worked_out }
 import ./trimming { Span, Spans, are_covered, is_wider, takes_in }
@@ -23,8 +24,9 @@ pub data Consignment is Json, Row {
   allowance_minutes: Int,
 }
 
-// How a portion stands at the time `now`. `stay` is its latest, and `last_handoff` is the earliest
-// that its goods can be said to have left. Only `track` makes one.
+// How a portion stands at the time `now`. `stay` is its latest, and `inside` is where that place is
+// stowed now. `last_handoff` is the earliest that its goods can be said to have left. Only `track`
+// makes one.
 pub type Standing {
   pub readonly id: Int,
   pub readonly consignment_id: Int,
@@ -32,6 +34,7 @@ pub type Standing {
   pub readonly state: State,
   pub readonly made_from: List<Int>,
   pub readonly stay: Stay,
+  pub readonly inside: Int?,
   pub readonly last_handoff: Instant,
   pub readonly allowance: Allowance,
   pub readonly now: Instant,
@@ -54,23 +57,26 @@ pub data Tracked { consignment: Consignment, history: History, standings: List<S
 pub fn load(edit tx: Tx, viewer: Viewer, id: Int, clock: Instant) -> Tracked {
   claim if succeeds and viewer.shipper_id is some(own) { result.consignment.shipper_id == own }
 
-  claim before track(_, _, records, _, _) {
+  claim before track(_, _, records, _, _, _) {
     records.consignment_id == id
       and any read_records(_, _, _) returned read { identical(read, records) }
   }
 
   batch = [read_records(edit tx, viewer, id)]
   excerpt = read_logs(edit tx, batch, clock)
-  track(edit tx, viewer, batch[0], clock, excerpt)
+  last_stows = stows.latest(edit tx, excerpt.spans.keys())
+  track(edit tx, viewer, batch[0], clock, excerpt, last_stows)
 }
 
-// `excerpt` is from `read_logs`, for this consignment and perhaps others.
+// `excerpt` is from `read_logs`, for this consignment and perhaps others, and `last_stows` is for
+// the same places.
 fn track(
   edit tx: Tx,
   viewer: Viewer,
   records: Records,
   clock: Instant,
   excerpt: Excerpt,
+  last_stows: Map<Int, StowRow>,
 ) -> Tracked {
   proved require are_covered(records, records.now(clock), excerpt.spans)
   claim if succeeds and viewer.shipper_id is some(own) { result.consignment.shipper_id == own }
@@ -109,17 +115,22 @@ fn track(
 
   (rows, used) = (records.rows[..], history.exposures())
   last_handoffs = lineage.last_handoffs(history)
-  standings = List.filled_by(rows.size, at => Standing {
-    id: rows[at].id,
-    consignment_id: id,
-    units: rows[at].units,
-    state: rows[at].state,
-    made_from: rows[at].made_from,
-    stay: history.portions[at].stays.last()
-      else Stay { place: none, since: history.portions[at].starts },
-    last_handoff: last_handoffs[at],
-    allowance: Allowance { minutes: consignment.allowance_minutes, used_seconds: used[at] },
-    now,
+  standings = List.filled_by(rows.size, at => {
+    portion = history.portions[at]
+    stay = portion.stays.last() else Stay { place: none, since: portion.starts }
+    last_stow = if stay.place is some(place) { last_stows.get(place) } else { none }
+    Standing {
+      id: rows[at].id,
+      consignment_id: id,
+      units: rows[at].units,
+      state: rows[at].state,
+      made_from: rows[at].made_from,
+      stay,
+      inside: last_stow?.inside_id,
+      last_handoff: last_handoffs[at],
+      allowance: Allowance { minutes: consignment.allowance_minutes, used_seconds: used[at] },
+      now,
+    }
   })
 
   Tracked { consignment, history, standings }
@@ -204,7 +215,7 @@ fn standings(
       and every at, standing in result { standing.id == ids[at] and standing.now >= clock }
   }
 
-  claim before track(_, _, records, _, _) {
+  claim before track(_, _, records, _, _, _) {
     any read_records(_, _, _) returned read { identical(read, records) }
   }
 
@@ -219,8 +230,9 @@ fn standings(
 
     batch = read_batch(edit tx, viewer, consignment_ids[done..], max_stays)
     excerpt = read_logs(edit tx, batch, clock)
+    last_stows = stows.latest(edit tx, excerpt.spans.keys())
     for records in batch {
-      for standing in track(edit tx, viewer, records, clock, excerpt).standings {
+      for standing in track(edit tx, viewer, records, clock, excerpt, last_stows).standings {
         if wanted.has(standing.id) { found[standing.id] = standing }
       }
     }
@@ -260,6 +272,7 @@ pub data PortionView is Json {
   state: records.State,
   made_from: List<Int>,
   place_id: Int?,
+  inside_id: Int?,
   due_at: Moment?,
   warm_minutes: Int,
   remaining_minutes: Int,
@@ -281,6 +294,7 @@ pub fn Standing.view(self) -> PortionView {
     state: @state,
     made_from: @made_from,
     place_id: if @state == :open { @stay.place } else { none },
+    inside_id: if @state == :open { @inside } else { none },
     due_at: if @state == :open { @stay.due.map(times.moment) } else { none },
     warm_minutes: @allowance.used_minutes(),
     remaining_minutes: @allowance.remaining_minutes(),

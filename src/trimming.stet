@@ -1,10 +1,11 @@
-// The proof that nothing is lost by loading only part of each place's log.
+// The proof that nothing is lost by loading only part of each place's log and of each bag's stows.
 import ./cooling { Instant, Report, count_warm, is_out_at, lasting_at }
 import ./exposure {
-  History, Logs, Portion, Stay, are_exposures, count_exposed, log_at, own_exposure, place_at,
-  whereabouts,
+  History, Portion, Stay, are_exposures, count_exposed, own_exposure, place_at, whereabouts,
 }
 import ./records { Records, StayRow, are_read_from, stays_of }
+import ./stowage { Stow, inside_at }
+import ./warmth { Logs, log_at, stows_at }
 
 // The time that a place's log is wanted for, including both ends.
 pub data Span { from: Instant, until: Instant }
@@ -18,6 +19,54 @@ pub fn widen(edit spans: Spans, place: Int, span: Span) {
 
   before = spans.get(place) else span
   spans[place] = Span { from: min(before.from, span.from), until: max(before.until, span.until) }
+}
+
+// Adds the places that each bag was inside during its span.
+pub fn with_outsides(spans: Spans, stows: Map<Int, List<Stow>>) -> Spans {
+  claim is_wider(result, spans)
+  claim every bag, span in spans { are_reached(stows.get(bag) else [], span, result) }
+
+  var wider = copy spans
+  for bag, span in spans {
+    for stow in stows.get(bag) else [] {
+      place = stow.inside else continue
+      widen(edit wider, place, Span { from: max(stow.since, span.from), until: span.until })
+    }
+  }
+
+  wider
+}
+
+// The logs are wanted for each place's own span, and for whatever it was inside during that.
+pub spec fn reach_outside(log_spans: Spans, spans: Spans, logs: Logs) -> Bool {
+  is_wider(log_spans, spans)
+    and every bag, span in spans { are_reached(stows_at(logs, bag), span, log_spans) }
+}
+
+spec fn are_reached(stows: [Stow], span: Span, log_spans: Spans) -> Bool {
+  every stow in stows {
+    takes_in(log_spans, stow.inside, max(stow.since, span.from), span.until)
+  }
+}
+
+// What the statement in `stows.during` keeps of a bag's stows.
+pub spec fn trimmed_stows(stows: [Stow], from: Int, until: Int) -> [Stow] {
+  latest = stows.last() else return []
+  kept = if latest.since <= from { [] } else { trimmed_stows(stows[..stows.size - 1], from, until) }
+  if latest.since <= until { kept + [latest] } else { kept }
+}
+
+// The same as code, so that stows.tests can compare it with that statement.
+pub fn trim_stows(stows: [Stow], from: Int, until: Int) -> List<Stow> {
+  claim result == trimmed_stows(stows, from, until)
+
+  var kept = List<Stow>()
+  for stow in stows {
+    if stow.since <= from { kept.clear() }
+    if stow.since <= until { kept.push(stow) }
+  }
+
+  kept
 }
 
 // What the statement in `reports.logs` keeps of a log.
@@ -126,22 +175,39 @@ proof fn stays_are_within(stays: [StayRow], portion_id: Int, end: Int, spans: Sp
   }
 }
 
-pub spec fn are_trimmed(logs: Logs, whole: Logs, spans: Spans) -> Bool {
-  every place, span in spans {
+pub spec fn are_trimmed(logs: Logs, whole: Logs, spans: Spans, log_spans: Spans) -> Bool {
+  (every place, span in log_spans {
     log_at(logs, place) == trimmed(log_at(whole, place), span.from, span.until)
-  }
+  })
+    and every place, span in spans {
+      stows_at(logs, place) == trimmed_stows(stows_at(whole, place), span.from, span.until)
+    }
 }
 
 // Exposures that are worked out from the trimmed logs are those of the whole logs.
-pub proof fn trimming_keeps_exposures(loaded: History, whole: History, spans: Spans, used: [Int]) {
+pub proof fn trimming_keeps_exposures(
+  loaded: History,
+  whole: History,
+  spans: Spans,
+  log_spans: Spans,
+  used: [Int],
+) {
   require loaded.portions == whole.portions, loaded.now == whole.now
-  require is_within(loaded, spans), are_trimmed(loaded.logs, whole.logs, spans)
+  require is_within(loaded, spans), are_trimmed(loaded.logs, whole.logs, spans, log_spans)
+  require reach_outside(log_spans, spans, loaded.logs)
   claim are_exposures(used, loaded) == are_exposures(used, whole)
 
   prove every portion in loaded.portions {
     own_exposure(loaded, portion) == own_exposure(whole, portion)
   } by {
-    trimming_keeps_count(loaded.logs, whole.logs, spans, portion, portion.ends else loaded.now)
+    trimming_keeps_count(
+      loaded.logs,
+      whole.logs,
+      spans,
+      log_spans,
+      portion,
+      portion.ends else loaded.now,
+    )
   }
 }
 
@@ -149,17 +215,19 @@ proof fn trimming_keeps_count(
   logs: Logs,
   whole: Logs,
   spans: Spans,
+  log_spans: Spans,
   portion: Portion,
   end: Instant,
 ) {
-  require are_trimmed(logs, whole, spans), are_within(portion.stays, end, spans)
+  require are_trimmed(logs, whole, spans, log_spans), reach_outside(log_spans, spans, logs)
+  require are_within(portion.stays, end, spans)
   decreases end - portion.starts
 
   spec (stays, start) = (whereabouts(portion), portion.starts)
   claim count_exposed(logs, stays, start, end) == count_exposed(whole, stays, start, end)
 
   if start < end {
-    trimming_keeps_count(logs, whole, spans, portion, end - 1)
+    trimming_keeps_count(logs, whole, spans, log_spans, portion, end - 1)
     if place_at(portion.stays, end - 1) is some(place) and spans.get(place) is some(span) {
       trimming_keeps_conditions(log_at(whole, place), span.from, span.until, end - 1)
     }
