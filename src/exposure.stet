@@ -3,7 +3,7 @@
 // every portion that it touched, through any splits and mixes since.
 import ./allowance { Allowance }
 import ./cooling { Instant, count_both_warm }
-import ./stowage { inside_at }
+import ./stowage { Spell, inside_at }
 import ./warmth { Logs, count_warm_in, is_warm_in, log_at, stows_at }
 
 // From `since` until its next stay, a portion is in this place, or in no recorded place. If that's
@@ -77,52 +77,104 @@ pub spec fn are_exposures(used: [Int], history: History) -> Bool {
 
 // ## Working it out, one leg at a time
 
-// `portion` is a position in the history.
-pub data Leg { portion: Size, place: Int?, from: Instant, until: Instant, warm_seconds: Int }
+// The time that a portion spent on one stay. `portion` is a position in the history.
+data Visit { portion: Size, place: Int?, from: Instant, until: Instant, warm_seconds: Int }
 
-// The portion was in the leg's place for all of it, and it has that place's warm seconds.
-pub spec fn is_true_leg(history: History, leg: Leg) -> Bool {
-  leg.portion < history.portions.size
-    and history.portions[leg.portion].starts <= leg.from < leg.until
-    and leg.until <= (history.portions[leg.portion].ends else history.now)
-    and (every second in leg.from..leg.until {
-      place_at(whereabouts(history.portions[leg.portion]), second) == leg.place
-    })
-    and leg.warm_seconds == count_warm_in(history.logs, leg.place, leg.from, leg.until)
+// The part of a visit in which its place wasn't moved. `inside` is where that was stowed.
+pub data Leg {
+  portion: Size,
+  place: Int?,
+  inside: Int? = none,
+  from: Instant,
+  until: Instant,
+  warm_seconds: Int,
 }
 
-fn History.leg(self, portion: Size, place: Int?, from: Instant, until: Instant) -> Leg {
-  Leg { portion, place, from, until, warm_seconds: @logs.warm_seconds(place, from, until) }
+spec fn was_in(history: History, position: Size, place: Int?, from: Int, until: Int) -> Bool {
+  position < history.portions.size
+    and history.portions[position].starts <= from < until
+    and until <= (history.portions[position].ends else history.now)
+    and every second in from..until {
+      place_at(whereabouts(history.portions[position]), second) == place
+    }
+}
+
+spec fn is_true_visit(history: History, visit: Visit) -> Bool {
+  was_in(history, visit.portion, visit.place, visit.from, visit.until)
+    and visit.warm_seconds == count_warm_in(history.logs, visit.place, visit.from, visit.until)
+}
+
+// For all of the leg, the portion was in its place, and that was inside what it says. It has the
+// seconds in which neither was cold.
+pub spec fn is_true_leg(history: History, leg: Leg) -> Bool {
+  (own, outside) = (log_at(history.logs, leg.place), log_at(history.logs, leg.inside))
+  was_in(history, leg.portion, leg.place, leg.from, leg.until)
+    and (every second in leg.from..leg.until {
+      inside_at(stows_at(history.logs, leg.place), second) == leg.inside
+    })
+    and leg.warm_seconds == count_both_warm(own, outside, leg.from, leg.until)
+}
+
+fn History.visit(self, portion: Size, place: Int?, from: Instant, until: Instant) -> Visit {
+  Visit { portion, place, from, until, warm_seconds: @logs.warm_seconds(place, from, until) }
 }
 
 // A portion's own life in order, leaving out any stay that took no time.
-fn History.legs(self, position: Size) -> List<Leg> {
+fn History.visits(self, position: Size) -> List<Visit> {
   require position < @portions.size
-  claim result.sum(leg => leg.warm_seconds) == own_exposure(self, @portions[position])
-  claim every leg in result { leg.portion == position and is_true_leg(self, leg) }
+  claim result.sum(visit => visit.warm_seconds) == own_exposure(self, @portions[position])
+  claim every visit in result { visit.portion == position and is_true_visit(self, visit) }
 
   portion = @portions[position]
   var stays = copy portion.stays
   if portion.lost_at is some(since) { stays.push(Stay { place: none, since }) }
 
-  var legs = List<Leg>(), end = portion.ends else @now
+  var visits = List<Visit>(), end = portion.ends else @now
   for at, stay in reverse stays {
-    invariant legs.sum(leg => leg.warm_seconds)
+    invariant visits.sum(visit => visit.warm_seconds)
         + count_exposed(@logs, stays[..at], portion.starts, end)
       == own_exposure(self, portion)
-    invariant every leg in legs { leg.portion == position and is_true_leg(self, leg) }
+    invariant every visit in visits { visit.portion == position and is_true_visit(self, visit) }
     invariant every second in portion.starts..end {
       place_at(stays, second) == place_at(stays[..at], second)
     }
 
     proof latest_stay_decides(@logs, stays[..at + 1], portion.starts, end)
     from = max(portion.starts, stay.since)
-    if from < end { legs.push(@leg(position, stay.place, from, end)) }
+    if from < end { visits.push(@visit(position, stay.place, from, end)) }
     end = min(end, stay.since)
   }
 
   proof unrecorded_time_is_warm(@logs, stays[..0], portion.starts, end)
-  if portion.starts < end { legs.push(@leg(position, none, portion.starts, end)) }
+  if portion.starts < end { visits.push(@visit(position, none, portion.starts, end)) }
+  visits.reverse()
+  visits
+}
+
+// A portion's visits, divided wherever its bag was moved.
+fn History.legs(self, position: Size) -> List<Leg> {
+  require position < @portions.size
+  claim result.sum(leg => leg.warm_seconds) == own_exposure(self, @portions[position])
+  claim every leg in result { leg.portion == position and is_true_leg(self, leg) }
+
+  var legs = List<Leg>()
+  for visit in @visits(position) { legs.append(@legs_of(visit)) }
+  legs
+}
+
+fn History.legs_of(self, visit: Visit) -> List<Leg> {
+  proved require is_true_visit(self, visit)
+  claim result.sum(leg => leg.warm_seconds) == visit.warm_seconds
+  claim every leg in result { leg.portion == visit.portion and is_true_leg(self, leg) }
+
+  var legs = List<Leg>(), end = visit.until
+  while visit.from < end {
+    Spell { inside, from, until } = @logs.last_spell(visit.place, visit.from, end)
+    warm_seconds = @logs.warm_seconds(visit.place, from, until)
+    legs.push(Leg { portion: visit.portion, place: visit.place, inside, from, until, warm_seconds })
+    end = from
+  }
+
   legs.reverse()
   legs
 }
@@ -136,7 +188,7 @@ pub fn History.exposures(self) -> List<Int> {
   var used = List<Int>()
   for at, portion in @portions {
     inherited = if worst_source(portion.sources, used) is some(source) { used[source] } else { 0 }
-    used.push(inherited + @legs(at).sum(leg => leg.warm_seconds))
+    used.push(inherited + @visits(at).sum(visit => visit.warm_seconds))
   }
 
   used

@@ -7,7 +7,7 @@ import server/http
 import server/verbs { Verbs }
 import ./access { Viewer }
 import ./allowance { Allowance }
-import ./cooling { count_in }
+import ./cooling { Condition, count_while_warm }
 import ./exposure { History, Leg }
 import ./places { Place }
 import ./times
@@ -26,6 +26,8 @@ data LegView is Json {
   portion_id: Int,
   place_id: Int?,
   place_name: Text?,
+  inside_id: Int?,
+  inside_name: Text?,
   from: Moment,
   until: Moment,
   warm_seconds: Int,
@@ -45,7 +47,8 @@ fn show_portion(viewer: Viewer, edit tx: Tx, id: Int) -> PortionWithLegs {
   at = tracked.standings.find_where(portion => portion.id == id) else panic("it was just found")
   trail = tracked.history.trail(at)
 
-  place_ids = Set.of(trail.filter_map(leg => leg.place)).keys()
+  place_ids =
+    Set.of(trail.filter_map(leg => leg.place) + trail.filter_map(leg => leg.inside)).keys()
   visited = tx.all<Place>("select * from {access.places()} where id = any({place_ids})")
   names = Map.of(visited, place => (place.id.value, copy place.name))
 
@@ -57,6 +60,8 @@ fn show_portion(viewer: Viewer, edit tx: Tx, id: Int) -> PortionWithLegs {
       portion_id: tracked.standings[leg.portion].id,
       place_id: leg.place,
       place_name: if leg.place is some(place) { names.get(place) } else { none },
+      inside_id: leg.inside,
+      inside_name: if leg.inside is some(place) { names.get(place) } else { none },
       from: times.moment(leg.from),
       until: times.moment(leg.until),
       warm_seconds: leg.warm_seconds,
@@ -69,27 +74,37 @@ fn show_portion(viewer: Viewer, edit tx: Tx, id: Int) -> PortionWithLegs {
   PortionWithLegs { portion: Flat(tracked.standings[at].view()), legs }
 }
 
+// Whether the leg's place, or the one that it was inside, was in this condition while the other
+// wasn't cold.
+spec fn was_warm_for(history: History, leg: Leg, wanted: Condition) -> Bool {
+  (own, outside) = (log_at(history.logs, leg.place), log_at(history.logs, leg.inside))
+  count_while_warm(own, wanted, outside, leg.from, leg.until) > 0
+    or (leg.inside is not none and count_while_warm(outside, wanted, own, leg.from, leg.until) > 0)
+}
+
 fn causes(history: History, leg: Leg) -> List<Cause> {
-  // A cause is listed exactly if it held for some of the leg.
-  spec log = log_at(history.logs, leg.place)
+  // A cause is listed exactly if it held for some of the leg's warm seconds.
   claim if leg.place is none {
     result == [:no_location]
   } else {
     not result.has(:no_location)
-      and result.has(:no_cooling) == (count_in(log, :no_cooling, leg.from, leg.until) > 0)
-      and result.has(:cooler_failed) == (count_in(log, :cooler_failed, leg.from, leg.until) > 0)
-      and result.has(:packs_worn_out) == (count_in(log, :packs_worn_out, leg.from, leg.until) > 0)
+      and result.has(:no_cooling) == was_warm_for(history, leg, :no_cooling)
+      and result.has(:cooler_failed) == was_warm_for(history, leg, :cooler_failed)
+      and result.has(:packs_worn_out) == was_warm_for(history, leg, :packs_worn_out)
   }
 
   if leg.place is none { return [:no_location] }
-  cooling.Condition.all
-    .filter(
-      condition => history.logs.timeline(leg.place).seconds_in(condition, leg.from, leg.until) > 0
-    )
+  (own, outside) = (history.logs.timeline(leg.place), history.logs.timeline(leg.inside))
+  Condition.all
+    .filter(condition => {
+      own.seconds_while_warm(condition, outside, leg.from, leg.until) > 0
+        or (leg.inside is not none
+          and outside.seconds_while_warm(condition, own, leg.from, leg.until) > 0)
+    })
     .filter_map(cause_of)
 }
 
-table cause_of(condition: cooling.Condition) -> Cause? {
+table cause_of(condition: Condition) -> Cause? {
   :cold           => none
   :no_cooling     => :no_cooling
   :cooler_failed  => :cooler_failed

@@ -1,6 +1,6 @@
 // Helpers for the tests that run the real server beside an empty database, on a simulated network
 // and clock.
-import json
+import json { Json }
 import server/db { Schema }
 import server/scenarios { Reply, TestClient, as_user, checkpoint, move_clock }
 import server/test_db
@@ -128,6 +128,24 @@ pub data PackedBag {
 }
 
 pub fn PackedBag.shown(self) -> Reply { @sam.get("/portions/{@goods}") }
+
+data ShownLeg is Json {
+  place_name: Text = "nowhere",
+  inside_name: Text = "nothing",
+  from: Moment,
+  until: Moment,
+  warm_seconds: Int,
+  causes: List<Text>,
+}
+
+// Each leg's places, minutes, warm seconds and causes.
+pub fn legs_in(reply: Reply) -> List<Text> {
+  json.decode<List<ShownLeg>>(reply.json_at("legs")).map(leg => {
+    (from, until) = ((leg.from - time_at(0)).seconds(), (leg.until - time_at(0)).seconds())
+    warm = "{leg.warm_seconds} [{leg.causes.join(" ")}]"
+    "{leg.place_name} in {leg.inside_name}, {from / 60} to {until / 60}: {warm}"
+  })
+}
 
 // At minute 0 a bag gets its 60-minute packs, and goods with an allowance of 30 are handed into it.
 pub fn with_a_packed_bag(scene: fn(PackedBag)) {

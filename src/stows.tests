@@ -1,11 +1,12 @@
 // Bags are stowed in depots and vans.
+import json
 import tasks
 import server/db
 import server/scenarios { Reply, TestClient }
 import server/test_db
 import ./scenes {
-  PackedBag, at_minute, is_refused, mix_up, move, move_late, naming, report_outage, set_clock,
-  split_up, stow, time_at, with_a_packed_bag,
+  PackedBag, at_minute, is_refused, legs_in, mix_up, move, move_late, naming, report_outage,
+  set_clock, split_up, stow, time_at, with_a_packed_bag,
 }
 import ./trimming { Span, trim_stows }
 
@@ -92,7 +93,11 @@ test "goods stay cold in a cold depot after their bag's packs wear out" {
 
     _ = stow(it.cal, it.bag, none)
     at_minute(190)
-    expect it.shown().int_at("warm_minutes") == 10 and not it.shown().contains("inside_id")
+    expect it.shown().int_at("warm_minutes") == 10
+    expect json.parse(it.shown().body).at("inside_id").opt_int() is none
+    expect legs_in(it.shown())
+      == ["Bag in Depot, 0 to 180: 0 []", "Bag in nothing, 180 to 190: 600 [packs_worn_out]"]
+    expect it.shown().int_at("legs.0.inside_id") == it.depot
   })
 }
 
@@ -119,6 +124,7 @@ test "a van's late failure reaches goods that were delivered from a bag in it" {
     at_minute(120)
     _ = report_outage(it.cal, it.cold_van, time_at(45), time_at(75))
     expect it.shown().int_at("warm_minutes") == 15
+    expect legs_in(it.shown()) == ["Bag in Cold van, 0 to 90: 900 [cooler_failed packs_worn_out]"]
   })
 }
 
@@ -130,6 +136,36 @@ test "a stow doesn't limit when the goods can be said to have left" {
     at_minute(70)
     expect move_late(it.cal, it.goods, it.depot, time_at(50)).status() == 201
     expect it.shown().int_at("warm_minutes") == 20
+    expect legs_in(it.shown())
+      == ["Bag in Depot, 0 to 50: 0 []", "nowhere in nothing, 50 to 70: 1200 [no_location]"]
+  })
+}
+
+test "what went wrong while the other was cold isn't a cause" {
+  with_a_packed_bag(it => {
+    _ = stow(it.cal, it.bag, it.cold_van)
+    at_minute(90)
+    _ = report_outage(it.cal, it.cold_van, time_at(10), time_at(60))
+    expect legs_in(it.shown()) == ["Bag in Cold van, 0 to 90: 0 []"]
+
+    _ = report_outage(it.cal, it.bag, time_at(20), time_at(25))
+    expect legs_in(it.shown()) == ["Bag in Cold van, 0 to 90: 300 [cooler_failed]"]
+  })
+}
+
+test "a leg only ends at a stow that moves its bag" {
+  with_a_packed_bag(it => {
+    for minute, place in [none, some(it.depot), some(it.depot), some(it.plain_van)] {
+      at_minute((minute + 1) * 20)
+      _ = stow(it.cal, it.bag, place)
+    }
+
+    at_minute(90)
+    expect legs_in(it.shown()) == [
+      "Bag in nothing, 0 to 40: 0 []",
+      "Bag in Depot, 40 to 80: 0 []",
+      "Bag in Plain van, 80 to 90: 600 [no_cooling packs_worn_out]",
+    ]
   })
 }
 

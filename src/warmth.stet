@@ -127,6 +127,16 @@ pub fn Logs.timeline(self, place: Int?) -> read Timeline {
   @places.timeline(place)
 }
 
+pub fn Logs.last_spell(self, place: Int?, from: Instant, until: Instant) -> Spell {
+  require from < until
+  claim from <= result.from < until and result.until == until
+  claim every second in result.from..until {
+    inside_at(stows_at(self, place), second) == result.inside
+  }
+
+  @places.last_spell(place, from, until)
+}
+
 pub fn Logs.warm_seconds(self, place: Int?, from: Instant, until: Instant) -> Int {
   claim result == count_warm_in(self, place, from, until)
 
