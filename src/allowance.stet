@@ -1,6 +1,6 @@
 // What's left of a shipper's allowance. Time is counted in seconds, and only rounded to be shown.
 import json { Json }
-import ./cooling { Instant, Report, count_warm }
+import ./cooling { Instant, Report, count_both_warm }
 import ./timeline
 
 pub data Allowance { minutes: Int, used_seconds: Int }
@@ -8,19 +8,32 @@ pub data Allowance { minutes: Int, used_seconds: Int }
 // Goods that have used exactly their allowance are still good.
 pub fn Allowance.is_exceeded(self) -> Bool { @used_seconds > @minutes * 60 }
 
-// Whether the goods can spend this span in the carrier that has this log.
-pub fn Allowance.tolerates(self, carrier: [Report], from: Instant, until: Instant) -> Bool {
-  claim result == (@used_seconds + count_warm(carrier, from, until) <= @minutes * 60)
+// Whether the goods can spend this span in the carrier that has this log. If that's a bag in a
+// van, `outside` is the van's log, and otherwise it's empty.
+pub fn Allowance.tolerates(
+  self,
+  carrier: [Report],
+  outside: [Report],
+  from: Instant,
+  until: Instant,
+) -> Bool {
+  claim result == (@used_seconds + count_both_warm(carrier, outside, from, until) <= @minutes * 60)
 
-  @used_seconds + timeline.warm_seconds(carrier, from, until) <= @minutes * 60
+  @used_seconds + timeline.warm_seconds(carrier, from, until, outside) <= @minutes * 60
 }
 
 // A trip that's overdue can't be judged, since nobody knows how much of it is left.
 pub type Verdict = fits | needs_refrigerated_van | over_allowance | overdue
 pub Verdict is Json
 
-pub fn Allowance.verdict(self, carrier: [Report], now: Instant, due: Instant) -> Verdict {
-  spec is_too_warm = @used_seconds + count_warm(carrier, now, due) > @minutes * 60
+pub fn Allowance.verdict(
+  self,
+  carrier: [Report],
+  outside: [Report],
+  now: Instant,
+  due: Instant,
+) -> Verdict {
+  spec is_too_warm = @used_seconds + count_both_warm(carrier, outside, now, due) > @minutes * 60
   claim (result == :over_allowance) == (@used_seconds > @minutes * 60)
   claim (result == :overdue) == (now > due and @used_seconds <= @minutes * 60)
   claim if now <= due { (result == :fits) == not is_too_warm }
@@ -28,7 +41,7 @@ pub fn Allowance.verdict(self, carrier: [Report], now: Instant, due: Instant) ->
 
   if @is_exceeded() { return :over_allowance }
   if now > due { return :overdue }
-  if @tolerates(carrier, now, due) { :fits } else { :needs_refrigerated_van }
+  if @tolerates(carrier, outside, now, due) { :fits } else { :needs_refrigerated_van }
 }
 
 pub fn Allowance.used_minutes(self) -> Int {

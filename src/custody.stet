@@ -88,6 +88,7 @@ pub fn repack(
   })
 }
 
+// A trip's `stow_id` is looked up here, so a bag has to be stowed before its goods set off.
 fn add_stay(
   edit tx: Tx,
   courier: Courier,
@@ -98,9 +99,10 @@ fn add_stay(
 ) {
   tx.execute("""
     insert into {access.editable_stays(courier)}
-      (consignment_id, portion_id, place_id, since, due_at, filed_at, filed_by)
+      (consignment_id, portion_id, place_id, since, due_at, filed_at, filed_by, stow_id)
     values
       ({consignment_id}, {portion_id}, {stay.place}, {times.moment(stay.since)},
-       {stay.due.map(times.moment)}, {times.moment(now)}, {courier.id})
+       {stay.due.map(times.moment)}, {times.moment(now)}, {courier.id},
+       (select max(id) from {access.stows()} where bag_id = {stay.place} and {stay.due is not none}))
     """)
 }

@@ -235,5 +235,8 @@ pub Migrations is db.Schema {
           and not exists (select 1 from place where id = new.inside_id and kind = 'bag')
         """,
     ),
+    // A trip in a bag lasts while the stow that it set off under is the bag's last, or while
+    // there's none. So a stow ends it without touching the goods, even within the same second.
+    db.step("add_stow_id", "alter table stay add stow_id bigint references stow"),
   ]
 }

@@ -8,7 +8,7 @@ import server/owned
 import server/verbs { Verbs }
 import ./access { Dispatcher, Portions }
 import ./allowance { Verdict }
-import ./cooling { Instant }
+import ./cooling { Instant, Report }
 import ./places { Minutes }
 import ./reports
 import ./times
@@ -47,40 +47,52 @@ fn judge_next_trip(
     log = if carrier is some(outlook) { outlook.log_from(portion.now) } else { [] }
     Advice {
       portion: Flat(portion.view()),
-      verdict: portion.allowance.verdict(log, portion.now, portion.now + trip.minutes * 60),
+      verdict: portion.allowance.verdict(log, [], portion.now, portion.now + trip.minutes * 60),
     }
   })
 
   Page { items, next: page.next }
 }
 
-// Judges each portion that's on a trip on the rest of that trip, as its carrier now stands.
+// Judges each portion that's on a trip on the rest of that trip, as its carrier and what that's
+// inside now stand.
 fn judge_trips_under_way(dispatcher: Dispatcher, edit tx: Tx, paging: Paging) -> Page<Advice> {
   now = times.now(edit tx)
   rows = whereabouts(dispatcher).where("due_at is not null")
   page = page_of_standings(edit tx, dispatcher, rows, paging, now)
   items = page.items.map(portion => {
     (some(place), some(due)) = (portion.stay.place, portion.stay.due) else panic("it's on a trip")
-    logs = reports.logs(edit tx, Map.of_pairs([(place, Span { from: portion.now, until: due })]))
+    log = log_ahead(edit tx, place, portion.now, due)
+    outside = log_ahead(edit tx, portion.inside, portion.now, due)
     Advice {
       portion: Flat(portion.view()),
-      verdict: portion.allowance.verdict(logs.get(place) else [], portion.now, due),
+      verdict: portion.allowance.verdict(log, outside, portion.now, due),
     }
   })
 
   Page { items, next: page.next }
 }
 
+fn log_ahead(edit tx: Tx, place: Int?, from: Instant, until: Instant) -> List<Report> {
+  id = place else return []
+  reports.logs(edit tx, Map.of_pairs([(id, Span { from, until })])).get(id) else []
+}
+
 data Whereabouts is Row { id: Int, place_id: Int?, due_at: Moment? }
 
-// Each open portion, with its latest stay if it has one.
+// Each open portion, with its latest stay if it has one. A later stow has ended that stay's trip.
 fn whereabouts(dispatcher: Dispatcher) -> Rows<Whereabouts> {
   viewer = dispatcher.as_courier().as_viewer()
   """
-    select portion.id, latest.place_id, latest.due_at
-    from {access.portions(viewer)} left join lateral (
-      select place_id, due_at from {access.stays(viewer)}
-      where portion_id = portion.id order by id desc limit 1) as latest on true
+    select portion.id, latest.place_id,
+      case when latest.stow_id is not distinct from last_stow.id then latest.due_at end as due_at
+    from {access.portions(viewer)}
+      left join lateral (
+        select place_id, due_at, stow_id from {access.stays(viewer)}
+        where portion_id = portion.id order by id desc limit 1) as latest on true
+      left join lateral (
+        select id from {access.stows()}
+        where bag_id = latest.place_id order by id desc limit 1) as last_stow on true
     where portion.state = 'open'
     """
 }

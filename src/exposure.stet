@@ -7,8 +7,9 @@ import ./stowage { Spell, inside_at }
 import ./warmth { Logs, count_warm_in, is_warm_in, log_at, stows_at }
 
 // From `since` until its next stay, a portion is in this place, or in no recorded place. If that's
-// for a trip, `due` is when the trip should end.
-pub data Stay { place: Int?, since: Instant, due: Instant? = none }
+// for a trip, `due` is when the trip should end, and `stow_id` is the place's last stow when the
+// stay was saved. Any later one ends the trip.
+pub data Stay { place: Int?, since: Instant, due: Instant? = none, stow_id: Int? = none }
 
 // Some units that travel together. A portion ends when it's split, mixed, delivered or discarded.
 // `sources` has the positions of those that it was made from: one for a split, several for a mix,

@@ -25,6 +25,7 @@ pub data StayRow is Row {
   since: Moment,
   filed_at: Moment,
   due_at: Moment?,
+  stow_id: Int?,
 }
 
 // The lists are in the order that they were saved.
@@ -33,7 +34,7 @@ pub data Records { consignment_id: Int, rows: List<PortionRow>, stays: List<Stay
 fn StayRow.stay(self) -> Stay {
   claim result.place == @place_id and result.since == @since.seconds()
 
-  Stay { place: @place_id, since: @since.seconds(), due: @due_at?.seconds() }
+  Stay { place: @place_id, since: @since.seconds(), due: @due_at?.seconds(), stow_id: @stow_id }
 }
 
 pub spec fn stays_of(stays: [StayRow], portion_id: Int) -> [Stay] {

@@ -6,7 +6,7 @@ import server/scenarios { Reply, TestClient }
 import server/test_db
 import ./scenes {
   PackedBag, at_minute, is_refused, legs_in, mix_up, move, move_late, naming, report_outage,
-  set_clock, split_up, stow, time_at, with_a_packed_bag,
+  set_clock, set_off, split_up, stow, time_at, with_a_packed_bag,
 }
 import ./trimming { Span, trim_stows }
 
@@ -175,6 +175,43 @@ test "goods in a bag aren't in the same place as loose ones beside it" {
     expect split_up(it.cal, it.goods, [4, 6]).int_at("portions.1.inside_id") == it.depot
     expect not move(it.cal, [3], it.depot).contains("inside_id")
     expect is_refused(mix_up(it.cal, [2, 3]), "different_places")
+  })
+}
+
+test "a stow ends the trips that set off before it, even in the same second, and no others" {
+  with_a_packed_bag(it => {
+    for minute in 1..=2 {
+      at_minute(minute)
+      expect set_off(it.cal, [it.goods], it.bag, minutes: 30).contains("due_at")
+      expect scenes.admin().get("/dispatch/under-way").int_at("items.size") == 1
+      _ = stow(it.cal, it.bag, none)
+      expect not it.shown().contains("due_at")
+      expect scenes.admin().get("/dispatch/under-way").int_at("items.size") == 0
+    }
+
+    // Repacking doesn't take up a trip that has ended, or drop one that hasn't.
+    expect not split_up(it.cal, it.goods, [4, 6]).contains("due_at")
+    at_minute(5)
+    _ = set_off(it.cal, [2], it.bag, minutes: 50)
+    _ = stow(it.cal, it.bag, none)
+    _ = set_off(it.cal, [3], it.bag, minutes: 20)
+    expect mix_up(it.cal, [2, 3]).text_at("portions.0.due_at") == "{time_at(25)}"
+  })
+}
+
+test "a stow ends the trip of goods that are split as it's recorded" {
+  with_a_packed_bag(it => {
+    _ = set_off(it.cal, [it.goods], it.bag, minutes: 30)
+    (stowed, parts) = simulate(
+      only: [],
+      () => tasks.all(
+        () => stow(it.cal, it.bag, it.depot),
+        () => split_up(it.cal, it.goods, [4, 6]),
+      ),
+    )
+
+    expect stowed.status() == 200 and parts.status() == 201
+    expect not it.sam.get("/consignments/1").contains("due_at")
   })
 }
 

@@ -3,8 +3,7 @@
 //
 // Outages are reported in any order, so they're sorted and laid over the other reports' totals.
 import ./cooling {
-  Condition, Instant, Report, count_both_warm, count_in, count_warm, count_while_warm, is_out_at,
-  lasting_at,
+  Condition, Instant, Report, count_both_warm, count_in, count_while_warm, is_out_at, lasting_at,
 }
 import ./lasting { Lasting, total_of_log }
 
@@ -130,12 +129,12 @@ pub fn Timeline.warm_with(self, other: Timeline, from: Instant, until: Instant) 
   other_warm - @seconds_while_warm(:cold, other, from, until)
 }
 
-// For a log that's only asked about once. This looks ahead as well as back, and a running cooler is
-// expected to go on running.
-pub fn warm_seconds(log: [Report], from: Instant, until: Instant) -> Int {
-  claim result == count_warm(log, from, until)
+// For logs that are only asked about once. This looks ahead as well as back, and a running cooler
+// is expected to go on running. `outside` is that of the place that a bag is inside.
+pub fn warm_seconds(log: [Report], from: Instant, until: Instant, outside: [Report] = []) -> Int {
+  claim result == count_both_warm(log, outside, from, until)
 
-  max(until - from, 0) - Timeline.of(log).seconds_in(:cold, from, until)
+  Timeline.of(log).warm_with(Timeline.of(outside), from, until)
 }
 
 // ## Proofs

@@ -24,9 +24,9 @@ pub data Consignment is Json, Row {
   allowance_minutes: Int,
 }
 
-// How a portion stands at the time `now`. `stay` is its latest, and `inside` is where that place is
-// stowed now. `last_handoff` is the earliest that its goods can be said to have left. Only `track`
-// makes one.
+// How a portion stands at the time `now`. `stay` is its latest, with no `due` if a stow has ended
+// the trip, and `inside` is where that place is stowed now. `last_handoff` is the earliest that its
+// goods can be said to have left. Only `track` makes one.
 pub type Standing {
   pub readonly id: Int,
   pub readonly consignment_id: Int,
@@ -40,13 +40,21 @@ pub type Standing {
   pub readonly now: Instant,
 }
 
-spec fn is_standing_of(standing: Standing, row: PortionRow, stays: [StayRow]) -> Bool {
+spec fn is_standing_of(
+  standing: Standing,
+  row: PortionRow,
+  stays: [StayRow],
+  last_stows: Map<Int, StowRow>,
+) -> Bool {
+  last_stow = if standing.stay.place is some(place) { last_stows.get(place) } else { none }
   standing.id == row.id
     and standing.units == row.units
     and standing.state == row.state
     and standing.made_from == row.made_from
+    and standing.inside == last_stow?.inside_id
     and match stays_of(stays, row.id).last() {
-      some(latest) => standing.stay == latest
+      some(latest) => standing.stay
+        == Stay { ..latest, due: if latest.stow_id == last_stow?.id { latest.due } else { none } }
       none => standing.stay.place is none and standing.stay.due is none
     }
 }
@@ -88,7 +96,7 @@ fn track(
       and result.standings.size == records.rows.size
       and (every at, row in records.rows {
         result.standings[at].consignment_id == records.consignment_id
-          and is_standing_of(result.standings[at], row, records.stays)
+          and is_standing_of(result.standings[at], row, records.stays, last_stows)
       })
       and identical(result.history.logs, excerpt.logs)
       and are_worked_out(result.history.exposures(), result.history, records, excerpt.spans)
@@ -125,7 +133,7 @@ fn track(
       units: rows[at].units,
       state: rows[at].state,
       made_from: rows[at].made_from,
-      stay,
+      stay: if stay.stow_id == last_stow?.id { stay } else { Stay { ..stay, due: none } },
       inside: last_stow?.inside_id,
       last_handoff: last_handoffs[at],
       allowance: Allowance { minutes: consignment.allowance_minutes, used_seconds: used[at] },

@@ -65,7 +65,7 @@ fn start_trip(courier: Courier, edit tx: Tx, trip: NewTrip) -> Created<PortionVi
     (log, due) = (carrier.log_from(portion.now), portion.now + trip.minutes * 60)
 
     // Failing rolls back the portions that were already loaded.
-    if not portion.allowance.tolerates(log, portion.now, due) {
+    if not portion.allowance.tolerates(log, [], portion.now, due) {
       fail refusal(portion, timeline.warm_seconds(log, portion.now, due))
     }
 
