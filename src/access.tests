@@ -4,8 +4,8 @@ import server/access_test { Customer }
 import server/request_search
 import server/scenarios
 import ./scenes {
-  admin, mix_up, move, naming, new_account, new_bag, new_place, report_outage, set_off, split_up,
-  stow, time_at, with_long_ids, with_server,
+  admin, mix_up, move, naming, new_account, new_bag, new_place, report_outage, send_bags, set_off,
+  split_up, stow, time_at, with_long_ids, with_server,
 }
 
 with scenarios
@@ -33,6 +33,7 @@ fn set_up_shipper(name: Str) -> Customer {
   first = split_up(courier, whole, [1, 1, 1, 1, 1, 1]).int_at("portions.0.id")
   mixed = mix_up(courier, [first, first + 1]).int_at("portions.0.id")
   _ = set_off(courier, [mixed], van, minutes: 10)
+  _ = send_bags(courier, [bag, new_bag("spare bag of {name}", 30)], van, minutes: 10)
   _ = courier.post("/deliveries", naming([first + 2, first + 3]).finish())
   _ = courier.post("/discards", naming([first + 4, first + 5]).finish())
   _ = shipper.get("/portions/{mixed}")

@@ -3,7 +3,7 @@
 import server/db { Tx }
 import server/row
 import ./access { Courier }
-import ./cooling { Instant, count_warm }
+import ./cooling { Instant, count_both_warm }
 import ./exposure { Stay }
 import ./reports { Outlook }
 import ./times
@@ -19,11 +19,26 @@ pub fn arrive(edit tx: Tx, courier: Courier, portion: Standing, place: Int?) {
   add_stay(edit tx, courier, portion.consignment_id, portion.id, stay, portion.now)
 }
 
-pub fn depart(edit tx: Tx, courier: Courier, portion: Standing, carrier: Outlook, due: Instant) {
-  proved require portion.now >= carrier.now
-  proved require portion.allowance.used_seconds
-      + count_warm(carrier.log_from(portion.now), portion.now, due)
-    <= portion.allowance.minutes * 60
+// Whether the goods would still be within their allowance at the end of a trip in the carrier. If
+// that's a bag, it may be inside a van.
+pub spec fn fits(portion: Standing, carrier: Outlook, van: Outlook?, due: Int) -> Bool {
+  now = portion.now
+  now >= carrier.now
+    and now >= (van?.now else now)
+    and portion.allowance.used_seconds
+        + count_both_warm(carrier.log_from(now), reports.log_or_empty(van, now), now, due)
+      <= portion.allowance.minutes * 60
+}
+
+pub fn depart(
+  edit tx: Tx,
+  courier: Courier,
+  portion: Standing,
+  carrier: Outlook,
+  van: Outlook?,
+  due: Instant,
+) {
+  proved require fits(portion, carrier, van, due)
   claim any add_stay(_, _, _, id, stay, _) returned _ {
     id == portion.id and stay == Stay { place: carrier.place_id, since: portion.now, due }
   }

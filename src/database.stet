@@ -238,5 +238,6 @@ pub Migrations is db.Schema {
     // A trip in a bag lasts while the stow that it set off under is the bag's last, or while
     // there's none. So a stow ends it without touching the goods, even within the same second.
     db.step("add_stow_id", "alter table stay add stow_id bigint references stow"),
+    db.step("index_contents", "create index stay_by_place on stay (place_id)"),
   ]
 }

@@ -44,7 +44,7 @@ fn judge_next_trip(
 
   page = page_of_standings(edit tx, dispatcher, rows, paging, carrier?.now else clock)
   items = page.items.map(portion => {
-    log = if carrier is some(outlook) { outlook.log_from(portion.now) } else { [] }
+    log = reports.log_or_empty(carrier, portion.now)
     Advice {
       portion: Flat(portion.view()),
       verdict: portion.allowance.verdict(log, [], portion.now, portion.now + trip.minutes * 60),

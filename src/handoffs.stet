@@ -9,7 +9,7 @@ import ./access { Courier }
 import ./custody
 import ./places
 import ./times
-import ./tracking { PortionIds, PortionViews }
+import ./tracking { Ids, PortionViews }
 import ./records
 
 pub fn add_routes(edit router: http.Router<Text>) {
@@ -20,7 +20,7 @@ pub fn add_routes(edit router: http.Router<Text>) {
 
 // With no `place_id`, the goods are in no recorded place. `left_at` is when they left their last
 // place, if that was a while ago. It may be before they were split or mixed.
-data Handoff is Json { portions: PortionIds, place_id: Int? = none, left_at: Moment? = none }
+data Handoff is Json { portions: Ids, place_id: Int? = none, left_at: Moment? = none }
 
 // An arrival counts from when it's recorded. One that was backdated could give used minutes back.
 fn hand_off(courier: Courier, edit tx: Tx, handoff: Handoff) -> Created<PortionViews> {
@@ -60,7 +60,7 @@ fn hand_off(courier: Courier, edit tx: Tx, handoff: Handoff) -> Created<PortionV
   Created(tracking.views(edit tx, courier, handoff.portions, now))
 }
 
-data Ending is Json { portions: PortionIds }
+data Ending is Json { portions: Ids }
 
 fn deliver(courier: Courier, edit tx: Tx, ending: Ending) -> Created<PortionViews> {
   Created(end_all(edit tx, courier, ending.portions, :delivered))

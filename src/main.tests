@@ -47,6 +47,8 @@ test "every id that names nothing is a 404" {
       ("/handoffs", `{"portions":[1,9],"place_id":1}`),
       ("/trips", `{"portions":[1],"carrier_id":9,"minutes":5}`),
       ("/trips", `{"portions":[1,9],"carrier_id":1,"minutes":5}`),
+      ("/trips", `{"bags":[2],"carrier_id":9,"minutes":5}`),
+      ("/trips", `{"bags":[2,9],"carrier_id":1,"minutes":5}`),
       ("/splits", `{"portion":9,"units":[1,1]}`),
       ("/mixes", `{"portions":[1,9]}`),
       ("/deliveries", `{"portions":[1,9]}`),

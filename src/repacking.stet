@@ -8,7 +8,7 @@ import ./access { Courier }
 import ./consignments { Units }
 import ./custody
 import ./times
-import ./tracking { PortionIds, PortionViews }
+import ./tracking { Ids, PortionViews }
 
 pub fn add_routes(edit router: http.Router<Text>) {
   router.change("POST /splits", split)
@@ -33,7 +33,7 @@ fn split(courier: Courier, edit tx: Tx, request: Split) -> Created<PortionViews>
   Created(tracking.views(edit tx, courier, parts, now))
 }
 
-data Mix is Json { portions: PortionIds }
+data Mix is Json { portions: Ids }
 
 fn mix(courier: Courier, edit tx: Tx, request: Mix) -> Created<PortionViews> {
   if request.portions.size < 2 {

@@ -130,6 +130,13 @@ pub fn Outlook.log_from(self, second: Instant) -> [Report] {
   @log
 }
 
+// No place at all has no cooling.
+pub fn log_or_empty(outlook: Outlook?, second: Instant) -> [Report] {
+  proved require second >= (outlook?.now else second)
+
+  if outlook is some(place) { place.log_from(second) } else { [] }
+}
+
 // If the clock has been set back, the outlook's `now` waits at the time of the latest report.
 pub fn outlook(edit tx: Tx, place_id: Int, now: Instant) -> Outlook {
   claim if succeeds { result.place_id == place_id and result.now >= now }

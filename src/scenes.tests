@@ -112,6 +112,17 @@ pub fn set_off(courier: TestClient, portions: List<Int>, carrier: Int, minutes: 
   )
 }
 
+pub fn send_bags(
+  courier: TestClient,
+  bags: List<Int>,
+  van: Int?,
+  minutes: Int,
+  portions: List<Int>? = none,
+) -> Reply {
+  body = json.object().put("bags", bags).put("portions", portions).put("carrier_id", van)
+  courier.post("/trips", body.put("minutes", minutes).finish())
+}
+
 pub fn is_refused(reply: Reply, code: Str) -> Bool {
   reply.status() == 409 and reply.text_at("code") == code
 }

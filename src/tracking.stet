@@ -204,8 +204,10 @@ fn read_logs(edit tx: Tx, batch: [Records], clock: Instant) -> Excerpt {
 
 // ## Portions that a request names
 
-pub type PortionIds = List<Int>
-  where 1 <= it.size <= 500 and Set.of(it).size == it.size, "must have 1 to 500 different ids"
+pub const max_ids = 500
+
+pub type Ids = List<Int>
+  where 1 <= it.size <= max_ids and Set.of(it).size == it.size, "must have 1 to 500 different ids"
 
 // A request's consignments can have 5 million stays, which wouldn't fit in its memory at once.
 const stays_in_a_batch = 500_000
@@ -269,6 +271,25 @@ pub fn open_portions(edit tx: Tx, courier: Courier, ids: [Int], clock: Instant) 
   }
 
   found
+}
+
+// The ids of the open portions that are in these places, lowest first.
+pub fn open_in(
+  edit tx: Tx,
+  courier: Courier,
+  places: [Int],
+  except: [Int],
+  limit: Int,
+) -> List<Int> {
+  viewer = courier.as_viewer()
+  tx.all<Int>("""
+    select id from {access.portions(viewer)}
+    where state = 'open' and id <> all({except})
+      and id in (select portion_id from {access.stays(viewer)} where place_id = any({places}))
+      and (select place_id from {access.stays(viewer)}
+           where portion_id = portion.id order by id desc limit 1) = any({places})
+    order by id limit {limit}
+    """)
 }
 
 // ## Replies

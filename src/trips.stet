@@ -1,78 +1,217 @@
-// A trip puts portions in a van or a bag, and sets off now. It's refused unless all of them can
-// tolerate it.
+// A trip puts portions in a van or a bag, or bags in a van, and sets off now. It's refused unless
+// all of its goods can tolerate it.
 import error
 import json { Json }
 import server/db { Tx }
 import server/http { Created }
 import server/verbs { Verbs }
 import ./access { Courier }
-import ./cooling { count_warm }
-import ./custody
+import ./cooling { Instant }
+import ./custody { fits }
 import ./places { Minutes }
 import ./reports { Outlook }
+import ./stowage { Stow }
+import ./stows
 import ./timeline
 import ./times
-import ./tracking { PortionIds, PortionViews, Standing }
+import ./tracking { Ids, PortionViews, Standing, max_ids }
 
 pub fn add_routes(edit router: http.Router<Text>) { router.change("POST /trips", start_trip) }
 
-data NewTrip is Json { portions: PortionIds, carrier_id: Int, minutes: Minutes }
-
-// Whether the goods would still be within their allowance at the end of the trip.
-spec fn fits(portion: Standing, carrier: Outlook, minutes: Int) -> Bool {
-  portion.now >= carrier.now
-    and portion.allowance.used_seconds
-        + count_warm(carrier.log_from(portion.now), portion.now, portion.now + minutes * 60)
-      <= portion.allowance.minutes * 60
+// The `portions` ride loose in the carrier, and any others that are in the `bags` stay in them.
+data NewTrip is Json {
+  portions: Ids? = none,
+  bags: Ids? = none,
+  carrier_id: Int? = none,
+  minutes: Minutes,
 }
 
 fn start_trip(courier: Courier, edit tx: Tx, trip: NewTrip) -> Created<PortionViews> {
-  // It looks up the carrier and the portions that were asked for.
-  claim before places.carrier_outlook(_, id, _) { id == trip.carrier_id }
-  claim before tracking.open_portions(_, _, ids, _) { ids == trip.portions }
+  spec loose = trip.portions else []
+  spec bag_ids = trip.bags else []
 
-  // Nothing sets off but those, in that carrier and for that long, and only if it fits.
-  claim before custody.depart(_, _, portion, carrier, due) {
-    trip.portions.has(portion.id)
-      and carrier.place_id == trip.carrier_id
-      and due == portion.now + trip.minutes * 60
-      and fits(portion, carrier, trip.minutes)
+  // It looks up the carrier and the goods that were asked for.
+  claim before places.carrier_outlook(_, id, _) { trip.carrier_id == id }
+  claim before tracking.open_in(_, _, in_places, except, _) {
+    in_places == bag_ids and except == loose
+  }
+
+  claim before tracking.open_portions(_, _, ids, _) {
+    if trip.bags is none {
+      ids == loose
+    } else {
+      any tracking.open_in(_, _, _, _, _) returned bagged { ids == loose + bagged }
+    }
+  }
+
+  // Nothing sets off unless it fits, for that long. It's judged on the carrier alone if it rides
+  // loose, and otherwise on its own bag and the van that this has been stowed in.
+  claim before custody.depart(_, _, portion, place, van, due) {
+    due == portion.now + trip.minutes * 60
+      and fits(portion, place, van, due)
+      and if loose.has(portion.id) {
+        trip.carrier_id == place.place_id and van is none
+      } else {
+        portion.stay.place == place.place_id
+          and bag_ids.has(place.place_id)
+          and van?.place_id == trip.carrier_id
+          and any stows.file(_, _, bag, stow, _) returned _ {
+            bag == place.place_id and stow.inside == trip.carrier_id and stow.since <= portion.now
+          }
+      }
+  }
+
+  claim before stows.file(_, _, bag, stow, _) {
+    bag_ids.has(bag) and stow.inside == trip.carrier_id
   }
 
   // A trip that's accepted leaves nothing behind.
   claim if succeeds {
-    every id in trip.portions {
-      any custody.depart(_, _, portion, _, _) returned _ { portion.id == id }
-    }
-  }
-
-  // Unless a lookup or the database fails, it's only refused for a portion that doesn't fit.
-  claim if fails {
-    times.now failed _
-      or places.carrier_outlook failed _
-      or tracking.open_portions failed _
-      or tracking.views failed _
-      or any places.carrier_outlook(_, _, _) returned carrier {
-        any tracking.open_portions(_, _, _, _) returned portions {
-          any portion in portions { not fits(portion, carrier, trip.minutes) }
+    (every id in loose {
+      any custody.depart(_, _, portion, _, _, _) returned _ { portion.id == id }
+    })
+      and (every id in bag_ids {
+        any stows.file(_, _, bag, _, _) returned _ { bag == id }
+      })
+      and (trip.bags is none or any tracking.open_in(_, _, _, _, _) returned bagged {
+        every id in bagged {
+          any custody.depart(_, _, portion, _, _, _) returned _ { portion.id == id }
         }
-      }
+      })
   }
 
+  // Unless a check, a lookup or the database fails, it's only refused for goods that don't fit.
+  claim if fails {
+    check_fields failed _
+      or times.now failed _
+      or places.carrier_outlook failed _
+      or check_carrier failed _
+      or find_bags failed _
+      or goods_on failed _
+      or tracking.open_portions failed _
+      or send failed _
+      or tracking.views failed _
+  }
+
+  check_fields(trip)
   clock = times.now(edit tx)
-  carrier = places.carrier_outlook(edit tx, trip.carrier_id, clock)
-  for portion in tracking.open_portions(edit tx, courier, trip.portions, carrier.now) {
-    (log, due) = (carrier.log_from(portion.now), portion.now + trip.minutes * 60)
+  carrier = trip.carrier_id.map(id => places.carrier_outlook(edit tx, id, clock))
+  check_carrier(edit tx, trip)
+  (bags, earliest) = find_bags(edit tx, trip.bags else [], carrier?.now else clock)
 
-    // Failing rolls back the portions that were already loaded.
-    if not portion.allowance.tolerates(log, [], portion.now, due) {
-      fail refusal(portion, timeline.warm_seconds(log, portion.now, due))
-    }
+  ids = goods_on(edit tx, courier, trip)
+  var now = earliest, portions = tracking.open_portions(edit tx, courier, ids, now)
 
-    custody.depart(edit tx, courier, portion, carrier, due)
+  // A consignment can be ahead of the clock, and a stow mustn't reach back into its past.
+  latest = portions.map(portion => portion.now).max() else now
+  if trip.bags is not none and latest > now {
+    now = latest
+    portions = tracking.open_portions(edit tx, courier, ids, now)
   }
 
-  Created(tracking.views(edit tx, courier, trip.portions, carrier.now))
+  // A refusal rolls back these stows, and the portions that were already loaded.
+  for bag in trip.bags else [] {
+    stows.file(edit tx, courier, bag, Stow { inside: trip.carrier_id, since: now }, now)
+  }
+
+  for portion in portions {
+    if (trip.portions else []).has(portion.id) {
+      send(edit tx, courier, portion, carrier else panic("it was checked"), none, trip.minutes)
+    } else {
+      bag = bags.first_where(bag => portion.stay.place == bag.place_id)
+        else panic("it was found in one")
+      send(edit tx, courier, portion, bag, carrier, trip.minutes)
+    }
+  }
+
+  Created(tracking.views(edit tx, courier, ids, now))
+}
+
+fn check_fields(trip: NewTrip) {
+  claim fails == if trip.portions is none { trip.bags is none } else { trip.carrier_id is none }
+
+  if trip.portions is none and trip.bags is none {
+    fail error.with_field(error.bad_request("is needed if there are no `bags`"), "portions")
+  }
+
+  if trip.portions is not none and trip.carrier_id is none {
+    fail error.with_field(error.bad_request("is needed for `portions`"), "carrier_id")
+  }
+}
+
+fn check_carrier(edit tx: Tx, trip: NewTrip) {
+  claim if fails {
+    stows.inside failed _
+      or (trip.bags is not none and places.check_holds_bags failed _)
+      or any stows.inside(_, id) returned inside { trip.carrier_id == id and inside is not none }
+  }
+
+  id = trip.carrier_id else return
+  if trip.bags is not none { return places.check_holds_bags(edit tx, id) }
+  if stows.inside(edit tx, id) is some(place) {
+    fail error.conflict("bag {id} is stowed in place {place}", code: "bag_is_stowed")
+  }
+}
+
+// The bags' outlooks, and the earliest that they can set off. That's only after `clock` if the
+// clock has been set back.
+fn find_bags(edit tx: Tx, ids: [Int], clock: Instant) -> (List<Outlook>, Instant) {
+  claim if succeeds {
+    result.1 >= clock and every bag in result.0 { ids.has(bag.place_id) and bag.now <= result.1 }
+  }
+
+  claim if fails {
+    places.find_bag failed _ or stows.last_time failed _ or reports.outlook failed _
+  }
+
+  var bags = List<Outlook>(), now = clock
+  for id in ids {
+    _ = places.find_bag(edit tx, id)
+    bag = reports.outlook(edit tx, id, clock)
+    now = max(max(now, bag.now), stows.last_time(edit tx, id) else now)
+    bags.push(bag)
+  }
+
+  (bags, now)
+}
+
+// The ids of the portions that are named, and then those of the others in the bags.
+fn goods_on(edit tx: Tx, courier: Courier, trip: NewTrip) -> List<Int> {
+  claim if fails {
+    tracking.open_in failed _ or any tracking.open_in(_, _, _, _, _) returned bagged {
+      (trip.portions else []).size + bagged.size > 500
+    }
+  }
+
+  named = trip.portions else []
+  bags = trip.bags else return named
+  ids = named + tracking.open_in(edit tx, courier, bags, except: named, limit: max_ids + 1)
+  if ids.size > max_ids {
+    fail error.conflict("a trip can take up to {max_ids} portions", code: "too_many_portions")
+  }
+
+  ids
+}
+
+// `place` is where the goods ride, and `van` is what that's inside.
+fn send(
+  edit tx: Tx,
+  courier: Courier,
+  portion: Standing,
+  place: Outlook,
+  van: Outlook?,
+  minutes: Minutes,
+) {
+  proved require portion.now >= place.now and portion.now >= (van?.now else portion.now)
+  claim fails == not fits(portion, place, van, portion.now + minutes * 60)
+
+  (now, due) = (portion.now, portion.now + minutes * 60)
+  (log, outside) = (place.log_from(now), reports.log_or_empty(van, now))
+  if not portion.allowance.tolerates(log, outside, now, due) {
+    fail refusal(portion, timeline.warm_seconds(log, now, due, outside))
+  }
+
+  custody.depart(edit tx, courier, portion, place, van, due)
 }
 
 fn refusal(portion: Standing, warm_seconds: Int) -> error.Error {
