@@ -175,3 +175,38 @@ test "goods that are handed into a bag as it sets off either hold it back or are
     }
   })
 }
+
+// ## What dispatchers are told
+
+fn verdicts(query: Str) -> List<Text> {
+  reply = admin().get("/dispatch/next-trip?{query}")
+  List.filled_by(reply.int_at("items.size"), at => reply.text_at("items.{at}.verdict"))
+}
+
+test "goods in a depot's bags are listed with its loose ones, and can be judged in their bags" {
+  with_a_packed_bag(it => {
+    _ = stow(it.cal, it.bag, it.depot)
+    _ = move(it.cal, [ship(it.sam, units: 1, allowance: 30)], it.depot)
+    at_minute(30)
+    (asked, needs) = ("place_id={it.depot}&carrier_id={it.plain_van}", "needs_refrigerated_van")
+    expect verdicts("{asked}&minutes=60") == [needs, needs]
+    expect verdicts("{asked}&minutes=60&in_bags=false") == [needs, needs]
+    expect verdicts("{asked}&minutes=60&in_bags=true") == ["fits", needs]
+    expect verdicts("{asked}&minutes=61&in_bags=true") == [needs, needs]
+    expect verdicts("minutes=60&in_bags=true") == ["fits", needs]
+    expect verdicts("minutes=5&place_id={it.bag}") == ["fits"]
+    expect verdicts("minutes=5&place_id={it.cold_van}") == []
+  })
+}
+
+test "a stowed bag as the next trip's carrier is judged on its own packs, and can't take bags" {
+  with_a_packed_bag(it => {
+    _ = stow(it.cal, it.bag, it.depot)
+    at_minute(30)
+    expect verdicts("carrier_id={it.bag}&minutes=60") == ["fits"]
+    expect verdicts("carrier_id={it.bag}&minutes=61") == ["needs_refrigerated_van"]
+    path = "/dispatch/next-trip?minutes=5&in_bags=true"
+    expect is_refused(admin().get("{path}&carrier_id={it.bag}"), "bag_in_bag")
+    expect is_refused(admin().get("{path}&carrier_id={it.depot}"), "not_a_carrier")
+  })
+}

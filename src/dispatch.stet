@@ -23,8 +23,14 @@ pub fn add_routes(edit router: http.Router<Text>) {
 type Paging = owned.Wanted<100>
 data Advice is Json { portion: Flat<PortionView>, verdict: Verdict }
 
-// With no `carrier_id`, the trip has no cooling. `place_id` picks the portions that are there now.
-data NextTrip is http.Query { minutes: Minutes, carrier_id: Int? = none, place_id: Int? = none }
+// With no `carrier_id`, the trip has no cooling. `place_id` picks the portions that are there now,
+// loose or in a bag. With `in_bags`, those that are in a bag would stay in it.
+data NextTrip is http.Query {
+  minutes: Minutes,
+  carrier_id: Int? = none,
+  place_id: Int? = none,
+  in_bags: Bool = false,
+}
 
 // Judges each open portion on a trip that would set off now.
 fn judge_next_trip(
@@ -35,20 +41,31 @@ fn judge_next_trip(
 ) -> Page<Advice> {
   clock = times.now(edit tx)
   carrier = trip.carrier_id.map(id => places.carrier_outlook(edit tx, id, clock))
+  if trip.in_bags and trip.carrier_id is some(id) { places.check_holds_bags(edit tx, id) }
 
   var rows = whereabouts(dispatcher)
   if trip.place_id is some(id) {
     _ = places.find(edit tx, id)
-    rows = rows.where("place_id = {id}")
+    rows = rows.where("(place_id = {id} or inside_id = {id})")
   }
 
   page = page_of_standings(edit tx, dispatcher, rows, paging, carrier?.now else clock)
+  bags = if trip.in_bags {
+    places.bags_among(edit tx, page.items.filter_map(portion => portion.stay.place))
+  } else {
+    []
+  }
+
   items = page.items.map(portion => {
-    log = reports.log_or_empty(carrier, portion.now)
-    Advice {
-      portion: Flat(portion.view()),
-      verdict: portion.allowance.verdict(log, [], portion.now, portion.now + trip.minutes * 60),
+    (now, due) = (portion.now, portion.now + trip.minutes * 60)
+    log = reports.log_or_empty(carrier, now)
+    verdict = if portion.stay.place is some(bag) and bags.has(bag) {
+      portion.allowance.verdict(log_ahead(edit tx, bag, now, due), log, now, due)
+    } else {
+      portion.allowance.verdict(log, [], now, due)
     }
+
+    Advice { portion: Flat(portion.view()), verdict }
   })
 
   Page { items, next: page.next }
@@ -78,20 +95,20 @@ fn log_ahead(edit tx: Tx, place: Int?, from: Instant, until: Instant) -> List<Re
   reports.logs(edit tx, Map.of_pairs([(id, Span { from, until })])).get(id) else []
 }
 
-data Whereabouts is Row { id: Int, place_id: Int?, due_at: Moment? }
+data Whereabouts is Row { id: Int, place_id: Int?, inside_id: Int?, due_at: Moment? }
 
 // Each open portion, with its latest stay if it has one. A later stow has ended that stay's trip.
 fn whereabouts(dispatcher: Dispatcher) -> Rows<Whereabouts> {
   viewer = dispatcher.as_courier().as_viewer()
   """
-    select portion.id, latest.place_id,
+    select portion.id, latest.place_id, last_stow.inside_id,
       case when latest.stow_id is not distinct from last_stow.id then latest.due_at end as due_at
     from {access.portions(viewer)}
       left join lateral (
         select place_id, due_at, stow_id from {access.stays(viewer)}
         where portion_id = portion.id order by id desc limit 1) as latest on true
       left join lateral (
-        select id from {access.stows()}
+        select id, inside_id from {access.stows()}
         where bag_id = latest.place_id order by id desc limit 1) as last_stow on true
     where portion.state = 'open'
     """

@@ -73,6 +73,10 @@ pub fn find_bag(edit tx: Tx, id: Int) -> Place {
   place
 }
 
+pub fn bags_among(edit tx: Tx, ids: [Int]) -> List<Int> {
+  tx.all<Int>("select id from {access.places()} where id = any({ids}) and kind = {Kind.bag}")
+}
+
 // Fails unless a bag can be stowed in this place.
 pub fn check_holds_bags(edit tx: Tx, id: Int) {
   if find(edit tx, id).kind == :bag {
