@@ -54,7 +54,7 @@ fn set_up_shipper(name: Str) -> Customer {
 // This finds each route by itself, including any that are added later.
 test "each route keeps shippers apart" {
   set_time_limit(5m)
-  access_test.run(with_server, set_up_shipper)
+  access_test.run(with_long_ids, set_up_shipper)
 }
 
 test "no request makes the server panic, or break one of the database's rules" (seed: sim.Seed) {
