@@ -4,7 +4,7 @@ import json { Json }
 import server/scenarios { Reply, TestClient }
 import ./scenes {
   fail_cooler, is_refused, load_packs, mix_up, naming, new_account, new_bag, new_place,
-  report_outage, set_clock, set_off, ship, split_up, time_at, with_server,
+  report_outage, send_bags, set_clock, set_off, ship, split_up, stow, time_at, with_server,
 }
 
 with scenarios
@@ -16,9 +16,10 @@ const allowances = [9, 3]
 const pack_minutes = 2
 
 // In the order that the scene adds them.
-type Spot = fridge | cold_van | bag | plain_van
-const spot_names: List<Text> = ["Fridge", "Cold van", "Bag", "Plain van"]
+type Spot = fridge | cold_van | bag | plain_van | other_bag
+const spot_names: List<Text> = ["Fridge", "Cold van", "Bag", "Plain van", "Other bag"]
 fn Spot.id(self) -> Int { Int(self) + 1 }
+fn Spot.is_bag(self) -> Bool { self is :bag | :other_bag }
 
 type Cooling = running | packs(seconds_left: Int) | failed | absent
 
@@ -49,13 +50,17 @@ fn Goods.is_open(self) -> Bool { @state == "open" }
 fn Goods.allowed_seconds(self) -> Int { allowances[@consignment - 1] * 60 }
 
 // `now` counts seconds from the start. `past` has each spot's cooling for each of them.
-// `bag_failures` has when each of the bag's failures with no end began.
+// `bag_failures` has when each of the bag's failures with no end began. `inside` has what each spot
+// is inside, `was_inside` has that for each second, and `stowed` has when each was last stowed.
 data Model {
   now: Int = 0,
   goods: List<Goods> = [],
-  cooling: List<Cooling> = [:running, :running, :absent, :absent],
+  cooling: List<Cooling> = [:running, :running, :absent, :absent, :absent],
   past: List<List<Cooling>> = [],
   bag_failures: List<Int> = [],
+  inside: List<Spot?> = [none, none, none, none, none],
+  was_inside: List<List<Spot?>> = [],
+  stowed: List<Int?> = [none, none, none, none, none],
 }
 
 fn Cooling.is_cold(self) -> Bool { self is :running or (self is :packs(left) and left > 0) }
@@ -66,6 +71,7 @@ fn Cooling.a_second_later(self) -> Cooling {
 
 fn Model.pass_second(edit self) {
   @past.push(@cooling)
+  @was_inside.push(@inside)
   for edit cooling in @cooling { cooling = cooling.a_second_later() }
   for edit goods in @goods {
     if goods.is_open() { goods.life.push(Second { spot: goods.spot, leg: goods.leg }) }
@@ -74,10 +80,8 @@ fn Model.pass_second(edit self) {
   @now += 1
 }
 
-// Why the goods were warm at this age, or none if they weren't.
-fn Model.cause(self, goods: Goods, age: Int) -> Cause? {
-  spot = goods.life[age].spot else return :no_location
-  match @past[goods.born + age][Int(spot)] {
+fn Cooling.cause(self) -> Cause? {
+  match self {
     :running => none
     :packs(left) => if left > 0 { none } else { :packs_worn_out }
     :failed => :cooler_failed
@@ -85,12 +89,26 @@ fn Model.cause(self, goods: Goods, age: Int) -> Cause? {
   }
 }
 
+// What the goods' spot was inside at this age.
+fn Model.outside(self, goods: Goods, age: Int) -> Spot? {
+  @was_inside[goods.born + age][Int(try goods.life[age].spot)]
+}
+
+// Why the goods were warm at this age, which is empty if they weren't.
+fn Model.causes(self, goods: Goods, age: Int) -> List<Cause> {
+  spot = goods.life[age].spot else return [:no_location]
+  cooling = @past[goods.born + age]
+  own = cooling[Int(spot)].cause() else return []
+  outside = @outside(goods, age) else return [own]
+  [own, cooling[Int(outside)].cause() else return []]
+}
+
 fn Model.warm_on(self, route: [Int]) -> Int {
   var warm = 0
   for id in route {
     goods = @goods[id - 1]
     for age in 0..goods.life.size {
-      if @cause(goods, age) is not none { warm += 1 }
+      if not @causes(goods, age).is_empty() { warm += 1 }
     }
   }
 
@@ -99,15 +117,27 @@ fn Model.warm_on(self, route: [Int]) -> Int {
 
 fn Model.warm(self, goods: Goods) -> Int { goods.routes.map(route => @warm_on(route)).max() else 0 }
 
-// The warm seconds that the goods would have after this long in the carrier, or with no cooling.
-fn Model.warm_after(self, goods: Goods, carrier: Spot?, seconds: Int) -> Int {
-  var warm = @warm(goods), cooling = carrier.map(spot => @cooling[Int(spot)]) else Cooling.absent
+// The warm seconds that the goods would have after this long in all of these spots at once.
+fn Model.warm_after(self, goods: Goods, around: [Spot?], seconds: Int) -> Int {
+  var warm = @warm(goods), coolings = around.filter_map(spot => spot.map(it => @cooling[Int(it)]))
   for _ in 0..seconds {
-    if not cooling.is_cold() { warm += 1 }
-    cooling = cooling.a_second_later()
+    if not coolings.any(cooling => cooling.is_cold()) { warm += 1 }
+    for edit cooling in coolings { cooling = cooling.a_second_later() }
   }
 
   warm
+}
+
+fn Model.inside_now(self, goods: Goods) -> Spot? { @inside[Int(try goods.spot)] }
+
+// The bag was inside nothing for the last `ago` seconds, and the trips of its goods are over.
+fn Model.put_inside(edit self, bag: Spot, place: Spot?, ago: Int) {
+  for second in max(@now - ago, 0)..@now { @was_inside[second][Int(bag)] = none }
+  @inside[Int(bag)] = place
+  @stowed[Int(bag)] = @now
+  for edit goods in @goods {
+    if goods.spot == bag { goods.due = none }
+  }
 }
 
 // Ends the sources, and returns the ids of the new portions.
@@ -141,6 +171,7 @@ data Seen is Json {
   units: Int,
   state: Text,
   place_id: Int?,
+  inside_id: Int?,
   due_at: Moment?,
   warm_minutes: Int,
   remaining_minutes: Int,
@@ -155,6 +186,7 @@ fn Model.seen(self, goods: Goods) -> Seen {
     units: goods.units,
     state: goods.state,
     place_id: if goods.is_open() { goods.spot.map(spot => spot.id()) } else { none },
+    inside_id: if goods.is_open() { @inside_now(goods).map(spot => spot.id()) } else { none },
     due_at: if goods.is_open() { goods.due.map(moment) } else { none },
     warm_minutes: (warm + 59) / 60,
     remaining_minutes: max(goods.allowed_seconds() - warm, 0) / 60,
@@ -168,6 +200,8 @@ data SeenLeg is Json {
   portion_id: Int,
   place_id: Int?,
   place_name: Text?,
+  inside_id: Int?,
+  inside_name: Text?,
   from: Moment,
   until: Moment,
   warm_seconds: Int,
@@ -180,24 +214,29 @@ fn Model.legs(self, route: [Int]) -> List<SeenLeg> {
   var legs = List<SeenLeg>(), warm = 0
   for id in route {
     goods = @goods[id - 1]
-    var from = 0, causes = List<Cause>()
+    var from = 0, warm_seconds = 0, causes = List<Cause>()
     for age, second in goods.life {
-      if @cause(goods, age) is some(cause) { causes.push(cause) }
-      if goods.life.get(age + 1) == second { continue }
-      warm += causes.size
+      (found, outside) = (@causes(goods, age), @outside(goods, age))
+      causes.extend(found)
+      if not found.is_empty() { warm_seconds += 1 }
+      if goods.life.get(age + 1) == second and @outside(goods, age + 1) == outside { continue }
+      warm += warm_seconds
       legs.push(SeenLeg {
         portion_id: id,
         place_id: second.spot.map(spot => spot.id()),
         place_name: second.spot.map(spot => copy spot_names[Int(spot)]),
+        inside_id: outside.map(spot => spot.id()),
+        inside_name: outside.map(spot => copy spot_names[Int(spot)]),
         from: moment(goods.born + from),
         until: moment(goods.born + age + 1),
-        warm_seconds: causes.size,
+        warm_seconds,
         causes: Cause.all.filter(cause => causes.has(cause)),
         remaining_minutes: max(goods.allowed_seconds() - warm, 0) / 60,
         is_over_allowance: warm > goods.allowed_seconds(),
       })
 
       from = age + 1
+      warm_seconds = 0
       causes.clear()
     }
   }
@@ -214,26 +253,31 @@ fn Model.expect_legs(self, shipper: TestClient, goods: Goods) {
   expect worst.has(json.decode<List<SeenLeg>>(reply.json_at("legs")))
 }
 
-data SeenPlace is Json { condition: Text, packs_wear_out_at: Moment? }
+data SeenPlace is Json { condition: Text, packs_wear_out_at: Moment?, inside_id: Int? }
 
 fn Model.expect_places(self, cal: TestClient) {
   expect json.decode<List<SeenPlace>>(cal.get("/places").json_at("items"))
-    == @cooling.map(cooling => SeenPlace {
-      condition: match cooling {
+    == Spot.all.map(spot => SeenPlace {
+      condition: match @cooling[Int(spot)] {
         :running => "cold"
         :packs(left) => if left > 0 { "cold" } else { "packs_worn_out" }
         :failed => "cooler_failed"
         :absent => "no_cooling"
       },
-      packs_wear_out_at: if cooling is :packs(left) { moment(@now + left) } else { none },
+      packs_wear_out_at: if @cooling[Int(spot)] is :packs(left) {
+        moment(@now + left)
+      } else {
+        none
+      },
+      inside_id: @inside[Int(spot)].map(place => place.id()),
     })
 }
 
-// The verdict on spending the time until `due` in the carrier.
-fn Model.verdict(self, goods: Goods, carrier: Spot?, due: Int) -> Text {
+// The verdict on spending the time until `due` in all of these spots at once.
+fn Model.verdict(self, goods: Goods, around: [Spot?], due: Int) -> Text {
   if @warm(goods) > goods.allowed_seconds() { return "over_allowance" }
   if due < @now { return "overdue" }
-  if @warm_after(goods, carrier, due - @now) > goods.allowed_seconds() {
+  if @warm_after(goods, around, due - @now) > goods.allowed_seconds() {
     "needs_refrigerated_van"
   } else {
     "fits"
@@ -256,27 +300,43 @@ fn advice(dee: TestClient, path: Str) -> List<(Seen, Text)> {
 type Few = Int where 0 <= it <= 7
 
 // What a dispatcher asks about the next trip.
-data Question { length: Few, carrier: Spot?, place: Spot? }
+data Question { length: Few, carrier: Spot?, place: Spot?, in_bags: Bool = false }
 
 fn Model.expect_lists(self, dee: TestClient, asked: Question) {
   open = @goods.filter(goods => goods.is_open())
   expect advice(dee, "/dispatch/under-way?") == open.filter_map(
-    goods => goods.due.map(due => (@seen(goods), @verdict(goods, goods.spot, due)))
+    goods => goods.due.map(
+      due => (@seen(goods), @verdict(goods, [goods.spot, @inside_now(goods)], due))
+    )
   )
 
   minutes = asked.length + 1
   var path = "/dispatch/next-trip?minutes={minutes}&"
   if asked.carrier is some(spot) { path.add("carrier_id={spot.id()}&") }
   if asked.place is some(spot) { path.add("place_id={spot.id()}&") }
+  if asked.in_bags { path.add("in_bags=true&") }
   if asked.carrier == :fridge {
     expect is_refused(dee.get(path), "not_a_carrier")
     return
   }
 
+  if asked.in_bags and asked.carrier is some(spot) and spot.is_bag() {
+    expect is_refused(dee.get(path), "bag_in_bag")
+    return
+  }
+
   expect advice(dee, path)
     == open
-      .filter(goods => asked.place is none or goods.spot == asked.place)
-      .map(goods => (@seen(goods), @verdict(goods, asked.carrier, @now + minutes * 60)))
+      .filter(goods => asked.place is none or [goods.spot, @inside_now(goods)].has(asked.place))
+      .map(goods => {
+        bag = if asked.in_bags and goods.spot is some(spot) and spot.is_bag() {
+          goods.spot
+        } else {
+          none
+        }
+
+        (@seen(goods), @verdict(goods, [asked.carrier, bag], @now + minutes * 60))
+      })
 }
 
 // ## Actions
@@ -311,6 +371,8 @@ type Action =
   | outage(Spot, began_ago: Few, ended_ago: Few)
   | chill(Spot)
   | late_packs(ago: Few)
+  | stow(Spot, inside: Spot?, left_ago: Few)
+  | bag_trip(Spot, and_other: Bool, loose: Picks?, carrier: Spot?, length: Few)
 
 // Expects the server to have refused for the model's reason, or to have accepted if it has none.
 fn is_accepted(reply: Reply, refusal: Str?) -> Bool {
@@ -361,18 +423,78 @@ fn Model.move(edit self, id: Int, to: Spot?, due: Int?) {
   goods.leg += 1
 }
 
-fn Model.trip_refusal(self, ids: [Int], carrier: Spot, minutes: Int) -> Str? {
-  if carrier == :fridge { return "not_a_carrier" }
-  if not @are_open(ids) { return "not_open" }
-  for id in ids {
+// The `loose` goods ride in the carrier, and the `bagged` ones in their bags in it.
+fn Model.goods_refusal(self, loose: [Int], bagged: [Int], carrier: Spot?, minutes: Int) -> Str? {
+  if not @are_open(loose) { return "not_open" }
+  for id in loose + bagged {
     goods = @goods[id - 1]
+    bag = if bagged.has(id) { goods.spot } else { none }
     if @warm(goods) > goods.allowed_seconds() { return "over_allowance" }
-    if @warm_after(goods, carrier, minutes * 60) > goods.allowed_seconds() {
+    if @warm_after(goods, [carrier, bag], minutes * 60) > goods.allowed_seconds() {
       return "trip_too_warm"
     }
   }
 
   none
+}
+
+fn Model.trip_refusal(self, ids: [Int], carrier: Spot, minutes: Int) -> Str? {
+  if carrier == :fridge { return "not_a_carrier" }
+  if @inside[Int(carrier)] is not none { return "bag_is_stowed" }
+  @goods_refusal(ids, [], carrier, minutes)
+}
+
+fn Model.bag_trip(
+  edit self,
+  cal: TestClient,
+  bags: [Spot],
+  named: List<Int>?,
+  carrier: Spot?,
+  minutes: Int,
+) {
+  reply = send_bags(cal, bags.map(bag => bag.id()), carrier.map(van => van.id()), minutes, named)
+  if named is not none and carrier is none {
+    expect reply.status() == 400
+    return
+  }
+
+  loose = named else []
+  bagged = @goods
+    .filter(goods => goods.is_open() and bags.any(bag => goods.spot == bag))
+    .map(goods => goods.id)
+    .filter(id => not loose.has(id))
+  refusal: Str? = if carrier == :fridge {
+    "not_a_carrier"
+  } else if carrier is some(spot) and spot.is_bag() {
+    "bag_in_bag"
+  } else if bags.any(bag => not bag.is_bag()) {
+    "not_a_bag"
+  } else {
+    @goods_refusal(loose, bagged, carrier, minutes)
+  }
+
+  if not is_accepted(reply, refusal) { return }
+  for bag in bags { @put_inside(bag, carrier, ago: 0) }
+  for id in loose { @move(id, carrier, due: @now + minutes * 60) }
+  for id in bagged { @move(id, @goods[id - 1].spot, due: @now + minutes * 60) }
+  @expect_shown(reply, loose + bagged)
+}
+
+fn Model.stow(edit self, cal: TestClient, bag: Spot, place: Spot?, ago: Int) {
+  refusal: Str? = if not bag.is_bag() {
+    "not_a_bag"
+  } else if place is some(spot) and spot.is_bag() {
+    "bag_in_bag"
+  } else if @stowed[Int(bag)] is some(last) and @now - ago < last {
+    "out_of_order"
+  } else {
+    none
+  }
+
+  reply = stow(cal, bag.id(), place.map(spot => spot.id()), moment(@now - ago))
+  if not is_accepted(reply, refusal) { return }
+  expect reply.status() == 200
+  @put_inside(bag, place, ago)
 }
 
 fn Model.mix(edit self, cal: TestClient, ids: List<Int>) {
@@ -467,10 +589,10 @@ fn Model.act(edit self, cal: TestClient, action: Action) {
     }
     :chill(spot) => {
       reply =
-        cal.post("/places/{spot.id()}/{if spot == :bag { "cold-packs" } else { "repair" }}", "")
+        cal.post("/places/{spot.id()}/{if spot.is_bag() { "cold-packs" } else { "repair" }}", "")
       if not is_accepted(reply, if spot == :plain_van { "no_cooler" } else { none }) { return }
       expect reply.status() == 200
-      @cooling[Int(spot)] = if spot == :bag { :packs(pack_minutes * 60) } else { :running }
+      @cooling[Int(spot)] = if spot.is_bag() { :packs(pack_minutes * 60) } else { :running }
     }
     :late_packs(ago) => {
       (since, left) = (@now - seconds(ago), pack_minutes * 60 - seconds(ago))
@@ -486,6 +608,12 @@ fn Model.act(edit self, cal: TestClient, action: Action) {
       if not is_accepted(reply, refusal) { return }
       expect reply.status() == 200
       @cooling[Int(Spot.bag)] = :packs(left)
+    }
+    :stow(spot, place, ago) => @stow(cal, spot, place, seconds(ago))
+    :bag_trip(spot, and_other, loose, carrier, length) => {
+      var bags: List<Spot> = [spot]
+      if and_other { bags.push_unique(:other_bag) }
+      @bag_trip(cal, bags, loose.map(picks => @pick(picks)), carrier, length + 1)
     }
   }
 }
@@ -523,23 +651,60 @@ test "it agrees on goods that left the cold before they were repacked" (repackin
 type News = failure(ago: Few) | outage(began_ago: Few, ended_ago: Few) | chill(ago: Few?)
 type Bulletins = List<(News, Few)> where 6 <= it.size <= 16
 
+fn News.about(self, spot: Spot) -> Action {
+  match self {
+    :failure(ago) => :failure(spot, ago)
+    :outage(began_ago, ended_ago) => :outage(spot, began_ago, ended_ago)
+    :chill(some(ago)) if spot == :bag => :late_packs(ago)
+    :chill(_) => :chill(spot)
+  }
+}
+
 // Every report is about the one place that has all the goods, so they overlap in many ways.
 test "it agrees on a place whose news comes late" (bulletins: Bulletins) {
   set_time_limit(5m)
-  is_bag = each(false, true)
-  spot: Spot = if is_bag { :bag } else { :cold_van }
+  spot = each(Spot.cold_van, Spot.bag)
   steps: List<Step> = bulletins.map(((news, pause)) => {
-    action: Action = match news {
-      :failure(ago) => :failure(spot, ago)
-      :outage(began_ago, ended_ago) => :outage(spot, began_ago, ended_ago)
-      :chill(some(ago)) if is_bag => :late_packs(ago)
-      :chill(_) => :chill(spot)
-    }
-
-    (action, pause, Question { length: pause, carrier: spot, place: none })
+    (news.about(spot), pause, Question { length: pause, carrier: spot, place: none })
   })
 
   expect_agreement(spot, steps)
+}
+
+// A stow or a trip of one of the bags that's seldom refused, then any action and a pause.
+data Journey { is_other: Bool, to: Few, left_ago: Few, length: Few?, loose: Picks?, then: Step }
+type Journeys = List<Journey> where 4 <= it.size <= 10
+
+// The goods begin in the two bags, and those keep being moved.
+test "it agrees on goods whose bags are stowed and sent off" (journeys: Journeys) {
+  set_time_limit(5m)
+  question = Question { length: 2, carrier: :plain_van, place: :fridge, in_bags: true }
+  var steps: List<Step> = [(:hand_off((1, 2, none), :other_bag, 0), 7, question)]
+  for journey in journeys {
+    bag: Spot = if journey.is_other { :other_bag } else { :bag }
+    places: List<Spot?> = [:cold_van, :plain_van, none, :fridge]
+    action: Action = if journey.length is some(length) {
+      :bag_trip(bag, journey.to > 3, journey.loose, places[journey.to % 3], length % 3)
+    } else {
+      :stow(bag, places[journey.to % 4], journey.left_ago)
+    }
+
+    steps.append([(action, 7, question), journey.then])
+  }
+
+  expect_agreement(:bag, steps)
+}
+
+// Every report is about a bag or the van that it's in, so their warm spells overlap in many ways.
+test "it agrees on a bag in a van whose news comes late" (bulletins: Bulletins) {
+  set_time_limit(5m)
+  question = Question { length: 3, carrier: :cold_van, place: :cold_van, in_bags: true }
+  var steps: List<Step> = [(:bag_trip(:bag, false, none, :cold_van, 7), 2, question)]
+  for at, (news, pause) in bulletins {
+    steps.push((news.about(if at % 2 == 0 { :cold_van } else { :bag }), pause, question))
+  }
+
+  expect_agreement(:bag, steps)
 }
 
 fn expect_agreement(first: Spot, steps: [Step]) {
@@ -548,6 +713,7 @@ fn expect_agreement(first: Spot, steps: [Step]) {
     (cal, dee) = (new_account("cal", "courier"), new_account("dee", "dispatcher"))
     _ = (new_place("Fridge", "cold_depot"), new_place("Cold van", "refrigerated_van"))
     _ = (new_bag("Bag", pack_minutes), new_place("Plain van", "plain_van"))
+    _ = new_bag("Other bag", pack_minutes)
     set_clock(moment(0))
 
     var model = Model {}, used_before = List<Int>()
