@@ -4,9 +4,7 @@
 This tries each kind of long cooling log with each shape of large load, on every route that works
 out exposure. A day's history can't be sent through the API, so it's put straight in the database.
 """
-from support import account, ids, ok, run_sql, running_servers, timed
-
-DAY = 86_400
+from support import DAY, account, at, ids, ok, run_backdated, running_servers, timed
 
 # An even second before n. Each is reported at once, and many are reported again in no order.
 OUTAGE = "case when n < 2 then 0 when n % 2 = 1 then n - 1 else 2 * (62710561 % (n / 2)) end"
@@ -29,10 +27,6 @@ LOGS = {
 
 # Consignments, the portions of each, and the stays of each portion.
 LOADS = [(1, 500, 17), (1, 1, 9_990), (500, 1, 2)]
-
-
-def at(second):
-    return f"date_trunc('second', now()) + ({second} - {DAY})::bigint * interval '1 second'"
 
 
 def add_a_day(shipper_id, van, log):
@@ -61,10 +55,7 @@ def add_a_day(shipper_id, van, log):
               from packed, generate_series(0, {stays - 1}) as n order by n)
             select string_agg(id::text, ' ') from packed""")
 
-    def switch_rules(how):
-        return [f"alter table {table} {how} trigger user" for table in ["cooling_report", "consignment", "portion", "stay"]]
-
-    lines = run_sql("; ".join(switch_rules("disable") + statements + switch_rules("enable"))).splitlines()
+    lines = run_backdated(statements).splitlines()
     return [[int(id) for id in line.split()] for line in lines]
 
 

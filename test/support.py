@@ -8,6 +8,7 @@ import urllib.error
 import urllib.request
 
 ADMIN = "the admin's token for this script"
+DAY = 86_400
 PORTS = [int(os.environ["PORT"]), int(os.environ["PORT"]) + 1]
 
 
@@ -43,6 +44,21 @@ def run_sql(statements):
     """Runs them in one transaction, and returns the rows that they select, one to a line."""
     command = ["psql", "-qXAt1", "-v", "ON_ERROR_STOP=1", "-f", "-", os.environ["DATABASE_URL"]]
     return subprocess.run(command, input=statements, stdout=subprocess.PIPE, text=True, check=True).stdout
+
+
+def at(second):
+    """SQL for this second of the day that ends now."""
+    return f"date_trunc('second', now()) + ({second} - {DAY})::bigint * interval '1 second'"
+
+
+def run_backdated(statements):
+    """Like `run_sql`, but without the rules that keep records from being dated in the past."""
+
+    def switch_rules(how):
+        tables = ["cooling_report", "stow", "consignment", "portion", "stay"]
+        return [f"alter table {table} {how} trigger user" for table in tables]
+
+    return run_sql("; ".join(switch_rules("disable") + statements + switch_rules("enable")))
 
 
 def account(role):
