@@ -3,7 +3,8 @@ import sql { Row, Rows }
 import server/db { Tx }
 import ./access { Courier, Reports }
 import ./cooling { Event, Instant, Report, condition_at, count_warm, lasting_at }
-import ./stows
+import ./stowage { Stow }
+import ./stows { StowRow }
 import ./times
 import ./trimming { Spans, reach_outside }
 import ./warmth { Logs, log_at, stows_at }
@@ -89,11 +90,13 @@ pub fn has_failed_after(edit tx: Tx, place_id: Int, second: Instant) -> Bool {
 }
 
 // All that bears on goods in some places during their `spans`. The reports were loaded for
-// `log_spans`, which also take in the places that any of those were inside.
+// `log_spans`, which also take in the places that any of those were inside. `last_stows` has
+// the last of each bag's stows, however late that is.
 pub type Excerpt {
   pub readonly spans: Spans,
   pub readonly log_spans: Spans,
   pub readonly logs: Frozen<Logs>,
+  pub readonly last_stows: Map<Int, StowRow>,
 }
   claim reach_outside(@log_spans, @spans, @logs)
 
@@ -106,16 +109,27 @@ pub fn excerpt(edit tx: Tx, take spans: Spans) -> Excerpt {
   }
 
   claim if succeeds {
+    any stows.latest(_, asked) returned found {
+      asked == result.spans.keys() and identical(found, result.last_stows)
+    }
+  }
+
+  claim if succeeds and not result.last_stows.is_empty() {
     any stows.during(_, asked) returned found {
       identical(asked, result.spans)
         and every place: Int { stows_at(result.logs, place) == (found.get(place) else []) }
     }
   }
 
-  stowed = stows.during(edit tx, spans)
+  claim if succeeds and result.last_stows.is_empty() {
+    every place: Int { stows_at(result.logs, place) == [] }
+  }
+
+  last_stows = stows.latest(edit tx, spans.keys())
+  stowed = if last_stows.is_empty() { Map<Int, List<Stow>>() } else { stows.during(edit tx, spans) }
   log_spans = trimming.with_outsides(spans, stowed)
   found = logs(edit tx, log_spans)
-  Excerpt { spans, log_spans, logs: Frozen.of(Logs.of(found, stowed)) }
+  Excerpt { spans, log_spans, logs: Frozen.of(Logs.of(found, stowed)), last_stows }
 }
 
 // As much of a place's log as it takes to say how it stands from `now` on.

@@ -65,26 +65,23 @@ pub data Tracked { consignment: Consignment, history: History, standings: List<S
 pub fn load(edit tx: Tx, viewer: Viewer, id: Int, clock: Instant) -> Tracked {
   claim if succeeds and viewer.shipper_id is some(own) { result.consignment.shipper_id == own }
 
-  claim before track(_, _, records, _, _, _) {
+  claim before track(_, _, records, _, _) {
     records.consignment_id == id
       and any read_records(_, _, _) returned read { identical(read, records) }
   }
 
   batch = [read_records(edit tx, viewer, id)]
   excerpt = read_logs(edit tx, batch, clock)
-  last_stows = stows.latest(edit tx, excerpt.spans.keys())
-  track(edit tx, viewer, batch[0], clock, excerpt, last_stows)
+  track(edit tx, viewer, batch[0], clock, excerpt)
 }
 
-// `excerpt` is from `read_logs`, for this consignment and perhaps others, and `last_stows` is for
-// the same places.
+// `excerpt` is from `read_logs`, for this consignment and perhaps others.
 fn track(
   edit tx: Tx,
   viewer: Viewer,
   records: Records,
   clock: Instant,
   excerpt: Excerpt,
-  last_stows: Map<Int, StowRow>,
 ) -> Tracked {
   proved require are_covered(records, records.now(clock), excerpt.spans)
   claim if succeeds and viewer.shipper_id is some(own) { result.consignment.shipper_id == own }
@@ -96,7 +93,7 @@ fn track(
       and result.standings.size == records.rows.size
       and (every at, row in records.rows {
         result.standings[at].consignment_id == records.consignment_id
-          and is_standing_of(result.standings[at], row, records.stays, last_stows)
+          and is_standing_of(result.standings[at], row, records.stays, excerpt.last_stows)
       })
       and identical(result.history.logs, excerpt.logs)
       and are_worked_out(result.history.exposures(), result.history, records, excerpt.spans)
@@ -126,7 +123,7 @@ fn track(
   standings = List.filled_by(rows.size, at => {
     portion = history.portions[at]
     stay = portion.stays.last() else Stay { place: none, since: portion.starts }
-    last_stow = if stay.place is some(place) { last_stows.get(place) } else { none }
+    last_stow = if stay.place is some(place) { excerpt.last_stows.get(place) } else { none }
     Standing {
       id: rows[at].id,
       consignment_id: id,
@@ -225,7 +222,7 @@ fn standings(
       and every at, standing in result { standing.id == ids[at] and standing.now >= clock }
   }
 
-  claim before track(_, _, records, _, _, _) {
+  claim before track(_, _, records, _, _) {
     any read_records(_, _, _) returned read { identical(read, records) }
   }
 
@@ -240,9 +237,8 @@ fn standings(
 
     batch = read_batch(edit tx, viewer, consignment_ids[done..], max_stays)
     excerpt = read_logs(edit tx, batch, clock)
-    last_stows = stows.latest(edit tx, excerpt.spans.keys())
     for records in batch {
-      for standing in track(edit tx, viewer, records, clock, excerpt, last_stows).standings {
+      for standing in track(edit tx, viewer, records, clock, excerpt).standings {
         if wanted.has(standing.id) { found[standing.id] = standing }
       }
     }
