@@ -54,10 +54,6 @@ pub spec fn count_in(log: [Report], wanted: Condition, from: Int, until: Int) ->
   count_in(log, wanted, from, until - 1) + Int(condition_at(log, until - 1) == wanted)
 }
 
-pub spec fn count_warm(log: [Report], from: Int, until: Int) -> Int {
-  max(until - from, 0) - count_in(log, :cold, from, until)
-}
-
 // The seconds in which one place is in this condition, and the other isn't cold.
 pub spec fn count_while_warm(
   log: [Report],

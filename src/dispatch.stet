@@ -121,6 +121,10 @@ fn page_of_standings(
   paging: Paging,
   now: Instant,
 ) -> Page<Standing> {
+  claim if succeeds {
+    every portion in result.items { portion.now >= now }
+  }
+
   page = tx.page<Whereabouts>(rows, "id", paging.page())
   ids = page.items.map(row => row.id)
   Page {

@@ -12,7 +12,7 @@ import ./lineage { are_traced_back, is_lost }
 import ./records { PortionRow, Records, StayRow, are_read_from, is_past, stays_of }
 import ./stowage { Stow, inside_at }
 import ./trimming { Spans, are_trimmed, is_within, reach_outside }
-import ./warmth { Logs, log_at, stows_at }
+import ./warmth { Logs, is_warm_in, log_at, stows_at }
 
 // ## From one read of the database to the next
 
@@ -242,7 +242,7 @@ proof fn count_never_falls(
     if second < history.now {
       place_is_kept_or_lost(after.stays, before.stays, history.now, second)
       if place_at(before.stays, second) is some(place) {
-        warm_stays_warm(log_at(later.logs, place), log_at(history.logs, place), history.now, second)
+        warm_place_stays_warm(later.logs, history.logs, history.now, place, second)
       }
     }
   }
@@ -255,6 +255,28 @@ proof fn place_is_kept_or_lost(later: [Stay], stays: [Stay], now: Int, second: I
 
   if later.size > stays.size {
     place_is_kept_or_lost(later[..later.size - 1], stays, now, second)
+  }
+}
+
+// A second in which goods were charged is never made cold, by a report or by a stow.
+proof fn warm_place_stays_warm(later: Logs, logs: Logs, now: Int, place: Int, second: Int) {
+  require are_later_logs(later, logs, now), second < now
+  claim if is_warm_in(logs, place, second) { is_warm_in(later, place, second) }
+
+  warm_stays_warm(log_at(later, place), log_at(logs, place), now, second)
+  inside_is_kept_or_lost(stows_at(later, place), stows_at(logs, place), now, second)
+  if inside_at(stows_at(logs, place), second) is some(outside) {
+    warm_stays_warm(log_at(later, outside), log_at(logs, outside), now, second)
+  }
+}
+
+proof fn inside_is_kept_or_lost(later: [Stow], stows: [Stow], now: Int, second: Int) {
+  require are_later_stows(later, stows, now), second < now
+  decreases later.size
+  claim inside_at(later, second) is none or inside_at(later, second) == inside_at(stows, second)
+
+  if later.size > stows.size {
+    inside_is_kept_or_lost(later[..later.size - 1], stows, now, second)
   }
 }
 

@@ -65,6 +65,10 @@ pub fn carrier_outlook(edit tx: Tx, id: Int, now: Instant) -> Outlook {
 }
 
 pub fn find_bag(edit tx: Tx, id: Int) -> Place {
+  claim if fails {
+    find failed _ or any find(_, _) returned place { place.kind != :bag }
+  }
+
   place = find(edit tx, id)
   if place.kind != :bag {
     fail error.conflict("place {id} isn't a bag", code: "not_a_bag")
@@ -79,6 +83,10 @@ pub fn bags_among(edit tx: Tx, ids: [Int]) -> List<Int> {
 
 // Fails unless a bag can be stowed in this place.
 pub fn check_holds_bags(edit tx: Tx, id: Int) {
+  claim if fails {
+    find failed _ or any find(_, _) returned place { place.kind == :bag }
+  }
+
   if find(edit tx, id).kind == :bag {
     fail error.conflict("place {id} is a bag, so it can't hold one", code: "bag_in_bag")
   }
@@ -281,7 +289,32 @@ fn stow_bag(
   body: http.Body,
   fields: http.Later<NewStow>,
 ) -> PlaceView {
-  new = if body.bytes.is_empty() { NewStow {} } else { fields.read() }
+  // The bag is put in that place and no other, and it was inside nothing for all the time since it
+  // left.
+  claim if succeeds {
+    any read_stow(_, _) returned new {
+      any stows.file(_, _, bag, stow, now) returned _ {
+        bag == id
+          and stow == Stow { inside: new.place_id, since: now }
+          and if new.left_at is some(left) and left.seconds() < now {
+            any stows.file(_, _, same, out, _) returned _ {
+              same == id and out == Stow { inside: none, since: left.seconds() }
+            }
+          }
+      }
+    }
+  }
+
+  claim before stows.file(_, _, bag, stow, filed) {
+    bag == id
+      and (any times.now(_) returned clock { clock <= filed })
+      and any read_stow(_, _) returned new {
+        stow == Stow { inside: new.place_id, since: filed }
+          or (stow.inside is none and new.left_at?.seconds() == stow.since and stow.since < filed)
+      }
+  }
+
+  new = read_stow(body, fields)
   bag = find_bag(edit tx, id)
   if new.place_id is some(place) { check_holds_bags(edit tx, place) }
 
@@ -298,4 +331,9 @@ fn stow_bag(
 
   stows.file(edit tx, courier, id, Stow { inside: new.place_id, since: now }, now)
   view(edit tx, bag, clock)
+}
+
+// The body may be empty.
+fn read_stow(body: http.Body, fields: http.Later<NewStow>) -> NewStow {
+  if body.bytes.is_empty() { NewStow {} } else { fields.read() }
 }

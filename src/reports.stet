@@ -2,7 +2,7 @@
 import sql { Row, Rows }
 import server/db { Tx }
 import ./access { Courier, Reports }
-import ./cooling { Event, Instant, Report, condition_at, count_warm, lasting_at }
+import ./cooling { Event, Instant, Report, condition_at, count_both_warm, lasting_at }
 import ./stowage { Stow }
 import ./stows { StowRow }
 import ./times
@@ -174,8 +174,15 @@ fn last_of(edit tx: Tx, rows: Rows<Reports>) -> ReportRow? {
   tx.one<ReportRow>("select * from {rows} order by id desc limit 1")
 }
 
-// An outlook has only the last lasting report, and gives the same answers as the whole log.
-pub proof fn last_report_is_enough(outlook: Outlook, whole: [Report], from: Int, until: Int) {
+// An outlook has only the last lasting report, and gives the same answers as the whole log. `other`
+// is the log of a van that it's inside or of a bag that's in it, or is empty.
+pub proof fn last_report_is_enough(
+  outlook: Outlook,
+  whole: [Report],
+  other: [Report],
+  from: Int,
+  until: Int,
+) {
   require outlook.log == whole.filter(report => report.event is not :outage(_)).last_items(1)
   require every report in whole {
     if report.event is :outage(ended) { ended <= outlook.now }
@@ -184,10 +191,13 @@ pub proof fn last_report_is_enough(outlook: Outlook, whole: [Report], from: Int,
   require from >= outlook.now
   decreases until - from
   claim condition_at(outlook.log, from) == condition_at(whole, from)
-  claim count_warm(outlook.log, from, until) == count_warm(whole, from, until)
+  claim count_both_warm(outlook.log, other, from, until)
+    == count_both_warm(whole, other, from, until)
+  claim count_both_warm(other, outlook.log, from, until)
+    == count_both_warm(other, whole, from, until)
 
   if from < until {
-    last_report_is_enough(outlook, whole, from, until - 1)
+    last_report_is_enough(outlook, whole, other, from, until - 1)
     outages_dont_last(whole, until - 1)
   }
 }

@@ -110,11 +110,12 @@ pub fn Timeline.seconds_while_warm(
   until: Instant,
 ) -> Int {
   claim result == count_while_warm(@log, wanted, other.log, from, until)
+  decreases until - from
 
   if until <= from { return 0 }
   (own, cold) = (@seconds_in(wanted, from, until), other.seconds_in(:cold, from, until))
   (least, most) = (max(own - cold, 0), min(own, until - from - cold))
-  if least == most { return least }
+  if least == most or until - from == 1 { return least }
 
   middle = from + (until - from) / 2
   @seconds_while_warm(wanted, other, from, middle)

@@ -252,7 +252,9 @@ fn standings(
 // Fails unless every one of them is open.
 pub fn open_portions(edit tx: Tx, courier: Courier, ids: [Int], clock: Instant) -> List<Standing> {
   claim if succeeds {
-    every portion in result { portion.state == :open }
+    result.size == ids.size and every at, portion in result {
+      portion.id == ids[at] and portion.state == :open and portion.now >= clock
+    }
   }
 
   claim if fails {

@@ -1,11 +1,11 @@
 // The proof that nothing is lost by loading only part of each place's log and of each bag's stows.
-import ./cooling { Instant, Report, count_warm, is_out_at, lasting_at }
+import ./cooling { Instant, Report, count_both_warm, is_out_at, lasting_at }
 import ./exposure {
   History, Portion, Stay, are_exposures, count_exposed, own_exposure, place_at, whereabouts,
 }
 import ./records { Records, StayRow, are_read_from, stays_of }
 import ./stowage { Stow, inside_at }
-import ./warmth { Logs, log_at, stows_at }
+import ./warmth { Logs, is_warm_in, log_at, stows_at }
 
 // The time that a place's log is wanted for, including both ends.
 pub data Span { from: Instant, until: Instant }
@@ -115,15 +115,24 @@ proof fn trimming_keeps_conditions(log: [Report], from: Int, until: Int, second:
   }
 }
 
-// The warm time that's left of a trip, for one that's due at `until`.
-pub proof fn trimming_keeps_warm_time(log: [Report], from: Int, until: Int, end: Int) {
+// The warm time that's left of a trip, for one that's due at `until`. `outside` is the log of what
+// the goods' bag is inside, or is empty.
+pub proof fn trimming_keeps_warm_time(
+  log: [Report],
+  outside: [Report],
+  from: Int,
+  until: Int,
+  end: Int,
+) {
   require end <= until
   decreases end - from
-  claim count_warm(trimmed(log, from, until), from, end) == count_warm(log, from, end)
+  claim count_both_warm(trimmed(log, from, until), trimmed(outside, from, until), from, end)
+    == count_both_warm(log, outside, from, end)
 
   if from < end {
-    trimming_keeps_warm_time(log, from, until, end - 1)
+    trimming_keeps_warm_time(log, outside, from, until, end - 1)
     trimming_keeps_conditions(log, from, until, end - 1)
+    trimming_keeps_conditions(outside, from, until, end - 1)
   }
 }
 
@@ -229,7 +238,61 @@ proof fn trimming_keeps_count(
   if start < end {
     trimming_keeps_count(logs, whole, spans, log_spans, portion, end - 1)
     if place_at(portion.stays, end - 1) is some(place) and spans.get(place) is some(span) {
-      trimming_keeps_conditions(log_at(whole, place), span.from, span.until, end - 1)
+      latest_stay_has_begun(portion.stays, end - 1)
+      trimming_keeps_warmth(logs, whole, spans, log_spans, place, end - 1)
     }
+  }
+}
+
+proof fn latest_stay_has_begun(stays: [Stay], second: Int) {
+  claim place_at(stays, second) is none or any stay in stays {
+    stay.place == place_at(stays, second) and stay.since <= second
+  }
+}
+
+proof fn trimming_keeps_warmth(
+  logs: Logs,
+  whole: Logs,
+  spans: Spans,
+  log_spans: Spans,
+  place: Int,
+  second: Int,
+) {
+  require are_trimmed(logs, whole, spans, log_spans), reach_outside(log_spans, spans, logs)
+  require takes_in(spans, place, second, second)
+  claim is_warm_in(logs, place, second) == is_warm_in(whole, place, second)
+
+  if spans.get(place) is some(span) {
+    trimming_keeps_inside(stows_at(whole, place), span.from, span.until, second)
+    outside_is_reached(stows_at(logs, place), span, log_spans, second)
+  }
+
+  if log_spans.get(place) is some(span) {
+    trimming_keeps_conditions(log_at(whole, place), span.from, span.until, second)
+  }
+
+  if inside_at(stows_at(logs, place), second) is some(outside)
+      and log_spans.get(outside) is some(span) {
+    trimming_keeps_conditions(log_at(whole, outside), span.from, span.until, second)
+  }
+}
+
+proof fn trimming_keeps_inside(stows: [Stow], from: Int, until: Int, second: Int) {
+  require from <= second <= until
+  decreases stows.size
+  claim inside_at(trimmed_stows(stows, from, until), second) == inside_at(stows, second)
+
+  if stows.size > 0 {
+    trimming_keeps_inside(stows[..stows.size - 1], from, until, second)
+  }
+}
+
+proof fn outside_is_reached(stows: [Stow], span: Span, log_spans: Spans, second: Int) {
+  require are_reached(stows, span, log_spans), span.from <= second <= span.until
+  decreases stows.size
+  claim takes_in(log_spans, inside_at(stows, second), second, second)
+
+  if stows.size > 0 {
+    outside_is_reached(stows[..stows.size - 1], span, log_spans, second)
   }
 }

@@ -61,8 +61,11 @@ fn start_trip(courier: Courier, edit tx: Tx, trip: NewTrip) -> Created<PortionVi
       }
   }
 
-  claim before stows.file(_, _, bag, stow, _) {
-    bag_ids.has(bag) and stow.inside == trip.carrier_id
+  // Only those bags move, into the carrier, and never earlier than the clock.
+  claim before stows.file(_, _, bag, stow, filed) {
+    bag_ids.has(bag)
+      and stow == Stow { inside: trip.carrier_id, since: filed }
+      and any times.now(_) returned clock { clock <= filed }
   }
 
   // A trip that's accepted leaves nothing behind.
@@ -110,11 +113,21 @@ fn start_trip(courier: Courier, edit tx: Tx, trip: NewTrip) -> Created<PortionVi
   }
 
   // A refusal rolls back these stows, and the portions that were already loaded.
-  for bag in trip.bags else [] {
+  for done, bag in trip.bags else [] {
+    invariant every id in bag_ids[..done] {
+      any stows.file(_, _, stowed, stow, _) returned _ {
+        stowed == id and stow == Stow { inside: trip.carrier_id, since: now }
+      }
+    }
+
     stows.file(edit tx, courier, bag, Stow { inside: trip.carrier_id, since: now }, now)
   }
 
-  for portion in portions {
+  for done, portion in portions {
+    invariant every id in ids[..done] {
+      any custody.depart(_, _, sent, _, _, _) returned _ { sent.id == id }
+    }
+
     if (trip.portions else []).has(portion.id) {
       send(edit tx, courier, portion, carrier else panic("it was checked"), none, trip.minutes)
     } else {

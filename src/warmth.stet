@@ -80,7 +80,11 @@ fn Places.warm_seconds(self, place: Int?, from: Instant, until: Instant) -> Int 
 
   var warm = 0, end = until
   while from < end {
+    invariant warm + count(self, place, from, end) == count(self, place, from, until)
+
     spell = @last_spell(place, from, end)
+    proof counts_add_up(self, place, from, spell.from, end)
+    proof spell_counts_both(self, place, spell.inside, spell.from, end)
     warm += @timeline(place).warm_with(@timeline(spell.inside), spell.from, end)
     end = spell.from
   }
@@ -92,26 +96,53 @@ fn Places.marks(self, bag: Int, take seconds: List<Instant>) -> List<Mark> {
   claim are_totals(result, self, bag)
 
   seconds.sort()
-  seconds.dedup()
 
   var marks = List<Mark>()
-  for second in seconds {
+  for done, second in seconds {
+    invariant are_totals(marks, self, bag)
+    invariant every mark in marks { done > 0 and mark.second <= seconds[done - 1] }
+
     last = marks.last() else Mark { second, total: 0 }
+    proof counts_add_up(self, bag, marks.first()?.second else second, last.second, second)
     marks.push(Mark { second, total: last.total + @warm_seconds(bag, last.second, second) })
   }
 
   marks
 }
 
+fn timelines_of(reports: Map<Int, List<Report>>) -> Map<Int, Timeline> {
+  claim every place: Int {
+    if result.get(place) is some(timeline) {
+      reports.get(place) == some(timeline.log)
+    } else {
+      not reports.has(place)
+    }
+  }
+
+  var timelines = Map<Int, Timeline>()
+  for place, log in reports { timelines[place] = Timeline.of(log) }
+  timelines
+}
+
+fn stowages_of(stows: Map<Int, List<Stow>>) -> Map<Int, Stowage> {
+  claim every bag: Int {
+    if result.get(bag) is some(stowage) {
+      stows.get(bag) == some(stowage.stows)
+    } else {
+      not stows.has(bag)
+    }
+  }
+
+  var stowages = Map<Int, Stowage>()
+  for bag, own in stows { stowages[bag] = Stowage.of(own) }
+  stowages
+}
+
 pub fn Logs.of(reports: Map<Int, List<Report>>, stows: Map<Int, List<Stow>>) -> Logs {
   claim every place: Int { log_at(result, place) == (reports.get(place) else []) }
   claim every place: Int { stows_at(result, place) == (stows.get(place) else []) }
 
-  var timelines = Map<Int, Timeline>(), stowages = Map<Int, Stowage>()
-  for place, log in reports { timelines[place] = Timeline.of(log) }
-  for bag, own in stows { stowages[bag] = Stowage.of(own) }
-
-  places = Places { timelines, stowages }
+  places = Places { timelines: timelines_of(reports), stowages: stowages_of(stows) }
   var marks = Map<Int, List<Mark>>()
   for bag, own in stows {
     reported = reports.get(bag).map(log => log.map(report => report.since)) else []
@@ -134,7 +165,16 @@ pub fn Logs.last_spell(self, place: Int?, from: Instant, until: Instant) -> Spel
     inside_at(stows_at(self, place), second) == result.inside
   }
 
-  @places.last_spell(place, from, until)
+  claim count_warm_in(self, place, result.from, until)
+    == count_both_warm(log_at(self, place), log_at(self, result.inside), result.from, until)
+  claim count_warm_in(self, place, from, until)
+    == count_warm_in(self, place, from, result.from)
+      + count_warm_in(self, place, result.from, until)
+
+  spell = @places.last_spell(place, from, until)
+  proof counts_add_up(@places, place, from, spell.from, until)
+  proof spell_counts_both(@places, place, spell.inside, spell.from, until)
+  spell
 }
 
 pub fn Logs.warm_seconds(self, place: Int?, from: Instant, until: Instant) -> Int {
@@ -161,4 +201,32 @@ spec fn are_totals(marks: [Mark], places: Places, bag: Int) -> Bool {
     mark.total == count(places, bag, marks[0].second, mark.second)
       and every other in 0..at { marks[other].second <= mark.second }
   }
+}
+
+// Goods are charged a second exactly when neither their place nor what it's inside is cold.
+pub proof fn either_cold_is_enough(logs: Logs, place: Int, second: Instant) {
+  require second < Int.max_value()
+
+  spec outside = inside_at(stows_at(logs, place), second)
+  spec is_cold = condition_at(log_at(logs, place), second) == :cold
+    or (outside is not none and condition_at(log_at(logs, outside), second) == :cold)
+  claim logs.warm_seconds(place, second, second + 1) == if is_cold { 0 } else { 1 }
+}
+
+proof fn counts_add_up(places: Places, place: Int?, from: Int, middle: Int, until: Int) {
+  require from <= middle <= until
+  decreases until - middle
+  claim count(places, place, from, until)
+    == count(places, place, from, middle) + count(places, place, middle, until)
+
+  if middle < until { counts_add_up(places, place, from, middle, until - 1) }
+}
+
+proof fn spell_counts_both(places: Places, place: Int?, inside: Int?, from: Int, until: Int) {
+  require every second in from..until { inside_at(stows_of(places, place), second) == inside }
+  decreases until - from
+  claim count(places, place, from, until)
+    == count_both_warm(log_of(places, place), log_of(places, inside), from, until)
+
+  if from < until { spell_counts_both(places, place, inside, from, until - 1) }
 }
