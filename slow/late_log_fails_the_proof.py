@@ -19,7 +19,7 @@ def prove(folder):
 
 with tempfile.TemporaryDirectory() as folder:
     shutil.copy(PROJECT / "package.stet", folder)
-    for part in ["src", "saved"]:
+    for part in ["src", "saved", "proofs"]:
         shutil.copytree(PROJECT / part, Path(folder, part))
     proved = prove(folder)
     assert proved.returncode == 0, proved.stdout

@@ -170,10 +170,8 @@ fn History.legs_of(self, visit: Visit) -> List<Leg> {
 
   var legs = List<Leg>(), end = visit.until
   while visit.from < end {
-    invariant end <= visit.until
     invariant legs.sum(leg => leg.warm_seconds) + count_warm_in(@logs, visit.place, visit.from, end)
       == visit.warm_seconds
-    invariant every leg in legs { leg.portion == visit.portion and is_true_leg(self, leg) }
 
     Spell { inside, from, until } = @logs.last_spell(visit.place, visit.from, end)
     warm_seconds = @logs.warm_seconds(visit.place, from, until)

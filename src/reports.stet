@@ -147,6 +147,7 @@ pub fn Outlook.log_from(self, second: Instant) -> [Report] {
 // No place at all has no cooling.
 pub fn log_or_empty(outlook: Outlook?, second: Instant) -> [Report] {
   proved require second >= (outlook?.now else second)
+  claim result == (outlook?.log else [])
 
   if outlook is some(place) { place.log_from(second) } else { [] }
 }

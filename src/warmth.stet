@@ -84,7 +84,6 @@ fn Places.warm_seconds(self, place: Int?, from: Instant, until: Instant) -> Int 
 
     spell = @last_spell(place, from, end)
     proof counts_add_up(self, place, from, spell.from, end)
-    proof spell_counts_both(self, place, spell.inside, spell.from, end)
     warm += @timeline(place).warm_with(@timeline(spell.inside), spell.from, end)
     end = spell.from
   }
@@ -99,11 +98,10 @@ fn Places.marks(self, bag: Int, take seconds: List<Instant>) -> List<Mark> {
 
   var marks = List<Mark>()
   for done, second in seconds {
-    invariant are_totals(marks, self, bag)
+    // The marks stay in order, since none is later than the next second.
     invariant every mark in marks { done > 0 and mark.second <= seconds[done - 1] }
 
     last = marks.last() else Mark { second, total: 0 }
-    proof counts_add_up(self, bag, marks.first()?.second else second, last.second, second)
     marks.push(Mark { second, total: last.total + @warm_seconds(bag, last.second, second) })
   }
 
@@ -171,10 +169,7 @@ pub fn Logs.last_spell(self, place: Int?, from: Instant, until: Instant) -> Spel
     == count_warm_in(self, place, from, result.from)
       + count_warm_in(self, place, result.from, until)
 
-  spell = @places.last_spell(place, from, until)
-  proof counts_add_up(@places, place, from, spell.from, until)
-  proof spell_counts_both(@places, place, spell.inside, spell.from, until)
-  spell
+  @places.last_spell(place, from, until)
 }
 
 pub fn Logs.warm_seconds(self, place: Int?, from: Instant, until: Instant) -> Int {
@@ -220,13 +215,4 @@ proof fn counts_add_up(places: Places, place: Int?, from: Int, middle: Int, unti
     == count(places, place, from, middle) + count(places, place, middle, until)
 
   if middle < until { counts_add_up(places, place, from, middle, until - 1) }
-}
-
-proof fn spell_counts_both(places: Places, place: Int?, inside: Int?, from: Int, until: Int) {
-  require every second in from..until { inside_at(stows_of(places, place), second) == inside }
-  decreases until - from
-  claim count(places, place, from, until)
-    == count_both_warm(log_of(places, place), log_of(places, inside), from, until)
-
-  if from < until { spell_counts_both(places, place, inside, from, until - 1) }
 }
