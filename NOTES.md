@@ -45,4 +45,4 @@ None.
 - Rule 3 relies on the database's clock, so let that be slewed, and never stepped. If it's set back, so are open portions' counts, and a repair, a stow or an arrival that's recorded before it catches up is dated too early for good.
 - Consignments and portions are numbered in order across all shippers, so the gaps in a shipper's own ids show how many others were made, though not whose or what they are.
 - A consignment that has reached a quota can't be moved or repacked past it, which leaves its goods on record in their last place. It can still be delivered or discarded.
-- Accounts are trusted, so there's no quota on a shipper's consignments. Nor is there on cooling reports, since refusing a failure would hide warm time. Somewhere between 500,000 and a million in one place, goods that were there before them can no longer be shown or moved, and nor can a page of the dispatcher's that has them.
+- Accounts are trusted, so there's no quota on a shipper's consignments. Nor is there on cooling reports, since refusing a failure would hide warm time. Somewhere between 500,000 and a million in one place, goods that were there before them can no longer be shown or moved, and nor can a page of the dispatcher's that has them. Stows have no quota either. Goods whose bag has been moved somewhere between 400,000 and a million times can't be shown with their legs, and by two million they can't be moved.

@@ -31,7 +31,7 @@ With the same `ADMIN_TOKEN`, on an empty database:
 
 ## Routes
 
-A consignment travels as *portions*, and begins as one. Each is `open` until it's `split`, `mixed`, `delivered` or `discarded`, and is shown with its `warm_minutes`, `remaining_minutes` and `is_over_allowance`.
+A consignment travels as *portions*, and begins as one. Each is `open` until it's `split`, `mixed`, `delivered` or `discarded`, and is shown with its `warm_minutes`, `remaining_minutes` and `is_over_allowance`. Goods in a bag are cold whenever the bag or the place that it's inside is cold. Their `place_id` is the bag, and their `inside_id` is that place.
 
 A dispatcher may do all that a courier may, and an admin all that a dispatcher may. A shipper sees only their own consignments. A `?` marks an optional field, and times are RFC 3339.
 
@@ -40,51 +40,53 @@ A dispatcher may do all that a courier may, and an admin all that a dispatcher m
 | `POST /accounts` | admin | `name`, `role` | Adds a `shipper`, `courier`, `dispatcher` or `admin` |
 | `POST /accounts/:id/token` | admin | | Issues a bearer token, and ends the last one. It's refused for account 1, whose only token is `ADMIN_TOKEN` |
 | `POST /places` | dispatcher | `name`, `kind`, `pack_minutes?` | Adds a `cold_depot`, `warm_depot`, `refrigerated_van`, `plain_van` or `bag`. A bag says how long its cold packs last |
-| `GET /places`, `GET /places/:id` | courier | | Shows each place's `condition` now |
+| `GET /places`, `GET /places/:id` | courier | | Shows each place's own `condition` now, and a stowed bag's `inside_id` |
 | `POST /places/:id/cold-packs` | courier | `since?` | Records packs in a bag, which went in now or earlier. Late ones can be refused with 409 and the code `packs_worn_out` or `out_of_order` |
 | `POST /places/:id/failure` | courier | `since?`, `until?` | Records that cooling has failed, now or earlier. With `until`, it was only out from `since` up to then |
 | `POST /places/:id/repair` | courier | | Records that a cooler works again |
+| `POST /places/:id/stow` | courier | `place_id?`, `left_at?` | Records that a bag is now inside that depot or van, or inside nothing, as it was since `left_at`. It ends the trips of the goods in it. It can be refused with 409 and the code `not_a_bag`, `bag_in_bag` or `out_of_order` |
 | `POST /consignments` | shipper | `description`, `units`, `allowance_minutes`, `left_cold_at?` | Hands in goods. They're warm until their first handoff |
 | `GET /consignments`, `GET /consignments/:id` | any | | Lists them, newest first, or shows one with its portions |
-| `GET /portions/:id` | any | | Shows its `legs`, each with its `warm_seconds` and their `causes`. Before a mix, they follow the part that was worst off |
+| `GET /portions/:id` | any | | Shows its `legs`, each with its `warm_seconds` and their `causes`, and a stowed bag's `inside_id` and `inside_name`. Before a mix, they follow the part that was worst off |
 | `POST /handoffs` | courier | `portions`, `place_id?`, `left_at?` | Records where goods are now, or that nobody knows. The time since `left_at` is warm, even if they were split or mixed in it |
 | `POST /splits` | courier | `portion`, `units` | Splits a portion into parts of those sizes |
 | `POST /mixes` | courier | `portions` | Mixes portions of one consignment |
-| `POST /trips` | courier | `portions`, `carrier_id`, `minutes` | Sets off in a van or a bag, or is refused with 409 and the code `trip_too_warm` or `over_allowance` |
+| `POST /trips` | courier | `portions?`, `bags?`, `carrier_id?`, `minutes` | Sets off, or is refused with 409 and the code `trip_too_warm` or `over_allowance`. The `portions` ride loose in the carrier, which is a van or a bag that isn't stowed (`bag_is_stowed`). The `bags` are stowed in the van, or inside nothing if there's no carrier, and take the rest of their goods along |
 | `POST /deliveries`, `POST /discards` | courier | `portions` | Ends their journey |
-| `GET /dispatch/next-trip` | dispatcher | `minutes`, `carrier_id?`, `place_id?` | Judges each open portion, or each in `place_id`, on a trip in that carrier, or with no cooling |
-| `GET /dispatch/under-way` | dispatcher | | Judges each portion that's on a trip on the rest of it |
+| `GET /dispatch/next-trip` | dispatcher | `minutes`, `carrier_id?`, `place_id?`, `in_bags?` | Judges each open portion, or each in `place_id` or in a bag there, on a trip in that carrier, or with no cooling. With `in_bags=true`, goods that are in a bag stay in it |
+| `GET /dispatch/under-way` | dispatcher | | Judges each portion that's on a trip on the rest of it, going by its place and what that's inside |
 | `GET /healthz` | anyone, with no token | | Says that the server is up |
 
 A `verdict` is `fits`, `needs_refrigerated_van`, `over_allowance`, or `overdue` for a trip that's past its `due_at`.
 
 A list has up to 100 `items`, and a `next` to pass as `after` for more. A refusal has an `error`, and often a `code` or a `field`. A body with a field that its route doesn't take is refused. A write that's sent again with the same `Idempotency-Key` header isn't done twice, apart from issuing a token.
 
-A request can name up to 500 portions or parts. A consignment can have up to a billion units, 1,000 portions and 10,000 records of where they were. Minutes go up to a year's.
+A request can name up to 500 portions, parts or bags, and a trip takes up to 500 portions in all (`too_many_portions`). A consignment can have up to a billion units, 1,000 portions and 10,000 records of where they were. Minutes go up to a year's.
 
 ## What's proved, and what isn't
 
 A proof can see what the code asks of the database, but not what a statement returns or changes. So the proofs stop at the SQL, the database checks each write, and tests cover the rest. The numbers are those of the rules in NOTES.md.
 
 **Proved:**
-- **Exposure (1, 2, 5).** A portion's exposure is exactly the number of its seconds with no recorded place, or in a place that wasn't cold, on top of the worst exposure among the portions it was made from. That covers failed coolers and worn-out packs.
-- **Recording (1, 2).** An accepted handoff records each of its portions in the place that it names, and in no place since any `left_at`. Packs wear out exactly the bag's `pack_minutes` after their `since`, or else after the clock. Late ones are only accepted with some cold left, and after a search for a later failure has found none. That search is only tested. A failure is dated at its `since` or else by the clock, and has an end exactly if it gives `until`. Only a place with a cooler can be repaired. How a report becomes a row, and is read back, is only tested.
-- **Loading.** Each row that's read becomes a portion with its own state, times, sources and stays, is taken to be where its latest stay puts it, and is given its own exposure and its consignment's allowance. Only part of each cooling log is asked for. That part covers all the time that the goods were in the place, and gives the same exposures as the whole log. A carrier's last report, leaving out failures that have ended, says the same about a new trip as its whole log does. That the statements return those rows, parts and reports, and that such failures are over before the trip, is only tested.
-- **No refunds (3).** No route dates an arrival, a repair, the cold from packs or a portion's end before the clock that it read. And if rows only change as the database's rules allow, a later read never finds that a portion has used less. That holds for writes that begin after the earlier read, on a clock that doesn't go back (see NOTES.md). The proof has its own copy of those rules, in no_refunds.stet, and takes new rows to come after the old ones.
+- **Exposure (1, 2, 5, 10).** A portion's exposure is exactly the number of its seconds with no recorded place, or in a place that wasn't cold and wasn't inside one that was, on top of the worst exposure among the portions it was made from. That covers failed coolers and worn-out packs.
+- **Recording (1, 2).** An accepted handoff records each of its portions in the place that it names, and in no place since any `left_at`. Packs wear out exactly the bag's `pack_minutes` after their `since`, or else after the clock. Late ones are only accepted with some cold left, and after a search for a later failure has found none. That search is only tested. A failure is dated at its `since` or else by the clock, and has an end exactly if it gives `until`. Only a place with a cooler can be repaired. An accepted stow records its bag inside the place that it names, and inside nothing since any `left_at`. Which stows are refused, and how a report or a stow becomes a row and is read back, is only tested.
+- **Loading.** Each row that's read becomes a portion with its own state, times, sources and stays, is taken to be where its latest stay puts it, and is given its own exposure and its consignment's allowance. It's shown inside wherever its bag's last stow says, and on no trip if that stow isn't the one that the trip was saved with. Only part of each cooling log and of each bag's stows is asked for. That part covers all the time that the goods or their bag were in the place, and gives the same exposures as the whole. A carrier's last report, leaving out failures that have ended, says the same about a new trip as its whole log does. That the statements return those rows, parts, reports and stows, that a trip is saved with the right stow, and that such failures are over before the trip, is only tested.
+- **No refunds (3, 11).** No route dates an arrival, a stow in a place, a repair, the cold from packs or a portion's end before the clock that it read. And if rows only change as the database's rules allow, a later read never finds that a portion has used less. That holds for writes that begin after the earlier read, on a clock that doesn't go back (see NOTES.md). The proof has its own copy of those rules, in no_refunds.stet, and takes new rows to come after the old ones.
 - **Repacking (4, 5).** A split or a mix asks for new portions with exactly the units of the old ones. Those are open, of one consignment and in one place, and the new ones aren't put anywhere else. That they're the portions and sizes in the request is only tested.
 - **Goods that left before a repacking (8).** Once a portion is on record as having left its place, all that it was made from is in no recorded place from then on, through any splits and mixes, and it inherits at least those seconds. No portion is charged in that way unless something made from it had left. That relies on the database's check that a portion starts as its sources end, and on a `left_at` being refused if it's too early, which is only tested.
 - **Failures with an end (9).** One makes its own seconds `cooler_failed` and changes no other second, whatever is reported before or after it.
-- **Trips (6).** A trip only sets off if the warm time that's expected in its carrier fits the remaining allowance of every portion in it. If nothing new is reported, the goods are then within it at every second until the trip is due. A handoff or a mix isn't held to that (see NOTES.md). A trip that fits is accepted for all of its portions, unless its carrier is a depot, a portion has ended, or a lookup or a write fails, as for an unknown id or a quota.
-- **Verdicts.** Given a portion and a carrier's log, each of the four verdicts is given exactly when it applies. Which portions a list has, and which carrier and time they're judged on, is only tested.
-- **Legs.** The goods were in each leg's place for all of it, it has that place's warm seconds, and it lists exactly the causes that held. A portion's legs add up to its exposure. Their order, that no cold leg is missing, and how they're put in the reply are only tested.
+- **Trips (6, 12).** A trip only sets off if the warm time that's expected fits the remaining allowance of every portion in it. Loose goods are judged on the carrier alone, and the others on their own bag and the van that the trip stows it in. If nothing new is reported, the goods are then within their allowance at every second until the trip is due. A handoff, a stow or a mix isn't held to that (see NOTES.md). An accepted trip stows all of its bags, and takes every portion that it names or that was found in them. Finding those is only tested, and so is that a refusal moves nothing. A trip that fits is accepted, unless it lacks a field, its carrier is a depot or a stowed bag, its bags aren't bags or would go in one, it has over 500 portions, one has ended, or a lookup or a write fails, as for an unknown id or a quota.
+- **Verdicts.** Given a portion and the logs of its carrier and of what that's inside, each of the four verdicts is given exactly when it applies. Which portions a list has, and which places and time they're judged on, is only tested.
+- **Legs.** For all of each leg, the goods were in its place, and that was inside what it says. It has the seconds in which neither was cold, and lists exactly the causes that held in those. A portion's legs add up to its exposure. Their order, where they end, that no cold leg is missing, and how they're put in the reply are only tested.
 - **Rounding.** A portion's view rounds its used minutes up and its remaining ones down, and says that it's over its allowance exactly when it is.
 
 **Checked by the database on every write:**
 - A consignment's units add up, and its units and allowance never change.
-- Handoffs and cooling reports are never changed or deleted, and a portion is never deleted and can only end.
+- Handoffs, stows and cooling reports are never changed or deleted, and a portion is never deleted and can only end.
 - Only a failure has an `until`, which is after its `since` and no later than it's filed.
 - Nothing is filed or ended earlier than its transaction began, and only bad news is dated before it's filed.
 - A new portion's sources are split or mixed portions of the same consignment, which ended as it started. All of a portion that's repacked goes into portions that name it.
+- Only a bag is stowed, and never in a bag.
 - A handoff is filed under its portion's consignment.
 - No token is stored for account 1.
 
@@ -94,13 +96,13 @@ The checks of sources, of a handoff's consignment and of the transaction's time 
 - A consignment that's loaded or listed for a shipper is their own (7). The statements only ask for those, and the request fails if another comes back.
 
 **Only tested:**
-- The whole server agrees with a separate second-by-second model, with two consignments and up to three portions in a request. That compares every portion's view and legs, every place's condition, which requests are refused and why, and both of the dispatcher's lists.
+- The whole server agrees with a separate second-by-second model, with two consignments, two bags and up to three portions named in a request. That compares every portion's view and legs, every place's condition, which requests are refused and why, and both of the dispatcher's lists.
 - No reply to a shipper depends on another's consignments, apart from the ids of new ones (see NOTES.md). That's rule 7, and it isn't proved. Nor is who may use each route.
 - Every write refuses a field that it doesn't take, and an id that names nothing is a 404.
 - Generated requests never make the server panic or break one of the database's rules.
 - Races and retries, and the largest requests, on two real servers.
-- The largest loads can still be shown, moved and delivered from a van that has had a report every second for a day.
+- The largest loads can still be shown, moved and delivered from a van that has had a report every second for a day. So can those in a bag that has been moved every second, or in 500 bags in such a van.
 
 ## The code
 
-cooling.stet, lasting.stet, timeline.stet, exposure.stet, lineage.stet and allowance.stet in src/ have the calculations. no_refunds.stet has the proof that minutes never come back, and trimming.stet the proof that part of a log is enough. slow/ has a check, to be run by hand, that this proof notices a log that begins too late. tracking.stet loads a consignment, records.stet reads its rows into a history, custody.stet writes that history, and reports.stet saves and loads cooling. access.stet says who may reach what, and database.stet has the tables and their rules. The other modules are mostly routes.
+cooling.stet, lasting.stet, timeline.stet, stowage.stet, warmth.stet, exposure.stet, lineage.stet and allowance.stet in src/ have the calculations. no_refunds.stet has the proof that minutes never come back, and trimming.stet the proof that part of a log is enough. slow/ has a check, to be run by hand, that this proof notices a log that begins too late. tracking.stet loads a consignment, records.stet reads its rows into a history, custody.stet writes that history, reports.stet saves and loads cooling, and stows.stet does that for stows. access.stet says who may reach what, and database.stet has the tables and their rules. The other modules are mostly routes.
