@@ -1,7 +1,7 @@
 # Notes
 
 ## Open questions about the spec
-None.
+- May a late delivery give back minutes that were charged after its `delivered_at`? The ticket ends the journey then, but rule 3 says that used minutes never come back, so such a delivery is refused for now. That's any late scan from a plain van, and any from a refrigerated one whose failure was reported first. The courier can still deliver the goods with a later time or with none, and they keep those minutes.
 
 ## Rules that must always hold
 1. Every second that my goods spend warm is counted: in a place with no cooling, after a cooler has failed, and after a bag's cold packs have worn out, unless the bag is inside a place that's cold.
@@ -16,11 +16,13 @@ None.
 10. My goods in a bag are charged a second exactly when neither the bag nor the place that it's inside is cold.
 11. No stow gives back a used minute.
 12. Bags set off only if everything in them can tolerate the trip, with no credit for the cold of the place that they leave.
+13. A delivery that's accepted shows the time that it gave, to the second.
+14. Once a delivery is recorded, no later report charges my goods for time after they were handed over.
 
 ## Other rules
 - Time is counted in whole seconds. Used minutes are shown rounded up, and remaining minutes rounded down, never below 0.
 - Goods that have used exactly their allowance are still good. One second more, and every trip is refused, even in a refrigerated van.
-- An arrival, a stow, a delivery, a repair and the cold from packs count from when they're recorded. Only bad news can be backdated, and no time can be in the future.
+- An arrival, a stow, a discard, a repair and the cold from packs count from when they're recorded. Only bad news and deliveries can be backdated, and no time can be in the future.
 - A handoff's `left_at` can't be earlier than the consignment's start, or than the latest handoff or trip of the portion or of any that it came from. That's 409 `out_of_order`.
 - From `left_at` on, the portion and those that it came from were in no recorded place. Any other part that was made from those inherits their warm seconds, even if it has been delivered, and keeps its own recorded places. No second is charged twice, and reaching back takes no more of the quota.
 - A new refrigerated place starts out cold. A new bag is warm until it has packs.
@@ -30,6 +32,8 @@ None.
 - A trip is judged on its carrier, and on any bag that the goods stay in, as they stand: a running cooler is expected to keep running, a failed one to stay failed, and packs not to be replaced.
 - A handoff or a mix is never refused for exposure, since it has already happened. Goods that are handed into a van with no trip aren't in the list of trips under way.
 - Trips and deliveries take no `left_at`, so record the handoff first.
+- A delivery ends its portions' journey at its `delivered_at`, or else when it's recorded. That can't be before a portion began, or before its latest handoff or trip was recorded, which is 409 `out_of_order`. A plain stow of its bag doesn't limit it.
+- A delivery is 409 `already_charged` if any of its portions is on record as warm for even a second since `delivered_at`. That's only given if there's no other reason to refuse any of them.
 - A trip lasts until the portion's next handoff, trip, delivery or discard, or its bag's next stow, even one that leaves the bag where it was. The parts of a split stay on it, and a mix takes the latest due time of what went into it.
 - A bag is inside one depot or van, or inside nothing, as a new one is. Its `condition` and when its packs wear out are its own, wherever it is. The place of the goods in it is still the bag, for a mix too.
 - From a stow's `left_at` until it's recorded, the bag was inside nothing. A `left_at` before the bag's last stow was recorded, by itself or by a trip, is 409 `out_of_order`.
@@ -38,11 +42,11 @@ None.
 - A trip with `bags` whose carrier is a bag is 409 `bag_in_bag`, even if that one is stowed.
 - Different consignments aren't mixed, though they can share a van or a bag. Portions have to be in the same place to be mixed. New portions start where their sources were.
 - A request that names several portions is done for all of them or for none.
-- No report is withdrawn. A mistaken failure counts against everything that was in that place, even goods that have been delivered.
+- No report is withdrawn. A mistaken failure counts against everything that was in that place, even goods that have been delivered, up to when they were handed over.
 - A consignment's units and allowance can't be changed, and nothing is ever deleted.
-- If the database's clock is set back, a consignment's time waits at its latest record until the clock catches up, and a bag's next stow waits at its last. A trip with `bags` sets off at the latest of its bags' and its goods' times. A failure and the wearing out of packs still go by the clock. So packs' `since` can't be later than the clock, though a failure's times can be as late as the place's latest report was filed.
+- If the database's clock is set back, a consignment's time waits at when its latest record was filed until the clock catches up, and a bag's next stow waits at its last. A trip with `bags` sets off at the latest of its bags' and its goods' times. A failure and the wearing out of packs still go by the clock. So packs' `since` can't be later than the clock, though a failure's times can be as late as the place's latest report was filed.
 - A write is dated when it begins, so a read that's answered while goods are being put in the cold can show more than the next one, by up to the time that the write takes.
-- Rule 3 relies on the database's clock, so let that be slewed, and never stepped. If it's set back, so are open portions' counts, and a repair, a stow or an arrival that's recorded before it catches up is dated too early for good.
+- Rule 3 relies on the database's clock, so let that be slewed, and never stepped. If it's set back, so are open portions' counts, and a repair, a stow, an arrival or a delivery that's recorded before it catches up is dated too early for good.
 - Consignments and portions are numbered in order across all shippers, so the gaps in a shipper's own ids show how many others were made, though not whose or what they are.
 - A consignment that has reached a quota can't be moved or repacked past it, which leaves its goods on record in their last place. It can still be delivered or discarded.
 - Accounts are trusted, so there's no quota on a shipper's consignments. Nor is there on cooling reports, since refusing a failure would hide warm time. Somewhere between 500,000 and a million in one place, goods that were there before them can no longer be shown or moved, and nor can a page of the dispatcher's that has them. Stows have no quota either. Goods whose bag has been moved somewhere between 400,000 and a million times can't be shown with their legs, and by two million they can't be moved.
