@@ -44,6 +44,7 @@ data Goods {
   leg: Int = 0,
   life: List<Second> = [],
   state: Text = "open",
+  delivered: Int? = none,
 }
 
 fn Goods.is_open(self) -> Bool { @state == "open" }
@@ -173,6 +174,7 @@ data Seen is Json {
   place_id: Int?,
   inside_id: Int?,
   due_at: Moment?,
+  delivered_at: Moment?,
   warm_minutes: Int,
   remaining_minutes: Int,
   is_over_allowance: Bool,
@@ -188,6 +190,7 @@ fn Model.seen(self, goods: Goods) -> Seen {
     place_id: if goods.is_open() { goods.spot.map(spot => spot.id()) } else { none },
     inside_id: if goods.is_open() { @inside_now(goods).map(spot => spot.id()) } else { none },
     due_at: if goods.is_open() { goods.due.map(moment) } else { none },
+    delivered_at: goods.delivered.map(moment),
     warm_minutes: (warm + 59) / 60,
     remaining_minutes: max(goods.allowed_seconds() - warm, 0) / 60,
     is_over_allowance: warm > goods.allowed_seconds(),
@@ -567,6 +570,7 @@ fn Model.act(edit self, cal: TestClient, action: Action) {
       if not is_accepted(reply, if @are_open(ids) { none } else { "not_open" }) { return }
       for id in ids {
         @goods[id - 1].state = if is_delivered { "delivered" } else { "discarded" }
+        if is_delivered { @goods[id - 1].delivered = @now }
       }
 
       @expect_shown(reply, ids)

@@ -33,6 +33,7 @@ pub type Standing {
   pub readonly units: Int,
   pub readonly state: State,
   pub readonly made_from: List<Int>,
+  pub readonly ends: Instant?,
   pub readonly stay: Stay,
   pub readonly inside: Int?,
   pub readonly last_handoff: Instant,
@@ -51,6 +52,7 @@ spec fn is_standing_of(
     and standing.units == row.units
     and standing.state == row.state
     and standing.made_from == row.made_from
+    and standing.ends == row.ends_at?.seconds()
     and standing.inside == last_stow?.inside_id
     and match stays_of(stays, row.id).last() {
       some(latest) => standing.stay
@@ -130,6 +132,7 @@ fn track(
       units: rows[at].units,
       state: rows[at].state,
       made_from: rows[at].made_from,
+      ends: portion.ends,
       stay: if stay.stow_id == last_stow?.id { stay } else { Stay { ..stay, due: none } },
       inside: last_stow?.inside_id,
       last_handoff: last_handoffs[at],
@@ -301,6 +304,7 @@ pub data PortionView is Json {
   place_id: Int?,
   inside_id: Int?,
   due_at: Moment?,
+  delivered_at: Moment?,
   warm_minutes: Int,
   remaining_minutes: Int,
   is_over_allowance: Bool,
@@ -310,6 +314,7 @@ pub fn Standing.view(self) -> PortionView {
   spec used = @allowance.used_seconds
   spec allowed = @allowance.minutes * 60
   claim result.id == @id and result.units == @units
+  claim result.delivered_at?.seconds() == if @state == :delivered { @ends } else { none }
   claim (result.warm_minutes - 1) * 60 < used <= result.warm_minutes * 60
   claim result.remaining_minutes == max(allowed - used, 0) / 60
   claim result.is_over_allowance == (used > allowed)
@@ -323,6 +328,7 @@ pub fn Standing.view(self) -> PortionView {
     place_id: if @state == :open { @stay.place } else { none },
     inside_id: if @state == :open { @inside } else { none },
     due_at: if @state == :open { @stay.due.map(times.moment) } else { none },
+    delivered_at: if @state == :delivered { @ends.map(times.moment) } else { none },
     warm_minutes: @allowance.used_minutes(),
     remaining_minutes: @allowance.remaining_minutes(),
     is_over_allowance: @allowance.is_exceeded(),
