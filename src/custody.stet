@@ -59,7 +59,8 @@ pub fn lose_track(edit tx: Tx, courier: Courier, portion: Standing, since: Insta
 pub fn end(edit tx: Tx, courier: Courier, portion: Standing, state: records.State) {
   tx.must_change("""
     update {access.editable_portions(courier)}
-    set state = {state}, ends_at = {times.moment(portion.now)}, ended_by = {courier.id}
+    set state = {state}, ends_at = {times.moment(portion.now)},
+      end_filed_at = {times.moment(portion.now)}, ended_by = {courier.id}
     where id = {portion.id}
     """)
 }

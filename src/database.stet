@@ -239,5 +239,23 @@ pub Migrations is db.Schema {
     // there's none. So a stow ends it without touching the goods, even within the same second.
     db.step("add_stow_id", "alter table stay add stow_id bigint references stow"),
     db.step("index_contents", "create index stay_by_place on stay (place_id)"),
+    // A delivery can be dated before it's filed. An end with no `end_filed_at` was filed at its
+    // `ends_at`. These rules can't tell whether the goods were cold since, so custody.stet does.
+    db.step(
+      "add_end_filed_at",
+      """
+        alter table portion
+          add end_filed_at timestamptz,
+          add constraint only_deliveries_are_backdated
+            check (end_filed_at is null or (state <> 'open' and ends_at = end_filed_at)
+              or (state = 'delivered' and ends_at < end_filed_at))
+        """,
+    ),
+    db_rules.on_update(
+      "ends_are_filed_now",
+      "portion",
+      "new.id = old.id and coalesce(new.end_filed_at, new.ends_at) >= date_trunc('second', now())",
+    ),
+    db_rules.drop("portions_end_now"),
   ]
 }

@@ -192,8 +192,31 @@ test "the database refuses a record that says it was filed earlier than it was" 
           """,
       ]) == if is_now { "accepted" } else { broke("reports_are_filed_now") }
       expect outcome(["update portion set state = 'delivered', ends_at = {when} where id = 2"])
-        == if is_now { "accepted" } else { broke("portions_end_now") }
+        == if is_now { "accepted" } else { broke("ends_are_filed_now") }
     }
+  })
+}
+
+test "the database only lets a delivery end a portion before it's filed, which has to be now" {
+  with_a_split(() => {
+    (state, ends, filed) = (each("delivered", "discarded"), each(-1s, 0s, 1s), each(-1s, 0s))
+    expect outcome([
+      """
+        update portion
+        set state = {state}, ends_at = {time_at(0) + ends}, end_filed_at = {time_at(0) + filed}
+        where id = 2
+        """,
+    ])
+      == if ends > filed or (ends < filed and state != "delivered") {
+        violated("only_deliveries_are_backdated")
+      } else if filed < 0s {
+        broke("ends_are_filed_now")
+      } else {
+        "accepted"
+      }
+
+    expect outcome(["update portion set end_filed_at = now() where id = 3"])
+      == violated("only_deliveries_are_backdated")
   })
 }
 
@@ -203,7 +226,7 @@ test "the database keeps a portion that was never anywhere, and its id" {
       == broke("portions_are_kept")
     expect outcome([
       "update portion set id = 99, state = 'delivered', ends_at = now() where id = 5",
-    ]) == broke("portions_end_now")
+    ]) == broke("ends_are_filed_now")
   })
 }
 
@@ -240,6 +263,29 @@ test "a token that was once stored for the first admin is ended, and no other" {
       expect test_db.rows("select id from account where token_hash is not null") == [[some("2")]]
       expect outcome(["update account set token_hash = 'x' where id = 1"])
         == violated("first_admin_has_no_stored_token")
+    },
+  )
+}
+
+test "a portion that was delivered before deliveries took a time shows when that was recorded" {
+  test_db.run(
+    main.main,
+    Migrations.steps[..37],  // those before add_end_filed_at
+    settings: ["ADMIN_TOKEN=the admin's token for tests"],
+    inserts: [
+      """
+        with shipped as (
+          insert into consignment (shipper_id, description, units, allowance_minutes)
+          values (1, 'yogurt', 1, 30) returning id)
+        insert into portion (consignment_id, units, starts_at)
+        select id, 1, '2100-01-01T09:00:00Z' from shipped
+        """,
+      "update portion set state = 'delivered', ends_at = '2100-01-01T09:20:00Z'",
+    ],
+    () => {
+      shown = scenes.admin().get("/portions/1")
+      expect shown.text_at("delivered_at") == "2100-01-01T09:20:00.000Z"
+      expect shown.int_at("warm_minutes") == 20
     },
   )
 }

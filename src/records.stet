@@ -17,6 +17,7 @@ pub data PortionRow is Row {
   made_from: List<Int>,
   starts_at: Moment,
   ends_at: Moment?,
+  end_filed_at: Moment?,
 }
 
 pub data StayRow is Row {
@@ -109,6 +110,7 @@ fn positions_by_id(rows: [PortionRow]) -> Map<Int, Size> {
 
 pub spec fn is_past(records: Records, now: Int) -> Bool {
   (every row in records.rows { (row.ends_at else row.starts_at).seconds() <= now })
+    and (every row in records.rows { (row.end_filed_at?.seconds() else now) <= now })
     and every stay in records.stays { stay.filed_at.seconds() <= now }
 }
 
@@ -118,7 +120,11 @@ pub fn Records.now(self, clock: Instant) -> Instant {
   claim if is_past(self, clock) { result == clock }
 
   var now = clock
-  for row in @rows { now = max(now, (row.ends_at else row.starts_at).seconds()) }
+  for row in @rows {
+    now = max(now, (row.ends_at else row.starts_at).seconds())
+    if row.end_filed_at is some(filed) { now = max(now, filed.seconds()) }
+  }
+
   for stay in @stays { now = max(now, stay.filed_at.seconds()) }
   now
 }
