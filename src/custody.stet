@@ -1,14 +1,17 @@
 // Every write to a portion's history. Each is dated by the portion's own `now`, apart from losing
-// track of it, which can only add warm time. The claims in main.stet hold every route to that.
+// track of it, which can only add warm time, and a delivery of goods that have been cold since. The
+// claims in main.stet hold every route to that.
 import server/db { Tx }
 import server/row
 import ./access { Courier }
 import ./cooling { Instant, count_both_warm }
 import ./exposure { Stay }
-import ./reports { Outlook }
+import ./reports { Excerpt, Outlook }
 import ./times
 import ./tracking { Standing }
 import ./records
+import ./trimming { takes_in }
+import ./warmth { count_warm_in }
 
 pub fn arrive(edit tx: Tx, courier: Courier, portion: Standing, place: Int?) {
   claim any add_stay(_, _, _, id, stay, _) returned _ {
@@ -56,10 +59,17 @@ pub fn lose_track(edit tx: Tx, courier: Courier, portion: Standing, since: Insta
   add_stay(edit tx, courier, portion.consignment_id, portion.id, stay, portion.now)
 }
 
-pub fn end(edit tx: Tx, courier: Courier, portion: Standing, state: records.State) {
+// Whether the goods have been where they are since then, and cold for all of that time.
+pub spec fn was_cold_since(portion: Standing, since: Int, excerpt: Excerpt) -> Bool {
+  portion.stay.since <= since <= portion.now
+    and takes_in(excerpt.spans, portion.stay.place, since, portion.now)
+    and count_warm_in(excerpt.logs, portion.stay.place, since, portion.now) == 0
+}
+
+pub fn end(edit tx: Tx, courier: Courier, portion: Standing, state: records.State, ends: Instant) {
   tx.must_change("""
     update {access.editable_portions(courier)}
-    set state = {state}, ends_at = {times.moment(portion.now)},
+    set state = {state}, ends_at = {times.moment(ends)},
       end_filed_at = {times.moment(portion.now)}, ended_by = {courier.id}
     where id = {portion.id}
     """)
@@ -87,7 +97,7 @@ pub fn repack(
       and (stay.due is none or any source in sources { source.stay.due == stay.due })
   }
 
-  for source in sources { end(edit tx, courier, source, how) }
+  for source in sources { end(edit tx, courier, source, how, source.now) }
 
   (first, made_from) = (sources[0], sources.map(source => source.id))
   due = sources.filter_map(source => source.stay.due).max()

@@ -1,16 +1,18 @@
 // Couriers record where goods have gone. These are reports of what has happened, so none is refused
-// for the goods' exposure.
+// for the goods' exposure, unless it would give some of that back.
 import error
 import json { Json }
 import server/db { Tx }
 import server/http { Created }
 import server/verbs { Verbs }
 import ./access { Courier }
+import ./cooling { Instant }
 import ./custody
 import ./places
+import ./reports
 import ./times
-import ./tracking { Ids, PortionViews }
-import ./records
+import ./tracking { Ids, PortionViews, Standing }
+import ./trimming { Span, Spans }
 
 pub fn add_routes(edit router: http.Router<Text>) {
   router.change("POST /handoffs", hand_off)
@@ -46,13 +48,7 @@ fn hand_off(courier: Courier, edit tx: Tx, handoff: Handoff) -> Created<PortionV
   now = times.now(edit tx)
   for portion in tracking.open_portions(edit tx, courier, handoff.portions, now) {
     left = times.past_or_now("left_at", handoff.left_at, portion.now)
-    if left < portion.last_handoff {
-      fail error.conflict(
-        "portion {portion.id} has a later record, at {times.moment(portion.last_handoff)}",
-        code: "out_of_order",
-      )
-    }
-
+    if left < portion.last_handoff { fail out_of_order(portion, portion.last_handoff) }
     if left < portion.now { custody.lose_track(edit tx, courier, portion, since: left) }
     custody.arrive(edit tx, courier, portion, handoff.place_id)
   }
@@ -60,21 +56,68 @@ fn hand_off(courier: Courier, edit tx: Tx, handoff: Handoff) -> Created<PortionV
   Created(tracking.views(edit tx, courier, handoff.portions, now))
 }
 
-data Ending is Json { portions: Ids }
+// `delivered_at` is when they were all handed over, if that was a while ago.
+data Delivery is Json { portions: Ids, delivered_at: Moment? = none }
 
-fn deliver(courier: Courier, edit tx: Tx, ending: Ending) -> Created<PortionViews> {
-  Created(end_all(edit tx, courier, ending.portions, :delivered))
-}
-
-fn discard(courier: Courier, edit tx: Tx, ending: Ending) -> Created<PortionViews> {
-  Created(end_all(edit tx, courier, ending.portions, :discarded))
-}
-
-fn end_all(edit tx: Tx, courier: Courier, ids: [Int], state: records.State) -> PortionViews {
+fn deliver(courier: Courier, edit tx: Tx, delivery: Delivery) -> Created<PortionViews> {
   now = times.now(edit tx)
-  for portion in tracking.open_portions(edit tx, courier, ids, now) {
-    custody.end(edit tx, courier, portion, state)
+  portions = tracking.open_portions(edit tx, courier, delivery.portions, now)
+  if delivery.delivered_at is some(given) {
+    check_order(portions, given)
+    check_cold_since(edit tx, portions, given.seconds())
   }
 
-  tracking.views(edit tx, courier, ids, now)
+  for portion in portions {
+    ends = delivery.delivered_at?.seconds() else portion.now
+    custody.end(edit tx, courier, portion, :delivered, ends)
+  }
+
+  Created(tracking.views(edit tx, courier, delivery.portions, now))
+}
+
+// A portion's stay dates from its latest handoff or trip, or else from when it began.
+fn check_order(portions: [Standing], given: Moment) {
+  for portion in portions {
+    if times.past_or_now("delivered_at", given, portion.now) < portion.stay.since {
+      fail out_of_order(portion, portion.stay.since)
+    }
+  }
+}
+
+// A journey that ended before a warm second would give that second back.
+fn check_cold_since(edit tx: Tx, portions: [Standing], since: Instant) {
+  var spans = Spans()
+  for portion in portions {
+    place = portion.stay.place else continue
+    trimming.widen(edit spans, place, Span { from: since, until: portion.now })
+  }
+
+  excerpt = reports.excerpt(edit tx, spans)
+  for portion in portions {
+    warm = excerpt.logs.warm_seconds(portion.stay.place, since, portion.now)
+    if warm > 0 {
+      fail error.conflict(
+        "portion {portion.id} has been warm for {warm} s since then, which can't be given back",
+        code: "already_charged",
+      )
+    }
+  }
+}
+
+fn out_of_order(portion: Standing, later: Instant) -> error.Error {
+  error.conflict(
+    "portion {portion.id} has a later record, at {times.moment(later)}",
+    code: "out_of_order",
+  )
+}
+
+data Discard is Json { portions: Ids }
+
+fn discard(courier: Courier, edit tx: Tx, request: Discard) -> Created<PortionViews> {
+  now = times.now(edit tx)
+  for portion in tracking.open_portions(edit tx, courier, request.portions, now) {
+    custody.end(edit tx, courier, portion, :discarded, portion.now)
+  }
+
+  Created(tracking.views(edit tx, courier, request.portions, now))
 }

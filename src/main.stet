@@ -25,7 +25,8 @@ import ./times
 import ./trips
 
 // Whatever a route saves is dated no earlier than the clock that its transaction read, unless it's
-// bad news. So no route can give used minutes back (no_refunds.stet).
+// bad news, or a delivery of goods that have been cold since. So no route can give used minutes
+// back (no_refunds.stet).
 claim before custody.add_stay(_, _, _, _, stay, filed) inside db.change {
   (any times.now(_) returned clock { clock <= filed })
     and (stay.since == filed or (stay.since < filed and stay.place is none))
@@ -36,8 +37,12 @@ claim before stows.file(_, _, _, stow, filed) inside db.change {
     and (stow.since == filed or (stow.since < filed and stow.inside is none))
 }
 
-claim before custody.end(_, _, portion, _) inside db.change {
-  any times.now(_) returned clock { clock <= portion.now }
+claim before custody.end(_, _, portion, state, ends) inside db.change {
+  (any times.now(_) returned clock { clock <= portion.now })
+    and (ends == portion.now
+      or (state == :delivered and any reports.excerpt(_, _) returned excerpt {
+        custody.was_cold_since(portion, ends, excerpt)
+      }))
 }
 
 claim before reports.file(_, _, _, report, filed) inside db.change {

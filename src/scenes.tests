@@ -123,6 +123,10 @@ pub fn send_bags(
   courier.post("/trips", body.put("minutes", minutes).finish())
 }
 
+pub fn deliver(courier: TestClient, portions: List<Int>, delivered_at: Moment?) -> Reply {
+  courier.post("/deliveries", naming(portions).put("delivered_at", delivered_at).finish())
+}
+
 pub fn is_refused(reply: Reply, code: Str) -> Bool {
   reply.status() == 409 and reply.text_at("code") == code
 }
