@@ -11,5 +11,6 @@ limits src/main.stet
 
   // Each kind of record is written in one place, beside the rules for it.
   only src/custody may use src/access.editable_portions, src/access.editable_stays
+  only src/places may use src/access.touchable_places
   only src/reports may use src/access.editable_reports
   only src/stows may use src/access.editable_stows

@@ -132,6 +132,9 @@ pub Places is row_ids.Table {
 pub fn places() -> Rows<Places> { Places.rows().read_only() }
 pub fn editable_places(_: Dispatcher) -> Writable<Places, Everyone> { Places.rows() }
 
+// Only for `places.yield_to_news`, which changes nothing.
+pub fn touchable_places(_: Courier) -> Writable<Places, Everyone> { Places.rows() }
+
 pub type Reports {}
 Reports is tables.Shared { name = "cooling_report" }
 

@@ -64,7 +64,7 @@ fn deliver(courier: Courier, edit tx: Tx, delivery: Delivery) -> Created<Portion
   portions = tracking.open_portions(edit tx, courier, delivery.portions, now)
   if delivery.delivered_at is some(given) {
     check_order(portions, given)
-    check_cold_since(edit tx, portions, given.seconds())
+    check_cold_since(edit tx, courier, portions, given.seconds())
   }
 
   for portion in portions {
@@ -85,7 +85,7 @@ fn check_order(portions: [Standing], given: Moment) {
 }
 
 // A journey that ended before a warm second would give that second back.
-fn check_cold_since(edit tx: Tx, portions: [Standing], since: Instant) {
+fn check_cold_since(edit tx: Tx, courier: Courier, portions: [Standing], since: Instant) {
   var spans = Spans()
   for portion in portions {
     place = portion.stay.place else continue
@@ -102,6 +102,8 @@ fn check_cold_since(edit tx: Tx, portions: [Standing], since: Instant) {
       )
     }
   }
+
+  places.yield_to_news(edit tx, courier, excerpt.log_spans.keys())
 }
 
 fn out_of_order(portion: Standing, later: Instant) -> error.Error {

@@ -49,6 +49,13 @@ pub fn find(edit tx: Tx, id: Int) -> Place {
   tx.find<Place>(access.places(), id) else fail error.not_found("there's no place {id}")
 }
 
+// Makes this transaction run again if a report or a stow of one of these places is saved before it
+// is. Otherwise that would count as coming later, though a read may already have shown it. Those
+// all `find` their place, so rewriting its row is enough for the database to see a conflict.
+pub fn yield_to_news(edit tx: Tx, courier: Courier, ids: [Int]) {
+  tx.execute("update {access.touchable_places(courier)} set kind = kind where id = any({ids})")
+}
+
 // The outlook of a van or a bag.
 pub fn carrier_outlook(edit tx: Tx, id: Int, now: Instant) -> Outlook {
   claim if fails {
