@@ -1,8 +1,10 @@
 // A delivery says when the goods were handed over.
+import tasks
 import server/scenarios { Reply, TestClient }
 import ./scenes {
-  at_minute, deliver, fail_cooler, is_refused, legs_in, mix_up, move, naming, new_account, new_bag,
-  new_place, report_outage, set_off, ship, split_up, stow, time_at, with_server,
+  at_minute, deliver, fail_cooler, is_refused, legs_in, mix_up, move, move_late, naming,
+  new_account, new_bag, new_place, report_outage, set_off, ship, split_up, stow, time_at,
+  with_server,
 }
 
 with scenarios
@@ -146,6 +148,53 @@ test "a delivery keeps the minutes before it, and its time is final" {
   })
 }
 
+test "a delivery shows the second that it gave, however that's written" {
+  with_a_round(it => {
+    at_minute(120)
+    for (given, status) in [
+      ("noon", 400),
+      ("9999-12-31T23:59:59Z", 400),
+      ("0000-01-01T00:00:00Z", 409),
+    ] {
+      expect it.cal.post("/deliveries", naming([it.goods]).put("delivered_at", given).finish())
+          .status()
+        == status
+    }
+
+    body = naming([it.goods]).put("delivered_at", "2027-03-01T13:00:07.999+02:00").finish()
+    expect it.cal.post("/deliveries", body).text_at("portions.0.delivered_at")
+      == "{time_at(60) + 7s}"
+  })
+}
+
+test "another part's left_at only charges delivered goods up to their split" {
+  with_a_round(it => {
+    at_minute(30)
+    _ = split_up(it.cal, it.goods, [4, 6])
+    at_minute(120)
+    expect deliver(it.cal, [2], time_at(30)).status() == 201
+    expect move_late(it.cal, 3, it.depot, time_at(20)).int_at("portions.0.warm_minutes") == 100
+    expect it.sam.get("/portions/2").int_at("warm_minutes") == 10
+  })
+}
+
+test "of two deliveries at once, the one that's accepted keeps its time" {
+  with_a_round(it => {
+    at_minute(120)
+    (early, late) = simulate(
+      only: [],
+      () => tasks.all(
+        () => deliver(it.cal, [it.goods], time_at(45)),
+        () => deliver(it.cal, [it.goods], time_at(60)),
+      ),
+    )
+
+    (refused, minute) = if early.status() == 201 { (late, 45) } else { (early, 60) }
+    expect is_refused(refused, "not_open")
+    expect it.shown().text_at("delivered_at") == "{time_at(minute)}"
+  })
+}
+
 // ## Used minutes never come back
 
 test "a delivery can't be before a second that has been charged" {
@@ -174,5 +223,17 @@ test "goods that are warm can only be delivered now, and that's the last reason 
     expect is_refused(deliver(it.cal, [it.goods, other], time_at(20) - 1s), "already_charged")
     expect it.shown().text_at("state") == "open"
     expect deliver(it.cal, [it.goods, other], time_at(20)).int_at("portions.1.warm_minutes") == 20
+  })
+}
+
+test "if the clock is set back, a consignment waits at when its delivery was recorded" {
+  with_a_round(it => {
+    _ = split_up(it.cal, it.goods, [4, 6])
+    _ = move(it.cal, [3], none)
+    at_minute(120)
+    expect deliver(it.cal, [2], time_at(60)).status() == 201
+    at_minute(90)
+    expect it.sam.get("/portions/3").int_at("warm_minutes") == 120
+    expect is_refused(deliver(it.cal, [3], time_at(90)), "already_charged")
   })
 }

@@ -3,7 +3,7 @@
 import json { Json }
 import server/scenarios { Reply, TestClient }
 import ./scenes {
-  fail_cooler, is_refused, load_packs, mix_up, naming, new_account, new_bag, new_place,
+  deliver, fail_cooler, is_refused, load_packs, mix_up, naming, new_account, new_bag, new_place,
   report_outage, send_bags, set_clock, set_off, ship, split_up, stow, time_at, with_server,
 }
 
@@ -370,6 +370,7 @@ type Action =
   | mix(Picks)
   | gather_and_mix(Few, three: Bool)
   | end(Picks, is_delivered: Bool)
+  | deliver_late(Picks, ago: Few)
   | failure(Spot, ago: Few)
   | outage(Spot, began_ago: Few, ended_ago: Few)
   | chill(Spot)
@@ -500,6 +501,34 @@ fn Model.stow(edit self, cal: TestClient, bag: Spot, place: Spot?, ago: Int) {
   @put_inside(bag, place, ago)
 }
 
+// It's refused if the goods would have used less than they have now.
+fn Model.deliver_late(edit self, cal: TestClient, ids: List<Int>, ago: Int) {
+  handed_over = @now - ago
+  var after = copy self
+  for id in ids {
+    edit goods = after.goods[id - 1]
+    goods.state = "delivered"
+    goods.delivered = handed_over
+    goods.life.truncate(max(handed_over - goods.born, 0))
+  }
+
+  named = ids.map(id => copy @goods[id - 1])
+  refusal: Str? = if not @are_open(ids) {
+    "not_open"
+  } else if named.any(goods => handed_over < goods.born or handed_over < goods.arrived) {
+    "out_of_order"
+  } else if named.any(goods => after.warm(goods) < @warm(goods)) {
+    "already_charged"
+  } else {
+    none
+  }
+
+  reply = deliver(cal, ids, moment(handed_over))
+  if not is_accepted(reply, refusal) { return }
+  @goods = after.goods
+  @expect_shown(reply, ids)
+}
+
 fn Model.mix(edit self, cal: TestClient, ids: List<Int>) {
   reply = mix_up(cal, ids)
   if ids.size == 1 {
@@ -575,6 +604,7 @@ fn Model.act(edit self, cal: TestClient, action: Action) {
 
       @expect_shown(reply, ids)
     }
+    :deliver_late(picks, ago) => @deliver_late(cal, @pick(picks), seconds(ago))
     :failure(spot, ago) => {
       since = @now - seconds(ago) * 2
       reply = fail_cooler(cal, spot.id(), moment(since))
@@ -706,6 +736,34 @@ test "it agrees on a bag in a van whose news comes late" (bulletins: Bulletins) 
   var steps: List<Step> = [(:bag_trip(:bag, false, none, :cold_van, 7), 2, question)]
   for at, (news, pause) in bulletins {
     steps.push((news.about(if at % 2 == 0 { :cold_van } else { :bag }), pause, question))
+  }
+
+  expect_agreement(:bag, steps)
+}
+
+// Some news of the van or the bag, or a stow of the bag, and then a pause and a late delivery.
+data Scan { news: News, is_of_bag: Bool, stow_to: Few?, pause: Few, picks: (Few, Few?), ago: Few }
+type Scans = List<Scan> where 4 <= it.size <= 10
+
+// Some of the goods are loose in the van, and the rest are in a bag that begins there.
+test "it agrees on deliveries that are scanned late" (scans: Scans) {
+  set_time_limit(5m)
+  question = Question { length: 0, carrier: none, place: none }
+  var steps: List<Step> = [
+    (:split(0, true), 0, question),
+    (:bag_trip(:bag, false, (0, 1, 2), :cold_van, 1), 6, question),
+  ]
+
+  for scan in scans {
+    places: List<Spot?> = [:cold_van, :fridge, none]
+    action: Action = if scan.stow_to is some(to) and to < 3 {
+      :stow(:bag, places[to], scan.pause)
+    } else {
+      scan.news.about(if scan.is_of_bag { :bag } else { :cold_van })
+    }
+
+    steps.push((action, scan.pause, question))
+    steps.push((:deliver_late((scan.picks.0, scan.picks.1, none), scan.ago), 1, question))
   }
 
   expect_agreement(:bag, steps)
