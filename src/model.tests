@@ -745,13 +745,15 @@ test "it agrees on a bag in a van whose news comes late" (bulletins: Bulletins) 
 data Scan { news: News, is_of_bag: Bool, stow_to: Few?, pause: Few, picks: (Few, Few?), ago: Few }
 type Scans = List<Scan> where 4 <= it.size <= 10
 
-// Some of the goods are loose in the van, and the rest are in a bag that begins there.
+// Some of the goods are loose in the van, and the rest are in a bag that begins there. Most are
+// parts that began well after their trip did.
 test "it agrees on deliveries that are scanned late" (scans: Scans) {
   set_time_limit(5m)
   question = Question { length: 0, carrier: none, place: none }
   var steps: List<Step> = [
+    (:bag_trip(:bag, false, (0, 1, none), :cold_van, 1), 6, question),
     (:split(0, true), 0, question),
-    (:bag_trip(:bag, false, (0, 1, 2), :cold_van, 1), 6, question),
+    (:split(1, true), 1, question),
   ]
 
   for scan in scans {
