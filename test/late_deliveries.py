@@ -1,5 +1,5 @@
 #!/usr/bin/env python3
-"""Races late deliveries on two copies of the built server.
+"""Sends the largest late deliveries to two copies of the built server, and races others.
 
 One that has found its goods cold mustn't take back minutes that are shown before it's saved.
 """
@@ -9,7 +9,7 @@ import subprocess
 import time
 from concurrent.futures import ThreadPoolExecutor
 
-from support import account, call, ids, ok, run_sql, running_servers, timed
+from support import DAY, account, at, call, ids, ok, run_backdated, run_sql, running_servers, timed
 
 
 @contextlib.contextmanager
@@ -82,8 +82,49 @@ def a_round_is_scanned_all_at_once(shipper, dispatcher):
         assert [reply["portions"][0]["delivered_at"] for reply in pool.map(scan, load)] == [arrived] * 96
 
 
+def a_full_load_is_scanned_a_day_late(shipper, dispatcher, bag_count):
+    """The van reports every second, and the bags keep going between it and a depot."""
+    van = add_place(dispatcher, f"Van of {bag_count}", "refrigerated_van")
+    depot = add_place(dispatcher, f"Depot of {bag_count}", "cold_depot")
+    bags = [add_place(dispatcher, f"Bag {n} of {bag_count}", "bag") for n in range(bag_count)]
+    lines = run_backdated([
+        f"""insert into cooling_report (place_id, event, since, filed_at, filed_by)
+            select {depot}, 'cooler_running', {at(0)}, {at(0)}, 1""",
+        f"""insert into cooling_report (place_id, event, since, filed_at, filed_by)
+            select {van}, case n when 600 then 'failure' else 'cooler_running' end, {at("n")}, {at("n")}, 1
+            from generate_series(0, {DAY}) as n order by n""",
+        f"""insert into stow (bag_id, inside_id, since, filed_at, filed_by)
+            select bag, case when n <= 600 or n / {bag_count} % 2 = 0 then {van} else {depot} end, {at("n")}, {at("n")}, 1
+            from unnest(array{bags}) as bag, generate_series(0, {DAY}, {bag_count}) as n order by n""",
+        f"""with shipped as (
+              insert into consignment (shipper_id, description, units, allowance_minutes)
+              select 2, 'ice', 1, 30 from generate_series(1, 500) returning id),
+            packed as (
+              insert into portion (consignment_id, units, starts_at) select id, 1, {at(0)} from shipped returning *),
+            moved as (
+              insert into stay (consignment_id, portion_id, place_id, since, filed_at, filed_by)
+              select consignment_id, id, (array{bags})[id % {bag_count} + 1], {at(0)}, {at(0)}, 1 from packed)
+            select string_agg(id::text, ' ' order by id) from packed""",
+        f"select extract(epoch from {at(600)})::bigint",
+    ]).splitlines()
+    load, failed = [int(id) for id in lines[0].split()], int(lines[1])
+
+    def deliver(second):
+        given = time.strftime("%Y-%m-%dT%H:%M:%S.000Z", time.gmtime(second))
+        return given, *call(dispatcher, "/deliveries", {"portions": load, "delivered_at": given})
+
+    _, status, reply = deliver(failed)
+    assert (status, reply.get("code")) == (409, "already_charged"), reply
+    given, status, reply = deliver(failed + 1)
+    assert status == 201 and ids(reply) == load, reply
+    assert {(it["delivered_at"], it["warm_minutes"]) for it in reply["portions"]} == {(given, 1)}
+    assert ok(shipper, f"/portions/{load[0]}")["legs"][-1]["until"] == given
+
+
 with running_servers(2):
     shipper, dispatcher = account("shipper"), account("dispatcher")
     for news in ["a failure", "a failure around the bag", "a stow", "a handoff"]:
         timed(news_overtakes_a_delivery, shipper, dispatcher, news)
     timed(a_round_is_scanned_all_at_once, shipper, dispatcher)
+    for bag_count in [1, 500]:
+        timed(a_full_load_is_scanned_a_day_late, shipper, dispatcher, bag_count)
