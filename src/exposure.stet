@@ -254,6 +254,74 @@ pub proof fn repacking_hides_nothing(history: History, used: [Int]) {
   }
 }
 
+// The portion had ended by `end`, as its sources had, and both histories say the same of its
+// seconds before that. They may say anything of later ones.
+spec fn agree_until(history: History, other: History, at: Size, end: Int) -> Bool {
+  (portion, same) = (history.portions[at], other.portions[at])
+  same.sources == portion.sources
+    and same.starts == portion.starts
+    and same.ends == portion.ends
+    and (every source in portion.sources { has_ended_by(history.portions[source], end) })
+    and every second in portion.starts..end {
+      is_warm_at(other.logs, whereabouts(same), second)
+        == is_warm_at(history.logs, whereabouts(portion), second)
+    }
+}
+
+spec fn has_ended_by(portion: Portion, end: Int) -> Bool {
+  portion.ends is some(ended) and ended <= end
+}
+
+// Nothing that's said of the time from `end` on changes what goods that had ended by then have
+// used. This is about the first `count` portions.
+pub proof fn later_time_is_never_charged(
+  history: History,
+  other: History,
+  used: [Int],
+  other_used: [Int],
+  end: Int,
+  count: Int,
+) {
+  require are_exposures(used, history), are_exposures(other_used, other)
+  require 0 <= count <= min(used.size, other_used.size)
+  require every at in 0..count {
+    if has_ended_by(history.portions[at], end) { agree_until(history, other, at, end) }
+  }
+
+  decreases count
+  claim every at in 0..count {
+    if has_ended_by(history.portions[at], end) { other_used[at] == used[at] }
+  }
+
+  if count > 0 {
+    later_time_is_never_charged(history, other, used, other_used, end, count - 1)
+    spec (portion, same) = (history.portions[count - 1], other.portions[count - 1])
+    if portion.ends is some(ended) and ended <= end {
+      same_seconds_count_the_same(history.logs, other.logs, portion, same, ended)
+    }
+  }
+}
+
+proof fn same_seconds_count_the_same(
+  logs: Logs,
+  other: Logs,
+  portion: Portion,
+  same: Portion,
+  until: Int,
+) {
+  require every second in portion.starts..until {
+    is_warm_at(other, whereabouts(same), second) == is_warm_at(logs, whereabouts(portion), second)
+  }
+
+  decreases until - portion.starts
+  claim count_exposed(other, whereabouts(same), portion.starts, until)
+    == count_exposed(logs, whereabouts(portion), portion.starts, until)
+
+  if portion.starts < until {
+    same_seconds_count_the_same(logs, other, portion, same, until - 1)
+  }
+}
+
 // Goods that are let onto a trip don't spoil at any second of it, as their exposure will later be
 // counted, unless something new is reported. `trip` is the stay that the trip adds, and `van` is
 // what their bag is inside, if they're judged on that too.

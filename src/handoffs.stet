@@ -7,12 +7,13 @@ import server/http { Created }
 import server/verbs { Verbs }
 import ./access { Courier }
 import ./cooling { Instant }
-import ./custody
+import ./custody { was_cold_since }
 import ./places
 import ./reports
 import ./times
 import ./tracking { Ids, PortionViews, Standing }
-import ./trimming { Span, Spans }
+import ./trimming { Span, Spans, takes_in }
+import ./warmth { count_warm_in }
 
 pub fn add_routes(edit router: http.Router<Text>) {
   router.change("POST /handoffs", hand_off)
@@ -60,6 +61,20 @@ fn hand_off(courier: Courier, edit tx: Tx, handoff: Handoff) -> Created<PortionV
 data Delivery is Json { portions: Ids, delivered_at: Moment? = none }
 
 fn deliver(courier: Courier, edit tx: Tx, delivery: Delivery) -> Created<PortionViews> {
+  // Only the goods that it names are delivered, at the very second that it gives, or else now.
+  claim before custody.end(_, _, portion, state, ends) {
+    delivery.portions.has(portion.id)
+      and state == :delivered
+      and ends == (delivery.delivered_at?.seconds() else portion.now)
+  }
+
+  // A delivery that's accepted leaves nothing behind.
+  claim if succeeds {
+    every id in delivery.portions {
+      any custody.end(_, _, portion, _, _) returned _ { portion.id == id }
+    }
+  }
+
   now = times.now(edit tx)
   portions = tracking.open_portions(edit tx, courier, delivery.portions, now)
   if delivery.delivered_at is some(given) {
@@ -77,6 +92,9 @@ fn deliver(courier: Courier, edit tx: Tx, delivery: Delivery) -> Created<Portion
 
 // A portion's stay dates from its latest handoff or trip, or else from when it began.
 fn check_order(portions: [Standing], given: Moment) {
+  claim succeeds
+    == every portion in portions { portion.stay.since <= given.seconds() <= portion.now }
+
   for portion in portions {
     if times.past_or_now("delivered_at", given, portion.now) < portion.stay.since {
       fail out_of_order(portion, portion.stay.since)
@@ -86,14 +104,36 @@ fn check_order(portions: [Standing], given: Moment) {
 
 // A journey that ended before a warm second would give that second back.
 fn check_cold_since(edit tx: Tx, courier: Courier, portions: [Standing], since: Instant) {
+  proved require every portion in portions { portion.stay.since <= since <= portion.now }
+  claim if succeeds {
+    any reports.excerpt(_, _) returned excerpt {
+      every portion in portions { was_cold_since(portion, since, excerpt) }
+    }
+  }
+
+  // Unless the database fails, it's only refused for a warm second.
+  claim if fails {
+    reports.excerpt failed _ or any reports.excerpt(_, _) returned excerpt {
+      any portion in portions {
+        count_warm_in(excerpt.logs, portion.stay.place, since, portion.now) > 0
+      }
+    }
+  }
+
   var spans = Spans()
-  for portion in portions {
+  for at, portion in portions {
+    invariant every earlier in portions[..at] {
+      takes_in(spans, earlier.stay.place, since, earlier.now)
+    }
+
     place = portion.stay.place else continue
     trimming.widen(edit spans, place, Span { from: since, until: portion.now })
   }
 
   excerpt = reports.excerpt(edit tx, spans)
-  for portion in portions {
+  for at, portion in portions {
+    invariant every earlier in portions[..at] { was_cold_since(earlier, since, excerpt) }
+
     warm = excerpt.logs.warm_seconds(portion.stay.place, since, portion.now)
     if warm > 0 {
       fail error.conflict(

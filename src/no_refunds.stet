@@ -1,8 +1,9 @@
 // The proof that used minutes never come back, however the record grows.
 //
 // It rests on one rule about what may be added, which the database checks at each commit: only bad
-// news may be dated before it's filed. That's a cooler's failure, or goods or a bag having left
-// their recorded place.
+// news and deliveries may be dated before they're filed. Bad news is a cooler's failure, or goods
+// or a bag having left their recorded place. A delivery's goods have to have been cold since, which
+// main.stet claims of every route.
 import ./cooling { Report, condition_at }
 import ./exposure {
   History, Portion, Stay, are_exposures, count_exposed, is_warm_at, own_exposure, place_at,
@@ -10,9 +11,10 @@ import ./exposure {
 }
 import ./lineage { are_traced_back, is_lost }
 import ./records { PortionRow, Records, StayRow, are_read_from, is_past, stays_of }
+import ./reports { Excerpt }
 import ./stowage { Stow, inside_at }
-import ./trimming { Spans, are_trimmed, is_within, reach_outside }
-import ./warmth { Logs, is_warm_in, log_at, stows_at }
+import ./trimming { Spans, are_trimmed, is_within, reach_outside, takes_in }
+import ./warmth { Logs, count_warm_in, is_warm_in, log_at, stows_at }
 
 // ## From one read of the database to the next
 
@@ -53,12 +55,14 @@ pub spec fn has_only_grown(later: Records, records: Records, now: Int) -> Bool {
 }
 
 spec fn has_at_most_ended(later: PortionRow, row: PortionRow, now: Int) -> Bool {
-  // portions_only_end, sources_are_final and portions_end_now
+  // portions_only_end, sources_are_final, ends_are_filed_now and only_deliveries_are_backdated
   later.id == row.id
     and later.made_from == row.made_from
     and later.starts_at == row.starts_at
     and (later.ends_at == row.ends_at
-      or (row.ends_at is none and later.ends_at is some(ended) and ended.seconds() >= now))
+      or (row.ends_at is none
+        and later.ends_at is some(ended)
+        and (ended.seconds() >= now or later.state == :delivered)))
 }
 
 spec fn has_only_more_stays(later: [StayRow], stays: [StayRow], now: Int) -> Bool {
@@ -69,11 +73,27 @@ spec fn has_only_more_stays(later: [StayRow], stays: [StayRow], now: Int) -> Boo
   }
 }
 
-// No portion has used less at a later read, whatever the database has accepted in between.
+// Each portion that has since been delivered with an earlier time than the first read was cold from
+// then on, as that read saw it. `checked_delivery_is_cold` shows that the route sees to that.
+pub spec fn are_delivered_cold(later: Records, first: Reading) -> Bool {
+  every at, portion in first.history.portions {
+    if portion.ends is none and later.rows.get(at) is some(row) and row.state == :delivered {
+      is_cold_from(
+        first.whole_logs,
+        portion,
+        row.ends_at?.seconds() else first.history.now,
+        first.history.now,
+      )
+    }
+  }
+}
+
+// No portion has used less at a later read, whatever has been accepted in between.
 pub proof fn no_later_read_shows_less(first: Reading, second: Reading) {
   require is_loaded(first), is_loaded(second), second.history.now >= first.history.now
   require has_only_grown(second.records, first.records, first.history.now)
   require are_later_logs(second.whole_logs, first.whole_logs, first.history.now)
+  require are_delivered_cold(second.records, first)
   claim first.used.size <= second.used.size
   claim every at in 0..first.used.size { second.used[at] >= first.used[at] }
 
@@ -89,6 +109,41 @@ pub proof fn no_later_read_shows_less(first: Reading, second: Reading) {
   used_time_never_falls(before, after, first.used, second.used)
 }
 
+// Goods that a delivery finds cold since `ended` were cold since then at every earlier read too.
+// `checked` is the portion as the delivery read it, and the rest is from `custody.was_cold_since`.
+pub proof fn checked_delivery_is_cold(
+  history: History,
+  portion: Portion,
+  checked: Portion,
+  whole_logs: Logs,
+  excerpt: Excerpt,
+  ended: Int,
+  now: Int,
+) {
+  require now >= history.now, are_later_logs(whole_logs, history.logs, history.now)
+  require are_later_stays(checked.stays, portion.stays, history.now), portion.lost_at is none
+  require are_trimmed(excerpt.logs, whole_logs, excerpt.spans, excerpt.log_spans)
+  require checked.stays.last() is some(stay)
+    and stay.since <= ended
+    and takes_in(excerpt.spans, stay.place, ended, now)
+    and count_warm_in(excerpt.logs, stay.place, ended, now) == 0
+  decreases now - ended
+  claim is_cold_from(history.logs, portion, ended, history.now)
+
+  if ended < history.now {
+    spec place = checked.stays[checked.stays.size - 1].place
+    warmth.first_second_counts(excerpt.logs, place, ended, now)
+    checked_delivery_is_cold(history, portion, checked, whole_logs, excerpt, ended + 1, now)
+    place_is_kept_or_lost(checked.stays, portion.stays, history.now, ended)
+    if place is some(id) {
+      trimming.trimming_keeps_warmth(
+        excerpt.logs, whole_logs, excerpt.spans, excerpt.log_spans, id, ended,
+      )
+      warm_place_stays_warm(whole_logs, history.logs, history.now, id, ended)
+    }
+  }
+}
+
 proof fn grown_records_are_later(
   later: History,
   history: History,
@@ -97,8 +152,14 @@ proof fn grown_records_are_later(
 ) {
   require are_read_from(history.portions, records), are_read_from(later.portions, grown)
   require is_past(records, history.now), has_only_grown(grown, records, history.now)
+  require every at, portion in history.portions {
+    if portion.ends is none and grown.rows[at].state == :delivered {
+      is_cold_from(history.logs, portion, later.portions[at].ends else history.now, history.now)
+    }
+  }
+
   claim every at, portion in history.portions {
-    is_later_portion(later.portions[at], portion, history.now)
+    is_later_portion(later.portions[at], portion, history)
   }
 
   prove every at, portion in history.portions {
@@ -169,14 +230,19 @@ spec fn is_still_lost(later: Portion, portion: Portion) -> Bool {
   if portion.lost_at is some(second) { is_lost(later, second) } else { true }
 }
 
-spec fn is_later_portion(later: Portion, portion: Portion, now: Int) -> Bool {
+spec fn is_cold_from(logs: Logs, portion: Portion, from: Int, until: Int) -> Bool {
+  every second in from..until { not is_warm_at(logs, whereabouts(portion), second) }
+}
+
+spec fn is_later_portion(later: Portion, portion: Portion, history: History) -> Bool {
+  now = history.now
   later.sources == portion.sources
     and later.starts == portion.starts
     and are_later_stays(later.stays, portion.stays, now)
     and is_still_lost(later, portion)
     and match portion.ends {
       some(ended) => ended <= now and later.ends == some(ended)
-      none => (later.ends else now) >= now
+      none => is_cold_from(history.logs, portion, later.ends else now, now)
     }
 }
 
@@ -186,7 +252,7 @@ pub spec fn is_later(later: History, history: History) -> Bool {
     and are_later_logs(later.logs, history.logs, history.now)
     and later.portions.size >= history.portions.size
     and every at, portion in history.portions {
-      is_later_portion(later.portions[at], portion, history.now)
+      is_later_portion(later.portions[at], portion, history)
     }
 }
 
@@ -213,6 +279,9 @@ proof fn none_falls(history: History, later: History, used: [Int], used_later: [
     none_falls(history, later, used, used_later, count - 1)
     spec (before, after) = (history.portions[count - 1], later.portions[count - 1])
     count_never_falls(history, later, before, after, after.ends else later.now)
+    if before.ends is none {
+      cold_time_adds_nothing(history.logs, before, after.ends else history.now, history.now)
+    }
 
     // Its sources come before it, so what it inherits hasn't fallen either.
     prove own_exposure(later, after) >= own_exposure(history, before)
@@ -227,7 +296,7 @@ proof fn count_never_falls(
   until: Int,
 ) {
   require are_later_logs(later.logs, history.logs, history.now)
-  require is_later_portion(after, before, history.now)
+  require is_later_portion(after, before, history)
   decreases until - before.starts
   claim count_exposed(later.logs, whereabouts(after), before.starts, until) >= count_exposed(
     history.logs,
@@ -246,6 +315,15 @@ proof fn count_never_falls(
       }
     }
   }
+}
+
+proof fn cold_time_adds_nothing(logs: Logs, portion: Portion, from: Int, until: Int) {
+  require is_cold_from(logs, portion, from, until)
+  decreases until - from
+  claim count_exposed(logs, whereabouts(portion), portion.starts, until)
+    == count_exposed(logs, whereabouts(portion), portion.starts, min(from, until))
+
+  if from < until { cold_time_adds_nothing(logs, portion, from, until - 1) }
 }
 
 proof fn place_is_kept_or_lost(later: [Stay], stays: [Stay], now: Int, second: Int) {

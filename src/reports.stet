@@ -101,6 +101,8 @@ pub type Excerpt {
   claim reach_outside(@log_spans, @spans, @logs)
 
 pub fn excerpt(edit tx: Tx, take spans: Spans) -> Excerpt {
+  claim if succeeds { identical(result.spans, old spans) }
+
   claim if succeeds {
     any logs(_, asked) returned found {
       identical(asked, result.log_spans)

@@ -250,7 +250,7 @@ proof fn latest_stay_has_begun(stays: [Stay], second: Int) {
   }
 }
 
-proof fn trimming_keeps_warmth(
+pub proof fn trimming_keeps_warmth(
   logs: Logs,
   whole: Logs,
   spans: Spans,

@@ -208,6 +208,14 @@ pub proof fn either_cold_is_enough(logs: Logs, place: Int, second: Instant) {
   claim logs.warm_seconds(place, second, second + 1) == if is_cold { 0 } else { 1 }
 }
 
+pub proof fn first_second_counts(logs: Logs, place: Int?, from: Int, until: Int) {
+  require from < until
+  claim count_warm_in(logs, place, from, until)
+    == Int(is_warm_in(logs, place, from)) + count_warm_in(logs, place, from + 1, until)
+
+  counts_add_up(logs.places, place, from, from + 1, until)
+}
+
 proof fn counts_add_up(places: Places, place: Int?, from: Int, middle: Int, until: Int) {
   require from <= middle <= until
   decreases until - middle
