@@ -295,30 +295,6 @@ pub proof fn later_time_is_never_charged(
 
   if count > 0 {
     later_time_is_never_charged(history, other, used, other_used, end, count - 1)
-    spec (portion, same) = (history.portions[count - 1], other.portions[count - 1])
-    if portion.ends is some(ended) and ended <= end {
-      same_seconds_count_the_same(history.logs, other.logs, portion, same, ended)
-    }
-  }
-}
-
-proof fn same_seconds_count_the_same(
-  logs: Logs,
-  other: Logs,
-  portion: Portion,
-  same: Portion,
-  until: Int,
-) {
-  require every second in portion.starts..until {
-    is_warm_at(other, whereabouts(same), second) == is_warm_at(logs, whereabouts(portion), second)
-  }
-
-  decreases until - portion.starts
-  claim count_exposed(other, whereabouts(same), portion.starts, until)
-    == count_exposed(logs, whereabouts(portion), portion.starts, until)
-
-  if portion.starts < until {
-    same_seconds_count_the_same(logs, other, portion, same, until - 1)
   }
 }
 

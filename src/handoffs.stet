@@ -131,9 +131,7 @@ fn check_cold_since(edit tx: Tx, courier: Courier, portions: [Standing], since: 
   }
 
   excerpt = reports.excerpt(edit tx, spans)
-  for at, portion in portions {
-    invariant every earlier in portions[..at] { was_cold_since(earlier, since, excerpt) }
-
+  for portion in portions {
     warm = excerpt.logs.warm_seconds(portion.stay.place, since, portion.now)
     if warm > 0 {
       fail error.conflict(

@@ -134,7 +134,6 @@ pub proof fn checked_delivery_is_cold(
     spec place = checked.stays[checked.stays.size - 1].place
     warmth.first_second_counts(excerpt.logs, place, ended, now)
     checked_delivery_is_cold(history, portion, checked, whole_logs, excerpt, ended + 1, now)
-    place_is_kept_or_lost(checked.stays, portion.stays, history.now, ended)
     if place is some(id) {
       trimming.trimming_keeps_warmth(
         excerpt.logs, whole_logs, excerpt.spans, excerpt.log_spans, id, ended,
@@ -279,6 +278,8 @@ proof fn none_falls(history: History, later: History, used: [Int], used_later: [
     none_falls(history, later, used, used_later, count - 1)
     spec (before, after) = (history.portions[count - 1], later.portions[count - 1])
     count_never_falls(history, later, before, after, after.ends else later.now)
+
+    // Any time that a late delivery cuts off was cold.
     if before.ends is none {
       cold_time_adds_nothing(history.logs, before, after.ends else history.now, history.now)
     }
