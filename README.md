@@ -31,7 +31,7 @@ With the same `ADMIN_TOKEN`, on an empty database:
 
 ## Routes
 
-A consignment travels as *portions*, and begins as one. Each is `open` until it's `split`, `mixed`, `delivered` or `discarded`, and is shown with its `warm_minutes`, `remaining_minutes` and `is_over_allowance`. Goods in a bag are cold whenever the bag or the place that it's inside is cold. Their `place_id` is the bag, and their `inside_id` is that place.
+A consignment travels as *portions*, and begins as one. Each is `open` until it's `split`, `mixed`, `delivered` or `discarded`, and is shown with its `warm_minutes`, `remaining_minutes` and `is_over_allowance`. A delivered one also has its `delivered_at`. Goods in a bag are cold whenever the bag or the place that it's inside is cold. Their `place_id` is the bag, and their `inside_id` is that place.
 
 A dispatcher may do all that a courier may, and an admin all that a dispatcher may. A shipper sees only their own consignments. A `?` marks an optional field, and times are RFC 3339.
 
@@ -52,10 +52,17 @@ A dispatcher may do all that a courier may, and an admin all that a dispatcher m
 | `POST /splits` | courier | `portion`, `units` | Splits a portion into parts of those sizes |
 | `POST /mixes` | courier | `portions` | Mixes portions of one consignment |
 | `POST /trips` | courier | `portions?`, `bags?`, `carrier_id?`, `minutes` | Sets off, or is refused with 409 and the code `trip_too_warm` or `over_allowance`. The `portions` ride loose in the carrier, which is a van or a bag that isn't stowed (`bag_is_stowed`). The `bags` are stowed in the van, or inside nothing if there's no carrier, and take the rest of their goods along |
-| `POST /deliveries`, `POST /discards` | courier | `portions` | Ends their journey |
+| `POST /deliveries` | courier | `portions`, `delivered_at?` | Ends their journey when they were handed over, which is now or earlier. Its refusals are below |
+| `POST /discards` | courier | `portions` | Ends their journey now |
 | `GET /dispatch/next-trip` | dispatcher | `minutes`, `carrier_id?`, `place_id?`, `in_bags?` | Judges each open portion, or each in `place_id` or in a bag there, on a trip in that carrier, or with no cooling. With `in_bags=true`, goods that are in a bag stay in it |
 | `GET /dispatch/under-way` | dispatcher | | Judges each portion that's on a trip on the rest of it, going by its place and what that's inside |
 | `GET /healthz` | anyone, with no token | | Says that the server is up |
+
+A delivery is recorded as asked, or else none of its portions is delivered. It's refused with:
+- 409 `not_open` if a portion has ended, so a delivery's time can't be changed.
+- 400 if `delivered_at` is in the future.
+- 409 `out_of_order` if it's before a portion began, or before its latest handoff or trip was recorded. That same second is allowed, and a plain stow of its bag doesn't limit it.
+- 409 `already_charged` if a portion is on record as warm at any time since then, because used minutes never come back. It can still be delivered with a time after its last warm second, or with none.
 
 A `verdict` is `fits`, `needs_refrigerated_van`, `over_allowance`, or `overdue` for a trip that's past its `due_at`.
 
@@ -71,7 +78,8 @@ A proof can see what the code asks of the database, but not what a statement ret
 - **Exposure (1, 2, 5, 10).** A portion's exposure is exactly the number of its seconds with no recorded place, or in a place that wasn't cold and wasn't inside one that was, on top of the worst exposure among the portions it was made from. That covers failed coolers and worn-out packs.
 - **Recording (1, 2).** An accepted handoff records each of its portions in the place that it names, and in no place since any `left_at`. Packs wear out exactly the bag's `pack_minutes` after their `since`, or else after the clock. Late ones are only accepted with some cold left, and after a search for a later failure has found none. That search is only tested. A failure is dated at its `since` or else by the clock, and has an end exactly if it gives `until`. Only a place with a cooler can be repaired. An accepted stow records its bag inside the place that it names, and inside nothing since any `left_at`. Which stows are refused, and how a report or a stow becomes a row and is read back, is only tested.
 - **Loading.** Each row that's read becomes a portion with its own state, times, sources and stays, is taken to be where its latest stay puts it, and is given its own exposure and its consignment's allowance. It's shown inside wherever its bag's last stow says, and on no trip if that stow isn't the one that the trip was saved with. Only part of each cooling log and of each bag's stows is asked for. That part covers all the time that the goods or their bag were in the place, and gives the same exposures as the whole. A carrier's last report, leaving out failures that have ended, says the same about a new trip as its whole log does. That the statements return those rows, parts, reports and stows, that a trip is saved with the right stow, and that such failures are over before the trip, is only tested.
-- **No refunds (3, 11).** No route dates an arrival, a stow in a place, a repair, the cold from packs or a portion's end before the clock that it read. And if rows only change as the database's rules allow, a later read never finds that a portion has used less. That holds for writes that begin after the earlier read, on a clock that doesn't go back (see NOTES.md). The proof has its own copy of those rules, in no_refunds.stet, and takes new rows to come after the old ones.
+- **No refunds (3, 11).** No route dates an arrival, a stow in a place, a repair, the cold from packs or a portion's end before the clock that it read, apart from a delivery of goods that it found to have been in one place, and cold, ever since. Such goods were cold for that time at every earlier read too. And if that's so of each late delivery, and rows only change as the database's rules allow, a later read never finds that a portion has used less. That holds for writes that begin after the earlier read, on a clock that doesn't go back (see NOTES.md). The proof has its own copy of those rules, in no_refunds.stet, and takes new rows to come after the old ones.
+- **Deliveries (13, 14).** An accepted delivery asks to end all of the portions that it names, and no others, at the very second that it gives, or else now. That's never in the future, or before a portion's latest stay began. The check for `already_charged` only refuses goods whose place has had a warm second since. A portion's view has its end as `delivered_at` exactly if it's delivered. What ended goods have used depends only on which seconds before their end were warm, for them and for what they were made from. How an end is saved and gets into the reply, that a part's first stay dates from when it began, which refusal is given, and that any other delivery is accepted, are only tested.
 - **Repacking (4, 5).** A split or a mix asks for new portions with exactly the units of the old ones. Those are open, of one consignment and in one place, and the new ones aren't put anywhere else. That they're the portions and sizes in the request is only tested.
 - **Goods that left before a repacking (8).** Once a portion is on record as having left its place, all that it was made from is in no recorded place from then on, through any splits and mixes, and it inherits at least those seconds. No portion is charged in that way unless something made from it had left. That relies on the database's check that a portion starts as its sources end, and on a `left_at` being refused if it's too early, which is only tested.
 - **Failures with an end (9).** One makes its own seconds `cooler_failed` and changes no other second, whatever is reported before or after it.
@@ -84,7 +92,7 @@ A proof can see what the code asks of the database, but not what a statement ret
 - A consignment's units add up, and its units and allowance never change.
 - Handoffs, stows and cooling reports are never changed or deleted, and a portion is never deleted and can only end.
 - Only a failure has an `until`, which is after its `since` and no later than it's filed.
-- Nothing is filed or ended earlier than its transaction began, and only bad news is dated before it's filed.
+- Nothing is filed earlier than its transaction began, and only bad news and deliveries are dated before they're filed. The database doesn't check that a delivery's goods were cold since.
 - A new portion's sources are split or mixed portions of the same consignment, which ended as it started. All of a portion that's repacked goes into portions that name it.
 - Only a bag is stowed, and never in a bag.
 - A handoff is filed under its portion's consignment.
@@ -100,8 +108,8 @@ The checks of sources, of a handoff's consignment and of the transaction's time 
 - No reply to a shipper depends on another's consignments, apart from the ids of new ones (see NOTES.md). That's rule 7, and it isn't proved. Nor is who may use each route.
 - Every write refuses a field that it doesn't take, and an id that names nothing is a 404.
 - Generated requests never make the server panic or break one of the database's rules.
-- Races and retries, and the largest requests, on two real servers.
-- The largest loads can still be shown, moved and delivered from a van that has had a report every second for a day. So can those in a bag that has been moved every second, or in 500 bags in such a van.
+- Races and retries, and the largest requests, on two real servers. A late delivery takes back no minutes that a failure, a stow or a handoff charges while it's being saved.
+- The largest loads can still be shown, moved and delivered from a van that has had a report every second for a day. So can those in a bag that has been moved every second, or in 500 bags in such a van, even if the delivery is a day late.
 
 ## The code
 
