@@ -72,21 +72,23 @@ A request can name up to 500 portions, parts or bags, and a trip takes up to 500
 
 ## What's proved, and what isn't
 
-A proof can see what the code asks of the database, but not what a statement returns or changes. So the proofs stop at the SQL, the database checks each write, and tests cover the rest. The numbers are those of the rules in NOTES.md.
+The proofs cover the calculations, and what each route asks to have saved or loaded. That the SQL then saves those values and finds the right rows is only tested, and the database checks each write. What a reply shows is only tested too, apart from a portion's id, units, minutes, `is_over_allowance` and `delivered_at`. The numbers are those of the rules in NOTES.md.
 
 **Proved:**
-- **Exposure (1, 2, 5, 10).** A portion's exposure is exactly the number of its seconds with no recorded place, or in a place that wasn't cold and wasn't inside one that was, on top of the worst exposure among the portions it was made from. That covers failed coolers and worn-out packs.
-- **Recording (1, 2).** An accepted handoff records each of its portions in the place that it names, and in no place since any `left_at`. Packs wear out exactly the bag's `pack_minutes` after their `since`, or else after the clock. Late ones are only accepted with some cold left, and after a search for a later failure has found none. That search is only tested. A failure is dated at its `since` or else by the clock, and has an end exactly if it gives `until`. Only a place with a cooler can be repaired. An accepted stow records its bag inside the place that it names, and inside nothing since any `left_at`. Which stows are refused, and how a report or a stow becomes a row and is read back, is only tested.
-- **Loading.** Each row that's read becomes a portion with its own state, times, sources and stays, is taken to be where its latest stay puts it, and is given its own exposure and its consignment's allowance. It's shown inside wherever its bag's last stow says, and on no trip if that stow isn't the one that the trip was saved with. Only part of each cooling log and of each bag's stows is asked for. That part covers all the time that the goods or their bag were in the place, and gives the same exposures as the whole. A carrier's last report, leaving out failures that have ended, says the same about a new trip as its whole log does. That the statements return those rows, parts, reports and stows, that a trip is saved with the right stow, and that such failures are over before the trip, is only tested.
-- **No refunds (3, 11).** No route dates an arrival, a stow in a place, a repair, the cold from packs or a portion's end before the clock that it read, apart from a delivery of goods that it found to have been in one place, and cold, ever since. Such goods were cold for that time at every earlier read too. And if that's so of each late delivery, and rows only change as the database's rules allow, a later read never finds that a portion has used less. That holds for writes that begin after the earlier read, on a clock that doesn't go back (see NOTES.md). The proof has its own copy of those rules, in no_refunds.stet, and takes new rows to come after the old ones.
-- **Deliveries (13, 14).** An accepted delivery asks to end all of the portions that it names, and no others, at the very second that it gives, or else now. That's never in the future, or before a portion's latest stay began. The check for `already_charged` only refuses goods whose place has had a warm second since. A portion's view has its end as `delivered_at` exactly if it's delivered. What ended goods have used depends only on which seconds before their end were warm, for them and for what they were made from. How an end is saved and gets into the reply, that a part's first stay dates from when it began, which refusal is given, and that any other delivery is accepted, are only tested.
-- **Repacking (4, 5).** A split or a mix asks for new portions with exactly the units of the old ones. Those are open, of one consignment and in one place, and the new ones aren't put anywhere else. That they're the portions and sizes in the request is only tested.
-- **Goods that left before a repacking (8).** Once a portion is on record as having left its place, all that it was made from is in no recorded place from then on, through any splits and mixes, and it inherits at least those seconds. No portion is charged in that way unless something made from it had left. That relies on the database's check that a portion starts as its sources end, and on a `left_at` being refused if it's too early, which is only tested.
+- **Exposure (1, 2, 5, 10).** A portion is charged exactly its seconds with no recorded place, or in a place that wasn't cold and wasn't inside one that was. That's on top of the worst exposure among the portions it was made from, and covers failed coolers and worn-out packs. That the count starts at `left_cold_at` is only tested.
+- **Handoffs and stows (1, 2).** An accepted handoff or stow records its goods or its bag in the place that it names, and in no place since any `left_at`. Which ones are refused is only tested, and so is that a stow's `left_at` doesn't overrule its arrival.
+- **Cooling reports (1).** Packs wear out exactly the bag's `pack_minutes` after they went in. Late ones need some cold left, and no later failure to have been found. A failure starts at its `since`, or else now, and has an end exactly if it gives `until`. Only a place with a cooler can be repaired. That every accepted report is saved, and that only a refrigerated place starts out cold, is only tested.
 - **Failures with an end (9).** One makes its own seconds `cooler_failed` and changes no other second, whatever is reported before or after it.
-- **Trips (6, 12).** A trip only sets off if the warm time that's expected fits the remaining allowance of every portion in it. Loose goods are judged on the carrier alone, and the others on their own bag and the van that the trip stows it in. If nothing new is reported, the goods are then within their allowance at every second until the trip is due. A handoff, a stow or a mix isn't held to that (see NOTES.md). An accepted trip stows all of its bags, and takes every portion that it names or that was found in them. Finding those is only tested, and so is that a refusal moves nothing. A trip that fits is accepted, unless it lacks a field, its carrier is a depot or a stowed bag, its bags aren't bags or would go in one, it has over 500 portions, one has ended, or a lookup or a write fails, as for an unknown id or a quota.
-- **Verdicts.** Given a portion and the logs of its carrier and of what that's inside, each of the four verdicts is given exactly when it applies. Which portions a list has, and which places and time they're judged on, is only tested.
-- **Legs.** For all of each leg, the goods were in its place, and that was inside what it says. It has the seconds in which neither was cold, and lists exactly the causes that held in those. A portion's legs add up to its exposure. Their order, where they end, that no cold leg is missing, and how they're put in the reply are only tested.
-- **Rounding.** A portion's view rounds its used minutes up and its remaining ones down, and says that it's over its allowance exactly when it is.
+- **Loading.** Each portion is judged on its own history and its consignment's allowance. It's taken to be where it was last recorded, inside wherever its bag was last stowed, and on no trip if that stow came after it set off. Only some of a place's reports and stows are asked for, and those give the same warm time as all of them would.
+- **No refunds (3, 11).** A later read never finds that a portion has used less. No route backdates anything but bad news, or a delivery of goods that have been in one place, and cold, ever since. This assumes that the database keeps the rules below, which the proof has its own copy of, that the clock doesn't go back, and that no write was under way at the earlier read (see NOTES.md).
+- **Deliveries (13, 14).** An accepted delivery ends all of the portions that it names, and no others, at the very second that it gives, or else now. That's never in the future, or before a portion's latest handoff or trip. Nothing that's reported about later seconds changes what they've used. Only goods whose place has had a warm second since are refused as `already_charged`. That a delivery can't be before a part was split off or mixed, which refusal is given, and that any other delivery is accepted, are only tested.
+- **Repacking (4, 5).** A split or a mix makes new portions with exactly the units of the old ones. Those are open, of one consignment and in one place, and the new ones aren't put anywhere else. That they're the portions and sizes in the request is only tested.
+- **Goods that left before a repacking (8).** Once a portion is on record as having left its place, all that it was made from is in no recorded place from then on, through any splits and mixes, and it inherits at least those seconds. No portion is charged in that way unless something made from it had left. That relies on the database's check that a portion starts as its sources end, and on a `left_at` being refused if it's too early, which is only tested.
+- **Trips (6, and 12 for `bags`).** A trip only sets off if the warm time that's expected fits the remaining allowance of each of its `portions`, and of each portion that's found in its `bags`. Loose goods are judged on the carrier alone, and the others on their own bag and the van. If nothing new is reported, they stay within their allowance until the trip is due. An accepted trip takes all of those goods, and stows all of those bags. **Other goods that are already in the carrier aren't judged, even if it's a bag** (see [REVIEWS.md](REVIEWS.md)). Nor is a handoff, a stow or a mix (see NOTES.md).
+- **Trips that fit (6).** One is accepted, unless it lacks a field, its carrier is a depot or a stowed bag, its bags aren't bags or would go in one, it has over 500 portions, one has ended, or a lookup or a write fails, as for an unknown id or a quota.
+- **Verdicts.** Each of the four verdicts is given exactly when it applies. Which portions a list has, and which places and time they're judged on, is only tested.
+- **Legs.** For all of each leg, the goods were in its place, and that was inside what it says. It has the seconds in which neither was cold, and lists exactly the causes that held in those. A portion's legs add up to its exposure. Their order, where they end, and that no cold leg is missing are only tested.
+- **A portion's view.** It rounds used minutes up and remaining ones down, and says that the portion is over its allowance exactly when it is. It has the portion's end as `delivered_at` exactly if it's delivered.
 
 **Checked by the database on every write:**
 - A consignment's units add up, and its units and allowance never change.
