@@ -168,11 +168,15 @@ pub type Portions {}
 Portions is tables.Shared { name = "portion" }
 
 pub fn portions(viewer: Viewer) -> Rows<Portions> {
-  Portions.rows().read_only().where("consignment_id in (select id from {consignments(viewer)})")
+  rows = Portions.rows().read_only()
+  if viewer.shipper_id is none { return rows }
+  rows.where("consignment_id in (select id from {consignments(viewer)})")
 }
 
 pub fn own_portions(shipper: Shipper) -> Writable<Portions, Everyone> {
-  Portions.rows().restrict_to("consignment_id in (select id from {own_consignments(shipper)})")
+  Portions.rows().restrict_to(
+    "exists (select 1 from {own_consignments(shipper)} where consignment.id = portion.consignment_id)"
+  )
 }
 
 pub fn editable_portions(_: Courier) -> Writable<Portions, Everyone> { Portions.rows() }
@@ -181,7 +185,9 @@ pub type Stays {}
 Stays is tables.Shared { name = "stay" }
 
 pub fn stays(viewer: Viewer) -> Rows<Stays> {
-  Stays.rows().read_only().where("consignment_id in (select id from {consignments(viewer)})")
+  rows = Stays.rows().read_only()
+  if viewer.shipper_id is none { return rows }
+  rows.where("consignment_id in (select id from {consignments(viewer)})")
 }
 
 pub fn editable_stays(_: Courier) -> Writable<Stays, Everyone> { Stays.rows() }

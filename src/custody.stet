@@ -129,6 +129,8 @@ fn add_stay(
     values
       ({consignment_id}, {portion_id}, {stay.place}, {times.moment(stay.since)},
        {stay.due.map(times.moment)}, {times.moment(now)}, {courier.id},
-       (select max(id) from {access.stows()} where bag_id = {stay.place} and {stay.due is not none}))
+       (select id from {access.stows()}
+        where bag_id = any(array[{stay.place}::bigint]) and {stay.due is not none}
+        order by bag_id desc, id desc limit 1))
     """)
 }

@@ -109,7 +109,8 @@ fn whereabouts(dispatcher: Dispatcher) -> Rows<Whereabouts> {
         where portion_id = portion.id order by id desc limit 1) as latest on true
       left join lateral (
         select id, inside_id from {access.stows()}
-        where bag_id = latest.place_id order by id desc limit 1) as last_stow on true
+        where bag_id = any(array[latest.place_id])
+        order by bag_id desc, id desc limit 1) as last_stow on true
     where portion.state = 'open'
     """
 }

@@ -58,13 +58,14 @@ pub fn logs(edit tx: Tx, spans: Spans) -> Map<Int, List<Report>> {
   rows = tx.all<ReportRow>("""
     select report.*
     from unnest({spans.keys()}::bigint[], {starts}::timestamptz[], {ends}::timestamptz[])
-        as wanted (place_id, starts, ends),
-      lateral (
-        select coalesce(max(id), 0) as id from {access.reports()}
-        where place_id = wanted.place_id and until is null and since <= wanted.starts) as first,
+        as wanted (place_id, starts, ends)
+      left join lateral (
+        select id from {access.reports()}
+        where place_id = any(array[wanted.place_id]) and until is null and since <= wanted.starts
+        order by place_id desc, id desc limit 1) as first on true,
       lateral (
         select * from {access.reports()}
-        where place_id = wanted.place_id and until is null and id >= first.id
+        where place_id = wanted.place_id and until is null and id >= coalesce(first.id, 0)
           and since <= wanted.ends
         union all
         select * from {access.reports()}
@@ -80,13 +81,8 @@ pub fn logs(edit tx: Tx, spans: Spans) -> Map<Int, List<Report>> {
 
 // Whether the place has a failure with no end that began after this second.
 pub fn has_failed_after(edit tx: Tx, place_id: Int, second: Instant) -> Bool {
-  tx.one<Int>("""
-    select id from {access.reports()}
-    where place_id = {place_id} and event = {EventName.failure} and until is null
-      and since > {times.moment(second)}
-    limit 1
-    """)
-    is not none
+  failures = access.reports().where("event = {EventName.failure} and until is null")
+  last_of(edit tx, place_id, failures.where("since > {times.moment(second)}")) is not none
 }
 
 // All that bears on goods in some places during their `spans`. The reports were loaded for
@@ -158,23 +154,28 @@ pub fn log_or_empty(outlook: Outlook?, second: Instant) -> [Report] {
 pub fn outlook(edit tx: Tx, place_id: Int, now: Instant) -> Outlook {
   claim if succeeds { result.place_id == place_id and result.now >= now }
 
-  rows = access.reports().where("place_id = {place_id}")
-  latest = last_of(edit tx, rows) else return Outlook { place_id, log: [], now }
+  rows = access.reports()
+  latest = last_of(edit tx, place_id, rows) else return Outlook { place_id, log: [], now }
   filed = max(now, latest.filed_at.seconds())
 
   // Every outage was over when it was filed, so it says nothing of the time to come.
   lasting = if latest.until is none {
     some(latest)
   } else {
-    last_of(edit tx, rows.where("until is null"))
+    last_of(edit tx, place_id, rows.where("until is null"))
   }
 
   row = lasting else return Outlook { place_id, log: [], now: filed }
   Outlook { place_id, log: [row.report()], now: max(filed, row.filed_at.seconds()) }
 }
 
-fn last_of(edit tx: Tx, rows: Rows<Reports>) -> ReportRow? {
-  tx.one<ReportRow>("select * from {rows} order by id desc limit 1")
+// database.stet says why a search for a place's last row has this form. The inner `select` keeps
+// Postgres from reading the whole table for a place that has a good share of it.
+fn last_of(edit tx: Tx, place_id: Int, rows: Rows<Reports>) -> ReportRow? {
+  tx.one<ReportRow>("""
+    select * from {rows} where place_id = any(array[(select {place_id}::bigint)])
+    order by place_id desc, id desc limit 1
+    """)
 }
 
 // An outlook has only the last lasting report, and gives the same answers as the whole log. `other`

@@ -24,13 +24,16 @@ pub fn during(edit tx: Tx, spans: Spans) -> Map<Int, List<Stow>> {
   rows = tx.all<StowRow>("""
     select stow.*
     from unnest({spans.keys()}::bigint[], {starts}::timestamptz[], {ends}::timestamptz[])
-        as wanted (bag_id, starts, ends),
-      lateral (
-        select coalesce(max(id), 0) as id from {access.stows()}
-        where bag_id = wanted.bag_id and since <= wanted.starts) as first,
+        as wanted (bag_id, starts, ends)
+      left join lateral (
+        select id from {access.stows()}
+        where bag_id = any(array[wanted.bag_id]) and since <= wanted.starts
+        order by bag_id desc, id desc limit 1) as first on true,
       lateral (
         select * from {access.stows()}
-        where bag_id = wanted.bag_id and id >= first.id and since <= wanted.ends) as stow
+        where bag_id = any(array[wanted.bag_id]) and id >= coalesce(first.id, 0)
+          and since <= wanted.ends
+        order by bag_id, id) as stow
     order by stow.id
     """)
 
@@ -43,12 +46,14 @@ pub fn during(edit tx: Tx, spans: Spans) -> Map<Int, List<Stow>> {
   found
 }
 
-// The last stow of each of these places that has one, by the place's id.
+// The last stow of each of these places that has one, by the place's id. database.stet says why the
+// search has this form.
 pub fn latest(edit tx: Tx, place_ids: [Int]) -> Map<Int, StowRow> {
   rows = tx.all<StowRow>("""
     select latest.*
     from unnest({place_ids}::bigint[]) as wanted (bag_id), lateral (
-      select * from {access.stows()} where bag_id = wanted.bag_id order by id desc limit 1) as latest
+      select * from {access.stows()} where bag_id = any(array[wanted.bag_id])
+      order by bag_id desc, id desc limit 1) as latest
     """)
 
   Map.of(rows, row => (row.bag_id, row))
