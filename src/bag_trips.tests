@@ -1,16 +1,12 @@
 // Bags set off with the goods that are in them.
 import tasks
-import server/scenarios { Reply }
+import server/scenarios
 import ./scenes {
-  admin, at_minute, fail_cooler, is_refused, legs_in, move, move_late, naming, new_account, new_bag,
+  admin, at_minute, each_portion, fail_cooler, is_refused, legs_in, move, move_late, naming, new_account, new_bag,
   send_bags, set_off, ship, split_up, stow, time_at, with_a_packed_bag,
 }
 
 with scenarios
-
-fn each_portion(reply: Reply, field: Str) -> List<Int> {
-  List.filled_by(reply.int_at("portions.size"), at => reply.int_at("portions.{at}.{field}"))
-}
 
 test "a bag only sets off if everyone's goods in it can tolerate the trip" {
   with_a_packed_bag(it => {

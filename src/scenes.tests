@@ -131,6 +131,10 @@ pub fn is_refused(reply: Reply, code: Str) -> Bool {
   reply.status() == 409 and reply.text_at("code") == code
 }
 
+pub fn each_portion(reply: Reply, field: Str) -> List<Int> {
+  List.filled_by(reply.int_at("portions.size"), at => reply.int_at("portions.{at}.{field}"))
+}
+
 // A shipper, a courier, and the ids of four places and a portion.
 pub data PackedBag {
   sam: TestClient,

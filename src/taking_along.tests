@@ -1,0 +1,111 @@
+// A trip takes along the goods that are already in its carrier.
+import json
+import server/scenarios { TestClient }
+import ./scenes {
+  admin, at_minute, each_portion, is_refused, move, naming, new_account, new_bag, new_place,
+  set_off, ship, split_up, stow, time_at, with_server,
+}
+
+with scenarios
+
+// A shipper, a courier, and the ids of three places. The bag has no packs yet.
+data Fleet { sam: TestClient, cal: TestClient, cold_van: Int, plain_van: Int, bag: Int }
+
+fn with_a_fleet(scene: fn(Fleet)) {
+  with_server(() => {
+    (sam, cal) = (new_account("sam", "shipper"), new_account("cal", "courier"))
+    cold_van = new_place("Cold van", "refrigerated_van")
+    (plain_van, bag) = (new_place("Plain van", "plain_van"), new_bag("Bag", 60))
+    at_minute(0)
+    scene(Fleet { sam, cal, cold_van, plain_van, bag })
+  })
+}
+
+fn Fleet.ship(self, allowance: Int) -> Int { ship(@sam, units: 2, allowance) }
+
+// Each portion that's on a trip, the minute when that's due, and its verdict.
+fn under_way() -> List<Text> {
+  json.parse(admin().get("/dispatch/under-way").body).at("items").items().map(item => {
+    due = (item.at("due_at").decode<Moment>() - time_at(0)).seconds() / 60
+    "{item.at("id").int()} until {due}: {item.at("verdict").text()}"
+  })
+}
+
+test "a bag that's the carrier only sets off if all of its goods can tolerate the trip" {
+  with_a_fleet(it => {
+    sue = new_account("sue", "shipper")
+    at_minute(0)
+    (hardy, delicate) = (it.ship(120), ship(sue, units: 1, allowance: 5))
+    _ = (move(it.cal, [hardy, delicate], it.bag), it.cal.post("/places/{it.bag}/cold-packs", ""))
+    for minutes in [90, 66] {
+      expect is_refused(set_off(it.cal, [hardy], it.bag, minutes), "trip_too_warm")
+    }
+
+    expect under_way() == []
+    trip = set_off(it.cal, [hardy], it.bag, minutes: 65)
+    expect trip.status() == 201 and each_portion(trip, "id") == [hardy, delicate]
+    expect under_way() == ["1 until 65: fits", "2 until 65: fits"]
+  })
+}
+
+test "a van's trip judges its loose goods on the van, and those in a bag on both" {
+  with_a_fleet(it => {
+    (named, bagged, loose) = (it.ship(120), it.ship(5), it.ship(20))
+    _ = (move(it.cal, [bagged], it.bag), stow(it.cal, it.bag, it.plain_van))
+    _ = move(it.cal, [loose], it.plain_van)
+    expect is_refused(set_off(it.cal, [named], it.plain_van, minutes: 6), "trip_too_warm")
+    expect not it.sam.get("/portions/{named}").contains("place_id")
+
+    _ = it.cal.post("/places/{it.bag}/cold-packs", "")
+    expect is_refused(set_off(it.cal, [named], it.plain_van, minutes: 21), "trip_too_warm")
+    trip = set_off(it.cal, [named], it.plain_van, minutes: 20)
+    expect trip.status() == 201 and each_portion(trip, "id") == [named, bagged, loose]
+    expect each_portion(trip, "place_id") == [it.plain_van, it.bag, it.plain_van]
+    expect trip.int_at("portions.1.inside_id") == it.plain_van
+    expect under_way() == ["1 until 20: fits", "2 until 20: fits", "3 until 20: fits"]
+  })
+}
+
+test "an earlier drop keeps its own trip until that's due" {
+  with_a_fleet(it => {
+    earlier = it.ship(20)
+    _ = set_off(it.cal, [earlier], it.plain_van, minutes: 10)
+    at_minute(5)
+    later = it.ship(120)
+    expect each_portion(set_off(it.cal, [later], it.plain_van, minutes: 90), "id") == [later]
+    expect under_way() == ["1 until 10: fits", "2 until 95: fits"]
+
+    at_minute(10)
+    expect is_refused(set_off(it.cal, [later], it.plain_van, minutes: 11), "trip_too_warm")
+    at_minute(21)
+    expect is_refused(set_off(it.cal, [later], it.plain_van, minutes: 1), "over_allowance")
+    _ = it.cal.post("/discards", naming([earlier]).finish())
+    expect set_off(it.cal, [later], it.plain_van, minutes: 1).status() == 201
+  })
+}
+
+// Hands 500 new portions into the van.
+fn Fleet.fill(self, van: Int) -> List<Int> {
+  whole = ship(@sam, units: 500, allowance: 30)
+  parts = each_portion(split_up(@cal, whole, List.filled(500, 1)), "id")
+  _ = move(@cal, parts, van)
+  parts
+}
+
+test "goods that are taken along count towards a trip's 500" {
+  set_time_limit(5m)
+  with_a_fleet(it => {
+    (crowded, extra) = (new_place("Crowded van", "refrigerated_van"), it.ship(30))
+    _ = (it.fill(crowded), move(it.cal, [extra], crowded))
+    expect is_refused(set_off(it.cal, [extra], crowded, minutes: 5), "too_many_portions")
+    expect under_way() == []
+
+    load = it.fill(it.cold_van)
+    trip = set_off(it.cal, [load[7]], it.cold_van, minutes: 5)
+    expect trip.status() == 201
+    expect each_portion(trip, "id") == [load[7]] + load.filter(id => id != load[7])
+
+    // Those that keep their own trip don't count.
+    expect each_portion(set_off(it.cal, [extra], it.cold_van, minutes: 5), "id") == [extra]
+  })
+}
