@@ -3,8 +3,8 @@
 import json { Json }
 import server/scenarios { Reply, TestClient }
 import ./scenes {
-  deliver, fail_cooler, is_refused, load_packs, mix_up, naming, new_account, new_bag, new_place,
-  report_outage, send_bags, set_clock, set_off, ship, split_up, stow, time_at, with_server,
+  admin, deliver, fail_cooler, is_refused, load_packs, mix_up, naming, new_account, new_bag,
+  new_place, report_outage, set_clock, ship, split_up, stow, time_at, with_server,
 }
 
 with scenarios
@@ -427,14 +427,14 @@ fn Model.move(edit self, id: Int, to: Spot?, due: Int?) {
   goods.leg += 1
 }
 
-// The `loose` goods ride in the carrier, and the `bagged` ones in their bags in it.
-fn Model.goods_refusal(self, loose: [Int], bagged: [Int], carrier: Spot?, minutes: Int) -> Str? {
+// The `loose` goods ride in the carrier. So do the `others`, which stay in any bag that they're in.
+fn Model.goods_refusal(self, loose: [Int], others: [Int], carrier: Spot?, minutes: Int) -> Str? {
   if not @are_open(loose) { return "not_open" }
-  for id in loose + bagged {
+  for id in loose + others {
     goods = @goods[id - 1]
-    bag = if bagged.has(id) { goods.spot } else { none }
+    own = if others.has(id) { goods.spot } else { none }
     if @warm(goods) > goods.allowed_seconds() { return "over_allowance" }
-    if @warm_after(goods, [carrier, bag], minutes * 60) > goods.allowed_seconds() {
+    if @warm_after(goods, [carrier, own], minutes * 60) > goods.allowed_seconds() {
       return "trip_too_warm"
     }
   }
@@ -442,13 +442,13 @@ fn Model.goods_refusal(self, loose: [Int], bagged: [Int], carrier: Spot?, minute
   none
 }
 
-fn Model.trip_refusal(self, ids: [Int], carrier: Spot, minutes: Int) -> Str? {
-  if carrier == :fridge { return "not_a_carrier" }
-  if @inside[Int(carrier)] is not none { return "bag_is_stowed" }
-  @goods_refusal(ids, [], carrier, minutes)
+fn Model.is_taken_along(self, goods: Goods, bags: [Spot], carrier: Spot?) -> Bool {
+  is_aboard = carrier is not none and [goods.spot, @inside_now(goods)].has(carrier)
+  keeps_its_trip = goods.due is some(due) and due > @now
+  goods.is_open() and (bags.any(bag => goods.spot == bag) or (is_aboard and not keeps_its_trip))
 }
 
-fn Model.bag_trip(
+fn Model.trip(
   edit self,
   cal: TestClient,
   bags: [Spot],
@@ -456,32 +456,47 @@ fn Model.bag_trip(
   carrier: Spot?,
   minutes: Int,
 ) {
-  reply = send_bags(cal, bags.map(bag => bag.id()), carrier.map(van => van.id()), minutes, named)
+  var body = json.object().put("portions", named).put("carrier_id", carrier.map(van => van.id()))
+  if not bags.is_empty() { body = body.put("bags", bags.map(bag => bag.id())) }
+  reply = cal.post("/trips", body.put("minutes", minutes).finish())
   if named is not none and carrier is none {
     expect reply.status() == 400
     return
   }
 
   loose = named else []
-  bagged = @goods
-    .filter(goods => goods.is_open() and bags.any(bag => goods.spot == bag))
+  others = @goods
+    .filter(goods => @is_taken_along(goods, bags, carrier))
     .map(goods => goods.id)
     .filter(id => not loose.has(id))
   refusal: Str? = if carrier == :fridge {
     "not_a_carrier"
-  } else if carrier is some(spot) and spot.is_bag() {
+  } else if carrier is some(spot) and spot.is_bag() and not bags.is_empty() {
     "bag_in_bag"
+  } else if carrier is some(spot) and @inside[Int(spot)] is not none {
+    "bag_is_stowed"
   } else if bags.any(bag => not bag.is_bag()) {
     "not_a_bag"
   } else {
-    @goods_refusal(loose, bagged, carrier, minutes)
+    @goods_refusal(loose, others, carrier, minutes)
   }
 
+  if reply.status() == 201 and carrier is some(spot) { expect_all_judged(spot, reply, @now) }
   if not is_accepted(reply, refusal) { return }
   for bag in bags { @put_inside(bag, carrier, ago: 0) }
   for id in loose { @move(id, carrier, due: @now + minutes * 60) }
-  for id in bagged { @move(id, @goods[id - 1].spot, due: @now + minutes * 60) }
-  @expect_shown(reply, loose + bagged)
+  for id in others { @move(id, @goods[id - 1].spot, due: @now + minutes * 60) }
+  @expect_shown(reply, loose + others)
+}
+
+// All that's in a carrier that has set off fits its trip, or is on another that isn't yet due. This
+// only goes by what the server shows, so it doesn't share the model's idea of which goods go.
+fn expect_all_judged(carrier: Spot, trip: Reply, now: Int) {
+  under_way = advice(admin(), "/dispatch/under-way?")
+  for (seen, _) in advice(admin(), "/dispatch/next-trip?minutes=1&place_id={carrier.id()}&") {
+    expect seen.due_at is some(due) and due > moment(now)
+    if portions_in(trip).has(seen) { expect under_way.has((seen, "fits")) }
+  }
 }
 
 fn Model.stow(edit self, cal: TestClient, bag: Spot, place: Spot?, ago: Int) {
@@ -557,13 +572,7 @@ fn Model.act(edit self, cal: TestClient, action: Action) {
   match action {
     :hand_off(picks, to, ago) => @hand_off(cal, @pick(picks), to, seconds(ago))
     :hand_off_newest(pick, ago) => @hand_off(cal, [@goods.size - pick % 3], :fridge, ago * 17 + 1)
-    :trip(picks, carrier, length) => {
-      (ids, minutes) = (@pick(picks), length + 1)
-      reply = set_off(cal, ids, carrier.id(), minutes)
-      if not is_accepted(reply, @trip_refusal(ids, carrier, minutes)) { return }
-      for id in ids { @move(id, carrier, due: @now + minutes * 60) }
-      @expect_shown(reply, ids)
-    }
+    :trip(picks, carrier, length) => @trip(cal, [], @pick(picks), carrier, length + 1)
     :split(pick, in_three) => {
       ids = @pick((pick, none, none))
       units = @goods[ids[0] - 1].units
@@ -647,7 +656,7 @@ fn Model.act(edit self, cal: TestClient, action: Action) {
     :bag_trip(spot, and_other, loose, carrier, length) => {
       var bags: List<Spot> = [spot]
       if and_other { bags.push_unique(:other_bag) }
-      @bag_trip(cal, bags, loose.map(picks => @pick(picks)), carrier, length + 1)
+      @trip(cal, bags, loose.map(picks => @pick(picks)), carrier, length + 1)
     }
   }
 }
@@ -724,6 +733,42 @@ test "it agrees on goods whose bags are stowed and sent off" (journeys: Journeys
     }
 
     steps.append([(action, 7, question), journey.then])
+  }
+
+  expect_agreement(:bag, steps)
+}
+
+// A handoff into a van or a bag, a stow or any other action, and then a short trip and a pause.
+data Drop {
+  pick: Few,
+  into: Few,
+  stow_to: Few?,
+  other: Action,
+  named: Few,
+  carrier: Few,
+  pause: Few,
+}
+
+type Round = List<Drop> where 3 <= it.size <= 7
+
+// The trips find goods already aboard, and those are on trips that are due before, at or after
+// then.
+test "it agrees on which goods a trip takes along" (round: Round) {
+  set_time_limit(5m)
+  question = Question { length: 1, carrier: :plain_van, place: :plain_van, in_bags: true }
+  spots: List<Spot> = [:plain_van, :cold_van, :bag, :other_bag]
+  var steps = List<Step>()
+  for drop in round {
+    between: Action = if drop.stow_to is some(to) {
+      :stow(spots[2 + to / 4], spots[to % 2], 0)
+    } else {
+      drop.other
+    }
+
+    steps.push((:hand_off((drop.pick % 7, none, none), spots[drop.into % 4], 0), 0, question))
+    steps.push((between, 0, question))
+    trip = Action.trip((drop.named % 7, none, none), spots[drop.carrier % 3], drop.carrier / 4)
+    steps.push((trip, drop.pause, question))
   }
 
   expect_agreement(:bag, steps)
