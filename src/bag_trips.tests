@@ -2,8 +2,8 @@
 import tasks
 import server/scenarios
 import ./scenes {
-  admin, at_minute, each_portion, fail_cooler, is_refused, legs_in, move, move_late, naming, new_account, new_bag,
-  send_bags, set_off, ship, split_up, stow, time_at, with_a_packed_bag,
+  admin, at_minute, each_portion, fail_cooler, is_refused, legs_in, move, move_late, naming,
+  new_account, new_bag, send_bags, set_off, ship, split_up, stow, time_at, with_a_packed_bag,
 }
 
 with scenarios

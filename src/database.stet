@@ -286,5 +286,15 @@ pub Migrations is db.Schema {
         analyze stay
         """,
     ).ignorable(),
+    // These find what's in a carrier, without reading all that has ever been there.
+    db.step(
+      "index_bags_inside",
+      "create index concurrently if not exists stow_by_inside on stow (inside_id, bag_id)",
+    ),
+    db.step(
+      "index_portions_in",
+      "create index concurrently if not exists stay_by_place_and_portion on stay (place_id, portion_id)",
+    ),
+    db.step("drop_stay_by_place", "drop index concurrently if exists stay_by_place").ignorable(),
   ]
 }

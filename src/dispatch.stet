@@ -1,7 +1,7 @@
 // Tells dispatchers which goods need a refrigerated van.
 import format { Flat }
 import json { Json }
-import sql { Row, Rows }
+import sql { Rows }
 import server/db { Page, Tx }
 import server/http
 import server/owned
@@ -12,7 +12,7 @@ import ./cooling { Instant, Report }
 import ./places { Minutes }
 import ./reports
 import ./times
-import ./tracking { PortionView, Standing }
+import ./tracking { PortionView, Standing, Whereabouts }
 import ./trimming { Span }
 
 pub fn add_routes(edit router: http.Router<Text>) {
@@ -43,7 +43,7 @@ fn judge_next_trip(
   carrier = trip.carrier_id.map(id => places.carrier_outlook(edit tx, id, clock))
   if trip.in_bags and trip.carrier_id is some(id) { places.check_holds_bags(edit tx, id) }
 
-  var rows = whereabouts(dispatcher)
+  var rows = tracking.whereabouts(dispatcher.as_courier())
   if trip.place_id is some(id) {
     _ = places.find(edit tx, id)
     rows = rows.where("(place_id = {id} or inside_id = {id})")
@@ -75,7 +75,7 @@ fn judge_next_trip(
 // inside now stand.
 fn judge_trips_under_way(dispatcher: Dispatcher, edit tx: Tx, paging: Paging) -> Page<Advice> {
   now = times.now(edit tx)
-  rows = whereabouts(dispatcher).where("due_at is not null")
+  rows = tracking.whereabouts(dispatcher.as_courier()).where("due_at is not null")
   page = page_of_standings(edit tx, dispatcher, rows, paging, now)
   items = page.items.map(portion => {
     (some(place), some(due)) = (portion.stay.place, portion.stay.due) else panic("it's on a trip")
@@ -93,26 +93,6 @@ fn judge_trips_under_way(dispatcher: Dispatcher, edit tx: Tx, paging: Paging) ->
 fn log_ahead(edit tx: Tx, place: Int?, from: Instant, until: Instant) -> List<Report> {
   id = place else return []
   reports.logs(edit tx, Map.of_pairs([(id, Span { from, until })])).get(id) else []
-}
-
-data Whereabouts is Row { id: Int, place_id: Int?, inside_id: Int?, due_at: Moment? }
-
-// Each open portion, with its latest stay if it has one. A later stow has ended that stay's trip.
-fn whereabouts(dispatcher: Dispatcher) -> Rows<Whereabouts> {
-  viewer = dispatcher.as_courier().as_viewer()
-  """
-    select portion.id, latest.place_id, last_stow.inside_id,
-      case when latest.stow_id is not distinct from last_stow.id then latest.due_at end as due_at
-    from {access.portions(viewer)}
-      left join lateral (
-        select place_id, due_at, stow_id from {access.stays(viewer)}
-        where portion_id = portion.id order by id desc limit 1) as latest on true
-      left join lateral (
-        select id, inside_id from {access.stows()}
-        where bag_id = any(array[latest.place_id])
-        order by bag_id desc, id desc limit 1) as last_stow on true
-    where portion.state = 'open'
-    """
 }
 
 fn page_of_standings(

@@ -492,6 +492,7 @@ fn Model.trip(
 // All that's in a carrier that has set off fits its trip, or is on another that isn't yet due. This
 // only goes by what the server shows, so it doesn't share the model's idea of which goods go.
 fn expect_all_judged(carrier: Spot, trip: Reply, now: Int) {
+  set_clock(moment(now))
   under_way = advice(admin(), "/dispatch/under-way?")
   for (seen, _) in advice(admin(), "/dispatch/next-trip?minutes=1&place_id={carrier.id()}&") {
     expect seen.due_at is some(due) and due > moment(now)

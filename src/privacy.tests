@@ -5,18 +5,21 @@ import server/scenarios { Reply, TestClient, anonymous }
 import server/two_worlds
 import ./scenes {
   at_minute, mix_up, move, naming, new_account, new_bag, new_place, set_off, ship, split_up,
-  with_server,
+  time_at, with_server,
 }
 
 with scenarios
 
-// Sue's goods are in place 1, a van. Place 2 is a bag.
+// Sue's goods are in place 1, a van, on a trip that's due at minute 10. Place 2 is a bag.
 fn set_up() -> (TestClient, TestClient, TestClient) {
   (sam, sue) = (new_account("sam", "shipper"), new_account("sue", "shipper"))
   cal = new_account("cal", "courier")
   (van, _) = (new_place("Van", "refrigerated_van"), new_bag("Bag", 30))
   at_minute(0)
-  for _ in 0..2 { _ = move(cal, [ship(sue, units: 5, allowance: 20)], van) }
+  for _ in 0..2 {
+    _ = set_off(cal, [ship(sue, units: 5, allowance: 20)], van, minutes: 10)
+  }
+
   (sam, sue, cal)
 }
 
@@ -78,4 +81,26 @@ test "a shipper can't tell what another has shipped, or what became of it" {
     _ = ship(sue, units: 1, allowance: 1)
     worlds.also_get(guesses())
   })
+}
+
+test "a shipper whose goods are taken along can't tell that the trip was for another's" {
+  set_time_limit(5m)
+  two_worlds.run(
+    with_server,
+    worlds => {
+      (sam, sue, cal) = set_up()
+      at_minute(12)
+      _ = worlds.secretly_either(
+        owner: sam,
+        outsiders: [sue, anonymous()],
+        () => trade(sam, cal, "caviar", 9, 1, "/deliveries"),
+        () => set_off(cal, [1, 2], 1, minutes: 5),
+      )
+
+      at_minute(15)
+      expect sue.get("/portions/1").text_at("due_at") == "{time_at(17)}"
+      worlds.also_get(guesses())
+    },
+    except: ["POST /consignments"],
+  )
 }

@@ -68,3 +68,21 @@ pub fn inside(edit tx: Tx, place_id: Int) -> Int? {
 pub fn last_time(edit tx: Tx, bag_id: Int) -> Instant? {
   latest(edit tx, [bag_id]).get(bag_id)?.filed_at.seconds()
 }
+
+// The bags that are inside this place now. It steps from one bag that has ever been there to the
+// next, however often each has come and gone.
+pub fn bags_inside(edit tx: Tx, place_id: Int) -> List<Int> {
+  visitors = tx.all<Int>("""
+    with recursive visitor (id) as (
+      select 0::bigint
+      union all
+      select next.bag_id from visitor, lateral (
+        select bag_id from {access.stows()}
+        where inside_id = any(array[{place_id}::bigint]) and bag_id > visitor.id
+        order by inside_id, bag_id limit 1) as next)
+    select id from visitor where id > 0
+    """)
+
+  last_stows = latest(edit tx, visitors)
+  visitors.filter(bag => last_stows.get(bag)?.inside_id == place_id)
+}

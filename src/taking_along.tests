@@ -1,9 +1,10 @@
 // A trip takes along the goods that are already in its carrier.
 import json
+import tasks
 import server/scenarios { TestClient }
 import ./scenes {
-  admin, at_minute, each_portion, is_refused, move, naming, new_account, new_bag, new_place,
-  set_off, ship, split_up, stow, time_at, with_server,
+  admin, at_minute, each_portion, is_refused, move, move_late, naming, new_account, new_bag,
+  new_place, send_bags, set_off, ship, split_up, stow, time_at, with_server,
 }
 
 with scenarios
@@ -56,6 +57,7 @@ test "a van's trip judges its loose goods on the van, and those in a bag on both
     expect is_refused(set_off(it.cal, [named], it.plain_van, minutes: 6), "trip_too_warm")
     expect not it.sam.get("/portions/{named}").contains("place_id")
 
+    at_minute(0)  // Each request takes some of the scene's time.
     _ = it.cal.post("/places/{it.bag}/cold-packs", "")
     expect is_refused(set_off(it.cal, [named], it.plain_van, minutes: 21), "trip_too_warm")
     trip = set_off(it.cal, [named], it.plain_van, minutes: 20)
@@ -81,6 +83,73 @@ test "an earlier drop keeps its own trip until that's due" {
     expect is_refused(set_off(it.cal, [later], it.plain_van, minutes: 1), "over_allowance")
     _ = it.cal.post("/discards", naming([earlier]).finish())
     expect set_off(it.cal, [later], it.plain_van, minutes: 1).status() == 201
+  })
+}
+
+test "goods that are named or in the trip's bags don't keep their own trip" {
+  with_a_fleet(it => {
+    (idle, bagged, named, earlier) = (it.ship(30), it.ship(30), it.ship(30), it.ship(30))
+    _ = move(it.cal, [bagged], it.bag)
+    _ = send_bags(it.cal, [it.bag], it.cold_van, minutes: 40, portions: [named, earlier])
+    _ = move(it.cal, [idle], it.cold_van)
+    at_minute(5)
+    trip = send_bags(it.cal, [it.bag], it.cold_van, minutes: 10, portions: [named])
+    expect each_portion(trip, "id") == [named, idle, bagged]
+    expect under_way()
+      == ["1 until 15: fits", "2 until 15: fits", "3 until 15: fits", "4 until 40: fits"]
+  })
+}
+
+test "goods whose trip was ended by a stow are taken along, and their bag isn't stowed again" {
+  with_a_fleet(it => {
+    (named, bagged) = (it.ship(30), it.ship(30))
+    _ = (move(it.cal, [bagged], it.bag), send_bags(it.cal, [it.bag], it.cold_van, minutes: 40))
+    _ = stow(it.cal, it.bag, it.cold_van)
+    at_minute(5)
+    expect each_portion(set_off(it.cal, [named], it.cold_van, minutes: 10), "id") == [named, bagged]
+    expect is_refused(move_late(it.cal, bagged, it.cold_van, time_at(4)), "out_of_order")
+    expect stow(it.cal, it.bag, none, left_at: time_at(4)).status() == 200
+
+    // Now that the bag has left, its goods stay behind.
+    expect each_portion(set_off(it.cal, [named], it.cold_van, minutes: 10), "id") == [named]
+  })
+}
+
+test "if the clock has been set back, a trip waits for the goods that it takes along" {
+  with_a_fleet(it => {
+    (named, bagged, earlier) = (it.ship(90), it.ship(90), it.ship(90))
+    _ = set_off(it.cal, [earlier], it.cold_van, minutes: 20)
+    _ = (move(it.cal, [bagged], it.bag), stow(it.cal, it.bag, it.cold_van))
+    at_minute(30)
+    _ = match each(0..3) {
+      0 => it.cal.post("/places/{it.bag}/cold-packs", "")
+      1 => stow(it.cal, it.bag, it.cold_van)
+      else => move(it.cal, [bagged], it.bag)
+    }
+
+    at_minute(10)
+    _ = set_off(it.cal, [named], it.cold_van, minutes: 5)
+    expect under_way() == ["1 until 35: fits", "2 until 35: fits", "3 until 35: fits"]
+  })
+}
+
+test "goods that reach a van as it sets off are on its trip exactly if that lists them" {
+  with_a_fleet(it => {
+    (named, loose, bagged) = (it.ship(30), it.ship(30), it.ship(30))
+    _ = move(it.cal, [bagged], it.bag)
+    (trip, (handoff, stowed)) = simulate(
+      only: [],
+      () => tasks.all(
+        () => set_off(it.cal, [named], it.cold_van, minutes: 10),
+        () => tasks.all(
+          () => move(it.cal, [loose], it.cold_van),
+          () => stow(it.cal, it.bag, it.cold_van),
+        ),
+      ),
+    )
+
+    expect (trip.status(), handoff.status(), stowed.status()) == (201, 201, 200)
+    expect under_way() == each_portion(trip, "id").map(id => "{id} until 10: fits")
   })
 }
 

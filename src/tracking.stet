@@ -1,7 +1,7 @@
 // Loads all that's recorded about a consignment, and says how each of its portions stands.
 import error
 import json { Json }
-import sql { Row }
+import sql { Row, Rows }
 import server/db { Tx }
 import server/row_ids { Id }
 import ./access { Consignments, Courier, Viewer }
@@ -274,21 +274,57 @@ pub fn open_portions(edit tx: Tx, courier: Courier, ids: [Int], clock: Instant) 
   found
 }
 
-// The ids of the open portions that are in these places, lowest first.
-pub fn open_in(
+// ## Portions that are found by their place
+
+pub data Whereabouts is Row { id: Int, place_id: Int?, inside_id: Int?, due_at: Moment? }
+
+// Each open portion, with its latest stay if it has one. A later stow has ended that stay's trip.
+pub fn whereabouts(courier: Courier) -> Rows<Whereabouts> {
+  viewer = courier.as_viewer()
+  """
+    select portion.id, latest.place_id, last_stow.inside_id,
+      case when latest.stow_id is not distinct from last_stow.id then latest.due_at end as due_at
+    from {access.portions(viewer)}
+      left join lateral (
+        select place_id, due_at, stow_id from {access.stays(viewer)}
+        where portion_id = portion.id order by id desc limit 1) as latest on true
+      left join lateral (
+        select id, inside_id from {access.stows()}
+        where bag_id = any(array[latest.place_id])
+        order by bag_id desc, id desc limit 1) as last_stow on true
+    where portion.state = 'open'
+    """
+}
+
+// The ids of the open portions that are in the `bags`, or are in one of the `others` and not on a
+// trip that's due after `now`. The lowest comes first.
+//
+// A van has carried far more goods than are open, and far more are open than are in it. So this
+// skips to the next open portion, from there to the next that has been in the place, and so on.
+pub fn to_take_along(
   edit tx: Tx,
   courier: Courier,
-  places: [Int],
+  bags: [Int],
+  others: [Int],
+  now: Instant,
   except: [Int],
   limit: Int,
 ) -> List<Int> {
   viewer = courier.as_viewer()
   tx.all<Int>("""
-    select id from {access.portions(viewer)}
-    where state = 'open' and id <> all({except})
-      and id in (select portion_id from {access.stays(viewer)} where place_id = any({places}))
-      and (select place_id from {access.stays(viewer)}
-           where portion_id = portion.id order by id desc limit 1) = any({places})
+    with recursive visit (place_id, portion_id) as (
+      select unnest((select {bags + others}::bigint[])), 0::bigint
+      union all
+      select next.* from visit, lateral (
+        select place_id, portion_id from {access.stays(viewer)}
+        where place_id = any(array[visit.place_id]) and portion_id >= (
+          select id from {access.portions(viewer)}
+          where state = 'open' and id > visit.portion_id order by id limit 1)
+        order by place_id, portion_id limit 1) as next)
+    select id from {whereabouts(courier)}
+    where id = any(array(select portion_id from visit)) and id <> all({except})
+      and (place_id = any({bags})
+        or (place_id = any({others}) and (due_at is null or due_at <= {times.moment(now)})))
     order by id limit {limit}
     """)
 }

@@ -19,6 +19,7 @@ import ./tracking { Ids, PortionViews, Standing, max_ids }
 pub fn add_routes(edit router: http.Router<Text>) { router.change("POST /trips", start_trip) }
 
 // The `portions` ride loose in the carrier, and any others that are in the `bags` stay in them.
+// Goods that are already in the carrier go along, unless they're on a trip that isn't yet due.
 data NewTrip is Json {
   portions: Ids? = none,
   bags: Ids? = none,
@@ -30,33 +31,29 @@ fn start_trip(courier: Courier, edit tx: Tx, trip: NewTrip) -> Created<PortionVi
   spec loose = trip.portions else []
   spec bag_ids = trip.bags else []
 
-  // It looks up the carrier and the goods that were asked for.
+  // It looks up the carrier that was asked for, and the goods of this trip.
   claim before places.carrier_outlook(_, id, _) { trip.carrier_id == id }
-  claim before tracking.open_in(_, _, in_places, except, _) {
-    in_places == bag_ids and except == loose
-  }
-
-  claim before tracking.open_portions(_, _, ids, _) {
-    if trip.bags is none {
-      ids == loose
-    } else {
-      any tracking.open_in(_, _, _, _, _) returned bagged { ids == loose + bagged }
-    }
-  }
+  claim before find_load(_, _, asked, _) { asked == trip }
 
   // Nothing sets off unless it fits, for that long. It's judged on the carrier alone if it rides
-  // loose, and otherwise on its own bag and the van that this has been stowed in.
+  // loose, and otherwise on its own bag and the van that this has been stowed in. Only the goods
+  // that are named change their place.
   claim before custody.depart(_, _, portion, place, van, due) {
     due == portion.now + trip.minutes * 60
       and fits(portion, place, van, due)
-      and if loose.has(portion.id) {
+      and if loose.has(portion.id) or portion.stay.place == trip.carrier_id {
         trip.carrier_id == place.place_id and van is none
       } else {
         portion.stay.place == place.place_id
-          and bag_ids.has(place.place_id)
           and van?.place_id == trip.carrier_id
-          and any stows.file(_, _, bag, stow, _) returned _ {
-            bag == place.place_id and stow.inside == trip.carrier_id and stow.since <= portion.now
+          and if bag_ids.has(place.place_id) {
+            any stows.file(_, _, bag, stow, _) returned _ {
+              bag == place.place_id and stow.inside == trip.carrier_id and stow.since <= portion.now
+            }
+          } else {
+            any stows.bags_inside(_, id) returned stowed {
+              trip.carrier_id == id and stowed.has(place.place_id)
+            }
           }
       }
   }
@@ -76,11 +73,11 @@ fn start_trip(courier: Courier, edit tx: Tx, trip: NewTrip) -> Created<PortionVi
       and (every id in bag_ids {
         any stows.file(_, _, bag, _, _) returned _ { bag == id }
       })
-      and (trip.bags is none or any tracking.open_in(_, _, _, _, _) returned bagged {
-        every id in bagged {
+      and any find_load(_, _, _, _) returned load {
+        every id in load.ids {
           any custody.depart(_, _, portion, _, _, _) returned _ { portion.id == id }
         }
-      })
+      }
   }
 
   // Unless a check, a lookup or the database fails, it's only refused for goods that don't fit.
@@ -90,8 +87,7 @@ fn start_trip(courier: Courier, edit tx: Tx, trip: NewTrip) -> Created<PortionVi
       or places.carrier_outlook failed _
       or check_carrier failed _
       or find_bags failed _
-      or goods_on failed _
-      or tracking.open_portions failed _
+      or find_load failed _
       or send failed _
       or tracking.views failed _
   }
@@ -100,23 +96,15 @@ fn start_trip(courier: Courier, edit tx: Tx, trip: NewTrip) -> Created<PortionVi
   clock = times.now(edit tx)
   carrier = trip.carrier_id.map(id => places.carrier_outlook(edit tx, id, clock))
   check_carrier(edit tx, trip)
-  (bags, earliest) = find_bags(edit tx, trip.bags else [], carrier?.now else clock)
-
-  ids = goods_on(edit tx, courier, trip)
-  var now = earliest, portions = tracking.open_portions(edit tx, courier, ids, now)
-
-  // A consignment can be ahead of the clock, and a stow mustn't reach back into its past.
-  latest = portions.map(portion => portion.now).max() else now
-  if trip.bags is not none and latest > now {
-    now = latest
-    portions = tracking.open_portions(edit tx, courier, ids, now)
-  }
+  (listed, earliest) = find_bags(edit tx, trip.bags else [], carrier?.now else clock)
+  Load { ids, portions, stowed, now } = find_load(edit tx, courier, trip, earliest)
+  bags = listed + stowed
 
   // A refusal rolls back these stows, and the portions that were already loaded.
   for done, bag in trip.bags else [] {
     invariant every id in bag_ids[..done] {
-      any stows.file(_, _, stowed, stow, _) returned _ {
-        stowed == id and stow == Stow { inside: trip.carrier_id, since: now }
+      any stows.file(_, _, moved, stow, _) returned _ {
+        moved == id and stow == Stow { inside: trip.carrier_id, since: now }
       }
     }
 
@@ -128,7 +116,7 @@ fn start_trip(courier: Courier, edit tx: Tx, trip: NewTrip) -> Created<PortionVi
       any custody.depart(_, _, sent, _, _, _) returned _ { sent.id == id }
     }
 
-    if (trip.portions else []).has(portion.id) {
+    if (trip.portions else []).has(portion.id) or portion.stay.place == trip.carrier_id {
       send(edit tx, courier, portion, carrier else panic("it was checked"), none, trip.minutes)
     } else {
       bag = bags.first_where(bag => portion.stay.place == bag.place_id)
@@ -188,22 +176,93 @@ fn find_bags(edit tx: Tx, ids: [Int], clock: Instant) -> (List<Outlook>, Instant
   (bags, now)
 }
 
-// The ids of the portions that are named, and then those of the others in the bags.
-fn goods_on(edit tx: Tx, courier: Courier, trip: NewTrip) -> List<Int> {
-  claim if fails {
-    tracking.open_in failed _ or any tracking.open_in(_, _, _, _, _) returned bagged {
-      (trip.portions else []).size + bagged.size > 500
+// A trip's goods, with those that it names first. `stowed` has the bags that some of them are in,
+// apart from the trip's own `bags`.
+data Load { ids: List<Int>, portions: List<Standing>, stowed: List<Outlook>, now: Instant }
+
+fn find_load(edit tx: Tx, courier: Courier, trip: NewTrip, earliest: Instant) -> Load {
+  spec loose = trip.portions else []
+
+  // It has the goods that are named, and all that are found in the bags, the carrier and the bags
+  // inside that, as of when it sets off.
+  claim if succeeds {
+    any tracking.to_take_along(_, _, in_bags, in_others, at, except, limit) returned found {
+      result.ids == loose + found
+        and found.size < limit
+        and in_bags == (trip.bags else [])
+        and except == loose
+        and at == result.now
+        and match trip.carrier_id {
+          none => in_others == []
+          some(id) => any stows.bags_inside(_, van) returned inside {
+            van == id and in_others == inside + [id]
+          }
+        }
     }
   }
 
-  named = trip.portions else []
-  bags = trip.bags else return named
-  ids = named + tracking.open_in(edit tx, courier, bags, except: named, limit: max_ids + 1)
-  if ids.size > max_ids {
-    fail error.conflict("a trip can take up to {max_ids} portions", code: "too_many_portions")
+  claim if succeeds {
+    result.now >= earliest
+      and result.portions.size == result.ids.size
+      and every at, portion in result.portions {
+        portion.id == result.ids[at] and portion.now >= result.now
+      }
   }
 
-  ids
+  // If any goods are taken along, they all set off in the same second.
+  claim if succeeds and result.ids.size > loose.size {
+    every portion in result.portions { portion.now == result.now }
+  }
+
+  claim if succeeds {
+    every bag in result.stowed {
+      bag.now <= result.now and any stows.bags_inside(_, van) returned inside {
+        trip.carrier_id == van and inside.has(bag.place_id)
+      }
+    }
+  }
+
+  claim if fails {
+    stows.bags_inside failed _
+      or tracking.to_take_along failed _
+      or tracking.open_portions failed _
+      or find_bags failed _
+      or any tracking.to_take_along(_, _, _, _, _, _, _) returned found {
+        loose.size + found.size > 500
+      }
+  }
+
+  (named, bags) = (trip.portions else [], trip.bags else [])
+  aboard: List<Int> = if trip.carrier_id is some(id) {
+    stows.bags_inside(edit tx, id) + [id]
+  } else {
+    []
+  }
+
+  var now = earliest
+  loop {
+    along =
+      tracking.to_take_along(edit tx, courier, bags, aboard, now, except: named, limit: max_ids + 1)
+    ids = named + along
+    if ids.size > max_ids {
+      fail error.conflict("a trip can take up to {max_ids} portions", code: "too_many_portions")
+    }
+
+    portions = tracking.open_portions(edit tx, courier, ids, now)
+    if bags.is_empty() and along.is_empty() { return Load { ids, portions, stowed: [], now } }
+
+    // A consignment or a bag can be ahead of the clock, and the trip mustn't reach back into its
+    // past. If it waits for one, more of the goods aboard may be due by then.
+    in_use = Set.of(portions[named.size..].filter_map(portion => portion.stay.place))
+    (stowed, latest) = find_bags(
+      edit tx,
+      aboard.filter(id => in_use.has(id) and trip.carrier_id != id and not bags.has(id)),
+      portions.map(portion => portion.now).max() else now,
+    )
+
+    if latest == now { return Load { ids, portions, stowed, now } }
+    now = latest
+  }
 }
 
 // `place` is where the goods ride, and `van` is what that's inside.

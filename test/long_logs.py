@@ -30,7 +30,10 @@ LOADS = [(1, 500, 17), (1, 1, 9_990), (500, 1, 2)]
 
 
 def add_a_day(shipper_id, van, log):
-    """Returns the portions of each load. They've been in the van all day, and it's now cold."""
+    """Returns the portions of each load. They've been in the van all day, and it's now cold.
+
+    They're on trips that are due tomorrow, so that one load's trip doesn't take the others along.
+    """
     event, since, worn_out_at, until, _ = log
     statements = [
         f"""insert into cooling_report (place_id, event, since, worn_out_at, until, filed_at, filed_by)
@@ -50,8 +53,8 @@ def add_a_day(shipper_id, van, log):
               insert into portion (consignment_id, units, starts_at)
               select id, 1, {at(0)} from shipped, generate_series(1, {portions}) returning *),
             moved as (
-              insert into stay (consignment_id, portion_id, place_id, since, filed_at, filed_by)
-              select consignment_id, id, {van}, {since}, {since}, 1
+              insert into stay (consignment_id, portion_id, place_id, due_at, since, filed_at, filed_by)
+              select consignment_id, id, {van}, {at(2 * DAY)}, {since}, {since}, 1
               from packed, generate_series(0, {stays - 1}) as n order by n)
             select string_agg(id::text, ' ') from packed""")
 

@@ -52,6 +52,7 @@ HISTORIES = {
         stows(OTHER_BAG, OTHER_VAN),
     ],
     "many consignments": [delivered(OTHER_VAN, 30_000, 1, 1)],
+    "the van's own past loads": [delivered(VAN, 30_000, 1, 1)],
     "many portions": [delivered(OTHER_VAN, 3, 1000, 10)],
     "many handoffs": [delivered(OTHER_VAN, 3, 1, 10_000)],
 }

@@ -116,6 +116,19 @@ def couriers_move_parts_of_one_consignment(shipper, dispatcher, van):
         list(pool.map(work, parts))
 
 
+def couriers_add_drops_to_one_round(shipper, dispatcher):
+    van = ok(dispatcher, "/places", {"name": "Shared van", "kind": "refrigerated_van"})["id"]
+    waiting, *drops = [ids(ship(shipper, 1))[0] for _ in range(97)]
+    ok(dispatcher, "/handoffs", {"portions": [waiting], "place_id": van})
+
+    def set_off(drop):
+        return ids(ok(dispatcher, "/trips", {"portions": [drop], "carrier_id": van, "minutes": 90}, drop % 2))
+
+    # Whichever trip is first takes the waiting goods along, and the rest leave those on that trip.
+    with ThreadPoolExecutor(32) as pool:
+        assert sorted(sum(pool.map(set_off, drops), [])) == [waiting] + drops
+
+
 with running_servers(2):
     shipper, dispatcher = account("shipper"), account("dispatcher")
     van = ok(dispatcher, "/places", {"name": "Van", "kind": "refrigerated_van"})["id"]
@@ -126,3 +139,4 @@ with running_servers(2):
     timed(a_bag_that_keeps_reporting, dispatcher)
     timed(both_copies_split_one_portion, shipper, dispatcher)
     timed(couriers_move_parts_of_one_consignment, shipper, dispatcher, van)
+    timed(couriers_add_drops_to_one_round, shipper, dispatcher)

@@ -68,6 +68,11 @@ def every_route_answers(shipper, dispatcher, bags, van, history, warm_minutes, l
     expect_exposure(trip["portions"], 500)
     expect_exposure(ok(dispatcher, "/dispatch/under-way")["items"], 100)
     assert ok(dispatcher, f"/places/{bags[0]}/stow", {"place_id": van})["inside_id"] == van
+    for bag in bags[1:]:
+        ok(dispatcher, f"/places/{bag}/stow", {"place_id": van})
+    trip = ok(dispatcher, "/trips", {"portions": load[:1], "carrier_id": van, "minutes": 5})
+    assert ids(trip) == load
+    expect_exposure(trip["portions"][1:], 499)
     assert ids(ok(dispatcher, "/deliveries", {"portions": load})) == load
 
 
