@@ -1,0 +1,47 @@
+import json
+import server/scenarios
+import ./scenes { at_minute, deliver, move, new_account, new_place, ship, time_at, with_server }
+
+with scenarios
+
+// The first two are what some clients send for a time that isn't set. At 09:00, the third is a
+// second too old.
+const too_old: List<Text> = ["0001-01-01T00:00:00Z", "1970-01-01T00:00:00Z", "2026-03-01T08:59:59Z"]
+
+test "a failure can't have begun more than 365 days ago" {
+  with_server(() => {
+    (sam, cal) = (new_account("sam", "shipper"), new_account("cal", "courier"))
+    at_minute(-120)
+    (van, goods) = (new_place("Van", "refrigerated_van"), ship(sam, units: 1, allowance: 30))
+    _ = move(cal, [goods], van)
+    at_minute(-60)
+    _ = deliver(cal, [goods], none)
+
+    body = json.object().put("since", each(too_old)).put("until", each(none, some(time_at(-90))))
+    refused = cal.post("/places/{van}/failure", body.finish())
+    expect refused.status() == 400 and refused.text_at("field") == "since"
+    expect cal.get("/places/{van}").text_at("condition") == "cold"
+    expect sam.get("/portions/{goods}").int_at("warm_minutes") == 0
+
+    at_minute(-60)
+    expect cal.post("/places/{van}/failure", `{"since":"2026-03-01T09:00:00Z"}`).status() == 200
+    expect sam.get("/portions/{goods}").int_at("warm_minutes") == 60
+  })
+}
+
+fn milk() -> json.Writer {
+  json.object().put("description", "milk").put("units", 1).put("allowance_minutes", 30)
+}
+
+test "goods can't have left the cold more than 365 days ago" {
+  with_server(() => {
+    sam = new_account("sam", "shipper")
+    at_minute(-60)
+    refused = sam.post("/consignments", milk().put("left_cold_at", each(too_old)).finish())
+    expect refused.status() == 400 and refused.text_at("field") == "left_cold_at"
+    expect sam.get("/consignments").int_at("items.size") == 0
+
+    oldest = sam.post("/consignments", milk().put("left_cold_at", "2026-03-01T09:00:00Z").finish())
+    expect oldest.status() == 201 and oldest.int_at("portions.0.warm_minutes") == 525_600
+  })
+}
