@@ -53,6 +53,11 @@ claim before reports.file(_, _, _, report, filed) inside db.change {
   }
 }
 
+// No report can be withdrawn, so none reaches back more than 365 days.
+claim before reports.file(_, _, _, report, _) inside db.change {
+  any times.now(_) returned clock { report.since >= clock - 365 * 86_400 }
+}
+
 fn add_routes(edit router: http.Router<Text>) {
   accounts.add_routes(edit router)
   places.add_routes(edit router)

@@ -1,6 +1,9 @@
 import json
 import server/scenarios
-import ./scenes { at_minute, deliver, move, new_account, new_place, ship, time_at, with_server }
+import ./scenes {
+  admin, at_minute, deliver, move, naming, new_account, new_bag, new_place, ship, stow, time_at,
+  with_a_packed_bag, with_server,
+}
 
 with scenarios
 
@@ -43,5 +46,31 @@ test "goods can't have left the cold more than 365 days ago" {
 
     oldest = sam.post("/consignments", milk().put("left_cold_at", "2026-03-01T09:00:00Z").finish())
     expect oldest.status() == 201 and oldest.int_at("portions.0.warm_minutes") == 525_600
+  })
+}
+
+// From a second over 365 days, to about the year 1.
+type SecondsAgo = Int where 31_536_001 <= it <= 63_900_000_000
+
+test "no time that's over 365 days old charges any goods, in any field" (ago: SecondsAgo) {
+  set_time_limit(5m)
+  with_a_packed_bag(it => {
+    (spare, _) = (new_bag("Spare bag", 525_600), stow(it.cal, it.bag, it.cold_van))
+    at_minute(90)
+    then = time_at(90) - 1s * ago
+    _ = it.sam.post("/consignments", milk().put("left_cold_at", then).finish())
+    requests: List<(Text, json.Writer)> = [
+      ("/places/{it.cold_van}/failure", json.object().put("since", then)),
+      ("/places/{it.cold_van}/failure", json.object().put("since", then).put("until", time_at(80))),
+      ("/places/{spare}/cold-packs", json.object().put("since", then)),
+      ("/places/{it.bag}/stow", json.object().put("left_at", then)),
+      ("/handoffs", naming([it.goods]).put("left_at", then)),
+      ("/deliveries", naming([it.goods]).put("delivered_at", then)),
+    ]
+
+    statuses = requests.map(((path, body)) => it.cal.post(path, (copy body).finish()).status())
+    open = admin().get("/dispatch/next-trip?minutes=1")
+    expect open.int_at("items.size") == 1 and open.int_at("items.0.warm_minutes") == 0
+    expect statuses == [400, 400, 409, 409, 409, 409]
   })
 }
