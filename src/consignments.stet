@@ -48,6 +48,7 @@ fn view(tracked: Tracked) -> ConsignmentView {
 fn add_consignment(shipper: Shipper, edit tx: Tx, new: NewConsignment) -> Created<ConsignmentView> {
   now = times.now(edit tx)
   starts = times.past_or_now("left_cold_at", new.left_cold_at, now)
+  times.check_recent("left_cold_at", starts, now)
   id = row.required(tx.execute_one<Int>("""
     insert into {access.own_consignments(shipper)} (shipper_id, description, units, allowance_minutes)
     values ({shipper.id}, {new.description}, {new.units}, {new.allowance_minutes})

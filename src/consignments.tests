@@ -36,10 +36,7 @@ test "goods may have left the cold before they're handed in, but not after" {
     expect early.int_at("portions.0.warm_minutes") == 7
     expect sam.post("/consignments", leaving_the_cold("{time_at(1)}")).text_at("field")
       == "left_cold_at"
-
-    ancient = sam.post("/consignments", leaving_the_cold("0001-01-01T00:00:00Z"))
-    expect ancient.json_at("portions.0.is_over_allowance") == "true"
-    expect sam.post("/consignments", leaving_the_cold("0000-01-01T00:00:00Z")).status() == 201
+    expect sam.post("/consignments", leaving_the_cold("0000-01-01T00:00:00Z")).status() == 400
   })
 }
 

@@ -289,3 +289,25 @@ test "a portion that was delivered before deliveries took a time shows when that
     },
   )
 }
+
+test "goods that were saved with an unset time keep their minutes" {
+  test_db.run(
+    main.main,
+    Migrations.steps,
+    settings: ["ADMIN_TOKEN=the admin's token for tests"],
+    inserts: [
+      """
+        with shipped as (
+          insert into consignment (shipper_id, description, units, allowance_minutes)
+          values (1, 'yogurt', 1, 30) returning id)
+        insert into portion (consignment_id, units, starts_at)
+        select id, 1, '0001-01-01T00:00:00Z' from shipped
+        """,
+    ],
+    () => {
+      shown = scenes.admin().get("/portions/1")
+      expect shown.int_at("warm_minutes") > 1_000_000_000
+      expect shown.json_at("is_over_allowance") == "true"
+    },
+  )
+}

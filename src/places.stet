@@ -250,12 +250,16 @@ fn report_failure(courier: Courier, edit tx: Tx, id: Int, failure: Failure) -> P
         none => report.event is :failure
         some(until) => report.event == :outage(until.seconds()) and failure.since is not none
       }
-      and any times.now(_) returned clock { report.since == (failure.since?.seconds() else clock) }
+      and any times.now(_) returned clock {
+        report.since == (failure.since?.seconds() else clock)
+          and report.since >= clock - 365 * 86_400
+      }
   }
 
   file_report(edit tx, courier, id, (place, now, clock) => {
     if not place.kind.has_cooler and place.kind != :bag { fail no_cooler() }
     since = times.past_or_now("since", failure.since else times.moment(clock), now)
+    times.check_recent("since", since, clock)
     if failure.until is none { return Report { since, event: :failure } }
 
     until = times.past_or_now("until", failure.until, now)

@@ -18,3 +18,13 @@ pub fn past_or_now(field: Str, given: Moment?, now: Instant) -> Instant {
 
   instant
 }
+
+// For bad news that no earlier record limits. Some clients send year 1 or 1970 for a time that
+// isn't set, and the minutes that it charged could never be given back.
+pub fn check_recent(field: Str, instant: Instant, clock: Instant) {
+  claim fails == (clock - instant > 525_600 * 60)
+
+  if instant < clock - (24h * 365).seconds() {
+    fail error.with_field(error.bad_request("can't be more than 365 days ago"), field)
+  }
+}
