@@ -9,6 +9,9 @@ limits src/main.stet
   only src/access may use server/tables
   nobody may use db.unchecked
 
+  // Every route takes one of the callers in src/access, which also check its query.
+  nobody may use http.Anyone.admit, http.SignedIn.admit, http.Staff.admit
+
   // Each kind of record is written in one place, beside the rules for it.
   only src/custody may use src/access.editable_portions, src/access.editable_stays
   only src/places may use src/access.touchable_places

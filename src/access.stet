@@ -10,6 +10,7 @@ import server/http { SignedIn, Staff }
 import server/row_ids { Id }
 import server/tables
 import server/verbs { NoDatabase }
+import ./queries
 
 // ## Callers
 
@@ -18,16 +19,20 @@ pub type Role = shipper | courier | dispatcher | admin
 pub Role is Json
 pub Role is Row
 
+// Every route's query is checked as its caller is admitted, and after the caller's role.
+data Given { request: http.Request }
+
 // Anyone who's signed in. A shipper sees only their own consignments, and the others see them all.
 pub check Viewer { pub readonly shipper_id: Int? }
 
 pub Viewer is verbs.Caller<Text> {
   checks = ["viewer"]
-  fn admit(take by: SignedIn<Text>, _given: (), edit _tx: NoDatabase) -> Viewer {
+  fn admit(take by: SignedIn<Text>, given: Given, edit _tx: NoDatabase) -> Viewer {
     claim if succeeds and by.role == Int(Role.shipper) {
       result.shipper_id is some(id) and by.id.to_int() == id
     }
 
+    queries.refuse_unknown_names(given.request)
     Viewer { shipper_id: if by.role == Int(Role.shipper) { account_id(by) } else { none } }
   }
 }
@@ -43,10 +48,11 @@ pub check Shipper { pub id: Int }
 
 pub Shipper is verbs.Caller<Text> {
   checks = ["shipper"]
-  fn admit(take by: SignedIn<Text>, _given: (), edit _tx: NoDatabase) -> Shipper {
+  fn admit(take by: SignedIn<Text>, given: Given, edit _tx: NoDatabase) -> Shipper {
     claim if succeeds { by.id.to_int() == result.id }
 
     if by.role != Int(Role.shipper) { fail error.forbidden("only a shipper may do that") }
+    queries.refuse_unknown_names(given.request)
     Shipper { id: account_id(by) }
   }
 }
@@ -63,7 +69,8 @@ pub check Courier { pub id: Int }
 pub Courier is verbs.Caller<Text> {
   checks = ["courier"]
   role = Int(Role.courier)
-  fn admit(take by: SignedIn<Text>, _given: (), edit _tx: NoDatabase) -> Courier {
+  fn admit(take by: SignedIn<Text>, given: Given, edit _tx: NoDatabase) -> Courier {
+    queries.refuse_unknown_names(given.request)
     Courier { id: account_id(by) }
   }
 }
@@ -76,12 +83,23 @@ pub check Dispatcher { id: Int }
 pub Dispatcher is verbs.Caller<Text> {
   checks = ["dispatcher"]
   role = Int(Role.dispatcher)
-  fn admit(take by: SignedIn<Text>, _given: (), edit _tx: NoDatabase) -> Dispatcher {
+  fn admit(take by: SignedIn<Text>, given: Given, edit _tx: NoDatabase) -> Dispatcher {
+    queries.refuse_unknown_names(given.request)
     Dispatcher { id: account_id(by) }
   }
 }
 
 pub fn Dispatcher.as_courier(self) -> Courier { Courier { id: @id } }
+
+pub check Admin { staff: Staff<Text> }
+
+pub Admin is verbs.Caller<Text> {
+  checks = ["admin"]
+  fn admit(take by: Staff<Text>, given: Given, edit _tx: NoDatabase) -> Admin {
+    queries.refuse_unknown_names(given.request)
+    Admin { staff: by }
+  }
+}
 
 fn account_id(caller: SignedIn<Text>) -> Int {
   caller.id.to_int() else panic("sign_in gives each caller their account's number")
@@ -117,8 +135,8 @@ Accounts is tables.OfMember {
   member_column = "id"
 }
 
-pub fn accounts(admin: Staff<Text>) -> Writable<Accounts, Everyone> {
-  Accounts.whole().for_staff(admin)
+pub fn accounts(admin: Admin) -> Writable<Accounts, Everyone> {
+  Accounts.whole().for_staff(admin.staff)
 }
 
 pub type Places {}

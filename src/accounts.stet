@@ -4,10 +4,10 @@ import json { Json }
 import sql { Row }
 import server/auth
 import server/db { Tx }
-import server/http { Created, Staff }
+import server/http { Created }
 import server/row
 import server/verbs { Verbs }
-import ./access { Role }
+import ./access { Admin, Role }
 import ./bodies
 
 pub fn add_routes(edit router: http.Router<Text>) {
@@ -22,7 +22,7 @@ type Name = Text where 1 <= it.char_count() <= 100
 data NewAccount is Json { name: Name, role: Role }
 data Added is Json, Row { id: Int }
 
-fn add_account(admin: Staff<Text>, edit tx: Tx, new: NewAccount) -> Created<Added> {
+fn add_account(admin: Admin, edit tx: Tx, new: NewAccount) -> Created<Added> {
   Created(row.required(tx.execute_one<Added>("""
     insert into {access.accounts(admin)} (name, role) values ({new.name}, {new.role})
     returning *
@@ -30,7 +30,7 @@ fn add_account(admin: Staff<Text>, edit tx: Tx, new: NewAccount) -> Created<Adde
 }
 
 // The account's last token stops working. `must_change` fails with 404 if no row matches.
-fn replace_token(admin: Staff<Text>, edit tx: Tx, id: Int, body: http.Body) -> http.Response {
+fn replace_token(admin: Admin, edit tx: Tx, id: Int, body: http.Body) -> http.Response {
   bodies.refuse_fields(body)
   if id == access.first_admin_id {
     fail error.conflict(
