@@ -35,6 +35,11 @@ fn start_trip(courier: Courier, edit tx: Tx, trip: NewTrip) -> Created<PortionVi
   claim before places.carrier_outlook(_, id, _) { trip.carrier_id == id }
   claim before find_load(_, _, asked, _) { asked == trip }
 
+  // No other goods set off.
+  claim before custody.depart(_, _, portion, _, _, _) {
+    any find_load(_, _, _, _) returned load { load.ids.has(portion.id) }
+  }
+
   // Nothing sets off unless it fits, for that long. It's judged on the carrier alone if it rides
   // loose, and otherwise on its own bag and the van that this has been stowed in. Only the goods
   // that are named change their place.
@@ -183,21 +188,24 @@ data Load { ids: List<Int>, portions: List<Standing>, stowed: List<Outlook>, now
 fn find_load(edit tx: Tx, courier: Courier, trip: NewTrip, earliest: Instant) -> Load {
   spec loose = trip.portions else []
 
-  // It has the goods that are named, and all that are found in the bags, the carrier and the bags
-  // inside that, as of when it sets off.
+  // It looks in the trip's bags, its carrier and the bags inside that, and loads no other goods.
+  claim before tracking.to_take_along(_, _, in_bags, in_others, _, except, _) {
+    in_bags == (trip.bags else []) and except == loose and match trip.carrier_id {
+      none => in_others == []
+      some(id) => any stows.bags_inside(_, van) returned inside {
+        van == id and in_others == inside + [id]
+      }
+    }
+  }
+
+  claim before tracking.open_portions(_, _, ids, _) {
+    any tracking.to_take_along(_, _, _, _, _, _, _) returned found { ids == loose + found }
+  }
+
+  // It has the goods that are named, and all that are found as of when it sets off.
   claim if succeeds {
-    any tracking.to_take_along(_, _, in_bags, in_others, at, except, limit) returned found {
-      result.ids == loose + found
-        and found.size < limit
-        and in_bags == (trip.bags else [])
-        and except == loose
-        and at == result.now
-        and match trip.carrier_id {
-          none => in_others == []
-          some(id) => any stows.bags_inside(_, van) returned inside {
-            van == id and in_others == inside + [id]
-          }
-        }
+    any tracking.to_take_along(_, _, _, _, at, _, limit) returned found {
+      result.ids == loose + found and found.size < limit and at == result.now
     }
   }
 
