@@ -4,7 +4,7 @@ import server/scenarios { Reply, TestClient }
 import ./scenes {
   at_minute, deliver, fail_cooler, is_refused, legs_in, mix_up, move, move_late, naming,
   new_account, new_bag, new_place, report_outage, set_off, ship, split_up, stow, time_at,
-  with_server,
+  with_a_packed_bag, with_server,
 }
 
 with scenarios
@@ -235,5 +235,13 @@ test "if the clock is set back, a consignment waits at when its delivery was rec
     at_minute(90)
     expect it.sam.get("/portions/3").int_at("warm_minutes") == 120
     expect is_refused(deliver(it.cal, [3], time_at(90)), "already_charged")
+  })
+}
+
+test "a late delivery gives nothing back from a bag whose packs have worn out since" {
+  with_a_packed_bag(it => {
+    at_minute(70)
+    expect is_refused(deliver(it.cal, [it.goods], time_at(50)), "already_charged")
+    expect deliver(it.cal, [it.goods], none).int_at("portions.0.warm_minutes") == 10
   })
 }

@@ -47,7 +47,7 @@ fn guesses() -> List<Text> {
   paths
 }
 
-// Her next consignment's id would count his, which is an open question in NOTES.md.
+// Her next consignment's id would count his, as NOTES.md says.
 test "a shipper can't tell whether another has a consignment" {
   set_time_limit(5m)
   two_worlds.run(

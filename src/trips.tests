@@ -117,3 +117,18 @@ test "packs that went in a while ago aren't taken for fresh ones" {
     expect is_refused(set_off(cal, [goods], bag, minutes: 60), "trip_too_warm")
   })
 }
+
+test "if the clock has been set back, a trip waits for its carrier's latest report" {
+  with_server(() => {
+    (sam, cal) = (new_account("sam", "shipper"), new_account("cal", "courier"))
+    van = new_place("Van", "refrigerated_van")
+    at_minute(60)
+    _ = cal.post("/places/{van}/repair", "")
+    at_minute(0)
+    (delicate, hardy) = (ship(sam, units: 1, allowance: 30), ship(sam, units: 1, allowance: 90))
+    expect is_refused(set_off(cal, [delicate], van, minutes: 5), "over_allowance")
+    trip = set_off(cal, [hardy], van, minutes: 5)
+    expect trip.int_at("portions.0.warm_minutes") == 60
+    expect trip.text_at("portions.0.due_at") == "{time_at(65)}"
+  })
+}

@@ -33,6 +33,19 @@ def one_consignment_at_its_limits(shipper, dispatcher, van):
     assert sum(portion["units"] for portion in portions if portion["state"] == "delivered") == 10**9
 
 
+def goods_at_their_quota_hold_up_their_van(shipper, dispatcher, van):
+    parts = ids(ok(dispatcher, "/splits", {"portion": ids(ship(shipper, 500))[0], "units": [1] * 500}))
+    for _ in range(19):
+        ok(dispatcher, "/handoffs", {"portions": parts, "place_id": van})
+    ok(dispatcher, "/deliveries", {"portions": parts[1:]})
+
+    trip = {"portions": ids(ship(shipper, 1)), "carrier_id": van, "minutes": 5}
+    refused = call(dispatcher, "/trips", trip)
+    assert refused[0] == 409 and "10,000 records" in refused[1]["error"], refused
+    ok(dispatcher, "/deliveries", {"portions": parts[:1]})
+    ok(dispatcher, "/deliveries", {"portions": ids(ok(dispatcher, "/trips", trip))})
+
+
 def late_news_of_a_thousand_portions(shipper, dispatcher, van):
     [whole] = ids(ship(shipper, 499))
     ok(dispatcher, "/handoffs", {"portions": [whole], "place_id": van})
@@ -133,6 +146,7 @@ with running_servers(2):
     shipper, dispatcher = account("shipper"), account("dispatcher")
     van = ok(dispatcher, "/places", {"name": "Van", "kind": "refrigerated_van"})["id"]
     timed(one_consignment_at_its_limits, shipper, dispatcher, van)
+    timed(goods_at_their_quota_hold_up_their_van, shipper, dispatcher, van)
     timed(late_news_of_a_thousand_portions, shipper, dispatcher, van)
     timed(a_full_van, shipper, dispatcher, van)
     timed(a_van_that_keeps_reporting, shipper, dispatcher)
