@@ -77,16 +77,16 @@ A request can name up to 500 portions, parts or bags, and a trip takes up to 500
 The proofs cover the calculations, and what each route asks to have saved or loaded. That the SQL then saves those values and finds the right rows is only tested, and the database checks each write. What a reply shows is only tested too, apart from a portion's id, units, minutes, `is_over_allowance` and `delivered_at`. The numbers are those of the rules in NOTES.md.
 
 **Proved:**
-- **Exposure (1, 2, 5, 10).** A portion is charged exactly its seconds with no recorded place, or in a place that wasn't cold and wasn't inside one that was. That's on top of the worst exposure among the portions it was made from, and covers failed coolers and worn-out packs. That the count starts at `left_cold_at`, and that this is at most 365 days ago, is only tested.
+- **Exposure (1, 2, 5).** A portion is charged exactly its seconds with no recorded place, or in a place that wasn't cold and wasn't inside one that was. That's on top of the worst exposure among the portions it was made from, and covers failed coolers and worn-out packs. That the count starts at `left_cold_at`, and that this is at most 365 days ago, is only tested.
 - **Handoffs and stows (1, 2).** An accepted handoff or stow records its goods or its bag in the place that it names, and in no place since any `left_at`. Which ones are refused is only tested, and so is that a stow's `left_at` doesn't overrule its arrival.
 - **Cooling reports (1).** Packs wear out exactly the bag's `pack_minutes` after they went in. Late ones need some cold left, and no later failure to have been found. A failure starts at its `since`, or else now, and has an end exactly if it gives `until`. No new report reaches back over 365 days. Only a place with a cooler can be repaired. That every accepted report is saved, and that only a refrigerated place starts out cold, is only tested.
 - **Failures with an end (9).** One makes its own seconds `cooler_failed` and changes no other second, whatever is reported before or after it.
 - **Loading.** Each portion is judged on its own history and its consignment's allowance. It's taken to be where it was last recorded, inside wherever its bag was last stowed, and on no trip if that stow came after it set off. Only some of a place's reports and stows are asked for, and those give the same warm time as all of them would.
-- **No refunds (3, 11).** A later read never finds that a portion has used less. No route backdates anything but bad news, or a delivery of goods that have been in one place, and cold, ever since. This assumes that the database keeps the rules below, which the proof has its own copy of, that the clock doesn't go back, and that no write was under way at the earlier read (see NOTES.md).
-- **Deliveries (13, 14).** An accepted delivery ends all of the portions that it names, and no others, at the very second that it gives, or else now. That's never in the future, or before a portion's latest handoff or trip. Nothing that's reported about later seconds changes what they've used. Only goods whose place has had a warm second since are refused as `already_charged`. That a delivery can't be before a part was split off or mixed, which refusal is given, and that any other delivery is accepted, are only tested.
+- **No refunds (3).** A later read never finds that a portion has used less. No route backdates anything but bad news, or a delivery of goods that have been in one place, and cold, ever since. This assumes that the database keeps the rules below, which the proof has its own copy of, that the clock doesn't go back, and that no write was under way at the earlier read (see NOTES.md).
+- **Deliveries (10, 11).** An accepted delivery ends all of the portions that it names, and no others, at the very second that it gives, or else now. That's never in the future, or before a portion's latest handoff or trip. Nothing that's reported about later seconds changes what they've used. Only goods whose place has had a warm second since are refused as `already_charged`. That a delivery can't be before a part was split off or mixed, which refusal is given, and that any other delivery is accepted, are only tested.
 - **Repacking (4, 5).** A split or a mix makes new portions with exactly the units of the old ones. Those are open, of one consignment and in one place, and the new ones aren't put anywhere else. That they're the portions and sizes in the request is only tested.
 - **Goods that left before a repacking (8).** Once a portion is on record as having left its place, all that it was made from is in no recorded place from then on, through any splits and mixes, and it inherits at least those seconds. No portion is charged in that way unless something made from it had left. That relies on the database's check that a portion starts as its sources end, and on a `left_at` being refused if it's too early, which is only tested.
-- **Trips (6, 12, 15).** A trip looks for goods in its `bags`, its carrier and the bags that are found inside that. It only sets off if the warm time that's expected fits the remaining allowance of each of its `portions`, and of each portion that's found to take along. Loose goods are judged on the carrier alone, and the others on their own bag and the van. If nothing new is reported, they stay within their allowance until the trip is due. An accepted trip takes all of those goods and no others, changes the place of only the named ones, and stows just its `bags`. Finding the bags and the goods, and leaving out just those that keep their own trip, is only tested. A handoff, a stow or a mix isn't judged (see NOTES.md).
+- **Trips (6).** A trip looks for goods in its `bags`, its carrier and the bags that are found inside that. It only sets off if the warm time that's expected fits the remaining allowance of each of its `portions`, and of each portion that's found to take along. Loose goods are judged on the carrier alone, and the others on their own bag and the van. If nothing new is reported, they stay within their allowance until the trip is due. An accepted trip takes all of those goods and no others, changes the place of only the named ones, and stows just its `bags`. Finding the bags and the goods, and leaving out just those that keep their own trip, is only tested. A handoff, a stow or a mix isn't judged (see NOTES.md).
 - **Trips that fit (6).** One is accepted, unless it lacks a field, its carrier is a depot or a stowed bag, its bags aren't bags or would go in one, it has over 500 portions, one has ended, or a lookup or a write fails, as for an unknown id or a quota.
 - **Verdicts.** Each of the four verdicts is given exactly when it applies. Which portions a list has, and which places and time they're judged on, is only tested.
 - **Legs.** For all of each leg, the goods were in its place, and that was inside what it says. It has the seconds in which neither was cold, and lists exactly the causes that held in those. A portion's legs add up to its exposure. Their order, where they end, and that no cold leg is missing are only tested.
@@ -110,8 +110,8 @@ The checks of sources, of a handoff's consignment and of the transaction's time 
 **Only tested:**
 - The whole server agrees with a separate second-by-second model, with two consignments, two bags and up to three portions named in a request. That compares every portion's view and legs, every place's condition, which requests are refused and why, and both of the dispatcher's lists.
 - No reply to a shipper depends on another's consignments, apart from the ids of new ones (see NOTES.md). That's rule 7, and it isn't proved. Nor is who may use each route.
-- Every write refuses a field that it doesn't take, every route refuses such a query name (17), and an id that names nothing is a 404.
-- Other places' history doesn't slow a request (16). Beside long logs of reports or stows, or many delivered goods, the routes have Postgres read at most twice the rows that they do without them. That's counted once it has analyzed its tables. A table that was tiny at its last analysis can be scanned until the next.
+- Every write refuses a field that it doesn't take, every route refuses such a query name (13), and an id that names nothing is a 404.
+- Other places' history doesn't slow a request (12). Beside long logs of reports or stows, or many delivered goods, the routes have Postgres read at most twice the rows that they do without them. That's counted once it has analyzed its tables. A table that was tiny at its last analysis can be scanned until the next.
 - Generated requests never make the server panic or break one of the database's rules.
 - Races and retries, and the largest requests, on two real servers. A late delivery takes back no minutes that a failure, a stow or a handoff charges while it's being saved.
 - The largest loads can still be shown, moved and delivered from a van that has had a report every second for a day. So can those in a bag that has been moved every second, or in 500 bags in such a van, even if the delivery is a day late.
