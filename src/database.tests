@@ -2,9 +2,9 @@
 import sql
 import server/scenarios
 import server/test_db
-import ./main
 import ./scenes {
-  at_minute, move, new_account, new_place, ship, split_up, time_at, with_a_packed_bag, with_server,
+  admin, at_minute, move, new_account, new_place, ship, split_up, time_at, with_a_packed_bag,
+  with_saved_rows, with_server,
 }
 
 with scenarios
@@ -251,10 +251,8 @@ test "the database only takes a bag's stow in a depot or a van, and never rewrit
 }
 
 test "a token that was once stored for the first admin is ended, and no other" {
-  test_db.run(
-    main.main,
+  with_saved_rows(
     Migrations.steps[..28],  // those before first_admin_has_no_stored_token
-    settings: ["ADMIN_TOKEN=the admin's token for tests"],
     inserts: [
       "insert into account (name, role) values ('ada', 'admin')",
       "update account set token_hash = int8send(id)",
@@ -268,10 +266,8 @@ test "a token that was once stored for the first admin is ended, and no other" {
 }
 
 test "a portion that was delivered before deliveries took a time shows when that was recorded" {
-  test_db.run(
-    main.main,
+  with_saved_rows(
     Migrations.steps[..37],  // those before add_end_filed_at
-    settings: ["ADMIN_TOKEN=the admin's token for tests"],
     inserts: [
       """
         with shipped as (
@@ -283,7 +279,7 @@ test "a portion that was delivered before deliveries took a time shows when that
       "update portion set state = 'delivered', ends_at = '2100-01-01T09:20:00Z'",
     ],
     () => {
-      shown = scenes.admin().get("/portions/1")
+      shown = admin().get("/portions/1")
       expect shown.text_at("delivered_at") == "2100-01-01T09:20:00.000Z"
       expect shown.int_at("warm_minutes") == 20
     },
@@ -291,10 +287,8 @@ test "a portion that was delivered before deliveries took a time shows when that
 }
 
 test "goods that were saved with an unset time keep their minutes" {
-  test_db.run(
-    main.main,
+  with_saved_rows(
     Migrations.steps,
-    settings: ["ADMIN_TOKEN=the admin's token for tests"],
     inserts: [
       """
         with shipped as (
@@ -305,7 +299,7 @@ test "goods that were saved with an unset time keep their minutes" {
         """,
     ],
     () => {
-      shown = scenes.admin().get("/portions/1")
+      shown = admin().get("/portions/1")
       expect shown.int_at("warm_minutes") > 1_000_000_000
       expect shown.json_at("is_over_allowance") == "true"
     },

@@ -1,6 +1,7 @@
 // Helpers for the tests that run the real server beside an empty database, on a simulated network
 // and clock.
 import json { Json }
+import sql
 import server/db { Schema }
 import server/scenarios { Reply, TestClient, as_user, checkpoint, move_clock }
 import server/test_db
@@ -9,20 +10,24 @@ import ./main
 
 const admin_token: Str = "the admin's token for tests"
 
-pub fn with_server(scene: fn()) {
-  test_db.run(main.main, database.Migrations.steps, settings: ["ADMIN_TOKEN={admin_token}"], scene)
+pub fn with_server(scene: fn()) { with_saved_rows(database.Migrations.steps, [], scene) }
+
+// The database has had these migrations and then these statements before the server starts.
+pub fn with_saved_rows(migrations: [db.Step], inserts: [Sql], scene: fn()) {
+  test_db.run(
+    main.main,
+    migrations,
+    settings: ["ADMIN_TOKEN={admin_token}"],
+    inserts: inserts,
+    scene,
+  )
 }
 
 // Like `with_server`, but no portion's id could be taken for any other number. A generated request
 // can then tell where in the replies its ids came from.
 pub fn with_long_ids(scene: fn()) {
-  test_db.run(
-    main.main,
-    database.Migrations.steps,
-    settings: ["ADMIN_TOKEN={admin_token}"],
-    inserts: ["alter sequence portion_id_seq restart 7300000001"],
-    scene,
-  )
+  restart: Sql = "alter sequence portion_id_seq restart 7300000001"
+  with_saved_rows(database.Migrations.steps, [restart], scene)
 }
 
 pub fn with_token(name: Str, token: Str) -> TestClient {
