@@ -5,7 +5,7 @@ import server/request_search
 import server/scenarios
 import ./scenes {
   admin, mix_up, move, naming, new_account, new_bag, new_place, report_outage, send_bags, set_off,
-  split_up, stow, time_at, with_long_ids, with_server,
+  split_up, stow, time_at, with_long_ids,
 }
 
 with scenarios

@@ -3,7 +3,7 @@ import sql
 import server/scenarios
 import server/test_db
 import ./scenes {
-  admin, at_minute, move, new_account, new_place, ship, split_up, time_at, with_a_packed_bag,
+  admin, at_minute, move, new_account, new_place, ship, split_up, time_at, with_a_fleet,
   with_saved_rows, with_server,
 }
 
@@ -238,7 +238,7 @@ fn stow(bag: Int, inside: Int?, since: Moment, filed_at: Moment = time_at(0)) ->
 }
 
 test "the database only takes a bag's stow in a depot or a van, and never rewrites its past" {
-  with_a_packed_bag(it => {
+  with_a_fleet(it => {
     (now, earlier) = (time_at(0), time_at(0) - 1s)
     expect outcome([stow(it.bag, none, earlier), stow(it.bag, it.depot, now)]) == "accepted"
     expect outcome([stow(it.bag, it.depot, earlier)]) == violated("only_leaving_is_backdated")

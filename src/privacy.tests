@@ -4,8 +4,8 @@ import json
 import server/scenarios { Reply, TestClient, anonymous }
 import server/two_worlds
 import ./scenes {
-  at_minute, mix_up, move, naming, new_account, new_bag, new_place, set_off, ship, split_up,
-  time_at, with_server,
+  at_minute, mix_up, naming, new_account, new_bag, new_place, set_off, ship, split_up, time_at,
+  with_server,
 }
 
 with scenarios

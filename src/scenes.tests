@@ -8,6 +8,8 @@ import server/test_db
 import ./database
 import ./main
 
+// ## The server, its callers and its clock
+
 const admin_token: Str = "the admin's token for tests"
 
 pub fn with_server(scene: fn()) { with_saved_rows(database.Migrations.steps, [], scene) }
@@ -47,6 +49,8 @@ pub fn time_at(minutes: Int) -> Moment { Moment.from_seconds(1_803_895_200) + 1m
 
 pub fn set_clock(to: Moment) { move_clock(to - Moment.from_ms(checkpoint().at)) }
 pub fn at_minute(minutes: Int) { set_clock(time_at(minutes)) }
+
+// ## Requests
 
 pub fn new_place(name: Str, kind: Str) -> Int {
   admin().post("/places", json.object().put("name", name).put("kind", kind).finish()).int_at("id")
@@ -132,6 +136,8 @@ pub fn deliver(courier: TestClient, portions: List<Int>, delivered_at: Moment?) 
   courier.post("/deliveries", naming(portions).put("delivered_at", delivered_at).finish())
 }
 
+// ## Replies
+
 pub fn is_refused(reply: Reply, code: Str) -> Bool {
   reply.status() == 409 and reply.text_at("code") == code
 }
@@ -139,19 +145,6 @@ pub fn is_refused(reply: Reply, code: Str) -> Bool {
 pub fn each_portion(reply: Reply, field: Str) -> List<Int> {
   List.filled_by(reply.int_at("portions.size"), at => reply.int_at("portions.{at}.{field}"))
 }
-
-// A shipper, a courier, and the ids of four places and a portion.
-pub data PackedBag {
-  sam: TestClient,
-  cal: TestClient,
-  depot: Int,
-  cold_van: Int,
-  plain_van: Int,
-  bag: Int,
-  goods: Int,
-}
-
-pub fn PackedBag.shown(self) -> Reply { @sam.get("/portions/{@goods}") }
 
 data ShownLeg is Json {
   place_name: Text = "nowhere",
@@ -171,17 +164,47 @@ pub fn legs_in(reply: Reply) -> List<Text> {
   })
 }
 
-// At minute 0 a bag gets its 60-minute packs, and goods with an allowance of 30 are handed into it.
-pub fn with_a_packed_bag(scene: fn(PackedBag)) {
+// ## The scene that most tests begin with
+
+// A shipper, a courier, a dispatcher, and the ids of a place of each kind, which are 1 to 5. The
+// depot is cold, and the dock is warm. The bag's packs last 60 minutes, and it has none yet.
+pub data Fleet {
+  sam: TestClient,
+  cal: TestClient,
+  dee: TestClient,
+  depot: Int,
+  cold_van: Int,
+  plain_van: Int,
+  bag: Int,
+  dock: Int,
+}
+
+// The scene begins at minute 0, and nothing has been shipped.
+pub fn with_a_fleet(scene: fn(Fleet)) {
   with_server(() => {
-    (sam, cal) = (new_account("sam", "shipper"), new_account("cal", "courier"))
-    (depot, cold_van) =
-      (new_place("Depot", "cold_depot"), new_place("Cold van", "refrigerated_van"))
-    (plain_van, bag) = (new_place("Plain van", "plain_van"), new_bag("Bag", 60))
+    fleet = Fleet {
+      sam: new_account("sam", "shipper"),
+      cal: new_account("cal", "courier"),
+      dee: new_account("dee", "dispatcher"),
+      depot: new_place("Depot", "cold_depot"),
+      cold_van: new_place("Cold van", "refrigerated_van"),
+      plain_van: new_place("Plain van", "plain_van"),
+      bag: new_bag("Bag", 60),
+      dock: new_place("Dock", "warm_depot"),
+    }
+
     at_minute(0)
-    _ = cal.post("/places/{bag}/cold-packs", "")
-    goods = ship(sam, units: 10, allowance: 30)
-    _ = move(cal, [goods], bag)
-    scene(PackedBag { sam, cal, depot, cold_van, plain_van, bag, goods })
+    scene(fleet)
   })
+}
+
+pub fn Fleet.ship(self, allowance: Int, units: Int = 1) -> Int { ship(@sam, units, allowance) }
+pub fn Fleet.shown(self, portion: Int) -> Reply { @sam.get("/portions/{portion}") }
+
+// Gives the bag fresh packs, hands 10 units with an allowance of 30 into it, and returns their id.
+pub fn Fleet.pack_bag(self) -> Int {
+  _ = @cal.post("/places/{@bag}/cold-packs", "")
+  goods = @ship(allowance: 30, units: 10)
+  _ = move(@cal, [goods], @bag)
+  goods
 }

@@ -2,18 +2,19 @@
 import json
 import tasks
 import server/db
-import server/scenarios { Reply, TestClient }
+import server/scenarios
 import server/test_db
 import ./scenes {
-  PackedBag, at_minute, is_refused, legs_in, mix_up, move, move_late, naming, report_outage,
-  set_clock, set_off, split_up, stow, time_at, with_a_packed_bag,
+  at_minute, is_refused, legs_in, mix_up, move, move_late, naming, report_outage, set_clock,
+  set_off, split_up, stow, time_at, with_a_fleet,
 }
 import ./trimming { Span, trim_stows }
 
 with scenarios
 
 test "a bag shows what it's inside, and keeps its own condition" {
-  with_a_packed_bag(it => {
+  with_a_fleet(it => {
+    _ = it.pack_bag()
     expect not it.cal.get("/places/{it.bag}").contains("inside_id")
     stowed = stow(it.cal, it.bag, it.depot)
     expect stowed.status() == 200
@@ -31,7 +32,8 @@ test "a bag shows what it's inside, and keeps its own condition" {
 }
 
 test "only a courier stows, only a bag, and only in a depot or a van" {
-  with_a_packed_bag(it => {
+  with_a_fleet(it => {
+    _ = it.pack_bag()
     expect is_refused(stow(it.cal, it.cold_van, it.depot), "not_a_bag")
     expect is_refused(stow(it.cal, it.depot, none), "not_a_bag")
     expect is_refused(stow(it.cal, it.bag, it.bag), "bag_in_bag")
@@ -43,7 +45,8 @@ test "only a courier stows, only a bag, and only in a depot or a van" {
 }
 
 test "a bag can't have left before its last stow, or in the future" {
-  with_a_packed_bag(it => {
+  with_a_fleet(it => {
+    _ = it.pack_bag()
     at_minute(80)
     expect stow(it.cal, it.bag, it.depot, left_at: time_at(-600)).status() == 200
     at_minute(120)
@@ -55,7 +58,8 @@ test "a bag can't have left before its last stow, or in the future" {
 }
 
 test "a stow waits at the bag's last one if the clock has been set back" {
-  with_a_packed_bag(it => {
+  with_a_fleet(it => {
+    _ = it.pack_bag()
     at_minute(30)
     _ = stow(it.cal, it.bag, it.plain_van)
     at_minute(10)
@@ -65,7 +69,8 @@ test "a stow waits at the bag's last one if the clock has been set back" {
 }
 
 test "of two couriers who say that a bag left at the same time, one is out of order" {
-  with_a_packed_bag(it => {
+  with_a_fleet(it => {
+    _ = it.pack_bag()
     _ = stow(it.cal, it.bag, it.depot)
     at_minute(30)
     (cold, plain) = simulate(
@@ -85,83 +90,91 @@ test "of two couriers who say that a bag left at the same time, one is out of or
 // ## The goods in a stowed bag
 
 test "goods stay cold in a cold depot after their bag's packs wear out" {
-  with_a_packed_bag(it => {
+  with_a_fleet(it => {
+    goods = it.pack_bag()
     _ = stow(it.cal, it.bag, it.depot)
     at_minute(180)
-    expect it.shown().int_at("warm_minutes") == 0
-    expect it.shown().int_at("place_id") == it.bag and it.shown().int_at("inside_id") == it.depot
+    expect it.shown(goods).int_at("warm_minutes") == 0
+    expect it.shown(goods).int_at("place_id") == it.bag
+      and it.shown(goods).int_at("inside_id") == it.depot
 
     _ = stow(it.cal, it.bag, none)
     at_minute(190)
-    expect it.shown().int_at("warm_minutes") == 10
-    expect json.parse(it.shown().body).at("inside_id").opt_int() is none
-    expect legs_in(it.shown())
+    expect it.shown(goods).int_at("warm_minutes") == 10
+    expect json.parse(it.shown(goods).body).at("inside_id").opt_int() is none
+    expect legs_in(it.shown(goods))
       == ["Bag in Depot, 0 to 180: 0 []", "Bag in nothing, 180 to 190: 600 [packs_worn_out]"]
-    expect it.shown().int_at("legs.0.inside_id") == it.depot
+    expect it.shown(goods).int_at("legs.0.inside_id") == it.depot
   })
 }
 
 test "a stow gives nothing back, and the time since the bag left is charged" {
-  with_a_packed_bag(it => {
+  with_a_fleet(it => {
+    goods = it.pack_bag()
     at_minute(80)
     _ = stow(it.cal, it.bag, it.depot)
     at_minute(120)
-    expect it.shown().int_at("warm_minutes") == 20
+    expect it.shown(goods).int_at("warm_minutes") == 20
     expect is_refused(stow(it.cal, it.bag, it.cold_van, time_at(79)), "out_of_order")
     expect stow(it.cal, it.bag, it.cold_van, time_at(121)).status() == 400
     expect stow(it.cal, it.bag, it.cold_van, time_at(115)).status() == 200
-    expect it.shown().int_at("warm_minutes") == 25
+    expect it.shown(goods).int_at("warm_minutes") == 25
   })
 }
 
 test "a van's late failure reaches goods that were delivered from a bag in it" {
-  with_a_packed_bag(it => {
+  with_a_fleet(it => {
+    goods = it.pack_bag()
     _ = stow(it.cal, it.bag, it.cold_van)
     at_minute(90)
-    delivered = it.cal.post("/deliveries", naming([it.goods]).finish())
+    delivered = it.cal.post("/deliveries", naming([goods]).finish())
     expect delivered.int_at("portions.0.warm_minutes") == 0 and not delivered.contains("inside_id")
 
     at_minute(120)
     _ = report_outage(it.cal, it.cold_van, time_at(45), time_at(75))
-    expect it.shown().int_at("warm_minutes") == 15
-    expect legs_in(it.shown()) == ["Bag in Cold van, 0 to 90: 900 [cooler_failed packs_worn_out]"]
+    expect it.shown(goods).int_at("warm_minutes") == 15
+    expect legs_in(it.shown(goods))
+      == ["Bag in Cold van, 0 to 90: 900 [cooler_failed packs_worn_out]"]
   })
 }
 
 test "a stow doesn't limit when the goods can be said to have left" {
-  with_a_packed_bag(it => {
+  with_a_fleet(it => {
+    goods = it.pack_bag()
     _ = stow(it.cal, it.bag, it.depot)
     at_minute(60)
     _ = stow(it.cal, it.bag, it.cold_van)
     at_minute(70)
-    expect move_late(it.cal, it.goods, it.depot, time_at(50)).status() == 201
-    expect it.shown().int_at("warm_minutes") == 20
-    expect legs_in(it.shown())
+    expect move_late(it.cal, goods, it.depot, time_at(50)).status() == 201
+    expect it.shown(goods).int_at("warm_minutes") == 20
+    expect legs_in(it.shown(goods))
       == ["Bag in Depot, 0 to 50: 0 []", "nowhere in nothing, 50 to 70: 1200 [no_location]"]
   })
 }
 
 test "what went wrong while the other was cold isn't a cause" {
-  with_a_packed_bag(it => {
+  with_a_fleet(it => {
+    goods = it.pack_bag()
     _ = stow(it.cal, it.bag, it.cold_van)
     at_minute(90)
     _ = report_outage(it.cal, it.cold_van, time_at(10), time_at(60))
-    expect legs_in(it.shown()) == ["Bag in Cold van, 0 to 90: 0 []"]
+    expect legs_in(it.shown(goods)) == ["Bag in Cold van, 0 to 90: 0 []"]
 
     _ = report_outage(it.cal, it.bag, time_at(20), time_at(25))
-    expect legs_in(it.shown()) == ["Bag in Cold van, 0 to 90: 300 [cooler_failed]"]
+    expect legs_in(it.shown(goods)) == ["Bag in Cold van, 0 to 90: 300 [cooler_failed]"]
   })
 }
 
 test "a leg only ends at a stow that moves its bag" {
-  with_a_packed_bag(it => {
+  with_a_fleet(it => {
+    goods = it.pack_bag()
     for minute, place in [none, some(it.depot), some(it.depot), some(it.plain_van)] {
       at_minute((minute + 1) * 20)
       _ = stow(it.cal, it.bag, place)
     }
 
     at_minute(90)
-    expect legs_in(it.shown()) == [
+    expect legs_in(it.shown(goods)) == [
       "Bag in nothing, 0 to 40: 0 []",
       "Bag in Depot, 40 to 80: 0 []",
       "Bag in Plain van, 80 to 90: 600 [no_cooling packs_worn_out]",
@@ -170,27 +183,29 @@ test "a leg only ends at a stow that moves its bag" {
 }
 
 test "goods in a bag aren't in the same place as loose ones beside it" {
-  with_a_packed_bag(it => {
+  with_a_fleet(it => {
+    goods = it.pack_bag()
     _ = stow(it.cal, it.bag, it.depot)
-    expect split_up(it.cal, it.goods, [4, 6]).int_at("portions.1.inside_id") == it.depot
+    expect split_up(it.cal, goods, [4, 6]).int_at("portions.1.inside_id") == it.depot
     expect not move(it.cal, [3], it.depot).contains("inside_id")
     expect is_refused(mix_up(it.cal, [2, 3]), "different_places")
   })
 }
 
 test "a stow ends the trips that set off before it, even in the same second, and no others" {
-  with_a_packed_bag(it => {
+  with_a_fleet(it => {
+    goods = it.pack_bag()
     for minute in 1..=2 {
       at_minute(minute)
-      expect set_off(it.cal, [it.goods], it.bag, minutes: 30).contains("due_at")
+      expect set_off(it.cal, [goods], it.bag, minutes: 30).contains("due_at")
       expect scenes.admin().get("/dispatch/under-way").int_at("items.size") == 1
       _ = stow(it.cal, it.bag, none)
-      expect not it.shown().contains("due_at")
+      expect not it.shown(goods).contains("due_at")
       expect scenes.admin().get("/dispatch/under-way").int_at("items.size") == 0
     }
 
     // Repacking doesn't take up a trip that has ended, or drop one that hasn't.
-    expect not split_up(it.cal, it.goods, [4, 6]).contains("due_at")
+    expect not split_up(it.cal, goods, [4, 6]).contains("due_at")
     at_minute(5)
     _ = set_off(it.cal, [2], it.bag, minutes: 50)
     _ = stow(it.cal, it.bag, none)
@@ -200,14 +215,12 @@ test "a stow ends the trips that set off before it, even in the same second, and
 }
 
 test "a stow ends the trip of goods that are split as it's recorded" {
-  with_a_packed_bag(it => {
-    _ = set_off(it.cal, [it.goods], it.bag, minutes: 30)
+  with_a_fleet(it => {
+    goods = it.pack_bag()
+    _ = set_off(it.cal, [goods], it.bag, minutes: 30)
     (stowed, parts) = simulate(
       only: [],
-      () => tasks.all(
-        () => stow(it.cal, it.bag, it.depot),
-        () => split_up(it.cal, it.goods, [4, 6]),
-      ),
+      () => tasks.all(() => stow(it.cal, it.bag, it.depot), () => split_up(it.cal, goods, [4, 6])),
     )
 
     expect stowed.status() == 200 and parts.status() == 201
@@ -223,7 +236,8 @@ type Filings = List<Filing> where it.size <= 8
 
 test "what's loaded of a bag's stows is their trimmed part" (filings: Filings) {
   set_time_limit(5m)
-  with_a_packed_bag(it => {
+  with_a_fleet(it => {
+    _ = it.pack_bag()
     start = time_at(0).seconds()
     var now = start, whole = List<Stow>()
     for filing in filings {

@@ -1,28 +1,13 @@
 // A trip takes along the goods that are already in its carrier.
 import json
 import tasks
-import server/scenarios { TestClient }
+import server/scenarios
 import ./scenes {
-  admin, at_minute, each_portion, is_refused, move, move_late, naming, new_account, new_bag,
-  new_place, send_bags, set_off, ship, split_up, stow, time_at, with_server,
+  Fleet, admin, at_minute, each_portion, is_refused, move, move_late, naming, new_account,
+  new_place, send_bags, set_off, ship, split_up, stow, time_at, with_a_fleet,
 }
 
 with scenarios
-
-// A shipper, a courier, and the ids of three places. The bag has no packs yet.
-data Fleet { sam: TestClient, cal: TestClient, cold_van: Int, plain_van: Int, bag: Int }
-
-fn with_a_fleet(scene: fn(Fleet)) {
-  with_server(() => {
-    (sam, cal) = (new_account("sam", "shipper"), new_account("cal", "courier"))
-    cold_van = new_place("Cold van", "refrigerated_van")
-    (plain_van, bag) = (new_place("Plain van", "plain_van"), new_bag("Bag", 60))
-    at_minute(0)
-    scene(Fleet { sam, cal, cold_van, plain_van, bag })
-  })
-}
-
-fn Fleet.ship(self, allowance: Int) -> Int { ship(@sam, units: 2, allowance) }
 
 // Each portion that's on a trip, the minute when that's due, and its verdict.
 fn under_way() -> List<Text> {
@@ -55,7 +40,7 @@ test "a van's trip judges its loose goods on the van, and those in a bag on both
     _ = (move(it.cal, [bagged], it.bag), stow(it.cal, it.bag, it.plain_van))
     _ = move(it.cal, [loose], it.plain_van)
     expect is_refused(set_off(it.cal, [named], it.plain_van, minutes: 6), "trip_too_warm")
-    expect not it.sam.get("/portions/{named}").contains("place_id")
+    expect not it.shown(named).contains("place_id")
 
     at_minute(0)  // Each request takes some of the scene's time.
     _ = it.cal.post("/places/{it.bag}/cold-packs", "")
@@ -154,10 +139,10 @@ test "goods that reach a van as it sets off are on its trip exactly if that list
 }
 
 // Hands 500 new portions into the van.
-fn Fleet.fill(self, van: Int) -> List<Int> {
-  whole = ship(@sam, units: 500, allowance: 30)
-  parts = each_portion(split_up(@cal, whole, List.filled(500, 1)), "id")
-  _ = move(@cal, parts, van)
+fn fill(fleet: Fleet, van: Int) -> List<Int> {
+  whole = fleet.ship(allowance: 30, units: 500)
+  parts = each_portion(split_up(fleet.cal, whole, List.filled(500, 1)), "id")
+  _ = move(fleet.cal, parts, van)
   parts
 }
 
@@ -165,11 +150,11 @@ test "goods that are taken along count towards a trip's 500" {
   set_time_limit(5m)
   with_a_fleet(it => {
     (crowded, extra) = (new_place("Crowded van", "refrigerated_van"), it.ship(30))
-    _ = (it.fill(crowded), move(it.cal, [extra], crowded))
+    _ = (fill(it, crowded), move(it.cal, [extra], crowded))
     expect is_refused(set_off(it.cal, [extra], crowded, minutes: 5), "too_many_portions")
     expect under_way() == []
 
-    load = it.fill(it.cold_van)
+    load = fill(it, it.cold_van)
     trip = set_off(it.cal, [load[7]], it.cold_van, minutes: 5)
     expect trip.status() == 201
     expect each_portion(trip, "id") == [load[7]] + load.filter(id => id != load[7])

@@ -2,7 +2,7 @@ import json
 import server/scenarios
 import ./scenes {
   admin, at_minute, deliver, move, naming, new_account, new_bag, new_place, ship, stow, time_at,
-  with_a_packed_bag, with_server,
+  with_a_fleet, with_server,
 }
 
 with scenarios
@@ -54,7 +54,8 @@ type SecondsAgo = Int where 31_536_001 <= it <= 63_900_000_000
 
 test "no time that's over 365 days old charges any goods, in any field" (ago: SecondsAgo) {
   set_time_limit(5m)
-  with_a_packed_bag(it => {
+  with_a_fleet(it => {
+    goods = it.pack_bag()
     (spare, _) = (new_bag("Spare bag", 525_600), stow(it.cal, it.bag, it.cold_van))
     at_minute(90)
     then = time_at(90) - 1s * ago
@@ -64,8 +65,8 @@ test "no time that's over 365 days old charges any goods, in any field" (ago: Se
       ("/places/{it.cold_van}/failure", json.object().put("since", then).put("until", time_at(80))),
       ("/places/{spare}/cold-packs", json.object().put("since", then)),
       ("/places/{it.bag}/stow", json.object().put("left_at", then)),
-      ("/handoffs", naming([it.goods]).put("left_at", then)),
-      ("/deliveries", naming([it.goods]).put("delivered_at", then)),
+      ("/handoffs", naming([goods]).put("left_at", then)),
+      ("/deliveries", naming([goods]).put("delivered_at", then)),
     ]
 
     statuses = requests.map(((path, body)) => it.cal.post(path, (copy body).finish()).status())
