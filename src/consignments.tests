@@ -1,21 +1,19 @@
 import json
 import server/scenarios
-import ./scenes { admin, at_minute, new_account, ship, time_at, with_server }
+import ./scenes { admin, at_minute, new_account, time_at, with_a_fleet }
 
 with scenarios
 
 test "a consignment is warm until someone records where it is" {
-  with_server(() => {
-    sam = new_account("sam", "shipper")
-    at_minute(0)
-    _ = ship(sam, units: 12, allowance: 30)
+  with_a_fleet(it => {
+    _ = it.ship(allowance: 30, units: 12)
     at_minute(10)
-    expect sam.get("/consignments/1").json_at("portions")
+    expect it.sam.get("/consignments/1").json_at("portions")
       == `[{"id":1,"consignment_id":1,"units":12,"state":"open","made_from":[],"warm_minutes":10,"remaining_minutes":20,"is_over_allowance":false}]`
 
     at_minute(31)
-    expect sam.get("/consignments/1").int_at("portions.0.remaining_minutes") == 0
-    expect sam.get("/consignments/1").json_at("portions.0.is_over_allowance") == "true"
+    expect it.sam.get("/consignments/1").int_at("portions.0.remaining_minutes") == 0
+    expect it.sam.get("/consignments/1").json_at("portions.0.is_over_allowance") == "true"
   })
 }
 
@@ -29,26 +27,23 @@ fn leaving_the_cold(at: Str) -> Text {
 }
 
 test "goods may have left the cold before they're handed in, but not after" {
-  with_server(() => {
-    sam = new_account("sam", "shipper")
-    at_minute(0)
-    early = sam.post("/consignments", leaving_the_cold("{time_at(-7)}"))
+  with_a_fleet(it => {
+    early = it.sam.post("/consignments", leaving_the_cold("{time_at(-7)}"))
     expect early.int_at("portions.0.warm_minutes") == 7
-    expect sam.post("/consignments", leaving_the_cold("{time_at(1)}")).text_at("field")
+    expect it.sam.post("/consignments", leaving_the_cold("{time_at(1)}")).text_at("field")
       == "left_cold_at"
-    expect sam.post("/consignments", leaving_the_cold("0000-01-01T00:00:00Z")).status() == 400
+    expect it.sam.post("/consignments", leaving_the_cold("0000-01-01T00:00:00Z")).status() == 400
   })
 }
 
 test "only a shipper ships, and no other shipper sees it" {
-  with_server(() => {
-    (sam, sue) = (new_account("sam", "shipper"), new_account("sue", "shipper"))
-    cal = new_account("cal", "courier")
-    _ = ship(sam, units: 12, allowance: 30)
+  with_a_fleet(it => {
+    sue = new_account("sue", "shipper")
+    _ = it.ship(allowance: 30, units: 12)
     expect admin().post("/consignments", leaving_the_cold("{time_at(-90)}")).status() == 403
     expect sue.get("/consignments/1").status() == 404
     expect sue.get("/consignments").int_at("items.size") == 0
-    expect sam.get("/consignments").int_at("items.size") == 1
-    expect cal.get("/consignments/1").text_at("description") == "yogurt"
+    expect it.sam.get("/consignments").int_at("items.size") == 1
+    expect it.cal.get("/consignments/1").text_at("description") == "yogurt"
   })
 }

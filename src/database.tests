@@ -2,10 +2,7 @@
 import sql
 import server/scenarios
 import server/test_db
-import ./scenes {
-  admin, at_minute, move, new_account, new_place, ship, split_up, time_at, with_a_fleet,
-  with_saved_rows, with_server,
-}
+import ./scenes { admin, at_minute, move, split_up, time_at, with_a_fleet, with_saved_rows }
 
 with scenarios
 
@@ -25,14 +22,14 @@ fn outcome(statements: [sql.Statement]) -> Text {
 fn broke(rule: Str) -> Text { "it broke the rule {rule}" }
 fn violated(constraint: Str) -> Text { "a value is invalid (violates {constraint})" }
 
-// Portion 1 has been split into 2, 3 and 4, in place 1. Portion 5 is all of consignment 2.
+// Portion 1 was split into 2, 3 and 4 a while ago, in place 1. Portion 5 is all of consignment 2.
 fn with_a_split(scene: fn()) {
-  with_server(() => {
-    (sam, cal) = (new_account("sam", "shipper"), new_account("cal", "courier"))
-    goods = ship(sam, units: 10, allowance: 30)
-    _ = move(cal, [goods], new_place("Fridge", "cold_depot"))
-    _ = split_up(cal, goods, [4, 3, 3])
-    _ = ship(sam, units: 4, allowance: 30)
+  with_a_fleet(it => {
+    at_minute(-30)
+    goods = it.ship(allowance: 30, units: 10)
+    _ = move(it.cal, [goods], it.depot)
+    _ = split_up(it.cal, goods, [4, 3, 3])
+    _ = it.ship(allowance: 30, units: 4)
     at_minute(0)
     scene()
   })

@@ -1,6 +1,6 @@
 import server/scenarios
 import ./scenes {
-  fail_cooler, new_account, new_bag, admin, at_minute, is_refused, new_place, set_clock, time_at,
+  admin, at_minute, fail_cooler, is_refused, new_account, new_bag, set_clock, time_at, with_a_fleet,
   with_server,
 }
 
@@ -28,64 +28,60 @@ test "a bag says how long its packs last, and nothing else does" {
 }
 
 test "couriers see the places, and shippers don't" {
-  with_server(() => {
-    (cal, sam) = (new_account("cal", "courier"), new_account("sam", "shipper"))
-    depot = new_place("Depot", "cold_depot")
-    expect cal.get("/places").text_at("items.0.condition") == "cold"
-    expect cal.get("/places/{depot + 1}").status() == 404
-    expect sam.get("/places").status() == 403
-    expect sam.post("/places/{depot}/failure", `{}`).status() == 403
+  with_a_fleet(it => {
+    expect it.cal.get("/places").text_at("items.0.condition") == "cold"
+    expect it.cal.get("/places/9").status() == 404
+    expect it.sam.get("/places").status() == 403
+    expect it.sam.post("/places/{it.depot}/failure", `{}`).status() == 403
   })
 }
 
 test "a bag is cold from when its packs go in until they wear out" {
-  with_server(() => {
-    (cal, bag) = (new_account("cal", "courier"), new_bag("Bag", 30))
-    expect cal.get("/places/{bag}").text_at("condition") == "no_cooling"
+  with_a_fleet(it => {
+    bag = new_bag("Small bag", 30)
+    expect it.cal.get("/places/{bag}").text_at("condition") == "no_cooling"
 
     at_minute(0)
-    loaded = cal.post("/places/{bag}/cold-packs", "")
+    loaded = it.cal.post("/places/{bag}/cold-packs", "")
     expect loaded.text_at("packs_wear_out_at") == "2027-03-01T10:30:00.000Z"
     set_clock(time_at(30) - 1s)
-    expect cal.get("/places/{bag}").text_at("condition") == "cold"
+    expect it.cal.get("/places/{bag}").text_at("condition") == "cold"
     at_minute(30)
-    expect cal.get("/places/{bag}").text_at("condition") == "packs_worn_out"
+    expect it.cal.get("/places/{bag}").text_at("condition") == "packs_worn_out"
   })
 }
 
 test "a cooler is out from its failure to its repair" {
-  with_server(() => {
-    (cal, van) = (new_account("cal", "courier"), new_place("Van", "refrigerated_van"))
+  with_a_fleet(it => {
     at_minute(20)
-    expect fail_cooler(cal, van, time_at(21)).status() == 400
-    expect fail_cooler(cal, van, time_at(5)).text_at("condition") == "cooler_failed"
+    expect fail_cooler(it.cal, it.cold_van, time_at(21)).status() == 400
+    expect fail_cooler(it.cal, it.cold_van, time_at(5)).text_at("condition") == "cooler_failed"
 
     at_minute(0)  // Setting the clock back doesn't mend it.
-    expect cal.get("/places/{van}").text_at("condition") == "cooler_failed"
-    expect cal.post("/places/{van}/repair", each("", `{}`)).text_at("condition") == "cold"
+    expect it.cal.get("/places/{it.cold_van}").text_at("condition") == "cooler_failed"
+    expect it.cal.post("/places/{it.cold_van}/repair", each("", `{}`)).text_at("condition")
+      == "cold"
   })
 }
 
 test "no report gives a place cooling that it doesn't have" {
-  with_server(() => {
-    (cal, van, bag) =
-      (new_account("cal", "courier"), new_place("Van", "plain_van"), new_bag("Bag", 30))
-    expect is_refused(cal.post("/places/{van}/cold-packs", ""), "not_a_bag")
-    expect is_refused(cal.post("/places/{van}/repair", ""), "no_cooler")
-    expect is_refused(cal.post("/places/{van}/failure", `{}`), "no_cooler")
-    expect is_refused(cal.post("/places/{bag}/repair", ""), "no_cooler")
-    expect cal.post("/places/{bag}/failure", `{}`).text_at("condition") == "cooler_failed"
+  with_a_fleet(it => {
+    expect is_refused(it.cal.post("/places/{it.plain_van}/cold-packs", ""), "not_a_bag")
+    expect is_refused(it.cal.post("/places/{it.plain_van}/repair", ""), "no_cooler")
+    expect is_refused(it.cal.post("/places/{it.plain_van}/failure", `{}`), "no_cooler")
+    expect is_refused(it.cal.post("/places/{it.bag}/repair", ""), "no_cooler")
+    expect it.cal.post("/places/{it.bag}/failure", `{}`).text_at("condition") == "cooler_failed"
   })
 }
 
 test "packs last no longer because the clock has been set back" {
-  with_server(() => {
-    (cal, bag) = (new_account("cal", "courier"), new_bag("Bag", 30))
+  with_a_fleet(it => {
+    bag = new_bag("Small bag", 30)
     at_minute(40)
-    _ = cal.post("/places/{bag}/cold-packs", "")
+    _ = it.cal.post("/places/{bag}/cold-packs", "")
     minute = each(5, 20)
     at_minute(minute)
-    expect cal.post("/places/{bag}/cold-packs", "").text_at("packs_wear_out_at")
+    expect it.cal.post("/places/{bag}/cold-packs", "").text_at("packs_wear_out_at")
       == "{time_at(minute + 30)}"
   })
 }

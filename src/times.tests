@@ -1,8 +1,7 @@
 import json
 import server/scenarios
 import ./scenes {
-  admin, at_minute, deliver, move, naming, new_account, new_bag, new_place, ship, stow, time_at,
-  with_a_fleet, with_server,
+  admin, at_minute, deliver, move, naming, new_bag, new_place, stow, time_at, with_a_fleet,
 }
 
 with scenarios
@@ -12,23 +11,22 @@ with scenarios
 const too_old: List<Text> = ["0001-01-01T00:00:00Z", "1970-01-01T00:00:00Z", "2026-03-01T08:59:59Z"]
 
 test "a failure can't have begun more than 365 days ago" {
-  with_server(() => {
-    (sam, cal) = (new_account("sam", "shipper"), new_account("cal", "courier"))
+  with_a_fleet(it => {
     at_minute(-120)
-    (van, goods) = (new_place("Van", "refrigerated_van"), ship(sam, units: 1, allowance: 30))
-    _ = move(cal, [goods], van)
+    (van, goods) = (new_place("Van", "refrigerated_van"), it.ship(allowance: 30))
+    _ = move(it.cal, [goods], van)
     at_minute(-60)
-    _ = deliver(cal, [goods], none)
+    _ = deliver(it.cal, [goods], none)
 
     body = json.object().put("since", each(too_old)).put("until", each(none, some(time_at(-90))))
-    refused = cal.post("/places/{van}/failure", body.finish())
+    refused = it.cal.post("/places/{van}/failure", body.finish())
     expect refused.status() == 400 and refused.text_at("field") == "since"
-    expect cal.get("/places/{van}").text_at("condition") == "cold"
-    expect sam.get("/portions/{goods}").int_at("warm_minutes") == 0
+    expect it.cal.get("/places/{van}").text_at("condition") == "cold"
+    expect it.shown(goods).int_at("warm_minutes") == 0
 
     at_minute(-60)
-    expect cal.post("/places/{van}/failure", `{"since":"2026-03-01T09:00:00Z"}`).status() == 200
-    expect sam.get("/portions/{goods}").int_at("warm_minutes") == 60
+    expect it.cal.post("/places/{van}/failure", `{"since":"2026-03-01T09:00:00Z"}`).status() == 200
+    expect it.shown(goods).int_at("warm_minutes") == 60
   })
 }
 
@@ -37,14 +35,14 @@ fn milk() -> json.Writer {
 }
 
 test "goods can't have left the cold more than 365 days ago" {
-  with_server(() => {
-    sam = new_account("sam", "shipper")
+  with_a_fleet(it => {
     at_minute(-60)
-    refused = sam.post("/consignments", milk().put("left_cold_at", each(too_old)).finish())
+    refused = it.sam.post("/consignments", milk().put("left_cold_at", each(too_old)).finish())
     expect refused.status() == 400 and refused.text_at("field") == "left_cold_at"
-    expect sam.get("/consignments").int_at("items.size") == 0
+    expect it.sam.get("/consignments").int_at("items.size") == 0
 
-    oldest = sam.post("/consignments", milk().put("left_cold_at", "2026-03-01T09:00:00Z").finish())
+    oldest =
+      it.sam.post("/consignments", milk().put("left_cold_at", "2026-03-01T09:00:00Z").finish())
     expect oldest.status() == 201 and oldest.int_at("portions.0.warm_minutes") == 525_600
   })
 }

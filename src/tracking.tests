@@ -1,9 +1,7 @@
 import server/db
 import server/scenarios
 import server/test_db
-import ./scenes {
-  at_minute, move, naming, new_account, new_place, report_outage, ship, time_at, with_server,
-}
+import ./scenes { at_minute, move, naming, report_outage, time_at, with_a_fleet }
 
 with scenarios
 
@@ -17,39 +15,41 @@ fn spans_of(ids: [Int]) -> trimming.Spans {
 }
 
 test "a log is only read from when the goods first got there, until the last of them ended" {
-  with_server(() => {
-    (sam, cal) = (new_account("sam", "shipper"), new_account("cal", "courier"))
-    (fridge, van) = (new_place("Fridge", "cold_depot"), new_place("Van", "refrigerated_van"))
-    at_minute(0)
-    (milk, fish) = (ship(sam, units: 1, allowance: 30), ship(sam, units: 1, allowance: 30))
-    for minute, (goods, place) in [(fish, van), (milk, fridge), (milk, van), (milk, fridge)] {
+  with_a_fleet(it => {
+    (milk, fish) = (it.ship(allowance: 30), it.ship(allowance: 30))
+    for minute, (goods, place) in [
+      (fish, it.cold_van),
+      (milk, it.depot),
+      (milk, it.cold_van),
+      (milk, it.depot),
+    ] {
       at_minute(minute + 1)
-      _ = move(cal, [goods], place)
+      _ = move(it.cal, [goods], place)
     }
 
     at_minute(9)
-    _ = cal.post("/deliveries", naming([milk]).finish())
+    _ = it.cal.post("/deliveries", naming([milk]).finish())
 
     (from, until) = (time_at(2).seconds(), time_at(9).seconds())
-    expect spans_of([1])
-      == Map.of_pairs([(fridge, Span { from, until }), (van, Span { from: from + 60, until })])
+    expect spans_of([1]) == Map.of_pairs([
+      (it.depot, Span { from, until }),
+      (it.cold_van, Span { from: from + 60, until }),
+    ])
     expect spans_of([1, 2]) == Map.of_pairs([
-      (fridge, Span { from, until }),
-      (van, Span { from: from - 60, until: time_at(15).seconds() }),
+      (it.depot, Span { from, until }),
+      (it.cold_van, Span { from: from - 60, until: time_at(15).seconds() }),
     ])
   })
 }
 
 test "portions stand the same, however many consignments are read at a time" {
-  with_server(() => {
-    (sam, cal) = (new_account("sam", "shipper"), new_account("cal", "courier"))
-    van = new_place("Van", "refrigerated_van")
+  with_a_fleet(it => {
     for minute in [1, 2, 3, 4, 5] {
       at_minute(minute)
-      _ = move(cal, [ship(sam, units: 1, allowance: 30)], van)
+      _ = move(it.cal, [it.ship(allowance: 30)], it.cold_van)
     }
 
-    _ = report_outage(cal, van, time_at(0), time_at(5))
+    _ = report_outage(it.cal, it.cold_van, time_at(0), time_at(5))
     max_stays = each(1, 2, 5, 6)
     with db.Pool = db.new_pool(), db.Db = test_db.of_scene() {
       db.snapshot(tx => {
