@@ -1,16 +1,10 @@
-import server/scenarios { Reply }
+import server/scenarios
 import ./scenes {
-  at_minute, fail_cooler, mix_up, move, new_account, new_bag, split_up, time_at, with_a_fleet,
+  ShownLeg, at_minute, fail_cooler, legs_in, mix_up, move, new_account, new_bag, shown_legs,
+  split_up, time_at, with_a_fleet,
 }
 
 with scenarios
-
-fn summary(reply: Reply) -> List<Text> {
-  List.filled_by(reply.int_at("legs.size"), at => {
-    fields = ["portion_id", "warm_seconds", "causes", "remaining_minutes", "is_over_allowance"]
-    fields.map(field => reply.json_at("legs.{at}.{field}")).join(" ")
-  })
-}
 
 test "a shipper sees which legs used up the allowance, along the worst way through a mix" {
   with_a_fleet(it => {
@@ -31,16 +25,21 @@ test "a shipper sees which legs used up the allowance, along the worst way throu
 
     mixed = it.shown(4)
     expect mixed.int_at("warm_minutes") == 32
-    expect summary(mixed) == [
-      `1 120 ["no_location"] 28 false`,
-      `1 300 ["cooler_failed"] 23 false`,
-      `3 900 ["packs_worn_out"] 8 false`,
-      `4 600 ["no_cooling"] 0 true`,
+    expect legs_in(mixed) == [
+      "nowhere in nothing, 0 to 2: 120 [no_location]",
+      "Cold van in nothing, 2 to 30: 300 [cooler_failed]",
+      "Small bag in nothing, 30 to 65: 900 [packs_worn_out]",
+      "Dock in nothing, 65 to 75: 600 [no_cooling]",
     ]
-    expect mixed.text_at("legs.2.place_name") == "Small bag"
+    expect shown_legs(mixed)
+        .map(leg => (leg.portion_id, leg.remaining_minutes, leg.is_over_allowance))
+      == [(1, 28, false), (1, 23, false), (3, 8, false), (4, 0, true)]
     expect mixed.text_at("legs.2.from") == "2027-03-01T10:30:00.000Z"
     expect mixed.text_at("legs.2.until") == "2027-03-01T11:05:00.000Z"
-    expect summary(it.shown(2)).last() == `2 0 [] 23 false`
+
+    expect legs_in(it.shown(2)).last() == "Depot in nothing, 30 to 65: 0 []"
+    expect shown_legs(it.shown(2)).last()
+      is some(ShownLeg { portion_id: 2, remaining_minutes: 23, is_over_allowance: false, .. })
     expect new_account("sue", "shipper").get("/portions/4").status() == 404
   })
 }

@@ -146,18 +146,25 @@ pub fn each_portion(reply: Reply, field: Str) -> List<Int> {
   List.filled_by(reply.int_at("portions.size"), at => reply.int_at("portions.{at}.{field}"))
 }
 
-data ShownLeg is Json {
+pub data ShownLeg is Json {
+  portion_id: Int,
   place_name: Text = "nowhere",
   inside_name: Text = "nothing",
   from: Moment,
   until: Moment,
   warm_seconds: Int,
   causes: List<Text>,
+  remaining_minutes: Int,
+  is_over_allowance: Bool,
+}
+
+pub fn shown_legs(reply: Reply) -> List<ShownLeg> {
+  json.decode<List<ShownLeg>>(reply.json_at("legs"))
 }
 
 // Each leg's places, minutes, warm seconds and causes.
 pub fn legs_in(reply: Reply) -> List<Text> {
-  json.decode<List<ShownLeg>>(reply.json_at("legs")).map(leg => {
+  shown_legs(reply).map(leg => {
     (from, until) = ((leg.from - time_at(0)).seconds(), (leg.until - time_at(0)).seconds())
     warm = "{leg.warm_seconds} [{leg.causes.join(" ")}]"
     "{leg.place_name} in {leg.inside_name}, {from / 60} to {until / 60}: {warm}"
