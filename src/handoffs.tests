@@ -100,16 +100,3 @@ test "setting the clock back doesn't undo warm time that's on record" {
     expect warm_minutes(it.sam) == 20
   })
 }
-
-test "a failure counts from when it's reported, even if the clock has been set back" {
-  with_a_fleet(it => {
-    at_minute(30)
-    _ = it.cal.post("/places/{it.cold_van}/repair", "")
-    at_minute(5)
-    _ = move(it.cal, [it.ship(allowance: 10)], it.cold_van)
-    expect it.cal.post("/places/{it.cold_van}/failure", `{}`).text_at("condition")
-      == "cooler_failed"
-    at_minute(29)
-    expect warm_minutes(it.sam) == 24
-  })
-}

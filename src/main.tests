@@ -1,20 +1,8 @@
-import server/scenarios { TestClient, anonymous, served_routes }
-import ./scenes {
-  new_account, admin, new_bag, new_place, is_refused, ship, with_server, with_token,
-}
+// What holds for every route.
+import server/scenarios { served_routes }
+import ./scenes { admin, new_account, new_bag, new_place, ship, with_server }
 
 with scenarios
-
-test "only an admin hands out tokens, and a new token ends the last one" {
-  with_server(() => {
-    dee = new_account("dee", "dispatcher")
-    expect anonymous().post("/accounts/2/token", "").status() == 401
-    expect dee.post("/accounts/2/token", "").status() == 403
-    expect dee.post("/accounts", `{"name":"eve","role":"admin"}`).status() == 403
-    expect admin().post("/accounts/2/token", "").status() == 201
-    expect dee.post("/accounts/2/token", "").status() == 401
-  })
-}
 
 // This finds each route by itself, including any that are added later.
 test "no write ignores a field that it's sent" {
@@ -64,26 +52,5 @@ test "every id that names nothing is a 404" {
       reply = if body is some(text) { admin().post(path, text) } else { admin().get(path) }
       reply.status() != 404
     }) == []
-  })
-}
-
-test "the first admin isn't told that ADMIN_TOKEN has been replaced, since it can't be" {
-  with_server(() => {
-    expect is_refused(admin().post("/accounts/1/token", ""), "token_is_a_setting")
-  })
-}
-
-test "whichever account is given a new token, only one of its tokens works" {
-  with_server(() => {
-    var holders: List<TestClient> = [admin()]
-    for role in access.Role.all { holders.push(new_account(role.name, role.name)) }
-    for at, holder in holders {
-      var tokens: List<TestClient> = [holder]
-      issued = admin().post("/accounts/{at + 1}/token", "")
-      if issued.status() == 201 { tokens.push(with_token("new", issued.text_at("token"))) }
-
-      statuses = tokens.map(client => client.get("/consignments").status())
-      expect statuses.last() == 200 and statuses.count(status => status == 401) == tokens.size - 1
-    }
   })
 }

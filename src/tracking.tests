@@ -1,7 +1,7 @@
 import server/db
 import server/scenarios
 import server/test_db
-import ./scenes { at_minute, move, naming, report_outage, time_at, with_a_fleet }
+import ./scenes { at_minute, move, naming, report_outage, set_clock, time_at, with_a_fleet }
 
 with scenarios
 
@@ -59,5 +59,17 @@ test "portions stand the same, however many consignments are read at a time" {
         expect found.map(portion => portion.allowance.used_seconds) == [60, 240, 0, 180, 120]
       })
     }
+  })
+}
+
+test "a depot's log is loaded from the second that the goods arrive" {
+  with_a_fleet(it => {
+    _ = move(it.cal, [it.ship(allowance: 30)], it.depot)
+
+    // A log that began a second late would begin with this report.
+    set_clock(time_at(0) + 1s)
+    if each(false, true) { _ = it.cal.post("/places/{it.depot}/repair", "") }
+    at_minute(30)
+    expect it.shown(1).int_at("warm_minutes") == 0
   })
 }

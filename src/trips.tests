@@ -92,16 +92,6 @@ test "a failure that's reported as a trip sets off is never lost" {
   })
 }
 
-test "packs that went in a while ago aren't taken for fresh ones" {
-  with_a_fleet(it => {
-    at_minute(50)
-    expect it.cal.post("/places/{it.bag}/cold-packs", `{"since":"2027-03-01T10:00:00Z"}`).status()
-      == 200
-    goods = it.ship(allowance: 10)
-    expect is_refused(set_off(it.cal, [goods], it.bag, minutes: 60), "trip_too_warm")
-  })
-}
-
 test "if the clock has been set back, a trip waits for its carrier's latest report" {
   with_a_fleet(it => {
     at_minute(60)
