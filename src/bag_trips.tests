@@ -2,8 +2,8 @@
 import tasks
 import server/scenarios
 import ./scenes {
-  admin, at_minute, each_portion, fail_cooler, is_refused, legs_in, move, move_late, naming,
-  new_account, new_bag, send_bags, set_off, ship, split_up, stow, time_at, with_a_fleet,
+  at_minute, each_portion, fail_cooler, is_refused, legs_in, move, move_late, naming, new_account,
+  new_bag, send_bags, set_off, ship, split_up, stow, time_at, with_a_fleet,
 }
 
 with scenarios
@@ -45,16 +45,16 @@ test "a trip has no credit for the depot, and is judged on its van until the bag
     expect is_refused(set_off(it.cal, [goods], it.bag, minutes: 1), "bag_is_stowed")
     expect is_refused(send_bags(it.cal, [it.bag], none, minutes: 31), "trip_too_warm")
     expect send_bags(it.cal, [it.bag], it.cold_van, minutes: 120).status() == 201
-    expect admin().get("/dispatch/under-way").text_at("items.0.verdict") == "fits"
+    expect it.under_way() == ["1 until 300: fits"]
 
     at_minute(210)
     _ = fail_cooler(it.cal, it.cold_van, time_at(210))
-    expect admin().get("/dispatch/under-way").text_at("items.0.verdict") == "needs_refrigerated_van"
+    expect it.under_way() == ["1 until 300: needs_refrigerated_van"]
 
     at_minute(220)
     _ = stow(it.cal, it.bag, it.depot)
     expect it.shown(goods).int_at("warm_minutes") == 10 and not it.shown(goods).contains("due_at")
-    expect admin().get("/dispatch/under-way").int_at("items.size") == 0
+    expect it.under_way() == []
   })
 }
 
@@ -179,42 +179,5 @@ test "goods that are handed into a bag as it sets off either hold it back or are
     } else {
       expect is_refused(trip, "trip_too_warm")
     }
-  })
-}
-
-// ## What dispatchers are told
-
-fn verdicts(query: Str) -> List<Text> {
-  reply = admin().get("/dispatch/next-trip?{query}")
-  List.filled_by(reply.int_at("items.size"), at => reply.text_at("items.{at}.verdict"))
-}
-
-test "goods in a depot's bags are listed with its loose ones, and can be judged in their bags" {
-  with_a_fleet(it => {
-    _ = it.pack_bag()
-    _ = stow(it.cal, it.bag, it.depot)
-    _ = move(it.cal, [it.ship(allowance: 30)], it.depot)
-    at_minute(30)
-    (asked, needs) = ("place_id={it.depot}&carrier_id={it.plain_van}", "needs_refrigerated_van")
-    expect verdicts("{asked}&minutes=60") == [needs, needs]
-    expect verdicts("{asked}&minutes=60&in_bags=false") == [needs, needs]
-    expect verdicts("{asked}&minutes=60&in_bags=true") == ["fits", needs]
-    expect verdicts("{asked}&minutes=61&in_bags=true") == [needs, needs]
-    expect verdicts("minutes=60&in_bags=true") == ["fits", needs]
-    expect verdicts("minutes=5&place_id={it.bag}") == ["fits"]
-    expect verdicts("minutes=5&place_id={it.cold_van}") == []
-  })
-}
-
-test "a stowed bag as the next trip's carrier is judged on its own packs, and can't take bags" {
-  with_a_fleet(it => {
-    _ = it.pack_bag()
-    _ = stow(it.cal, it.bag, it.depot)
-    at_minute(30)
-    expect verdicts("carrier_id={it.bag}&minutes=60") == ["fits"]
-    expect verdicts("carrier_id={it.bag}&minutes=61") == ["needs_refrigerated_van"]
-    path = "/dispatch/next-trip?minutes=5&in_bags=true"
-    expect is_refused(admin().get("{path}&carrier_id={it.bag}"), "bag_in_bag")
-    expect is_refused(admin().get("{path}&carrier_id={it.depot}"), "not_a_carrier")
   })
 }

@@ -45,7 +45,7 @@ test "a failure after the goods were handed over isn't charged to them" {
     expect delivered.status() == 201 and delivered.text_at("portions.0.state") == "delivered"
     expect delivered.text_at("portions.0.delivered_at") == "{time_at(60)}"
     expect delivered.int_at("portions.0.warm_minutes") == 0
-    expect scenes.admin().get("/dispatch/under-way").int_at("items.size") == 0
+    expect it.under_way() == []
     expect legs_in(it.shown(goods)) == ["Cold van in nothing, 0 to 60: 0 []"]
 
     at_minute(540)

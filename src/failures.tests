@@ -108,7 +108,7 @@ test "setting the clock back into an outage doesn't get it wrong" {
     _ = report_outage(it.dee, it.cold_van, time_at(10), time_at(25))
 
     at_minute(15)
-    expect it.dee.get("/dispatch/under-way").text_at("items.0.verdict") == "needs_refrigerated_van"
+    expect it.under_way() == ["1 until 60: needs_refrigerated_van"]
     expect it.dee.post("/places/{it.cold_van}/repair", "").text_at("condition") == "cold"
     at_minute(40)
     expect it.shown(1).int_at("warm_minutes") == 15

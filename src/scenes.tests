@@ -46,6 +46,7 @@ pub fn new_account(name: Str, role: Str) -> TestClient {
 
 // The time that's this many minutes after 10:00 on the day when a scene begins.
 pub fn time_at(minutes: Int) -> Moment { Moment.from_seconds(1_803_895_200) + 1m * minutes }
+fn minute_of(time: Moment) -> Int { (time - time_at(0)).seconds() / 60 }
 
 pub fn set_clock(to: Moment) { move_clock(to - Moment.from_ms(checkpoint().at)) }
 pub fn at_minute(minutes: Int) { set_clock(time_at(minutes)) }
@@ -165,9 +166,20 @@ pub fn shown_legs(reply: Reply) -> List<ShownLeg> {
 // Each leg's places, minutes, warm seconds and causes.
 pub fn legs_in(reply: Reply) -> List<Text> {
   shown_legs(reply).map(leg => {
-    (from, until) = ((leg.from - time_at(0)).seconds(), (leg.until - time_at(0)).seconds())
+    (from, until) = (minute_of(leg.from), minute_of(leg.until))
     warm = "{leg.warm_seconds} [{leg.causes.join(" ")}]"
-    "{leg.place_name} in {leg.inside_name}, {from / 60} to {until / 60}: {warm}"
+    "{leg.place_name} in {leg.inside_name}, {from} to {until}: {warm}"
+  })
+}
+
+data Advice is Json { id: Int, due_at: Moment?, verdict: Text }
+
+// Each portion in a dispatcher's list, the minute when any trip that it's on is due, and its
+// verdict.
+fn verdicts_in(reply: Reply) -> List<Text> {
+  json.decode<List<Advice>>(reply.json_at("items")).map(item => {
+    due = if item.due_at is some(time) { " until {minute_of(time)}" } else { "" }
+    "{item.id}{due}: {item.verdict}"
   })
 }
 
@@ -214,4 +226,10 @@ pub fn Fleet.pack_bag(self) -> Int {
   goods = @ship(allowance: 30, units: 10)
   _ = move(@cal, [goods], @bag)
   goods
+}
+
+pub fn Fleet.under_way(self) -> List<Text> { verdicts_in(@dee.get("/dispatch/under-way")) }
+
+pub fn Fleet.next_trip(self, query: Str) -> List<Text> {
+  verdicts_in(@dee.get("/dispatch/next-trip?{query}"))
 }

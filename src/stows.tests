@@ -5,8 +5,8 @@ import server/db
 import server/scenarios
 import server/test_db
 import ./scenes {
-  at_minute, is_refused, legs_in, mix_up, move, move_late, naming, report_outage, set_clock,
-  set_off, split_up, stow, time_at, with_a_fleet,
+  at_minute, is_refused, legs_in, mix_up, move, move_late, naming, new_bag, report_outage,
+  set_clock, set_off, split_up, stow, time_at, with_a_fleet,
 }
 import ./trimming { Span, trim_stows }
 
@@ -37,7 +37,7 @@ test "only a courier stows, only a bag, and only in a depot or a van" {
     expect is_refused(stow(it.cal, it.cold_van, it.depot), "not_a_bag")
     expect is_refused(stow(it.cal, it.depot, none), "not_a_bag")
     expect is_refused(stow(it.cal, it.bag, it.bag), "bag_in_bag")
-    expect is_refused(stow(it.cal, it.bag, scenes.new_bag("Other bag", 60)), "bag_in_bag")
+    expect is_refused(stow(it.cal, it.bag, new_bag("Other bag", 60)), "bag_in_bag")
     expect stow(it.cal, it.bag, 99).status() == 404
     expect stow(it.sam, it.bag, it.depot).status() == 403
     expect not it.cal.get("/places/{it.bag}").contains("inside_id")
@@ -198,10 +198,10 @@ test "a stow ends the trips that set off before it, even in the same second, and
     for minute in 1..=2 {
       at_minute(minute)
       expect set_off(it.cal, [goods], it.bag, minutes: 30).contains("due_at")
-      expect scenes.admin().get("/dispatch/under-way").int_at("items.size") == 1
+      expect it.under_way().size == 1
       _ = stow(it.cal, it.bag, none)
       expect not it.shown(goods).contains("due_at")
-      expect scenes.admin().get("/dispatch/under-way").int_at("items.size") == 0
+      expect it.under_way() == []
     }
 
     // Repacking doesn't take up a trip that has ended, or drop one that hasn't.

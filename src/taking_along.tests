@@ -1,21 +1,12 @@
 // A trip takes along the goods that are already in its carrier.
-import json
 import tasks
 import server/scenarios
 import ./scenes {
-  Fleet, admin, at_minute, each_portion, is_refused, move, move_late, naming, new_account,
-  new_place, send_bags, set_off, ship, split_up, stow, time_at, with_a_fleet,
+  Fleet, at_minute, each_portion, is_refused, move, move_late, naming, new_account, new_place,
+  send_bags, set_off, ship, split_up, stow, time_at, with_a_fleet,
 }
 
 with scenarios
-
-// Each portion that's on a trip, the minute when that's due, and its verdict.
-fn under_way() -> List<Text> {
-  json.parse(admin().get("/dispatch/under-way").body).at("items").items().map(item => {
-    due = (item.at("due_at").decode<Moment>() - time_at(0)).seconds() / 60
-    "{item.at("id").int()} until {due}: {item.at("verdict").text()}"
-  })
-}
 
 test "a bag that's the carrier only sets off if all of its goods can tolerate the trip" {
   with_a_fleet(it => {
@@ -27,10 +18,10 @@ test "a bag that's the carrier only sets off if all of its goods can tolerate th
       expect is_refused(set_off(it.cal, [hardy], it.bag, minutes), "trip_too_warm")
     }
 
-    expect under_way() == []
+    expect it.under_way() == []
     trip = set_off(it.cal, [hardy], it.bag, minutes: 65)
     expect trip.status() == 201 and each_portion(trip, "id") == [hardy, delicate]
-    expect under_way() == ["1 until 65: fits", "2 until 65: fits"]
+    expect it.under_way() == ["1 until 65: fits", "2 until 65: fits"]
   })
 }
 
@@ -49,7 +40,7 @@ test "a van's trip judges its loose goods on the van, and those in a bag on both
     expect trip.status() == 201 and each_portion(trip, "id") == [named, bagged, loose]
     expect each_portion(trip, "place_id") == [it.plain_van, it.bag, it.plain_van]
     expect trip.int_at("portions.1.inside_id") == it.plain_van
-    expect under_way() == ["1 until 20: fits", "2 until 20: fits", "3 until 20: fits"]
+    expect it.under_way() == ["1 until 20: fits", "2 until 20: fits", "3 until 20: fits"]
   })
 }
 
@@ -60,7 +51,7 @@ test "an earlier drop keeps its own trip until that's due" {
     at_minute(5)
     later = it.ship(120)
     expect each_portion(set_off(it.cal, [later], it.plain_van, minutes: 90), "id") == [later]
-    expect under_way() == ["1 until 10: fits", "2 until 95: fits"]
+    expect it.under_way() == ["1 until 10: fits", "2 until 95: fits"]
 
     at_minute(10)
     expect is_refused(set_off(it.cal, [later], it.plain_van, minutes: 11), "trip_too_warm")
@@ -80,7 +71,7 @@ test "goods that are named or in the trip's bags don't keep their own trip" {
     at_minute(5)
     trip = send_bags(it.cal, [it.bag], it.cold_van, minutes: 10, portions: [named])
     expect each_portion(trip, "id") == [named, idle, bagged]
-    expect under_way()
+    expect it.under_way()
       == ["1 until 15: fits", "2 until 15: fits", "3 until 15: fits", "4 until 40: fits"]
   })
 }
@@ -114,7 +105,7 @@ test "if the clock has been set back, a trip waits for the goods that it takes a
 
     at_minute(10)
     _ = set_off(it.cal, [named], it.cold_van, minutes: 5)
-    expect under_way() == ["1 until 35: fits", "2 until 35: fits", "3 until 35: fits"]
+    expect it.under_way() == ["1 until 35: fits", "2 until 35: fits", "3 until 35: fits"]
   })
 }
 
@@ -134,7 +125,7 @@ test "goods that reach a van as it sets off are on its trip exactly if that list
     )
 
     expect (trip.status(), handoff.status(), stowed.status()) == (201, 201, 200)
-    expect under_way() == each_portion(trip, "id").map(id => "{id} until 10: fits")
+    expect it.under_way() == each_portion(trip, "id").map(id => "{id} until 10: fits")
   })
 }
 
@@ -152,7 +143,7 @@ test "goods that are taken along count towards a trip's 500" {
     (crowded, extra) = (new_place("Crowded van", "refrigerated_van"), it.ship(30))
     _ = (fill(it, crowded), move(it.cal, [extra], crowded))
     expect is_refused(set_off(it.cal, [extra], crowded, minutes: 5), "too_many_portions")
-    expect under_way() == []
+    expect it.under_way() == []
 
     load = fill(it, it.cold_van)
     trip = set_off(it.cal, [load[7]], it.cold_van, minutes: 5)
