@@ -1,6 +1,6 @@
 import json
 import server/scenarios
-import ./scenes { admin, at_minute, new_account, time_at, with_a_fleet }
+import ./scenes { admin, at_minute, is_bad_field, new_account, time_at, with_a_fleet }
 
 with scenarios
 
@@ -45,5 +45,30 @@ test "only a shipper ships, and no other shipper sees it" {
     expect sue.get("/consignments").int_at("items.size") == 0
     expect it.sam.get("/consignments").int_at("items.size") == 1
     expect it.cal.get("/consignments/1").text_at("description") == "yogurt"
+  })
+}
+
+fn sized(letters: Int, units: Int, allowance: Int) -> Text {
+  json.object()
+    .put("description", "é".repeat(letters))
+    .put("units", units)
+    .put("allowance_minutes", allowance)
+    .finish()
+}
+
+test "a consignment has up to 200 letters, a billion units and a year's allowance" {
+  with_a_fleet(it => {
+    (billion, year) = (1_000_000_000, 525_600)
+    expect it.sam.post("/consignments", sized(200, billion, year)).status() == 201
+    for (field, body) in [
+      ("description", sized(201, billion, year)),
+      ("description", sized(0, billion, year)),
+      ("units", sized(200, billion + 1, year)),
+      ("units", sized(200, 0, year)),
+      ("allowance_minutes", sized(200, billion, year + 1)),
+      ("allowance_minutes", sized(200, billion, -1)),
+    ] {
+      expect is_bad_field(it.sam.post("/consignments", body), field)
+    }
   })
 }

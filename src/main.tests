@@ -1,6 +1,9 @@
-// What holds for every route.
+// What several routes, or all of them, have in common.
+import json
 import server/scenarios { served_routes }
-import ./scenes { admin, new_account, new_bag, new_place, ship, with_server }
+import ./scenes {
+  admin, each_item, is_bad_field, new_account, new_bag, new_place, ship, with_server,
+}
 
 with scenarios
 
@@ -52,5 +55,43 @@ test "every id that names nothing is a 404" {
       reply = if body is some(text) { admin().post(path, text) } else { admin().get(path) }
       reply.status() != 404
     }) == []
+  })
+}
+
+test "places are listed oldest first and consignments newest first, in pages of 1 to 100" {
+  with_server(() => {
+    sam = new_account("sam", "shipper")
+    for name in ["A", "B", "C"] {
+      _ = (new_place(name, "plain_van"), ship(sam, units: 1, allowance: 30))
+    }
+
+    for (caller, path, ids) in [
+      (admin(), "/places", [1, 2, 3]),
+      (sam, "/consignments", [3, 2, 1]),
+    ] {
+      first = caller.get("{path}?limit=2")
+      expect each_item(first, "id") == ids[..2]
+      rest = caller.get("{path}?limit=2&after={first.text_at("next")}")
+      expect each_item(rest, "id") == ids[2..] and not rest.body.contains("next")
+      whole = caller.get("{path}?limit=3")
+      expect each_item(whole, "id") == ids and not whole.body.contains("next")
+
+      for limit in [0, 101] {
+        expect is_bad_field(caller.get("{path}?limit={limit}"), "limit")
+      }
+
+      expect caller.get("{path}?after=x").status() == 400
+    }
+  })
+}
+
+test "a place's or an account's name has 1 to 100 letters" {
+  with_server(() => {
+    (path, field, value) = each(("/places", "kind", "plain_van"), ("/accounts", "role", "courier"))
+    for letters in [0, 100, 101] {
+      body = json.object().put("name", "é".repeat(letters)).put(field, value)
+      reply = admin().post(path, body.finish())
+      expect if letters == 100 { reply.status() == 201 } else { is_bad_field(reply, "name") }
+    }
   })
 }

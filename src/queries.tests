@@ -1,22 +1,18 @@
 import server/scenarios { Reply, TestClient, anonymous, served_routes }
-import ./scenes { admin, new_account, with_a_fleet, with_server }
+import ./scenes { admin, is_bad_field, new_account, with_a_fleet, with_server }
 
 with scenarios
-
-fn refuses(reply: Reply, name: Str) -> Bool {
-  reply.status() == 400 and reply.contains(`"field"`) and reply.text_at("field") == name
-}
 
 test "a misspelt query gets no advice, and saves nothing" {
   with_a_fleet(it => {
     _ = it.ship(allowance: 3)
     path = "/dispatch/next-trip?minutes=5&limit=1"
     expect admin().get("{path}&carrier_id={it.cold_van}").text_at("items.0.verdict") == "fits"
-    expect refuses(admin().get("{path}&carrier={it.cold_van}"), "carrier")
+    expect is_bad_field(admin().get("{path}&carrier={it.cold_van}"), "carrier")
     expect it.sam.get("{path}&carrier={it.cold_van}").status() == 403
-    expect refuses(admin().get("/dispatch/under-way?place_id=1"), "place_id")
-    expect refuses(admin().get("/places?kind=bag"), "kind")
-    expect refuses(
+    expect is_bad_field(admin().get("/dispatch/under-way?place_id=1"), "place_id")
+    expect is_bad_field(admin().get("/places?kind=bag"), "kind")
+    expect is_bad_field(
       admin().post("/places/{it.cold_van}/failure?since=2027-03-01T08:00:00Z", `{}`),
       "since",
     )
@@ -55,7 +51,7 @@ test "each route refuses just the query names that it doesn't take, after any 40
         is_right = if usual is 401 | 403 {
           reply.status() == usual
         } else {
-          refuses(reply, if takes(method, route, name) { "surprise" } else { name })
+          is_bad_field(reply, if takes(method, route, name) { "surprise" } else { name })
         }
 
         if not is_right { wrong.push_unique("{method} {route}") }
@@ -82,7 +78,7 @@ test "a name is refused however it's written, unless the route reads it" {
       ("?carrier_id=9", "?carrier_id"),
       ("amp;carrier_id=9", "amp;carrier_id"),
     ] {
-      expect refuses(admin().get("{path}&{query}"), name)
+      expect is_bad_field(admin().get("{path}&{query}"), name)
     }
 
     expect admin().get("{path}&=9").status() == 400

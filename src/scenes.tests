@@ -143,6 +143,14 @@ pub fn is_refused(reply: Reply, code: Str) -> Bool {
   reply.status() == 409 and reply.text_at("code") == code
 }
 
+pub fn is_bad_field(reply: Reply, field: Str) -> Bool {
+  reply.status() == 400 and reply.contains(`"field"`) and reply.text_at("field") == field
+}
+
+pub fn each_item(page: Reply, field: Str) -> List<Int> {
+  List.filled_by(page.int_at("items.size"), at => page.int_at("items.{at}.{field}"))
+}
+
 pub fn each_portion(reply: Reply, field: Str) -> List<Int> {
   List.filled_by(reply.int_at("portions.size"), at => reply.int_at("portions.{at}.{field}"))
 }

@@ -109,6 +109,60 @@ test "if the clock has been set back, a trip waits for the goods that it takes a
   })
 }
 
+test "if the clock has been set back, named goods only wait for each other if some go along" {
+  with_a_fleet(it => {
+    is_taken_along = each(false, true)
+    (ahead, behind, other) = (it.ship(30), it.ship(30), it.ship(30))
+    _ = move(it.cal, [ahead, behind], it.depot)
+    _ = move(it.cal, [other], if is_taken_along { it.cold_van } else { it.depot })
+    at_minute(30)
+    _ = move(it.cal, [ahead], it.depot)
+
+    at_minute(10)
+    trip = set_off(it.cal, [ahead, behind], it.cold_van, minutes: 5)
+    due_minutes: List<Int> = if is_taken_along { [35, 35, 35] } else { [35, 15] }
+    expect trip.status() == 201
+    expect each_portion(trip, "id") == [ahead, behind, other].first_items(due_minutes.size)
+    for at, minute in due_minutes {
+      expect trip.text_at("portions.{at}.due_at") == "{time_at(minute)}"
+      expect trip.int_at("portions.{at}.warm_minutes") == 0
+    }
+  })
+}
+
+test "a trip for just an empty bag takes along its van's overdue goods" {
+  with_a_fleet(it => {
+    goods = it.ship(allowance: 0)
+    _ = set_off(it.cal, [goods], it.cold_van, minutes: 10)
+    at_minute(15)
+    expect it.under_way() == ["1 until 10: overdue"]
+
+    trip = send_bags(it.cal, [it.bag], it.cold_van, minutes: 30)
+    expect trip.status() == 201 and each_portion(trip, "id") == [goods]
+    expect each_portion(trip, "place_id") == [it.cold_van] and not trip.contains("inside_id")
+    expect it.under_way() == ["1 until 45: fits"]
+  })
+}
+
+test "a trip that's sent again with its key takes nothing new along" {
+  with_a_fleet(it => {
+    (earlier, with_key) = (it.ship(30), it.cal.with_header("idempotency-key", "k"))
+    first = set_off(with_key, [earlier], it.cold_van, minutes: 20)
+    at_minute(5)
+    later = it.ship(30)
+    _ = move(it.cal, [later], it.cold_van)
+    again = set_off(with_key, [earlier], it.cold_van, minutes: 20)
+    expect again.status() == 201 and again.body == first.body
+    expect it.under_way() == ["1 until 20: fits"]
+    expect is_refused(set_off(with_key, [earlier], it.cold_van, minutes: 21), "key_reused")
+
+    at_minute(5)
+    trip = set_off(it.cal, [earlier], it.cold_van, minutes: 20)
+    expect each_portion(trip, "id") == [earlier, later]
+    expect it.under_way() == ["1 until 25: fits", "2 until 25: fits"]
+  })
+}
+
 test "goods that reach a van as it sets off are on its trip exactly if that lists them" {
   with_a_fleet(it => {
     (named, loose, bagged) = (it.ship(30), it.ship(30), it.ship(30))

@@ -1,8 +1,8 @@
 import tasks
 import server/scenarios
 import ./scenes {
-  at_minute, fail_cooler, is_refused, mix_up, move, set_clock, set_off, split_up, time_at,
-  with_a_fleet,
+  at_minute, fail_cooler, is_refused, mix_up, move, naming, send_bags, set_clock, set_off, split_up,
+  time_at, with_a_fleet,
 }
 
 with scenarios
@@ -102,5 +102,26 @@ test "if the clock has been set back, a trip waits for its carrier's latest repo
     trip = set_off(it.cal, [hardy], it.cold_van, minutes: 5)
     expect trip.int_at("portions.0.warm_minutes") == 60
     expect trip.text_at("portions.0.due_at") == "{time_at(65)}"
+  })
+}
+
+test "a trip is refused for its carrier, then its bags, then its portions, then their minutes" {
+  with_a_fleet(it => {
+    van = it.plain_van
+    for allowance in [20, 5, 60] { _ = it.ship(allowance) }
+    _ = (move(it.cal, [1, 2], van), it.cal.post("/discards", naming([3]).finish()))
+    at_minute(10)
+    expect is_refused(send_bags(it.cal, [van], it.depot, 11, portions: [3]), "not_a_carrier")
+    expect is_refused(send_bags(it.cal, [van], van, 11, portions: [3]), "not_a_bag")
+    expect set_off(it.cal, [3, 99], van, minutes: 11).status() == 404
+    expect is_refused(set_off(it.cal, [1, 3], van, minutes: 11), "not_open")
+
+    at_minute(10)
+    too_warm = set_off(it.cal, [1], van, minutes: 11)
+    expect is_refused(too_warm, "trip_too_warm")
+    expect too_warm.text_at("error") == "the trip needs 11 warm minutes, and portion 1 has 10 left"
+    spoiled = set_off(it.cal, [2], van, minutes: 11)
+    expect is_refused(spoiled, "over_allowance")
+    expect spoiled.text_at("error") == "portion 2 is already over its allowance"
   })
 }
