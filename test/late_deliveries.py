@@ -9,7 +9,8 @@ import subprocess
 import time
 from concurrent.futures import ThreadPoolExecutor
 
-from support import DAY, account, at, call, ids, ok, run_backdated, run_sql, running_servers, timed
+from histories import all_day, at, reports, run_backdated, shipped, stows
+from support import account, add_place, call, ids, ok, run_sql, running_servers, timed
 
 
 @contextlib.contextmanager
@@ -29,11 +30,6 @@ def wait_until_blocked():
             return
         time.sleep(0.05)
     raise TimeoutError("nothing is waiting for a lock")
-
-
-def add_place(dispatcher, name, kind):
-    packs = {"pack_minutes": 60} if kind == "bag" else {}
-    return ok(dispatcher, "/places", {"name": name, "kind": kind, **packs})["id"]
 
 
 def goods_in(shipper, dispatcher, place, count):
@@ -87,27 +83,14 @@ def a_full_load_is_scanned_a_day_late(shipper, dispatcher, bag_count):
     van = add_place(dispatcher, f"Van of {bag_count}", "refrigerated_van")
     depot = add_place(dispatcher, f"Depot of {bag_count}", "cold_depot")
     bags = [add_place(dispatcher, f"Bag {n} of {bag_count}", "bag") for n in range(bag_count)]
-    lines = run_backdated([
-        f"""insert into cooling_report (place_id, event, since, filed_at, filed_by)
-            select {depot}, 'cooler_running', {at(0)}, {at(0)}, 1""",
-        f"""insert into cooling_report (place_id, event, since, filed_at, filed_by)
-            select {van}, case n when 600 then 'failure' else 'cooler_running' end, {at("n")}, {at("n")}, 1
-            from generate_series(0, {DAY}) as n order by n""",
-        f"""insert into stow (bag_id, inside_id, since, filed_at, filed_by)
-            select bag, case when n <= 600 or n / {bag_count} % 2 = 0 then {van} else {depot} end, {at("n")}, {at("n")}, 1
-            from unnest(array{bags}) as bag, generate_series(0, {DAY}, {bag_count}) as n order by n""",
-        f"""with shipped as (
-              insert into consignment (shipper_id, description, units, allowance_minutes)
-              select 2, 'ice', 1, 30 from generate_series(1, 500) returning id),
-            packed as (
-              insert into portion (consignment_id, units, starts_at) select id, 1, {at(0)} from shipped returning *),
-            moved as (
-              insert into stay (consignment_id, portion_id, place_id, since, filed_at, filed_by)
-              select consignment_id, id, (array{bags})[id % {bag_count} + 1], {at(0)}, {at(0)}, 1 from packed)
-            select string_agg(id::text, ' ' order by id) from packed""",
+    inside = f"case when n <= 600 or n / {bag_count} % 2 = 0 then {van} else {depot} end"
+    load, [failed] = run_backdated([
+        reports(depot, "'cooler_running'", range(1)),
+        reports(van, "case n when 600 then 'failure' else 'cooler_running' end", all_day()),
+        stows(bags, inside, all_day(every=bag_count)),
+        shipped(shipper, bags, consignments=500, allowance=30),
         f"select extract(epoch from {at(600)})::bigint",
-    ]).splitlines()
-    load, failed = [int(id) for id in lines[0].split()], int(lines[1])
+    ])
 
     def deliver(second):
         given = time.strftime("%Y-%m-%dT%H:%M:%S.000Z", time.gmtime(second))

@@ -2,9 +2,10 @@
 """However the records are shaped, a request costs their sum and not their product.
 
 This tries each kind of long cooling log with each shape of large load, on every route that works
-out exposure. A day's history can't be sent through the API, so it's put straight in the database.
+out exposure.
 """
-from support import DAY, account, at, ids, ok, run_backdated, running_servers, timed
+from histories import DAY, reports, run_backdated, shipped
+from support import account, add_place, ids, ok, running_servers, timed
 
 # An even second before n. Each is reported at once, and many are reported again in no order.
 OUTAGE = "case when n < 2 then 0 when n % 2 = 1 then n - 1 else 2 * (62710561 % (n / 2)) end"
@@ -29,47 +30,27 @@ LOGS = {
 LOADS = [(1, 500, 17), (1, 1, 9_990), (500, 1, 2)]
 
 
-def add_a_day(shipper_id, van, log):
+def add_a_day(shipper, van, log):
     """Returns the portions of each load. They've been in the van all day, and it's now cold.
 
     They're on trips that are due tomorrow, so that one load's trip doesn't take the others along.
     """
     event, since, worn_out_at, until, _ = log
-    statements = [
-        f"""insert into cooling_report (place_id, event, since, worn_out_at, until, filed_at, filed_by)
-            select {van}, {event}, {at(since)}, {at(f"{worn_out_at}::bigint")}, {at(f"{until}::bigint")}, {at("n")}, 1
-            from generate_series(0, {DAY - 1}) as n order by n""",
-        f"""insert into cooling_report (place_id, event, since, filed_at, filed_by)
-            values ({van}, 'cooler_running', {at(DAY)}, {at(DAY)}, 1)""",
-    ]
-    for consignments, portions, stays in LOADS:
-        since = at(f"n * {DAY // stays}")
-        statements.append(f"""
-            with shipped as (
-              insert into consignment (shipper_id, description, units, allowance_minutes)
-              select {shipper_id}, 'ice', {portions}, 2000 from generate_series(1, {consignments})
-              returning id),
-            packed as (
-              insert into portion (consignment_id, units, starts_at)
-              select id, 1, {at(0)} from shipped, generate_series(1, {portions}) returning *),
-            moved as (
-              insert into stay (consignment_id, portion_id, place_id, due_at, since, filed_at, filed_by)
-              select consignment_id, id, {van}, {at(2 * DAY)}, {since}, {since}, 1
-              from packed, generate_series(0, {stays - 1}) as n order by n)
-            select string_agg(id::text, ' ') from packed""")
-
-    lines = run_backdated(statements).splitlines()
-    return [[int(id) for id in line.split()] for line in lines]
+    return run_backdated([
+        reports(van, event, range(DAY), since, worn_out_at, until),
+        reports(van, "'cooler_running'", range(DAY, DAY + 1)),
+        *(shipped(shipper, [van], *shape, allowance=2000, due=2 * DAY) for shape in LOADS),
+    ])
 
 
 def every_route_answers(shipper, dispatcher, name):
-    van = ok(dispatcher, "/places", {"name": name, "kind": "refrigerated_van"})["id"]
+    van = add_place(dispatcher, name, "refrigerated_van")
     warm_minutes = LOGS[name][-1]
 
     def expect_exposure(portions):
         assert {portion["warm_minutes"] for portion in portions} == {warm_minutes}, name
 
-    for load in add_a_day(2, van, LOGS[name]):
+    for load in add_a_day(shipper, van, LOGS[name]):
         portion = ok(shipper, f"/portions/{load[0]}")
         assert sum(leg["warm_seconds"] for leg in portion["legs"]) == warm_minutes * 60, name
         expect_exposure(ok(shipper, f"/consignments/{portion['consignment_id']}")["portions"])

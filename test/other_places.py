@@ -5,76 +5,47 @@ Time depends on what else the machine is doing, so this counts the rows that Pos
 """
 import time
 
-from support import DAY, account, at, ids, ok, run_backdated, run_sql, running_servers
+from histories import DAY, in_turn, reports, run_backdated, shipped, stows
+from support import account, add_place, ids, ok, run_sql, running_servers
 
 VAN, OTHER_VAN, OTHER_BAG, FIRST_BAG = 1, 2, 3, 4
 TABLES = "place, cooling_report, stow, consignment, portion, stay"
 
 
-def reports(place, event, since="n", until="null", count=DAY):
-    """SQL for a report in each second n."""
-    return f"""
-        insert into cooling_report (place_id, event, since, until, filed_at, filed_by)
-        select {place}, '{event}', {at(since)}, {at(f"{until}::bigint")}, {at("n")}, 1
-        from generate_series(1, {count}) as n order by n"""
-
-
-def stows(bag, inside, count=DAY):
-    return f"""
-        insert into stow (bag_id, inside_id, since, filed_at, filed_by)
-        select {bag}, {inside}, {at("n")}, {at("n")}, 1 from generate_series(1, {count}) as n order by n"""
-
-
-def delivered(place, consignments, portions, stays):
-    """SQL for some old consignments, the portions of each, and the stays of each portion."""
-    return f"""
-        with shipped as (
-          insert into consignment (shipper_id, description, units, allowance_minutes)
-          select 2, 'ice', {portions}, 60 from generate_series(1, {consignments}) returning id),
-        packed as (
-          insert into portion (consignment_id, units, state, starts_at, ends_at)
-          select id, 1, 'delivered', {at(0)}, {at(DAY)} from shipped, generate_series(1, {portions}) returning *)
-        insert into stay (consignment_id, portion_id, place_id, since, filed_at, filed_by)
-        select consignment_id, id, {place}, {at("n")}, {at("n")}, 1
-        from packed, generate_series(1, {stays}) as n order by n"""
-
-
-HISTORIES = {
-    "repairs": [reports(OTHER_VAN, "cooler_running")],
-    "outages": [reports(OTHER_VAN, "failure", since="n - 1", until="n")],
-    "failures": [reports(OTHER_BAG, "failure")],
-    "stows": [stows(OTHER_BAG, OTHER_VAN)],
-    "stows of a bag that has left the van": [stows(OTHER_BAG, f"(array[{OTHER_VAN}, {VAN}])[n % 2 + 1]")],
-    "logs that are longer and newer than the goods' own": [
-        reports(VAN, "cooler_running", count=10_000),
-        stows(FIRST_BAG, "null::bigint", count=10_000),
-        reports(OTHER_VAN, "cooler_running"),
-        stows(OTHER_BAG, OTHER_VAN),
-    ],
-    "many consignments": [delivered(OTHER_VAN, 30_000, 1, 1)],
-    "the van's own past loads": [delivered(VAN, 30_000, 1, 1)],
-    "many portions": [delivered(OTHER_VAN, 3, 1000, 10)],
-    "many handoffs": [delivered(OTHER_VAN, 3, 1, 10_000)],
-}
+def other_histories():
+    day, morning = range(1, DAY + 1), range(1, 10_001)
+    return {
+        "repairs": [reports(OTHER_VAN, "'cooler_running'", day)],
+        "outages": [reports(OTHER_VAN, "'failure'", day, since="n - 1", until="n")],
+        "failures": [reports(OTHER_BAG, "'failure'", day)],
+        "stows": [stows([OTHER_BAG], OTHER_VAN, day)],
+        "stows of a bag that has left the van": [stows([OTHER_BAG], in_turn([OTHER_VAN, VAN], "n"), day)],
+        "logs that are longer and newer than the goods' own": [
+            reports(VAN, "'cooler_running'", morning),
+            stows([FIRST_BAG], "null", morning),
+            reports(OTHER_VAN, "'cooler_running'", day),
+            stows([OTHER_BAG], OTHER_VAN, day),
+        ],
+        "many consignments": [shipped(shipper, [OTHER_VAN], consignments=30_000, is_delivered=True)],
+        "the van's own past loads": [shipped(shipper, [VAN], consignments=30_000, is_delivered=True)],
+        "many portions": [shipped(shipper, [OTHER_VAN], consignments=3, portions=1000, stays=10, is_delivered=True)],
+        "many handoffs": [shipped(shipper, [OTHER_VAN], consignments=3, stays=10_000, is_delivered=True)],
+    }
 
 
 def start_afresh(bag_count, history):
     """Returns some bags that have never had packs or been stowed. Each has one portion in it."""
+    bags = list(range(FIRST_BAG, FIRST_BAG + bag_count))
     run_backdated([
         f"truncate {TABLES} restart identity",
         "insert into place (name, kind) values ('Van', 'refrigerated_van'), ('Other van', 'refrigerated_van')",
         f"insert into place (name, kind, pack_minutes) select n, 'bag', 60 from generate_series(0, {bag_count}) as n",
-        f"""insert into cooling_report (place_id, event, since, filed_at, filed_by)
-            select id, 'cooler_running', {at(0)}, {at(0)}, 1 from place where kind <> 'bag'""",
-        f"""insert into consignment (shipper_id, description, units, allowance_minutes)
-            select 2, 'ice', 2, 60 from generate_series(1, {bag_count})""",
-        f"insert into portion (consignment_id, units, starts_at) select id, 2, {at(DAY)} from consignment order by id",
-        f"""insert into stay (consignment_id, portion_id, place_id, since, filed_at, filed_by)
-            select id, id, {FIRST_BAG} + id - 1, {at(DAY)}, {at(DAY)}, 1 from portion""",
+        *(reports(van, "'cooler_running'", range(1)) for van in [VAN, OTHER_VAN]),
+        shipped(shipper, bags, consignments=bag_count, starts=DAY),
         *history,
         f"analyze {TABLES}",
     ])
-    return list(range(FIRST_BAG, FIRST_BAG + bag_count))
+    return bags
 
 
 def rows_read_so_far():
@@ -119,7 +90,7 @@ def seconds_ago(count):
 def each_route_for_places_and_goods(bags):
     shipped = ok(shipper, "/consignments", {"description": "ice", "units": 2, "allowance_minutes": 60})
     ok(shipper, "/consignments?limit=1")
-    ok(dispatcher, "/places", {"name": "Depot", "kind": "cold_depot"})
+    add_place(dispatcher, "Depot", "cold_depot")
     ok(dispatcher, "/places")
     ok(dispatcher, f"/places/{VAN}")
     ok(dispatcher, f"/dispatch/next-trip?minutes=5&carrier_id={VAN}&in_bags=true")
@@ -143,5 +114,6 @@ def each_route_for_places_and_goods(bags):
 
 with running_servers(1):
     shipper, dispatcher = account("shipper"), account("dispatcher")
-expect_no_slower(each_route_for_places_and_goods, 3, HISTORIES)
-expect_no_slower(a_trip_for_the_bags, 500, {"repairs and stows": HISTORIES["repairs"] + HISTORIES["stows"]})
+others = other_histories()
+expect_no_slower(each_route_for_places_and_goods, 3, others)
+expect_no_slower(a_trip_for_the_bags, 500, {"repairs and stows": others["repairs"] + others["stows"]})

@@ -3,7 +3,8 @@
 import time
 from concurrent.futures import ThreadPoolExecutor
 
-from support import account, call, ids, ok, run_sql, running_servers, timed
+from histories import DAY, reports
+from support import account, add_place, call, ids, ok, run_sql, running_servers, timed
 
 
 def ship(shipper, units):
@@ -75,7 +76,7 @@ def a_full_van(shipper, dispatcher, van):
 
 
 def a_van_that_keeps_reporting(shipper, dispatcher):
-    van = ok(dispatcher, "/places", {"name": "Chatty van", "kind": "refrigerated_van"})["id"]
+    van = add_place(dispatcher, "Chatty van", "refrigerated_van")
     consignment = ship(shipper, 500)
     parts = ids(ok(dispatcher, "/splits", {"portion": ids(consignment)[0], "units": [1] * 500}))
     for _ in range(3):
@@ -83,9 +84,7 @@ def a_van_that_keeps_reporting(shipper, dispatcher):
         time.sleep(1)
 
     # This saves what a loop of POST /places/:id/repair would, in less time.
-    run_sql(f"""
-        insert into cooling_report (place_id, event, since, filed_at, filed_by)
-        select {van}, 'cooler_running', now(), now(), 1 from generate_series(1, 200000)""")
+    run_sql(reports(van, "'cooler_running'", range(200_000), since=DAY, filed_at=DAY))
 
     assert len(ok(dispatcher, f"/dispatch/next-trip?minutes=5&place_id={van}")["items"]) == 100
     assert ok(shipper, f"/portions/{parts[0]}")["place_id"] == van
@@ -93,11 +92,8 @@ def a_van_that_keeps_reporting(shipper, dispatcher):
 
 
 def a_bag_that_keeps_reporting(dispatcher):
-    bag = ok(dispatcher, "/places", {"name": "Chatty bag", "kind": "bag", "pack_minutes": 525_600})["id"]
-    run_sql(f"""
-        insert into cooling_report (place_id, event, since, until, filed_at, filed_by)
-        select {bag}, 'failure', now() - interval '1 hour', now() - interval '1 minute', now(), 1
-        from generate_series(1, 50000)""")
+    bag = add_place(dispatcher, "Chatty bag", "bag", pack_minutes=525_600)
+    run_sql(reports(bag, "'failure'", range(50_000), since=DAY - 3600, until=DAY - 60, filed_at=DAY))
 
     since = time.strftime("%Y-%m-%dT%H:%M:%SZ", time.gmtime(time.time() - 7200))
     assert ok(dispatcher, f"/places/{bag}/cold-packs", {"since": since})["condition"] == "cold"
@@ -130,7 +126,7 @@ def couriers_move_parts_of_one_consignment(shipper, dispatcher, van):
 
 
 def couriers_add_drops_to_one_round(shipper, dispatcher):
-    van = ok(dispatcher, "/places", {"name": "Shared van", "kind": "refrigerated_van"})["id"]
+    van = add_place(dispatcher, "Shared van", "refrigerated_van")
     waiting, *drops = [ids(ship(shipper, 1))[0] for _ in range(97)]
     ok(dispatcher, "/handoffs", {"portions": [waiting], "place_id": van})
 
@@ -144,7 +140,7 @@ def couriers_add_drops_to_one_round(shipper, dispatcher):
 
 with running_servers(2):
     shipper, dispatcher = account("shipper"), account("dispatcher")
-    van = ok(dispatcher, "/places", {"name": "Van", "kind": "refrigerated_van"})["id"]
+    van = add_place(dispatcher, "Van", "refrigerated_van")
     timed(one_consignment_at_its_limits, shipper, dispatcher, van)
     timed(goods_at_their_quota_hold_up_their_van, shipper, dispatcher, van)
     timed(late_news_of_a_thousand_portions, shipper, dispatcher, van)

@@ -1,60 +1,29 @@
 #!/usr/bin/env python3
-"""Goods in stowed bags also cost the sum of their records, and not the product.
-
-A day's history can't be sent through the API, so it's put straight in the database.
-"""
+"""Goods in stowed bags also cost the sum of their records, and not the product."""
 from concurrent.futures import ThreadPoolExecutor
 
-from support import DAY, account, at, call, ids, ok, run_backdated, running_servers, timed
-
-
-def add_place(dispatcher, name, kind):
-    packs = {"pack_minutes": 60} if kind == "bag" else {}
-    return ok(dispatcher, "/places", {"name": name, "kind": kind, **packs})["id"]
+from histories import DAY, all_day, in_turn, reports, run_backdated, shipped, stows
+from support import account, add_place, call, ids, ok, running_servers, timed
 
 
 def comes_and_goes(van):
     """It's warm in each even second, and then cold from now on."""
-    return f"""
-        insert into cooling_report (place_id, event, since, filed_at, filed_by)
-        select {van}, case when n % 2 = 0 and n < {DAY} then 'failure' else 'cooler_running' end, {at("n")}, {at("n")}, 1
-        from generate_series(0, {DAY}) as n order by n"""
+    return reports(van, f"case when n % 2 = 0 and n < {DAY} then 'failure' else 'cooler_running' end", all_day())
 
 
 def keeps_wearing_out(bag):
     """It's cold in every third second."""
-    return f"""
-        insert into cooling_report (place_id, event, since, worn_out_at, filed_at, filed_by)
-        select {bag}, 'packs_loaded', {at("n")}, {at("n + 1")}, {at("n")}, 1
-        from generate_series(0, {DAY - 1}, 3) as n order by n"""
+    return reports(bag, "'packs_loaded'", range(0, DAY, 3), worn_out_at="n + 1")
 
 
 def stowed(bags, places, every):
     """Each bag goes round these places all day, and ends up in the first."""
-    return f"""
-        insert into stow (bag_id, inside_id, since, filed_at, filed_by)
-        select bag, (array{places})[n / {every} % {len(places)} + 1], {at("n")}, {at("n")}, 1
-        from unnest(array{bags}) as bag, generate_series(0, {DAY}, {every}) as n order by n"""
-
-
-def packed(bags, stays):
-    """Selects 500 portions, each a consignment of its own, that have been in these bags all day."""
-    since = at(f"n * {DAY // stays}")
-    return f"""
-        with shipped as (
-          insert into consignment (shipper_id, description, units, allowance_minutes)
-          select 2, 'ice', 1, 2000 from generate_series(1, 500) returning id),
-        packed as (
-          insert into portion (consignment_id, units, starts_at) select id, 1, {at(0)} from shipped returning *),
-        moved as (
-          insert into stay (consignment_id, portion_id, place_id, since, filed_at, filed_by)
-          select consignment_id, id, (array{bags})[id % {len(bags)} + 1], {since}, {since}, 1
-          from packed, generate_series(0, {stays - 1}) as n order by n)
-        select string_agg(id::text, ' ' order by id) from packed"""
+    return stows(bags, in_turn(places, f"n / {every}"), all_day(every))
 
 
 def every_route_answers(shipper, dispatcher, bags, van, history, warm_minutes, legs):
-    load = [int(id) for id in run_backdated([comes_and_goes(van), *history, packed(bags, stays=20)]).split()]
+    goods = shipped(shipper, bags, consignments=500, stays=20, allowance=2000)
+    [load] = run_backdated([comes_and_goes(van), *history, goods])
 
     def expect_exposure(portions, count):
         assert [(it["warm_minutes"], it["inside_id"]) for it in portions] == [(warm_minutes, van)] * count

@@ -6,17 +6,19 @@ import subprocess
 import time
 import urllib.error
 import urllib.request
+from collections import namedtuple
 
-ADMIN = "the admin's token for this script"
-DAY = 86_400
+Account = namedtuple("Account", ["id", "token"])
+
+ADMIN = Account(1, "the admin's token for this script")
 PORTS = [int(os.environ["PORT"]), int(os.environ["PORT"]) + 1]
 
 
-def call(token, path, body=None, copy=0):
+def call(caller, path, body=None, copy=0):
     request = urllib.request.Request(
         f"http://127.0.0.1:{PORTS[copy]}{path}",
         data=None if body is None else json.dumps(body).encode(),
-        headers={"authorization": f"Bearer {token}", "content-type": "application/json"},
+        headers={"authorization": f"Bearer {caller.token}", "content-type": "application/json"},
     )
     try:
         with urllib.request.urlopen(request, timeout=60) as reply:
@@ -25,8 +27,8 @@ def call(token, path, body=None, copy=0):
         return refusal.code, json.load(refusal)
 
 
-def ok(token, path, body=None, copy=0):
-    status, reply = call(token, path, body, copy)
+def ok(caller, path, body=None, copy=0):
+    status, reply = call(caller, path, body, copy)
     assert status in (200, 201), (path, status, reply)
     return reply
 
@@ -46,24 +48,14 @@ def run_sql(statements):
     return subprocess.run(command, input=statements, stdout=subprocess.PIPE, text=True, check=True).stdout
 
 
-def at(second):
-    """SQL for this second of the day that ends now."""
-    return f"date_trunc('second', now()) + ({second} - {DAY})::bigint * interval '1 second'"
-
-
-def run_backdated(statements):
-    """Like `run_sql`, but without the rules that keep records from being dated in the past."""
-
-    def switch_rules(how):
-        tables = ["cooling_report", "stow", "consignment", "portion", "stay"]
-        return [f"alter table {table} {how} trigger user" for table in tables]
-
-    return run_sql("; ".join(switch_rules("disable") + statements + switch_rules("enable")))
-
-
 def account(role):
-    added = ok(ADMIN, "/accounts", {"name": role, "role": role})
-    return ok(ADMIN, f"/accounts/{added['id']}/token", {})["token"]
+    id = ok(ADMIN, "/accounts", {"name": role, "role": role})["id"]
+    return Account(id, ok(ADMIN, f"/accounts/{id}/token", {})["token"])
+
+
+def add_place(dispatcher, name, kind, pack_minutes=60):
+    packs = {"pack_minutes": pack_minutes} if kind == "bag" else {}
+    return ok(dispatcher, "/places", {"name": name, "kind": kind, **packs})["id"]
 
 
 def ids(reply):
@@ -79,7 +71,7 @@ def timed(check, *arguments):
 @contextlib.contextmanager
 def running_servers(count):
     servers = [
-        subprocess.Popen([os.environ["PROGRAM"]], env={**os.environ, "PORT": str(port), "ADMIN_TOKEN": ADMIN})
+        subprocess.Popen([os.environ["PROGRAM"]], env={**os.environ, "PORT": str(port), "ADMIN_TOKEN": ADMIN.token})
         for port in PORTS[:count]
     ]
     try:
