@@ -15,7 +15,9 @@ import ./tracking { PortionView }
 import ./warmth { log_at }
 
 pub fn add_routes(edit router: http.Router<Text>) {
-  router.query("GET /portions/:id", show_portion)
+  // A bag that's moved every second has 86,400 legs a day. Encoding them can't pause for other
+  // requests, and on a busy machine it takes more than the usual limit of 250 ms.
+  router.with(http.Options { cpu: 1s }, group => group.query("GET /portions/:id", show_portion))
 }
 
 type Cause = no_location | no_cooling | cooler_failed | packs_worn_out
