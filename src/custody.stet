@@ -5,8 +5,8 @@ import server/db { Tx }
 import server/row
 import ./access { Courier }
 import ./cooling { Instant, count_both_warm }
-import ./exposure { Stay }
 import ./reports { Excerpt, Outlook }
+import ./stows
 import ./times
 import ./tracking { Standing }
 import ./records
@@ -15,10 +15,10 @@ import ./warmth { count_warm_in }
 
 pub fn arrive(edit tx: Tx, courier: Courier, portion: Standing, place: Int?) {
   claim any add_stay(_, _, _, id, stay, _) returned _ {
-    id == portion.id and stay == Stay { place, since: portion.now }
+    id == portion.id and stay == NewStay { place, since: portion.now }
   }
 
-  stay = Stay { place, since: portion.now }
+  stay = NewStay { place, since: portion.now }
   add_stay(edit tx, courier, portion.consignment_id, portion.id, stay, portion.now)
 }
 
@@ -43,19 +43,19 @@ pub fn depart(
 ) {
   proved require fits(portion, carrier, van, due)
   claim any add_stay(_, _, _, id, stay, _) returned _ {
-    id == portion.id and stay == Stay { place: carrier.place_id, since: portion.now, due }
+    id == portion.id and stay == NewStay { place: carrier.place_id, since: portion.now, due }
   }
 
-  stay = Stay { place: carrier.place_id, since: portion.now, due }
+  stay = NewStay { place: carrier.place_id, since: portion.now, due }
   add_stay(edit tx, courier, portion.consignment_id, portion.id, stay, portion.now)
 }
 
 pub fn lose_track(edit tx: Tx, courier: Courier, portion: Standing, since: Instant) {
   claim any add_stay(_, _, _, id, stay, _) returned _ {
-    id == portion.id and stay == Stay { place: none, since }
+    id == portion.id and stay == NewStay { place: none, since }
   }
 
-  stay = Stay { place: none, since }
+  stay = NewStay { place: none, since }
   add_stay(edit tx, courier, portion.consignment_id, portion.id, stay, portion.now)
 }
 
@@ -101,7 +101,7 @@ pub fn repack(
 
   (first, made_from) = (sources[0], sources.map(source => source.id))
   due = sources.filter_map(source => source.stay.due).max()
-  stay = Stay { place: first.stay.place, since: first.now, due }
+  stay = NewStay { place: first.stay.place, since: first.now, due }
   units.map(count => {
     id = row.required(tx.execute_one<Int>("""
       insert into {access.editable_portions(courier)} (consignment_id, units, made_from, starts_at)
@@ -114,23 +114,26 @@ pub fn repack(
   })
 }
 
-// A trip's `stow_id` is looked up here, so a bag has to be stowed before its goods set off.
+// `due` is when the trip should end, if the stay is for one.
+pub data NewStay { place: Int?, since: Instant, due: Instant? = none }
+
+// A trip is saved with its place's last stow, since any later one ends it. So a bag has to be
+// stowed before its goods set off.
 fn add_stay(
   edit tx: Tx,
   courier: Courier,
   consignment_id: Int,
   portion_id: Int,
-  stay: Stay,
+  stay: NewStay,
   now: Instant,
 ) {
+  last_stow = stows.last_of(stay.place)
   tx.execute("""
     insert into {access.editable_stays(courier)}
       (consignment_id, portion_id, place_id, since, due_at, filed_at, filed_by, stow_id)
     values
       ({consignment_id}, {portion_id}, {stay.place}, {times.moment(stay.since)},
        {stay.due.map(times.moment)}, {times.moment(now)}, {courier.id},
-       (select id from {access.stows()}
-        where bag_id = any(array[{stay.place}::bigint]) and {stay.due is not none}
-        order by bag_id desc, id desc limit 1))
+       (select id from {last_stow} where {stay.due is not none}))
     """)
 }

@@ -260,10 +260,7 @@ pub Migrations is db.Schema {
     // If one place or consignment has most of a table's rows, Postgres expects as many of any
     // other, and reads the whole table to find them. These have it expect one row of each, or 100
     // of a log, so that it still sees the point of reading only part of one.
-    //
-    // It could still look for a place's last row by going back through everyone's. So write
-    // `where place_id = any(array[…]) order by place_id desc, id desc`, which is an order that only
-    // an index by place has. With a plain `=`, it would leave the place out of the order.
+    // A search for a place's last row also needs by_place.stet.
     db.step(
       "expect_few_reports",
       "alter table cooling_report alter place_id set (n_distinct = -0.01); analyze cooling_report",

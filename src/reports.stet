@@ -2,9 +2,10 @@
 import sql { Row, Rows }
 import server/db { Tx }
 import ./access { Courier, Reports }
+import ./by_place
 import ./cooling { Event, Instant, Report, condition_at, count_both_warm, lasting_at }
 import ./stowage { Stow }
-import ./stows { StowRow }
+import ./stows { LastStow }
 import ./times
 import ./trimming { Spans, reach_outside }
 import ./warmth { Logs, log_at, stows_at }
@@ -61,7 +62,7 @@ pub fn logs(edit tx: Tx, spans: Spans) -> Map<Int, List<Report>> {
         as wanted (place_id, starts, ends)
       left join lateral (
         select id from {access.reports()}
-        where place_id = any(array[wanted.place_id]) and until is null and since <= wanted.starts
+        where place_id = {by_place.wanted} and until is null and since <= wanted.starts
         order by place_id desc, id desc limit 1) as first on true,
       lateral (
         select * from {access.reports()}
@@ -92,7 +93,7 @@ pub type Excerpt {
   pub readonly spans: Spans,
   pub readonly log_spans: Spans,
   pub readonly logs: Frozen<Logs>,
-  pub readonly last_stows: Map<Int, StowRow>,
+  pub readonly last_stows: Map<Int, LastStow>,
 }
   claim reach_outside(@log_spans, @spans, @logs)
 
@@ -169,11 +170,9 @@ pub fn outlook(edit tx: Tx, place_id: Int, now: Instant) -> Outlook {
   Outlook { place_id, log: [row.report()], now: max(filed, row.filed_at.seconds()) }
 }
 
-// database.stet says why a search for a place's last row has this form. The inner `select` keeps
-// Postgres from reading the whole table for a place that has a good share of it.
 fn last_of(edit tx: Tx, place_id: Int, rows: Rows<Reports>) -> ReportRow? {
   tx.one<ReportRow>("""
-    select * from {rows} where place_id = any(array[(select {place_id}::bigint)])
+    select * from {rows} where place_id = {by_place.only(place_id)}
     order by place_id desc, id desc limit 1
     """)
 }

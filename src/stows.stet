@@ -1,13 +1,14 @@
 // Saves and loads where each bag has been stowed. stowage.stet says what that means for its goods.
-import sql { Row }
+import sql { Row, Rows }
 import server/db { Tx }
 import ./access { Courier }
+import ./by_place
 import ./cooling { Instant }
 import ./stowage { Stow }
 import ./times
 import ./trimming { Spans }
 
-pub data StowRow is Row { id: Int, bag_id: Int, inside_id: Int?, since: Moment, filed_at: Moment }
+data StowRow is Row { id: Int, bag_id: Int, inside_id: Int?, since: Moment, filed_at: Moment }
 
 pub fn file(edit tx: Tx, courier: Courier, bag_id: Int, stow: Stow, now: Instant) {
   tx.execute("""
@@ -24,14 +25,14 @@ pub fn during(edit tx: Tx, spans: Spans) -> Map<Int, List<Stow>> {
   rows = tx.all<StowRow>("""
     select stow.*
     from unnest({spans.keys()}::bigint[], {starts}::timestamptz[], {ends}::timestamptz[])
-        as wanted (bag_id, starts, ends)
+        as wanted (place_id, starts, ends)
       left join lateral (
         select id from {access.stows()}
-        where bag_id = any(array[wanted.bag_id]) and since <= wanted.starts
+        where bag_id = {by_place.wanted} and since <= wanted.starts
         order by bag_id desc, id desc limit 1) as first on true,
       lateral (
         select * from {access.stows()}
-        where bag_id = any(array[wanted.bag_id]) and id >= coalesce(first.id, 0)
+        where bag_id = {by_place.wanted} and id >= coalesce(first.id, 0)
           and since <= wanted.ends
         order by bag_id, id) as stow
     order by stow.id
@@ -46,17 +47,35 @@ pub fn during(edit tx: Tx, spans: Spans) -> Map<Int, List<Stow>> {
   found
 }
 
-// The last stow of each of these places that has one, by the place's id. database.stet says why the
-// search has this form.
-pub fn latest(edit tx: Tx, place_ids: [Int]) -> Map<Int, StowRow> {
-  rows = tx.all<StowRow>("""
-    select latest.*
-    from unnest({place_ids}::bigint[]) as wanted (bag_id), lateral (
-      select * from {access.stows()} where bag_id = any(array[wanted.bag_id])
-      order by bag_id desc, id desc limit 1) as latest
-    """)
+// A row that has a `place_id`, beside the columns of that place's last stow. Those are null if it
+// has never been stowed.
+pub data WithLastStow<Wanted> { wanted: Wanted, id: Int?, inside_id: Int?, filed_at: Moment? }
+pub WithLastStow<Wanted: Row> is Row
 
-  Map.of(rows, row => (row.bag_id, row))
+// Every statement that needs a bag's last stow gets it from here.
+pub fn with_last<Wanted: Row + sql.Named>(rows: Rows<Wanted>) -> Rows<WithLastStow<Wanted>> {
+  """
+    select wanted.*, last_stow.*
+    from {rows} as wanted left join lateral (
+      select * from {access.stows()} where bag_id = {by_place.wanted}
+      order by bag_id desc, id desc limit 1) as last_stow on true
+    """
+}
+
+pub data PlaceId is Row { place_id: Int? }
+
+// One row, for a statement that saves the place's last stow.
+pub fn last_of(place_id: Int?) -> Rows<WithLastStow<PlaceId>> {
+  with_last<PlaceId>("select {place_id}::bigint as place_id")
+}
+
+pub data LastStow is Row { place_id: Int, id: Int, inside_id: Int?, filed_at: Moment }
+
+// The last stow of each of these places that has one, by the place's id.
+pub fn latest(edit tx: Tx, place_ids: [Int]) -> Map<Int, LastStow> {
+  rows = with_last<PlaceId>("select unnest({place_ids}::bigint[]) as place_id")
+  found = tx.all<LastStow>("select * from {rows} where id is not null")
+  Map.of(found, stow => (stow.place_id, stow))
 }
 
 // What the place is inside now, if it's a stowed bag.
@@ -78,7 +97,7 @@ pub fn bags_inside(edit tx: Tx, place_id: Int) -> List<Int> {
       union all
       select next.bag_id from visitor, lateral (
         select bag_id from {access.stows()}
-        where inside_id = any(array[{place_id}::bigint]) and bag_id > visitor.id
+        where inside_id = {by_place.only(place_id)} and bag_id > visitor.id
         order by inside_id, bag_id limit 1) as next)
     select id from visitor where id > 0
     """)

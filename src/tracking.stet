@@ -6,11 +6,12 @@ import server/db { Tx }
 import server/row_ids { Id }
 import ./access { Consignments, Courier, Viewer }
 import ./allowance { Allowance }
+import ./by_place
 import ./cooling { Instant }
 import ./exposure { History, Stay }
 import ./lineage
 import ./reports { Excerpt }
-import ./stows { StowRow }
+import ./stows { LastStow }
 import ./times
 import ./no_refunds { are_worked_out }
 import ./trimming { Span, Spans, are_covered, is_wider, takes_in }
@@ -45,7 +46,7 @@ spec fn is_standing_of(
   standing: Standing,
   row: PortionRow,
   stays: [StayRow],
-  last_stows: Map<Int, StowRow>,
+  last_stows: Map<Int, LastStow>,
 ) -> Bool {
   last_stow = if standing.stay.place is some(place) { last_stows.get(place) } else { none }
   standing.id == row.id
@@ -278,21 +279,23 @@ pub fn open_portions(edit tx: Tx, courier: Courier, ids: [Int], clock: Instant) 
 
 pub data Whereabouts is Row { id: Int, place_id: Int?, inside_id: Int?, due_at: Moment? }
 
+data LatestStay is Row { portion_id: Int, place_id: Int?, due_at: Moment?, stow_id: Int? }
+
 // Each open portion, with its latest stay if it has one. A later stow has ended that stay's trip.
 pub fn whereabouts(courier: Courier) -> Rows<Whereabouts> {
   viewer = courier.as_viewer()
-  """
-    select portion.id, latest.place_id, last_stow.inside_id,
-      case when latest.stow_id is not distinct from last_stow.id then latest.due_at end as due_at
-    from {access.portions(viewer)}
-      left join lateral (
-        select place_id, due_at, stow_id from {access.stays(viewer)}
-        where portion_id = portion.id order by id desc limit 1) as latest on true
-      left join lateral (
-        select id, inside_id from {access.stows()}
-        where bag_id = any(array[latest.place_id])
-        order by bag_id desc, id desc limit 1) as last_stow on true
+  stays: Rows<LatestStay> = """
+    select portion.id as portion_id, latest.*
+    from {access.portions(viewer)} left join lateral (
+      select place_id, due_at, stow_id from {access.stays(viewer)}
+      where portion_id = portion.id order by id desc limit 1) as latest on true
     where portion.state = 'open'
+    """
+
+  """
+    select portion_id as id, place_id, inside_id,
+      case when stow_id is not distinct from last_stow.id then due_at end as due_at
+    from {stows.with_last(stays)} as last_stow
     """
 }
 
@@ -315,11 +318,11 @@ pub fn to_take_along(
     with recursive visit (place_id, portion_id) as (
       select unnest((select {bags + others}::bigint[])), 0::bigint
       union all
-      select next.* from visit, lateral (
+      select next.* from visit as wanted, lateral (
         select place_id, portion_id from {access.stays(viewer)}
-        where place_id = any(array[visit.place_id]) and portion_id >= (
+        where place_id = {by_place.wanted} and portion_id >= (
           select id from {access.portions(viewer)}
-          where state = 'open' and id > visit.portion_id order by id limit 1)
+          where state = 'open' and id > wanted.portion_id order by id limit 1)
         order by place_id, portion_id limit 1) as next)
     select id from {whereabouts(courier)}
     where id = any(array(select portion_id from visit)) and id <> all({except})
