@@ -12,3 +12,8 @@ pub fn refuse_fields(body: http.Body) {
     fail e.copy_path_to(error.bad_request("this route takes no fields"))
   }
 }
+
+pub const max_ids = 500
+
+pub type Ids = List<Int>
+  where 1 <= it.size <= max_ids and Set.of(it).size == it.size, "must have 1 to 500 different ids"

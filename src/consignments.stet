@@ -8,7 +8,8 @@ import server/row_ids { Id }
 import server/verbs { Verbs }
 import ./access { Consignments, Shipper, Viewer }
 import ./times
-import ./tracking { Consignment, PortionView, Tracked }
+import ./tracking { Consignment, Tracked }
+import ./views { PortionView }
 
 pub fn add_routes(edit router: http.Router<Text>) {
   router.change("POST /consignments", add_consignment)
@@ -40,7 +41,7 @@ data ConsignmentView is Json {
 
 fn view(tracked: Tracked) -> ConsignmentView {
   Consignment { id, shipper_id, description, units, allowance_minutes } = tracked.consignment
-  portions = tracked.standings.map(standing => standing.view())
+  portions = tracked.standings.map(views.of_portion)
   ConsignmentView { id, shipper_id, description, units, allowance_minutes, portions }
 }
 

@@ -9,11 +9,13 @@ import server/verbs { Verbs }
 import ./access { Dispatcher, Portions }
 import ./allowance { Verdict }
 import ./cooling { Instant, Report }
+import ./locating
 import ./places { Minutes }
 import ./reports
 import ./times
-import ./tracking { PortionView, Standing, Whereabouts }
+import ./tracking { Standing }
 import ./trimming { Span }
+import ./views { PortionView }
 
 pub fn add_routes(edit router: http.Router<Text>) {
   router.query("GET /dispatch/next-trip", judge_next_trip)
@@ -43,7 +45,7 @@ fn judge_next_trip(
   carrier = trip.carrier_id.map(id => places.carrier_outlook(edit tx, id, clock))
   if trip.in_bags and trip.carrier_id is some(id) { places.check_holds_bags(edit tx, id) }
 
-  var rows = tracking.whereabouts(dispatcher.as_courier())
+  var rows = locating.locations(dispatcher.as_courier())
   if trip.place_id is some(id) {
     _ = places.find(edit tx, id)
     rows = rows.where("(place_id = {id} or inside_id = {id})")
@@ -65,7 +67,7 @@ fn judge_next_trip(
       portion.allowance.verdict(log, [], now, due)
     }
 
-    Advice { portion: Flat(portion.view()), verdict }
+    Advice { portion: Flat(views.of_portion(portion)), verdict }
   })
 
   Page { items, next: page.next }
@@ -75,14 +77,14 @@ fn judge_next_trip(
 // inside now stand.
 fn judge_trips_under_way(dispatcher: Dispatcher, edit tx: Tx, paging: Paging) -> Page<Advice> {
   now = times.now(edit tx)
-  rows = tracking.whereabouts(dispatcher.as_courier()).where("due_at is not null")
+  rows = locating.locations(dispatcher.as_courier()).where("due_at is not null")
   page = page_of_standings(edit tx, dispatcher, rows, paging, now)
   items = page.items.map(portion => {
     (some(place), some(due)) = (portion.stay.place, portion.stay.due) else panic("it's on a trip")
     log = log_ahead(edit tx, place, portion.now, due)
     outside = log_ahead(edit tx, portion.inside, portion.now, due)
     Advice {
-      portion: Flat(portion.view()),
+      portion: Flat(views.of_portion(portion)),
       verdict: portion.allowance.verdict(log, outside, portion.now, due),
     }
   })
@@ -98,7 +100,7 @@ fn log_ahead(edit tx: Tx, place: Int?, from: Instant, until: Instant) -> List<Re
 fn page_of_standings(
   edit tx: Tx,
   dispatcher: Dispatcher,
-  rows: Rows<Whereabouts>,
+  rows: Rows<locating.Location>,
   paging: Paging,
   now: Instant,
 ) -> Page<Standing> {
@@ -106,7 +108,7 @@ fn page_of_standings(
     every portion in result.items { portion.now >= now }
   }
 
-  page = tx.page<Whereabouts>(rows, "id", paging.page())
+  page = tx.page<locating.Location>(rows, "id", paging.page())
   ids = page.items.map(row => row.id)
   Page {
     items: tracking.open_portions(edit tx, dispatcher.as_courier(), ids, now),

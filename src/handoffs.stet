@@ -6,13 +6,15 @@ import server/db { Tx }
 import server/http { Created }
 import server/verbs { Verbs }
 import ./access { Courier }
+import ./bodies
 import ./cooling { Instant }
 import ./custody { was_cold_since }
 import ./places
 import ./reports
 import ./times
-import ./tracking { Ids, PortionViews, Standing }
+import ./tracking { Standing }
 import ./trimming { Span, Spans, takes_in }
+import ./views { PortionViews }
 import ./warmth { count_warm_in }
 
 pub fn add_routes(edit router: http.Router<Text>) {
@@ -23,7 +25,7 @@ pub fn add_routes(edit router: http.Router<Text>) {
 
 // With no `place_id`, the goods are in no recorded place. `left_at` is when they left their last
 // place, if that was a while ago. It may be before they were split or mixed.
-data Handoff is Json { portions: Ids, place_id: Int? = none, left_at: Moment? = none }
+data Handoff is Json { portions: bodies.Ids, place_id: Int? = none, left_at: Moment? = none }
 
 // An arrival counts from when it's recorded. One that was backdated could give used minutes back.
 fn hand_off(courier: Courier, edit tx: Tx, handoff: Handoff) -> Created<PortionViews> {
@@ -54,11 +56,11 @@ fn hand_off(courier: Courier, edit tx: Tx, handoff: Handoff) -> Created<PortionV
     custody.arrive(edit tx, courier, portion, handoff.place_id)
   }
 
-  Created(tracking.views(edit tx, courier, handoff.portions, now))
+  Created(views.of_portions(edit tx, courier, handoff.portions, now))
 }
 
 // `delivered_at` is when they were all handed over, if that was a while ago.
-data Delivery is Json { portions: Ids, delivered_at: Moment? = none }
+data Delivery is Json { portions: bodies.Ids, delivered_at: Moment? = none }
 
 fn deliver(courier: Courier, edit tx: Tx, delivery: Delivery) -> Created<PortionViews> {
   // Only the goods that it names are delivered, at the very second that it gives, or else now.
@@ -87,7 +89,7 @@ fn deliver(courier: Courier, edit tx: Tx, delivery: Delivery) -> Created<Portion
     custody.end(edit tx, courier, portion, :delivered, ends)
   }
 
-  Created(tracking.views(edit tx, courier, delivery.portions, now))
+  Created(views.of_portions(edit tx, courier, delivery.portions, now))
 }
 
 // A portion's stay dates from its latest handoff or trip, or else from when it began.
@@ -151,7 +153,7 @@ fn out_of_order(portion: Standing, later: Instant) -> error.Error {
   )
 }
 
-data Discard is Json { portions: Ids }
+data Discard is Json { portions: bodies.Ids }
 
 fn discard(courier: Courier, edit tx: Tx, request: Discard) -> Created<PortionViews> {
   now = times.now(edit tx)
@@ -159,5 +161,5 @@ fn discard(courier: Courier, edit tx: Tx, request: Discard) -> Created<PortionVi
     custody.end(edit tx, courier, portion, :discarded, portion.now)
   }
 
-  Created(tracking.views(edit tx, courier, request.portions, now))
+  Created(views.of_portions(edit tx, courier, request.portions, now))
 }

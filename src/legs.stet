@@ -11,7 +11,8 @@ import ./cooling { Condition, count_while_warm }
 import ./exposure { History, Leg }
 import ./places { Place }
 import ./times
-import ./tracking { PortionView }
+import ./tracking
+import ./views { PortionView }
 import ./warmth { log_at }
 
 pub fn add_routes(edit router: http.Router<Text>) {
@@ -73,7 +74,7 @@ fn show_portion(viewer: Viewer, edit tx: Tx, id: Int) -> PortionWithLegs {
     })
   }
 
-  PortionWithLegs { portion: Flat(tracked.standings[at].view()), legs }
+  PortionWithLegs { portion: Flat(views.of_portion(tracked.standings[at])), legs }
 }
 
 // Whether the leg's place, or the one that it was inside, was in this condition while the other

@@ -5,10 +5,12 @@ import server/db { Tx }
 import server/http { Created }
 import server/verbs { Verbs }
 import ./access { Courier }
+import ./bodies
 import ./consignments { Units }
 import ./custody
 import ./times
-import ./tracking { Ids, PortionViews }
+import ./tracking
+import ./views { PortionViews }
 
 pub fn add_routes(edit router: http.Router<Text>) {
   router.change("POST /splits", split)
@@ -30,10 +32,10 @@ fn split(courier: Courier, edit tx: Tx, request: Split) -> Created<PortionViews>
   }
 
   parts = custody.repack(edit tx, courier, whole, request.units, :split)
-  Created(tracking.views(edit tx, courier, parts, now))
+  Created(views.of_portions(edit tx, courier, parts, now))
 }
 
-data Mix is Json { portions: Ids }
+data Mix is Json { portions: bodies.Ids }
 
 fn mix(courier: Courier, edit tx: Tx, request: Mix) -> Created<PortionViews> {
   if request.portions.size < 2 {
@@ -54,5 +56,5 @@ fn mix(courier: Courier, edit tx: Tx, request: Mix) -> Created<PortionViews> {
   }
 
   mixed = custody.repack(edit tx, courier, parts, [parts.sum(part => part.units)], :mixed)
-  Created(tracking.views(edit tx, courier, mixed, now))
+  Created(views.of_portions(edit tx, courier, mixed, now))
 }

@@ -6,13 +6,11 @@ import server/db { Tx }
 import server/row_ids { Id }
 import ./access { Consignments, Courier, Viewer }
 import ./allowance { Allowance }
-import ./by_place
 import ./cooling { Instant }
 import ./exposure { History, Stay }
 import ./lineage
 import ./reports { Excerpt }
 import ./stows { LastStow }
-import ./times
 import ./no_refunds { are_worked_out }
 import ./trimming { Span, Spans, are_covered, is_wider, takes_in }
 import ./records { PortionRow, Records, State, StayRow, stays_of }
@@ -205,16 +203,11 @@ fn read_logs(edit tx: Tx, batch: [Records], clock: Instant) -> Excerpt {
 
 // ## Portions that a request names
 
-pub const max_ids = 500
-
-pub type Ids = List<Int>
-  where 1 <= it.size <= max_ids and Set.of(it).size == it.size, "must have 1 to 500 different ids"
-
 // A request's consignments can have 5 million stays, which wouldn't fit in its memory at once.
 const stays_in_a_batch = 500_000
 
 // The standings of these portions, in the same order. They may be from several consignments.
-fn standings(
+pub fn standings(
   edit tx: Tx,
   viewer: Viewer,
   ids: [Int],
@@ -276,107 +269,3 @@ pub fn open_portions(edit tx: Tx, courier: Courier, ids: [Int], clock: Instant) 
 }
 
 // ## Portions that are found by their place
-
-pub data Whereabouts is Row { id: Int, place_id: Int?, inside_id: Int?, due_at: Moment? }
-
-data LatestStay is Row { portion_id: Int, place_id: Int?, due_at: Moment?, stow_id: Int? }
-
-// Each open portion, with its latest stay if it has one. A later stow has ended that stay's trip.
-pub fn whereabouts(courier: Courier) -> Rows<Whereabouts> {
-  viewer = courier.as_viewer()
-  stays: Rows<LatestStay> = """
-    select portion.id as portion_id, latest.*
-    from {access.portions(viewer)} left join lateral (
-      select place_id, due_at, stow_id from {access.stays(viewer)}
-      where portion_id = portion.id order by id desc limit 1) as latest on true
-    where portion.state = 'open'
-    """
-
-  """
-    select portion_id as id, place_id, inside_id,
-      case when stow_id is not distinct from last_stow.id then due_at end as due_at
-    from {stows.with_last(stays)} as last_stow
-    """
-}
-
-// The ids of the open portions that are in the `bags`, or are in one of the `others` and not on a
-// trip that's due after `now`. The lowest comes first.
-//
-// A van has carried far more goods than are open, and far more are open than are in it. So this
-// skips to the next open portion, from there to the next that has been in the place, and so on.
-pub fn to_take_along(
-  edit tx: Tx,
-  courier: Courier,
-  bags: [Int],
-  others: [Int],
-  now: Instant,
-  except: [Int],
-  limit: Int,
-) -> List<Int> {
-  viewer = courier.as_viewer()
-  tx.all<Int>("""
-    with recursive visit (place_id, portion_id) as (
-      select unnest((select {bags + others}::bigint[])), 0::bigint
-      union all
-      select next.* from visit as wanted, lateral (
-        select place_id, portion_id from {access.stays(viewer)}
-        where place_id = {by_place.wanted} and portion_id >= (
-          select id from {access.portions(viewer)}
-          where state = 'open' and id > wanted.portion_id order by id limit 1)
-        order by place_id, portion_id limit 1) as next)
-    select id from {whereabouts(courier)}
-    where id = any(array(select portion_id from visit)) and id <> all({except})
-      and (place_id = any({bags})
-        or (place_id = any({others}) and (due_at is null or due_at <= {times.moment(now)})))
-    order by id limit {limit}
-    """)
-}
-
-// ## Replies
-
-pub data PortionView is Json {
-  id: Int,
-  consignment_id: Int,
-  units: Int,
-  state: records.State,
-  made_from: List<Int>,
-  place_id: Int?,
-  inside_id: Int?,
-  due_at: Moment?,
-  delivered_at: Moment?,
-  warm_minutes: Int,
-  remaining_minutes: Int,
-  is_over_allowance: Bool,
-}
-
-pub fn Standing.view(self) -> PortionView {
-  spec used = @allowance.used_seconds
-  spec allowed = @allowance.minutes * 60
-  claim result.id == @id and result.units == @units
-  claim result.delivered_at?.seconds() == if @state == :delivered { @ends } else { none }
-  claim (result.warm_minutes - 1) * 60 < used <= result.warm_minutes * 60
-  claim result.remaining_minutes == max(allowed - used, 0) / 60
-  claim result.is_over_allowance == (used > allowed)
-
-  PortionView {
-    id: @id,
-    consignment_id: @consignment_id,
-    units: @units,
-    state: @state,
-    made_from: @made_from,
-    place_id: if @state == :open { @stay.place } else { none },
-    inside_id: if @state == :open { @inside } else { none },
-    due_at: if @state == :open { @stay.due.map(times.moment) } else { none },
-    delivered_at: if @state == :delivered { @ends.map(times.moment) } else { none },
-    warm_minutes: @allowance.used_minutes(),
-    remaining_minutes: @allowance.remaining_minutes(),
-    is_over_allowance: @allowance.is_exceeded(),
-  }
-}
-
-pub data PortionViews is Json { portions: List<PortionView> }
-
-pub fn views(edit tx: Tx, courier: Courier, ids: [Int], clock: Instant) -> PortionViews {
-  found = standings(edit tx, courier.as_viewer(), ids, clock)
-  PortionViews { portions: found.map(portion => portion.view()) }
-}

@@ -6,23 +6,26 @@ import server/db { Tx }
 import server/http { Created }
 import server/verbs { Verbs }
 import ./access { Courier }
+import ./bodies
 import ./cooling { Instant }
 import ./custody { fits }
+import ./locating
 import ./places { Minutes }
 import ./reports { Outlook }
 import ./stowage { Stow }
 import ./stows
 import ./timeline
 import ./times
-import ./tracking { Ids, PortionViews, Standing, max_ids }
+import ./tracking { Standing }
+import ./views { PortionViews }
 
 pub fn add_routes(edit router: http.Router<Text>) { router.change("POST /trips", start_trip) }
 
 // The `portions` ride loose in the carrier, and any others that are in the `bags` stay in them.
 // Goods that are already in the carrier go along, unless they're on a trip that isn't yet due.
 data NewTrip is Json {
-  portions: Ids? = none,
-  bags: Ids? = none,
+  portions: bodies.Ids? = none,
+  bags: bodies.Ids? = none,
   carrier_id: Int? = none,
   minutes: Minutes,
 }
@@ -94,7 +97,7 @@ fn start_trip(courier: Courier, edit tx: Tx, trip: NewTrip) -> Created<PortionVi
       or find_bags failed _
       or find_load failed _
       or send failed _
-      or tracking.views failed _
+      or views.of_portions failed _
   }
 
   check_fields(trip)
@@ -130,7 +133,7 @@ fn start_trip(courier: Courier, edit tx: Tx, trip: NewTrip) -> Created<PortionVi
     }
   }
 
-  Created(tracking.views(edit tx, courier, ids, now))
+  Created(views.of_portions(edit tx, courier, ids, now))
 }
 
 fn check_fields(trip: NewTrip) {
@@ -189,7 +192,7 @@ fn find_load(edit tx: Tx, courier: Courier, trip: NewTrip, earliest: Instant) ->
   spec loose = trip.portions else []
 
   // It looks in the trip's bags, its carrier and the bags inside that, and loads no other goods.
-  claim before tracking.to_take_along(_, _, in_bags, in_others, _, except, _) {
+  claim before locating.to_take_along(_, _, in_bags, in_others, _, except, _) {
     in_bags == (trip.bags else []) and except == loose and match trip.carrier_id {
       none => in_others == []
       some(id) => any stows.bags_inside(_, van) returned inside {
@@ -199,12 +202,12 @@ fn find_load(edit tx: Tx, courier: Courier, trip: NewTrip, earliest: Instant) ->
   }
 
   claim before tracking.open_portions(_, _, ids, _) {
-    any tracking.to_take_along(_, _, _, _, _, _, _) returned found { ids == loose + found }
+    any locating.to_take_along(_, _, _, _, _, _, _) returned found { ids == loose + found }
   }
 
   // It has the goods that are named, and all that are found as of when it sets off.
   claim if succeeds {
-    any tracking.to_take_along(_, _, _, _, at, _, limit) returned found {
+    any locating.to_take_along(_, _, _, _, at, _, limit) returned found {
       result.ids == loose + found and found.size < limit and at == result.now
     }
   }
@@ -232,10 +235,10 @@ fn find_load(edit tx: Tx, courier: Courier, trip: NewTrip, earliest: Instant) ->
 
   claim if fails {
     stows.bags_inside failed _
-      or tracking.to_take_along failed _
+      or locating.to_take_along failed _
       or tracking.open_portions failed _
       or find_bags failed _
-      or any tracking.to_take_along(_, _, _, _, _, _, _) returned found {
+      or any locating.to_take_along(_, _, _, _, _, _, _) returned found {
         loose.size + found.size > 500
       }
   }
@@ -249,11 +252,21 @@ fn find_load(edit tx: Tx, courier: Courier, trip: NewTrip, earliest: Instant) ->
 
   var now = earliest
   loop {
-    along =
-      tracking.to_take_along(edit tx, courier, bags, aboard, now, except: named, limit: max_ids + 1)
+    along = locating.to_take_along(
+      edit tx,
+      courier,
+      bags,
+      aboard,
+      now,
+      except: named,
+      limit: bodies.max_ids + 1,
+    )
     ids = named + along
-    if ids.size > max_ids {
-      fail error.conflict("a trip can take up to {max_ids} portions", code: "too_many_portions")
+    if ids.size > bodies.max_ids {
+      fail error.conflict(
+        "a trip can take up to {bodies.max_ids} portions",
+        code: "too_many_portions",
+      )
     }
 
     portions = tracking.open_portions(edit tx, courier, ids, now)

@@ -1,0 +1,56 @@
+// What replies show of a portion.
+import json { Json }
+import server/db { Tx }
+import ./access { Courier }
+import ./cooling { Instant }
+import ./records { State }
+import ./times
+import ./tracking { Standing }
+
+pub data PortionView is Json {
+  id: Int,
+  consignment_id: Int,
+  units: Int,
+  state: State,
+  made_from: List<Int>,
+  place_id: Int?,
+  inside_id: Int?,
+  due_at: Moment?,
+  delivered_at: Moment?,
+  warm_minutes: Int,
+  remaining_minutes: Int,
+  is_over_allowance: Bool,
+}
+
+pub fn of_portion(standing: Standing) -> PortionView {
+  spec used = standing.allowance.used_seconds
+  spec allowed = standing.allowance.minutes * 60
+  claim result.id == standing.id and result.units == standing.units
+  claim result.delivered_at?.seconds()
+    == if standing.state == :delivered { standing.ends } else { none }
+  claim (result.warm_minutes - 1) * 60 < used <= result.warm_minutes * 60
+  claim result.remaining_minutes == max(allowed - used, 0) / 60
+  claim result.is_over_allowance == (used > allowed)
+
+  PortionView {
+    id: standing.id,
+    consignment_id: standing.consignment_id,
+    units: standing.units,
+    state: standing.state,
+    made_from: standing.made_from,
+    place_id: if standing.state == :open { standing.stay.place } else { none },
+    inside_id: if standing.state == :open { standing.inside } else { none },
+    due_at: if standing.state == :open { standing.stay.due.map(times.moment) } else { none },
+    delivered_at: if standing.state == :delivered { standing.ends.map(times.moment) } else { none },
+    warm_minutes: standing.allowance.used_minutes(),
+    remaining_minutes: standing.allowance.remaining_minutes(),
+    is_over_allowance: standing.allowance.is_exceeded(),
+  }
+}
+
+pub data PortionViews is Json { portions: List<PortionView> }
+
+pub fn of_portions(edit tx: Tx, courier: Courier, ids: [Int], clock: Instant) -> PortionViews {
+  found = tracking.standings(edit tx, courier.as_viewer(), ids, clock)
+  PortionViews { portions: found.map(of_portion) }
+}
