@@ -17,3 +17,5 @@ pub const max_ids = 500
 
 pub type Ids = List<Int>
   where 1 <= it.size <= max_ids and Set.of(it).size == it.size, "must have 1 to 500 different ids"
+
+pub type Name = Text where 1 <= it.char_count() <= 100

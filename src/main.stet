@@ -17,9 +17,11 @@ import ./database
 import ./dispatch
 import ./handoffs
 import ./legs
-import ./places
+import ./place_routes
 import ./repacking
+import ./report_routes
 import ./reports
+import ./stow_routes
 import ./stows
 import ./times
 import ./trips
@@ -60,7 +62,9 @@ claim before reports.file(_, _, _, report, _) inside db.change {
 
 fn add_routes(edit router: http.Router<Text>) {
   accounts.add_routes(edit router)
-  places.add_routes(edit router)
+  place_routes.add_routes(edit router)
+  report_routes.add_routes(edit router)
+  stow_routes.add_routes(edit router)
   consignments.add_routes(edit router)
   handoffs.add_routes(edit router)
   repacking.add_routes(edit router)

@@ -1,9 +1,13 @@
-// What replies show of a portion.
+// What replies show of a portion or a place.
 import json { Json }
 import server/db { Tx }
-import ./access { Courier }
-import ./cooling { Instant }
+import server/row_ids { Id }
+import ./access { Courier, Places }
+import ./cooling { Condition, Instant }
+import ./places { Kind, Minutes, Place }
 import ./records { State }
+import ./reports
+import ./stows
 import ./times
 import ./tracking { Standing }
 
@@ -53,4 +57,32 @@ pub data PortionViews is Json { portions: List<PortionView> }
 pub fn of_portions(edit tx: Tx, courier: Courier, ids: [Int], clock: Instant) -> PortionViews {
   found = tracking.standings(edit tx, courier.as_viewer(), ids, clock)
   PortionViews { portions: found.map(of_portion) }
+}
+
+pub data PlaceView is Json {
+  id: Id<Places>,
+  name: Text,
+  kind: Kind,
+  pack_minutes: Minutes?,
+  condition: Condition,
+  packs_wear_out_at: Moment?,
+  inside_id: Int?,
+}
+
+pub fn of_place(edit tx: Tx, place: Place, now: Instant) -> PlaceView {
+  outlook = reports.outlook(edit tx, place.id.value, now)
+  log = outlook.log_from(outlook.now)
+  PlaceView {
+    id: place.id,
+    name: place.name,
+    kind: place.kind,
+    pack_minutes: place.pack_minutes,
+    condition: cooling.condition(log, outlook.now),
+    packs_wear_out_at: if log.last()?.event is some(:packs_loaded(worn_out_at)) {
+      times.moment(worn_out_at)
+    } else {
+      none
+    },
+    inside_id: if place.kind == :bag { stows.inside(edit tx, place.id.value) } else { none },
+  }
 }
