@@ -12,6 +12,9 @@ limits src/main.stet
   // Every route takes one of the callers in src/access, which also check its query.
   nobody may use http.Anyone.admit, http.SignedIn.admit, http.Staff.admit
 
+  // Only the input for a body that may be empty reads a request by hand.
+  only src/bodies may use http.Request.any_sent
+
   // Each kind of record is written in one place, beside the rules for it.
   only src/custody may use src/access.editable_portions, src/access.editable_stays
   only src/places may use src/access.touchable_places

@@ -20,7 +20,7 @@ fn set_up_shipper(name: Str) -> Customer {
   _ = courier.post("/places/{van}/failure", `{}`)
   _ = courier.post("/places/{van}/repair", "")
   _ = report_outage(courier, van, time_at(-90), time_at(-80))
-  _ = stow(courier, bag, van)
+  _ = stow(courier, bag, van, left_at: time_at(-90))
 
   body = json.object()
     .put("description", "cheese of {name}")

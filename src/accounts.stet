@@ -8,7 +8,7 @@ import server/http { Created }
 import server/row
 import server/verbs { Verbs }
 import ./access { Admin, Role }
-import ./bodies { Name }
+import ./bodies { MayBeEmpty, Name, NoFields }
 
 pub fn add_routes(edit router: http.Router<Text>) {
   router.change("POST /accounts", add_account)
@@ -28,7 +28,7 @@ fn add_account(admin: Admin, edit tx: Tx, new: NewAccount) -> Created<Added> {
 }
 
 // The account's last token stops working. `must_change` fails with 404 if no row matches.
-fn replace_token(admin: Admin, edit tx: Tx, id: Int, body: http.Body) -> http.Response {
+fn replace_token(admin: Admin, edit tx: Tx, id: Int, body: MayBeEmpty<NoFields>) -> http.Response {
   bodies.refuse_fields(body)
   if id == access.first_admin_id {
     fail error.conflict(

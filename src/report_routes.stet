@@ -5,7 +5,7 @@ import server/db { Tx }
 import server/http
 import server/verbs { Verbs }
 import ./access { Courier }
-import ./bodies
+import ./bodies { MayBeEmpty, NoFields }
 import ./cooling { Instant, Report }
 import ./places { Place }
 import ./reports
@@ -37,7 +37,7 @@ fn file_report(
 data Packs is Json { since: Moment? = none }
 
 // Packs are only cold from when they're recorded. Any earlier could give used minutes back.
-fn load_packs(courier: Courier, edit tx: Tx, id: Int, body: http.Body) -> PlaceView {
+fn load_packs(courier: Courier, edit tx: Tx, id: Int, body: MayBeEmpty<Packs>) -> PlaceView {
   // Packs are credited with just as long as this bag's last, from when they went in. That's never
   // later than the clock.
   claim before reports.file(_, _, place_id, report, _) {
@@ -45,7 +45,7 @@ fn load_packs(courier: Courier, edit tx: Tx, id: Int, body: http.Body) -> PlaceV
       found_id == id
         and place.pack_minutes is some(minutes)
         and report.event is :packs_loaded(worn_out_at)
-        and any read_packs(_) returned packs {
+        and any MayBeEmpty<Packs>.fields(_, _) returned packs {
           any times.now(_) returned clock {
             worn_out_at == (packs.since?.seconds() else clock) + minutes * 60
               and worn_out_at <= clock + minutes * 60
@@ -56,7 +56,7 @@ fn load_packs(courier: Courier, edit tx: Tx, id: Int, body: http.Body) -> PlaceV
 
   // Late packs have some cold left, and never end a failure that came after them.
   claim before reports.file(_, _, _, report, _) {
-    any read_packs(_) returned packs {
+    any MayBeEmpty<Packs>.fields(_, _) returned packs {
       packs.since is none
         or (report.event is :packs_loaded(worn_out_at)
           and report.since < worn_out_at
@@ -66,7 +66,7 @@ fn load_packs(courier: Courier, edit tx: Tx, id: Int, body: http.Body) -> PlaceV
     }
   }
 
-  packs = read_packs(body)
+  packs = body.fields("this route only takes `since`, which is a time")
   has_failed = packs.since is some(since) and reports.has_failed_after(edit tx, id, since.seconds())
   file_report(edit tx, courier, id, (place, now, clock) => {
     minutes = place.pack_minutes else fail error.conflict("it isn't a bag", code: "not_a_bag")
@@ -81,14 +81,6 @@ fn load_packs(courier: Courier, edit tx: Tx, id: Int, body: http.Body) -> PlaceV
 
     Report { since: now, event: :packs_loaded(worn_out_at) }
   })
-}
-
-// The body may be empty.
-fn read_packs(body: http.Body) -> Packs {
-  if body.bytes.is_empty() { return Packs {} }
-  json.decode_strict<Packs>(body.bytes) catch e {
-    fail e.copy_path_to(error.bad_request("this route only takes `since`, which is a time"))
-  }
 }
 
 // With no `until`, the cooling is still out.
@@ -125,7 +117,7 @@ fn report_failure(courier: Courier, edit tx: Tx, id: Int, failure: Failure) -> P
   })
 }
 
-fn report_repair(courier: Courier, edit tx: Tx, id: Int, body: http.Body) -> PlaceView {
+fn report_repair(courier: Courier, edit tx: Tx, id: Int, body: MayBeEmpty<NoFields>) -> PlaceView {
   // A bag or a plain van is never given a cooler that runs for good.
   claim before reports.file(_, _, place_id, _, _) {
     place_id == id and any places.find(_, found_id) returned place {

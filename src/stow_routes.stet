@@ -5,6 +5,7 @@ import server/db { Tx }
 import server/http
 import server/verbs { Verbs }
 import ./access { Courier }
+import ./bodies { MayBeEmpty }
 import ./places
 import ./stowage { Stow }
 import ./stows
@@ -20,17 +21,11 @@ pub fn add_routes(edit router: http.Router<Text>) {
 data NewStow is Json { place_id: Int? = none, left_at: Moment? = none }
 
 // A stow counts from when it's recorded. It never looks at the goods, so they can't get it refused.
-fn stow_bag(
-  courier: Courier,
-  edit tx: Tx,
-  id: Int,
-  body: http.Body,
-  fields: http.Later<NewStow>,
-) -> PlaceView {
+fn stow_bag(courier: Courier, edit tx: Tx, id: Int, body: MayBeEmpty<NewStow>) -> PlaceView {
   // The bag is put in that place and no other, and it was inside nothing for all the time since it
   // left.
   claim if succeeds {
-    any read_stow(_, _) returned new {
+    any MayBeEmpty<NewStow>.fields(_, _) returned new {
       any stows.file(_, _, bag, stow, now) returned _ {
         bag == id
           and stow == Stow { inside: new.place_id, since: now }
@@ -46,13 +41,13 @@ fn stow_bag(
   claim before stows.file(_, _, bag, stow, filed) {
     bag == id
       and (any times.now(_) returned clock { clock <= filed })
-      and any read_stow(_, _) returned new {
+      and any MayBeEmpty<NewStow>.fields(_, _) returned new {
         stow == Stow { inside: new.place_id, since: filed }
           or (stow.inside is none and new.left_at?.seconds() == stow.since and stow.since < filed)
       }
   }
 
-  new = read_stow(body, fields)
+  new = body.fields()
   bag = places.find_bag(edit tx, id)
   if new.place_id is some(place) { places.check_holds_bags(edit tx, place) }
 
@@ -69,9 +64,4 @@ fn stow_bag(
 
   stows.file(edit tx, courier, id, Stow { inside: new.place_id, since: now }, now)
   views.of_place(edit tx, bag, clock)
-}
-
-// The body may be empty.
-fn read_stow(body: http.Body, fields: http.Later<NewStow>) -> NewStow {
-  if body.bytes.is_empty() { NewStow {} } else { fields.read() }
 }
