@@ -8,18 +8,18 @@ pub data Allowance { minutes: Int, used_seconds: Int }
 // Goods that have used exactly their allowance are still good.
 pub fn Allowance.is_exceeded(self) -> Bool { @used_seconds > @minutes * 60 }
 
-// Whether the goods can spend this span in the carrier that has this log. If that's a bag in a
-// van, `outside` is the van's log, and otherwise it's empty.
+// Whether the goods can spend this span in a place. `place` is its log, and `outside` is that of
+// what it's inside, or else is empty.
 pub fn Allowance.tolerates(
   self,
-  carrier: [Report],
+  place: [Report],
   outside: [Report],
   from: Instant,
   until: Instant,
 ) -> Bool {
-  claim result == (@used_seconds + count_both_warm(carrier, outside, from, until) <= @minutes * 60)
+  claim result == (@used_seconds + count_both_warm(place, outside, from, until) <= @minutes * 60)
 
-  @used_seconds + timeline.warm_seconds(carrier, from, until, outside) <= @minutes * 60
+  @used_seconds + timeline.warm_seconds(place, from, until, outside) <= @minutes * 60
 }
 
 // A trip that's overdue can't be judged, since nobody knows how much of it is left.
@@ -28,12 +28,12 @@ pub Verdict is Json
 
 pub fn Allowance.verdict(
   self,
-  carrier: [Report],
+  place: [Report],
   outside: [Report],
   now: Instant,
   due: Instant,
 ) -> Verdict {
-  spec is_too_warm = @used_seconds + count_both_warm(carrier, outside, now, due) > @minutes * 60
+  spec is_too_warm = @used_seconds + count_both_warm(place, outside, now, due) > @minutes * 60
   claim (result == :over_allowance) == (@used_seconds > @minutes * 60)
   claim (result == :overdue) == (now > due and @used_seconds <= @minutes * 60)
   claim if now <= due { (result == :fits) == not is_too_warm }
@@ -41,7 +41,7 @@ pub fn Allowance.verdict(
 
   if @is_exceeded() { return :over_allowance }
   if now > due { return :overdue }
-  if @tolerates(carrier, outside, now, due) { :fits } else { :needs_refrigerated_van }
+  if @tolerates(place, outside, now, due) { :fits } else { :needs_refrigerated_van }
 }
 
 pub fn Allowance.used_minutes(self) -> Int {

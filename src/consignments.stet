@@ -47,9 +47,9 @@ fn view(tracked: Tracked) -> ConsignmentView {
 
 // It begins as one portion with no recorded place, so it's warm until its first handoff.
 fn add_consignment(shipper: Shipper, edit tx: Tx, new: NewConsignment) -> Created<ConsignmentView> {
-  now = times.now(edit tx)
-  starts = times.past_or_now("left_cold_at", new.left_cold_at, now)
-  times.check_recent("left_cold_at", starts, now)
+  clock = times.read_clock(edit tx)
+  starts = times.past_or_now("left_cold_at", new.left_cold_at, clock)
+  times.check_recent("left_cold_at", starts, clock)
   id = row.required(tx.execute_one<Int>("""
     insert into {access.own_consignments(shipper)} (shipper_id, description, units, allowance_minutes)
     values ({shipper.id}, {new.description}, {new.units}, {new.allowance_minutes})
@@ -61,7 +61,7 @@ fn add_consignment(shipper: Shipper, edit tx: Tx, new: NewConsignment) -> Create
     values ({id}, {new.units}, {times.moment(starts)})
     """)
 
-  Created(view(tracking.load(edit tx, shipper.as_viewer(), id, now)))
+  Created(view(tracking.load(edit tx, shipper.as_viewer(), id, clock)))
 }
 
 fn list_consignments(viewer: Viewer, paging: owned.Wanted<100>) -> Page<Consignment> {
@@ -75,6 +75,6 @@ fn list_consignments(viewer: Viewer, paging: owned.Wanted<100>) -> Page<Consignm
 }
 
 fn show_consignment(viewer: Viewer, edit tx: Tx, id: Int) -> ConsignmentView {
-  now = times.now(edit tx)
-  view(tracking.load(edit tx, viewer, id, now))
+  clock = times.read_clock(edit tx)
+  view(tracking.load(edit tx, viewer, id, clock))
 }

@@ -22,14 +22,13 @@ pub fn arrive(edit tx: Tx, courier: Courier, portion: Standing, place: Int?) {
   add_stay(edit tx, courier, portion.consignment_id, portion.id, stay, portion.now)
 }
 
-// Whether the goods would still be within their allowance at the end of a trip in the carrier. If
-// that's a bag, it may be inside a van.
-pub spec fn fits(portion: Standing, carrier: Outlook, van: Outlook?, due: Int) -> Bool {
+// Whether the goods would still be within their allowance at the end of a trip in this place.
+pub spec fn fits(portion: Standing, place: Outlook, outside: Outlook?, due: Int) -> Bool {
   now = portion.now
-  now >= carrier.now
-    and now >= (van?.now else now)
+  now >= place.now
+    and now >= (outside?.now else now)
     and portion.allowance.used_seconds
-        + count_both_warm(carrier.log_from(now), reports.log_or_empty(van, now), now, due)
+        + count_both_warm(place.log_from(now), reports.log_or_empty(outside, now), now, due)
       <= portion.allowance.minutes * 60
 }
 
@@ -37,16 +36,16 @@ pub fn depart(
   edit tx: Tx,
   courier: Courier,
   portion: Standing,
-  carrier: Outlook,
-  van: Outlook?,
+  place: Outlook,
+  outside: Outlook?,
   due: Instant,
 ) {
-  proved require fits(portion, carrier, van, due)
+  proved require fits(portion, place, outside, due)
   claim any add_stay(_, _, _, id, stay, _) returned _ {
-    id == portion.id and stay == NewStay { place: carrier.place_id, since: portion.now, due }
+    id == portion.id and stay == NewStay { place: place.place_id, since: portion.now, due }
   }
 
-  stay = NewStay { place: carrier.place_id, since: portion.now, due }
+  stay = NewStay { place: place.place_id, since: portion.now, due }
   add_stay(edit tx, courier, portion.consignment_id, portion.id, stay, portion.now)
 }
 
@@ -125,7 +124,7 @@ fn add_stay(
   consignment_id: Int,
   portion_id: Int,
   stay: NewStay,
-  now: Instant,
+  filed: Instant,
 ) {
   last_stow = stows.last_of(stay.place)
   tx.execute("""
@@ -133,7 +132,7 @@ fn add_stay(
       (consignment_id, portion_id, place_id, since, due_at, filed_at, filed_by, stow_id)
     values
       ({consignment_id}, {portion_id}, {stay.place}, {times.moment(stay.since)},
-       {stay.due.map(times.moment)}, {times.moment(now)}, {courier.id},
+       {stay.due.map(times.moment)}, {times.moment(filed)}, {courier.id},
        (select id from {last_stow} where {stay.due is not none}))
     """)
 }

@@ -41,7 +41,7 @@ fn judge_next_trip(
   trip: NextTrip,
   paging: Paging,
 ) -> Page<Advice> {
-  clock = times.now(edit tx)
+  clock = times.read_clock(edit tx)
   carrier = trip.carrier_id.map(id => places.carrier_outlook(edit tx, id, clock))
   if trip.in_bags and trip.carrier_id is some(id) { places.check_holds_bags(edit tx, id) }
 
@@ -60,11 +60,11 @@ fn judge_next_trip(
 
   items = page.items.map(portion => {
     (now, due) = (portion.now, portion.now + trip.minutes * 60)
-    log = reports.log_or_empty(carrier, now)
+    carrier_log = reports.log_or_empty(carrier, now)
     verdict = if portion.stay.place is some(bag) and bags.has(bag) {
-      portion.allowance.verdict(log_ahead(edit tx, bag, now, due), log, now, due)
+      portion.allowance.verdict(log_ahead(edit tx, bag, now, due), carrier_log, now, due)
     } else {
-      portion.allowance.verdict(log, [], now, due)
+      portion.allowance.verdict(carrier_log, [], now, due)
     }
 
     Advice { portion: Flat(views.of_portion(portion)), verdict }
@@ -73,25 +73,30 @@ fn judge_next_trip(
   Page { items, next: page.next }
 }
 
-// Judges each portion that's on a trip on the rest of that trip, as its carrier and what that's
+// Judges each portion that's on a trip on the rest of that trip, as its place and what that's
 // inside now stand.
 fn judge_trips_under_way(dispatcher: Dispatcher, edit tx: Tx, paging: Paging) -> Page<Advice> {
-  now = times.now(edit tx)
+  clock = times.read_clock(edit tx)
   rows = locating.locations(dispatcher.as_courier()).where("due_at is not null")
-  page = page_of_standings(edit tx, dispatcher, rows, paging, now)
+  page = page_of_standings(edit tx, dispatcher, rows, paging, clock)
   items = page.items.map(portion => {
-    (some(place), some(due)) = (portion.stay.place, portion.stay.due) else panic("it's on a trip")
-    log = log_ahead(edit tx, place, portion.now, due)
+    (some(place_id), some(due)) =
+      (portion.stay.place, portion.stay.due) else panic("it's on a trip")
+    place = log_ahead(edit tx, place_id, portion.now, due)
     outside = log_ahead(edit tx, portion.inside, portion.now, due)
     Advice {
       portion: Flat(views.of_portion(portion)),
-      verdict: portion.allowance.verdict(log, outside, portion.now, due),
+      verdict: portion.allowance.verdict(place, outside, portion.now, due),
     }
   })
 
   Page { items, next: page.next }
 }
 
+// A place's log for some time to come. An `Outlook` is less to read, but only holds from its
+// place's latest report on. That does for the next trip's carrier, since the goods are judged from
+// then. Any other place is judged from the portion's own `now`, which can be earlier if the clock
+// was set back.
 fn log_ahead(edit tx: Tx, place: Int?, from: Instant, until: Instant) -> List<Report> {
   id = place else return []
   reports.logs(edit tx, Map.of_pairs([(id, Span { from, until })])).get(id) else []
@@ -102,16 +107,16 @@ fn page_of_standings(
   dispatcher: Dispatcher,
   rows: Rows<locating.Location>,
   paging: Paging,
-  now: Instant,
+  earliest: Instant,
 ) -> Page<Standing> {
   claim if succeeds {
-    every portion in result.items { portion.now >= now }
+    every portion in result.items { portion.now >= earliest }
   }
 
   page = tx.page<locating.Location>(rows, "id", paging.page())
   ids = page.items.map(row => row.id)
   Page {
-    items: tracking.open_portions(edit tx, dispatcher.as_courier(), ids, now),
+    items: tracking.open_portions(edit tx, dispatcher.as_courier(), ids, earliest),
     next: page.next,
   }
 }

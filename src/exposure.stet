@@ -108,12 +108,12 @@ spec fn is_true_visit(history: History, visit: Visit) -> Bool {
 // For all of the leg, the portion was in its place, and that was inside what it says. It has the
 // seconds in which neither was cold.
 pub spec fn is_true_leg(history: History, leg: Leg) -> Bool {
-  (own, outside) = (log_at(history.logs, leg.place), log_at(history.logs, leg.inside))
+  (place, outside) = (log_at(history.logs, leg.place), log_at(history.logs, leg.inside))
   was_in(history, leg.portion, leg.place, leg.from, leg.until)
     and (every second in leg.from..leg.until {
       inside_at(stows_at(history.logs, leg.place), second) == leg.inside
     })
-    and leg.warm_seconds == count_both_warm(own, outside, leg.from, leg.until)
+    and leg.warm_seconds == count_both_warm(place, outside, leg.from, leg.until)
 }
 
 fn History.visit(self, portion: Size, place: Int?, from: Instant, until: Instant) -> Visit {

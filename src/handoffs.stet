@@ -48,15 +48,15 @@ fn hand_off(courier: Courier, edit tx: Tx, handoff: Handoff) -> Created<PortionV
   }
 
   if handoff.place_id is some(id) { _ = places.find(edit tx, id) }
-  now = times.now(edit tx)
-  for portion in tracking.open_portions(edit tx, courier, handoff.portions, now) {
+  clock = times.read_clock(edit tx)
+  for portion in tracking.open_portions(edit tx, courier, handoff.portions, clock) {
     left = times.past_or_now("left_at", handoff.left_at, portion.now)
     if left < portion.last_handoff { fail out_of_order(portion, portion.last_handoff) }
     if left < portion.now { custody.lose_track(edit tx, courier, portion, since: left) }
     custody.arrive(edit tx, courier, portion, handoff.place_id)
   }
 
-  Created(views.of_portions(edit tx, courier, handoff.portions, now))
+  Created(views.of_portions(edit tx, courier, handoff.portions, clock))
 }
 
 // `delivered_at` is when they were all handed over, if that was a while ago.
@@ -77,8 +77,8 @@ fn deliver(courier: Courier, edit tx: Tx, delivery: Delivery) -> Created<Portion
     }
   }
 
-  now = times.now(edit tx)
-  portions = tracking.open_portions(edit tx, courier, delivery.portions, now)
+  clock = times.read_clock(edit tx)
+  portions = tracking.open_portions(edit tx, courier, delivery.portions, clock)
   if delivery.delivered_at is some(given) {
     check_order(portions, given)
     check_cold_since(edit tx, courier, portions, given.seconds())
@@ -89,7 +89,7 @@ fn deliver(courier: Courier, edit tx: Tx, delivery: Delivery) -> Created<Portion
     custody.end(edit tx, courier, portion, :delivered, ends)
   }
 
-  Created(views.of_portions(edit tx, courier, delivery.portions, now))
+  Created(views.of_portions(edit tx, courier, delivery.portions, clock))
 }
 
 // A portion's stay dates from its latest handoff or trip, or else from when it began.
@@ -156,10 +156,10 @@ fn out_of_order(portion: Standing, later: Instant) -> error.Error {
 data Discard is Json { portions: bodies.Ids }
 
 fn discard(courier: Courier, edit tx: Tx, request: Discard) -> Created<PortionViews> {
-  now = times.now(edit tx)
-  for portion in tracking.open_portions(edit tx, courier, request.portions, now) {
+  clock = times.read_clock(edit tx)
+  for portion in tracking.open_portions(edit tx, courier, request.portions, clock) {
     custody.end(edit tx, courier, portion, :discarded, portion.now)
   }
 
-  Created(views.of_portions(edit tx, courier, request.portions, now))
+  Created(views.of_portions(edit tx, courier, request.portions, clock))
 }

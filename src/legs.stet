@@ -45,8 +45,8 @@ fn show_portion(viewer: Viewer, edit tx: Tx, id: Int) -> PortionWithLegs {
   consignment_id =
     error.found(tx.one<Int>("select consignment_id from {access.portions(viewer)} where id = {id}"))
 
-  now = times.now(edit tx)
-  tracked = tracking.load(edit tx, viewer, consignment_id, now)
+  clock = times.read_clock(edit tx)
+  tracked = tracking.load(edit tx, viewer, consignment_id, clock)
   at = tracked.standings.find_where(portion => portion.id == id) else panic("it was just found")
   trail = tracked.history.trail(at)
 
@@ -80,9 +80,10 @@ fn show_portion(viewer: Viewer, edit tx: Tx, id: Int) -> PortionWithLegs {
 // Whether the leg's place, or the one that it was inside, was in this condition while the other
 // wasn't cold.
 spec fn was_warm_for(history: History, leg: Leg, wanted: Condition) -> Bool {
-  (own, outside) = (log_at(history.logs, leg.place), log_at(history.logs, leg.inside))
-  count_while_warm(own, wanted, outside, leg.from, leg.until) > 0
-    or (leg.inside is not none and count_while_warm(outside, wanted, own, leg.from, leg.until) > 0)
+  (place, outside) = (log_at(history.logs, leg.place), log_at(history.logs, leg.inside))
+  count_while_warm(place, wanted, outside, leg.from, leg.until) > 0
+    or (leg.inside is not none
+      and count_while_warm(outside, wanted, place, leg.from, leg.until) > 0)
 }
 
 fn causes(history: History, leg: Leg) -> List<Cause> {
@@ -97,12 +98,12 @@ fn causes(history: History, leg: Leg) -> List<Cause> {
   }
 
   if leg.place is none { return [:no_location] }
-  (own, outside) = (history.logs.timeline(leg.place), history.logs.timeline(leg.inside))
+  (place, outside) = (history.logs.timeline(leg.place), history.logs.timeline(leg.inside))
   Condition.all
     .filter(condition => {
-      own.seconds_while_warm(condition, outside, leg.from, leg.until) > 0
+      place.seconds_while_warm(condition, outside, leg.from, leg.until) > 0
         or (leg.inside is not none
-          and outside.seconds_while_warm(condition, own, leg.from, leg.until) > 0)
+          and outside.seconds_while_warm(condition, place, leg.from, leg.until) > 0)
     })
     .filter_map(cause_of)
 }

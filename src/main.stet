@@ -30,17 +30,17 @@ import ./trips
 // bad news, or a delivery of goods that have been cold since. So no route can give used minutes
 // back (no_refunds.stet).
 claim before custody.add_stay(_, _, _, _, stay, filed) inside db.change {
-  (any times.now(_) returned clock { clock <= filed })
+  (any times.read_clock(_) returned clock { clock <= filed })
     and (stay.since == filed or (stay.since < filed and stay.place is none))
 }
 
 claim before stows.file(_, _, _, stow, filed) inside db.change {
-  (any times.now(_) returned clock { clock <= filed })
+  (any times.read_clock(_) returned clock { clock <= filed })
     and (stow.since == filed or (stow.since < filed and stow.inside is none))
 }
 
 claim before custody.end(_, _, portion, state, ends) inside db.change {
-  (any times.now(_) returned clock { clock <= portion.now })
+  (any times.read_clock(_) returned clock { clock <= portion.now })
     and (ends == portion.now
       or (state == :delivered and any reports.excerpt(_, _) returned excerpt {
         custody.was_cold_since(portion, ends, excerpt)
@@ -48,7 +48,7 @@ claim before custody.end(_, _, portion, state, ends) inside db.change {
 }
 
 claim before reports.file(_, _, _, report, filed) inside db.change {
-  (any times.now(_) returned clock { clock <= filed }) and match report.event {
+  (any times.read_clock(_) returned clock { clock <= filed }) and match report.event {
     :cooler_running | :packs_loaded(_) => report.since == filed
     :failure => report.since <= filed
     :outage(until) => report.since < until <= filed
@@ -57,7 +57,7 @@ claim before reports.file(_, _, _, report, filed) inside db.change {
 
 // No report can be withdrawn, so none reaches back more than 365 days.
 claim before reports.file(_, _, _, report, _) inside db.change {
-  any times.now(_) returned clock { report.since >= clock - 365 * 86_400 }
+  any times.read_clock(_) returned clock { report.since >= clock - 365 * 86_400 }
 }
 
 fn add_routes(edit router: http.Router<Text>) {

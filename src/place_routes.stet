@@ -36,22 +36,22 @@ fn add_place(dispatcher: Dispatcher, edit tx: Tx, new: NewPlace) -> Created<Plac
     """)
     else fail error.conflict("another place has that name", code: "name_taken")
 
-  now = times.now(edit tx)
+  clock = times.read_clock(edit tx)
   if place.kind.has_cooler {
-    running = Report { since: now, event: :cooler_running }
-    reports.file(edit tx, dispatcher.as_courier(), place.id.value, running, now)
+    running = Report { since: clock, event: :cooler_running }
+    reports.file(edit tx, dispatcher.as_courier(), place.id.value, running, clock)
   }
 
-  Created(views.of_place(edit tx, place, now))
+  Created(views.of_place(edit tx, place, clock))
 }
 
 fn list_places(_: Courier, edit tx: Tx, paging: owned.Wanted<100>) -> Page<PlaceView> {
-  now = times.now(edit tx)
+  clock = times.read_clock(edit tx)
   page = tx.page<Place>(access.places(), "id", paging.page())
-  Page { items: page.items.map(place => views.of_place(edit tx, place, now)), next: page.next }
+  Page { items: page.items.map(place => views.of_place(edit tx, place, clock)), next: page.next }
 }
 
 fn show_place(_: Courier, edit tx: Tx, id: Int) -> PlaceView {
   place = places.find(edit tx, id)
-  views.of_place(edit tx, place, times.now(edit tx))
+  views.of_place(edit tx, place, times.read_clock(edit tx))
 }

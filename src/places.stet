@@ -37,7 +37,7 @@ pub fn yield_to_news(edit tx: Tx, courier: Courier, ids: [Int]) {
 }
 
 // The outlook of a van or a bag.
-pub fn carrier_outlook(edit tx: Tx, id: Int, now: Instant) -> Outlook {
+pub fn carrier_outlook(edit tx: Tx, id: Int, clock: Instant) -> Outlook {
   claim if fails {
     find failed _
       or reports.outlook failed _
@@ -48,7 +48,7 @@ pub fn carrier_outlook(edit tx: Tx, id: Int, now: Instant) -> Outlook {
     fail error.conflict("place {id} isn't a van or a bag", code: "not_a_carrier")
   }
 
-  reports.outlook(edit tx, id, now)
+  reports.outlook(edit tx, id, clock)
 }
 
 pub fn find_bag(edit tx: Tx, id: Int) -> Place {

@@ -115,11 +115,11 @@ pub spec fn is_past(records: Records, now: Int) -> Bool {
 }
 
 // If the clock has been set back, this waits at the time of the consignment's latest record.
-pub fn Records.now(self, clock: Instant) -> Instant {
-  claim result >= clock and is_past(self, result)
-  claim if is_past(self, clock) { result == clock }
+pub fn Records.now(self, earliest: Instant) -> Instant {
+  claim result >= earliest and is_past(self, result)
+  claim if is_past(self, earliest) { result == earliest }
 
-  var now = clock
+  var now = earliest
   for row in @rows {
     now = max(now, (row.ends_at else row.starts_at).seconds())
     if row.end_filed_at is some(filed) { now = max(now, filed.seconds()) }

@@ -21,8 +21,8 @@ type Parts = List<Units> where 2 <= it.size <= 500, "must have 2 to 500 parts"
 data Split is Json { portion: Int, units: Parts }
 
 fn split(courier: Courier, edit tx: Tx, request: Split) -> Created<PortionViews> {
-  now = times.now(edit tx)
-  whole = tracking.open_portions(edit tx, courier, [request.portion], now)
+  clock = times.read_clock(edit tx)
+  whole = tracking.open_portions(edit tx, courier, [request.portion], clock)
   (held, asked) = (whole.sum(portion => portion.units), request.units.sum())
   if asked != held {
     fail error.conflict(
@@ -32,7 +32,7 @@ fn split(courier: Courier, edit tx: Tx, request: Split) -> Created<PortionViews>
   }
 
   parts = custody.repack(edit tx, courier, whole, request.units, :split)
-  Created(views.of_portions(edit tx, courier, parts, now))
+  Created(views.of_portions(edit tx, courier, parts, clock))
 }
 
 data Mix is Json { portions: bodies.Ids }
@@ -42,8 +42,8 @@ fn mix(courier: Courier, edit tx: Tx, request: Mix) -> Created<PortionViews> {
     fail error.with_field(error.bad_request("must have at least 2 ids"), "portions")
   }
 
-  now = times.now(edit tx)
-  parts = tracking.open_portions(edit tx, courier, request.portions, now)
+  clock = times.read_clock(edit tx)
+  parts = tracking.open_portions(edit tx, courier, request.portions, clock)
   if parts.any(part => part.consignment_id != parts[0].consignment_id) {
     fail error.conflict("they're from different consignments", code: "different_consignments")
   }
@@ -56,5 +56,5 @@ fn mix(courier: Courier, edit tx: Tx, request: Mix) -> Created<PortionViews> {
   }
 
   mixed = custody.repack(edit tx, courier, parts, [parts.sum(part => part.units)], :mixed)
-  Created(views.of_portions(edit tx, courier, mixed, now))
+  Created(views.of_portions(edit tx, courier, mixed, clock))
 }

@@ -18,8 +18,8 @@ pub fn add_routes(edit router: http.Router<Text>) {
   router.change("POST /places/:id/repair", report_repair)
 }
 
-// Files the report that `make` returns for this place, its time and the clock's. The place's time
-// is later if the clock has been set back, so anything that makes the goods warm goes by the clock.
+// Files the report that `make` returns for this place, its `now` and the `clock`. The first is
+// later if the clock has been set back, so anything that makes the goods warm goes by the clock.
 fn file_report(
   edit tx: Tx,
   courier: Courier,
@@ -27,7 +27,7 @@ fn file_report(
   make: pure fn(Place, Instant, Instant) -> Report fails error.Error,
 ) -> PlaceView {
   place = places.find(edit tx, id)
-  clock = times.now(edit tx)
+  clock = times.read_clock(edit tx)
   now = reports.outlook(edit tx, id, clock).now
   reports.file(edit tx, courier, id, make(place, now, clock), now)
   views.of_place(edit tx, place, now)
@@ -46,7 +46,7 @@ fn load_packs(courier: Courier, edit tx: Tx, id: Int, body: MayBeEmpty<Packs>) -
         and place.pack_minutes is some(minutes)
         and report.event is :packs_loaded(worn_out_at)
         and any MayBeEmpty<Packs>.fields(_, _) returned packs {
-          any times.now(_) returned clock {
+          any times.read_clock(_) returned clock {
             worn_out_at == (packs.since?.seconds() else clock) + minutes * 60
               and worn_out_at <= clock + minutes * 60
           }
@@ -96,7 +96,7 @@ fn report_failure(courier: Courier, edit tx: Tx, id: Int, failure: Failure) -> P
         none => report.event is :failure
         some(until) => report.event == :outage(until.seconds()) and failure.since is not none
       }
-      and any times.now(_) returned clock {
+      and any times.read_clock(_) returned clock {
         report.since == (failure.since?.seconds() else clock)
           and report.since >= clock - 365 * 86_400
       }

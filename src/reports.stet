@@ -33,7 +33,7 @@ fn ReportRow.report(self) -> Report {
   Report { since: @since.seconds(), event }
 }
 
-pub fn file(edit tx: Tx, courier: Courier, place_id: Int, report: Report, now: Instant) {
+pub fn file(edit tx: Tx, courier: Courier, place_id: Int, report: Report, filed: Instant) {
   (name, worn_out_at, until): (EventName, Moment?, Moment?) = match report.event {
     :cooler_running => (:cooler_running, none, none)
     :packs_loaded(worn_out_at) => (:packs_loaded, times.moment(worn_out_at), none)
@@ -46,7 +46,7 @@ pub fn file(edit tx: Tx, courier: Courier, place_id: Int, report: Report, now: I
       (place_id, event, since, worn_out_at, until, filed_at, filed_by)
     values
       ({place_id}, {name}, {times.moment(report.since)}, {worn_out_at}, {until},
-       {times.moment(now)}, {courier.id})
+       {times.moment(filed)}, {courier.id})
     """)
 }
 
@@ -152,12 +152,12 @@ pub fn log_or_empty(outlook: Outlook?, second: Instant) -> [Report] {
 }
 
 // If the clock has been set back, the outlook's `now` waits at the time of the latest report.
-pub fn outlook(edit tx: Tx, place_id: Int, now: Instant) -> Outlook {
-  claim if succeeds { result.place_id == place_id and result.now >= now }
+pub fn outlook(edit tx: Tx, place_id: Int, earliest: Instant) -> Outlook {
+  claim if succeeds { result.place_id == place_id and result.now >= earliest }
 
   rows = access.reports()
-  latest = last_of(edit tx, place_id, rows) else return Outlook { place_id, log: [], now }
-  filed = max(now, latest.filed_at.seconds())
+  latest = last_of(edit tx, place_id, rows) else return Outlook { place_id, log: [], now: earliest }
+  filed = max(earliest, latest.filed_at.seconds())
 
   // Every outage was over when it was filed, so it says nothing of the time to come.
   lasting = if latest.until is none {

@@ -40,7 +40,7 @@ fn stow_bag(courier: Courier, edit tx: Tx, id: Int, body: MayBeEmpty<NewStow>) -
 
   claim before stows.file(_, _, bag, stow, filed) {
     bag == id
-      and (any times.now(_) returned clock { clock <= filed })
+      and (any times.read_clock(_) returned clock { clock <= filed })
       and any MayBeEmpty<NewStow>.fields(_, _) returned new {
         stow == Stow { inside: new.place_id, since: filed }
           or (stow.inside is none and new.left_at?.seconds() == stow.since and stow.since < filed)
@@ -51,7 +51,7 @@ fn stow_bag(courier: Courier, edit tx: Tx, id: Int, body: MayBeEmpty<NewStow>) -
   bag = places.find_bag(edit tx, id)
   if new.place_id is some(place) { places.check_holds_bags(edit tx, place) }
 
-  (clock, last) = (times.now(edit tx), stows.last_time(edit tx, id))
+  (clock, last) = (times.read_clock(edit tx), stows.last_time(edit tx, id))
   now = max(clock, last else clock)
   left = times.past_or_now("left_at", new.left_at, now)
   if last is some(stowed) and left < stowed {

@@ -1,5 +1,9 @@
 // Which depot or van a bag was inside. A bag's stows are in the order that they were filed, and
 // each overrules what earlier ones said about the time from its `since` on.
+//
+// Goods are in a `place`. If that's a bag, `inside` is the id of the depot or van that it's stowed
+// in, and that one is the goods' `outside`. `carrier` only ever means a trip's own van or bag,
+// which is the place of its loose goods and the outside of the rest.
 import ./cooling { Instant }
 
 // From `since` until its next stow, a bag is inside this place, or inside nothing.

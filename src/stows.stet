@@ -10,10 +10,10 @@ import ./trimming { Spans }
 
 data StowRow is Row { id: Int, bag_id: Int, inside_id: Int?, since: Moment, filed_at: Moment }
 
-pub fn file(edit tx: Tx, courier: Courier, bag_id: Int, stow: Stow, now: Instant) {
+pub fn file(edit tx: Tx, courier: Courier, bag_id: Int, stow: Stow, filed: Instant) {
   tx.execute("""
     insert into {access.editable_stows(courier)} (bag_id, inside_id, since, filed_at, filed_by)
-    values ({bag_id}, {stow.inside}, {times.moment(stow.since)}, {times.moment(now)}, {courier.id})
+    values ({bag_id}, {stow.inside}, {times.moment(stow.since)}, {times.moment(filed)}, {courier.id})
     """)
 }
 

@@ -1,11 +1,15 @@
 // Exposure is counted in whole seconds, by the database's clock, which every copy of the server
 // shares.
+//
+// `clock` is always that clock's reading. `now` is the present for one consignment, place or trip,
+// which is later if the clock has been set back behind its records. A function that works out a
+// `now` takes the `earliest` that it may be, and a write takes the `now` when it's `filed`.
 import error
 import server/db { Tx }
 import server/row
 import ./cooling { Instant }
 
-pub fn now(edit tx: Tx) -> Instant { row.required(tx.one<Moment>("select now()")).seconds() }
+pub fn read_clock(edit tx: Tx) -> Instant { row.required(tx.one<Moment>("select now()")).seconds() }
 
 pub fn moment(instant: Instant) -> Moment { Moment.from_seconds(instant) }
 

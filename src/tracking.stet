@@ -81,16 +81,16 @@ fn track(
   edit tx: Tx,
   viewer: Viewer,
   records: Records,
-  clock: Instant,
+  earliest: Instant,
   excerpt: Excerpt,
 ) -> Tracked {
-  proved require are_covered(records, records.now(clock), excerpt.spans)
+  proved require are_covered(records, records.now(earliest), excerpt.spans)
   claim if succeeds and viewer.shipper_id is some(own) { result.consignment.shipper_id == own }
 
   // The history is the one that the rows tell, and each standing is that of its own row. The logs
   // were asked for wherever and whenever the goods have been.
   claim if succeeds {
-    result.history.now == records.now(clock)
+    result.history.now == records.now(earliest)
       and result.standings.size == records.rows.size
       and (every at, row in records.rows {
         result.standings[at].consignment_id == records.consignment_id
@@ -106,7 +106,7 @@ fn track(
       standing.allowance.used_seconds == result.history.exposures()[at]
         and standing.allowance.minutes == result.consignment.allowance_minutes
         and standing.now == result.history.now
-        and standing.now >= clock
+        and standing.now >= earliest
     }
   }
 
@@ -115,7 +115,7 @@ fn track(
   // Waiting for this also lets other requests run between the consignments of a batch.
   consignment = error.found(tx.find<Consignment>(access.consignments(viewer), id))
   viewer.check_owner(consignment.shipper_id)
-  now = records.now(clock)
+  now = records.now(earliest)
   history = History { portions: records.portions(), logs: excerpt.logs, now }
   proof trimming.covered_records_are_within(records, history, excerpt.spans)
 
@@ -178,14 +178,14 @@ fn read_batch(edit tx: Tx, viewer: Viewer, ids: [Int], max_stays: Int) -> List<R
 
 // The log of each place that these consignments have been in, from when any of their goods first
 // got there. Many may share a van, and its log is only read once.
-fn read_logs(edit tx: Tx, batch: [Records], clock: Instant) -> Excerpt {
+fn read_logs(edit tx: Tx, batch: [Records], earliest: Instant) -> Excerpt {
   claim if succeeds {
-    every records in batch { are_covered(records, records.now(clock), result.spans) }
+    every records in batch { are_covered(records, records.now(earliest), result.spans) }
   }
 
   var spans = Spans()
   for records in batch {
-    until = records.last_end(records.now(clock))
+    until = records.last_end(records.now(earliest))
     spec before = spans
     for at, stay in records.stays {
       invariant is_wider(spans, before)
@@ -211,12 +211,12 @@ pub fn standings(
   edit tx: Tx,
   viewer: Viewer,
   ids: [Int],
-  clock: Instant,
+  earliest: Instant,
   max_stays: Int = stays_in_a_batch,
 ) -> List<Standing> {
   claim if succeeds {
     result.size == ids.size
-      and every at, standing in result { standing.id == ids[at] and standing.now >= clock }
+      and every at, standing in result { standing.id == ids[at] and standing.now >= earliest }
   }
 
   claim before track(_, _, records, _, _) {
@@ -230,12 +230,12 @@ pub fn standings(
   wanted = Set.of(ids)
   var found = Map<Int, Standing>(), done = 0
   while done < consignment_ids.size {
-    invariant every id, kept in found { kept.id == id and kept.now >= clock }
+    invariant every id, kept in found { kept.id == id and kept.now >= earliest }
 
     batch = read_batch(edit tx, viewer, consignment_ids[done..], max_stays)
-    excerpt = read_logs(edit tx, batch, clock)
+    excerpt = read_logs(edit tx, batch, earliest)
     for records in batch {
-      for standing in track(edit tx, viewer, records, clock, excerpt).standings {
+      for standing in track(edit tx, viewer, records, earliest, excerpt).standings {
         if wanted.has(standing.id) { found[standing.id] = standing }
       }
     }
@@ -247,10 +247,15 @@ pub fn standings(
 }
 
 // Fails unless every one of them is open.
-pub fn open_portions(edit tx: Tx, courier: Courier, ids: [Int], clock: Instant) -> List<Standing> {
+pub fn open_portions(
+  edit tx: Tx,
+  courier: Courier,
+  ids: [Int],
+  earliest: Instant,
+) -> List<Standing> {
   claim if succeeds {
     result.size == ids.size and every at, portion in result {
-      portion.id == ids[at] and portion.state == :open and portion.now >= clock
+      portion.id == ids[at] and portion.state == :open and portion.now >= earliest
     }
   }
 
@@ -260,7 +265,7 @@ pub fn open_portions(edit tx: Tx, courier: Courier, ids: [Int], clock: Instant) 
     }
   }
 
-  found = standings(edit tx, courier.as_viewer(), ids, clock)
+  found = standings(edit tx, courier.as_viewer(), ids, earliest)
   if found.first_where(portion => portion.state != :open) is some(ended) {
     fail error.conflict("portion {ended.id} has been {ended.state}", code: "not_open")
   }

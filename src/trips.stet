@@ -70,7 +70,7 @@ fn start_trip(courier: Courier, edit tx: Tx, trip: NewTrip) -> Created<PortionVi
   claim before stows.file(_, _, bag, stow, filed) {
     bag_ids.has(bag)
       and stow == Stow { inside: trip.carrier_id, since: filed }
-      and any times.now(_) returned clock { clock <= filed }
+      and any times.read_clock(_) returned clock { clock <= filed }
   }
 
   // A trip that's accepted leaves nothing behind.
@@ -91,7 +91,7 @@ fn start_trip(courier: Courier, edit tx: Tx, trip: NewTrip) -> Created<PortionVi
   // Unless a check, a lookup or the database fails, it's only refused for goods that don't fit.
   claim if fails {
     check_fields failed _
-      or times.now failed _
+      or times.read_clock failed _
       or places.carrier_outlook failed _
       or check_carrier failed _
       or find_bags failed _
@@ -101,7 +101,7 @@ fn start_trip(courier: Courier, edit tx: Tx, trip: NewTrip) -> Created<PortionVi
   }
 
   check_fields(trip)
-  clock = times.now(edit tx)
+  clock = times.read_clock(edit tx)
   carrier = trip.carrier_id.map(id => places.carrier_outlook(edit tx, id, clock))
   check_carrier(edit tx, trip)
   (listed, earliest) = find_bags(edit tx, trip.bags else [], carrier?.now else clock)
@@ -286,25 +286,24 @@ fn find_load(edit tx: Tx, courier: Courier, trip: NewTrip, earliest: Instant) ->
   }
 }
 
-// `place` is where the goods ride, and `van` is what that's inside.
 fn send(
   edit tx: Tx,
   courier: Courier,
   portion: Standing,
   place: Outlook,
-  van: Outlook?,
+  outside: Outlook?,
   minutes: Minutes,
 ) {
-  proved require portion.now >= place.now and portion.now >= (van?.now else portion.now)
-  claim fails == not fits(portion, place, van, portion.now + minutes * 60)
+  proved require portion.now >= place.now and portion.now >= (outside?.now else portion.now)
+  claim fails == not fits(portion, place, outside, portion.now + minutes * 60)
 
   (now, due) = (portion.now, portion.now + minutes * 60)
-  (log, outside) = (place.log_from(now), reports.log_or_empty(van, now))
-  if not portion.allowance.tolerates(log, outside, now, due) {
-    fail refusal(portion, timeline.warm_seconds(log, now, due, outside))
+  (place_log, outside_log) = (place.log_from(now), reports.log_or_empty(outside, now))
+  if not portion.allowance.tolerates(place_log, outside_log, now, due) {
+    fail refusal(portion, timeline.warm_seconds(place_log, now, due, outside_log))
   }
 
-  custody.depart(edit tx, courier, portion, place, van, due)
+  custody.depart(edit tx, courier, portion, place, outside, due)
 }
 
 fn refusal(portion: Standing, warm_seconds: Int) -> error.Error {

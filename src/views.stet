@@ -54,8 +54,8 @@ pub fn of_portion(standing: Standing) -> PortionView {
 
 pub data PortionViews is Json { portions: List<PortionView> }
 
-pub fn of_portions(edit tx: Tx, courier: Courier, ids: [Int], clock: Instant) -> PortionViews {
-  found = tracking.standings(edit tx, courier.as_viewer(), ids, clock)
+pub fn of_portions(edit tx: Tx, courier: Courier, ids: [Int], earliest: Instant) -> PortionViews {
+  found = tracking.standings(edit tx, courier.as_viewer(), ids, earliest)
   PortionViews { portions: found.map(of_portion) }
 }
 
@@ -69,8 +69,8 @@ pub data PlaceView is Json {
   inside_id: Int?,
 }
 
-pub fn of_place(edit tx: Tx, place: Place, now: Instant) -> PlaceView {
-  outlook = reports.outlook(edit tx, place.id.value, now)
+pub fn of_place(edit tx: Tx, place: Place, earliest: Instant) -> PlaceView {
+  outlook = reports.outlook(edit tx, place.id.value, earliest)
   log = outlook.log_from(outlook.now)
   PlaceView {
     id: place.id,
