@@ -9,7 +9,7 @@ import server/verbs { Verbs }
 import ./access { Dispatcher, Portions }
 import ./allowance { Verdict }
 import ./cooling { Instant, Report }
-import ./locating
+import ./locating { Location }
 import ./places { Minutes }
 import ./reports
 import ./times
@@ -105,7 +105,7 @@ fn log_ahead(edit tx: Tx, place: Int?, from: Instant, until: Instant) -> List<Re
 fn page_of_standings(
   edit tx: Tx,
   dispatcher: Dispatcher,
-  rows: Rows<locating.Location>,
+  rows: Rows<Location>,
   paging: Paging,
   earliest: Instant,
 ) -> Page<Standing> {
@@ -113,7 +113,7 @@ fn page_of_standings(
     every portion in result.items { portion.now >= earliest }
   }
 
-  page = tx.page<locating.Location>(rows, "id", paging.page())
+  page = tx.page<Location>(rows, "id", paging.page())
   ids = page.items.map(row => row.id)
   Page {
     items: tracking.open_portions(edit tx, dispatcher.as_courier(), ids, earliest),

@@ -299,28 +299,28 @@ pub proof fn later_time_is_never_charged(
 }
 
 // Goods that are let onto a trip don't spoil at any second of it, as their exposure will later be
-// counted, unless something new is reported. `trip` is the stay that the trip adds, and `van` is
-// what their bag is inside, if they're judged on that too.
+// counted, unless something new is reported. `trip` is the stay that the trip adds, and `outside`
+// is what their bag is inside, if they're judged on that too.
 pub proof fn no_trip_spoils_its_goods(
   logs: Logs,
   stays: [Stay],
   trip: Stay,
-  van: Int?,
+  outside: Int?,
   allowance: Allowance,
   due: Instant,
   second: Int,
 ) {
   require allowance.used_seconds
-      + count_both_warm(log_at(logs, trip.place), log_at(logs, van), trip.since, due)
+      + count_both_warm(log_at(logs, trip.place), log_at(logs, outside), trip.since, due)
     <= allowance.minutes * 60
-  require van is none
-    or every later in trip.since..due { inside_at(stows_at(logs, trip.place), later) == van }
+  require outside is none
+    or every later in trip.since..due { inside_at(stows_at(logs, trip.place), later) == outside }
   require trip.since <= second <= due
   decreases due - second
   claim allowance.used_seconds + count_exposed(logs, stays + [trip], trip.since, second)
     <= allowance.minutes * 60
 
   if second < due {
-    no_trip_spoils_its_goods(logs, stays, trip, van, allowance, due, second + 1)
+    no_trip_spoils_its_goods(logs, stays, trip, outside, allowance, due, second + 1)
   }
 }

@@ -6,7 +6,7 @@ import server/db { Tx }
 import server/http { Created }
 import server/verbs { Verbs }
 import ./access { Courier }
-import ./bodies
+import ./bodies { Ids }
 import ./cooling { Instant }
 import ./custody { was_cold_since }
 import ./places
@@ -25,7 +25,7 @@ pub fn add_routes(edit router: http.Router<Text>) {
 
 // With no `place_id`, the goods are in no recorded place. `left_at` is when they left their last
 // place, if that was a while ago. It may be before they were split or mixed.
-data Handoff is Json { portions: bodies.Ids, place_id: Int? = none, left_at: Moment? = none }
+data Handoff is Json { portions: Ids, place_id: Int? = none, left_at: Moment? = none }
 
 // An arrival counts from when it's recorded. One that was backdated could give used minutes back.
 fn hand_off(courier: Courier, edit tx: Tx, handoff: Handoff) -> Created<PortionViews> {
@@ -60,7 +60,7 @@ fn hand_off(courier: Courier, edit tx: Tx, handoff: Handoff) -> Created<PortionV
 }
 
 // `delivered_at` is when they were all handed over, if that was a while ago.
-data Delivery is Json { portions: bodies.Ids, delivered_at: Moment? = none }
+data Delivery is Json { portions: Ids, delivered_at: Moment? = none }
 
 fn deliver(courier: Courier, edit tx: Tx, delivery: Delivery) -> Created<PortionViews> {
   // Only the goods that it names are delivered, at the very second that it gives, or else now.
@@ -153,7 +153,7 @@ fn out_of_order(portion: Standing, later: Instant) -> error.Error {
   )
 }
 
-data Discard is Json { portions: bodies.Ids }
+data Discard is Json { portions: Ids }
 
 fn discard(courier: Courier, edit tx: Tx, request: Discard) -> Created<PortionViews> {
   clock = times.read_clock(edit tx)

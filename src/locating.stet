@@ -29,16 +29,16 @@ pub fn locations(courier: Courier) -> Rows<Location> {
     """
 }
 
-// The ids of the open portions that are in the `bags`, or are in one of the `others` and not on a
-// trip that's due after `now`. The lowest comes first.
+// The ids of the open portions that are in these bags, or are in one of the other places and not on
+// a trip that's due after `now`. The lowest comes first.
 //
 // A van has carried far more goods than are open, and far more are open than are in it. So this
 // skips to the next open portion, from there to the next that has been in the place, and so on.
 pub fn to_take_along(
   edit tx: Tx,
   courier: Courier,
-  bags: [Int],
-  others: [Int],
+  bag_ids: [Int],
+  other_ids: [Int],
   now: Instant,
   except: [Int],
   limit: Int,
@@ -46,7 +46,7 @@ pub fn to_take_along(
   viewer = courier.as_viewer()
   tx.all<Int>("""
     with recursive visit (place_id, portion_id) as (
-      select unnest((select {bags + others}::bigint[])), 0::bigint
+      select unnest((select {bag_ids + other_ids}::bigint[])), 0::bigint
       union all
       select next.* from visit as wanted, lateral (
         select place_id, portion_id from {access.stays(viewer)}
@@ -56,8 +56,8 @@ pub fn to_take_along(
         order by place_id, portion_id limit 1) as next)
     select id from {locations(courier)}
     where id = any(array(select portion_id from visit)) and id <> all({except})
-      and (place_id = any({bags})
-        or (place_id = any({others}) and (due_at is null or due_at <= {times.moment(now)})))
+      and (place_id = any({bag_ids})
+        or (place_id = any({other_ids}) and (due_at is null or due_at <= {times.moment(now)})))
     order by id limit {limit}
     """)
 }

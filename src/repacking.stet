@@ -5,7 +5,7 @@ import server/db { Tx }
 import server/http { Created }
 import server/verbs { Verbs }
 import ./access { Courier }
-import ./bodies
+import ./bodies { Ids }
 import ./consignments { Units }
 import ./custody
 import ./times
@@ -35,7 +35,7 @@ fn split(courier: Courier, edit tx: Tx, request: Split) -> Created<PortionViews>
   Created(views.of_portions(edit tx, courier, parts, clock))
 }
 
-data Mix is Json { portions: bodies.Ids }
+data Mix is Json { portions: Ids }
 
 fn mix(courier: Courier, edit tx: Tx, request: Mix) -> Created<PortionViews> {
   if request.portions.size < 2 {

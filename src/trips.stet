@@ -6,7 +6,7 @@ import server/db { Tx }
 import server/http { Created }
 import server/verbs { Verbs }
 import ./access { Courier }
-import ./bodies
+import ./bodies { Ids, max_ids }
 import ./cooling { Instant }
 import ./custody { fits }
 import ./locating
@@ -24,67 +24,77 @@ pub fn add_routes(edit router: http.Router<Text>) { router.change("POST /trips",
 // The `portions` ride loose in the carrier, and any others that are in the `bags` stay in them.
 // Goods that are already in the carrier go along, unless they're on a trip that isn't yet due.
 data NewTrip is Json {
-  portions: bodies.Ids? = none,
-  bags: bodies.Ids? = none,
+  portions: Ids? = none,
+  bags: Ids? = none,
   carrier_id: Int? = none,
   minutes: Minutes,
 }
 
-fn start_trip(courier: Courier, edit tx: Tx, trip: NewTrip) -> Created<PortionViews> {
-  spec loose = trip.portions else []
-  spec bag_ids = trip.bags else []
+fn NewTrip.named_ids(self) -> [Int] {
+  claim result == (@portions else [])
 
+  if @portions is some(ids) { ids } else { [] }
+}
+
+fn NewTrip.bag_ids(self) -> [Int] {
+  claim result == (@bags else [])
+
+  if @bags is some(ids) { ids } else { [] }
+}
+
+// A portion on a trip, the place that it rides in, and the van that this is inside, if any.
+data Ride { portion: Standing, place: Outlook, outside: Outlook? }
+
+// All of a trip's goods, with those that it names first.
+data Load { ids: List<Int>, rides: List<Ride>, now: Instant }
+
+// How some bags stand, and the earliest that they can all set off.
+data Bags { outlooks: List<Outlook>, ready_at: Instant }
+
+fn start_trip(courier: Courier, edit tx: Tx, trip: NewTrip) -> Created<PortionViews> {
   // It looks up the carrier that was asked for, and the goods of this trip.
   claim before places.carrier_outlook(_, id, _) { trip.carrier_id == id }
-  claim before find_load(_, _, asked, _) { asked == trip }
+  claim before find_load(trip: asked) { asked == trip }
 
   // No other goods set off.
   claim before custody.depart(_, _, portion, _, _, _) {
-    any find_load(_, _, _, _) returned load { load.ids.has(portion.id) }
+    any find_load returned load { load.ids.has(portion.id) }
   }
 
-  // Nothing sets off unless it fits, for that long. It's judged on the carrier alone if it rides
-  // loose, and otherwise on its own bag and the van that this has been stowed in. Only the goods
-  // that are named change their place.
-  claim before custody.depart(_, _, portion, place, van, due) {
+  // Nothing sets off unless it fits, for that long. A bag that it stays in has been stowed in the
+  // carrier, by this trip or before it.
+  claim before custody.depart(_, _, portion, place, outside, due) {
     due == portion.now + trip.minutes * 60
-      and fits(portion, place, van, due)
-      and if loose.has(portion.id) or portion.stay.place == trip.carrier_id {
-        trip.carrier_id == place.place_id and van is none
-      } else {
-        portion.stay.place == place.place_id
-          and van?.place_id == trip.carrier_id
-          and if bag_ids.has(place.place_id) {
-            any stows.file(_, _, bag, stow, _) returned _ {
-              bag == place.place_id and stow.inside == trip.carrier_id and stow.since <= portion.now
-            }
-          } else {
-            any stows.bags_inside(_, id) returned stowed {
-              trip.carrier_id == id and stowed.has(place.place_id)
-            }
+      and fits(portion, place, outside, due)
+      and rides_in(trip, portion, place, outside)
+      and if not rides_loose(trip, portion) {
+        if trip.bag_ids().has(place.place_id) {
+          any stows.file(_, _, bag_id, stow, _) returned _ {
+            bag_id == place.place_id
+              and stow.inside == trip.carrier_id
+              and stow.since <= portion.now
           }
+        } else {
+          was_found_in_carrier(trip, place.place_id)
+        }
       }
   }
 
-  // Only those bags move, into the carrier, and never earlier than the clock.
-  claim before stows.file(_, _, bag, stow, filed) {
-    bag_ids.has(bag)
+  // Only the trip's own bags move, into the carrier, and never earlier than the clock.
+  claim before stows.file(_, _, bag_id, stow, filed) {
+    trip.bag_ids().has(bag_id)
       and stow == Stow { inside: trip.carrier_id, since: filed }
       and any times.read_clock(_) returned clock { clock <= filed }
   }
 
   // A trip that's accepted leaves nothing behind.
   claim if succeeds {
-    (every id in loose {
-      any custody.depart(_, _, portion, _, _, _) returned _ { portion.id == id }
-    })
-      and (every id in bag_ids {
-        any stows.file(_, _, bag, _, _) returned _ { bag == id }
+    (every id in trip.named_ids() { has_set_off(id) })
+      and (every id in trip.bag_ids() {
+        any stows.file(_, _, bag_id, _, _) returned _ { bag_id == id }
       })
-      and any find_load(_, _, _, _) returned load {
-        every id in load.ids {
-          any custody.depart(_, _, portion, _, _, _) returned _ { portion.id == id }
-        }
+      and any find_load returned load {
+        every id in load.ids { has_set_off(id) }
       }
   }
 
@@ -104,37 +114,30 @@ fn start_trip(courier: Courier, edit tx: Tx, trip: NewTrip) -> Created<PortionVi
   clock = times.read_clock(edit tx)
   carrier = trip.carrier_id.map(id => places.carrier_outlook(edit tx, id, clock))
   check_carrier(edit tx, trip)
-  (listed, earliest) = find_bags(edit tx, trip.bags else [], carrier?.now else clock)
-  Load { ids, portions, stowed, now } = find_load(edit tx, courier, trip, earliest)
-  bags = listed + stowed
+  bags = find_bags(edit tx, trip.bag_ids(), carrier?.now else clock)
+  Load { ids, rides, now } = find_load(edit tx, courier, trip, carrier, bags)
 
-  // A refusal rolls back these stows, and the portions that were already loaded.
-  for done, bag in trip.bags else [] {
-    invariant every id in bag_ids[..done] {
+  // A refusal rolls back these stows, and the portions that were already sent.
+  for done, bag_id in trip.bag_ids() {
+    invariant every id in trip.bag_ids()[..done] {
       any stows.file(_, _, moved, stow, _) returned _ {
         moved == id and stow == Stow { inside: trip.carrier_id, since: now }
       }
     }
 
-    stows.file(edit tx, courier, bag, Stow { inside: trip.carrier_id, since: now }, now)
+    stows.file(edit tx, courier, bag_id, Stow { inside: trip.carrier_id, since: now }, now)
   }
 
-  for done, portion in portions {
-    invariant every id in ids[..done] {
-      any custody.depart(_, _, sent, _, _, _) returned _ { sent.id == id }
-    }
+  for done, ride in rides {
+    invariant every id in ids[..done] { has_set_off(id) }
 
-    if (trip.portions else []).has(portion.id) or portion.stay.place == trip.carrier_id {
-      send(edit tx, courier, portion, carrier else panic("it was checked"), none, trip.minutes)
-    } else {
-      bag = bags.first_where(bag => portion.stay.place == bag.place_id)
-        else panic("it was found in one")
-      send(edit tx, courier, portion, bag, carrier, trip.minutes)
-    }
+    send(edit tx, courier, ride, trip.minutes)
   }
 
   Created(views.of_portions(edit tx, courier, ids, now))
 }
+
+// ## The request, its carrier and its bags
 
 fn check_fields(trip: NewTrip) {
   claim fails == if trip.portions is none { trip.bags is none } else { trip.carrier_id is none }
@@ -156,80 +159,81 @@ fn check_carrier(edit tx: Tx, trip: NewTrip) {
   }
 
   id = trip.carrier_id else return
-  if trip.bags is not none { return places.check_holds_bags(edit tx, id) }
+  if not trip.bag_ids().is_empty() { return places.check_holds_bags(edit tx, id) }
   if stows.inside(edit tx, id) is some(place) {
     fail error.conflict("bag {id} is stowed in place {place}", code: "bag_is_stowed")
   }
 }
 
-// The bags' outlooks, and the earliest that they can set off. That's only after `clock` if the
-// clock has been set back.
-fn find_bags(edit tx: Tx, ids: [Int], clock: Instant) -> (List<Outlook>, Instant) {
-  claim if succeeds {
-    result.1 >= clock and every bag in result.0 { ids.has(bag.place_id) and bag.now <= result.1 }
-  }
-
+fn find_bags(edit tx: Tx, ids: [Int], earliest: Instant) -> Bags {
+  claim if succeeds { result.ready_at >= earliest and are_ready(result, ids) }
   claim if fails {
     places.find_bag failed _ or stows.last_time failed _ or reports.outlook failed _
   }
 
-  var bags = List<Outlook>(), now = clock
+  var outlooks = List<Outlook>(), ready_at = earliest
   for id in ids {
     _ = places.find_bag(edit tx, id)
-    bag = reports.outlook(edit tx, id, clock)
-    now = max(max(now, bag.now), stows.last_time(edit tx, id) else now)
-    bags.push(bag)
+    bag = reports.outlook(edit tx, id, earliest)
+    ready_at = max(max(ready_at, bag.now), stows.last_time(edit tx, id) else earliest)
+    outlooks.push(bag)
   }
 
-  (bags, now)
+  Bags { outlooks, ready_at }
 }
 
-// A trip's goods, with those that it names first. `stowed` has the bags that some of them are in,
-// apart from the trip's own `bags`.
-data Load { ids: List<Int>, portions: List<Standing>, stowed: List<Outlook>, now: Instant }
+// ## Which goods go, when, and in what
 
-fn find_load(edit tx: Tx, courier: Courier, trip: NewTrip, earliest: Instant) -> Load {
-  spec loose = trip.portions else []
+// If the clock has been set back, the trip waits until its goods and their bags are ready, so that
+// it doesn't reach back into their past. More of the goods in the carrier may be due by then, so it
+// looks again. Otherwise the loop only runs once.
+fn find_load(edit tx: Tx, courier: Courier, trip: NewTrip, carrier: Outlook?, bags: Bags) -> Load {
+  proved require carrier?.place_id == trip.carrier_id and are_ready(bags, trip.bag_ids())
+  proved require (carrier?.now else bags.ready_at) <= bags.ready_at
 
   // It looks in the trip's bags, its carrier and the bags inside that, and loads no other goods.
-  claim before locating.to_take_along(_, _, in_bags, in_others, _, except, _) {
-    in_bags == (trip.bags else []) and except == loose and match trip.carrier_id {
-      none => in_others == []
-      some(id) => any stows.bags_inside(_, van) returned inside {
-        van == id and in_others == inside + [id]
+  claim before locating.to_take_along(_, _, bag_ids, other_ids, _, except, _) {
+    bag_ids == trip.bag_ids() and except == trip.named_ids() and match trip.carrier_id {
+      none => other_ids == []
+      some(id) => any stows.bags_inside(_, asked) returned found {
+        asked == id and other_ids == found + [id]
       }
     }
   }
 
   claim before tracking.open_portions(_, _, ids, _) {
-    any locating.to_take_along(_, _, _, _, _, _, _) returned found { ids == loose + found }
+    any locating.to_take_along returned found { ids == trip.named_ids() + found }
   }
 
   // It has the goods that are named, and all that are found as of when it sets off.
   claim if succeeds {
     any locating.to_take_along(_, _, _, _, at, _, limit) returned found {
-      result.ids == loose + found and found.size < limit and at == result.now
+      result.ids == trip.named_ids() + found and found.size < limit and at == result.now
     }
   }
 
   claim if succeeds {
-    result.now >= earliest
-      and result.portions.size == result.ids.size
-      and every at, portion in result.portions {
-        portion.id == result.ids[at] and portion.now >= result.now
+    result.now >= bags.ready_at
+      and result.rides.size == result.ids.size
+      and every at, ride in result.rides {
+        ride.portion.id == result.ids[at] and ride.portion.now >= result.now
       }
   }
 
   // If any goods are taken along, they all set off in the same second.
-  claim if succeeds and result.ids.size > loose.size {
-    every portion in result.portions { portion.now == result.now }
+  claim if succeeds and result.ids.size > trip.named_ids().size {
+    every ride in result.rides { ride.portion.now == result.now }
   }
 
+  // Each rides in the carrier, in one of the trip's bags, or in one that's already in the carrier.
   claim if succeeds {
-    every bag in result.stowed {
-      bag.now <= result.now and any stows.bags_inside(_, van) returned inside {
-        trip.carrier_id == van and inside.has(bag.place_id)
-      }
+    every ride in result.rides {
+      rides_in(trip, ride.portion, ride.place, ride.outside)
+        and ride.place.now <= result.now
+        and (ride.outside?.now else result.now) <= result.now
+        and (rides_loose(trip, ride.portion)
+          or trip.bag_ids().has(ride.place.place_id)
+          or was_found_in_carrier(trip, ride.place.place_id))
     }
   }
 
@@ -238,65 +242,102 @@ fn find_load(edit tx: Tx, courier: Courier, trip: NewTrip, earliest: Instant) ->
       or locating.to_take_along failed _
       or tracking.open_portions failed _
       or find_bags failed _
-      or any locating.to_take_along(_, _, _, _, _, _, _) returned found {
-        loose.size + found.size > 500
-      }
+      or any locating.to_take_along returned found { trip.named_ids().size + found.size > 500 }
   }
 
-  (named, bags) = (trip.portions else [], trip.bags else [])
-  aboard: List<Int> = if trip.carrier_id is some(id) {
-    stows.bags_inside(edit tx, id) + [id]
-  } else {
-    []
-  }
-
-  var now = earliest
+  stowed_ids = trip.carrier_id.map(id => stows.bags_inside(edit tx, id)) else []
+  var now = bags.ready_at
   loop {
-    along = locating.to_take_along(
-      edit tx,
-      courier,
-      bags,
-      aboard,
-      now,
-      except: named,
-      limit: bodies.max_ids + 1,
-    )
-    ids = named + along
-    if ids.size > bodies.max_ids {
-      fail error.conflict(
-        "a trip can take up to {bodies.max_ids} portions",
-        code: "too_many_portions",
-      )
+    invariant now >= bags.ready_at
+
+    ids = find_portion_ids(edit tx, courier, trip, stowed_ids, now)
+    portions = tracking.open_portions(edit tx, courier, ids, now)
+    earliest = goods_ready_at(trip, portions, now)
+    other_bags = find_bags(edit tx, other_bag_ids(trip, stowed_ids, portions), earliest)
+    if other_bags.ready_at == now {
+      outlooks = bags.outlooks + other_bags.outlooks
+      prove every bag in outlooks {
+        bag.now <= now
+          and (trip.bag_ids().has(bag.place_id) or was_found_in_carrier(trip, bag.place_id))
+      }
+
+      rides = portions.map(portion => ride_of(trip, portion, carrier, outlooks))
+      return Load { ids, rides, now }
     }
 
-    portions = tracking.open_portions(edit tx, courier, ids, now)
-    if bags.is_empty() and along.is_empty() { return Load { ids, portions, stowed: [], now } }
-
-    // A consignment or a bag can be ahead of the clock, and the trip mustn't reach back into its
-    // past. If it waits for one, more of the goods aboard may be due by then.
-    in_use = Set.of(portions[named.size..].filter_map(portion => portion.stay.place))
-    (stowed, latest) = find_bags(
-      edit tx,
-      aboard.filter(id => in_use.has(id) and trip.carrier_id != id and not bags.has(id)),
-      portions.map(portion => portion.now).max() else now,
-    )
-
-    if latest == now { return Load { ids, portions, stowed, now } }
-    now = latest
+    now = other_bags.ready_at
   }
 }
 
-fn send(
+// The portions that the trip names, and then those that it takes along. `stowed_ids` are the bags
+// that are already in the carrier.
+fn find_portion_ids(
   edit tx: Tx,
   courier: Courier,
-  portion: Standing,
-  place: Outlook,
-  outside: Outlook?,
-  minutes: Minutes,
-) {
-  proved require portion.now >= place.now and portion.now >= (outside?.now else portion.now)
-  claim fails == not fits(portion, place, outside, portion.now + minutes * 60)
+  trip: NewTrip,
+  stowed_ids: [Int],
+  now: Instant,
+) -> List<Int> {
+  other_ids: List<Int> = if trip.carrier_id is some(id) { stowed_ids + [id] } else { [] }
+  ids = trip.named_ids() + locating.to_take_along(
+    edit tx,
+    courier,
+    trip.bag_ids(),
+    other_ids,
+    now,
+    except: trip.named_ids(),
+    limit: max_ids + 1,
+  )
 
+  if ids.size > max_ids {
+    fail error.conflict("a trip can take up to {max_ids} portions", code: "too_many_portions")
+  }
+
+  ids
+}
+
+// The bags that some of the goods stay in, apart from the trip's own.
+fn other_bag_ids(trip: NewTrip, stowed_ids: [Int], portions: [Standing]) -> List<Int> {
+  taken_along = portions[trip.named_ids().size..]
+  in_use = Set.of(taken_along.filter_map(portion => portion.stay.place))
+  stowed_ids.filter(id => in_use.has(id) and not trip.bag_ids().has(id))
+}
+
+// If a trip only has named portions, each can set off at its own `now`, so none has to wait. But a
+// bag or a loaded carrier leaves all at once, so then the goods wait for whichever is latest.
+fn goods_ready_at(trip: NewTrip, portions: [Standing], earliest: Instant) -> Instant {
+  if trip.bag_ids().is_empty() and portions.size == trip.named_ids().size { return earliest }
+  portions.map(portion => portion.now).max() else earliest
+}
+
+fn ride_of(trip: NewTrip, portion: Standing, carrier: Outlook?, bag_outlooks: [Outlook]) -> Ride {
+  proved require carrier?.place_id == trip.carrier_id
+  claim result.portion == portion and rides_in(trip, portion, result.place, result.outside)
+  claim if rides_loose(trip, portion) {
+    carrier == result.place
+  } else {
+    bag_outlooks.has(result.place) and result.outside == carrier
+  }
+
+  place_id = if trip.named_ids().has(portion.id) { trip.carrier_id } else { portion.stay.place }
+  if carrier is some(place) and place.place_id == place_id {
+    return Ride { portion, place, outside: none }
+  }
+
+  // No proof can see which rows a statement returns, so this checks where the goods were found.
+  bag = bag_outlooks.first_where(bag => bag.place_id == place_id)
+    else panic("a trip only finds goods in its carrier and its bags")
+  Ride { portion, place: bag, outside: carrier }
+}
+
+// ## Setting off
+
+fn send(edit tx: Tx, courier: Courier, ride: Ride, minutes: Minutes) {
+  proved require ride.place.now <= ride.portion.now
+  proved require (ride.outside?.now else ride.portion.now) <= ride.portion.now
+  claim fails == not fits(ride.portion, ride.place, ride.outside, ride.portion.now + minutes * 60)
+
+  Ride { portion, place, outside } = ride
   (now, due) = (portion.now, portion.now + minutes * 60)
   (place_log, outside_log) = (place.log_from(now), reports.log_or_empty(outside, now))
   if not portion.allowance.tolerates(place_log, outside_log, now, due) {
@@ -319,4 +360,32 @@ fn refusal(portion: Standing, warm_seconds: Int) -> error.Error {
     "the trip needs {needed} warm minutes, and portion {portion.id} has {left} left",
     code: "trip_too_warm",
   )
+}
+
+// ## Terms for the claims
+
+spec fn rides_loose(trip: NewTrip, portion: Standing) -> Bool {
+  trip.named_ids().has(portion.id) or portion.stay.place == trip.carrier_id
+}
+
+// Loose goods are judged on the carrier alone, and the others on their own bag and the carrier. So
+// only the goods that are named change their place.
+spec fn rides_in(trip: NewTrip, portion: Standing, place: Outlook, outside: Outlook?) -> Bool {
+  if rides_loose(trip, portion) {
+    trip.carrier_id == place.place_id and outside is none
+  } else {
+    portion.stay.place == place.place_id and outside?.place_id == trip.carrier_id
+  }
+}
+
+spec fn are_ready(bags: Bags, ids: [Int]) -> Bool {
+  every bag in bags.outlooks { ids.has(bag.place_id) and bag.now <= bags.ready_at }
+}
+
+spec fn was_found_in_carrier(trip: NewTrip, bag_id: Int) -> Bool {
+  any stows.bags_inside(_, id) returned found { trip.carrier_id == id and found.has(bag_id) }
+}
+
+spec fn has_set_off(id: Int) -> Bool {
+  any custody.depart(_, _, portion, _, _, _) returned _ { portion.id == id }
 }
