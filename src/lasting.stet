@@ -47,6 +47,7 @@ fn Lasting.add(edit self, report: Report) {
       total_of_entries(earlier[..kept], wanted, second) == total_of_entries(earlier, wanted, second)
     }
   } by {
+    // The entries that are dropped all begin after that second.
     later_entries_dont_count(earlier, kept, wanted, second)
   }
 

@@ -216,6 +216,7 @@ pub proof fn first_second_counts(logs: Logs, place: Int?, from: Int, until: Int)
   counts_add_up(logs.places, place, from, from + 1, until)
 }
 
+// This is why a span can be counted one spell at a time.
 proof fn counts_add_up(places: Places, place: Int?, from: Int, middle: Int, until: Int) {
   require from <= middle <= until
   decreases until - middle
