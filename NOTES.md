@@ -38,7 +38,7 @@ None.
 
 ### Cooling
 - A new refrigerated place starts out cold. A new bag is warm until it has packs.
-- A failure with no `until` lasts from its `since` until the next repair or fresh packs to be recorded, so it overrules any that were recorded before it. A bag can fail too.
+- A failure with no `until` lasts from its `since` until the next repair or fresh packs to be recorded, so it overrules any that were recorded before it. A bag can fail too, but only a place with a cooler can be repaired.
 - A failure's `until` needs a `since` in an earlier second, or the reply is 400. The place was `cooler_failed` from `since` up to `until`. That has no effect on its condition now or on when its packs wear out, and never ends another failure.
 - Packs replace the bag's last ones. If they'd have no cold second left after a `since`, that's 409 `packs_worn_out`. Otherwise it's 409 `out_of_order` if the bag has a failure with no `until` that began after `since`, even one that other packs have ended.
 - No report is withdrawn. A mistaken failure counts against everything that was in that place, even goods that have been delivered, up to when they were handed over.
